@@ -1,0 +1,17 @@
+# Notes
+
+## Open questions
+- **What does it mean for outputs to line up?** SPEC.md doesn't say. Here, output `i` of each branch has to stand for the same input position, and the branches have to give equally many outputs at every input size that they all accept. An output stands for the middle of its window, unless the window names another anchor.
+- **Which delay is meant?** Here it's the distance from the position that an output stands for to the newest input that it needs. The shift between input and output numbers is given too, as `lookahead` and `origin`.
+- **May a crop come before a branch?** Here it may, when no crop of that branch's output would do.
+- **Are upsampling, wrap-around padding, and padding that depends on the input's size wanted?** SPEC.md names none of them, so they can't be described.
+
+## Rules that must always hold
+1. The input range reported for an output contains every position that can affect it.
+2. The output size that's reported is the one I get by running the stages one after another.
+3. Tiles cover each output exactly once.
+4. A tile has all the overlap that it needs, so a job that's run in tiles has no seams.
+5. Branches whose outputs don't line up are refused, and branches that do are accepted.
+6. A refusal comes with a crop whenever one would align the branches, and that crop does align them.
+
+## Other rules
