@@ -1,0 +1,45 @@
+// Stages along one axis, and how they combine in series.
+
+part of footprint
+
+// The geometry of a window, or of any combination of windows. A combination slides along its input
+// just as one window does, so it takes the same few numbers however many went into it.
+//
+// The offsets are in input positions, and are those of output 0. For output i, add `i * stride`.
+pub type Stage {
+  // The number of input positions from one output to the next.
+  pub readonly stride: Length,
+  // The shortest input that gives any output.
+  pub readonly min_input_size: Length,
+  // The input size at which the output's window fits. With wide padding, that's less than
+  // `min_input_size`, since padding alone never makes an output.
+  needed: Offset,
+} where needed <= min_input_size
+
+pub Stage is Equal
+
+// Returns the stage that passes its input on unchanged, such as a skip connection.
+pub fn Stage.identity() -> Stage { Stage { stride: 1, min_input_size: 1, needed: 1 } }
+
+// Returns the stage that feeds this one's output to `next`.
+pub fn Stage.then(self, next: Stage) -> Stage fails TooLarge {
+  // This turns next's offsets, which count our outputs, into input positions.
+  scale = i128(@stride)
+  Stage {
+    stride: to_offset(next.stride * scale),
+    min_input_size: to_offset(max(@needed + (next.min_input_size - 1) * scale, @min_input_size)),
+    needed: to_offset(@needed + (next.needed - 1) * scale),
+  }
+}
+
+// Returns the stage that runs these one after another.
+pub fn Stage.series(stages: [Stage]) -> Stage fails TooLarge {
+  var whole = Stage.identity()
+  for stage in stages { whole = whole.then(stage) }
+  whole
+}
+
+// Returns the number of outputs, which is 0 if the input is too short for any stage on the way.
+pub fn Stage.output_size(self, input_size: Size) -> Count {
+  if input_size < @min_input_size { 0 } else { (input_size - @needed) / @stride + 1 }
+}

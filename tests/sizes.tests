@@ -1,0 +1,50 @@
+import footprint { Stage, TooLarge, Window }
+
+fn outputs(window: Window, input_size: Size) -> Int { Stage(window).output_size(input_size) }
+
+test outputs {
+  Window { size: 3 }, 10                                       => 8
+  Window { size: 3 }, 3                                        => 1
+  Window { size: 3 }, 2                                        => 0
+  Window { size: 3, stride: 2 }, 10                            => 4
+  Window { size: 3, spacing: 4 }, 10                           => 2
+  Window { size: 4, padding: :centered }, 10                   => 10
+  Window { size: 3, stride: 2, padding: :centered }, 11        => 6
+  Window { size: 3, spacing: 2, padding: :causal }, 10         => 10
+  Window { size: 3, padding: :full }, 10                       => 12
+  Window { size: 3, padding: :full }, 0                        => 0
+  Window { size: 7, stride: 2, padding: :explicit(3, 3) }, 224 => 112
+}
+
+test "AlexNet takes 227 pixels down to 6" {
+  pool = Stage(Window { size: 3, stride: 2 })
+  small = Stage(Window { size: 3, padding: :centered })
+  medium = Stage(Window { size: 5, padding: :centered })
+  large = Stage(Window { size: 11, stride: 4 })
+  network = Stage.series([large, pool, medium, pool, small, small, small, pool])
+  expect network.output_size(227) == 6
+  expect network.stride == 32
+  expect network.min_input_size == 67
+}
+
+test "later padding doesn't make up for an input that's too short" {
+  chain = Stage(Window { size: 5 }).then(Stage(Window { size: 3, padding: :full }))
+  expect chain.output_size(4) == 0
+  expect chain.output_size(5) == 3
+}
+
+test "an empty series changes nothing" {
+  expect Stage.series([]) == Stage.identity()
+  expect Stage(Window { size: 1 }) == Stage.identity()
+}
+
+test "a stage that's too large to measure is refused" {
+  most = Int.max_value()
+  expect Stage(Window { size: most, spacing: most }) fails TooLarge {}
+  expect Stage(Window { size: 1, stride: most }) fails TooLarge {}
+  expect Stage(Window { size: 1, padding: :explicit(most, most) }) fails TooLarge {}
+
+  halve = Stage(Window { size: 2, stride: 2 })
+  expect Stage.series(List.filled(56, halve)).output_size(1 << 56) == 1
+  expect Stage.series(List.filled(57, halve)) fails TooLarge {}
+}
