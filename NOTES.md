@@ -15,3 +15,5 @@
 6. A refusal comes with a crop whenever one would align the branches, and that crop does align them.
 
 ## Other rules
+- An empty input gives no outputs, whatever the padding. That goes for the input of each stage in a chain.
+- A span that's reported as empty is always `0..0`.

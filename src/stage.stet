@@ -14,12 +14,17 @@ pub type Stage {
   // The input size at which the output's window fits. With wide padding, that's less than
   // `min_input_size`, since padding alone never makes an output.
   needed: Offset,
-} where needed <= min_input_size
+  // The output reads nothing outside first_read..=last_read.
+  first_read: Offset,
+  last_read: Offset,
+} where needed <= min_input_size and first_read <= last_read
 
 pub Stage is Equal
 
 // Returns the stage that passes its input on unchanged, such as a skip connection.
-pub fn Stage.identity() -> Stage { Stage { stride: 1, min_input_size: 1, needed: 1 } }
+pub fn Stage.identity() -> Stage {
+  Stage { stride: 1, min_input_size: 1, needed: 1, first_read: 0, last_read: 0 }
+}
 
 // Returns the stage that feeds this one's output to `next`.
 pub fn Stage.then(self, next: Stage) -> Stage fails TooLarge {
@@ -29,6 +34,8 @@ pub fn Stage.then(self, next: Stage) -> Stage fails TooLarge {
     stride: to_offset(next.stride * scale),
     min_input_size: to_offset(max(@needed + (next.min_input_size - 1) * scale, @min_input_size)),
     needed: to_offset(@needed + (next.needed - 1) * scale),
+    first_read: to_offset(@first_read + next.first_read * scale),
+    last_read: to_offset(@last_read + next.last_read * scale),
   }
 }
 
@@ -43,3 +50,6 @@ pub fn Stage.series(stages: [Stage]) -> Stage fails TooLarge {
 pub fn Stage.output_size(self, input_size: Size) -> Count {
   if input_size < @min_input_size { 0 } else { (input_size - @needed) / @stride + 1 }
 }
+
+// Returns the width of the input behind one output, which is also called its receptive field.
+pub fn Stage.extent(self) -> Positive { @last_read - @first_read + 1 }

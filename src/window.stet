@@ -36,5 +36,11 @@ pub fn Stage.new(window: Window) -> Stage fails TooLarge {
   extent = to_offset(i128(window.size - 1) * window.spacing + 1)
   (before, after) = window.padding.amounts(extent)
   needed = to_offset(i128(extent) - before - after)
-  Stage { stride: to_offset(window.stride), needed, min_input_size: max(needed, 1) }
+  Stage {
+    stride: to_offset(window.stride),
+    min_input_size: max(needed, 1),
+    needed,
+    first_read: to_offset(-before),
+    last_read: to_offset(extent - 1 - before),
+  }
 }

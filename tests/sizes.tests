@@ -1,4 +1,6 @@
 import footprint { Stage, TooLarge, Window }
+import ./model
+import ./networks { trials }
 
 fn outputs(window: Window, input_size: Size) -> Int { Stage(window).output_size(input_size) }
 
@@ -47,4 +49,11 @@ test "a stage that's too large to measure is refused" {
   halve = Stage(Window { size: 2, stride: 2 })
   expect Stage.series(List.filled(56, halve)).output_size(1 << 56) == 1
   expect Stage.series(List.filled(57, halve)) fails TooLarge {}
+}
+
+test "the output size is that of a real run" (seed: u64) {
+  for trial in trials(seed) {
+    samples = model.run(trial.network, model.signal(trial.input_size))
+    expect trial.stage.output_size(trial.input_size) == samples.size
+  }
 }

@@ -1,0 +1,59 @@
+// Which inputs affect which outputs.
+
+part of footprint
+
+// The positions from `start` up to, but not including, `end`.
+pub data Span { start: Count, end: Count } where start <= end
+
+pub fn Span.new(start: Count, end: Count) -> Span {
+  require start <= end
+
+  Span { start, end }
+}
+
+pub fn Span.size(self) -> Count { @end - @start }
+pub fn Span.is_empty(self) -> Bool { @start == @end }
+pub fn Span.has(self, position: Int) -> Bool { @start <= position < @end }
+
+pub Span is Shown {
+  fn text(self) -> Text { "{@start}..{@end}" }
+}
+
+// A span goes past the end of the inputs or the outputs that it's meant to be part of.
+pub data OutOfRange { span: Span, size: Count }
+
+pub OutOfRange is Shown {
+  fn text(self) -> Text { "{@span} isn't within 0..{@size}" }
+}
+
+// Returns a span that contains every input position that can affect these outputs. It may contain
+// others too, such as those between spaced taps.
+pub fn Stage.input_span(self, input_size: Size, outputs: Span) -> Span fails OutOfRange {
+  check_within(outputs, @output_size(input_size))
+  if outputs.is_empty() { return Span(0, 0) }
+
+  first = i128(outputs.start) * @stride + @first_read
+  last = i128(outputs.end - 1) * @stride + @last_read
+  part_within(first, last + 1, input_size)
+}
+
+// Returns a span that contains every output that these input positions can affect, which is what
+// has to be worked out again when they change.
+pub fn Stage.output_span(self, input_size: Size, inputs: Span) -> Span fails OutOfRange {
+  check_within(inputs, input_size)
+  if inputs.is_empty() { return Span(0, 0) }
+
+  first = (inputs.start - @last_read).ceil_div(@stride)
+  end = (inputs.end - @first_read).ceil_div(@stride)
+  part_within(first, end, @output_size(input_size))
+}
+
+fn check_within(span: Span, size: Count) fails OutOfRange {
+  if span.end > size { fail OutOfRange { span, size } }
+}
+
+// Returns the part of start..end that's within 0..size, or 0..0 if there's none.
+fn part_within(start: i128, end: i128, size: Count) -> Span {
+  (low, high) = (max(start, 0), min(end, size))
+  if low < high { Span(Int(low), Int(high)) } else { Span(0, 0) }
+}

@@ -1,0 +1,62 @@
+// A slow, plain model, which really runs a network and notes where each value came from. It uses
+// the package's descriptions of windows, and none of its arithmetic.
+
+import footprint { Window }
+
+pub type Network = window(Window) | series(List<Network>)
+
+pub data Sample {
+  // The input positions that went into it.
+  sources: Set<Int>,
+}
+
+pub fn signal(size: Size) -> List<Sample> {
+  List.filled_by(size, position => Sample { sources: Set.of([position]) })
+}
+
+pub fn run(network: Network, input: [Sample]) -> List<Sample> {
+  match network {
+    :window(window) => slide(window, input)
+    :series(parts) => {
+      var samples = copy input
+      for part in parts { samples = run(part, samples) }
+      samples
+    }
+  }
+}
+
+fn slide(window: Window, input: [Sample]) -> List<Sample> {
+  if input.is_empty() { return [] }
+
+  padded = pad(window, input)
+  var outputs = List<Sample>(), start = 0
+  loop {
+    var taps = List<Sample>()
+    for tap in 0..window.size {
+      sample = padded.get(start + tap * window.spacing) else return outputs
+      taps.push(sample)
+    }
+
+    outputs.push(mix(taps))
+    start += window.stride
+  }
+}
+
+fn pad(window: Window, input: [Sample]) -> List<Sample> {
+  reach = (window.size - 1) * window.spacing
+  (before, after) = match window.padding {
+    :valid => (0, 0)
+    :centered => (reach / 2, (reach + 1) / 2)
+    :causal => (reach, 0)
+    :full => (reach, reach)
+    :explicit(front, back) => (front, back)
+  }
+
+  List.filled(before, mix([])) + input + List.filled(after, mix([]))
+}
+
+fn mix(samples: [Sample]) -> Sample {
+  var sources = Set<Int>()
+  for sample in samples { sources.add_all(sample.sources) }
+  Sample { sources }
+}
