@@ -9,6 +9,7 @@ pub data Window {
   stride: Positive = 1,
   spacing: Positive = 1,
   padding: Padding = :valid,
+  fill: Fill = :constant,
 }
 
 // The positions that are added before and after the input.
@@ -18,6 +19,23 @@ pub type Padding =
   | causal  // The extent less one goes before, so no tap is ahead of its output.
   | full  // The extent less one goes at each end.
   | explicit(Count, Count)  // So many go before, and so many after.
+
+// What the padding holds, shown for the input a b c d. The names are those of NumPy's `pad`.
+pub type Fill =
+  | constant   // 0 0 a b c d 0 0
+  | edge       // a a a b c d d d
+  | symmetric  // b a a b c d d c
+  | reflect    // c b a b c d c b
+
+// Returns how far in from the edge this much padding copies from, or none if it copies nothing.
+fn Fill.depth(self, amount: Count) -> Int? {
+  match self {
+    :constant => none
+    :edge => 0
+    :symmetric => amount - 1
+    :reflect => amount
+  }
+}
 
 // Returns the padding before and after the input, for a window that's `extent` positions wide.
 fn Padding.amounts(self, extent: Length) -> (Count, Count) {
@@ -36,11 +54,20 @@ pub fn Stage.new(window: Window) -> Stage fails TooLarge {
   extent = to_offset(i128(window.size - 1) * window.spacing + 1)
   (before, after) = window.padding.amounts(extent)
   needed = to_offset(i128(extent) - before - after)
+
+  // A tap in the padding may hold a copy of a position that's outside its own window. So the reads
+  // are widened until the first and last outputs' reach all that's copied.
+  var first_read = i128(-before), last_read = i128(extent - 1 - before)
+  if window.fill.depth(before) is some(depth) { last_read = max(last_read, depth) }
+  if window.fill.depth(after) is some(depth) {
+    first_read = min(first_read, i128(needed) - 1 - depth)
+  }
+
   Stage {
     stride: to_offset(window.stride),
     min_input_size: max(needed, 1),
     needed,
-    first_read: to_offset(-before),
-    last_read: to_offset(extent - 1 - before),
+    first_read: to_offset(first_read),
+    last_read: to_offset(last_read),
   }
 }

@@ -1,7 +1,7 @@
 // A slow, plain model, which really runs a network and notes where each value came from. It uses
 // the package's descriptions of windows, and none of its arithmetic.
 
-import footprint { Window }
+import footprint { Fill, Window }
 
 pub type Network = window(Window) | series(List<Network>)
 
@@ -52,11 +52,38 @@ fn pad(window: Window, input: [Sample]) -> List<Sample> {
     :explicit(front, back) => (front, back)
   }
 
-  List.filled(before, mix([])) + input + List.filled(after, mix([]))
+  border(window.fill, input, before).reversed()
+    + input
+    + border(window.fill, input.reversed(), after)
+}
+
+// Returns the padding at one edge, going outward. `inward` is the input, starting from that edge.
+fn border(fill: Fill, inward: [Sample], amount: Int) -> List<Sample> {
+  pattern: List<Sample> = match fill {
+    :constant => [mix([])]
+    :edge => [inward[0]]
+    :symmetric => inward + inward.reversed()
+    :reflect if inward.size == 1 => [inward[0]]
+    :reflect => inward[1..] + inward.reversed()[1..]
+  }
+
+  List.filled_by(amount, step => pattern[step % pattern.size])
 }
 
 fn mix(samples: [Sample]) -> Sample {
   var sources = Set<Int>()
   for sample in samples { sources.add_all(sample.sources) }
   Sample { sources }
+}
+
+fn padded_letters(fill: Fill) -> Text {
+  samples = pad(Window { size: 1, padding: :explicit(7, 4), fill }, signal(3))
+  samples.map(sample => ["a", "b", "c", "0"][sample.sources.keys().first() else 3]).join("")
+}
+
+test padded_letters {
+  :constant  => "0000000abc0000"
+  :edge      => "aaaaaaaabccccc"
+  :symmetric => "aabccbaabccbaa"
+  :reflect   => "bcbabcbabcbabc"
 }

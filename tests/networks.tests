@@ -1,6 +1,6 @@
 // Random networks, and the stages that describe them.
 
-import footprint { Padding, Stage, Window }
+import footprint { Fill, Padding, Stage, Window }
 import random { Rng }
 import ./model { Network }
 
@@ -44,5 +44,6 @@ fn random_window(edit rng: Rng) -> Window {
     stride: [1, 1, 2, 3][rng.below(4)],
     spacing: [1, 1, 2, 3][rng.below(4)],
     padding: paddings[rng.below(paddings.size)],
+    fill: if rng.below(2) == 0 { :constant } else { Fill.all[rng.below(Fill.all.size)] },
   }
 }

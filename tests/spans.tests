@@ -1,4 +1,4 @@
-import footprint { OutOfRange, Span, Stage, Window }
+import footprint { Fill, OutOfRange, Span, Stage, Window }
 import ./model
 import ./networks { trials }
 
@@ -21,6 +21,25 @@ test "a span is empty where nothing is connected" {
   wide = Stage(Window { size: 5 })
   expect wide.input_span(9, Span(3, 3)) == Span(0, 0)
   expect wide.output_span(9, Span(3, 3)) == Span(0, 0)
+}
+
+test "mirrored padding brings in positions from outside the window" {
+  causal = Window { size: 4, padding: :causal }
+  expect Stage(causal).input_span(20, Span(0, 1)) == Span(0, 1)
+  expect Stage(Window { ..causal, fill: :edge }).input_span(20, Span(0, 1)) == Span(0, 1)
+  expect Stage(Window { ..causal, fill: :symmetric }).input_span(20, Span(0, 1)) == Span(0, 3)
+  expect Stage(Window { ..causal, fill: :reflect }).input_span(20, Span(0, 1)) == Span(0, 4)
+}
+
+test "no fill widens a centered window of odd size" {
+  window = Window {
+    size: each(1, 3, 5),
+    stride: each(1, 2),
+    spacing: each(1, 3),
+    padding: :centered,
+  }
+
+  expect Stage(Window { ..window, fill: each(Fill.all) }) == Stage(window)
 }
 
 test "a span that goes past the end is refused" {
