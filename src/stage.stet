@@ -17,13 +17,15 @@ pub type Stage {
   // The output reads nothing outside first_read..=last_read.
   first_read: Offset,
   last_read: Offset,
+  // Twice the position that the output stands for.
+  origin_halves: Offset,
 } where needed <= min_input_size and first_read <= last_read
 
 pub Stage is Equal
 
 // Returns the stage that passes its input on unchanged, such as a skip connection.
 pub fn Stage.identity() -> Stage {
-  Stage { stride: 1, min_input_size: 1, needed: 1, first_read: 0, last_read: 0 }
+  Stage { stride: 1, min_input_size: 1, needed: 1, first_read: 0, last_read: 0, origin_halves: 0 }
 }
 
 // Returns the stage that feeds this one's output to `next`.
@@ -36,6 +38,7 @@ pub fn Stage.then(self, next: Stage) -> Stage fails TooLarge {
     needed: to_offset(@needed + (next.needed - 1) * scale),
     first_read: to_offset(@first_read + next.first_read * scale),
     last_read: to_offset(@last_read + next.last_read * scale),
+    origin_halves: to_offset(@origin_halves + next.origin_halves * scale),
   }
 }
 
@@ -53,3 +56,13 @@ pub fn Stage.output_size(self, input_size: Size) -> Count {
 
 // Returns the width of the input behind one output, which is also called its receptive field.
 pub fn Stage.extent(self) -> Positive { @last_read - @first_read + 1 }
+
+// Returns the input position that output 0 stands for. For output i, add `i * stride`.
+pub fn Stage.origin(self) -> Halves { Halves { count: @origin_halves } }
+
+// Returns how far ahead the stage reads: output i needs no input after `i * stride + lookahead`.
+pub fn Stage.lookahead(self) -> Int { @last_read }
+
+// Returns how late the outputs are when the stage runs on a stream. That's the distance from the
+// position that an output stands for to the newest input that it reads.
+pub fn Stage.delay(self) -> Halves { Halves { count: 2 * @last_read - @origin_halves } }

@@ -10,7 +10,8 @@ pub data Window {
   spacing: Positive = 1,
   padding: Padding = :valid,
   fill: Fill = :constant,
-}
+  anchor: Anchor = :middle,
+} where if anchor is :tap(tap) { tap < size }
 
 // The positions that are added before and after the input.
 pub type Padding =
@@ -26,6 +27,10 @@ pub type Fill =
   | edge       // a a a b c d d d
   | symmetric  // b a a b c d d c
   | reflect    // c b a b c d c b
+
+// The place in its window that an output stands for. That's the middle for a blur or a symmetric
+// filter, and the last tap for a trailing average or a causal convolution. Taps count from 0.
+pub type Anchor = first | middle | last | tap(Count)
 
 // Returns how far in from the edge this much padding copies from, or none if it copies nothing.
 fn Fill.depth(self, amount: Count) -> Int? {
@@ -63,11 +68,19 @@ pub fn Stage.new(window: Window) -> Stage fails TooLarge {
     first_read = min(first_read, i128(needed) - 1 - depth)
   }
 
+  halves_to_anchor: i128 = match window.anchor {
+    :first => 0
+    :middle => extent - 1
+    :last => 2 * (extent - 1)
+    :tap(tap) => 2 * to_offset(i128(tap) * window.spacing)
+  }
+
   Stage {
     stride: to_offset(window.stride),
     min_input_size: max(needed, 1),
     needed,
     first_read: to_offset(first_read),
     last_read: to_offset(last_read),
+    origin_halves: to_offset(halves_to_anchor - 2 * i128(before)),
   }
 }

@@ -1,17 +1,22 @@
 // A slow, plain model, which really runs a network and notes where each value came from. It uses
 // the package's descriptions of windows, and none of its arithmetic.
 
-import footprint { Fill, Window }
+import footprint { Anchor, Fill, Window }
 
 pub type Network = window(Window) | series(List<Network>)
 
 pub data Sample {
   // The input positions that went into it.
   sources: Set<Int>,
+  // The input position that its anchors lead back to, or none if they lead into padding.
+  stands_for: F64? = none,
 }
 
 pub fn signal(size: Size) -> List<Sample> {
-  List.filled_by(size, position => Sample { sources: Set.of([position]) })
+  List.filled_by(size, position => Sample {
+    sources: Set.of([position]),
+    stands_for: F64(position),
+  })
 }
 
 pub fn run(network: Network, input: [Sample]) -> List<Sample> {
@@ -37,8 +42,18 @@ fn slide(window: Window, input: [Sample]) -> List<Sample> {
       taps.push(sample)
     }
 
-    outputs.push(mix(taps))
+    outputs.push(Sample { ..mix(taps), stands_for: anchor_position(window.anchor, taps) })
     start += window.stride
+  }
+}
+
+fn anchor_position(anchor: Anchor, taps: [Sample]) -> F64? {
+  (first, last) = (taps[0].stands_for, taps[taps.size - 1].stands_for)
+  match anchor {
+    :first => first
+    :middle => ((try first) + (try last)) / 2.0
+    :last => last
+    :tap(tap) => taps[tap].stands_for
   }
 }
 
@@ -67,7 +82,7 @@ fn border(fill: Fill, inward: [Sample], amount: Int) -> List<Sample> {
     :reflect => inward[1..] + inward.reversed()[1..]
   }
 
-  List.filled_by(amount, step => pattern[step % pattern.size])
+  List.filled_by(amount, step => Sample { ..pattern[step % pattern.size], stands_for: none })
 }
 
 fn mix(samples: [Sample]) -> Sample {

@@ -1,6 +1,6 @@
 // Random networks, and the stages that describe them.
 
-import footprint { Fill, Padding, Stage, Window }
+import footprint { Anchor, Fill, Padding, Stage, Window }
 import random { Rng }
 import ./model { Network }
 
@@ -39,11 +39,14 @@ pub fn random_network(edit rng: Rng, depth: Int) -> Network {
 
 fn random_window(edit rng: Rng) -> Window {
   paddings = [Padding.valid, :centered, :causal, :full, :explicit(rng.below(7), rng.below(7))]
+  size = 1 + rng.below(4)
+  anchors = [Anchor.middle, :middle, :first, :last, :tap(rng.below(size))]
   Window {
-    size: 1 + rng.below(4),
+    size,
     stride: [1, 1, 2, 3][rng.below(4)],
     spacing: [1, 1, 2, 3][rng.below(4)],
     padding: paddings[rng.below(paddings.size)],
     fill: if rng.below(2) == 0 { :constant } else { Fill.all[rng.below(Fill.all.size)] },
+    anchor: anchors[rng.below(anchors.size)],
   }
 }
