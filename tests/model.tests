@@ -3,7 +3,7 @@
 
 import footprint { Anchor, Fill, Window }
 
-pub type Network = window(Window) | series(List<Network>)
+pub type Network = window(Window) | crop(Int, Int) | series(List<Network>)
 
 pub data Sample {
   // The input positions that went into it.
@@ -22,6 +22,8 @@ pub fn signal(size: Size) -> List<Sample> {
 pub fn run(network: Network, input: [Sample]) -> List<Sample> {
   match network {
     :window(window) => slide(window, input)
+    :crop(before, after) if before + after > input.size => []
+    :crop(before, after) => input[before..input.size - after]
     :series(parts) => {
       var samples = copy input
       for part in parts { samples = run(part, samples) }

@@ -1,6 +1,6 @@
 // Random networks, and the stages that describe them.
 
-import footprint { Anchor, Fill, Padding, Stage, Window }
+import footprint { Anchor, Crop, Fill, Padding, Stage, Window }
 import random { Rng }
 import ./model { Network }
 
@@ -23,11 +23,13 @@ pub fn trials(seed: u64) -> List<Trial> {
 pub fn stage_of(network: Network) -> Stage {
   match network {
     :window(window) => Stage(window)
+    :crop(before, after) => Stage.identity().cropped(Crop { before, after })
     :series(parts) => Stage.series(parts.map(part => stage_of(part)))
   }
 }
 
 pub fn random_network(edit rng: Rng, depth: Int) -> Network {
+  if depth == 0 and rng.below(5) == 0 { return :crop(rng.below(6), rng.below(6)) }
   if depth == 0 { return :window(random_window(edit rng)) }
 
   other_depth = rng.below(depth)

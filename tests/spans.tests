@@ -1,4 +1,4 @@
-import footprint { Fill, OutOfRange, Span, Stage, Window }
+import footprint { Crop, Fill, OutOfRange, Span, Stage, Window }
 import ./model
 import ./networks { trials }
 
@@ -10,6 +10,17 @@ test "a span is followed through a strided chain, in both directions" {
   expect stem.input_span(224, Span(0, 1)) == Span(0, 6)
   expect stem.input_span(224, Span(55, 56)) == Span(215, 224)
   expect stem.output_span(224, Span(100, 101)) == Span(24, 27)
+}
+
+test "a crop counts inputs before a stage, and outputs after it" {
+  pool = Stage(Window { size: 4, stride: 4 })
+  early = pool.cropped(Crop { side: :input, before: 1, after: 2 })
+  expect early.output_size(40) == 9
+  expect early.input_span(40, Span(0, 1)) == Span(1, 5)
+
+  late = pool.cropped(Crop { before: 1, after: 2 })
+  expect late.output_size(40) == 7
+  expect late.input_span(40, Span(0, 1)) == Span(4, 8)
 }
 
 test "a span is empty where nothing is connected" {
