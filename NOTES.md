@@ -18,3 +18,4 @@
 - An empty input gives no outputs, whatever the padding. That goes for the input of each stage in a chain.
 - A span that's reported as empty is always `0..0`.
 - If padding can copy a position from outside the window that reads it, as mirrored padding that's mostly at one end does, the stage counts as that much wider for all of its outputs.
+- Branches whose output sizes agree for only some input sizes are refused, with a crop that makes them agree for all.

@@ -1,9 +1,20 @@
 // A slow, plain model, which really runs a network and notes where each value came from. It uses
 // the package's descriptions of windows, and none of its arithmetic.
 
-import footprint { Anchor, Fill, Window }
+import footprint { Anchor, Crop, Fill, Window }
 
-pub type Network = window(Window) | crop(Int, Int) | series(List<Network>)
+pub type Network =
+  | window(Window)
+  | crop(Int, Int)
+  | series(List<Network>)
+  | side_by_side(List<Network>)
+
+pub fn Network.cropped(self, crop: Crop) -> Network {
+  match crop.side {
+    :input => :series([:crop(crop.before, crop.after), self])
+    :output => :series([self, :crop(crop.before, crop.after)])
+  }
+}
 
 pub data Sample {
   // The input positions that went into it.
@@ -29,7 +40,20 @@ pub fn run(network: Network, input: [Sample]) -> List<Sample> {
       for part in parts { samples = run(part, samples) }
       samples
     }
+    :side_by_side(branches) => join(branches.map(branch => run(branch, input)))
   }
+}
+
+fn join(outputs: [List<Sample>]) -> List<Sample> {
+  if outputs.any(samples => samples.is_empty()) { return [] }
+  if outputs.any(samples => samples.size != outputs[0].size) { panic("the branches' sizes differ") }
+
+  List.filled_by(outputs[0].size, index => {
+    Sample {
+      ..mix(outputs.map(samples => samples[index])),
+      stands_for: outputs[0][index].stands_for,
+    }
+  })
 }
 
 fn slide(window: Window, input: [Sample]) -> List<Sample> {

@@ -1,6 +1,6 @@
 // Random networks, and the stages that describe them.
 
-import footprint { Anchor, Crop, Fill, Padding, Stage, Window }
+import footprint { Anchor, Crop, Fill, Misaligned, Padding, Stage, Window }
 import random { Rng }
 import ./model { Network }
 
@@ -10,7 +10,8 @@ pub data Trial { network: Network, stage: Stage, input_size: Size }
 pub fn trials(seed: u64) -> List<Trial> {
   var rng = random.new(seed), found = List<Trial>()
   for depth in 0..=3 {
-    network = random_network(edit rng, depth)
+    stride = [1, 1, 2, 3, 4, 6][rng.below(6)]
+    network = random_network(edit rng, depth, stride)
     stage = stage_of(network)
     for limit in [6, 20, 80] {
       found.push(Trial { network, stage, input_size: rng.below(limit) })
@@ -25,27 +26,53 @@ pub fn stage_of(network: Network) -> Stage {
     :window(window) => Stage(window)
     :crop(before, after) => Stage.identity().cropped(Crop { before, after })
     :series(parts) => Stage.series(parts.map(part => stage_of(part)))
+    :side_by_side(branches) => Stage.side_by_side(branches.map(branch => stage_of(branch)))
   }
 }
 
-pub fn random_network(edit rng: Rng, depth: Int) -> Network {
-  if depth == 0 and rng.below(5) == 0 { return :crop(rng.below(6), rng.below(6)) }
-  if depth == 0 { return :window(random_window(edit rng)) }
+// Returns the crops that come with a refusal, or empty ones if the branches are accepted.
+pub fn suggested_crops(branches: [Stage]) -> List<Crop> {
+  _ = Stage.side_by_side(branches) catch Misaligned(refusal) { return refusal.crops }
+  List.filled(branches.size, Crop {})
+}
 
+// Returns a network whose strides multiply to `stride` along every path.
+pub fn random_network(edit rng: Rng, depth: Int, stride: Int) -> Network {
+  if depth == 0 {
+    if stride == 1 and rng.below(4) == 0 { return :crop(rng.below(6), rng.below(6)) }
+    return :window(random_window(edit rng, stride))
+  }
+
+  if rng.below(3) == 0 { return random_branches(edit rng, depth - 1, stride) }
+
+  factor = stride.gcd(1 + rng.below(6))
   other_depth = rng.below(depth)
-  var parts: List<Network> = [random_network(edit rng, depth - 1)]
-  parts.push(random_network(edit rng, other_depth))
+  var parts: List<Network> = [random_network(edit rng, depth - 1, factor)]
+  parts.push(random_network(edit rng, other_depth, stride / factor))
   rng.shuffle(edit parts)
   :series(parts)
 }
 
-fn random_window(edit rng: Rng) -> Window {
+// Random branches seldom line up, so each is moved onto whole positions, and then cropped.
+fn random_branches(edit rng: Rng, depth: Int, stride: Int) -> Network {
+  var branches = List<Network>()
+  for _ in 0..2 + rng.below(2) {
+    branch = random_network(edit rng, depth, stride)
+    is_whole = stage_of(branch).origin().whole() is not none
+    branches.push(if is_whole { branch } else { :series([:window(Window { size: 2 }), branch]) })
+  }
+
+  crops = suggested_crops(branches.map(branch => stage_of(branch)))
+  :side_by_side(List.filled_by(branches.size, index => branches[index].cropped(crops[index])))
+}
+
+fn random_window(edit rng: Rng, stride: Int) -> Window {
   paddings = [Padding.valid, :centered, :causal, :full, :explicit(rng.below(7), rng.below(7))]
   size = 1 + rng.below(4)
   anchors = [Anchor.middle, :middle, :first, :last, :tap(rng.below(size))]
   Window {
     size,
-    stride: [1, 1, 2, 3][rng.below(4)],
+    stride,
     spacing: [1, 1, 2, 3][rng.below(4)],
     padding: paddings[rng.below(paddings.size)],
     fill: if rng.below(2) == 0 { :constant } else { Fill.all[rng.below(Fill.all.size)] },

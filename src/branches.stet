@@ -1,0 +1,107 @@
+// Combining stages side by side, and finding the crops that line them up.
+
+part of footprint
+
+// The branches don't line up, but they will if each gets the crop that has its index.
+pub data Misaligned { crops: List<Crop> }
+
+pub Misaligned is Shown {
+  fn text(self) -> Text {
+    var message = "the branches don't line up"
+    for branch, crop in @crops {
+      if not crop.is_empty() { message.add("; crop {crop} of branch {branch}") }
+    }
+
+    message
+  }
+}
+
+// No crops can line this branch up with branch 0.
+pub data Unalignable { branch: Size, obstacle: Obstacle }
+
+pub type Obstacle = different_stride | half_position_apart
+
+pub Unalignable is Shown {
+  fn text(self) -> Text {
+    reason = match @obstacle {
+      :different_stride => "their strides differ"
+      :half_position_apart => "one's outputs fall on input positions, and the other's between them"
+    }
+
+    "no crop lines up branches 0 and {@branch}, since {reason}"
+  }
+}
+
+// Returns the stage that gives one input to all the branches, and makes each output from the
+// branches' outputs with the same index, as a sum or a stack of channels does.
+//
+// The branches have to line up: those outputs stand for the same input position, and there are
+// equally many in each branch, for any input that's long enough for them all.
+pub fn Stage.side_by_side(branches: [Stage]) -> Stage fails Misaligned | Unalignable {
+  require not branches.is_empty()
+
+  if not all_line_up(branches) { fail Misaligned { crops: aligning_crops(branches) } }
+
+  var whole = branches[0]
+  for branch in branches { whole = whole.merged(branch) }
+  whole
+}
+
+fn all_line_up(branches: [Stage]) -> Bool {
+  require not branches.is_empty()
+
+  branches.all(branch => branch.lines_up_with(branches[0]))
+}
+
+fn Stage.lines_up_with(self, other: Stage) -> Bool {
+  @stride == other.stride and @origin_halves == other.origin_halves and @needed == other.needed
+}
+
+// Joins two stages that line up.
+fn Stage.merged(self, other: Stage) -> Stage {
+  Stage {
+    ..self,
+    min_input_size: max(@min_input_size, other.min_input_size),
+    first_read: min(@first_read, other.first_read),
+    last_read: max(@last_read, other.last_read),
+  }
+}
+
+// Returns the smallest crops that line the branches up.
+fn aligning_crops(branches: [Stage]) -> List<Crop> fails Unalignable {
+  require not branches.is_empty()
+
+  var origin = branches[0].origin_halves, trail = branches[0].trail_halves()
+  for index, branch in branches {
+    if obstacle_between(branches[0], branch) is some(obstacle) {
+      fail Unalignable { branch: index, obstacle }
+    }
+
+    origin = max(origin, branch.origin_halves)
+    trail = max(trail, branch.trail_halves())
+  }
+
+  branches.map(branch => branch.crop_to(origin, trail))
+}
+
+// A crop keeps the stride, and moves the origin by whole positions.
+fn obstacle_between(a: Stage, b: Stage) -> Obstacle? {
+  if a.stride != b.stride { return :different_stride }
+  if (a.origin_halves - b.origin_halves) % 2 != 0 { return :half_position_apart }
+  none
+}
+
+// Returns twice the input that an output needs from the position that it stands for onward. The
+// origin says how near the start of the input the outputs get, and this says that of the end.
+fn Stage.trail_halves(self) -> Int { 2 * @needed - @origin_halves }
+
+// Returns the crop that gives the stage this origin and trail. It's of the output if it can be,
+// since a crop of the input moves the padding, and so changes the values near the edges.
+fn Stage.crop_to(self, origin_halves: Offset, trail_halves: Int) -> Crop {
+  require origin_halves >= @origin_halves, trail_halves >= @trail_halves()
+
+  before = (origin_halves - @origin_halves) / 2
+  after = Int((i128(trail_halves) - @trail_halves()) / 2)
+  if before % @stride != 0 or after % @stride != 0 { return Crop { side: :input, before, after } }
+  Crop { side: :output, before: before / @stride, after: after / @stride }
+}
