@@ -64,6 +64,8 @@ fn Stage.merged(self, other: Stage) -> Stage {
     min_input_size: max(@min_input_size, other.min_input_size),
     first_read: min(@first_read, other.first_read),
     last_read: max(@last_read, other.last_read),
+    context_before: max(@context_before, other.context_before),
+    context_end: max(@context_end, other.context_end),
   }
 }
 

@@ -34,5 +34,7 @@ fn cropping(before: Count, after: Count) -> Stage fails TooLarge {
     first_read: before,
     last_read: before,
     origin_halves: to_offset(2 * before),
+    context_before: 0,
+    context_end: needed,
   }
 }

@@ -19,13 +19,26 @@ pub type Stage {
   last_read: Offset,
   // Twice the position that the output stands for.
   origin_halves: Offset,
+  // An input that covers -context_before..context_end keeps the output clear of every stage's
+  // padding. That can be more than it reads, since a crop moves later padding inward.
+  context_before: Size,
+  context_end: Offset,
 } where needed <= min_input_size and first_read <= last_read
 
 pub Stage is Equal
 
 // Returns the stage that passes its input on unchanged, such as a skip connection.
 pub fn Stage.identity() -> Stage {
-  Stage { stride: 1, min_input_size: 1, needed: 1, first_read: 0, last_read: 0, origin_halves: 0 }
+  Stage {
+    stride: 1,
+    min_input_size: 1,
+    needed: 1,
+    first_read: 0,
+    last_read: 0,
+    origin_halves: 0,
+    context_before: 0,
+    context_end: 1,
+  }
 }
 
 // Returns the stage that feeds this one's output to `next`.
@@ -34,13 +47,21 @@ pub fn Stage.then(self, next: Stage) -> Stage fails TooLarge {
   scale = i128(@stride)
   Stage {
     stride: to_offset(next.stride * scale),
-    min_input_size: to_offset(max(@needed + (next.min_input_size - 1) * scale, @min_input_size)),
-    needed: to_offset(@needed + (next.needed - 1) * scale),
+    min_input_size: to_offset(max(@size_for(next.min_input_size), @min_input_size)),
+    needed: to_offset(@size_for(next.needed)),
     first_read: to_offset(@first_read + next.first_read * scale),
     last_read: to_offset(@last_read + next.last_read * scale),
     origin_halves: to_offset(@origin_halves + next.origin_halves * scale),
+    // The output has to be clear of next's padding, and all that it reads has to be clear of ours.
+    context_before: to_offset(
+      max(next.context_before * scale, @context_before - next.first_read * scale)
+    ),
+    context_end: to_offset(max(@size_for(next.context_end), @context_end + next.last_read * scale)),
   }
 }
+
+// Returns the input size at which the last of so many outputs fits.
+fn Stage.size_for(self, outputs: Offset) -> i128 { @needed + i128(outputs - 1) * @stride }
 
 // Returns the stage that runs these one after another.
 pub fn Stage.series(stages: [Stage]) -> Stage fails TooLarge {

@@ -82,5 +82,7 @@ pub fn Stage.new(window: Window) -> Stage fails TooLarge {
     first_read: to_offset(first_read),
     last_read: to_offset(last_read),
     origin_halves: to_offset(halves_to_anchor - 2 * i128(before)),
+    context_before: to_offset(-first_read),
+    context_end: to_offset(last_read + 1),
   }
 }

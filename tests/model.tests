@@ -17,6 +17,8 @@ pub fn Network.cropped(self, crop: Crop) -> Network {
 }
 
 pub data Sample {
+  // A hash of the values that it was made from, in order.
+  value: u64,
   // The input positions that went into it.
   sources: Set<Int>,
   // The input position that its anchors lead back to, or none if they lead into padding.
@@ -25,6 +27,7 @@ pub data Sample {
 
 pub fn signal(size: Size) -> List<Sample> {
   List.filled_by(size, position => Sample {
+    value: u64(position),
     sources: Set.of([position]),
     stands_for: F64(position),
   })
@@ -112,9 +115,13 @@ fn border(fill: Fill, inward: [Sample], amount: Int) -> List<Sample> {
 }
 
 fn mix(samples: [Sample]) -> Sample {
-  var sources = Set<Int>()
-  for sample in samples { sources.add_all(sample.sources) }
-  Sample { sources }
+  var value: u64 = 0xcbf2_9ce4_8422_2325, sources = Set<Int>()
+  for sample in samples {
+    value = (value.rotate_left(23) ^ sample.value) *% 0x9e37_79b9_7f4a_7c15
+    sources.add_all(sample.sources)
+  }
+
+  Sample { value, sources }
 }
 
 fn padded_letters(fill: Fill) -> Text {

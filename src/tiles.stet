@@ -1,0 +1,44 @@
+// Cutting a job along one axis into tiles that can be run separately.
+
+part of footprint
+
+// One piece of a job. Run the stages on just `input`, with their usual padding, as if it were all
+// there is. The part `keep` of what comes out is the part `output` of the whole job's result.
+pub data Tile { input: Span, keep: Span, output: Span }
+
+pub Tile is Shown {
+  fn text(self) -> Text { "read {@input}, keep {@keep}, write {@output}" }
+}
+
+// The tiles of a job, numbered from 0. Each is worked out when it's asked for.
+pub type Tiling { stage: Stage, input_size: Size, tile_size: Positive }
+
+// Cuts a job into tiles of `tile_size` outputs each. The last may have fewer.
+pub fn Stage.tiles(self, input_size: Size, tile_size: Positive) -> Tiling {
+  Tiling { stage: self, input_size, tile_size }
+}
+
+pub fn Tiling.count(self) -> Count { @output_size().ceil_div(@tile_size) }
+
+pub fn Tiling.tile(self, index: Count) -> Tile {
+  require index < @count()
+
+  start = index * @tile_size
+  @stage.tile_for(@input_size, Span(start, start + min(@tile_size, @output_size() - start)))
+}
+
+fn Tiling.output_size(self) -> Count { @stage.output_size(@input_size) }
+
+fn Stage.tile_for(self, input_size: Size, output: Span) -> Tile {
+  require output.start < output.end <= @output_size(input_size)
+
+  // The tile starts a whole number of strides in, so that its windows fall where the job's do. It
+  // starts early enough to give the first output its context, and to be a long enough input.
+  with_context = max(output.start - @context_before.ceil_div(@stride), 0)
+  skipped = min(with_context, (input_size - @min_input_size) / @stride)
+  start = skipped * @stride
+
+  context_end = i128(output.end - 1) * @stride + @context_end
+  end = Int(min(max(context_end, start + @min_input_size), input_size))
+  Tile { input: Span(start, end), keep: Span(output.start - skipped, output.end - skipped), output }
+}

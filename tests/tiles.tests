@@ -1,0 +1,71 @@
+import footprint { Crop, Span, Stage, Window }
+import ./model
+import ./networks { trials }
+
+fn described(stage: Stage, input_size: Size, tile_size: Int) -> List<Text> {
+  tiling = stage.tiles(input_size, tile_size)
+  List.filled_by(tiling.count(), index => "{tiling.tile(index)}")
+}
+
+test "a blur's tiles overlap by its radius" {
+  expect described(Stage(Window { size: 5, padding: :centered, fill: :reflect }), 25, 10) == [
+    "read 0..12, keep 0..10, write 0..10",
+    "read 8..22, keep 2..12, write 10..20",
+    "read 18..25, keep 2..7, write 20..25",
+  ]
+}
+
+test "an unpadded stage's tiles keep all that they work out" {
+  expect described(Stage(Window { size: 3, stride: 2 }), 14, 3)
+    == ["read 0..7, keep 0..3, write 0..3", "read 6..13, keep 0..3, write 3..6"]
+}
+
+test "a tile starts on a multiple of the stride" {
+  stage = Stage(Window { size: 3, stride: 4, padding: :centered })
+  expect stage.input_span(40, Span(5, 10)) == Span(19, 38)
+  expect described(stage, 40, 5)[1] == "read 16..38, keep 1..6, write 5..10"
+}
+
+test "a tile allows for padding that comes after a crop" {
+  blur = Stage(Window { size: 3, padding: :centered })
+  stage = blur.cropped(Crop { side: :input, before: 5, after: 5 })
+  expect described(stage, 40, 10)[1] == "read 9..31, keep 1..11, write 10..20"
+}
+
+test "a tile of nothing but padding still gets an input" {
+  expect described(Stage(Window { size: 1, padding: :explicit(3, 3) }), 3, 3) == [
+    "read 0..1, keep 0..3, write 0..3",
+    "read 0..3, keep 3..6, write 3..6",
+    "read 2..3, keep 4..7, write 6..9",
+  ]
+}
+
+test "a job with no outputs has no tiles" {
+  expect described(Stage(Window { size: 5 }), each(0, 4), 3).is_empty()
+}
+
+test "the largest input can be cut into the smallest tiles, or the largest" {
+  (stage, size) = (Stage(Window { size: 3, padding: :full }), 1 << 56)
+  expect stage.tiles(size, 1).count() == size + 2
+  expect stage.tiles(size, 1).tile(size + 1).input == Span(size - 1, size)
+  expect stage.tiles(size, Int.max_value()).tile(0).output == Span(0, size + 2)
+}
+
+test "tiles that are run separately give the whole job's values, each once" (seed: u64) {
+  for trial in trials(seed) {
+    input = model.signal(trial.input_size)
+    whole = model.run(trial.network, input).map(sample => sample.value)
+    for tile_size in [1, 2, 7] {
+      tiling = trial.stage.tiles(trial.input_size, tile_size)
+      var stitched = List<u64>()
+      for index in 0..tiling.count() {
+        tile = tiling.tile(index)
+        samples = model.run(trial.network, input[tile.input.start..tile.input.end])
+        expect tile.output == Span(stitched.size, stitched.size + tile.keep.size())
+        for sample in samples[tile.keep.start..tile.keep.end] { stitched.push(sample.value) }
+      }
+
+      expect stitched == whole
+    }
+  }
+}
