@@ -1,0 +1,69 @@
+// Stages over several axes, such as an image's rows and columns.
+//
+// A shape has a size for each axis, and a region has a span for each.
+
+part of footprint
+
+pub data Grid { axes: List<Stage> }
+
+// A grid was given a shape, a region, crops or another grid with a different number of axes.
+pub data WrongAxisCount { expected: Size, found: Size }
+
+pub WrongAxisCount is Shown {
+  fn text(self) -> Text {
+    "expected {@expected.with_noun("axis", "axes")}, but found {@found}"
+  }
+}
+
+pub fn Grid.new(axes: [Stage]) -> Grid { Grid { axes } }
+
+// Returns the grid that has the same stage along every axis, as a square filter does.
+pub fn Grid.uniform(axis_count: Size, stage: Stage) -> Grid {
+  Grid { axes: List.filled(axis_count, stage) }
+}
+
+// Returns the grid that feeds this one's output to `next`.
+pub fn Grid.then(self, next: Grid) -> Grid fails WrongAxisCount | TooLarge {
+  @check_axis_count(next.axes.size)
+  Grid { axes: List.filled_by(@axes.size, axis => @axes[axis].then(next.axes[axis])) }
+}
+
+// Returns the grid that runs these one after another.
+pub fn Grid.series(grids: [Grid]) -> Grid fails WrongAxisCount | TooLarge {
+  require not grids.is_empty()
+
+  var whole = grids[0]
+  for grid in grids[1..] { whole = whole.then(grid) }
+  whole
+}
+
+// Returns this grid with a crop along each axis.
+pub fn Grid.cropped(self, crops: [Crop]) -> Grid fails WrongAxisCount | TooLarge {
+  @check_axis_count(crops.size)
+  Grid { axes: List.filled_by(@axes.size, axis => @axes[axis].cropped(crops[axis])) }
+}
+
+pub fn Grid.output_shape(self, input_shape: [Size]) -> List<Count> fails WrongAxisCount {
+  @check_axis_count(input_shape.size)
+  List.filled_by(@axes.size, axis => @axes[axis].output_size(input_shape[axis]))
+}
+
+// Returns a region that contains every input position that can affect these outputs.
+pub fn Grid.input_region(self, input_shape: [Size], outputs: [Span]) -> List<Span>
+    fails WrongAxisCount | OutOfRange {
+  @check_axis_count(input_shape.size)
+  @check_axis_count(outputs.size)
+  List.filled_by(@axes.size, axis => @axes[axis].input_span(input_shape[axis], outputs[axis]))
+}
+
+// Returns a region that contains every output that these input positions can affect.
+pub fn Grid.output_region(self, input_shape: [Size], inputs: [Span]) -> List<Span>
+    fails WrongAxisCount | OutOfRange {
+  @check_axis_count(input_shape.size)
+  @check_axis_count(inputs.size)
+  List.filled_by(@axes.size, axis => @axes[axis].output_span(input_shape[axis], inputs[axis]))
+}
+
+fn Grid.check_axis_count(self, found: Size) fails WrongAxisCount {
+  if found != @axes.size { fail WrongAxisCount { expected: @axes.size, found } }
+}
