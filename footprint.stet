@@ -7,4 +7,5 @@ pub module
 
 must not panic
 
-part src/numbers, src/window, src/stage, src/spans, src/crops, src/branches, src/tiles, src/grids
+part src/numbers, src/window, src/stage, src/spans, src/crops, src/branches, src/tiles
+part src/grids, src/grid_branches

@@ -41,10 +41,7 @@ pub fn Stage.side_by_side(branches: [Stage]) -> Stage fails Misaligned | Unalign
   require not branches.is_empty()
 
   if not all_line_up(branches) { fail Misaligned { crops: aligning_crops(branches) } }
-
-  var whole = branches[0]
-  for branch in branches { whole = whole.merged(branch) }
-  whole
+  merge(branches)
 }
 
 fn all_line_up(branches: [Stage]) -> Bool {
@@ -57,21 +54,26 @@ fn Stage.lines_up_with(self, other: Stage) -> Bool {
   @stride == other.stride and @origin_halves == other.origin_halves and @needed == other.needed
 }
 
-// Joins two stages that line up.
-fn Stage.merged(self, other: Stage) -> Stage {
-  Stage {
-    ..self,
-    min_input_size: max(@min_input_size, other.min_input_size),
-    first_read: min(@first_read, other.first_read),
-    last_read: max(@last_read, other.last_read),
-    context_before: max(@context_before, other.context_before),
-    context_end: max(@context_end, other.context_end),
+// Joins branches that line up.
+fn merge(branches: [Stage]) -> Stage {
+  require not branches.is_empty()
+
+  var whole = branches[0]
+  for branch in branches {
+    whole.min_input_size = max(whole.min_input_size, branch.min_input_size)
+    whole.first_read = min(whole.first_read, branch.first_read)
+    whole.last_read = max(whole.last_read, branch.last_read)
+    whole.context_before = max(whole.context_before, branch.context_before)
+    whole.context_end = max(whole.context_end, branch.context_end)
   }
+
+  whole
 }
 
 // Returns the smallest crops that line the branches up.
 fn aligning_crops(branches: [Stage]) -> List<Crop> fails Unalignable {
   require not branches.is_empty()
+  claim if succeeds { result.size == branches.size }
 
   var origin = branches[0].origin_halves, trail = branches[0].trail_halves()
   for index, branch in branches {

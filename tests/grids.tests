@@ -1,4 +1,6 @@
-import footprint { Crop, Grid, OutOfRange, Span, Stage, Window, WrongAxisCount }
+import footprint {
+  Crop, Grid, GridMisaligned, GridUnalignable, OutOfRange, Span, Stage, Window, WrongAxisCount,
+}
 
 fn filter(rows: Int, columns: Int) -> Grid {
   Grid([Stage(Window { size: rows }), Stage(Window { size: columns })])
@@ -23,10 +25,41 @@ test "a region that goes past the end of any axis is refused" {
 test "the wrong number of axes is refused" {
   (grid, span) = (filter(3, 3), Span(0, 1))
   expect grid.then(Grid.uniform(3, Stage.identity())) fails WrongAxisCount { expected: 2, found: 3 }
+  expect Grid.side_by_side([grid, Grid([])]) fails WrongAxisCount { found: 0, .. }
   expect grid.cropped([Crop {}]) fails WrongAxisCount { found: 1, .. }
   expect grid.output_shape([9]) fails WrongAxisCount { found: 1, .. }
   expect grid.input_region([9], [span, span]) fails WrongAxisCount { found: 1, .. }
   expect grid.input_region([9, 9], [span]) fails WrongAxisCount { found: 1, .. }
   expect grid.output_region([9, 9, 9], [span, span]) fails WrongAxisCount { found: 3, .. }
   expect grid.output_region([9, 9], []) fails WrongAxisCount { found: 0, .. }
+}
+
+fn refusal(branches: [Grid]) -> Text {
+  _ = Grid.side_by_side(branches) catch problem { return "{problem}" }
+  "accepted"
+}
+
+fn suggested_crops(branches: [Grid]) -> List<List<Crop>> {
+  _ = Grid.side_by_side(branches) catch GridMisaligned(refused) { return refused.crops }
+  []
+}
+
+test "one refusal has the crops for every branch and axis" {
+  branches = [filter(1, 7), filter(3, 1), filter(1, 1)]
+  (rows, columns) = (Crop { before: 1, after: 1 }, Crop { before: 3, after: 3 })
+  crops = suggested_crops(branches)
+  expect crops == [[rows, Crop {}], [Crop {}, columns], [rows, columns]]
+
+  cropped = List.filled_by(3, branch => branches[branch].cropped(crops[branch]))
+  expect Grid.side_by_side(cropped) == filter(3, 7)
+}
+
+test "no crop is offered if any axis is beyond help" {
+  expect Grid.side_by_side([filter(1, 1), filter(3, 2)]) fails GridUnalignable { axis: 1, .. }
+}
+
+test "a refusal names the axis" {
+  expect refusal([filter(1, 1), filter(1, 3)]).ends_with("of the output of branch 0 along axis 1")
+  expect refusal([filter(1, 1), filter(2, 1)]).starts_with("along axis 0, no crop lines up")
+  expect refusal([Grid([Stage.identity()]), filter(1, 1)]) == "expected 1 axis, but found 2"
 }

@@ -1,0 +1,49 @@
+// Combining grids side by side.
+
+part of footprint
+
+// The branches don't line up, but they will if each is cropped by the list that has its index.
+pub data GridMisaligned { crops: List<List<Crop>> }
+
+pub GridMisaligned is Shown {
+  fn text(self) -> Text {
+    var message = "the branches don't line up"
+    for branch, crops in @crops {
+      for axis, crop in crops {
+        if not crop.is_empty() {
+          message.add("; crop {crop} of branch {branch} along axis {axis}")
+        }
+      }
+    }
+
+    message
+  }
+}
+
+// No crops can line the branches up along this axis.
+pub data GridUnalignable { axis: Size, cause: Unalignable }
+
+pub GridUnalignable is Shown {
+  fn text(self) -> Text { "along axis {@axis}, {@cause}" }
+}
+
+// Does what `Stage.side_by_side` does, along every axis. A refusal has the crops for all the axes.
+pub fn Grid.side_by_side(branches: [Grid]) -> Grid
+    fails GridMisaligned | GridUnalignable | WrongAxisCount {
+  require not branches.is_empty()
+
+  for branch in branches { branches[0].check_axis_count(branch.axes.size) }
+
+  by_axis = List.filled_by(branches[0].axes.size, axis => branches.map(branch => branch.axes[axis]))
+  if by_axis.all(stages => all_line_up(stages)) {
+    return Grid { axes: by_axis.map(stages => merge(stages)) }
+  }
+
+  var crops = List.filled(branches.size, List<Crop>())
+  for axis, stages in by_axis {
+    along_axis = aligning_crops(stages) catch cause { fail GridUnalignable { axis, cause } }
+    for branch, crop in along_axis { crops[branch].push(crop) }
+  }
+
+  fail GridMisaligned { crops }
+}
