@@ -8,4 +8,4 @@ pub module
 must not panic
 
 part src/numbers, src/window, src/stage, src/spans, src/crops, src/branches, src/tiles
-part src/grids, src/grid_branches
+part src/grids, src/grid_branches, src/grid_tiles

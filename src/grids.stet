@@ -15,6 +15,13 @@ pub WrongAxisCount is Shown {
   }
 }
 
+// A shape has a size that's out of range, such as a negative one, or 0 for a tile.
+pub data BadSize { axis: Size, size: Int }
+
+pub BadSize is Shown {
+  fn text(self) -> Text { "the size {@size} along axis {@axis} is out of range" }
+}
+
 pub fn Grid.new(axes: [Stage]) -> Grid { Grid { axes } }
 
 // Returns the grid that has the same stage along every axis, as a square filter does.
@@ -43,27 +50,37 @@ pub fn Grid.cropped(self, crops: [Crop]) -> Grid fails WrongAxisCount | TooLarge
   Grid { axes: List.filled_by(@axes.size, axis => @axes[axis].cropped(crops[axis])) }
 }
 
-pub fn Grid.output_shape(self, input_shape: [Size]) -> List<Count> fails WrongAxisCount {
-  @check_axis_count(input_shape.size)
+pub fn Grid.output_shape(self, input_shape: [Int]) -> List<Int> fails WrongAxisCount | BadSize {
+  @check_shape(input_shape, 0, max_size)
   List.filled_by(@axes.size, axis => @axes[axis].output_size(input_shape[axis]))
 }
 
 // Returns a region that contains every input position that can affect these outputs.
-pub fn Grid.input_region(self, input_shape: [Size], outputs: [Span]) -> List<Span>
-    fails WrongAxisCount | OutOfRange {
-  @check_axis_count(input_shape.size)
+pub fn Grid.input_region(self, input_shape: [Int], outputs: [Span]) -> List<Span>
+    fails WrongAxisCount | BadSize | OutOfRange {
+  @check_shape(input_shape, 0, max_size)
   @check_axis_count(outputs.size)
   List.filled_by(@axes.size, axis => @axes[axis].input_span(input_shape[axis], outputs[axis]))
 }
 
 // Returns a region that contains every output that these input positions can affect.
-pub fn Grid.output_region(self, input_shape: [Size], inputs: [Span]) -> List<Span>
-    fails WrongAxisCount | OutOfRange {
-  @check_axis_count(input_shape.size)
+pub fn Grid.output_region(self, input_shape: [Int], inputs: [Span]) -> List<Span>
+    fails WrongAxisCount | BadSize | OutOfRange {
+  @check_shape(input_shape, 0, max_size)
   @check_axis_count(inputs.size)
   List.filled_by(@axes.size, axis => @axes[axis].output_span(input_shape[axis], inputs[axis]))
 }
 
 fn Grid.check_axis_count(self, found: Size) fails WrongAxisCount {
   if found != @axes.size { fail WrongAxisCount { expected: @axes.size, found } }
+}
+
+// Shapes are lists of plain Ints, which callers would otherwise have to convert item by item.
+fn Grid.check_shape(self, shape: [Int], least: Int, most: Int) fails WrongAxisCount | BadSize {
+  claim succeeds == (shape.size == @axes.size and every size in shape { least <= size <= most })
+
+  @check_axis_count(shape.size)
+  for axis, size in shape {
+    if not (least <= size <= most) { fail BadSize { axis, size } }
+  }
 }

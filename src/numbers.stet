@@ -16,7 +16,7 @@ pub type Length = Int where 1 <= it <= max_size
 pub data TooLarge {}
 
 pub TooLarge is Shown {
-  fn text(self) -> Text { "a stride, a distance or a number of tiles is over 2^56" }
+  fn text(self) -> Text { "a stride, a distance or a number of tiles is too large" }
 }
 
 fn to_offset(number: i128) -> Offset fails TooLarge {

@@ -1,5 +1,6 @@
 import footprint {
-  Crop, Grid, GridMisaligned, GridUnalignable, OutOfRange, Span, Stage, Window, WrongAxisCount,
+  BadSize, Crop, Grid, GridMisaligned, GridUnalignable, OutOfRange, Span, Stage, TooLarge, Window,
+  WrongAxisCount,
 }
 
 fn filter(rows: Int, columns: Int) -> Grid {
@@ -26,12 +27,20 @@ test "the wrong number of axes is refused" {
   (grid, span) = (filter(3, 3), Span(0, 1))
   expect grid.then(Grid.uniform(3, Stage.identity())) fails WrongAxisCount { expected: 2, found: 3 }
   expect Grid.side_by_side([grid, Grid([])]) fails WrongAxisCount { found: 0, .. }
+  expect grid.tiles([9], [2, 2]) fails WrongAxisCount { found: 1, .. }
+  expect grid.tiles([9, 9], [2]) fails WrongAxisCount { found: 1, .. }
   expect grid.cropped([Crop {}]) fails WrongAxisCount { found: 1, .. }
   expect grid.output_shape([9]) fails WrongAxisCount { found: 1, .. }
   expect grid.input_region([9], [span, span]) fails WrongAxisCount { found: 1, .. }
   expect grid.input_region([9, 9], [span]) fails WrongAxisCount { found: 1, .. }
   expect grid.output_region([9, 9, 9], [span, span]) fails WrongAxisCount { found: 3, .. }
   expect grid.output_region([9, 9], []) fails WrongAxisCount { found: 0, .. }
+}
+
+test "a size that's out of range is refused" {
+  expect filter(3, 3).output_shape([9, -1]) fails BadSize { axis: 1, size: -1 }
+  expect filter(3, 3).output_shape([(1 << 56) + 1, 9]) fails BadSize { axis: 0, .. }
+  expect filter(3, 3).tiles([9, 9], [0, 4]) fails BadSize { axis: 0, size: 0 }
 }
 
 fn refusal(branches: [Grid]) -> Text {
@@ -62,4 +71,44 @@ test "a refusal names the axis" {
   expect refusal([filter(1, 1), filter(1, 3)]).ends_with("of the output of branch 0 along axis 1")
   expect refusal([filter(1, 1), filter(2, 1)]).starts_with("along axis 0, no crop lines up")
   expect refusal([Grid([Stage.identity()]), filter(1, 1)]) == "expected 1 axis, but found 2"
+}
+
+test "tiles go along a row before they go down" {
+  tiling = filter(3, 5).tiles([12, 34], [4, 10])
+  expect tiling.count() == 9
+  expect tiling.tile(5).map(part => part.output) == [Span(4, 8), Span(20, 30)]
+  expect tiling.tile(5).map(part => part.input) == [Span(4, 10), Span(20, 34)]
+}
+
+test "too many tiles are refused, unless an empty axis means that there are none" {
+  (grid, huge) = (Grid.uniform(3, Stage.identity()), 1 << 56)
+  expect grid.tiles([huge, huge, 1], [1, 1, 1]) fails TooLarge {}
+  expect grid.tiles([huge, huge, 0], [1, 1, 1]).count() == 0
+}
+
+type Small = Int where 1 <= it <= 9
+
+test "a volume's tiles cover each output once" (sizes: [Small; 3], tile: [Small; 3]) {
+  windows = [Window { size: 2 }, Window { size: 3, stride: 2, padding: :full }, Window { size: 1 }]
+  grid = Grid(windows.map(window => Stage(window)))
+  input_shape = [Int(sizes[0]), sizes[1], sizes[2]]
+  tiling = grid.tiles(input_shape, [tile[0], tile[1], tile[2]])
+  shape = grid.output_shape(input_shape)
+  var writes = List.filled(shape[0], List.filled(shape[1], List.filled(shape[2], 0)))
+  for index in 0..tiling.count() {
+    spans = tiling.tile(index).map(part => part.output)
+    for z in spans[0].start..spans[0].end {
+      for y in spans[1].start..spans[1].end {
+        for x in spans[2].start..spans[2].end { writes[z][y][x] += 1 }
+      }
+    }
+  }
+
+  expect writes.all(plane => plane.all(row => row.all(count => count == 1)))
+}
+
+test "one grid's output shape can be another's input shape" {
+  shape = [20, 30]
+  expect filter(3, 3).output_shape(filter(3, 3).output_shape(shape)) == [16, 26]
+  expect filter(3, 3).tiles(shape, shape).count() == 1
 }
