@@ -39,6 +39,8 @@ pub Unalignable is Shown {
 // equally many in each branch, for any input that's long enough for them all.
 pub fn Stage.side_by_side(branches: [Stage]) -> Stage fails Misaligned | Unalignable {
   require not branches.is_empty()
+  claim succeeds == every branch in branches { branch.lines_up_with(branches[0]) }
+  claim if succeeds { result.joins(branches) }
 
   if not all_line_up(branches) { fail Misaligned { crops: aligning_crops(branches) } }
   merge(branches)
@@ -57,9 +59,14 @@ fn Stage.lines_up_with(self, other: Stage) -> Bool {
 // Joins branches that line up.
 fn merge(branches: [Stage]) -> Stage {
   require not branches.is_empty()
+  claim result.joins(branches)
 
   var whole = branches[0]
-  for branch in branches {
+  for index, branch in branches {
+    invariant whole.lines_up_with(branches[0])
+    invariant every done in branches[..index] { whole.encloses(done) }
+    invariant any other in branches { other.min_input_size == whole.min_input_size }
+
     whole.min_input_size = max(whole.min_input_size, branch.min_input_size)
     whole.first_read = min(whole.first_read, branch.first_read)
     whole.last_read = max(whole.last_read, branch.last_read)
@@ -108,4 +115,21 @@ fn Stage.crop_to(self, origin_halves: Offset, trail_halves: Int) -> Crop {
   after = Int((i128(trail_halves) - @trail_halves()) / 2)
   if before % @stride != 0 or after % @stride != 0 { return Crop { side: :input, before, after } }
   Crop { side: :output, before: before / @stride, after: after / @stride }
+}
+
+// The claims above are written in terms of these definitions.
+
+spec fn Stage.joins(self, branches: [Stage]) -> Bool {
+  branches.size > 0
+    and @lines_up_with(branches[0])
+    and (every branch in branches { @encloses(branch) })
+    and any branch in branches { branch.min_input_size == @min_input_size }
+}
+
+spec fn Stage.encloses(self, branch: Stage) -> Bool {
+  @min_input_size >= branch.min_input_size
+    and @first_read <= branch.first_read
+    and @last_read >= branch.last_read
+    and @context_before >= branch.context_before
+    and @context_end >= branch.context_end
 }

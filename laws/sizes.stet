@@ -1,0 +1,78 @@
+// Output sizes are those of running the stages one after another.
+
+part of footprint
+
+pub proof fn output_size_is_right(network: Network, input_size: Size) {
+  require network.is_built()
+  claim network.stage.output_size(input_size) == network.outputs(input_size)
+
+  sizes_agree(network, input_size)
+}
+
+// This is `output_size` for an input of any size, since one partway through a chain has no limit.
+spec fn Stage.outputs(self, input_size: Int) -> Int {
+  claim result >= 0 and (result > 0) == (input_size >= @min_input_size)
+
+  if input_size < @min_input_size { 0 } else { (input_size - @needed) / @stride + 1 }
+}
+
+proof fn sizes_agree(network: Network, input_size: Int) {
+  require network.is_built()
+  claim network.stage.outputs(input_size) == network.outputs(input_size)
+
+  match network.wiring {
+    :window(window) => window_size(window, network.stage, input_size)
+    :crop(_, _) => {}
+    :series(first, second) => {
+      sizes_agree(first, input_size)
+      sizes_agree(second, first.outputs(input_size))
+      series_size(first.stage, second.stage, network.stage, input_size)
+    }
+    :side_by_side(branches) => {
+      branches_are_joined(network, branches)
+      prove every branch in branches {
+        branch.stage.outputs(input_size) == branch.outputs(input_size)
+      } by {
+        sizes_agree(branch, input_size)
+      }
+    }
+  }
+}
+
+proof fn window_size(window: Window, stage: Stage, input_size: Int) {
+  require Stage.new(window) returns made and made == stage
+  claim stage.outputs(input_size) == window.outputs(input_size)
+}
+
+proof fn series_size(first: Stage, second: Stage, whole: Stage, input_size: Int) {
+  require first.then(second) returns made and made == whole
+  claim whole.outputs(input_size) == second.outputs(first.outputs(input_size))
+
+  between = first.outputs(input_size)
+  count = second.outputs(between)
+  has_output(first, input_size, second.min_input_size - 1)
+  if count > 0 {
+    has_output(second, between, count - 1)
+    has_output(second, between, count)
+    has_output(first, input_size, (count - 1) * second.stride + second.needed - 1)
+    has_output(first, input_size, count * second.stride + second.needed - 1)
+    has_output(whole, input_size, count - 1)
+    has_output(whole, input_size, count)
+  }
+}
+
+// This says which outputs there are, without dividing.
+proof fn has_output(stage: Stage, input_size: Int, output: Int) {
+  claim if input_size >= stage.min_input_size {
+    (output < stage.outputs(input_size)) == (output * stage.stride + stage.needed <= input_size)
+  }
+}
+
+proof fn branches_are_joined(network: Network, branches: [Network]) {
+  require network.is_built(), network.wiring is :side_by_side(parts) and parts == branches
+  claim every branch in branches {
+    network.stage.lines_up_with(branch.stage) and network.stage.encloses(branch.stage)
+  }
+
+  claim any branch in branches { branch.stage.min_input_size == network.stage.min_input_size }
+}
