@@ -65,3 +65,61 @@ spec fn Window.after(self) -> Int {
     :explicit(_, after) => after
   }
 }
+
+// One way back from an output: the tap to take at each window, and the branch at each fork. An
+// input can affect an output just if some route leads to it.
+type Route = tap(Count) | series(Route, Route) | branch(Size, Route)
+
+// The input that a route leads to. It's none if the route ends in constant padding, or doesn't fit
+// the network.
+spec fn Network.source(self, input_size: Int, output: Int, route: Route) -> Int? {
+  match @wiring {
+    :window(window) => if route is :tap(tap) {
+      window.source(input_size, output, tap)
+    } else {
+      none
+    }
+    :crop(before, _) => output + before
+    :series(first, second) => {
+      :series(first_route, second_route) = route else return none
+      middle = try second.source(first.outputs(input_size), output, second_route)
+      first.source(input_size, middle, first_route)
+    }
+    :side_by_side(branches) => {
+      :branch(index, rest) = route else return none
+      if index < branches.size { branches[index].source(input_size, output, rest) } else { none }
+    }
+  }
+}
+
+spec fn Window.source(self, input_size: Int, output: Int, tap: Count) -> Int? {
+  if tap >= @size { return none }
+
+  position = output * @stride + tap * @spacing - @before()
+  if 0 <= position < input_size { return position }
+  match @fill {
+    :constant => none
+    :edge => if position < 0 { 0 } else { input_size - 1 }
+    :symmetric => mirrored(position, input_size, 1)
+    :reflect => mirrored(position, input_size, 0)
+  }
+}
+
+// Folds a position back over the edges until it's inside, which takes several folds if the padding
+// is longer than the input. `repeats` is 1 if a fold repeats the edge, and 0 if it doesn't.
+spec fn mirrored(position: Int, size: Int, repeats: Int) -> Int {
+  require repeats == 0 or repeats == 1
+
+  claim if size >= 1 { 0 <= result < size }
+  claim if size >= 1 and position < 0 { result <= -position - repeats }
+  claim if size >= 1 and position >= size { result >= 2 * (size - 1) - position + repeats }
+  decreases max(0, max(-position, position - size + 1))
+
+  if size <= 1 { return 0 }
+  if position < 0 { return mirrored(-position - repeats, size, repeats) }
+  if position >= size {
+    return mirrored(2 * (size - 1) - position + repeats, size, repeats)
+  }
+
+  position
+}

@@ -1,0 +1,124 @@
+// Reported spans leave out nothing that's connected.
+
+part of footprint
+
+// If any route leads from an output to an input, then the input is in the span that's reported for
+// that output, and the output is in the span that's reported for that input.
+pub proof fn spans_miss_nothing(
+  network: Network,
+  input_size: Size,
+  output: Count,
+  route: Route,
+  span: Span,
+) {
+  require network.is_built(), output < network.outputs(input_size)
+  claim if network.source(input_size, output, route) is some(input)
+      and span.has(output)
+      and span.end <= network.outputs(input_size) {
+    network.stage.input_span(input_size, span).has(input)
+  }
+
+  claim if network.source(input_size, output, route) is some(input)
+      and span.has(input)
+      and span.end <= input_size {
+    network.stage.output_span(input_size, span).has(output)
+  }
+
+  output_size_is_right(network, input_size)
+  source_is_read(network, input_size, output, route)
+  if network.source(input_size, output, route) is some(input) {
+    spans_have_reads(network.stage, input_size, output, input, span)
+  }
+}
+
+spec fn Stage.may_read(self, output: Int, input: Int) -> Bool {
+  output * @stride + @first_read <= input <= output * @stride + @last_read
+}
+
+proof fn spans_have_reads(stage: Stage, input_size: Size, output: Count, input: Count, span: Span) {
+  require output < stage.output_size(input_size), input < input_size, stage.may_read(output, input)
+  claim if span.has(output) and span.end <= stage.output_size(input_size) {
+    stage.input_span(input_size, span).has(input)
+  }
+
+  claim if span.has(input) and span.end <= input_size {
+    stage.output_span(input_size, span).has(output)
+  }
+
+  scaling_keeps_order(span.start, output, stage.stride)
+  scaling_keeps_order(output, span.end - 1, stage.stride)
+}
+
+proof fn source_is_read(network: Network, input_size: Int, output: Int, route: Route) {
+  require network.is_built(), 0 <= output < network.outputs(input_size)
+  claim if network.source(input_size, output, route) is some(input) {
+    0 <= input < input_size and network.stage.may_read(output, input)
+  }
+
+  match network.wiring {
+    :window(window) => if route is :tap(tap) {
+      tap_is_read(window, network.stage, input_size, output, tap)
+    }
+    :crop(_, _) => {}
+    :series(first, second) => if route is :series(first_route, second_route) {
+      between = first.outputs(input_size)
+      source_is_read(second, between, output, second_route)
+      if second.source(between, output, second_route) is some(middle) {
+        source_is_read(first, input_size, middle, first_route)
+        if first.source(input_size, middle, first_route) is some(input) {
+          reads_compose(first.stage, second.stage, network.stage, output, middle, input)
+        }
+      }
+    }
+    :side_by_side(branches) => if route is :branch(index, rest) and index < branches.size {
+      branch_has_all_outputs(network, branches, index, input_size)
+      source_is_read(branches[index], input_size, output, rest)
+    }
+  }
+}
+
+proof fn tap_is_read(window: Window, stage: Stage, input_size: Int, output: Int, tap: Count) {
+  require Stage.new(window) returns made and made == stage
+  require 0 <= output < window.outputs(input_size)
+  claim if window.source(input_size, output, tap) is some(input) {
+    0 <= input < input_size and stage.may_read(output, input)
+  }
+
+  window_size(window, stage, input_size)
+  has_output(stage, input_size, output)
+  scaling_keeps_order(tap, window.size - 1, window.spacing)
+}
+
+proof fn reads_compose(
+  first: Stage,
+  second: Stage,
+  whole: Stage,
+  output: Int,
+  middle: Int,
+  input: Int,
+) {
+  require first.then(second) returns made and made == whole
+  require second.may_read(output, middle), first.may_read(middle, input)
+  claim whole.may_read(output, input)
+
+  mul_monotonic(output * second.stride + second.first_read, middle, first.stride)
+  mul_monotonic(middle, output * second.stride + second.last_read, first.stride)
+}
+
+proof fn branch_has_all_outputs(
+  network: Network,
+  branches: [Network],
+  index: Size,
+  input_size: Int,
+) {
+  require network.is_built(), network.wiring is :side_by_side(parts) and parts == branches
+  require index < branches.size, network.outputs(input_size) > 0
+  claim branches[index].is_built()
+  claim branches[index].outputs(input_size) == network.outputs(input_size)
+  claim network.stage.lines_up_with(branches[index].stage)
+  claim network.stage.encloses(branches[index].stage)
+
+  branches_are_joined(network, branches)
+  sizes_agree(network, input_size)
+  sizes_agree(branches[index], input_size)
+}
