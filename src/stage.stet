@@ -23,7 +23,7 @@ pub type Stage {
   // padding. That can be more than it reads, since a crop moves later padding inward.
   context_before: Size,
   context_end: Offset,
-} where needed <= min_input_size and first_read <= last_read
+} where needed <= min_input_size and needed <= context_end and first_read <= last_read
 
 pub Stage is Equal
 

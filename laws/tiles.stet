@@ -1,0 +1,163 @@
+// Tiles cover each output once, and leave no seams.
+
+part of footprint
+
+// Each output is written by one tile and no other, and no tile writes anything else.
+pub proof fn tiles_cover_once(stage: Stage, input_size: Size, tile_size: Positive, output: Count) {
+  spec tiling = stage.tiles(input_size, tile_size)
+  spec is_output = output < stage.output_size(input_size)
+  spec owner = output / tile_size
+
+  claim if is_output { owner < tiling.count() }
+  claim every index in 0..tiling.count() {
+    tiling.tile(index).output.has(output) == (is_output and index == owner)
+  }
+}
+
+// Running the network on a tile's input gives all the outputs that the tile keeps. Every route from
+// one of them leads to the same input as it does in the whole job.
+pub proof fn tiles_have_no_seams(
+  network: Network,
+  input_size: Size,
+  tile_size: Positive,
+  index: Count,
+  offset: Count,
+  route: Route,
+) {
+  require network.is_built(), index < network.stage.tiles(input_size, tile_size).count()
+
+  spec tile = network.stage.tiles(input_size, tile_size).tile(index)
+
+  claim tile.input.end <= input_size and tile.keep.size() == tile.output.size()
+  claim tile.keep.end <= network.outputs(tile.input.size())
+  claim if offset < tile.output.size() {
+    shifted(network.source(tile.input.size(), tile.keep.start + offset, route), tile.input.start)
+      == network.source(input_size, tile.output.start + offset, route)
+  }
+
+  piece = network.stage.tiles(input_size, tile_size).tile(index)
+  sizes_agree(network, piece.input.size())
+  tile_shelters(network.stage, input_size, piece.output, piece.keep.end - 1)
+  if offset < piece.output.size() {
+    tile_shelters(network.stage, input_size, piece.output, piece.keep.start + offset)
+    cut_is_unseen(network, piece.cut(input_size), piece.keep.start + offset, route)
+  }
+}
+
+spec fn shifted(position: Int?, distance: Int) -> Int? { (try position) + distance }
+
+// A piece of an input that starts `skipped` strides in, and has `size` positions.
+spec data Cut { input_size: Int, skipped: Int, size: Int }
+
+spec fn Tile.cut(self, input_size: Int) -> Cut {
+  Cut { input_size, skipped: @output.start - @keep.start, size: @input.size() }
+}
+
+// Whether the piece gives this output, and has its context at each end that isn't the input's own.
+spec fn Stage.shelters(self, cut: Cut, output: Int) -> Bool {
+  end = cut.skipped * @stride + cut.size
+  cut.skipped >= 0
+    and end <= cut.input_size
+    and 0 <= output < @outputs(cut.size)
+    and (cut.skipped == 0 or output * @stride >= @context_before)
+    and (end == cut.input_size or output * @stride + @context_end <= cut.size)
+}
+
+proof fn tile_shelters(stage: Stage, input_size: Size, outputs: Span, kept: Int) {
+  require outputs.start < outputs.end <= stage.output_size(input_size)
+
+  spec tile = stage.tile_for(input_size, outputs)
+
+  claim tile.input.start == tile.cut(input_size).skipped * stage.stride
+  claim if tile.keep.start <= kept < tile.keep.end { stage.shelters(tile.cut(input_size), kept) }
+
+  cut = stage.tile_for(input_size, outputs).cut(input_size)
+  has_output(stage, input_size, outputs.end - 1)
+  has_output(stage, cut.size, kept)
+  scaling_keeps_order(kept + cut.skipped, outputs.end - 1, stage.stride)
+  scaling_keeps_order(stage.context_before.ceil_div(stage.stride), kept, stage.stride)
+}
+
+// A sheltered output can't tell the piece from the whole input.
+proof fn cut_is_unseen(network: Network, cut: Cut, output: Int, route: Route) {
+  require network.is_built(), network.stage.shelters(cut, output)
+  claim shifted(network.source(cut.size, output, route), cut.skipped * network.stage.stride)
+    == network.source(cut.input_size, output + cut.skipped, route)
+
+  sizes_agree(network, cut.size)
+  match network.wiring {
+    :window(window) => if route is :tap(tap) {
+      window_misses_cut(window, network.stage, cut, output, tap)
+    }
+    :crop(_, _) => {}
+    :series(first, second) => if route is :series(first_route, second_route) {
+      between = cut.after(first.stage)
+      sizes_agree(first, cut.size)
+      sizes_agree(first, cut.input_size)
+      second_is_sheltered(first.stage, second.stage, network.stage, cut, output)
+      cut_is_unseen(second, between, output, second_route)
+      source_is_read(second, between.size, output, second_route)
+      if second.source(between.size, output, second_route) is some(middle) {
+        first_is_sheltered(first.stage, second.stage, network.stage, cut, output, middle)
+        cut_is_unseen(
+          first,
+          Cut { ..cut, skipped: cut.skipped * second.stage.stride },
+          middle,
+          first_route,
+        )
+      }
+    }
+    :side_by_side(branches) => if route is :branch(index, rest) and index < branches.size {
+      branch_has_all_outputs(network, branches, index, cut.size)
+      sizes_agree(branches[index], cut.size)
+      cut_is_unseen(branches[index], cut, output, rest)
+    }
+  }
+}
+
+proof fn window_misses_cut(window: Window, stage: Stage, cut: Cut, output: Int, tap: Count) {
+  require Stage.new(window) returns made and made == stage
+  require stage.shelters(cut, output)
+  claim shifted(window.source(cut.size, output, tap), cut.skipped * stage.stride)
+    == window.source(cut.input_size, output + cut.skipped, tap)
+
+  has_output(stage, cut.size, output)
+  scaling_keeps_order(tap, window.size - 1, window.spacing)
+}
+
+// The piece that the second stage of a series gets, if the series gets this one.
+spec fn Cut.after(self, first: Stage) -> Cut {
+  Cut { ..self, input_size: first.outputs(@input_size), size: first.outputs(@size) }
+}
+
+proof fn second_is_sheltered(first: Stage, second: Stage, whole: Stage, cut: Cut, output: Int) {
+  require first.then(second) returns made and made == whole
+  require whole.shelters(cut, output)
+  claim second.shelters(cut.after(first), output)
+
+  between = cut.after(first)
+  series_size(first, second, whole, cut.size)
+  has_output(first, cut.size, between.size - 1)
+  has_output(first, cut.size, between.size)
+  has_output(first, cut.input_size, cut.skipped * second.stride + between.size - 1)
+  has_output(first, cut.input_size, cut.skipped * second.stride + between.size)
+  has_output(first, cut.size, output * second.stride + second.context_end - 1)
+}
+
+proof fn first_is_sheltered(
+  first: Stage,
+  second: Stage,
+  whole: Stage,
+  cut: Cut,
+  output: Int,
+  middle: Int,
+) {
+  require first.then(second) returns made and made == whole
+  require whole.shelters(cut, output)
+  require 0 <= middle < first.outputs(cut.size), second.may_read(output, middle)
+  claim first.shelters(Cut { ..cut, skipped: cut.skipped * second.stride }, middle)
+  claim cut.skipped * second.stride * first.stride == cut.skipped * whole.stride
+
+  mul_monotonic(output * second.stride + second.first_read, middle, first.stride)
+  mul_monotonic(middle, output * second.stride + second.last_read, first.stride)
+}
