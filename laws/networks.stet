@@ -123,3 +123,26 @@ spec fn mirrored(position: Int, size: Int, repeats: Int) -> Int {
 
   position
 }
+
+// The input position that an output position stands for. Both are in halves.
+spec fn Network.stands_for(self, halves: Int) -> Int {
+  match @wiring {
+    :window(window) => halves * window.stride - 2 * window.before() + window.halves_to_anchor()
+    :crop(before, _) => halves + 2 * before
+    :series(first, second) => first.stands_for(second.stands_for(halves))
+    :side_by_side(branches) => if branches.size > 0 {
+      branches[0].stands_for(halves)
+    } else {
+      halves
+    }
+  }
+}
+
+spec fn Window.halves_to_anchor(self) -> Int {
+  match @anchor {
+    :first => 0
+    :middle => @reach()
+    :last => 2 * @reach()
+    :tap(tap) => 2 * tap * @spacing
+  }
+}

@@ -41,6 +41,8 @@ pub fn Stage.side_by_side(branches: [Stage]) -> Stage fails Misaligned | Unalign
   require not branches.is_empty()
   claim succeeds == every branch in branches { branch.lines_up_with(branches[0]) }
   claim if succeeds { result.joins(branches) }
+  claim if fails Misaligned(refusal) { aligns(refusal.crops, branches) }
+  claim if fails Unalignable(refusal) { refusal.is_true_of(branches) }
 
   if not all_line_up(branches) { fail Misaligned { crops: aligning_crops(branches) } }
   merge(branches)
@@ -80,10 +82,14 @@ fn merge(branches: [Stage]) -> Stage {
 // Returns the smallest crops that line the branches up.
 fn aligning_crops(branches: [Stage]) -> List<Crop> fails Unalignable {
   require not branches.is_empty()
-  claim if succeeds { result.size == branches.size }
+  claim if succeeds { aligns(result, branches) }
+  claim if fails refusal { refusal.is_true_of(branches) }
 
   var origin = branches[0].origin_halves, trail = branches[0].trail_halves()
   for index, branch in branches {
+    invariant (origin - branches[0].origin_halves) % 2 == 0 and (origin + trail) % 2 == 0
+    invariant every done in branches[..index] { obstacle_between(branches[0], done) is none }
+
     if obstacle_between(branches[0], branch) is some(obstacle) {
       fail Unalignable { branch: index, obstacle }
     }
@@ -110,6 +116,13 @@ fn Stage.trail_halves(self) -> Int { 2 * @needed - @origin_halves }
 // since a crop of the input moves the padding, and so changes the values near the edges.
 fn Stage.crop_to(self, origin_halves: Offset, trail_halves: Int) -> Crop {
   require origin_halves >= @origin_halves, trail_halves >= @trail_halves()
+  claim if (origin_halves - @origin_halves) % 2 == 0
+      and (origin_halves + trail_halves) % 2 == 0
+      and @cropped(result) returns stage {
+    stage.stride == @stride
+      and stage.origin_halves == origin_halves
+      and stage.trail_halves() == trail_halves
+  }
 
   before = (origin_halves - @origin_halves) / 2
   after = Int((i128(trail_halves) - @trail_halves()) / 2)
@@ -132,4 +145,19 @@ spec fn Stage.encloses(self, branch: Stage) -> Bool {
     and @last_read >= branch.last_read
     and @context_before >= branch.context_before
     and @context_end >= branch.context_end
+}
+
+// Whether the branches line up once they're cropped. It leaves out a crop that fails as TooLarge.
+spec fn aligns(crops: [Crop], branches: [Stage]) -> Bool {
+  crops.size == branches.size and every i, one in branches {
+    every j, other in branches {
+      if one.cropped(crops[i]) returns a and other.cropped(crops[j]) returns b {
+        a.lines_up_with(b)
+      }
+    }
+  }
+}
+
+spec fn Unalignable.is_true_of(self, branches: [Stage]) -> Bool {
+  @branch < branches.size and obstacle_between(branches[0], branches[@branch]) == @obstacle
 }
