@@ -4,7 +4,7 @@ part of footprint
 
 // The tiles of a job, numbered from 0 with the last axis changing fastest.
 pub type GridTiling { axes: List<Tiling>, tile_count: Count }
-  claim @tile_count == 0 or every tiling in @axes { tiling.count() > 0 }
+  claim @tile_count == tiles_in(@axes)
 
 // Cuts a job into tiles whose outputs have the shape `tile_shape`, or less at the end of an axis.
 pub fn Grid.tiles(self, input_shape: [Int], tile_shape: [Int]) -> GridTiling
@@ -16,15 +16,15 @@ pub fn Grid.tiles(self, input_shape: [Int], tile_shape: [Int]) -> GridTiling
 }
 
 fn count_tiles(axes: [Tiling]) -> Count fails TooLarge {
-  claim if succeeds and result > 0 {
-    every tiling in axes { tiling.count() > 0 }
-  }
+  claim if succeeds { result == tiles_in(axes) }
 
   // This comes first, since the other axes' product could overflow before it met the zero.
   if axes.any(tiling => tiling.count() == 0) { return 0 }
 
   var count: Count = 1
-  for tiling in axes {
+  for axis, tiling in axes {
+    invariant count == tiles_in(axes[..axis])
+
     count = count.checked_mul(tiling.count()) else fail TooLarge {}
   }
 
@@ -37,9 +37,34 @@ pub fn GridTiling.count(self) -> Count { @tile_count }
 pub fn GridTiling.tile(self, index: Count) -> List<Tile> {
   require index < @count()
 
+  // Each part is a tile of its own axis, so the laws about those apply to it.
+  claim result.size == @axes.size
+  claim every axis, part in result {
+    any along in 0..@axes[axis].count() { part == @axes[axis].tile(along) }
+  }
+
+  // It writes the outputs that it owns, and nothing else.
+  claim every point: List<Count> {
+    writes(result, point) == (is_output(@axes, point) and index == owner(@axes, point))
+  }
+
   var parts = List<Tile>(), rest = index
-  for tiling in reverse @axes {
-    parts.insert(0, tiling.tile(rest % tiling.count()))
+  for axis, tiling in reverse @axes {
+    invariant rest < tiles_in(@axes[..axis]) and axis + parts.size == @axes.size
+    invariant every at, done in parts {
+      any along in 0..@axes[axis + at].count() { done == @axes[axis + at].tile(along) }
+    }
+
+    invariant every point: List<Count> { is_split(@axes, axis, index, rest, parts, point) }
+
+    part = tiling.tile(rest % tiling.count())
+    prove every point: List<Count> {
+      is_split(@axes, axis, index, rest / tiling.count(), [part] + parts, point)
+    } by {
+      split_one_more(@axes, axis, index, rest, part, parts, point)
+    }
+
+    parts.insert(0, part)
     rest /= tiling.count()
   }
 
