@@ -9,6 +9,12 @@ pub type GridTiling { axes: List<Tiling>, tile_count: Count }
 // Cuts a job into tiles whose outputs have the shape `tile_shape`, or less at the end of an axis.
 pub fn Grid.tiles(self, input_shape: [Int], tile_shape: [Int]) -> GridTiling
     fails WrongAxisCount | BadSize | TooLarge {
+  claim if succeeds {
+    result.axes.size == @axes.size and every axis, tiling in result.axes {
+      tiling == @axes[axis].tiles(input_shape[axis], tile_shape[axis])
+    }
+  }
+
   @check_shape(input_shape, 0, max_size)
   @check_shape(tile_shape, 1, Int.max_value())
   axes = List.filled_by(@axes.size, axis => @axes[axis].tiles(input_shape[axis], tile_shape[axis]))

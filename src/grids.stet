@@ -31,6 +31,11 @@ pub fn Grid.uniform(axis_count: Size, stage: Stage) -> Grid {
 
 // Returns the grid that feeds this one's output to `next`.
 pub fn Grid.then(self, next: Grid) -> Grid fails WrongAxisCount | TooLarge {
+  claim if succeeds {
+    result.axes.size == @axes.size
+      and every axis, stage in result.axes { stage == @axes[axis].then(next.axes[axis]) }
+  }
+
   @check_axis_count(next.axes.size)
   Grid { axes: List.filled_by(@axes.size, axis => @axes[axis].then(next.axes[axis])) }
 }
@@ -46,11 +51,21 @@ pub fn Grid.series(grids: [Grid]) -> Grid fails WrongAxisCount | TooLarge {
 
 // Returns this grid with a crop along each axis.
 pub fn Grid.cropped(self, crops: [Crop]) -> Grid fails WrongAxisCount | TooLarge {
+  claim if succeeds {
+    result.axes.size == @axes.size
+      and every axis, stage in result.axes { stage == @axes[axis].cropped(crops[axis]) }
+  }
+
   @check_axis_count(crops.size)
   Grid { axes: List.filled_by(@axes.size, axis => @axes[axis].cropped(crops[axis])) }
 }
 
 pub fn Grid.output_shape(self, input_shape: [Int]) -> List<Int> fails WrongAxisCount | BadSize {
+  claim if succeeds {
+    result.size == @axes.size
+      and every axis, size in result { size == @axes[axis].output_size(input_shape[axis]) }
+  }
+
   @check_shape(input_shape, 0, max_size)
   List.filled_by(@axes.size, axis => @axes[axis].output_size(input_shape[axis]))
 }
@@ -58,6 +73,12 @@ pub fn Grid.output_shape(self, input_shape: [Int]) -> List<Int> fails WrongAxisC
 // Returns a region that contains every input position that can affect these outputs.
 pub fn Grid.input_region(self, input_shape: [Int], outputs: [Span]) -> List<Span>
     fails WrongAxisCount | BadSize | OutOfRange {
+  claim if succeeds {
+    result.size == @axes.size and every axis, span in result {
+      span == @axes[axis].input_span(input_shape[axis], outputs[axis])
+    }
+  }
+
   @check_shape(input_shape, 0, max_size)
   @check_axis_count(outputs.size)
   List.filled_by(@axes.size, axis => @axes[axis].input_span(input_shape[axis], outputs[axis]))
@@ -66,6 +87,12 @@ pub fn Grid.input_region(self, input_shape: [Int], outputs: [Span]) -> List<Span
 // Returns a region that contains every output that these input positions can affect.
 pub fn Grid.output_region(self, input_shape: [Int], inputs: [Span]) -> List<Span>
     fails WrongAxisCount | BadSize | OutOfRange {
+  claim if succeeds {
+    result.size == @axes.size and every axis, span in result {
+      span == @axes[axis].output_span(input_shape[axis], inputs[axis])
+    }
+  }
+
   @check_shape(input_shape, 0, max_size)
   @check_axis_count(inputs.size)
   List.filled_by(@axes.size, axis => @axes[axis].output_span(input_shape[axis], inputs[axis]))
