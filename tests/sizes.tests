@@ -1,6 +1,7 @@
 import footprint { Stage, TooLarge, Window }
+import random
 import ./model
-import ./networks { trials }
+import ./networks { random_network, stage_of, trials }
 
 fn outputs(window: Window, input_size: Size) -> Int { Stage(window).output_size(input_size) }
 
@@ -56,4 +57,10 @@ test "the output size is that of a real run" (seed: u64) {
     samples = model.run(trial.network, model.signal(trial.input_size))
     expect trial.stage.output_size(trial.input_size) == samples.size
   }
+}
+
+test "a series can be grouped in any way" (seed: u64) {
+  var rng = random.new(seed)
+  stages = [2, 1, 3].map(stride => stage_of(random_network(edit rng, 2, stride)))
+  expect Stage.series(stages) == stages[0].then(stages[1].then(stages[2].then(Stage.identity())))
 }
