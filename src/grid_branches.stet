@@ -31,6 +31,12 @@ pub GridUnalignable is Shown {
 pub fn Grid.side_by_side(branches: [Grid]) -> Grid
     fails GridMisaligned | GridUnalignable | WrongAxisCount {
   require not branches.is_empty()
+  claim succeeds == every branch in branches { branch.lines_up_with(branches[0]) }
+  claim if succeeds {
+    result.axes.size == branches[0].axes.size and every axis, stage in result.axes {
+      stage == Stage.side_by_side(branches.map(branch => branch.axes[axis]))
+    }
+  }
 
   for branch in branches { branches[0].check_axis_count(branch.axes.size) }
 
@@ -46,4 +52,9 @@ pub fn Grid.side_by_side(branches: [Grid]) -> Grid
   }
 
   fail GridMisaligned { crops }
+}
+
+spec fn Grid.lines_up_with(self, other: Grid) -> Bool {
+  @axes.size == other.axes.size
+    and every axis, stage in @axes { stage.lines_up_with(other.axes[axis]) }
 }
