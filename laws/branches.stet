@@ -13,7 +13,7 @@ pub proof fn accepted_just_if_lined_up(a: Network, b: Network) {
         == 2 * output.value * b.stage.stride + b.stage.origin_halves
   } by {
     positions_agree(a, 2 * output.value)
-    positions_agree(b, 2 * output.value)
+    positions_agree(b, 2 * output.value)  // The same goes for b.
   }
 
   prove every size: Number {
@@ -21,26 +21,18 @@ pub proof fn accepted_just_if_lined_up(a: Network, b: Network) {
       and b.outputs(size.value) == b.stage.outputs(size.value)
   } by {
     sizes_agree(a, size.value)
-    sizes_agree(b, size.value)
+    sizes_agree(b, size.value)  // The same goes for b.
   }
 
   if same_positions(a, b) and same_sizes(a, b) {
     // The first two outputs settle the origin and the stride.
     prove same_position(a, b, Number { value: 0 }) and same_position(a, b, Number { value: 1 })
-    positions_agree(a, 0)
-    positions_agree(b, 0)
-    positions_agree(a, 2)
-    positions_agree(b, 2)
 
     // If one needs less input than the other, it has just gained an output at this size.
     least = min(a.stage.needed, b.stage.needed)
     output = max(a.stage.min_input_size, b.stage.min_input_size) - least
     size = least + output * a.stage.stride
     prove same_size(a, b, Number { value: size })
-    sizes_agree(a, size)
-    sizes_agree(b, size)
-    has_output(a.stage, size, output)
-    has_output(b.stage, size, output)
   }
 }
 
@@ -91,9 +83,6 @@ proof fn positions_agree(network: Network, halves: Int) {
       positions_agree(second, halves)
       positions_agree(first, second.stands_for(halves))
     }
-    :side_by_side(branches) => {
-      branches_are_joined(network, branches)
-      positions_agree(branches[0], halves)
-    }
+    :side_by_side(branches) => { positions_agree(branches[0], halves) }
   }
 }

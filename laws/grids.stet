@@ -44,8 +44,6 @@ proof fn owner_is_in_range(axes: [Tiling], point: [Count]) {
   if axes.last() is some(tiling) {
     last = axes.size - 1
     owner_is_in_range(axes[..last], point)
-    tiles_cover_once(tiling.stage, tiling.input_size, tiling.tile_size, point[last])
-    scaling_keeps_order(owner(axes[..last], point), tiles_in(axes[..last]), tiling.count())
   }
 }
 

@@ -29,7 +29,6 @@ proof fn sizes_agree(network: Network, input_size: Int) {
       series_size(first.stage, second.stage, network.stage, input_size)
     }
     :side_by_side(branches) => {
-      branches_are_joined(network, branches)
       prove every branch in branches {
         branch.stage.outputs(input_size) == branch.outputs(input_size)
       } by {
@@ -52,12 +51,10 @@ proof fn series_size(first: Stage, second: Stage, whole: Stage, input_size: Int)
   count = second.outputs(between)
   has_output(first, input_size, second.min_input_size - 1)
   if count > 0 {
-    has_output(second, between, count - 1)
-    has_output(second, between, count)
     has_output(first, input_size, (count - 1) * second.stride + second.needed - 1)
     has_output(first, input_size, count * second.stride + second.needed - 1)
-    has_output(whole, input_size, count - 1)
-    has_output(whole, input_size, count)
+    has_output(whole, input_size, count - 1)  // The whole has second's last output,
+    has_output(whole, input_size, count)      // and not the one after it.
   }
 }
 

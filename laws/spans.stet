@@ -44,9 +44,6 @@ proof fn spans_have_reads(stage: Stage, input_size: Size, output: Count, input: 
   claim if span.has(input) and span.end <= input_size {
     stage.output_span(input_size, span).has(output)
   }
-
-  scaling_keeps_order(span.start, output, stage.stride)
-  scaling_keeps_order(output, span.end - 1, stage.stride)
 }
 
 proof fn source_is_read(network: Network, input_size: Int, output: Int, route: Route) {
@@ -85,8 +82,6 @@ proof fn tap_is_read(window: Window, stage: Stage, input_size: Int, output: Int,
   }
 
   window_size(window, stage, input_size)
-  has_output(stage, input_size, output)
-  scaling_keeps_order(tap, window.size - 1, window.spacing)
 }
 
 proof fn reads_compose(
@@ -100,9 +95,6 @@ proof fn reads_compose(
   require first.then(second) returns made and made == whole
   require second.may_read(output, middle), first.may_read(middle, input)
   claim whole.may_read(output, input)
-
-  mul_monotonic(output * second.stride + second.first_read, middle, first.stride)
-  mul_monotonic(middle, output * second.stride + second.last_read, first.stride)
 }
 
 proof fn branch_has_all_outputs(
@@ -120,5 +112,4 @@ proof fn branch_has_all_outputs(
 
   branches_are_joined(network, branches)
   sizes_agree(network, input_size)
-  sizes_agree(branches[index], input_size)
 }

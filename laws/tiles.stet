@@ -72,10 +72,8 @@ proof fn tile_shelters(stage: Stage, input_size: Size, outputs: Span, kept: Int)
   claim if tile.keep.start <= kept < tile.keep.end { stage.shelters(tile.cut(input_size), kept) }
 
   cut = stage.tile_for(input_size, outputs).cut(input_size)
-  has_output(stage, input_size, outputs.end - 1)
   has_output(stage, cut.size, kept)
   scaling_keeps_order(kept + cut.skipped, outputs.end - 1, stage.stride)
-  scaling_keeps_order(stage.context_before.ceil_div(stage.stride), kept, stage.stride)
 }
 
 // A sheltered output can't tell the piece from the whole input.
@@ -159,5 +157,4 @@ proof fn first_is_sheltered(
   claim cut.skipped * second.stride * first.stride == cut.skipped * whole.stride
 
   mul_monotonic(output * second.stride + second.first_read, middle, first.stride)
-  mul_monotonic(middle, output * second.stride + second.last_read, first.stride)
 }

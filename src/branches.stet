@@ -64,11 +64,7 @@ fn merge(branches: [Stage]) -> Stage {
   claim result.joins(branches)
 
   var whole = branches[0]
-  for index, branch in branches {
-    invariant whole.lines_up_with(branches[0])
-    invariant every done in branches[..index] { whole.encloses(done) }
-    invariant any other in branches { other.min_input_size == whole.min_input_size }
-
+  for branch in branches {
     whole.min_input_size = max(whole.min_input_size, branch.min_input_size)
     whole.first_read = min(whole.first_read, branch.first_read)
     whole.last_read = max(whole.last_read, branch.last_read)

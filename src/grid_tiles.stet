@@ -28,9 +28,7 @@ fn count_tiles(axes: [Tiling]) -> Count fails TooLarge {
   if axes.any(tiling => tiling.count() == 0) { return 0 }
 
   var count: Count = 1
-  for axis, tiling in axes {
-    invariant count == tiles_in(axes[..axis])
-
+  for tiling in axes {
     count = count.checked_mul(tiling.count()) else fail TooLarge {}
   }
 
