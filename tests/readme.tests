@@ -1,0 +1,34 @@
+import footprint { Grid, Misaligned, Span, Stage, Window }
+
+test "the examples in README.md" {
+  blur = Stage(Window { size: 5, padding: :centered, fill: :reflect })
+  halve = Stage(Window { size: 2, stride: 2 })
+  shrink = blur.then(halve)  // Or Stage.series([blur, halve]).
+
+  expect shrink.output_size(100) == 50
+  expect shrink.input_span(100, Span(10, 20)) == Span(18, 42)   // What these outputs read.
+  expect shrink.output_span(100, Span(40, 41)) == Span(19, 22)  // What this input affects.
+  expect "{shrink.delay()}" == "2.5"
+
+  fast = Stage(Window { size: 5, anchor: :last })
+  slow = Stage(Window { size: 20, anchor: :last })
+  trend = Stage.side_by_side([fast, slow]) catch Misaligned(refusal) {
+    expect "{refusal.crops[0]}" == "15 from the start and 0 from the end of the output"
+    Stage.side_by_side([fast.cropped(refusal.crops[0]), slow.cropped(refusal.crops[1])])
+  }
+
+  expect trend.output_size(100) == 81
+
+  tiling = shrink.tiles(100, 20)  // 100 inputs, and 20 outputs in each tile.
+  expect tiling.count() == 3
+
+  tile = tiling.tile(1)
+  expect tile.input == Span(38, 82) and tile.keep == Span(1, 21) and tile.output == Span(20, 40)
+
+  image = Grid([shrink, blur]).then(Grid.uniform(2, halve))
+  expect image.output_shape([480, 640]) == [120, 320]
+  expect image.input_region([480, 640], [Span(0, 1), Span(5, 6)]) == [Span(0, 6), Span(8, 14)]
+
+  parts = image.tiles([480, 640], [64, 64]).tile(6)  // A Tile for each axis.
+  expect parts.map(part => part.output) == [Span(64, 120), Span(64, 128)]
+}
