@@ -85,6 +85,6 @@ These are proved for every combination of windows and crops, at every input size
 - A grid's shapes, regions and tiles are those of its stages, axis by axis.
 - No call panics, if its arguments pass the checks below.
 
-**Only tested:** delays; `series` over a list; the crops in a grid's refusal; that crops are the smallest, and tiles overlap no more than expected; the messages; and just when a call fails with `TooLarge`, `OutOfRange`, `BadSize` or `WrongAxisCount`. So is that, with constant fill and away from the edges, both ends of a span are really read. Elsewhere a span can be wider than it has to be. The tests also run random networks, whole and in tiles, and compare their values.
+**Only tested:** delays; `series` over a list; the crops in a grid's refusal; that crops are the smallest, and tiles overlap no more than expected; the messages; and just when a call fails with `TooLarge`, `OutOfRange`, `BadSize` or `WrongAxisCount`. That both ends of a span are really read is tested too, with constant fill and away from the edges. Elsewhere a span can be wider than it has to be. The tests also run random networks, whole and in tiles, and compare their values.
 
-**Checked at run time,** with a panic: a window's size, stride and spacing and a tile's size are positive; an anchor is one of its window's taps; paddings, crops and positions aren't negative; a span doesn't end before it starts; a stage's input size is at most 2^56; a tile's index is under the count; and a list of branches, or of grids in series, isn't empty.
+**Checked at run time,** with a panic: a window's size, stride and spacing and a tile's size are positive; an anchor is one of its window's taps; paddings, crops, positions and counts aren't negative; a span doesn't end before it starts; a stage's input size is at most 2^56; a tile's index is under the count; and a list of branches, or of grids in series, isn't empty.

@@ -61,7 +61,7 @@ pub fn Stage.new(window: Window) -> Stage fails TooLarge {
   needed = to_offset(i128(extent) - before - after)
 
   // A tap in the padding may hold a copy of a position that's outside its own window. So the reads
-  // are widened until the first and last outputs' reach all that's copied.
+  // are widened until those of the first and last outputs include all that's copied.
   var first_read = i128(-before), last_read = i128(extent - 1 - before)
   if window.fill.depth(before) is some(depth) { last_read = max(last_read, depth) }
   if window.fill.depth(after) is some(depth) {
