@@ -44,6 +44,53 @@ pub proof fn no_crop_removes_an_obstacle(a: Stage, b: Stage, crop: Crop) {
   claim if b.cropped(crop) returns cropped { obstacle_between(a, cropped) is not none }
 }
 
+// Any two grids line up once each is given its crops from the refusal.
+pub proof fn a_grid_refusal_has_crops_that_work(branches: [Grid], one: Size, other: Size) {
+  require one < branches.size, other < branches.size
+  claim if Grid.side_by_side(branches) fails GridMisaligned(refusal)
+      and branches[one].cropped(refusal.crops[one]) returns a
+      and branches[other].cropped(refusal.crops[other]) returns b {
+    a.lines_up_with(b)
+  }
+
+  if Grid.side_by_side(branches) fails GridMisaligned(refusal)
+      and branches[one].cropped(refusal.crops[one]) returns a
+      and branches[other].cropped(refusal.crops[other]) returns b {
+    prove every axis, stage in a.axes { stage.lines_up_with(b.axes[axis]) } by {
+      crops = refusal.crops.map(list => list[axis])
+      pair_is_aligned(crops, branches.map(branch => branch.axes[axis]), one, other)
+    }
+  }
+}
+
+proof fn pair_is_aligned(crops: [Crop], branches: [Stage], one: Size, other: Size) {
+  require aligns(crops, branches), one < branches.size, other < branches.size
+  claim if branches[one].cropped(crops[one]) returns a
+      and branches[other].cropped(crops[other]) returns b {
+    a.lines_up_with(b)
+  }
+}
+
+// If grids are refused without crops, then no crops line up the two that the refusal names.
+pub proof fn a_grid_refusal_omits_no_crops(branches: [Grid], crops: [Crop], other_crops: [Crop]) {
+  require branches.size > 0
+  claim if Grid.side_by_side(branches) fails GridUnalignable(refusal)
+      and branches[0].cropped(crops) returns a
+      and branches[refusal.cause.branch].cropped(other_crops) returns b {
+    not a.lines_up_with(b)
+  }
+
+  if Grid.side_by_side(branches) fails GridUnalignable(refusal)
+      and branches[0].cropped(crops) returns a
+      and branches[refusal.cause.branch].cropped(other_crops) returns b {
+    axis = refusal.axis
+    (first, named) = (branches[0].axes[axis], branches[refusal.cause.branch].axes[axis])
+    no_crop_removes_an_obstacle(first, named, crops[axis])
+    no_crop_removes_an_obstacle(a.axes[axis], named, other_crops[axis])
+    prove not a.axes[axis].lines_up_with(b.axes[axis])
+  }
+}
+
 // Each output stands for the position that the stage's origin and stride say.
 pub proof fn origin_is_right(network: Network, output: Count) {
   require network.is_built()

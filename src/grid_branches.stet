@@ -38,6 +38,12 @@ pub fn Grid.side_by_side(branches: [Grid]) -> Grid
     }
   }
 
+  claim (fails WrongAxisCount(_))
+    == any branch in branches { branch.axes.size != branches[0].axes.size }
+
+  claim if fails GridMisaligned(refusal) { aligns_every_axis(refusal.crops, branches) }
+  claim if fails GridUnalignable(refusal) { refusal.is_true_of(branches) }
+
   for branch in branches { branches[0].check_axis_count(branch.axes.size) }
 
   by_axis = List.filled_by(branches[0].axes.size, axis => branches.map(branch => branch.axes[axis]))
@@ -47,8 +53,23 @@ pub fn Grid.side_by_side(branches: [Grid]) -> Grid
 
   var crops = List.filled(branches.size, List<Crop>())
   for axis, stages in by_axis {
+    invariant crops.size == branches.size and every list in crops { list.size == axis }
+    invariant every done in 0..axis { aligns(crops.map(list => list[done]), by_axis[done]) }
+
     along_axis = aligning_crops(stages) catch cause { fail GridUnalignable { axis, cause } }
-    for branch, crop in along_axis { crops[branch].push(crop) }
+    spec earlier = crops
+    for branch, crop in along_axis {
+      invariant crops.size == earlier.size and every at, list in crops {
+        list == if at < branch { earlier[at] + [along_axis[at]] } else { earlier[at] }
+      }
+
+      crops[branch].push(crop)
+    }
+
+    prove crops.map(list => list[axis]) == along_axis
+    prove every done in 0..axis {
+      crops.map(list => list[done]) == earlier.map(list => list[done])
+    }
   }
 
   fail GridMisaligned { crops }
@@ -57,4 +78,20 @@ pub fn Grid.side_by_side(branches: [Grid]) -> Grid
 spec fn Grid.lines_up_with(self, other: Grid) -> Bool {
   @axes.size == other.axes.size
     and every axis, stage in @axes { stage.lines_up_with(other.axes[axis]) }
+}
+
+// Whether there's a crop for each branch and axis, and those along each axis line its stages up.
+spec fn aligns_every_axis(crops: [List<Crop>], branches: [Grid]) -> Bool {
+  branches.size > 0
+    and crops.size == branches.size
+    and (every branch in branches { branch.axes.size == branches[0].axes.size })
+    and (every list in crops { list.size == branches[0].axes.size })
+    and every axis in 0..branches[0].axes.size {
+      aligns(crops.map(list => list[axis]), branches.map(branch => branch.axes[axis]))
+    }
+}
+
+spec fn GridUnalignable.is_true_of(self, branches: [Grid]) -> Bool {
+  (every branch in branches { @axis < branch.axes.size })
+    and @cause.is_true_of(branches.map(branch => branch.axes[@axis]))
 }

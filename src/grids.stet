@@ -53,7 +53,10 @@ pub fn Grid.series(grids: [Grid]) -> Grid fails WrongAxisCount | TooLarge {
 pub fn Grid.cropped(self, crops: [Crop]) -> Grid fails WrongAxisCount | TooLarge {
   claim if succeeds {
     result.axes.size == @axes.size
-      and every axis, stage in result.axes { stage == @axes[axis].cropped(crops[axis]) }
+      and crops.size == @axes.size
+      and every axis, stage in result.axes {
+        @axes[axis].cropped(crops[axis]) returns cropped and cropped == stage
+      }
   }
 
   @check_axis_count(crops.size)

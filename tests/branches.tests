@@ -72,7 +72,7 @@ test "reusing a chain in both branches, again and again, costs nothing" {
 
 // Whether real runs give outputs that match in number and position. It tries an input size for each
 // remainder of a stride up to 3, all long enough for some outputs to be clear of the padding.
-fn runs_line_up(a: Network, b: Network) -> Bool {
+pub fn runs_line_up(a: Network, b: Network) -> Bool {
   for input_size in 70..73 {
     input = model.signal(input_size)
     (left, right) = (model.run(a, input), model.run(b, input))

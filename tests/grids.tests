@@ -2,6 +2,9 @@ import footprint {
   BadSize, Crop, Grid, GridMisaligned, GridUnalignable, OutOfRange, Span, Stage, TooLarge, Window,
   WrongAxisCount,
 }
+import random
+import ./branches { runs_line_up }
+import ./networks { random_branch, stage_of }
 
 fn filter(rows: Int, columns: Int) -> Grid {
   Grid([Stage(Window { size: rows }), Stage(Window { size: columns })])
@@ -61,6 +64,35 @@ test "one refusal has the crops for every branch and axis" {
 
   cropped = List.filled_by(3, branch => branches[branch].cropped(crops[branch]))
   expect Grid.side_by_side(cropped) == filter(3, 7)
+}
+
+test "a strided grid may need its input cropped along one axis, and its output along another" {
+  wide = Grid([3, 5].map(size => Stage(Window { size, stride: 2 })))
+  shortcut = Grid.uniform(2, Stage(Window { size: 1, stride: 2 }))
+  crops = [Crop { side: :input, before: 1, after: 1 }, Crop { before: 1, after: 1 }]
+  expect suggested_crops([wide, shortcut]) == [[Crop {}, Crop {}], crops]
+  expect Grid.side_by_side([wide, shortcut.cropped(crops)]) == wide
+}
+
+test "a grid's crops line up real runs along every axis" (seed: u64) {
+  var rng = random.new(seed)
+  strides = List.filled_by(1 + rng.below(3), _ => 1 + rng.below(3))
+  networks = List.filled_by(2 + rng.below(3), _ => {
+    strides.map(stride => random_branch(edit rng, 0, stride))
+  })
+
+  branches = networks.map(axes => Grid(axes.map(network => stage_of(network))))
+  if refusal(branches) == "accepted" { return }
+
+  crops = suggested_crops(branches)
+  cropped = List.filled_by(branches.size, branch => branches[branch].cropped(crops[branch]))
+  expect refusal(cropped) == "accepted"
+  for branch in 1..branches.size {
+    for axis, network in networks[branch] {
+      first = networks[0][axis].cropped(crops[0][axis])
+      expect runs_line_up(first, network.cropped(crops[branch][axis]))
+    }
+  }
 }
 
 test "no crop is offered if any axis is beyond help" {

@@ -53,14 +53,18 @@ pub fn random_network(edit rng: Rng, depth: Int, stride: Int) -> Network {
   :series(parts)
 }
 
-// Random branches seldom line up, so each is moved onto whole positions, and then cropped.
+// Returns a network whose outputs stand for whole positions, so that crops can line it up with any
+// other such network that has the same stride.
+pub fn random_branch(edit rng: Rng, depth: Int, stride: Int) -> Network {
+  branch = random_network(edit rng, depth, stride)
+  is_whole = stage_of(branch).origin().whole() is not none
+  if is_whole { branch } else { :series([:window(Window { size: 2 }), branch]) }
+}
+
+// Random branches seldom line up, so each is cropped.
 fn random_branches(edit rng: Rng, depth: Int, stride: Int) -> Network {
   var branches = List<Network>()
-  for _ in 0..2 + rng.below(2) {
-    branch = random_network(edit rng, depth, stride)
-    is_whole = stage_of(branch).origin().whole() is not none
-    branches.push(if is_whole { branch } else { :series([:window(Window { size: 2 }), branch]) })
-  }
+  for _ in 0..2 + rng.below(2) { branches.push(random_branch(edit rng, depth, stride)) }
 
   crops = suggested_crops(branches.map(branch => stage_of(branch)))
   :side_by_side(List.filled_by(branches.size, index => branches[index].cropped(crops[index])))
