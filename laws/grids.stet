@@ -29,6 +29,16 @@ spec fn tiles_in(axes: [Tiling]) -> Int {
   tiles_in(axes[..axes.size - 1]) * tiling.count()
 }
 
+proof fn later_axes_only_add_tiles(axes: [Tiling], first: Int) {
+  require 0 <= first <= axes.size, every tiling in axes { tiling.count() > 0 }
+  claim tiles_in(axes[..first]) <= tiles_in(axes)
+
+  if first < axes.size {
+    later_axes_only_add_tiles(axes[..axes.size - 1], first)
+    mul_monotonic(1, axes[axes.size - 1].count(), tiles_in(axes[..axes.size - 1]))
+  }
+}
+
 // Each output's owner is one of the tiles. `GridTiling.tile` claims that just that tile writes it.
 pub proof fn every_output_has_a_tile(tiling: GridTiling, point: [Count]) {
   require is_output(tiling.axes, point)

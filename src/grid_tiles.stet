@@ -9,6 +9,7 @@ pub type GridTiling { axes: List<Tiling>, tile_count: Count }
 // Cuts a job into tiles whose outputs have the shape `tile_shape`, or less at the end of an axis.
 pub fn Grid.tiles(self, input_shape: [Int], tile_shape: [Int]) -> GridTiling
     fails WrongAxisCount | BadSize | TooLarge {
+  claim succeeds == @can_be_tiled(input_shape, tile_shape)
   claim if succeeds {
     result.axes.size == @axes.size and every axis, tiling in result.axes {
       tiling == @axes[axis].tiles(input_shape[axis], tile_shape[axis])
@@ -22,13 +23,17 @@ pub fn Grid.tiles(self, input_shape: [Int], tile_shape: [Int]) -> GridTiling
 }
 
 fn count_tiles(axes: [Tiling]) -> Count fails TooLarge {
+  claim succeeds == (tiles_in(axes) < 1 << 63)
   claim if succeeds { result == tiles_in(axes) }
 
   // This comes first, since the other axes' product could overflow before it met the zero.
   if axes.any(tiling => tiling.count() == 0) { return 0 }
 
   var count: Count = 1
-  for tiling in axes {
+  for axis, tiling in axes {
+    invariant count == tiles_in(axes[..axis])
+
+    proof later_axes_only_add_tiles(axes, axis + 1)
     count = count.checked_mul(tiling.count()) else fail TooLarge {}
   }
 
@@ -73,4 +78,13 @@ pub fn GridTiling.tile(self, index: Count) -> List<Tile> {
   }
 
   parts
+}
+
+// Whether both shapes are valid, and an Int can count the tiles.
+spec fn Grid.can_be_tiled(self, input_shape: [Int], tile_shape: [Int]) -> Bool {
+  if not @takes(input_shape) or tile_shape.size != @axes.size { return false }
+  if any size in tile_shape { size < 1 } { return false }
+
+  axes = range_list(0, @axes.size)
+  tiles_in(axes.map(axis => @axes[axis].tiles(input_shape[axis], tile_shape[axis]))) < 1 << 63
 }

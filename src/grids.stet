@@ -31,9 +31,15 @@ pub fn Grid.uniform(axis_count: Size, stage: Stage) -> Grid {
 
 // Returns the grid that feeds this one's output to `next`.
 pub fn Grid.then(self, next: Grid) -> Grid fails WrongAxisCount | TooLarge {
+  claim (fails WrongAxisCount(_)) == (next.axes.size != @axes.size)
+  claim if fails TooLarge(_) {
+    any axis, stage in @axes { stage.then(next.axes[axis]) fails }
+  }
+
   claim if succeeds {
-    result.axes.size == @axes.size
-      and every axis, stage in result.axes { stage == @axes[axis].then(next.axes[axis]) }
+    result.axes.size == @axes.size and every axis, stage in result.axes {
+      @axes[axis].then(next.axes[axis]) returns whole and whole == stage
+    }
   }
 
   @check_axis_count(next.axes.size)
@@ -51,6 +57,11 @@ pub fn Grid.series(grids: [Grid]) -> Grid fails WrongAxisCount | TooLarge {
 
 // Returns this grid with a crop along each axis.
 pub fn Grid.cropped(self, crops: [Crop]) -> Grid fails WrongAxisCount | TooLarge {
+  claim (fails WrongAxisCount(_)) == (crops.size != @axes.size)
+  claim if fails TooLarge(_) {
+    any axis, stage in @axes { stage.cropped(crops[axis]) fails }
+  }
+
   claim if succeeds {
     result.axes.size == @axes.size
       and crops.size == @axes.size
@@ -64,6 +75,7 @@ pub fn Grid.cropped(self, crops: [Crop]) -> Grid fails WrongAxisCount | TooLarge
 }
 
 pub fn Grid.output_shape(self, input_shape: [Int]) -> List<Int> fails WrongAxisCount | BadSize {
+  claim succeeds == @takes(input_shape)
   claim if succeeds {
     result.size == @axes.size
       and every axis, size in result { size == @axes[axis].output_size(input_shape[axis]) }
@@ -76,6 +88,11 @@ pub fn Grid.output_shape(self, input_shape: [Int]) -> List<Int> fails WrongAxisC
 // Returns a region that contains every input position that can affect these outputs.
 pub fn Grid.input_region(self, input_shape: [Int], outputs: [Span]) -> List<Span>
     fails WrongAxisCount | BadSize | OutOfRange {
+  claim succeeds
+    == (@takes(input_shape)
+      and outputs.size == @axes.size
+      and every axis, span in outputs { span.end <= @axes[axis].output_size(input_shape[axis]) })
+
   claim if succeeds {
     result.size == @axes.size and every axis, span in result {
       span == @axes[axis].input_span(input_shape[axis], outputs[axis])
@@ -90,6 +107,11 @@ pub fn Grid.input_region(self, input_shape: [Int], outputs: [Span]) -> List<Span
 // Returns a region that contains every output that these input positions can affect.
 pub fn Grid.output_region(self, input_shape: [Int], inputs: [Span]) -> List<Span>
     fails WrongAxisCount | BadSize | OutOfRange {
+  claim succeeds
+    == (@takes(input_shape)
+      and inputs.size == @axes.size
+      and every axis, span in inputs { span.end <= input_shape[axis] })
+
   claim if succeeds {
     result.size == @axes.size and every axis, span in result {
       span == @axes[axis].output_span(input_shape[axis], inputs[axis])
@@ -113,4 +135,9 @@ fn Grid.check_shape(self, shape: [Int], least: Int, most: Int) fails WrongAxisCo
   for axis, size in shape {
     if not (least <= size <= most) { fail BadSize { axis, size } }
   }
+}
+
+// Whether the grid has to accept an input of this shape.
+spec fn Grid.takes(self, input_shape: [Int]) -> Bool {
+  input_shape.size == @axes.size and every size in input_shape { 0 <= size <= 1 << 56 }
 }

@@ -29,6 +29,9 @@ pub OutOfRange is Shown {
 // Returns a span that contains every input position that can affect these outputs. It may contain
 // others too, such as those between spaced taps.
 pub fn Stage.input_span(self, input_size: Size, outputs: Span) -> Span fails OutOfRange {
+  claim succeeds == (outputs.end <= @output_size(input_size))
+  claim if succeeds { result.is_within(input_size) }
+
   check_within(outputs, @output_size(input_size))
   if outputs.is_empty() { return Span(0, 0) }
 
@@ -40,6 +43,9 @@ pub fn Stage.input_span(self, input_size: Size, outputs: Span) -> Span fails Out
 // Returns a span that contains every output that these input positions can affect, which is what
 // has to be worked out again when they change.
 pub fn Stage.output_span(self, input_size: Size, inputs: Span) -> Span fails OutOfRange {
+  claim succeeds == (inputs.end <= input_size)
+  claim if succeeds { result.is_within(@output_size(input_size)) }
+
   check_within(inputs, input_size)
   if inputs.is_empty() { return Span(0, 0) }
 
@@ -57,3 +63,6 @@ fn part_within(start: i128, end: i128, size: Count) -> Span {
   (low, high) = (max(start, 0), min(end, size))
   if low < high { Span(Int(low), Int(high)) } else { Span(0, 0) }
 }
+
+// Whether a reported span is safe to slice with, and is 0..0 if it's empty.
+spec fn Span.is_within(self, size: Int) -> Bool { @end <= size and (@start < @end or @end == 0) }
