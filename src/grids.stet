@@ -50,8 +50,26 @@ pub fn Grid.then(self, next: Grid) -> Grid fails WrongAxisCount | TooLarge {
 pub fn Grid.series(grids: [Grid]) -> Grid fails WrongAxisCount | TooLarge {
   require not grids.is_empty()
 
+  spec axis_count = grids[0].axes.size
+
+  claim if fails WrongAxisCount(_) {
+    any grid in grids { grid.axes.size != axis_count }
+  }
+
+  claim if fails TooLarge(_) and every grid in grids { grid.axes.size == axis_count } {
+    any axis in 0..axis_count { in_series(grids.map(grid => grid.axes[axis])) fails }
+  }
+
+  claim if succeeds { result.is_series_of(grids) }
+
   var whole = grids[0]
-  for grid in grids[1..] { whole = whole.then(grid) }
+  for done, grid in grids[1..] {
+    invariant whole.is_series_of(grids[..done + 1])
+
+    proof grid_series_needs_each_step(grids, done + 1, whole)
+    whole = whole.then(grid)
+  }
+
   whole
 }
 
@@ -140,4 +158,11 @@ fn Grid.check_shape(self, shape: [Int], least: Int, most: Int) fails WrongAxisCo
 // Whether the grid has to accept an input of this shape.
 spec fn Grid.takes(self, input_shape: [Int]) -> Bool {
   input_shape.size == @axes.size and every size in input_shape { 0 <= size <= 1 << 56 }
+}
+
+// Whether each axis has the grids' stages for that axis, in their order.
+spec fn Grid.is_series_of(self, grids: [Grid]) -> Bool {
+  (every grid in grids { grid.axes.size == @axes.size }) and every axis, stage in @axes {
+    in_series(grids.map(grid => grid.axes[axis])) returns whole and whole == stage
+  }
 }

@@ -24,6 +24,8 @@ pub type Stage {
   context_before: Size,
   context_end: Offset,
 } where needed <= min_input_size and needed <= context_end and first_read <= last_read
+  // The context includes all that's read.
+  claim -@context_before <= @first_read and @last_read < @context_end
 
 pub Stage is Equal
 
@@ -65,9 +67,24 @@ fn Stage.size_for(self, outputs: Offset) -> i128 { @needed + i128(outputs - 1) *
 
 // Returns the stage that runs these one after another.
 pub fn Stage.series(stages: [Stage]) -> Stage fails TooLarge {
+  claim succeeds == (in_series(stages) succeeds)
+  claim if succeeds { result == in_series(stages) }
+
   var whole = Stage.identity()
-  for stage in stages { whole = whole.then(stage) }
+  for done, stage in stages {
+    invariant in_series(stages[..done]) returns so_far and so_far == whole
+
+    proof series_needs_its_start(stages, done + 1)
+    whole = whole.then(stage)
+  }
+
   whole
+}
+
+// The last stage is fed by all those before it.
+spec fn in_series(stages: [Stage]) -> Stage fails TooLarge {
+  last = stages.last() else return Stage.identity()
+  in_series(stages[..stages.size - 1]).then(last)
 }
 
 // Returns the number of outputs, which is 0 if the input is too short for any stage on the way.

@@ -4,7 +4,8 @@ import footprint {
 }
 import random
 import ./branches { runs_line_up }
-import ./networks { random_branch, stage_of }
+import ./model
+import ./networks { random_branch, random_network, stage_of }
 
 fn filter(rows: Int, columns: Int) -> Grid {
   Grid([Stage(Window { size: rows }), Stage(Window { size: columns })])
@@ -19,6 +20,23 @@ test "each axis has its own geometry" {
   expect grid.cropped([Crop { before: 1 }, Crop { after: 2 }]).output_shape([20, 30]) == [7, 10]
 }
 
+test "a series of any length runs its grids in order" (seed: u64) {
+  var rng = random.new(seed)
+  networks = List.filled_by(1 + rng.below(8), _ => {
+    [1 + rng.below(2), 1 + rng.below(2)].map(stride => random_network(edit rng, 0, stride))
+  })
+
+  grid = Grid.series(networks.map(axes => Grid(axes.map(network => stage_of(network)))))
+  for axis, stage in grid.axes {
+    samples = model.run(:series(networks.map(axes => axes[axis])), model.signal(100))
+    expect stage.output_size(100) == samples.size
+    for output, sample in samples {
+      behind = stage.input_span(100, Span(output, output + 1))
+      expect sample.sources.all(source => behind.has(source))
+    }
+  }
+}
+
 test "a region that goes past the end of any axis is refused" {
   expect filter(3, 3).input_region([9, 5], [Span(0, 4), Span(0, 4)]) fails OutOfRange {
     size: 3,
@@ -29,6 +47,7 @@ test "a region that goes past the end of any axis is refused" {
 test "the wrong number of axes is refused" {
   (grid, span) = (filter(3, 3), Span(0, 1))
   expect grid.then(Grid.uniform(3, Stage.identity())) fails WrongAxisCount { expected: 2, found: 3 }
+  expect Grid.series([grid, grid, Grid([])]) fails WrongAxisCount { expected: 2, found: 0 }
   expect Grid.side_by_side([grid, Grid([])]) fails WrongAxisCount { found: 0, .. }
   expect grid.tiles([9], [2, 2]) fails WrongAxisCount { found: 1, .. }
   expect grid.tiles([9, 9], [2]) fails WrongAxisCount { found: 1, .. }
