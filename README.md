@@ -76,7 +76,7 @@ expect parts.map(part => part.output) == [Span(64, 120), Span(64, 128)]
 ```
 
 ## What's proved
-These are proved for every combination of windows and crops, at every input size. laws/networks.stet defines what such a combination does, a tap at a time.
+These are proved for every combination of windows and crops, at every input size. laws/networks.stet defines what such a combination does, a tap at a time, and laws/building.stet shows that `identity`, `cropped` and `series` make such combinations.
 - The span reported for some outputs contains every input that can affect them, and the span reported for some inputs contains every output that they can affect.
 - Output sizes and origins are those of running the stages one after another.
 - Tiles cover each output exactly once, on any number of axes.

@@ -1,6 +1,65 @@
-// How stages are put together by the calls that users make.
+// Every call that makes a stage gives that of a built network, so the other laws apply to it.
 
 part of footprint
+
+// The identity passes each input on, as a crop of nothing does.
+pub proof fn identity_is_a_network() {
+  claim Network.identity().is_built() and Network.identity().stage == Stage.identity()
+}
+
+// A cropped stage is the stage in series with a crop, on the side that the crop names.
+pub proof fn cropped_is_a_network(network: Network, crop: Crop) {
+  require network.is_built()
+  claim if network.stage.cropped(crop) returns stage {
+    network.cropped(crop) returns whole and whole.is_built() and whole.stage == stage
+  }
+}
+
+// A series feeds each of its parts to the next.
+pub proof fn series_is_a_network(parts: [Network]) {
+  require every part in parts { part.is_built() }
+  claim if Stage.series(parts.map(part => part.stage)) returns stage {
+    Network.series(parts) returns whole and whole.is_built() and whole.stage == stage
+  }
+
+  series_is_built(parts)
+}
+
+spec fn Network.identity() -> Network { Network { stage: Stage.identity(), wiring: :crop(0, 0) } }
+
+spec fn Network.then(self, next: Network) -> Network fails TooLarge {
+  Network { stage: @stage.then(next.stage), wiring: :series(self, next) }
+}
+
+spec fn Network.cropped(self, crop: Crop) -> Network fails TooLarge {
+  alone = Network {
+    stage: Stage.identity().cropped(Crop { before: crop.before, after: crop.after }),
+    wiring: :crop(crop.before, crop.after),
+  }
+
+  match crop.side {
+    :input => alone.then(self)
+    :output => @then(alone)
+  }
+}
+
+spec fn Network.series(parts: [Network]) -> Network fails TooLarge {
+  last = parts.last() else return Network.identity()
+  Network.series(parts[..parts.size - 1]).then(last)
+}
+
+proof fn series_is_built(parts: [Network]) {
+  require every part in parts { part.is_built() }
+  claim if in_series(parts.map(part => part.stage)) returns stage {
+    Network.series(parts) returns whole and whole.is_built() and whole.stage == stage
+  }
+
+  if parts.size > 0 {
+    earlier = parts[..parts.size - 1]
+    series_is_built(earlier)
+    prove parts.map(part => part.stage)[..parts.size - 1] == earlier.map(part => part.stage)
+  }
+}
 
 // If the first few stages are too large in series, then so are they all.
 proof fn series_needs_its_start(stages: [Stage], count: Int) {

@@ -12,11 +12,13 @@ type Wiring =
   | series(Network, Network)
   | side_by_side(List<Network>)
 
-// Whether each stage in the network is what the package's own code returns for its parts.
+// Whether each stage in the network is what the package's public calls return for its parts.
+// laws/building.stet shows that the calls which aren't named here give such networks too.
 spec fn Network.is_built(self) -> Bool {
   match @wiring {
     :window(window) => Stage.new(window) returns stage and stage == @stage
-    :crop(before, after) => cropping(before, after) returns stage and stage == @stage
+    :crop(before, after) =>
+      Stage.identity().cropped(Crop { before, after }) returns stage and stage == @stage
     :series(first, second) => first.is_built()
       and second.is_built()
       and first.stage.then(second.stage) returns stage
