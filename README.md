@@ -84,8 +84,9 @@ These are proved for every combination of windows and crops, at every input size
 - Branches are accepted just when they line up. On any number of axes, a refusal's crops line them up (unless a cropped stage would be `TooLarge`), and a refusal has no crops only if none would do.
 - A grid's shapes, regions, tiles, crops and series are those of its stages, axis by axis. A series of any length is the same as calling `then` on its parts in order.
 - A span, a shape or a region is refused just when it's out of range or has the wrong number of axes. A grid's tiling is also refused if an Int can't count its tiles, and never otherwise.
+- A stage isn't `TooLarge` if its strides multiply to at most 2^56, and its windows, paddings and crops add up to less than 2^55 input positions. Of several branches, only the widest counts.
 - No call panics, if its arguments pass the checks below.
 
-**Only tested:** delays; that crops are the smallest, and tiles overlap no more than expected; the messages; and just when a stage is `TooLarge`. That both ends of a span are really read is tested too, with constant fill and away from the edges. Elsewhere a span can be wider than it has to be. The tests also run random networks, whole and in tiles, and compare their values.
+**Only tested:** delays; that crops are the smallest, and tiles overlap no more than expected; the messages; and which of the stages that are larger still are `TooLarge`. That both ends of a span are really read is tested too, with constant fill and away from the edges. Elsewhere a span can be wider than it has to be. The tests also run random networks, whole and in tiles, and compare their values.
 
 **Checked at run time,** with a panic: a window's size, stride and spacing and a tile's size are positive; an anchor is one of its window's taps; paddings, crops, positions and counts aren't negative; a span doesn't end before it starts; a stage's input size is at most 2^56; a tile's index is under the count; and a list of branches, or of grids in series, isn't empty.

@@ -9,4 +9,5 @@ must not panic
 
 part src/numbers, src/window, src/stage, src/spans, src/crops, src/branches, src/tiles
 part src/grids, src/grid_branches, src/grid_tiles
-part laws/networks, laws/building, laws/sizes, laws/spans, laws/tiles, laws/branches, laws/grids
+part laws/networks, laws/building, laws/limits
+part laws/sizes, laws/spans, laws/tiles, laws/branches, laws/grids

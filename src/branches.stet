@@ -132,7 +132,16 @@ spec fn Stage.joins(self, branches: [Stage]) -> Bool {
   branches.size > 0
     and @lines_up_with(branches[0])
     and (every branch in branches { @encloses(branch) })
-    and any branch in branches { branch.min_input_size == @min_input_size }
+    and @is_no_wider_than(branches)
+}
+
+// Whether each of the stage's measurements is that of some branch.
+spec fn Stage.is_no_wider_than(self, branches: [Stage]) -> Bool {
+  (any branch in branches { branch.min_input_size == @min_input_size })
+    and (any branch in branches { branch.first_read == @first_read })
+    and (any branch in branches { branch.last_read == @last_read })
+    and (any branch in branches { branch.context_before == @context_before })
+    and (any branch in branches { branch.context_end == @context_end })
 }
 
 spec fn Stage.encloses(self, branch: Stage) -> Bool {

@@ -1,4 +1,4 @@
-import footprint { Stage, TooLarge, Window }
+import footprint { Crop, Stage, TooLarge, Window }
 import random
 import ./model
 import ./networks { random_network, stage_of, trials }
@@ -50,6 +50,28 @@ test "a stage that's too large to measure is refused" {
   halve = Stage(Window { size: 2, stride: 2 })
   expect Stage.series(List.filled(56, halve)).output_size(1 << 56) == 1
   expect Stage.series(List.filled(57, halve)) fails TooLarge {}
+}
+
+test "a stage may be right at each limit, and not past it" {
+  most = 1 << 56
+  expect Stage(Window { size: 1, stride: most }).stride == most
+  expect Stage(Window { size: 1, stride: most + 1 }) fails TooLarge {}
+
+  widest = Stage(Window { size: most, anchor: :first })
+  expect widest.extent() == most
+  expect Stage(Window { size: most + 1, anchor: :first }) fails TooLarge {}
+  expect widest.then(Stage(Window { size: 2, anchor: :first })) fails TooLarge {}
+
+  expect Stage.identity().cropped(Crop { after: most - 1 }).min_input_size == most
+  expect Stage.identity().cropped(Crop { after: most }) fails TooLarge {}
+
+  latest = Stage.identity().cropped(Crop { before: most / 2 })
+  expect latest.origin().whole() == most / 2
+  expect latest.then(Stage(Window { size: 2 })) fails TooLarge {}
+
+  earliest = Stage(Window { size: 1, padding: :explicit(most / 2, 0) })
+  expect earliest.origin().whole() == -most / 2
+  expect earliest.then(Stage(Window { size: 2, padding: :causal })) fails TooLarge {}
 }
 
 test "the output size is that of a real run" (seed: u64) {

@@ -1,0 +1,161 @@
+// Stages of an ordinary size are built. Without this, the other laws would hold of a package that
+// refused every stage as TooLarge.
+
+part of footprint
+
+// A network's size, worked out from the descriptions of its windows and crops alone.
+spec data Bulk {
+  // The product of the strides.
+  stride: Int,
+  // The total of the windows' reaches, paddings and crops, in input positions, by the widest way.
+  width: Int,
+}
+
+spec fn Bulk.is_ordinary(self) -> Bool { @stride <= 1 << 56 and @width < 1 << 55 }
+
+pub proof fn ordinary_windows_are_built(window: Window) {
+  require window.bulk().is_ordinary()
+  claim Stage.new(window) succeeds
+
+  window_fits(window)
+}
+
+pub proof fn ordinary_pairs_are_built(first: Network, second: Network) {
+  require first.is_built(), second.is_built(), first.bulk().then(second.bulk()).is_ordinary()
+  claim first.stage.then(second.stage) succeeds
+
+  network_fits(first)
+  network_fits(second)
+  pair_fits(first.stage, first.bulk(), second.stage, second.bulk())
+}
+
+pub proof fn ordinary_series_are_built(parts: [Network]) {
+  require every part in parts { part.is_built() }
+  require series_bulk(parts).is_ordinary()
+  claim Stage.series(parts.map(part => part.stage)) succeeds
+
+  series_fits(parts)
+}
+
+pub proof fn ordinary_crops_are_built(network: Network, crop: Crop) {
+  require network.is_built(), network.bulk().cropped(crop).is_ordinary()
+  claim network.stage.cropped(crop) succeeds
+
+  network_fits(network)
+  crop_fits(network.stage, network.bulk(), crop)
+}
+
+spec fn Network.bulk(self) -> Bulk {
+  claim result.stride >= 1 and result.width >= 0
+
+  match @wiring {
+    :window(window) => window.bulk()
+    :crop(before, after) => Bulk { stride: 1, width: before + after }
+    :series(first, second) => first.bulk().then(second.bulk())
+    :side_by_side(branches) => Bulk {
+      stride: if branches.size > 0 { branches[0].bulk().stride } else { 1 },
+      width: largest(branches.map(branch => branch.bulk().width)),
+    }
+  }
+}
+
+spec fn largest(widths: [Int]) -> Int {
+  claim result >= 0 and every width in widths { width <= result }
+
+  last = widths.last() else return 0
+  max(largest(widths[..widths.size - 1]), last)
+}
+
+spec fn Window.bulk(self) -> Bulk {
+  Bulk { stride: @stride, width: @reach() + @before() + @after() }
+}
+
+spec fn Bulk.then(self, next: Bulk) -> Bulk {
+  Bulk { stride: @stride * next.stride, width: @width + next.width * @stride }
+}
+
+spec fn Bulk.cropped(self, crop: Crop) -> Bulk {
+  alone = Bulk { stride: 1, width: crop.before + crop.after }
+  match crop.side {
+    :input => alone.then(self)
+    :output => @then(alone)
+  }
+}
+
+spec fn series_bulk(parts: [Network]) -> Bulk {
+  claim result.stride >= 1 and result.width >= 0
+
+  last = parts.last() else return Bulk { stride: 1, width: 0 }
+  series_bulk(parts[..parts.size - 1]).then(last.bulk())
+}
+
+// Whether the stage has this stride, and none of its distances is over twice this width.
+spec fn Stage.fits(self, bulk: Bulk) -> Bool {
+  most = 2 * bulk.width
+  @stride == bulk.stride
+    and @min_input_size - 1 <= most
+    and -most <= @needed - 1
+    and -most <= @origin_halves <= most
+    and @context_before <= most
+    and @context_end - 1 <= most
+}
+
+proof fn network_fits(network: Network) {
+  require network.is_built()
+  claim network.stage.fits(network.bulk())
+
+  match network.wiring {
+    :window(window) => window_fits(window)
+    :crop(_, _) => {}
+    :series(first, second) => {
+      network_fits(first)
+      network_fits(second)
+      pair_fits(first.stage, first.bulk(), second.stage, second.bulk())
+    }
+    :side_by_side(branches) => {
+      prove every branch in branches { branch.stage.fits(branch.bulk()) } by {
+        network_fits(branch)
+      }
+
+      prove every branch in branches { branch.bulk().width <= network.bulk().width }
+      branches_are_joined(network, branches)
+    }
+  }
+}
+
+proof fn window_fits(window: Window) {
+  claim if Stage.new(window) returns stage { stage.fits(window.bulk()) }
+  claim if window.bulk().is_ordinary() { Stage.new(window) succeeds }
+}
+
+proof fn pair_fits(first: Stage, first_bulk: Bulk, second: Stage, second_bulk: Bulk) {
+  require first.fits(first_bulk), second.fits(second_bulk)
+  claim if first.then(second) returns whole { whole.fits(first_bulk.then(second_bulk)) }
+  claim if first_bulk.then(second_bulk).is_ordinary() { first.then(second) succeeds }
+}
+
+proof fn crop_fits(stage: Stage, bulk: Bulk, crop: Crop) {
+  require stage.fits(bulk), bulk.cropped(crop).is_ordinary()
+  claim stage.cropped(crop) succeeds
+
+  if cropping(crop.before, crop.after) returns alone {
+    alone_bulk = Bulk { stride: 1, width: crop.before + crop.after }
+    pair_fits(alone, alone_bulk, stage, bulk)
+    pair_fits(stage, bulk, alone, alone_bulk)
+  }
+}
+
+proof fn series_fits(parts: [Network]) {
+  require every part in parts { part.is_built() }
+  require series_bulk(parts).is_ordinary()
+  claim in_series(parts.map(part => part.stage)) returns whole and whole.fits(series_bulk(parts))
+
+  if parts.last() is some(last) {
+    earlier = parts[..parts.size - 1]
+    series_fits(earlier)
+    network_fits(last)
+    prove parts.map(part => part.stage)[..parts.size - 1] == earlier.map(part => part.stage)
+    so_far = in_series(earlier.map(part => part.stage))
+    pair_fits(so_far, series_bulk(earlier), last.stage, last.bulk())
+  }
+}
