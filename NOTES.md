@@ -17,6 +17,6 @@
 ## Other rules
 - An empty input gives no outputs, whatever the padding. That goes for the input of each stage in a chain.
 - A span that's reported as empty is always `0..0`.
-- If padding can copy a position from outside the window that reads it, as mirrored padding that's mostly at one end does, the stage counts as that much wider for all of its outputs.
+- If padding can copy a position from outside the window that reads it, the stage counts as that much wider for all of its outputs, in its spans and its tiles' overlap too.
 - Branches whose output sizes agree for only some input sizes are refused, with a crop that makes them agree for all.
 - A stage whose stride or distances would pass 2^56 positions, or whose origin would pass 2^55, fails with `TooLarge`. So does a grid's tiling with more tiles than an Int can count.

@@ -32,11 +32,13 @@ A span includes its start and not its end. A stage is a few numbers however many
 | A Stage's | Is, in input positions |
 |-|-|
 | `stride` | the step between outputs |
-| `extent()` | the width behind one output, or its receptive field |
+| `extent()` | the width that one output's reads fit in, or its receptive field |
 | `min_input_size` | the shortest input that gives any output |
 | `origin()` | the position that output 0 stands for |
 | `lookahead()` | how far it reads ahead: output `i` needs nothing after `i * stride + lookahead()` |
-| `delay()` | the distance from the position that an output stands for to the newest input that it reads |
+| `delay()` | how late it is: an output needs nothing more than this far after the position that it stands for |
+
+`extent()`, `lookahead()` and `delay()` are exact away from the edges, unless padding copies from outside the window that reads it. Then they're only upper bounds, since they allow for the outputs at the edges. A causal window of 7 with `:reflect` and `anchor: :last` reports an extent of 13 and a delay of 6, though most of its outputs read 7 positions and aren't late at all. That can happen with `:reflect` or `:symmetric` padding that's wider than about half the window (even a `:centered` one of even size, with `:reflect`), and with `:edge` padding that's as wide as all of it. It never happens with `:constant`.
 
 An origin or a delay can end in a half, so it's a `Halves`, whose `whole()` gives an Int if there is one.
 
@@ -79,6 +81,7 @@ expect parts.map(part => part.output) == [Span(64, 120), Span(64, 128)]
 These are proved for every combination of windows and crops, at every input size. laws/networks.stet defines what such a combination does, a tap at a time, and laws/building.stet shows that `identity`, `cropped` and `series` make such combinations.
 - The span reported for some outputs contains every input that can affect them, and the span reported for some inputs contains every output that they can affect.
 - Output sizes and origins are those of running the stages one after another.
+- No output reads beyond the lookahead, the delay or the extent. If no padding copies from outside its window, then an output that's far from the edges reads just as far as those say, and reads both ends of its span. Far means twice the total of the windows, paddings and crops.
 - Tiles cover each output exactly once, on any number of axes.
 - Tiles leave no seams: each output that a tile keeps reads the same inputs, through the same taps, as in the whole job.
 - Branches are accepted just when they line up. On any number of axes, a refusal's crops line them up (unless a cropped stage would be `TooLarge`), and a refusal has no crops only if none would do.
@@ -87,6 +90,6 @@ These are proved for every combination of windows and crops, at every input size
 - A stage isn't `TooLarge` if its strides multiply to at most 2^56, and its windows, paddings and crops add up to less than 2^55 input positions. Of several branches, only the widest counts.
 - No call panics, if its arguments pass the checks below.
 
-**Only tested:** delays; that crops are the smallest, and tiles overlap no more than expected; the messages; and which of the stages that are larger still are `TooLarge`. That both ends of a span are really read is tested too, with constant fill and away from the edges. Elsewhere a span can be wider than it has to be. The tests also run random networks, whole and in tiles, and compare their values.
+**Only tested:** that crops are the smallest, and tiles overlap no more than expected; the messages; and which of the stages that are larger still are `TooLarge`. That a single window whose padding copies is widened no more than its edges need is tested too, and so are the exact ends of `output_span`, and of a span behind several outputs. Near the edges, a span can be wider than it has to be. The tests also run random networks, whole and in tiles, and compare their values.
 
 **Checked at run time,** with a panic: a window's size, stride and spacing and a tile's size are positive; an anchor is one of its window's taps; paddings, crops, positions and counts aren't negative; a span doesn't end before it starts; a stage's input size is at most 2^56; a tile's index is under the count; and a list of branches, or of grids in series, isn't empty.

@@ -93,6 +93,9 @@ pub fn Stage.output_size(self, input_size: Size) -> Count {
 }
 
 // Returns the width of the input behind one output, which is also called its receptive field.
+//
+// This, the lookahead and the delay are upper bounds if padding copies from outside the window that
+// reads it. They then allow for the outputs at the edges, though the others read less.
 pub fn Stage.extent(self) -> Positive { @last_read - @first_read + 1 }
 
 // Returns the input position that output 0 stands for. For output i, add `i * stride`.

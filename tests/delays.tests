@@ -1,4 +1,4 @@
-import footprint { Halves, Stage, Window }
+import footprint { Crop, Fill, Halves, Stage, Window }
 import ./model
 import ./networks { trials }
 
@@ -16,6 +16,50 @@ test timing {
   Window { size: 5, anchor: :last }               => "origin 4, lookahead 4, delay 0"
   Window { size: 5, anchor: :first }              => "origin 0, lookahead 4, delay 4"
   Window { size: 4, spacing: 2, anchor: :tap(1) } => "origin 2, lookahead 6, delay 4"
+}
+
+fn measured(stage: Stage) -> Text {
+  "extent {stage.extent()}, lookahead {stage.lookahead()}, delay {stage.delay()}"
+}
+
+test "a crop or wide padding shifts the reads, and leaves the extent and the delay alone" {
+  filter = Stage(Window { size: 3 })
+  expect measured(filter.cropped(Crop { before: 4 })) == "extent 3, lookahead 6, delay 1"
+  expect measured(filter.cropped(Crop { after: 4 })) == "extent 3, lookahead 2, delay 1"
+
+  padded = Stage(Window { size: 3, padding: :explicit(6, 0) })
+  expect measured(padded) == "extent 3, lookahead -4, delay 1"
+}
+
+test "padding that copies from outside its window counts for every output" {
+  causal = Window { size: 7, padding: :causal, anchor: :last }
+  expect measured(Stage(causal)) == "extent 7, lookahead 0, delay 0"
+  expect measured(Stage(Window { ..causal, fill: :edge })) == "extent 7, lookahead 0, delay 0"
+  expect measured(Stage(Window { ..causal, fill: :reflect })) == "extent 13, lookahead 6, delay 6"
+
+  even = Window { size: 4, padding: :centered, fill: :reflect }
+  expect measured(Stage(even)) == "extent 5, lookahead 2, delay 1.5"
+
+  repeated = Window { size: 1, padding: :explicit(3, 0), fill: :edge }
+  expect measured(Stage(repeated)) == "extent 4, lookahead 0, delay 3"
+}
+
+test "whatever a window's fill, it's widened no more than its outputs at the edges need" {
+  window = Window {
+    size: each(1, 2, 3),
+    spacing: each(1, 2),
+    padding: :explicit(each(0, 1, 2, 5), each(0, 1, 2, 5)),
+    fill: each(Fill.all),
+  }
+
+  var offsets = List<Int>()
+  for output, sample in model.run(:window(window), model.signal(12)) {
+    for source in sample.sources { offsets.push(source - output) }
+  }
+
+  stage = Stage(window)
+  expect offsets.max() == stage.lookahead()
+  expect offsets.min() == stage.lookahead() - stage.extent() + 1
 }
 
 test "a delay after a decimator counts in the first input's samples" {
