@@ -83,7 +83,7 @@ These are proved for every combination of windows and crops, at every input size
 - Output sizes and origins are those of running the stages one after another.
 - No output reads beyond the lookahead, the delay or the extent. If no padding copies from outside its window, then an output that's far from the edges reads just as far as those say, and reads both ends of its span. Far means twice the total of the windows, paddings and crops.
 - Tiles cover each output exactly once, on any number of axes.
-- Tiles leave no seams: each output that a tile keeps reads the same inputs, through the same taps, as in the whole job.
+- Tiles leave no seams: each output that a tile keeps reads the same inputs and the same windows' padding, through the same taps, as in the whole job.
 - Branches are accepted just when they line up. On any number of axes, a refusal's crops line them up (unless a cropped stage would be `TooLarge`), and a refusal has no crops only if none would do.
 - A grid's shapes, regions, tiles, crops and series are those of its stages, axis by axis. A series of any length is the same as calling `then` on its parts in order.
 - A span, a shape or a region is refused just when it's out of range or has the wrong number of axes. A grid's tiling is also refused if an Int can't count its tiles, and never otherwise.

@@ -94,6 +94,25 @@ spec fn Network.source(self, input_size: Int, output: Int, route: Route) -> Int?
   }
 }
 
+// The number of windows and crops that a route enters. If it ends in constant padding, this tells
+// which window's, since each gives the output a different value.
+spec fn Network.steps(self, input_size: Int, output: Int, route: Route) -> Int {
+  match @wiring {
+    :window(_) | :crop(_, _) => 1
+    :series(first, second) => {
+      :series(first_route, second_route) = route else return 0
+      between = first.outputs(input_size)
+      taken = second.steps(between, output, second_route)
+      middle = second.source(between, output, second_route) else return taken
+      taken + first.steps(input_size, middle, first_route)
+    }
+    :side_by_side(branches) => {
+      :branch(index, rest) = route else return 0
+      if index < branches.size { branches[index].steps(input_size, output, rest) } else { 0 }
+    }
+  }
+}
+
 spec fn Window.source(self, input_size: Int, output: Int, tap: Count) -> Int? {
   if tap >= @size { return none }
 

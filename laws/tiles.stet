@@ -15,7 +15,8 @@ pub proof fn tiles_cover_once(stage: Stage, input_size: Size, tile_size: Positiv
 }
 
 // Running the network on a tile's input gives all the outputs that the tile keeps. Every route from
-// one of them leads to the same input as it does in the whole job.
+// one of them leads to the same input as it does in the whole job, or ends in the same window's
+// constant padding.
 pub proof fn tiles_have_no_seams(
   network: Network,
   input_size: Size,
@@ -33,6 +34,11 @@ pub proof fn tiles_have_no_seams(
   claim if offset < tile.output.size() {
     shifted(network.source(tile.input.size(), tile.keep.start + offset, route), tile.input.start)
       == network.source(input_size, tile.output.start + offset, route)
+  }
+
+  claim if offset < tile.output.size() {
+    network.steps(tile.input.size(), tile.keep.start + offset, route)
+      == network.steps(input_size, tile.output.start + offset, route)
   }
 
   piece = network.stage.tiles(input_size, tile_size).tile(index)
@@ -81,6 +87,9 @@ proof fn cut_is_unseen(network: Network, cut: Cut, output: Int, route: Route) {
   require network.is_built(), network.stage.shelters(cut, output)
   claim shifted(network.source(cut.size, output, route), cut.skipped * network.stage.stride)
     == network.source(cut.input_size, output + cut.skipped, route)
+
+  claim network.steps(cut.size, output, route)
+    == network.steps(cut.input_size, output + cut.skipped, route)
 
   sizes_agree(network, cut.size)
   match network.wiring {
