@@ -80,16 +80,18 @@ expect parts.map(part => part.output) == [Span(64, 120), Span(64, 128)]
 ## What's proved
 These are proved for every combination of windows and crops, at every input size. laws/networks.stet defines what such a combination does, a tap at a time, and laws/building.stet shows that `identity`, `cropped` and `series` make such combinations.
 - The span reported for some outputs contains every input that can affect them, and the span reported for some inputs contains every output that they can affect.
-- Output sizes and origins are those of running the stages one after another.
+- Output sizes, origins and `min_input_size` are those of running the stages one after another.
 - No output reads beyond the lookahead, the delay or the extent. If no padding copies from outside its window, then an output that's far from the edges reads just as far as those say, and reads both ends of its span. Far means twice the total of the windows, paddings and crops.
+- A span for several outputs goes no further than their extents, and an output is only reported as affected if its own span has one of the inputs.
 - Tiles cover each output exactly once, on any number of axes.
 - Tiles leave no seams: each output that a tile keeps reads the same inputs and the same windows' padding, through the same taps, as in the whole job.
+- If there are no crops, a tile whose span touches neither edge takes just that span, and less than a stride more at its start.
 - Branches are accepted just when they line up. On any number of axes, a refusal's crops line them up (unless a cropped stage would be `TooLarge`), and a refusal has no crops only if none would do.
 - A grid's shapes, regions, tiles, crops and series are those of its stages, axis by axis. A series of any length is the same as calling `then` on its parts in order.
 - A span, a shape or a region is refused just when it's out of range or has the wrong number of axes. A grid's tiling is also refused if an Int can't count its tiles, and never otherwise.
 - A stage isn't `TooLarge` if its strides multiply to at most 2^56, and its windows, paddings and crops add up to less than 2^55 input positions. Of several branches, only the widest counts.
 - No call panics, if its arguments pass the checks below.
 
-**Only tested:** that crops are the smallest, and tiles overlap no more than expected; the messages; and which of the stages that are larger still are `TooLarge`. That a single window whose padding copies is widened no more than its edges need is tested too, and so are the exact ends of `output_span`, and of a span behind several outputs. Near the edges, a span can be wider than it has to be. The tests also run random networks, whole and in tiles, and compare their values.
+**Only tested:** that crops are the smallest, and how far tiles overlap at the edges or with crops; the messages; and which of the stages that are larger still are `TooLarge`. That a single window whose padding copies is widened no more than its edges need is tested too. Near the edges, a span can be wider than it has to be. The tests also run random networks, whole and in tiles, and compare their values.
 
 **Checked at run time,** with a panic: a window's size, stride and spacing and a tile's size are positive; an anchor is one of its window's taps; paddings, crops, positions and counts aren't negative; a span doesn't end before it starts; a stage's input size is at most 2^56; a tile's index is under the count; and a list of branches, or of grids in series, isn't empty.

@@ -5,6 +5,7 @@ part of footprint
 pub proof fn output_size_is_right(network: Network, input_size: Size) {
   require network.is_built()
   claim network.stage.output_size(input_size) == network.outputs(input_size)
+  claim (input_size >= network.stage.min_input_size) == (network.outputs(input_size) > 0)
 
   sizes_agree(network, input_size)
 }

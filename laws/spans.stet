@@ -1,4 +1,4 @@
-// Reported spans leave out nothing that's connected.
+// Reported spans leave out nothing that's connected, and go no further than the extent.
 
 part of footprint
 
@@ -28,6 +28,31 @@ pub proof fn spans_miss_nothing(
   source_is_read(network, input_size, output, route)
   if network.source(input_size, output, route) is some(input) {
     spans_have_reads(network.stage, input_size, output, input, span)
+  }
+}
+
+// A span runs from the first output's extent to the last one's. laws/reads.stet says when those are
+// really read.
+pub proof fn input_spans_stop_at_the_extent(
+  stage: Stage,
+  input_size: Size,
+  outputs: Span,
+  input: Int,
+) {
+  require outputs.end <= stage.output_size(input_size)
+  claim if stage.input_span(input_size, outputs).has(input) {
+    outputs.start < outputs.end
+      and input > outputs.start * stage.stride + stage.lookahead() - stage.extent()
+      and input <= (outputs.end - 1) * stage.stride + stage.lookahead()
+  }
+}
+
+// An output is only reported as affected if its own span has one of the inputs.
+pub proof fn output_spans_add_nothing(stage: Stage, input_size: Size, inputs: Span, output: Count) {
+  require inputs.end <= input_size
+  claim if stage.output_span(input_size, inputs).has(output) {
+    stage.input_span(input_size, Span(output, output + 1)) returns behind
+      and max(behind.start, inputs.start) < min(behind.end, inputs.end)
   }
 }
 

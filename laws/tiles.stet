@@ -1,4 +1,4 @@
-// Tiles cover each output once, and leave no seams.
+// Tiles cover each output once, leave no seams, and overlap no more than they have to.
 
 part of footprint
 
@@ -47,6 +47,76 @@ pub proof fn tiles_have_no_seams(
   if offset < piece.output.size() {
     tile_shelters(network.stage, input_size, piece.output, piece.keep.start + offset)
     cut_is_unseen(network, piece.cut(input_size), piece.keep.start + offset, route)
+  }
+}
+
+// Without crops, a tile that's clear of the edges takes just the span behind its outputs, and less
+// than a stride more at the start.
+pub proof fn tiles_take_no_more_than_their_span(
+  network: Network,
+  input_size: Size,
+  tile_size: Positive,
+  index: Count,
+) {
+  require network.is_built(), not network.has_crops()
+  require index < network.stage.tiles(input_size, tile_size).count()
+
+  spec stage = network.stage
+  spec tile = stage.tiles(input_size, tile_size).tile(index)
+  spec span = stage.input_span(input_size, tile.output)
+
+  claim if span.start > 0 and span.end < input_size {
+    tile.input.end == span.end and span.start - stage.stride < tile.input.start <= span.start
+  }
+
+  context_is_read(network)
+  outputs = network.stage.tiles(input_size, tile_size).tile(index).output
+  tile_hugs_its_span(network.stage, input_size, outputs)
+}
+
+spec fn Network.has_crops(self) -> Bool {
+  match @wiring {
+    :window(_) => false
+    :crop(before, after) => before > 0 or after > 0
+    :series(first, second) => first.has_crops() or second.has_crops()
+    :side_by_side(branches) => any branch in branches { branch.has_crops() }
+  }
+}
+
+spec fn Stage.needs_only_its_reads(self) -> Bool {
+  @context_before == -@first_read
+    and @context_end == @last_read + 1
+    and @min_input_size <= @last_read - @first_read + 1
+}
+
+proof fn context_is_read(network: Network) {
+  require network.is_built(), not network.has_crops()
+  claim network.stage.needs_only_its_reads()
+
+  match network.wiring {
+    :window(_) | :crop(_, _) => {}
+    :series(first, second) => {
+      context_is_read(first)
+      context_is_read(second)
+    }
+    :side_by_side(branches) => {
+      prove every branch in branches { branch.stage.needs_only_its_reads() } by {
+        context_is_read(branch)
+      }
+
+      branches_are_joined(network, branches)
+    }
+  }
+}
+
+proof fn tile_hugs_its_span(stage: Stage, input_size: Size, outputs: Span) {
+  require stage.needs_only_its_reads(), outputs.start < outputs.end <= stage.output_size(input_size)
+
+  spec tile = stage.tile_for(input_size, outputs)
+  spec span = stage.input_span(input_size, outputs)
+
+  claim if span.start > 0 and span.end < input_size {
+    tile.input.end == span.end and span.start - stage.stride < tile.input.start <= span.start
   }
 }
 
