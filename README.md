@@ -86,12 +86,12 @@ These are proved for every combination of windows and crops, at every input size
 - Tiles cover each output exactly once, on any number of axes.
 - Tiles leave no seams: each output that a tile keeps reads the same inputs and the same windows' padding, through the same taps, as in the whole job.
 - If there are no crops, a tile whose span touches neither edge takes just that span, and less than a stride more at its start.
-- Branches are accepted just when they line up. On any number of axes, a refusal's crops line them up (unless a cropped stage would be `TooLarge`), and a refusal has no crops only if none would do.
+- Branches are accepted just when they line up. On any number of axes, a refusal's crops line them up, no smaller crops would, and a refusal has no crops only if none would do. That leaves out a crop that fails as `TooLarge`, which none does if each branch adds up to at most 2^50 positions.
 - A grid's shapes, regions, tiles, crops and series are those of its stages, axis by axis. A series of any length is the same as calling `then` on its parts in order.
 - A span, a shape or a region is refused just when it's out of range or has the wrong number of axes. A grid's tiling is also refused if an Int can't count its tiles, and never otherwise.
 - A stage isn't `TooLarge` if its strides multiply to at most 2^56, and its windows, paddings and crops add up to less than 2^55 input positions. Of several branches, only the widest counts.
 - No call panics, if its arguments pass the checks below.
 
-**Only tested:** that crops are the smallest, and how far tiles overlap at the edges or with crops; the messages; and which of the stages that are larger still are `TooLarge`. That a single window whose padding copies is widened no more than its edges need is tested too. Near the edges, a span can be wider than it has to be. The tests also run random networks, whole and in tiles, and compare their values.
+**Only tested:** how far tiles overlap at the edges or with crops; the messages; and which of the stages that are larger still are `TooLarge`. That a single window whose padding copies is widened no more than its edges need is tested too. Near the edges, a span can be wider than it has to be. The tests also run random networks, whole and in tiles, and compare their values.
 
 **Checked at run time,** with a panic: a window's size, stride and spacing and a tile's size are positive; an anchor is one of its window's taps; paddings, crops, positions and counts aren't negative; a span doesn't end before it starts; a stage's input size is at most 2^56; a tile's index is under the count; and a list of branches, or of grids in series, isn't empty.

@@ -41,7 +41,7 @@ pub fn Stage.side_by_side(branches: [Stage]) -> Stage fails Misaligned | Unalign
   require not branches.is_empty()
   claim succeeds == every branch in branches { branch.lines_up_with(branches[0]) }
   claim if succeeds { result.joins(branches) }
-  claim if fails Misaligned(refusal) { aligns(refusal.crops, branches) }
+  claim if fails Misaligned(refusal) { are_best(refusal.crops, branches) }
   claim if fails Unalignable(refusal) { refusal.is_true_of(branches) }
 
   if not all_line_up(branches) { fail Misaligned { crops: aligning_crops(branches) } }
@@ -78,13 +78,15 @@ fn merge(branches: [Stage]) -> Stage {
 // Returns the smallest crops that line the branches up.
 fn aligning_crops(branches: [Stage]) -> List<Crop> fails Unalignable {
   require not branches.is_empty()
-  claim if succeeds { aligns(result, branches) }
+  claim if succeeds { are_best(result, branches) }
   claim if fails refusal { refusal.is_true_of(branches) }
 
   var origin = branches[0].origin_halves, trail = branches[0].trail_halves()
   for index, branch in branches {
     invariant (origin - branches[0].origin_halves) % 2 == 0 and (origin + trail) % 2 == 0
     invariant every done in branches[..index] { obstacle_between(branches[0], done) is none }
+    invariant any other in branches { other.origin_halves == origin }
+    invariant any other in branches { other.trail_halves() == trail }
 
     if obstacle_between(branches[0], branch) is some(obstacle) {
       fail Unalignable { branch: index, obstacle }
@@ -152,7 +154,28 @@ spec fn Stage.encloses(self, branch: Stage) -> Bool {
     and @context_end >= branch.context_end
 }
 
-// Whether the branches line up once they're cropped. It leaves out a crop that fails as TooLarge.
+spec fn are_best(crops: [Crop], branches: [Stage]) -> Bool {
+  aligns(crops, branches)
+    and every index, crop in crops { crop.is_least(branches[index], branches) }
+}
+
+// Whether a crop brings each end of its branch in only as far as some branch already is, and is of
+// the output if that would do.
+spec fn Crop.is_least(self, branch: Stage, branches: [Stage]) -> Bool {
+  origin = branch.origin_halves + 2 * @before * @unit(branch)
+  trail = branch.trail_halves() + 2 * @after * @unit(branch)
+  (any other in branches { other.origin_halves == origin })
+    and (any other in branches { other.trail_halves() == trail })
+    and (@side is :output or @before % branch.stride != 0 or @after % branch.stride != 0)
+}
+
+// The number of input positions that each position in a crop of this stage is worth.
+spec fn Crop.unit(self, stage: Stage) -> Int {
+  if @side is :output { stage.stride } else { 1 }
+}
+
+// Whether the branches line up once they're cropped. It leaves out a crop that fails as TooLarge,
+// which laws/crops.stet rules out for branches of an ordinary size.
 spec fn aligns(crops: [Crop], branches: [Stage]) -> Bool {
   crops.size == branches.size and every i, one in branches {
     every j, other in branches {

@@ -41,7 +41,7 @@ pub fn Grid.side_by_side(branches: [Grid]) -> Grid
   claim (fails WrongAxisCount(_))
     == any branch in branches { branch.axes.size != branches[0].axes.size }
 
-  claim if fails GridMisaligned(refusal) { aligns_every_axis(refusal.crops, branches) }
+  claim if fails GridMisaligned(refusal) { are_best_on_every_axis(refusal.crops, branches) }
   claim if fails GridUnalignable(refusal) { refusal.is_true_of(branches) }
 
   for branch in branches { branches[0].check_axis_count(branch.axes.size) }
@@ -54,7 +54,7 @@ pub fn Grid.side_by_side(branches: [Grid]) -> Grid
   var crops = List.filled(branches.size, List<Crop>())
   for axis, stages in by_axis {
     invariant crops.size == branches.size and every list in crops { list.size == axis }
-    invariant every done in 0..axis { aligns(crops.map(list => list[done]), by_axis[done]) }
+    invariant every done in 0..axis { are_best(crops.map(list => list[done]), by_axis[done]) }
 
     along_axis = aligning_crops(stages) catch cause { fail GridUnalignable { axis, cause } }
     spec earlier = crops
@@ -80,14 +80,14 @@ spec fn Grid.lines_up_with(self, other: Grid) -> Bool {
     and every axis, stage in @axes { stage.lines_up_with(other.axes[axis]) }
 }
 
-// Whether there's a crop for each branch and axis, and those along each axis line its stages up.
-spec fn aligns_every_axis(crops: [List<Crop>], branches: [Grid]) -> Bool {
+// Whether there's a crop for each branch and axis, and each axis has the best ones for its stages.
+spec fn are_best_on_every_axis(crops: [List<Crop>], branches: [Grid]) -> Bool {
   branches.size > 0
     and crops.size == branches.size
     and (every branch in branches { branch.axes.size == branches[0].axes.size })
     and (every list in crops { list.size == branches[0].axes.size })
     and every axis in 0..branches[0].axes.size {
-      aligns(crops.map(list => list[axis]), branches.map(branch => branch.axes[axis]))
+      are_best(crops.map(list => list[axis]), branches.map(branch => branch.axes[axis]))
     }
 }
 
