@@ -22,10 +22,16 @@ pub BadSize is Shown {
   fn text(self) -> Text { "the size {@size} along axis {@axis} is out of range" }
 }
 
-pub fn Grid.new(axes: [Stage]) -> Grid { Grid { axes } }
+pub fn Grid.new(axes: [Stage]) -> Grid {
+  claim result.axes == axes
+
+  Grid { axes }
+}
 
 // Returns the grid that has the same stage along every axis, as a square filter does.
 pub fn Grid.uniform(axis_count: Size, stage: Stage) -> Grid {
+  claim result.axes.size == axis_count and every along in result.axes { along == stage }
+
   Grid { axes: List.filled(axis_count, stage) }
 }
 

@@ -32,6 +32,13 @@ test "a tile allows for padding that comes after a crop" {
   expect described(stage, 40, 10)[1] == "read 9..31, keep 1..11, write 10..20"
 }
 
+test "a tile needs no more overlap for padding whose outputs are cropped away" {
+  blur = Stage(Window { size: 3, padding: :centered })
+  stage = blur.cropped(Crop { before: 5, after: 5 })
+  expect described(stage, 40, 10)[1] == "read 10..30, keep 0..10, write 10..20"
+  expect described(stage.then(blur), 40, 10)[1] == "read 9..31, keep 1..11, write 10..20"
+}
+
 test "a tile of nothing but padding still gets an input" {
   expect described(Stage(Window { size: 1, padding: :explicit(3, 3) }), 3, 3) == [
     "read 0..1, keep 0..3, write 0..3",
