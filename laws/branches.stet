@@ -85,8 +85,8 @@ pub proof fn a_grid_refusal_omits_no_crops(branches: [Grid], crops: [Crop], othe
       and branches[refusal.cause.branch].cropped(other_crops) returns b {
     axis = refusal.axis
     (first, named) = (branches[0].axes[axis], branches[refusal.cause.branch].axes[axis])
-    no_crop_removes_an_obstacle(first, named, crops[axis])
-    no_crop_removes_an_obstacle(a.axes[axis], named, other_crops[axis])
+    no_crop_removes_an_obstacle(first, named, crops[axis])  // The obstacle outlasts one crop,
+    no_crop_removes_an_obstacle(a.axes[axis], named, other_crops[axis])  // and then the other.
     prove not a.axes[axis].lines_up_with(b.axes[axis])
   }
 }

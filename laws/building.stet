@@ -21,8 +21,6 @@ pub proof fn series_is_a_network(parts: [Network]) {
   claim if Stage.series(parts.map(part => part.stage)) returns stage {
     Network.series(parts) returns whole and whole.is_built() and whole.stage == stage
   }
-
-  series_is_built(parts)
 }
 
 spec fn Network.identity() -> Network { Network { stage: Stage.identity(), wiring: :crop(0, 0) } }
@@ -48,19 +46,6 @@ spec fn Network.series(parts: [Network]) -> Network fails TooLarge {
   Network.series(parts[..parts.size - 1]).then(last)
 }
 
-proof fn series_is_built(parts: [Network]) {
-  require every part in parts { part.is_built() }
-  claim if in_series(parts.map(part => part.stage)) returns stage {
-    Network.series(parts) returns whole and whole.is_built() and whole.stage == stage
-  }
-
-  if parts.size > 0 {
-    earlier = parts[..parts.size - 1]
-    series_is_built(earlier)
-    prove parts.map(part => part.stage)[..parts.size - 1] == earlier.map(part => part.stage)
-  }
-}
-
 // If the first few stages are too large in series, then so are they all.
 proof fn series_needs_its_start(stages: [Stage], count: Int) {
   require 0 <= count <= stages.size
@@ -72,23 +57,14 @@ proof fn series_needs_its_start(stages: [Stage], count: Int) {
 // If the next grid makes an axis too large, then that axis is too large in the whole series.
 proof fn grid_series_needs_each_step(grids: [Grid], next: Int, so_far: Grid) {
   require 0 <= next < grids.size, so_far.is_series_of(grids[..next])
-  claim if every grid in grids { grid.axes.size == so_far.axes.size } {
-    every axis, stage in so_far.axes {
-      if stage.then(grids[next].axes[axis]) fails {
-        in_series(grids.map(grid => grid.axes[axis])) fails
-      }
+  claim every axis, stage in so_far.axes {
+    if (every grid in grids { axis < grid.axes.size })
+        and stage.then(grids[next].axes[axis]) fails {
+      in_series(grids.map(grid => grid.axes[axis])) fails
     }
-  }
-
-  if every grid in grids { grid.axes.size == so_far.axes.size } {
-    prove every axis, stage in so_far.axes {
-      if stage.then(grids[next].axes[axis]) fails {
-        in_series(grids.map(grid => grid.axes[axis])) fails
-      }
-    } by {
-      stages = grids.map(grid => grid.axes[axis])
-      prove stages[..next + 1][..next] == grids[..next].map(grid => grid.axes[axis])
-      series_needs_its_start(stages, next + 1)
-    }
+  } by {
+    stages = grids.map(grid => grid.axes[axis])
+    prove stages[..next + 1][..next] == grids[..next].map(grid => grid.axes[axis])
+    series_needs_its_start(stages, next + 1)
   }
 }

@@ -32,10 +32,10 @@ pub proof fn no_smaller_crops_would_do(
   claim crop.after * crop.unit(stage) <= other.after * other.unit(stage)
 
   if branches[index].cropped(others[index]) returns goal {
-    crop_moves_the_ends(branches[index], others[index])
     prove every at, branch in branches {
       branch.origin_halves <= goal.origin_halves and branch.trail_halves() <= goal.trail_halves()
     } by {
+      // Cropping only moves a branch's ends inward, and it ends up where `goal` is.
       pair_is_aligned(others, branches, at, index)
       crop_moves_the_ends(branch, others[at])
     }
@@ -55,6 +55,4 @@ proof fn least_crop_fits(crop: Crop, branch: Stage, branches: [Stage]) {
   require crop.is_least(branch, branches), branch.is_modest()
   require every other in branches { other.is_modest() }
   claim branch.cropped(crop) succeeds
-
-  crop_fits(branch, Bulk { stride: branch.stride, width: 1 << 50 }, crop)
 }

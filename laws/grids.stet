@@ -33,10 +33,7 @@ proof fn later_axes_only_add_tiles(axes: [Tiling], first: Int) {
   require 0 <= first <= axes.size, every tiling in axes { tiling.count() > 0 }
   claim tiles_in(axes[..first]) <= tiles_in(axes)
 
-  if first < axes.size {
-    later_axes_only_add_tiles(axes[..axes.size - 1], first)
-    mul_monotonic(1, axes[axes.size - 1].count(), tiles_in(axes[..axes.size - 1]))
-  }
+  if first < axes.size { later_axes_only_add_tiles(axes[..axes.size - 1], first) }
 }
 
 // Each output's owner is one of the tiles. `GridTiling.tile` claims that just that tile writes it.
@@ -92,6 +89,8 @@ proof fn split_one_more(
   if point.size == axes.size {
     tiling = axes[axis]
     (earlier, along) = (owner(axes[..axis], point), point[axis] / tiling.tile_size)
+
+    // Along this axis, just the tile numbered `along` writes the point.
     tiles_cover_once(tiling.stage, tiling.input_size, tiling.tile_size, point[axis])
     prove owner(axes[..axis + 1], point) == earlier * tiling.count() + along
     prove writes([part] + parts, point[axis..])

@@ -16,8 +16,6 @@ spec fn Bulk.is_ordinary(self) -> Bool { @stride <= 1 << 56 and @width < 1 << 55
 pub proof fn ordinary_windows_are_built(window: Window) {
   require window.bulk().is_ordinary()
   claim Stage.new(window) succeeds
-
-  window_fits(window)
 }
 
 pub proof fn ordinary_pairs_are_built(first: Network, second: Network) {
@@ -25,7 +23,7 @@ pub proof fn ordinary_pairs_are_built(first: Network, second: Network) {
   claim first.stage.then(second.stage) succeeds
 
   network_fits(first)
-  network_fits(second)
+  network_fits(second)  // The same goes for the second.
   pair_fits(first.stage, first.bulk(), second.stage, second.bulk())
 }
 
@@ -118,7 +116,6 @@ proof fn network_fits(network: Network) {
       }
 
       prove every branch in branches { branch.bulk().width <= network.bulk().width }
-      branches_are_joined(network, branches)
     }
   }
 }
@@ -140,8 +137,8 @@ proof fn crop_fits(stage: Stage, bulk: Bulk, crop: Crop) {
 
   if cropping(crop.before, crop.after) returns alone {
     alone_bulk = Bulk { stride: 1, width: crop.before + crop.after }
-    pair_fits(alone, alone_bulk, stage, bulk)
-    pair_fits(stage, bulk, alone, alone_bulk)
+    pair_fits(alone, alone_bulk, stage, bulk)  // The crop is of the input,
+    pair_fits(stage, bulk, alone, alone_bulk)  // or of the output.
   }
 }
 
@@ -154,7 +151,6 @@ proof fn series_fits(parts: [Network]) {
     earlier = parts[..parts.size - 1]
     series_fits(earlier)
     network_fits(last)
-    prove parts.map(part => part.stage)[..parts.size - 1] == earlier.map(part => part.stage)
     so_far = in_series(earlier.map(part => part.stage))
     pair_fits(so_far, series_bulk(earlier), last.stage, last.bulk())
   }

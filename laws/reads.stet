@@ -35,7 +35,7 @@ pub proof fn extent_is_enough(
   }
 
   source_is_read(network, input_size, output, route)
-  source_is_read(network, input_size, output, other_route)
+  source_is_read(network, input_size, output, other_route)  // The same goes for the other.
 }
 
 // An output that's clear of the edges really reads as far as the three numbers say, and really
@@ -59,7 +59,6 @@ pub proof fn measurements_are_exact(network: Network, input_size: Size, output: 
   end_is_read(network, input_size, output, :newest)
   positions_agree(network, 2 * output)
   sizes_agree(network, input_size)
-  has_output(network.stage, input_size, output)
 }
 
 // Whether all of the network's padding copies only from within the windows that read it.
@@ -142,7 +141,6 @@ proof fn end_is_read(network: Network, input_size: Int, output: Int, end: End) {
     }
     :side_by_side(branches) => {
       branches_are_joined(network, branches)
-      prove furthest(branches, network.stage, end) is not none
       if furthest(branches, network.stage, end) is some(index) {
         end_is_read(branches[index], input_size, output, end)
       }
@@ -175,7 +173,5 @@ proof fn parts_have_context(
   claim first.has_context(input_size, middle)
   claim middle * first.stride + first.offset_of(end) == output * whole.stride + whole.offset_of(end)
 
-  has_output(first, input_size, second.min_input_size - 1)
   has_output(first, input_size, output * second.stride + second.context_end - 1)
-  mul_monotonic(second.first_read, second.last_read, first.stride)
 }

@@ -50,10 +50,8 @@ proof fn series_size(first: Stage, second: Stage, whole: Stage, input_size: Int)
 
   between = first.outputs(input_size)
   count = second.outputs(between)
-  has_output(first, input_size, second.min_input_size - 1)
   if count > 0 {
     has_output(first, input_size, (count - 1) * second.stride + second.needed - 1)
-    has_output(first, input_size, count * second.stride + second.needed - 1)
     has_output(whole, input_size, count - 1)  // The whole has second's last output,
     has_output(whole, input_size, count)      // and not the one after it.
   }

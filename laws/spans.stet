@@ -105,8 +105,6 @@ proof fn tap_is_read(window: Window, stage: Stage, input_size: Int, output: Int,
   claim if window.source(input_size, output, tap) is some(input) {
     0 <= input < input_size and stage.may_read(output, input)
   }
-
-  window_size(window, stage, input_size)
 }
 
 proof fn reads_compose(

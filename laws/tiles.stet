@@ -103,8 +103,6 @@ proof fn context_is_read(network: Network) {
       prove every branch in branches { branch.stage.needs_only_its_reads() } by {
         context_is_read(branch)
       }
-
-      branches_are_joined(network, branches)
     }
   }
 }
@@ -214,8 +212,6 @@ proof fn second_is_sheltered(first: Stage, second: Stage, whole: Stage, cut: Cut
 
   between = cut.after(first)
   series_size(first, second, whole, cut.size)
-  has_output(first, cut.size, between.size - 1)
-  has_output(first, cut.size, between.size)
   has_output(first, cut.input_size, cut.skipped * second.stride + between.size - 1)
   has_output(first, cut.input_size, cut.skipped * second.stride + between.size)
   has_output(first, cut.size, output * second.stride + second.context_end - 1)

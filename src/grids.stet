@@ -70,6 +70,7 @@ pub fn Grid.series(grids: [Grid]) -> Grid fails WrongAxisCount | TooLarge {
 
   var whole = grids[0]
   for done, grid in grids[1..] {
+    // So far, `whole` is the first grid and those that are done.
     invariant whole.is_series_of(grids[..done + 1])
 
     proof grid_series_needs_each_step(grids, done + 1, whole)
