@@ -2,7 +2,7 @@
 
 ## Open questions
 - **What does it mean for outputs to line up?** SPEC.md doesn't say. Here, output `i` of each branch has to stand for the same input position, and the branches have to give equally many outputs at every input size that they all accept. An output stands for the middle of its window, unless the window names another anchor.
-- **Which delay is meant?** Here it's the distance from the position that an output stands for to the newest input that it needs. The shift between input and output numbers is given too, as `lookahead` and `origin`.
+- **Which delay is meant?** Here it's the distance from the position that an output stands for to the newest input that it needs. The shift between input and output numbers is given too, as `lookahead` and `origin`. If padding copies from further ahead than its window, the delay allows for the first outputs, which wait for those copies, and not just for the later ones.
 - **May a crop come before a branch?** Here it may, when no crop of that branch's output would do.
 - **Are upsampling, wrap-around padding, and padding that depends on the input's size wanted?** SPEC.md names none of them, so they can't be described.
 
@@ -13,10 +13,12 @@
 4. A tile has all the overlap that it needs, so a job that's run in tiles has no seams.
 5. Branches whose outputs don't line up are refused, and branches that do are accepted.
 6. A refusal comes with a crop whenever one would align the branches, and that crop does align them.
+7. No output reads beyond the lookahead, the delay or the extent that's reported.
+8. A stage of an ordinary size is always built, and a valid span, shape or region is never refused.
 
 ## Other rules
 - An empty input gives no outputs, whatever the padding. That goes for the input of each stage in a chain.
 - A span that's reported as empty is always `0..0`.
 - If padding can copy a position from outside the window that reads it, the stage counts as that much wider for all of its outputs, in its spans and its tiles' overlap too.
 - Branches whose output sizes agree for only some input sizes are refused, with a crop that makes them agree for all.
-- A stage whose stride or distances would pass 2^56 positions, or whose origin would pass 2^55, fails with `TooLarge`. So does a grid's tiling with more tiles than an Int can count.
+- A stage fails with `TooLarge` if its stride or one window's extent would pass 2^56 positions, if its first output would need anything further than that from the input's start, or if its origin would pass 2^55. So does a grid's tiling with more tiles than an Int can count.

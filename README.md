@@ -78,20 +78,21 @@ expect parts.map(part => part.output) == [Span(64, 120), Span(64, 128)]
 ```
 
 ## What's proved
-These are proved for every combination of windows and crops, at every input size. laws/networks.stet defines what such a combination does, a tap at a time, and laws/building.stet shows that `identity`, `cropped` and `series` make such combinations.
+These are proved for every combination of windows and crops that `Stage(…)`, `identity`, `then`, `series`, `cropped` and `side_by_side` can make, at every input size. A combination's *width* here is the total of its windows, paddings and crops, in input positions, counting only the widest of any branches.
 - The span reported for some outputs contains every input that can affect them, and the span reported for some inputs contains every output that they can affect.
-- Output sizes, origins and `min_input_size` are those of running the stages one after another.
-- No output reads beyond the lookahead, the delay or the extent. If no padding copies from outside its window, then an output that's far from the edges reads just as far as those say, and reads both ends of its span. Far means twice the total of the windows, paddings and crops.
-- A span for several outputs goes no further than their extents, and an output is only reported as affected if its own span has one of the inputs.
+- A span of inputs goes no further than its outputs' extents, and an output is only reported as affected if its own span has one of the inputs.
+- Output sizes, origins and `min_input_size` are those of running the stages one after another, in the order given.
+- No output reads beyond the lookahead, the delay or the extent. If no padding copies from outside its window, an output that's at least twice the width from each edge reads just as far as those say, and reads both ends of its span.
 - Tiles cover each output exactly once, on any number of axes.
 - Tiles leave no seams: each output that a tile keeps reads the same inputs and the same windows' padding, through the same taps, as in the whole job.
 - If there are no crops, a tile whose span touches neither edge takes just that span, and less than a stride more at its start.
-- Branches are accepted just when they line up. On any number of axes, a refusal's crops line them up, no smaller crops would, and a refusal has no crops only if none would do. That leaves out a crop that fails as `TooLarge`, which none does if each branch adds up to at most 2^50 positions.
-- A grid's shapes, regions, tiles, crops and series are those of its stages, axis by axis. A series of any length is the same as calling `then` on its parts in order.
-- A span, a shape or a region is refused just when it's out of range or has the wrong number of axes. A grid's tiling is also refused if an Int can't count its tiles, and never otherwise.
-- A stage isn't `TooLarge` if its strides multiply to at most 2^56, and its windows, paddings and crops add up to less than 2^55 input positions. Of several branches, only the widest counts.
+- Branches are accepted just when they line up. On any number of axes, a refusal's crops line them up, no smaller crops would, and a refusal has no crops only if none would do. That leaves out a crop that fails as `TooLarge`, which a refusal's never does if every branch's width is at most 2^50.
+- A grid's shapes, regions, tiles, crops and series are those of its stages, axis by axis.
+- No stage is `TooLarge` if its strides multiply to at most 2^56 and its width is under 2^55. A span, a shape or a region is refused just when it's out of range or has the wrong number of axes. The only other reason to refuse a grid's tiling is that an Int can't count its tiles.
 - No call panics, if its arguments pass the checks below.
 
-**Only tested:** how far tiles overlap at the edges or with crops; the messages; and which of the stages that are larger still are `TooLarge`. That a single window whose padding copies is widened no more than its edges need is tested too. Near the edges, a span can be wider than it has to be. The tests also run random networks, whole and in tiles, and compare their values.
+**Where the proofs stop.** They compare the package with laws/networks.stet, which defines what a combination does, a tap at a time. Nothing can check that your own filters do what their Windows say. That definition has one axis, so a grid's answers suit filters whose windows are boxes. A span can be wider than it has to be near the edges, or if padding copies from outside its window.
+
+**Only tested:** how far tiles overlap at the edges or with crops; that one window whose padding copies is widened no more than its edges need; which stages beyond those sizes are `TooLarge`; the details in an `OutOfRange`, a `BadSize` or a `WrongAxisCount`; `Halves.whole`; and all printed text. The tests also run random networks, whole and in tiles, and compare their values.
 
 **Checked at run time,** with a panic: a window's size, stride and spacing and a tile's size are positive; an anchor is one of its window's taps; paddings, crops, positions and counts aren't negative; a span doesn't end before it starts; a stage's input size is at most 2^56; a tile's index is under the count; and a list of branches, or of grids in series, isn't empty.
