@@ -44,6 +44,16 @@ test "padding that copies from outside its window counts for every output" {
   expect measured(Stage(repeated)) == "extent 4, lookahead 0, delay 3"
 }
 
+test "mirroring in a stage of its own measures the same as in the window that follows it" {
+  mirror = Stage(Window { size: 1, padding: :explicit(3, 3), fill: :reflect })
+  expect measured(mirror.then(Stage(Window { size: 7 }))) == "extent 7, lookahead 3, delay 3"
+}
+
+test "a stack of mirrored causal windows waits no longer than one of them" {
+  causal = Stage(Window { size: 7, padding: :causal, fill: :reflect, anchor: :last })
+  expect Stage.series(List.filled(10, causal)).delay().whole() == 6
+}
+
 test "whatever a window's fill, it's widened no more than its outputs at the edges need" {
   window = Window {
     size: each(1, 2, 3),

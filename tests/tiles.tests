@@ -39,6 +39,16 @@ test "a tile needs no more overlap for padding whose outputs are cropped away" {
   expect described(stage.then(blur), 40, 10)[1] == "read 9..31, keep 1..11, write 10..20"
 }
 
+test "mirrored padding adds no overlap to a tile that's far from it" {
+  mirror = Stage(Window { size: 1, padding: :explicit(1, 1), fill: :reflect })
+  layers = Stage.series(List.filled(18, mirror.then(Stage(Window { size: 3 }))))
+  expect described(layers, 300, 100)[1] == "read 82..218, keep 18..118, write 100..200"
+
+  causal = Stage(Window { size: 7, padding: :causal, fill: :reflect })
+  expect described(Stage.series(List.filled(10, causal)), 300, 100)[1]
+    == "read 40..200, keep 60..160, write 100..200"
+}
+
 test "a tile of nothing but padding still gets an input" {
   expect described(Stage(Window { size: 1, padding: :explicit(3, 3) }), 3, 3) == [
     "read 0..1, keep 0..3, write 0..3",
