@@ -61,6 +61,18 @@ pub proof fn measurements_are_exact(network: Network, input_size: Size, output: 
   sizes_agree(network, input_size)
 }
 
+// Whatever the padding holds, an output really reads both ends of its span if it and the next one
+// are clear of the edges.
+pub proof fn inner_spans_are_exact(network: Network, input_size: Size, output: Count) {
+  require network.is_built()
+  require network.is_clear(input_size, output), network.is_clear(input_size, output + 1)
+
+  claim output < network.outputs(input_size)
+  claim network.stage.input_span(input_size, Span(output, output + 1)) returns span
+    and network.reads(input_size, output, span.start)
+    and network.reads(input_size, output, span.end - 1)
+}
+
 // Whether all of the network's padding copies only from within the windows that read it.
 spec fn Network.copies_stay_near(self) -> Bool {
   match @wiring {

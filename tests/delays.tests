@@ -1,6 +1,7 @@
 import footprint { Crop, Fill, Halves, Stage, Window }
-import ./model
-import ./networks { trials }
+import random { Rng }
+import ./model { Network }
+import ./networks { stage_of, trials }
 
 fn timing(window: Window) -> Text {
   stage = Stage(window)
@@ -68,6 +69,38 @@ test "whatever a window's fill, it's widened no more than its outputs at the edg
   }
 
   stage = Stage(window)
+  expect offsets.max() == stage.lookahead()
+  expect offsets.min() == stage.lookahead() - stage.extent() + 1
+}
+
+// Returns a filter that has no gaps between its taps, and no window that's all padding. Its padding
+// may be a stage of its own.
+fn random_layer(edit rng: Rng) -> Network {
+  (size, stride) = (1 + rng.below(5), 1 + rng.below(2))
+  padded = Window {
+    size: 1,
+    padding: :explicit(rng.below(size), rng.below(size)),
+    fill: Fill.all[rng.below(Fill.all.size)],
+  }
+
+  if rng.below(2) == 0 { return :window(Window { ..padded, size, stride }) }
+  :series([:window(padded), :window(Window { size, stride })])
+}
+
+test "a chain of filters is widened no more than its outputs at the edges need" (seed: u64) {
+  var rng = random.new(seed)
+  network: Network = :series(List.filled_by(1 + rng.below(4), _ => random_layer(edit rng)))
+  stage = stage_of(network)
+
+  // The last output reaches furthest back when the input has nothing to spare.
+  var input_size = 150
+  while stage.output_size(input_size - 1) == stage.output_size(input_size) { input_size += 1 }
+
+  var offsets = List<Int>()
+  for output, sample in model.run(network, model.signal(input_size)) {
+    for source in sample.sources { offsets.push(source - output * stage.stride) }
+  }
+
   expect offsets.max() == stage.lookahead()
   expect offsets.min() == stage.lookahead() - stage.extent() + 1
 }

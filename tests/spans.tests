@@ -1,6 +1,6 @@
 import footprint { Crop, Fill, OutOfRange, Span, Stage, Window }
 import random
-import ./model { Network }
+import ./model
 import ./networks { random_network, stage_of, trials }
 
 test "a span is followed through a strided chain, in both directions" {
@@ -88,19 +88,10 @@ test "an input's span has just the outputs whose spans have that input" (seed: u
   }
 }
 
-fn with_constant_fill(network: Network) -> Network {
-  match network {
-    :window(window) => :window(Window { ..window, fill: :constant })
-    :crop(_, _) => network
-    :series(parts) => :series(parts.map(part => with_constant_fill(part)))
-    :side_by_side(branches) => :side_by_side(branches.map(branch => with_constant_fill(branch)))
-  }
-}
-
 test "away from the edges, a span is no wider than it has to be" (seed: u64) {
   var rng = random.new(seed)
   stride = 1 + rng.below(4)
-  network = with_constant_fill(random_network(edit rng, 2, stride))
+  network = random_network(edit rng, 2, stride)
   samples = model.run(network, model.signal(400))
   middle = samples.size / 2
   span = stage_of(network).input_span(400, Span(middle, middle + 3))
