@@ -15,10 +15,11 @@
 6. A refusal comes with a crop whenever one would align the branches, and that crop does align them.
 7. No output reads beyond the lookahead, the delay or the extent that's reported.
 8. A stage of an ordinary size is always built, and a valid span, shape or region is never refused.
+9. Away from the edges, a span is no wider than what's read, whatever the padding holds.
 
 ## Other rules
 - An empty input gives no outputs, whatever the padding. That goes for the input of each stage in a chain.
 - A span that's reported as empty is always `0..0`.
-- If padding can copy a position from outside the window that reads it, the stage counts as that much wider for all of its outputs, in its spans and its tiles' overlap too.
+- If padding can copy a position from outside the window that reads it, the outputs near that edge all count as reading as far in as any copy comes from, in their spans and their tiles' overlap.
 - Branches whose output sizes agree for only some input sizes are refused, with a crop that makes them agree for all.
-- A stage fails with `TooLarge` if its stride or one window's extent would pass 2^56 positions, if its first output would need anything further than that from the input's start, or if its origin would pass 2^55. So does a grid's tiling with more tiles than an Int can count.
+- A stage fails with `TooLarge` if its stride or one window's extent would pass 2^56 positions, if its first output would need anything further than that from the input's start, if its padding would lengthen the input by more than that, or if its origin would pass 2^55. So does a grid's tiling with more tiles than an Int can count.

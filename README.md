@@ -38,7 +38,7 @@ A span includes its start and not its end. A stage is a few numbers however many
 | `lookahead()` | how far it reads ahead: output `i` needs nothing after `i * stride + lookahead()` |
 | `delay()` | how late it is: an output needs nothing more than this far after the position that it stands for |
 
-`extent()`, `lookahead()` and `delay()` are exact away from the edges, unless padding copies from outside the window that reads it. Then they're only upper bounds, since they allow for the outputs at the edges. A causal window of 7 with `:reflect` and `anchor: :last` reports an extent of 13 and a delay of 6, though most of its outputs read 7 positions and aren't late at all. That can happen with `:reflect` or `:symmetric` padding that's wider than about half the window (even a `:centered` one of even size, with `:reflect`), and with `:edge` padding that's as wide as all of it. It never happens with `:constant`.
+`extent()`, `lookahead()` and `delay()` are exact away from the edges, unless padding copies from outside the window that reads it. Then they're only upper bounds, since they allow for the first outputs reading further ahead, and the last ones further back. A causal window of 7 with `:reflect` and `anchor: :last` reports an extent of 13 and a delay of 6, though no output reads more than 7 positions and only the first three are late. A stack of such windows has that same delay. That can happen with `:reflect` or `:symmetric` padding that's wider than about half the window (even a `:centered` one of even size, with `:reflect`), and with `:edge` padding that's as wide as all of it. It never happens with `:constant`.
 
 An origin or a delay can end in a half, so it's a `Halves`, whose `whole()` gives an Int if there is one.
 
@@ -82,7 +82,8 @@ These are proved for every combination of windows and crops that `Stage(…)`, `
 - The span reported for some outputs contains every input that can affect them, and the span reported for some inputs contains every output that they can affect.
 - A span of inputs goes no further than its outputs' extents, and an output is only reported as affected if its own span has one of the inputs.
 - Output sizes, origins and `min_input_size` are those of running the stages one after another, in the order given.
-- No output reads beyond the lookahead, the delay or the extent. If no padding copies from outside its window, an output that's at least twice the width from each edge reads just as far as those say, and reads both ends of its span.
+- No output reads beyond the lookahead, the delay or the extent. If no padding copies from outside its window, an output that's at least twice the width from each edge reads just as far as those say.
+- Such an output also reads both ends of its span. So do outputs with any padding, if they and the next one are that far from each edge.
 - Tiles cover each output exactly once, on any number of axes.
 - Tiles leave no seams: each output that a tile keeps reads the same inputs and the same windows' padding, through the same taps, as in the whole job.
 - If there are no crops, a tile whose span touches neither edge takes just that span, and less than a stride more at its start.
@@ -91,8 +92,8 @@ These are proved for every combination of windows and crops that `Stage(…)`, `
 - No stage is `TooLarge` if its strides multiply to at most 2^56 and its width is under 2^55. A span, a shape or a region is refused just when it's out of range or has the wrong number of axes. The only other reason to refuse a grid's tiling is that an Int can't count its tiles.
 - No call panics, if its arguments pass the checks below.
 
-**Where the proofs stop.** They compare the package with laws/networks.stet, which defines what a combination does, a tap at a time. Nothing can check that your own filters do what their Windows say. That definition has one axis, so a grid's answers suit filters whose windows are boxes. A span can be wider than it has to be near the edges, or if padding copies from outside its window.
+**Where the proofs stop.** They compare the package with laws/networks.stet, which defines what a combination does, a tap at a time. Nothing can check that your own filters do what their Windows say. That definition has one axis, so a grid's answers suit filters whose windows are boxes. A span can be wider than it has to be near the edges.
 
-**Only tested:** how far tiles overlap at the edges or with crops; that one window whose padding copies is widened no more than its edges need; which stages beyond those sizes are `TooLarge`; the details in an `OutOfRange`, a `BadSize` or a `WrongAxisCount`; `Halves.whole`; and all printed text. The tests also run random networks, whole and in tiles, and compare their values.
+**Only tested:** how far tiles overlap at the edges or with crops; that copying padding widens the extent and the lookahead no more than the edges need, for one window or a chain of filters without gaps or crops; which stages beyond those sizes are `TooLarge`; the details in an `OutOfRange`, a `BadSize` or a `WrongAxisCount`; `Halves.whole`; and all printed text. The tests also run random networks, whole and in tiles, and compare their values.
 
 **Checked at run time,** with a panic: a window's size, stride and spacing and a tile's size are positive; an anchor is one of its window's taps; paddings, crops, positions and counts aren't negative; a span doesn't end before it starts; a stage's input size is at most 2^56; a tile's index is under the count; and a list of branches, or of grids in series, isn't empty.

@@ -87,15 +87,25 @@ spec fn series_bulk(parts: [Network]) -> Bulk {
   series_bulk(parts[..parts.size - 1]).then(last.bulk())
 }
 
-// Whether the stage has this stride, and none of its distances is over twice this width.
+// Whether the stage has this stride, and its distances are in proportion to this width.
 spec fn Stage.fits(self, bulk: Bulk) -> Bool {
   most = 2 * bulk.width
   @stride == bulk.stride
     and @min_input_size - 1 <= most
-    and -most <= @needed - 1
+    and -bulk.width <= @needed - 1 <= bulk.width
     and -most <= @origin_halves <= most
-    and @context_before <= most
-    and @context_end - 1 <= most
+    and @reads.fits(bulk.width, @needed)
+    and @context.fits(bulk.width, @needed)
+}
+
+// Whether the taps are within this width of their base, and the copies within it of their edge.
+spec fn Reach.fits(self, width: Int, needed: Int) -> Bool {
+  -width <= @first <= width
+    and -width <= @last <= width
+    and needed - 1 - @first_at_end <= width
+    and @last_at_start <= width
+    and -2 * width <= @first_ever
+    and @last_ever <= 2 * width
 }
 
 proof fn network_fits(network: Network) {
@@ -116,8 +126,28 @@ proof fn network_fits(network: Network) {
       }
 
       prove every branch in branches { branch.bulk().width <= network.bulk().width }
+      branches_are_joined(network, branches)
+      stages = branches.map(branch => branch.stage)
+      prove network.stage.is_no_wider_than(stages)
+      widest_fits(
+        network.stage.reads,
+        stages.map(stage => stage.reads),
+        network.bulk().width,
+        network.stage.needed,
+      )
+      widest_fits(
+        network.stage.context,
+        stages.map(stage => stage.context),
+        network.bulk().width,
+        network.stage.needed,
+      )
     }
   }
+}
+
+proof fn widest_fits(whole: Reach, parts: [Reach], width: Int, needed: Int) {
+  require whole.is_no_wider_than(parts), every part in parts { part.fits(width, needed) }
+  claim whole.fits(width, needed)
 }
 
 proof fn window_fits(window: Window) {
@@ -129,6 +159,38 @@ proof fn pair_fits(first: Stage, first_bulk: Bulk, second: Stage, second_bulk: B
   require first.fits(first_bulk), second.fits(second_bulk)
   claim if first.then(second) returns whole { whole.fits(first_bulk.then(second_bulk)) }
   claim if first_bulk.then(second_bulk).is_ordinary() { first.then(second) succeeds }
+
+  (stride, needed) = (first.stride, first.needed)
+  (width, next_width) = (first_bulk.width, second_bulk.width)
+  scaling_keeps_order(second.needed - 1, next_width, stride)
+  scaling_keeps_order(-next_width, second.needed - 1, stride)
+  reaches_fit(first.reads, needed, width, stride, second.reads, second.needed, next_width)
+  reaches_fit(first.context, needed, width, stride, second.reads, second.needed, next_width)
+  if needed > -max_size {
+    exists = Reach.between(0, needed - 1)
+    reaches_fit(exists, needed, width, stride, second.context, second.needed, next_width)
+  }
+}
+
+proof fn reaches_fit(
+  inner: Reach,
+  needed: Int,
+  width: Int,
+  stride: Length,
+  outer: Reach,
+  next_needed: Offset,
+  next_width: Int,
+) {
+  require inner.fits(width, needed), -width <= needed - 1 <= width
+  require outer.fits(next_width, next_needed), -next_width <= next_needed - 1 <= next_width
+
+  spec total = width + next_width * stride
+
+  claim if inner.then(outer, stride, next_needed) returns both {
+    both.fits(total, needed + (next_needed - 1) * stride)
+  }
+
+  claim if total < 1 << 55 { inner.then(outer, stride, next_needed) succeeds }
 }
 
 proof fn crop_fits(stage: Stage, bulk: Bulk, crop: Crop) {

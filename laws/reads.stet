@@ -1,5 +1,5 @@
-// The lookahead, the delay and the extent are never too small. They're exact, and so are the ends
-// of a span, unless padding copies from outside the window that reads it.
+// The lookahead, the delay and the extent are never too small. They're exact unless padding copies
+// from outside the window that reads it, and away from the edges, the ends of a span always are.
 
 part of footprint
 
@@ -55,22 +55,44 @@ pub proof fn measurements_are_exact(network: Network, input_size: Size, output: 
     and span.end == newest + 1
 
   network_fits(network)
+  near_copies_add_nothing(network)
   end_is_read(network, input_size, output, :oldest)
   end_is_read(network, input_size, output, :newest)
   positions_agree(network, 2 * output)
   sizes_agree(network, input_size)
 }
 
-// Whatever the padding holds, an output really reads both ends of its span if it and the next one
+// Whatever the padding holds, outputs really read both ends of their span if they and the next one
 // are clear of the edges.
-pub proof fn inner_spans_are_exact(network: Network, input_size: Size, output: Count) {
-  require network.is_built()
-  require network.is_clear(input_size, output), network.is_clear(input_size, output + 1)
+pub proof fn inner_spans_are_exact(network: Network, input_size: Size, outputs: Span) {
+  require network.is_built(), not outputs.is_empty()
+  require network.is_clear(input_size, outputs.start), network.is_clear(input_size, outputs.end)
 
-  claim output < network.outputs(input_size)
-  claim network.stage.input_span(input_size, Span(output, output + 1)) returns span
-    and network.reads(input_size, output, span.start)
-    and network.reads(input_size, output, span.end - 1)
+  claim outputs.end <= network.outputs(input_size)
+  claim network.stage.input_span(input_size, outputs) returns span
+    and network.reads(input_size, outputs.start, span.start)
+    and network.reads(input_size, outputs.end - 1, span.end - 1)
+
+  network_fits(network)
+  sizes_agree(network, input_size)
+  inner_span_is_its_taps(network.stage, network.bulk(), input_size, outputs)
+  end_is_read(network, input_size, outputs.start, :oldest)
+  end_is_read(network, input_size, outputs.end - 1, :newest)
+}
+
+proof fn inner_span_is_its_taps(stage: Stage, bulk: Bulk, input_size: Size, outputs: Span) {
+  require stage.fits(bulk), not outputs.is_empty()
+  require 2 * bulk.width <= outputs.start * stage.stride
+  require outputs.end * stage.stride < input_size - 2 * bulk.width
+  claim stage.has_context(input_size, outputs.start)
+    and stage.has_context(input_size, outputs.end - 1)
+  claim stage.input_span(input_size, outputs) returns span
+    and span.start == outputs.start * stage.stride + stage.reads.first
+    and span.end == (outputs.end - 1) * stage.stride + stage.reads.last + 1
+
+  scaling_keeps_order(outputs.start, outputs.end, stage.stride)
+  has_output(stage, input_size, outputs.end - 1)
+  has_output(stage, input_size, stage.outputs(input_size))
 }
 
 // Whether all of the network's padding copies only from within the windows that read it.
@@ -93,6 +115,26 @@ spec fn Window.copies_stay_near(self) -> Bool {
   }
 }
 
+proof fn near_copies_add_nothing(network: Network) {
+  require network.is_built(), network.copies_stay_near()
+  claim network.stage.reads.stays_on_its_taps()
+
+  match network.wiring {
+    :window(_) | :crop(_, _) => {}
+    :series(first, second) => {
+      near_copies_add_nothing(first)
+      near_copies_add_nothing(second)
+    }
+    :side_by_side(branches) => {
+      prove every branch in branches { branch.stage.reads.stays_on_its_taps() } by {
+        near_copies_add_nothing(branch)
+      }
+    }
+  }
+}
+
+spec fn Reach.stays_on_its_taps(self) -> Bool { @first_ever == @first and @last_ever == @last }
+
 // Whether an output is too far from each end of the input for any padding or crop to matter.
 spec fn Network.is_clear(self, input_size: Int, output: Int) -> Bool {
   margin = 2 * @bulk().width
@@ -107,14 +149,14 @@ spec fn Network.reads(self, input_size: Int, output: Int, input: Int) -> Bool {
 
 spec fn Stage.has_context(self, input_size: Int, output: Int) -> Bool {
   input_size >= @min_input_size
-    and output * @stride >= @context_before
-    and output * @stride + @context_end <= input_size
+    and output * @stride + @context.first >= 0
+    and output * @stride + @context.last < input_size
 }
 
 type End = oldest | newest
 
 spec fn Stage.offset_of(self, end: End) -> Int {
-  if end is :oldest { @first_read } else { @last_read }
+  if end is :oldest { @reads.first } else { @reads.last }
 }
 
 // The route that takes the first tap of every window, or the last, by the branch that goes
@@ -136,8 +178,7 @@ spec fn furthest(branches: [Network], whole: Stage, end: End) -> Int? {
 }
 
 proof fn end_is_read(network: Network, input_size: Int, output: Int, end: End) {
-  require network.is_built(), network.copies_stay_near()
-  require network.stage.has_context(input_size, output)
+  require network.is_built(), network.stage.has_context(input_size, output)
   claim network.source(input_size, output, network.route_to(end)) is some(input)
     and input == output * network.stage.stride + network.stage.offset_of(end)
 
@@ -162,7 +203,7 @@ proof fn end_is_read(network: Network, input_size: Int, output: Int, end: End) {
 
 proof fn end_tap_is_read(window: Window, stage: Stage, input_size: Int, output: Int, end: End) {
   require Stage.new(window) returns made and made == stage
-  require window.copies_stay_near(), stage.has_context(input_size, output)
+  require stage.has_context(input_size, output)
   claim window.source(input_size, output, if end is :oldest { 0 } else { window.size - 1 })
       is some(input)
     and input == output * stage.stride + stage.offset_of(end)
@@ -185,5 +226,5 @@ proof fn parts_have_context(
   claim first.has_context(input_size, middle)
   claim middle * first.stride + first.offset_of(end) == output * whole.stride + whole.offset_of(end)
 
-  has_output(first, input_size, output * second.stride + second.context_end - 1)
+  has_output(first, input_size, output * second.stride + second.context.last)
 }

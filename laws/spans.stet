@@ -56,12 +56,27 @@ pub proof fn output_spans_add_nothing(stage: Stage, input_size: Size, inputs: Sp
   }
 }
 
-spec fn Stage.may_read(self, output: Int, input: Int) -> Bool {
-  output * @stride + @first_read <= input <= output * @stride + @last_read
+spec fn Stage.may_read(self, input_size: Int, output: Int, input: Int) -> Bool {
+  base = output * @stride
+  @reads.lowest(base, @base_of_last(input_size)) <= input <= @reads.highest(base)
+}
+
+// These three are `last_base`, `oldest` and `newest` for an input of any size, since one partway
+// through a chain has no limit.
+spec fn Stage.base_of_last(self, input_size: Int) -> Int { (@outputs(input_size) - 1) * @stride }
+
+spec fn Reach.lowest(self, base: Int, last_base: Int) -> Int {
+  max(min(base + @first, last_base + @first_at_end), base + @first_ever)
+}
+
+spec fn Reach.highest(self, base: Int) -> Int {
+  min(max(base + @last, @last_at_start), base + @last_ever)
 }
 
 proof fn spans_have_reads(stage: Stage, input_size: Size, output: Count, input: Count, span: Span) {
-  require output < stage.output_size(input_size), input < input_size, stage.may_read(output, input)
+  require output < stage.output_size(input_size),
+    input < input_size,
+    stage.may_read(input_size, output, input)
   claim if span.has(output) and span.end <= stage.output_size(input_size) {
     stage.input_span(input_size, span).has(input)
   }
@@ -74,7 +89,7 @@ proof fn spans_have_reads(stage: Stage, input_size: Size, output: Count, input: 
 proof fn source_is_read(network: Network, input_size: Int, output: Int, route: Route) {
   require network.is_built(), 0 <= output < network.outputs(input_size)
   claim if network.source(input_size, output, route) is some(input) {
-    0 <= input < input_size and network.stage.may_read(output, input)
+    0 <= input < input_size and network.stage.may_read(input_size, output, input)
   }
 
   match network.wiring {
@@ -88,7 +103,7 @@ proof fn source_is_read(network: Network, input_size: Int, output: Int, route: R
       if second.source(between, output, second_route) is some(middle) {
         source_is_read(first, input_size, middle, first_route)
         if first.source(input_size, middle, first_route) is some(input) {
-          reads_compose(first.stage, second.stage, network.stage, output, middle, input)
+          reads_compose(first.stage, second.stage, network.stage, input_size, output, middle, input)
         }
       }
     }
@@ -103,7 +118,7 @@ proof fn tap_is_read(window: Window, stage: Stage, input_size: Int, output: Int,
   require Stage.new(window) returns made and made == stage
   require 0 <= output < window.outputs(input_size)
   claim if window.source(input_size, output, tap) is some(input) {
-    0 <= input < input_size and stage.may_read(output, input)
+    0 <= input < input_size and stage.may_read(input_size, output, input)
   }
 }
 
@@ -111,13 +126,94 @@ proof fn reads_compose(
   first: Stage,
   second: Stage,
   whole: Stage,
+  input_size: Int,
   output: Int,
   middle: Int,
   input: Int,
 ) {
   require first.then(second) returns made and made == whole
-  require second.may_read(output, middle), first.may_read(middle, input)
-  claim whole.may_read(output, input)
+  require second.may_read(first.outputs(input_size), output, middle)
+  require first.may_read(input_size, middle, input), whole.outputs(input_size) > 0
+  claim whole.may_read(input_size, output, input)
+
+  series_reaches(first, second, whole, first.reads, second.reads, input_size, output, middle)
+}
+
+// If the second stage of a series reaches the middle position by `outer`, then what that position
+// reaches by `inner` is within the two reaches' series.
+proof fn series_reaches(
+  first: Stage,
+  second: Stage,
+  whole: Stage,
+  inner: Reach,
+  outer: Reach,
+  input_size: Int,
+  output: Int,
+  middle: Int,
+) {
+  require first.then(second) returns made and made == whole
+  require inner.then(outer, first.stride, second.needed) succeeds, whole.outputs(input_size) > 0
+
+  spec both = inner.then(outer, first.stride, second.needed)
+  spec between = first.outputs(input_size)
+
+  claim if middle >= outer.lowest(output * second.stride, second.base_of_last(between)) {
+    inner.lowest(middle * first.stride, first.base_of_last(input_size))
+      >= both.lowest(output * whole.stride, whole.base_of_last(input_size))
+  }
+
+  claim if middle <= outer.highest(output * second.stride) {
+    inner.highest(middle * first.stride) <= both.highest(output * whole.stride)
+  }
+
+  count = first.outputs(input_size)
+  (base, last_base) = (output * second.stride, second.base_of_last(count))
+  series_size(first, second, whole, input_size)
+  has_output(second, count, second.outputs(count) - 1)
+  prove base * first.stride == output * whole.stride
+  prove last_base * first.stride == whole.base_of_last(input_size)
+  lowest_composes(inner, outer, first.stride, second.needed, base, last_base, middle, count - 1)
+  highest_composes(inner, outer, first.stride, second.needed, base, middle)
+}
+
+proof fn lowest_composes(
+  inner: Reach,
+  outer: Reach,
+  stride: Length,
+  needed: Offset,
+  base: Int,
+  last_base: Int,
+  middle: Int,
+  last_middle: Int,
+) {
+  require last_middle >= last_base + needed - 1
+  claim if inner.then(outer, stride, needed) returns both
+      and middle >= outer.lowest(base, last_base) {
+    inner.lowest(middle * stride, last_middle * stride)
+      >= both.lowest(base * stride, last_base * stride)
+  }
+
+  scaling_keeps_order(last_base + needed - 1, last_middle, stride)
+  scaling_keeps_order(base + outer.first, middle, stride)
+  scaling_keeps_order(last_base + outer.first_at_end, middle, stride)
+  scaling_keeps_order(base + outer.first_ever, middle, stride)
+}
+
+proof fn highest_composes(
+  inner: Reach,
+  outer: Reach,
+  stride: Length,
+  needed: Offset,
+  base: Int,
+  middle: Int,
+) {
+  claim if inner.then(outer, stride, needed) returns both and middle <= outer.highest(base) {
+    inner.highest(middle * stride) <= both.highest(base * stride)
+  }
+
+  scaling_keeps_order(middle, base + outer.last, stride)
+  scaling_keeps_order(middle, outer.last_at_start, stride)
+  scaling_keeps_order(middle, base + outer.last_ever, stride)
 }
 
 proof fn branch_has_all_outputs(

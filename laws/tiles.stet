@@ -84,9 +84,7 @@ spec fn Network.has_crops(self) -> Bool {
 }
 
 spec fn Stage.needs_only_its_reads(self) -> Bool {
-  @context_before == -@first_read
-    and @context_end == @last_read + 1
-    and @min_input_size <= @last_read - @first_read + 1
+  @context == @reads and @min_input_size <= @reads.last - @reads.first + 1
 }
 
 proof fn context_is_read(network: Network) {
@@ -129,12 +127,14 @@ spec fn Tile.cut(self, input_size: Int) -> Cut {
 
 // Whether the piece gives this output, and has its context at each end that isn't the input's own.
 spec fn Stage.shelters(self, cut: Cut, output: Int) -> Bool {
-  end = cut.skipped * @stride + cut.size
+  start = cut.skipped * @stride
+  end = start + cut.size
+  base = (output + cut.skipped) * @stride
   cut.skipped >= 0
     and end <= cut.input_size
     and 0 <= output < @outputs(cut.size)
-    and (cut.skipped == 0 or output * @stride >= @context_before)
-    and (end == cut.input_size or output * @stride + @context_end <= cut.size)
+    and (cut.skipped == 0 or start <= @context.lowest(base, @base_of_last(cut.input_size)))
+    and (end == cut.input_size or @context.highest(base) < end)
 }
 
 proof fn tile_shelters(stage: Stage, input_size: Size, outputs: Span, kept: Int) {
@@ -172,6 +172,7 @@ proof fn cut_is_unseen(network: Network, cut: Cut, output: Int, route: Route) {
       second_is_sheltered(first.stage, second.stage, network.stage, cut, output)
       cut_is_unseen(second, between, output, second_route)
       source_is_read(second, between.size, output, second_route)
+      source_is_read(second, between.input_size, output + cut.skipped, second_route)
       if second.source(between.size, output, second_route) is some(middle) {
         first_is_sheltered(first.stage, second.stage, network.stage, cut, output, middle)
         cut_is_unseen(
@@ -214,7 +215,37 @@ proof fn second_is_sheltered(first: Stage, second: Stage, whole: Stage, cut: Cut
   series_size(first, second, whole, cut.size)
   has_output(first, cut.input_size, cut.skipped * second.stride + between.size - 1)
   has_output(first, cut.input_size, cut.skipped * second.stride + between.size)
-  has_output(first, cut.size, output * second.stride + second.context_end - 1)
+
+  // The piece's first and last outputs of the first stage cover the second's context.
+  base = (output + cut.skipped) * second.stride
+  (lowest, highest) = (
+    second.context.lowest(base, second.base_of_last(between.input_size)),
+    second.context.highest(base),
+  )
+  exists = Reach.between(0, first.needed - 1)
+  series_reaches(
+    first,
+    second,
+    whole,
+    exists,
+    second.context,
+    cut.input_size,
+    output + cut.skipped,
+    lowest,
+  )
+  series_reaches(
+    first,
+    second,
+    whole,
+    exists,
+    second.context,
+    cut.input_size,
+    output + cut.skipped,
+    highest,
+  )
+  has_output(first, cut.size, highest - cut.skipped * second.stride)
+  prove cut.skipped * second.stride * first.stride == cut.skipped * whole.stride
+  scaling_keeps_order(lowest + 1, cut.skipped * second.stride, first.stride)
 }
 
 proof fn first_is_sheltered(
@@ -227,9 +258,23 @@ proof fn first_is_sheltered(
 ) {
   require first.then(second) returns made and made == whole
   require whole.shelters(cut, output)
-  require 0 <= middle < first.outputs(cut.size), second.may_read(output, middle)
+  require 0 <= middle < first.outputs(cut.size)
+  require second.may_read(
+    first.outputs(cut.input_size),
+    output + cut.skipped,
+    middle + cut.skipped * second.stride,
+  )
   claim first.shelters(Cut { ..cut, skipped: cut.skipped * second.stride }, middle)
   claim cut.skipped * second.stride * first.stride == cut.skipped * whole.stride
 
-  mul_monotonic(output * second.stride + second.first_read, middle, first.stride)
+  series_reaches(
+    first,
+    second,
+    whole,
+    first.context,
+    second.reads,
+    cut.input_size,
+    output + cut.skipped,
+    middle + cut.skipped * second.stride,
+  )
 }

@@ -66,10 +66,8 @@ fn merge(branches: [Stage]) -> Stage {
   var whole = branches[0]
   for branch in branches {
     whole.min_input_size = max(whole.min_input_size, branch.min_input_size)
-    whole.first_read = min(whole.first_read, branch.first_read)
-    whole.last_read = max(whole.last_read, branch.last_read)
-    whole.context_before = max(whole.context_before, branch.context_before)
-    whole.context_end = max(whole.context_end, branch.context_end)
+    whole.reads = whole.reads.union(branch.reads)
+    whole.context = whole.context.union(branch.context)
   }
 
   whole
@@ -140,18 +138,23 @@ spec fn Stage.joins(self, branches: [Stage]) -> Bool {
 // Whether each of the stage's measurements is that of some branch.
 spec fn Stage.is_no_wider_than(self, branches: [Stage]) -> Bool {
   (any branch in branches { branch.min_input_size == @min_input_size })
-    and (any branch in branches { branch.first_read == @first_read })
-    and (any branch in branches { branch.last_read == @last_read })
-    and (any branch in branches { branch.context_before == @context_before })
-    and (any branch in branches { branch.context_end == @context_end })
+    and @reads.is_no_wider_than(branches.map(branch => branch.reads))
+    and @context.is_no_wider_than(branches.map(branch => branch.context))
+}
+
+spec fn Reach.is_no_wider_than(self, parts: [Reach]) -> Bool {
+  (any part in parts { part.first == @first })
+    and (any part in parts { part.last == @last })
+    and (any part in parts { part.first_at_end == @first_at_end })
+    and (any part in parts { part.last_at_start == @last_at_start })
+    and (any part in parts { part.first_ever == @first_ever })
+    and (any part in parts { part.last_ever == @last_ever })
 }
 
 spec fn Stage.encloses(self, branch: Stage) -> Bool {
   @min_input_size >= branch.min_input_size
-    and @first_read <= branch.first_read
-    and @last_read >= branch.last_read
-    and @context_before >= branch.context_before
-    and @context_end >= branch.context_end
+    and @reads.encloses(branch.reads)
+    and @context.encloses(branch.context)
 }
 
 spec fn are_best(crops: [Crop], branches: [Stage]) -> Bool {

@@ -31,10 +31,8 @@ fn cropping(before: Count, after: Count) -> Stage fails TooLarge {
     stride: 1,
     min_input_size: needed,
     needed,
-    first_read: before,
-    last_read: before,
     origin_halves: to_offset(2 * before),
-    context_before: 0,
-    context_end: needed,
+    reads: Reach.between(before, before),
+    context: Reach.between(0, needed - 1),
   }
 }

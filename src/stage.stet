@@ -14,18 +14,18 @@ pub type Stage {
   // The input size at which the output's window fits. With wide padding, that's less than
   // `min_input_size`, since padding alone never makes an output.
   needed: Offset,
-  // The output reads nothing outside first_read..=last_read.
-  first_read: Offset,
-  last_read: Offset,
   // Twice the position that the output stands for.
   origin_halves: Offset,
-  // An input that covers -context_before..context_end keeps the output clear of every stage's
-  // padding. That can be more than it reads, since a crop moves later padding inward.
-  context_before: Size,
-  context_end: Offset,
-} where needed <= min_input_size and needed <= context_end and first_read <= last_read
-  // The context includes all that's read.
-  claim -@context_before <= @first_read and @last_read < @context_end
+  // The output reads nothing outside this.
+  reads: Reach,
+  // A piece of the input that covers this gives the output the value that the whole input does.
+  // That can be more than it reads, since a crop moves later padding inward.
+  context: Reach,
+} where needed <= min_input_size and reads.first <= reads.last
+  // The context includes all that's read, and all that the output needs in order to exist.
+  claim @context.encloses(@reads) and @context.first <= 0 and @needed - 1 <= @context.last
+  // The first output's copies are measured from inside the input, and so are the last one's.
+  claim @reads.last_at_start >= 0 and @reads.first_at_end < @needed
 
 pub Stage is Equal
 
@@ -35,11 +35,9 @@ pub fn Stage.identity() -> Stage {
     stride: 1,
     min_input_size: 1,
     needed: 1,
-    first_read: 0,
-    last_read: 0,
     origin_halves: 0,
-    context_before: 0,
-    context_end: 1,
+    reads: Reach.between(0, 0),
+    context: Reach.between(0, 0),
   }
 }
 
@@ -47,18 +45,17 @@ pub fn Stage.identity() -> Stage {
 pub fn Stage.then(self, next: Stage) -> Stage fails TooLarge {
   // This turns next's offsets, which count our outputs, into input positions.
   scale = i128(@stride)
+
+  // Our outputs have to exist for all of next's context, and have ours wherever next reads them.
+  to_exist = Reach.between(0, to_offset(@needed - 1)).then(next.context, @stride, next.needed)
+  to_be_right = @context.then(next.reads, @stride, next.needed)
   Stage {
     stride: to_offset(next.stride * scale),
     min_input_size: to_offset(max(@size_for(next.min_input_size), @min_input_size)),
     needed: to_offset(@size_for(next.needed)),
-    first_read: to_offset(@first_read + next.first_read * scale),
-    last_read: to_offset(@last_read + next.last_read * scale),
     origin_halves: to_offset(@origin_halves + next.origin_halves * scale),
-    // The output has to be clear of next's padding, and all that it reads has to be clear of ours.
-    context_before: to_offset(
-      max(next.context_before * scale, @context_before - next.first_read * scale)
-    ),
-    context_end: to_offset(max(@size_for(next.context_end), @context_end + next.last_read * scale)),
+    reads: @reads.then(next.reads, @stride, next.needed),
+    context: to_exist.union(to_be_right),
   }
 }
 
@@ -92,18 +89,23 @@ pub fn Stage.output_size(self, input_size: Size) -> Count {
   if input_size < @min_input_size { 0 } else { (input_size - @needed) / @stride + 1 }
 }
 
+// Returns `i * stride` for the last output, if there are any.
+fn Stage.last_base(self, input_size: Size) -> Int { (@output_size(input_size) - 1) * @stride }
+
 // Returns the width of the input behind one output, which is also called its receptive field.
 //
 // This, the lookahead and the delay are upper bounds if padding copies from outside the window that
-// reads it. They then allow for the outputs at the edges, though the others read less.
-pub fn Stage.extent(self) -> Positive { @last_read - @first_read + 1 }
+// reads it. They then allow for the first outputs reading further ahead, and the last further back.
+pub fn Stage.extent(self) -> Positive {
+  @lookahead() - max(@reads.first_at_end, @reads.first_ever) + 1
+}
 
 // Returns the input position that output 0 stands for. For output i, add `i * stride`.
 pub fn Stage.origin(self) -> Halves { Halves { count: @origin_halves } }
 
 // Returns how far ahead the stage reads: output i needs no input after `i * stride + lookahead`.
-pub fn Stage.lookahead(self) -> Int { @last_read }
+pub fn Stage.lookahead(self) -> Int { min(@reads.last_at_start, @reads.last_ever) }
 
 // Returns how late the outputs are when the stage runs on a stream. That's the distance from the
 // position that an output stands for to the newest input that it reads.
-pub fn Stage.delay(self) -> Halves { Halves { count: 2 * @last_read - @origin_halves } }
+pub fn Stage.delay(self) -> Halves { Halves { count: 2 * @lookahead() - @origin_halves } }

@@ -34,11 +34,11 @@ fn Stage.tile_for(self, input_size: Size, output: Span) -> Tile {
 
   // The tile starts a whole number of strides in, so that its windows fall where the job's do. It
   // starts early enough to give the first output its context, and to be a long enough input.
-  with_context = max(output.start - @context_before.ceil_div(@stride), 0)
-  skipped = min(with_context, (input_size - @min_input_size) / @stride)
+  context_start = @context.oldest(output.start * @stride, @last_base(input_size))
+  skipped = Int(min(max(context_start, 0), input_size - @min_input_size)) / @stride
   start = skipped * @stride
 
-  context_end = i128(output.end - 1) * @stride + @context_end
+  context_end = @context.newest((output.end - 1) * @stride) + 1
   end = Int(min(max(context_end, start + @min_input_size), input_size))
   Tile { input: Span(start, end), keep: Span(output.start - skipped, output.end - skipped), output }
 }

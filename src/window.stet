@@ -32,12 +32,11 @@ pub type Fill =
 // filter, and the last tap for a trailing average or a causal convolution. Taps count from 0.
 pub type Anchor = first | middle | last | tap(Count)
 
-// Returns how far in from the edge this much padding copies from, or none if it copies nothing.
-fn Fill.depth(self, amount: Count) -> Int? {
+// Returns how far in from the edge this much padding copies from, or 0 if it copies nothing.
+fn Fill.depth(self, amount: Count) -> Count {
   match self {
-    :constant => none
-    :edge => 0
-    :symmetric => amount - 1
+    :constant | :edge => 0
+    :symmetric => max(amount - 1, 0)
     :reflect => amount
   }
 }
@@ -60,12 +59,18 @@ pub fn Stage.new(window: Window) -> Stage fails TooLarge {
   (before, after) = window.padding.amounts(extent)
   needed = to_offset(i128(extent) - before - after)
 
-  // A tap in the padding may hold a copy of a position that's outside its own window. So the reads
-  // are widened until those of the first and last outputs include all that's copied.
-  var first_read = i128(-before), last_read = i128(extent - 1 - before)
-  if window.fill.depth(before) is some(depth) { last_read = max(last_read, depth) }
-  if window.fill.depth(after) is some(depth) {
-    first_read = min(first_read, i128(needed) - 1 - depth)
+  // A tap in the padding may hold a copy of a position that's outside its own window. The first
+  // and last outputs reach furthest for those.
+  (first, last) = (to_offset(-before), to_offset(i128(extent) - 1 - before))
+  first_at_end = to_offset(min(first, i128(needed) - 1 - window.fill.depth(after)))
+  last_at_start = to_offset(max(last, window.fill.depth(before)))
+  reads = Reach {
+    first,
+    last,
+    first_at_end,
+    last_at_start,
+    first_ever: if window.fill is :constant { first } else { first_at_end },
+    last_ever: if window.fill is :constant { last } else { last_at_start },
   }
 
   halves_to_anchor: i128 = match window.anchor {
@@ -79,10 +84,8 @@ pub fn Stage.new(window: Window) -> Stage fails TooLarge {
     stride: to_offset(window.stride),
     min_input_size: max(needed, 1),
     needed,
-    first_read: to_offset(first_read),
-    last_read: to_offset(last_read),
     origin_halves: to_offset(halves_to_anchor - 2 * i128(before)),
-    context_before: to_offset(-first_read),
-    context_end: to_offset(last_read + 1),
+    reads,
+    context: reads,
   }
 }

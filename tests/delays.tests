@@ -55,6 +55,12 @@ test "a stack of mirrored causal windows waits no longer than one of them" {
   expect Stage.series(List.filled(10, causal)).delay().whole() == 6
 }
 
+test "holding the outputs back doesn't change how long they wait for their copies" {
+  causal = Stage(Window { size: 7, padding: :causal, fill: :reflect, anchor: :last })
+  hold = Stage(Window { size: 1, padding: :explicit(10, 0) })
+  expect measured(causal.then(hold)) == "extent 13, lookahead -4, delay 6"
+}
+
 test "whatever a window's fill, it's widened no more than its outputs at the edges need" {
   window = Window {
     size: each(1, 2, 3),

@@ -65,6 +65,9 @@ test "a stage may be right at each limit, and not past it" {
   expect Stage.identity().cropped(Crop { after: most - 1 }).min_input_size == most
   expect Stage.identity().cropped(Crop { after: most }) fails TooLarge {}
 
+  expect Stage(Window { size: 1, padding: :explicit(0, most) }).output_size(1) == most + 1
+  expect Stage(Window { size: 1, padding: :explicit(0, most + 1) }) fails TooLarge {}
+
   latest = Stage.identity().cropped(Crop { before: most / 2 })
   expect latest.origin().whole() == most / 2
   expect latest.then(Stage(Window { size: 2 })) fails TooLarge {}
