@@ -127,20 +127,12 @@ proof fn network_fits(network: Network) {
 
       prove every branch in branches { branch.bulk().width <= network.bulk().width }
       branches_are_joined(network, branches)
+
+      // Each of the whole's distances is that of some branch.
+      (width, needed) = (network.bulk().width, network.stage.needed)
       stages = branches.map(branch => branch.stage)
-      prove network.stage.is_no_wider_than(stages)
-      widest_fits(
-        network.stage.reads,
-        stages.map(stage => stage.reads),
-        network.bulk().width,
-        network.stage.needed,
-      )
-      widest_fits(
-        network.stage.context,
-        stages.map(stage => stage.context),
-        network.bulk().width,
-        network.stage.needed,
-      )
+      widest_fits(network.stage.reads, stages.map(stage => stage.reads), width, needed)
+      widest_fits(network.stage.context, stages.map(stage => stage.context), width, needed)
     }
   }
 }

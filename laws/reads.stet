@@ -89,10 +89,6 @@ proof fn inner_span_is_its_taps(stage: Stage, bulk: Bulk, input_size: Size, outp
   claim stage.input_span(input_size, outputs) returns span
     and span.start == outputs.start * stage.stride + stage.reads.first
     and span.end == (outputs.end - 1) * stage.stride + stage.reads.last + 1
-
-  scaling_keeps_order(outputs.start, outputs.end, stage.stride)
-  has_output(stage, input_size, outputs.end - 1)
-  has_output(stage, input_size, stage.outputs(input_size))
 }
 
 // Whether all of the network's padding copies only from within the windows that read it.

@@ -24,7 +24,6 @@ pub proof fn spans_miss_nothing(
     network.stage.output_span(input_size, span).has(output)
   }
 
-  output_size_is_right(network, input_size)
   source_is_read(network, input_size, output, route)
   if network.source(input_size, output, route) is some(input) {
     spans_have_reads(network.stage, input_size, output, input, span)
@@ -169,9 +168,6 @@ proof fn series_reaches(
   count = first.outputs(input_size)
   (base, last_base) = (output * second.stride, second.base_of_last(count))
   series_size(first, second, whole, input_size)
-  has_output(second, count, second.outputs(count) - 1)
-  prove base * first.stride == output * whole.stride
-  prove last_base * first.stride == whole.base_of_last(input_size)
   lowest_composes(inner, outer, first.stride, second.needed, base, last_base, middle, count - 1)
   highest_composes(inner, outer, first.stride, second.needed, base, middle)
 }
@@ -193,7 +189,7 @@ proof fn lowest_composes(
       >= both.lowest(base * stride, last_base * stride)
   }
 
-  scaling_keeps_order(last_base + needed - 1, last_middle, stride)
+  // The middle position is no earlier than the first tap or the furthest copy, and than the limit.
   scaling_keeps_order(base + outer.first, middle, stride)
   scaling_keeps_order(last_base + outer.first_at_end, middle, stride)
   scaling_keeps_order(base + outer.first_ever, middle, stride)
@@ -211,6 +207,7 @@ proof fn highest_composes(
     inner.highest(middle * stride) <= both.highest(base * stride)
   }
 
+  // The middle position is no later than the last tap or the furthest copy, and than the limit.
   scaling_keeps_order(middle, base + outer.last, stride)
   scaling_keeps_order(middle, outer.last_at_start, stride)
   scaling_keeps_order(middle, base + outer.last_ever, stride)

@@ -216,36 +216,15 @@ proof fn second_is_sheltered(first: Stage, second: Stage, whole: Stage, cut: Cut
   has_output(first, cut.input_size, cut.skipped * second.stride + between.size - 1)
   has_output(first, cut.input_size, cut.skipped * second.stride + between.size)
 
-  // The piece's first and last outputs of the first stage cover the second's context.
-  base = (output + cut.skipped) * second.stride
-  (lowest, highest) = (
-    second.context.lowest(base, second.base_of_last(between.input_size)),
-    second.context.highest(base),
-  )
+  // The first stage's outputs for the piece go as far each way as the second's context.
+  (size, at, skipped) = (cut.input_size, output + cut.skipped, cut.skipped * second.stride)
+  lowest = second.context.lowest(at * second.stride, second.base_of_last(between.input_size))
+  highest = second.context.highest(at * second.stride)
   exists = Reach.between(0, first.needed - 1)
-  series_reaches(
-    first,
-    second,
-    whole,
-    exists,
-    second.context,
-    cut.input_size,
-    output + cut.skipped,
-    lowest,
-  )
-  series_reaches(
-    first,
-    second,
-    whole,
-    exists,
-    second.context,
-    cut.input_size,
-    output + cut.skipped,
-    highest,
-  )
-  has_output(first, cut.size, highest - cut.skipped * second.stride)
-  prove cut.skipped * second.stride * first.stride == cut.skipped * whole.stride
-  scaling_keeps_order(lowest + 1, cut.skipped * second.stride, first.stride)
+  series_reaches(first, second, whole, exists, second.context, size, at, lowest)
+  series_reaches(first, second, whole, exists, second.context, size, at, highest)
+  has_output(first, cut.size, highest - skipped)
+  scaling_keeps_order(lowest + 1, skipped, first.stride)
 }
 
 proof fn first_is_sheltered(
@@ -267,14 +246,6 @@ proof fn first_is_sheltered(
   claim first.shelters(Cut { ..cut, skipped: cut.skipped * second.stride }, middle)
   claim cut.skipped * second.stride * first.stride == cut.skipped * whole.stride
 
-  series_reaches(
-    first,
-    second,
-    whole,
-    first.context,
-    second.reads,
-    cut.input_size,
-    output + cut.skipped,
-    middle + cut.skipped * second.stride,
-  )
+  (at, position) = (output + cut.skipped, middle + cut.skipped * second.stride)
+  series_reaches(first, second, whole, first.context, second.reads, cut.input_size, at, position)
 }
