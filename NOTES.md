@@ -1,9 +1,9 @@
 # Notes
 
 ## Open questions
-- **What does it mean for outputs to line up?** SPEC.md doesn't say. Here, output `i` of each branch has to stand for the same input position, and the branches have to give equally many outputs at every input size that they all accept. An output stands for the middle of its window, unless the window names another anchor.
-- **Which delay is meant?** Here it's the distance from the position that an output stands for to the newest input that it needs. The shift between input and output numbers is given too, as `lookahead` and `origin`. If padding copies from further ahead than its window, the delay allows for the first outputs, which wait for those copies, and not just for the later ones.
-- **May a crop come before a branch?** Here it may, when no crop of that branch's output would do.
+- **What does it mean for outputs to line up?** SPEC.md doesn't say. Here, output `i` of each branch has to stand for the same input position, and the branches have to give equally many outputs at every input size that they all accept. An output stands for the middle of its window, unless the window names another anchor. So a `:centered` window of 4 can't be joined to a skip connection until it's given an anchor such as `:tap(1)`, though their sizes match.
+- **Which delay is meant?** Here it's the distance from the position that an output stands for to the newest input that it needs. The shift between input and output numbers is given too, as `lookahead` and `origin`. If padding copies from further ahead than its window, the delay allows for the first outputs, which wait for those copies, and not just for the later ones. The extent allows for those copies too, and both can be more than any one output needs. Should they describe just the middle of the input instead? They would then always be exact there, but rule 7 wouldn't hold at the edges.
+- **May a crop come before a branch?** Here it may, when no crop of that branch's output would bring it to where the smallest crops meet. That moves its padding, and so changes its values near the edges. Both of its ends are then cropped on the input, even if only one has to be. Would larger crops, or two for one branch, be better where they'd leave more values unchanged?
 - **Are upsampling, wrap-around padding, and padding that depends on the input's size wanted?** SPEC.md names none of them, so they can't be described.
 
 ## Rules that must always hold

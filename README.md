@@ -54,7 +54,7 @@ trend = Stage.side_by_side([fast, slow]) catch Misaligned(refusal) {
 
 expect trend.output_size(100) == 81
 ```
-Crop your real data in the same way. A crop's `side` is the branch's output where that will do, and otherwise its input. `Stage.identity()` is a skip connection. Give trailing statistics and causal convolutions `anchor: :last`, so that they line up at their newest sample.
+Crop your real data in the same way. The crops are the smallest that will do. A crop's `side` is the branch's output if it drops whole outputs at both ends. Otherwise it's the input, which moves any padding, and so changes the branch's values near the edges. `Stage.identity()` is a skip connection. Give trailing statistics and causal convolutions `anchor: :last`, so that they line up at their newest sample.
 
 ## Tiles
 Run your usual code, with its usual padding, on just a tile's `input`. The part `keep` of what comes out is the part `output` of the whole result.
