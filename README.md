@@ -38,7 +38,7 @@ A span includes its start and not its end. A stage is a few numbers however many
 | `lookahead()` | how far it reads ahead: output `i` needs nothing after `i * stride + lookahead()` |
 | `delay()` | how late it is: an output needs nothing more than this far after the position that it stands for |
 
-`extent()`, `lookahead()` and `delay()` are exact away from the edges, unless padding copies from outside the window that reads it. Then they're only upper bounds, since they allow for the first outputs reading further ahead, and the last ones further back. A causal window of 7 with `:reflect` and `anchor: :last` reports an extent of 13 and a delay of 6, though no output reads more than 7 positions and only the first three are late. A stack of such windows has that same delay. That can happen with `:reflect` or `:symmetric` padding that's wider than about half the window (even a `:centered` one of even size, with `:reflect`), and with `:edge` padding that's as wide as all of it. It never happens with `:constant`.
+`extent()`, `lookahead()` and `delay()` are exact away from the edges, unless padding copies from outside the window that reads it. Then they're only upper bounds, since they allow for the first outputs reading further ahead, and the last ones further back. A causal window of 7 with `:reflect` and `anchor: :last` reports an extent of 13 and a delay of 6, though no output reads more than 7 positions and only the first three are late. A stack of such windows has that same delay. The bounds can be looser if a crop, spaced taps or a delay line comes later. Such copying happens with `:reflect` or `:symmetric` padding that's wider than about half the window (even a `:centered` one of even size, with `:reflect`), and with `:edge` padding that's as wide as all of it. It never happens with `:constant`.
 
 An origin or a delay can end in a half, so it's a `Halves`, whose `whole()` gives an Int if there is one.
 
