@@ -7,7 +7,8 @@ pub module
 
 must not panic
 
-part src/numbers, src/window, src/reach, src/stage, src/spans, src/crops, src/branches, src/tiles
+part src/numbers, src/fractions, src/window, src/reach, src/stage
+part src/spans, src/crops, src/branches, src/tiles
 part src/grids, src/grid_branches, src/grid_tiles
 part laws/networks, laws/building, laws/limits
 part laws/sizes, laws/spans, laws/reads, laws/tiles, laws/branches, laws/crops, laws/grids

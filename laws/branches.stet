@@ -94,8 +94,8 @@ pub proof fn a_grid_refusal_omits_no_crops(branches: [Grid], crops: [Crop], othe
 // Each output stands for the position that the stage's origin and stride say.
 pub proof fn origin_is_right(network: Network, output: Count) {
   require network.is_built()
-  claim network.stands_for(2 * output)
-    == network.stage.origin().count + 2 * output * network.stage.stride
+  claim network.stage.origin().halves() is some(origin)
+    and network.stands_for(2 * output) == origin + 2 * output * network.stage.stride
 
   positions_agree(network, 2 * output)
 }

@@ -13,7 +13,8 @@ pub proof fn lookahead_and_delay_are_enough(
   require network.is_built(), output < network.outputs(input_size)
   claim if network.source(input_size, output, route) is some(input) {
     input <= output * network.stage.stride + network.stage.lookahead()
-      and 2 * input <= network.stands_for(2 * output) + network.stage.delay().count
+      and network.stage.delay().halves() is some(delay)
+      and 2 * input <= network.stands_for(2 * output) + delay
   }
 
   source_is_read(network, input_size, output, route)
@@ -49,7 +50,7 @@ pub proof fn measurements_are_exact(network: Network, input_size: Size, output: 
 
   claim output < network.outputs(input_size)
   claim network.reads(input_size, output, oldest) and network.reads(input_size, output, newest)
-  claim stage.delay().count == 2 * newest - network.stands_for(2 * output)
+  claim stage.delay().equals(2 * newest - network.stands_for(2 * output), 2)
   claim stage.input_span(input_size, Span(output, output + 1)) returns span
     and span.start == oldest
     and span.end == newest + 1

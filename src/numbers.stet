@@ -23,20 +23,3 @@ fn to_offset(number: i128) -> Offset fails TooLarge {
   if not (-max_size <= number <= max_size) { fail TooLarge {} }
   Int(number)
 }
-
-// A position or a distance in halves of an input position, since the middle of a window with an
-// even extent is between two. It prints in whole positions, as in 2.5.
-pub data Halves { count: Int }
-
-// Returns it in whole positions, or none if there's a half left over.
-pub fn Halves.whole(self) -> Int? {
-  if @count % 2 == 0 { @count / 2 } else { none }
-}
-
-pub Halves is Shown {
-  fn text(self) -> Text {
-    if @whole() is some(whole) { return "{whole}" }
-    sign = if @count < 0 { "-" } else { "" }
-    "{sign}{(@count / 2).abs()}.5"
-  }
-}

@@ -101,11 +101,11 @@ pub fn Stage.extent(self) -> Positive {
 }
 
 // Returns the input position that output 0 stands for. For output i, add `i * stride`.
-pub fn Stage.origin(self) -> Halves { Halves { count: @origin_halves } }
+pub fn Stage.origin(self) -> Fraction { Fraction.of_halves(@origin_halves) }
 
 // Returns how far ahead the stage reads: output i needs no input after `i * stride + lookahead`.
 pub fn Stage.lookahead(self) -> Int { min(@reads.last_at_start, @reads.last_ever) }
 
 // Returns how late the outputs are when the stage runs on a stream. That's the distance from the
 // position that an output stands for to the newest input that it reads.
-pub fn Stage.delay(self) -> Halves { Halves { count: 2 * @lookahead() - @origin_halves } }
+pub fn Stage.delay(self) -> Fraction { Fraction.of_halves(2 * @lookahead() - @origin_halves) }

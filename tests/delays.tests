@@ -1,4 +1,4 @@
-import footprint { Crop, Fill, Halves, Stage, Window }
+import footprint { Crop, Fill, Fraction, Stage, Window }
 import random { Rng }
 import ./model { Network }
 import ./networks { stage_of, trials }
@@ -118,16 +118,16 @@ test "a delay after a decimator counts in the first input's samples" {
   expect smooth.then(decimate).delay().whole() == 5 + 15
 }
 
-expect Halves { count: -3 }.whole() is none
+expect Fraction(-3, 2).whole() is none
 
 test "origins and lookaheads are those of a real run" (seed: u64) {
   for trial in trials(seed) {
-    stage = trial.stage
+    (stage, origin) = (trial.stage, trial.stage.origin())
     for output, sample in model.run(trial.network, model.signal(trial.input_size)) {
       start = output * stage.stride
       expect sample.sources.all(source => source <= start + stage.lookahead())
       if sample.stands_for is some(position) {
-        expect position == F64(start) + F64(stage.origin().count) / 2.0
+        expect position == F64(start) + F64(origin.numerator) / F64(origin.denominator)
       }
     }
   }

@@ -1,0 +1,49 @@
+// Exact fractions, for positions and distances that fall between input positions.
+
+part of footprint
+
+// A fraction in its lowest terms. It prints as in 2, 2.5 or -3/4.
+pub type Fraction { pub readonly numerator: Int, pub readonly denominator: Length }
+
+pub Fraction is Equal
+
+pub fn Fraction.new(numerator: Int, denominator: Length = 1) -> Fraction {
+  claim result.equals(numerator, denominator)
+
+  common = denominator.gcd(numerator % denominator)
+  Fraction { numerator: numerator / common, denominator: denominator / common }
+}
+
+// This is `Fraction(count, 2)`, without the cost of looking for a common factor.
+fn Fraction.of_halves(count: Int) -> Fraction {
+  if count % 2 == 0 { return Fraction { numerator: count / 2, denominator: 1 } }
+  Fraction { numerator: count, denominator: 2 }
+}
+
+// Returns it as an Int, or none if it isn't a whole number.
+pub fn Fraction.whole(self) -> Int? {
+  if @denominator == 1 { @numerator } else { none }
+}
+
+pub Fraction is Shown {
+  fn text(self) -> Text {
+    match @denominator {
+      1 => "{@numerator}"
+      2 => "{if @numerator < 0 { "-" } else { "" }}{(@numerator / 2).abs()}.5"
+      else => "{@numerator}/{@denominator}"
+    }
+  }
+}
+
+spec fn Fraction.equals(self, numerator: Int, denominator: Int) -> Bool {
+  @numerator * denominator == numerator * @denominator
+}
+
+// Twice its value, if that's a whole number.
+spec fn Fraction.halves(self) -> Int? {
+  match @denominator {
+    1 => 2 * @numerator
+    2 => @numerator
+    else => none
+  }
+}
