@@ -8,9 +8,10 @@ pub proof fn accepted_just_if_lined_up(a: Network, b: Network) {
   claim a.stage.lines_up_with(b.stage) == (same_positions(a, b) and same_sizes(a, b))
 
   prove every output: Number {
-    a.stands_for(2 * output.value) == 2 * output.value * a.stage.stride + a.stage.origin_halves
+    a.stands_for(2 * output.value)
+        == 2 * output.value * a.stage.period() + a.stage.steady().origin_halves
       and b.stands_for(2 * output.value)
-        == 2 * output.value * b.stage.stride + b.stage.origin_halves
+        == 2 * output.value * b.stage.period() + b.stage.steady().origin_halves
   } by {
     positions_agree(a, 2 * output.value)
     positions_agree(b, 2 * output.value)  // The same goes for b.
@@ -29,9 +30,9 @@ pub proof fn accepted_just_if_lined_up(a: Network, b: Network) {
     prove same_position(a, b, Number { value: 0 }) and same_position(a, b, Number { value: 1 })
 
     // If one needs less input than the other, it has just gained an output at this size.
-    least = min(a.stage.needed, b.stage.needed)
+    least = min(a.stage.steady().needed, b.stage.steady().needed)
     output = max(a.stage.min_input_size, b.stage.min_input_size) - least
-    size = least + output * a.stage.stride
+    size = least + output * a.stage.period()
     prove same_size(a, b, Number { value: size })
   }
 }
@@ -95,7 +96,7 @@ pub proof fn a_grid_refusal_omits_no_crops(branches: [Grid], crops: [Crop], othe
 pub proof fn origin_is_right(network: Network, output: Count) {
   require network.is_built()
   claim network.stage.origin().halves() is some(origin)
-    and network.stands_for(2 * output) == origin + 2 * output * network.stage.stride
+    and network.stands_for(2 * output) == origin + 2 * output * network.stage.period()
 
   positions_agree(network, 2 * output)
 }
@@ -122,7 +123,8 @@ spec fn same_size(a: Network, b: Network, input_size: Number) -> Bool {
 
 proof fn positions_agree(network: Network, halves: Int) {
   require network.is_built()
-  claim network.stands_for(halves) == halves * network.stage.stride + network.stage.origin_halves
+  claim network.stands_for(halves)
+    == halves * network.stage.period() + network.stage.steady().origin_halves
 
   match network.wiring {
     :window(_) | :crop(_, _) => {}

@@ -33,7 +33,8 @@ pub proof fn no_smaller_crops_would_do(
 
   if branches[index].cropped(others[index]) returns goal {
     prove every at, branch in branches {
-      branch.origin_halves <= goal.origin_halves and branch.trail_halves() <= goal.trail_halves()
+      branch.steady().origin_halves <= goal.steady().origin_halves
+        and branch.steady().trail_halves() <= goal.steady().trail_halves()
     } by {
       // Cropping only moves a branch's ends inward, and it ends up where `goal` is.
       pair_is_aligned(others, branches, at, index)
@@ -44,12 +45,14 @@ pub proof fn no_smaller_crops_would_do(
 
 proof fn crop_moves_the_ends(stage: Stage, crop: Crop) {
   claim if stage.cropped(crop) returns cropped {
-    cropped.origin_halves == stage.origin_halves + 2 * crop.before * crop.unit(stage)
-      and cropped.trail_halves() == stage.trail_halves() + 2 * crop.after * crop.unit(stage)
+    cropped.steady().origin_halves
+        == stage.steady().origin_halves + 2 * crop.before * crop.unit(stage)
+      and cropped.steady().trail_halves()
+        == stage.steady().trail_halves() + 2 * crop.after * crop.unit(stage)
   }
 }
 
-spec fn Stage.is_modest(self) -> Bool { @fits(Bulk { stride: @stride, width: 1 << 50 }) }
+spec fn Stage.is_modest(self) -> Bool { @fits(Bulk { stride: @period(), width: 1 << 50 }) }
 
 proof fn least_crop_fits(crop: Crop, branch: Stage, branches: [Stage]) {
   require crop.is_least(branch, branches), branch.is_modest()

@@ -90,12 +90,12 @@ spec fn series_bulk(parts: [Network]) -> Bulk {
 // Whether the stage has this stride, and its distances are in proportion to this width.
 spec fn Stage.fits(self, bulk: Bulk) -> Bool {
   most = 2 * bulk.width
-  @stride == bulk.stride
+  @period() == bulk.stride
     and @min_input_size - 1 <= most
-    and -bulk.width <= @needed - 1 <= bulk.width
-    and -most <= @origin_halves <= most
-    and @reads.fits(bulk.width, @needed)
-    and @context.fits(bulk.width, @needed)
+    and -bulk.width <= @steady().needed - 1 <= bulk.width
+    and -most <= @steady().origin_halves <= most
+    and @steady().reads.fits(bulk.width, @steady().needed)
+    and @steady().context.fits(bulk.width, @steady().needed)
 }
 
 // Whether the taps are within this width of their base, and the copies within it of their edge.
@@ -129,10 +129,20 @@ proof fn network_fits(network: Network) {
       branches_are_joined(network, branches)
 
       // Each of the whole's distances is that of some branch.
-      (width, needed) = (network.bulk().width, network.stage.needed)
+      (width, needed) = (network.bulk().width, network.stage.steady().needed)
       stages = branches.map(branch => branch.stage)
-      widest_fits(network.stage.reads, stages.map(stage => stage.reads), width, needed)
-      widest_fits(network.stage.context, stages.map(stage => stage.context), width, needed)
+      widest_fits(
+        network.stage.steady().reads,
+        stages.map(stage => stage.steady().reads),
+        width,
+        needed,
+      )
+      widest_fits(
+        network.stage.steady().context,
+        stages.map(stage => stage.steady().context),
+        width,
+        needed,
+      )
     }
   }
 }
@@ -152,15 +162,39 @@ proof fn pair_fits(first: Stage, first_bulk: Bulk, second: Stage, second_bulk: B
   claim if first.then(second) returns whole { whole.fits(first_bulk.then(second_bulk)) }
   claim if first_bulk.then(second_bulk).is_ordinary() { first.then(second) succeeds }
 
-  (stride, needed) = (first.stride, first.needed)
+  (stride, needed) = (first.period(), first.steady().needed)
   (width, next_width) = (first_bulk.width, second_bulk.width)
-  scaling_keeps_order(second.needed - 1, next_width, stride)
-  scaling_keeps_order(-next_width, second.needed - 1, stride)
-  reaches_fit(first.reads, needed, width, stride, second.reads, second.needed, next_width)
-  reaches_fit(first.context, needed, width, stride, second.reads, second.needed, next_width)
+  scaling_keeps_order(second.steady().needed - 1, next_width, stride)
+  scaling_keeps_order(-next_width, second.steady().needed - 1, stride)
+  reaches_fit(
+    first.steady().reads,
+    needed,
+    width,
+    stride,
+    second.steady().reads,
+    second.steady().needed,
+    next_width,
+  )
+  reaches_fit(
+    first.steady().context,
+    needed,
+    width,
+    stride,
+    second.steady().reads,
+    second.steady().needed,
+    next_width,
+  )
   if needed > -max_size {
     exists = Reach.between(0, needed - 1)
-    reaches_fit(exists, needed, width, stride, second.context, second.needed, next_width)
+    reaches_fit(
+      exists,
+      needed,
+      width,
+      stride,
+      second.steady().context,
+      second.steady().needed,
+      next_width,
+    )
   }
 }
 
@@ -189,7 +223,8 @@ proof fn crop_fits(stage: Stage, bulk: Bulk, crop: Crop) {
   require stage.fits(bulk), bulk.cropped(crop).is_ordinary()
   claim stage.cropped(crop) succeeds
 
-  if cropping(crop.before, crop.after) returns alone {
+  if cropping(crop.before, crop.after) returns geometry {
+    alone = geometry.stage()
     alone_bulk = Bulk { stride: 1, width: crop.before + crop.after }
     pair_fits(alone, alone_bulk, stage, bulk)  // The crop is of the input,
     pair_fits(stage, bulk, alone, alone_bulk)  // or of the output.

@@ -12,7 +12,7 @@ pub proof fn lookahead_and_delay_are_enough(
 ) {
   require network.is_built(), output < network.outputs(input_size)
   claim if network.source(input_size, output, route) is some(input) {
-    input <= output * network.stage.stride + network.stage.lookahead()
+    input <= output * network.stage.period() + network.stage.steady().lookahead()
       and network.stage.delay().halves() is some(delay)
       and 2 * input <= network.stands_for(2 * output) + delay
   }
@@ -45,7 +45,7 @@ pub proof fn measurements_are_exact(network: Network, input_size: Size, output: 
   require network.is_built(), network.copies_stay_near(), network.is_clear(input_size, output)
 
   spec stage = network.stage
-  spec newest = output * stage.stride + stage.lookahead()
+  spec newest = output * stage.period() + stage.steady().lookahead()
   spec oldest = newest - stage.extent() + 1
 
   claim output < network.outputs(input_size)
@@ -83,13 +83,13 @@ pub proof fn inner_spans_are_exact(network: Network, input_size: Size, outputs: 
 
 proof fn inner_span_is_its_taps(stage: Stage, bulk: Bulk, input_size: Size, outputs: Span) {
   require stage.fits(bulk), not outputs.is_empty()
-  require 2 * bulk.width <= outputs.start * stage.stride
-  require outputs.end * stage.stride < input_size - 2 * bulk.width
+  require 2 * bulk.width <= outputs.start * stage.period()
+  require outputs.end * stage.period() < input_size - 2 * bulk.width
   claim stage.has_context(input_size, outputs.start)
     and stage.has_context(input_size, outputs.end - 1)
   claim stage.input_span(input_size, outputs) returns span
-    and span.start == outputs.start * stage.stride + stage.reads.first
-    and span.end == (outputs.end - 1) * stage.stride + stage.reads.last + 1
+    and span.start == outputs.start * stage.period() + stage.steady().reads.first
+    and span.end == (outputs.end - 1) * stage.period() + stage.steady().reads.last + 1
 }
 
 // Whether all of the network's padding copies only from within the windows that read it.
@@ -114,7 +114,7 @@ spec fn Window.copies_stay_near(self) -> Bool {
 
 proof fn near_copies_add_nothing(network: Network) {
   require network.is_built(), network.copies_stay_near()
-  claim network.stage.reads.stays_on_its_taps()
+  claim network.stage.steady().reads.stays_on_its_taps()
 
   match network.wiring {
     :window(_) | :crop(_, _) => {}
@@ -123,7 +123,7 @@ proof fn near_copies_add_nothing(network: Network) {
       near_copies_add_nothing(second)
     }
     :side_by_side(branches) => {
-      prove every branch in branches { branch.stage.reads.stays_on_its_taps() } by {
+      prove every branch in branches { branch.stage.steady().reads.stays_on_its_taps() } by {
         near_copies_add_nothing(branch)
       }
     }
@@ -146,14 +146,14 @@ spec fn Network.reads(self, input_size: Int, output: Int, input: Int) -> Bool {
 
 spec fn Stage.has_context(self, input_size: Int, output: Int) -> Bool {
   input_size >= @min_input_size
-    and output * @stride + @context.first >= 0
-    and output * @stride + @context.last < input_size
+    and output * @period() + @steady().context.first >= 0
+    and output * @period() + @steady().context.last < input_size
 }
 
 type End = oldest | newest
 
 spec fn Stage.offset_of(self, end: End) -> Int {
-  if end is :oldest { @reads.first } else { @reads.last }
+  if end is :oldest { @steady().reads.first } else { @steady().reads.last }
 }
 
 // The route that takes the first tap of every window, or the last, by the branch that goes
@@ -177,13 +177,13 @@ spec fn furthest(branches: [Network], whole: Stage, end: End) -> Int? {
 proof fn end_is_read(network: Network, input_size: Int, output: Int, end: End) {
   require network.is_built(), network.stage.has_context(input_size, output)
   claim network.source(input_size, output, network.route_to(end)) is some(input)
-    and input == output * network.stage.stride + network.stage.offset_of(end)
+    and input == output * network.stage.period() + network.stage.offset_of(end)
 
   match network.wiring {
     :window(window) => end_tap_is_read(window, network.stage, input_size, output, end)
     :crop(_, _) => {}
     :series(first, second) => {
-      middle = output * second.stage.stride + second.stage.offset_of(end)
+      middle = output * second.stage.period() + second.stage.offset_of(end)
       sizes_agree(first, input_size)
       parts_have_context(first.stage, second.stage, network.stage, input_size, output, end)
       end_is_read(second, first.outputs(input_size), output, end)
@@ -203,7 +203,7 @@ proof fn end_tap_is_read(window: Window, stage: Stage, input_size: Int, output: 
   require stage.has_context(input_size, output)
   claim window.source(input_size, output, if end is :oldest { 0 } else { window.size - 1 })
       is some(input)
-    and input == output * stage.stride + stage.offset_of(end)
+    and input == output * stage.period() + stage.offset_of(end)
 }
 
 proof fn parts_have_context(
@@ -217,11 +217,12 @@ proof fn parts_have_context(
   require first.then(second) returns made and made == whole
   require whole.has_context(input_size, output)
 
-  spec middle = output * second.stride + second.offset_of(end)
+  spec middle = output * second.period() + second.offset_of(end)
 
   claim second.has_context(first.outputs(input_size), output)
   claim first.has_context(input_size, middle)
-  claim middle * first.stride + first.offset_of(end) == output * whole.stride + whole.offset_of(end)
+  claim middle * first.period() + first.offset_of(end)
+    == output * whole.period() + whole.offset_of(end)
 
-  has_output(first, input_size, output * second.stride + second.context.last)
+  has_output(first, input_size, output * second.period() + second.steady().context.last)
 }

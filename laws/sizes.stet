@@ -14,7 +14,7 @@ pub proof fn output_size_is_right(network: Network, input_size: Size) {
 spec fn Stage.outputs(self, input_size: Int) -> Int {
   claim result >= 0 and (result > 0) == (input_size >= @min_input_size)
 
-  if input_size < @min_input_size { 0 } else { (input_size - @needed) / @stride + 1 }
+  if input_size < @min_input_size { 0 } else { (input_size - @steady().needed) / @period() + 1 }
 }
 
 proof fn sizes_agree(network: Network, input_size: Int) {
@@ -51,7 +51,7 @@ proof fn series_size(first: Stage, second: Stage, whole: Stage, input_size: Int)
   between = first.outputs(input_size)
   count = second.outputs(between)
   if count > 0 {
-    has_output(first, input_size, (count - 1) * second.stride + second.needed - 1)
+    has_output(first, input_size, (count - 1) * second.period() + second.steady().needed - 1)
     has_output(whole, input_size, count - 1)  // The whole has second's last output,
     has_output(whole, input_size, count)      // and not the one after it.
   }
@@ -60,7 +60,8 @@ proof fn series_size(first: Stage, second: Stage, whole: Stage, input_size: Int)
 // This says which outputs there are, without dividing.
 proof fn has_output(stage: Stage, input_size: Int, output: Int) {
   claim if input_size >= stage.min_input_size {
-    (output < stage.outputs(input_size)) == (output * stage.stride + stage.needed <= input_size)
+    (output < stage.outputs(input_size))
+      == (output * stage.period() + stage.steady().needed <= input_size)
   }
 }
 

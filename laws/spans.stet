@@ -41,8 +41,8 @@ pub proof fn input_spans_stop_at_the_extent(
   require outputs.end <= stage.output_size(input_size)
   claim if stage.input_span(input_size, outputs).has(input) {
     outputs.start < outputs.end
-      and input > outputs.start * stage.stride + stage.lookahead() - stage.extent()
-      and input <= (outputs.end - 1) * stage.stride + stage.lookahead()
+      and input > outputs.start * stage.period() + stage.steady().lookahead() - stage.extent()
+      and input <= (outputs.end - 1) * stage.period() + stage.steady().lookahead()
   }
 }
 
@@ -56,13 +56,13 @@ pub proof fn output_spans_add_nothing(stage: Stage, input_size: Size, inputs: Sp
 }
 
 spec fn Stage.may_read(self, input_size: Int, output: Int, input: Int) -> Bool {
-  base = output * @stride
-  @reads.lowest(base, @base_of_last(input_size)) <= input <= @reads.highest(base)
+  base = output * @period()
+  @steady().reads.lowest(base, @base_of_last(input_size)) <= input <= @steady().reads.highest(base)
 }
 
 // These three are `last_base`, `oldest` and `newest` for an input of any size, since one partway
 // through a chain has no limit.
-spec fn Stage.base_of_last(self, input_size: Int) -> Int { (@outputs(input_size) - 1) * @stride }
+spec fn Stage.base_of_last(self, input_size: Int) -> Int { (@outputs(input_size) - 1) * @period() }
 
 spec fn Reach.lowest(self, base: Int, last_base: Int) -> Int {
   max(min(base + @first, last_base + @first_at_end), base + @first_ever)
@@ -135,7 +135,16 @@ proof fn reads_compose(
   require first.may_read(input_size, middle, input), whole.outputs(input_size) > 0
   claim whole.may_read(input_size, output, input)
 
-  series_reaches(first, second, whole, first.reads, second.reads, input_size, output, middle)
+  series_reaches(
+    first,
+    second,
+    whole,
+    first.steady().reads,
+    second.steady().reads,
+    input_size,
+    output,
+    middle,
+  )
 }
 
 // If the second stage of a series reaches the middle position by `outer`, then what that position
@@ -151,25 +160,35 @@ proof fn series_reaches(
   middle: Int,
 ) {
   require first.then(second) returns made and made == whole
-  require inner.then(outer, first.stride, second.needed) succeeds, whole.outputs(input_size) > 0
+  require inner.then(outer, first.period(), second.steady().needed) succeeds,
+    whole.outputs(input_size) > 0
 
-  spec both = inner.then(outer, first.stride, second.needed)
+  spec both = inner.then(outer, first.period(), second.steady().needed)
   spec between = first.outputs(input_size)
 
-  claim if middle >= outer.lowest(output * second.stride, second.base_of_last(between)) {
-    inner.lowest(middle * first.stride, first.base_of_last(input_size))
-      >= both.lowest(output * whole.stride, whole.base_of_last(input_size))
+  claim if middle >= outer.lowest(output * second.period(), second.base_of_last(between)) {
+    inner.lowest(middle * first.period(), first.base_of_last(input_size))
+      >= both.lowest(output * whole.period(), whole.base_of_last(input_size))
   }
 
-  claim if middle <= outer.highest(output * second.stride) {
-    inner.highest(middle * first.stride) <= both.highest(output * whole.stride)
+  claim if middle <= outer.highest(output * second.period()) {
+    inner.highest(middle * first.period()) <= both.highest(output * whole.period())
   }
 
   count = first.outputs(input_size)
-  (base, last_base) = (output * second.stride, second.base_of_last(count))
+  (base, last_base) = (output * second.period(), second.base_of_last(count))
   series_size(first, second, whole, input_size)
-  lowest_composes(inner, outer, first.stride, second.needed, base, last_base, middle, count - 1)
-  highest_composes(inner, outer, first.stride, second.needed, base, middle)
+  lowest_composes(
+    inner,
+    outer,
+    first.period(),
+    second.steady().needed,
+    base,
+    last_base,
+    middle,
+    count - 1,
+  )
+  highest_composes(inner, outer, first.period(), second.steady().needed, base, middle)
 }
 
 proof fn lowest_composes(

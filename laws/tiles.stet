@@ -66,7 +66,7 @@ pub proof fn tiles_take_no_more_than_their_span(
   spec span = stage.input_span(input_size, tile.output)
 
   claim if span.start > 0 and span.end < input_size {
-    tile.input.end == span.end and span.start - stage.stride < tile.input.start <= span.start
+    tile.input.end == span.end and span.start - stage.period() < tile.input.start <= span.start
   }
 
   context_is_read(network)
@@ -84,7 +84,8 @@ spec fn Network.has_crops(self) -> Bool {
 }
 
 spec fn Stage.needs_only_its_reads(self) -> Bool {
-  @context == @reads and @min_input_size <= @reads.last - @reads.first + 1
+  @steady().context == @steady().reads
+    and @min_input_size <= @steady().reads.last - @steady().reads.first + 1
 }
 
 proof fn context_is_read(network: Network) {
@@ -112,7 +113,7 @@ proof fn tile_hugs_its_span(stage: Stage, input_size: Size, outputs: Span) {
   spec span = stage.input_span(input_size, outputs)
 
   claim if span.start > 0 and span.end < input_size {
-    tile.input.end == span.end and span.start - stage.stride < tile.input.start <= span.start
+    tile.input.end == span.end and span.start - stage.period() < tile.input.start <= span.start
   }
 }
 
@@ -127,14 +128,14 @@ spec fn Tile.cut(self, input_size: Int) -> Cut {
 
 // Whether the piece gives this output, and has its context at each end that isn't the input's own.
 spec fn Stage.shelters(self, cut: Cut, output: Int) -> Bool {
-  start = cut.skipped * @stride
+  start = cut.skipped * @period()
   end = start + cut.size
-  base = (output + cut.skipped) * @stride
+  base = (output + cut.skipped) * @period()
   cut.skipped >= 0
     and end <= cut.input_size
     and 0 <= output < @outputs(cut.size)
-    and (cut.skipped == 0 or start <= @context.lowest(base, @base_of_last(cut.input_size)))
-    and (end == cut.input_size or @context.highest(base) < end)
+    and (cut.skipped == 0 or start <= @steady().context.lowest(base, @base_of_last(cut.input_size)))
+    and (end == cut.input_size or @steady().context.highest(base) < end)
 }
 
 proof fn tile_shelters(stage: Stage, input_size: Size, outputs: Span, kept: Int) {
@@ -142,18 +143,18 @@ proof fn tile_shelters(stage: Stage, input_size: Size, outputs: Span, kept: Int)
 
   spec tile = stage.tile_for(input_size, outputs)
 
-  claim tile.input.start == tile.cut(input_size).skipped * stage.stride
+  claim tile.input.start == tile.cut(input_size).skipped * stage.period()
   claim if tile.keep.start <= kept < tile.keep.end { stage.shelters(tile.cut(input_size), kept) }
 
   cut = stage.tile_for(input_size, outputs).cut(input_size)
   has_output(stage, cut.size, kept)
-  scaling_keeps_order(kept + cut.skipped, outputs.end - 1, stage.stride)
+  scaling_keeps_order(kept + cut.skipped, outputs.end - 1, stage.period())
 }
 
 // A sheltered output can't tell the piece from the whole input.
 proof fn cut_is_unseen(network: Network, cut: Cut, output: Int, route: Route) {
   require network.is_built(), network.stage.shelters(cut, output)
-  claim shifted(network.source(cut.size, output, route), cut.skipped * network.stage.stride)
+  claim shifted(network.source(cut.size, output, route), cut.skipped * network.stage.period())
     == network.source(cut.input_size, output + cut.skipped, route)
 
   claim network.steps(cut.size, output, route)
@@ -177,7 +178,7 @@ proof fn cut_is_unseen(network: Network, cut: Cut, output: Int, route: Route) {
         first_is_sheltered(first.stage, second.stage, network.stage, cut, output, middle)
         cut_is_unseen(
           first,
-          Cut { ..cut, skipped: cut.skipped * second.stage.stride },
+          Cut { ..cut, skipped: cut.skipped * second.stage.period() },
           middle,
           first_route,
         )
@@ -194,7 +195,7 @@ proof fn cut_is_unseen(network: Network, cut: Cut, output: Int, route: Route) {
 proof fn window_misses_cut(window: Window, stage: Stage, cut: Cut, output: Int, tap: Count) {
   require Stage.new(window) returns made and made == stage
   require stage.shelters(cut, output)
-  claim shifted(window.source(cut.size, output, tap), cut.skipped * stage.stride)
+  claim shifted(window.source(cut.size, output, tap), cut.skipped * stage.period())
     == window.source(cut.input_size, output + cut.skipped, tap)
 
   has_output(stage, cut.size, output)
@@ -213,18 +214,19 @@ proof fn second_is_sheltered(first: Stage, second: Stage, whole: Stage, cut: Cut
 
   between = cut.after(first)
   series_size(first, second, whole, cut.size)
-  has_output(first, cut.input_size, cut.skipped * second.stride + between.size - 1)
-  has_output(first, cut.input_size, cut.skipped * second.stride + between.size)
+  has_output(first, cut.input_size, cut.skipped * second.period() + between.size - 1)
+  has_output(first, cut.input_size, cut.skipped * second.period() + between.size)
 
   // The first stage's outputs for the piece go as far each way as the second's context.
-  (size, at, skipped) = (cut.input_size, output + cut.skipped, cut.skipped * second.stride)
-  lowest = second.context.lowest(at * second.stride, second.base_of_last(between.input_size))
-  highest = second.context.highest(at * second.stride)
-  exists = Reach.between(0, first.needed - 1)
-  series_reaches(first, second, whole, exists, second.context, size, at, lowest)
-  series_reaches(first, second, whole, exists, second.context, size, at, highest)
+  (size, at, skipped) = (cut.input_size, output + cut.skipped, cut.skipped * second.period())
+  lowest =
+    second.steady().context.lowest(at * second.period(), second.base_of_last(between.input_size))
+  highest = second.steady().context.highest(at * second.period())
+  exists = Reach.between(0, first.steady().needed - 1)
+  series_reaches(first, second, whole, exists, second.steady().context, size, at, lowest)
+  series_reaches(first, second, whole, exists, second.steady().context, size, at, highest)
   has_output(first, cut.size, highest - skipped)
-  scaling_keeps_order(lowest + 1, skipped, first.stride)
+  scaling_keeps_order(lowest + 1, skipped, first.period())
 }
 
 proof fn first_is_sheltered(
@@ -241,11 +243,20 @@ proof fn first_is_sheltered(
   require second.may_read(
     first.outputs(cut.input_size),
     output + cut.skipped,
-    middle + cut.skipped * second.stride,
+    middle + cut.skipped * second.period(),
   )
-  claim first.shelters(Cut { ..cut, skipped: cut.skipped * second.stride }, middle)
-  claim cut.skipped * second.stride * first.stride == cut.skipped * whole.stride
+  claim first.shelters(Cut { ..cut, skipped: cut.skipped * second.period() }, middle)
+  claim cut.skipped * second.period() * first.period() == cut.skipped * whole.period()
 
-  (at, position) = (output + cut.skipped, middle + cut.skipped * second.stride)
-  series_reaches(first, second, whole, first.context, second.reads, cut.input_size, at, position)
+  (at, position) = (output + cut.skipped, middle + cut.skipped * second.period())
+  series_reaches(
+    first,
+    second,
+    whole,
+    first.steady().context,
+    second.steady().reads,
+    cut.input_size,
+    at,
+    position,
+  )
 }

@@ -54,7 +54,9 @@ fn all_line_up(branches: [Stage]) -> Bool {
   branches.all(branch => branch.lines_up_with(branches[0]))
 }
 
-fn Stage.lines_up_with(self, other: Stage) -> Bool {
+fn Stage.lines_up_with(self, other: Stage) -> Bool { @geometry.lines_up_with(other.geometry) }
+
+fn Steady.lines_up_with(self, other: Steady) -> Bool {
   @stride == other.stride and @origin_halves == other.origin_halves and @needed == other.needed
 }
 
@@ -63,14 +65,19 @@ fn merge(branches: [Stage]) -> Stage {
   require not branches.is_empty()
   claim result.joins(branches)
 
-  var whole = branches[0]
-  for branch in branches {
-    whole.min_input_size = max(whole.min_input_size, branch.min_input_size)
-    whole.reads = whole.reads.union(branch.reads)
-    whole.context = whole.context.union(branch.context)
-  }
+  var whole = branches[0].geometry
+  for branch in branches { whole = whole.beside(branch.geometry) }
 
-  whole
+  whole.stage()
+}
+
+fn Steady.beside(self, other: Steady) -> Steady {
+  Steady {
+    ..self,
+    min_input_size: max(@min_input_size, other.min_input_size),
+    reads: @reads.union(other.reads),
+    context: @context.union(other.context),
+  }
 }
 
 // Returns the smallest crops that line the branches up.
@@ -79,19 +86,19 @@ fn aligning_crops(branches: [Stage]) -> List<Crop> fails Unalignable {
   claim if succeeds { are_best(result, branches) }
   claim if fails refusal { refusal.is_true_of(branches) }
 
-  var origin = branches[0].origin_halves, trail = branches[0].trail_halves()
+  var origin = branches[0].geometry.origin_halves, trail = branches[0].geometry.trail_halves()
   for index, branch in branches {
-    invariant (origin - branches[0].origin_halves) % 2 == 0 and (origin + trail) % 2 == 0
+    invariant (origin - branches[0].geometry.origin_halves) % 2 == 0 and (origin + trail) % 2 == 0
     invariant every done in branches[..index] { obstacle_between(branches[0], done) is none }
-    invariant any other in branches { other.origin_halves == origin }
-    invariant any other in branches { other.trail_halves() == trail }
+    invariant any other in branches { other.geometry.origin_halves == origin }
+    invariant any other in branches { other.geometry.trail_halves() == trail }
 
     if obstacle_between(branches[0], branch) is some(obstacle) {
       fail Unalignable { branch: index, obstacle }
     }
 
-    origin = max(origin, branch.origin_halves)
-    trail = max(trail, branch.trail_halves())
+    origin = max(origin, branch.geometry.origin_halves)
+    trail = max(trail, branch.geometry.trail_halves())
   }
 
   branches.map(branch => branch.crop_to(origin, trail))
@@ -99,31 +106,34 @@ fn aligning_crops(branches: [Stage]) -> List<Crop> fails Unalignable {
 
 // A crop keeps the stride, and moves the origin by whole positions.
 fn obstacle_between(a: Stage, b: Stage) -> Obstacle? {
-  if a.stride != b.stride { return :different_stride }
-  if (a.origin_halves - b.origin_halves) % 2 != 0 { return :half_position_apart }
+  if a.geometry.stride != b.geometry.stride { return :different_stride }
+  if (a.geometry.origin_halves - b.geometry.origin_halves) % 2 != 0 { return :half_position_apart }
   none
 }
 
 // Returns twice the input that an output needs from the position that it stands for onward. The
 // origin says how near the start of the input the outputs get, and this says that of the end.
-fn Stage.trail_halves(self) -> Int { 2 * @needed - @origin_halves }
+fn Steady.trail_halves(self) -> Int { 2 * @needed - @origin_halves }
 
 // Returns the crop that gives the stage this origin and trail. It's of the output if it can be,
 // since a crop of the input moves the padding, and so changes the values near the edges.
 fn Stage.crop_to(self, origin_halves: Offset, trail_halves: Int) -> Crop {
-  require origin_halves >= @origin_halves, trail_halves >= @trail_halves()
-  claim if (origin_halves - @origin_halves) % 2 == 0
+  require origin_halves >= @geometry.origin_halves, trail_halves >= @geometry.trail_halves()
+  claim if (origin_halves - @geometry.origin_halves) % 2 == 0
       and (origin_halves + trail_halves) % 2 == 0
       and @cropped(result) returns stage {
-    stage.stride == @stride
-      and stage.origin_halves == origin_halves
-      and stage.trail_halves() == trail_halves
+    stage.geometry.stride == @geometry.stride
+      and stage.geometry.origin_halves == origin_halves
+      and stage.geometry.trail_halves() == trail_halves
   }
 
-  before = (origin_halves - @origin_halves) / 2
-  after = Int((i128(trail_halves) - @trail_halves()) / 2)
-  if before % @stride != 0 or after % @stride != 0 { return Crop { side: :input, before, after } }
-  Crop { side: :output, before: before / @stride, after: after / @stride }
+  before = (origin_halves - @geometry.origin_halves) / 2
+  after = Int((i128(trail_halves) - @geometry.trail_halves()) / 2)
+  if before % @geometry.stride != 0 or after % @geometry.stride != 0 {
+    return Crop { side: :input, before, after }
+  }
+
+  Crop { side: :output, before: before / @geometry.stride, after: after / @geometry.stride }
 }
 
 // The claims above are written in terms of these definitions.
@@ -138,8 +148,8 @@ spec fn Stage.joins(self, branches: [Stage]) -> Bool {
 // Whether each of the stage's measurements is that of some branch.
 spec fn Stage.is_no_wider_than(self, branches: [Stage]) -> Bool {
   (any branch in branches { branch.min_input_size == @min_input_size })
-    and @reads.is_no_wider_than(branches.map(branch => branch.reads))
-    and @context.is_no_wider_than(branches.map(branch => branch.context))
+    and @geometry.reads.is_no_wider_than(branches.map(branch => branch.geometry.reads))
+    and @geometry.context.is_no_wider_than(branches.map(branch => branch.geometry.context))
 }
 
 spec fn Reach.is_no_wider_than(self, parts: [Reach]) -> Bool {
@@ -153,8 +163,8 @@ spec fn Reach.is_no_wider_than(self, parts: [Reach]) -> Bool {
 
 spec fn Stage.encloses(self, branch: Stage) -> Bool {
   @min_input_size >= branch.min_input_size
-    and @reads.encloses(branch.reads)
-    and @context.encloses(branch.context)
+    and @geometry.reads.encloses(branch.geometry.reads)
+    and @geometry.context.encloses(branch.geometry.context)
 }
 
 spec fn are_best(crops: [Crop], branches: [Stage]) -> Bool {
@@ -165,16 +175,18 @@ spec fn are_best(crops: [Crop], branches: [Stage]) -> Bool {
 // Whether a crop brings each end of its branch in only as far as some branch already is, and is of
 // the output if that would do.
 spec fn Crop.is_least(self, branch: Stage, branches: [Stage]) -> Bool {
-  origin = branch.origin_halves + 2 * @before * @unit(branch)
-  trail = branch.trail_halves() + 2 * @after * @unit(branch)
-  (any other in branches { other.origin_halves == origin })
-    and (any other in branches { other.trail_halves() == trail })
-    and (@side is :output or @before % branch.stride != 0 or @after % branch.stride != 0)
+  origin = branch.geometry.origin_halves + 2 * @before * @unit(branch)
+  trail = branch.geometry.trail_halves() + 2 * @after * @unit(branch)
+  (any other in branches { other.geometry.origin_halves == origin })
+    and (any other in branches { other.geometry.trail_halves() == trail })
+    and (@side is :output
+      or @before % branch.geometry.stride != 0
+      or @after % branch.geometry.stride != 0)
 }
 
 // The number of input positions that each position in a crop of this stage is worth.
 spec fn Crop.unit(self, stage: Stage) -> Int {
-  if @side is :output { stage.stride } else { 1 }
+  if @side is :output { stage.geometry.stride } else { 1 }
 }
 
 // Whether the branches line up once they're cropped. It leaves out a crop that fails as TooLarge,

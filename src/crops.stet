@@ -18,16 +18,17 @@ pub Crop is Shown {
 
 // Returns this stage with a crop before or after it.
 pub fn Stage.cropped(self, crop: Crop) -> Stage fails TooLarge {
+  alone = cropping(crop.before, crop.after).stage()
   match crop.side {
-    :input => cropping(crop.before, crop.after).then(self)
-    :output => @then(cropping(crop.before, crop.after))
+    :input => alone.then(self)
+    :output => @then(alone)
   }
 }
 
-// Returns the stage that does nothing but crop.
-fn cropping(before: Count, after: Count) -> Stage fails TooLarge {
+// Returns the geometry of a stage that does nothing but crop.
+fn cropping(before: Count, after: Count) -> Steady fails TooLarge {
   needed = to_offset(i128(before) + 1 + after)
-  Stage {
+  Steady {
     stride: 1,
     min_input_size: needed,
     needed,

@@ -32,11 +32,11 @@ pub fn Stage.input_span(self, input_size: Size, outputs: Span) -> Span fails Out
   claim succeeds == (outputs.end <= @output_size(input_size))
   claim if succeeds { result.is_within(input_size) }
 
-  check_within(outputs, @output_size(input_size))
+  count = @output_size(input_size)
+  check_within(outputs, count)
   if outputs.is_empty() { return Span(0, 0) }
 
-  first = @reads.oldest(outputs.start * @stride, @last_base(input_size))
-  last = @reads.newest((outputs.end - 1) * @stride)
+  (first, last) = @geometry.reached(@geometry.reads, outputs, count)
   part_within(first, last + 1, input_size)
 }
 
@@ -49,15 +49,9 @@ pub fn Stage.output_span(self, input_size: Size, inputs: Span) -> Span fails Out
   check_within(inputs, input_size)
   if inputs.is_empty() { return Span(0, 0) }
 
-  // Only inputs that are near an edge can be copied to outputs whose taps miss them.
-  is_near_start = inputs.start <= @reads.last_at_start
-  is_near_end = inputs.end > @last_base(input_size) + @reads.first_at_end
-  ahead = if is_near_start { @reads.last_ever } else { @reads.last }
-  behind = if is_near_end { @reads.first_ever } else { @reads.first }
-
-  first = (inputs.start - ahead).ceil_div(@stride)
-  end = (inputs.end - behind).ceil_div(@stride)
-  part_within(first, end, @output_size(input_size))
+  count = @output_size(input_size)
+  (first, end) = @geometry.readers(inputs, count)
+  part_within(first, end, count)
 }
 
 fn check_within(span: Span, size: Count) fails OutOfRange {

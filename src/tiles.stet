@@ -32,13 +32,12 @@ fn Tiling.output_size(self) -> Count { @stage.output_size(@input_size) }
 fn Stage.tile_for(self, input_size: Size, output: Span) -> Tile {
   require output.start < output.end <= @output_size(input_size)
 
-  // The tile starts a whole number of strides in, so that its windows fall where the job's do. It
+  // The tile starts a whole number of periods in, so that its windows fall where the job's do. It
   // starts early enough to give the first output its context, and to be a long enough input.
-  context_start = @context.oldest(output.start * @stride, @last_base(input_size))
-  skipped = Int(min(max(context_start, 0), input_size - @min_input_size)) / @stride
-  start = skipped * @stride
+  (oldest, newest) = @geometry.reached(@geometry.context, output, @output_size(input_size))
+  skipped = Int(min(max(oldest, 0), input_size - @min_input_size)) / @period()
+  start = skipped * @period()
 
-  context_end = @context.newest((output.end - 1) * @stride) + 1
-  end = Int(min(max(context_end, start + @min_input_size), input_size))
+  end = Int(min(max(newest + 1, start + @min_input_size), input_size))
   Tile { input: Span(start, end), keep: Span(output.start - skipped, output.end - skipped), output }
 }

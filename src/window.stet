@@ -54,7 +54,9 @@ fn Padding.amounts(self, extent: Length) -> (Count, Count) {
 }
 
 // Returns the stage that slides one window along its input.
-pub fn Stage.new(window: Window) -> Stage fails TooLarge {
+pub fn Stage.new(window: Window) -> Stage fails TooLarge { Steady(window).stage() }
+
+fn Steady.new(window: Window) -> Steady fails TooLarge {
   extent = to_offset(i128(window.size - 1) * window.spacing + 1)
   (before, after) = window.padding.amounts(extent)
   needed = to_offset(i128(extent) - before - after)
@@ -80,7 +82,7 @@ pub fn Stage.new(window: Window) -> Stage fails TooLarge {
     :tap(tap) => 2 * to_offset(i128(tap) * window.spacing)
   }
 
-  Stage {
+  Steady {
     stride: to_offset(window.stride),
     min_input_size: max(needed, 1),
     needed,

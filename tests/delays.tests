@@ -75,8 +75,8 @@ test "whatever a window's fill, it's widened no more than its outputs at the edg
   }
 
   stage = Stage(window)
-  expect offsets.max() == stage.lookahead()
-  expect offsets.min() == stage.lookahead() - stage.extent() + 1
+  expect offsets.max() == stage.lookahead().whole()
+  expect offsets.min().map(oldest => oldest + stage.extent() - 1) == stage.lookahead().whole()
 }
 
 // Returns a filter that has no gaps between its taps, and no window that's all padding. Its padding
@@ -104,11 +104,11 @@ test "a chain of filters is widened no more than its outputs at the edges need" 
 
   var offsets = List<Int>()
   for output, sample in model.run(network, model.signal(input_size)) {
-    for source in sample.sources { offsets.push(source - output * stage.stride) }
+    for source in sample.sources { offsets.push(source - output * stage.period()) }
   }
 
-  expect offsets.max() == stage.lookahead()
-  expect offsets.min() == stage.lookahead() - stage.extent() + 1
+  expect offsets.max() == stage.lookahead().whole()
+  expect offsets.min().map(oldest => oldest + stage.extent() - 1) == stage.lookahead().whole()
 }
 
 test "a delay after a decimator counts in the first input's samples" {
@@ -122,10 +122,12 @@ expect Fraction(-3, 2).whole() is none
 
 test "origins and lookaheads are those of a real run" (seed: u64) {
   for trial in trials(seed) {
-    (stage, origin) = (trial.stage, trial.stage.origin())
+    (stage, origin, lookahead) = (trial.stage, trial.stage.origin(), trial.stage.lookahead())
     for output, sample in model.run(trial.network, model.signal(trial.input_size)) {
-      start = output * stage.stride
-      expect sample.sources.all(source => source <= start + stage.lookahead())
+      start = output * stage.period()
+      expect sample.sources.all(
+        source => (source - start) * lookahead.denominator <= lookahead.numerator
+      )
       if sample.stands_for is some(position) {
         expect position == F64(start) + F64(origin.numerator) / F64(origin.denominator)
       }

@@ -26,7 +26,8 @@ test "AlexNet takes 227 pixels down to 6" {
   large = Stage(Window { size: 11, stride: 4 })
   network = Stage.series([large, pool, medium, pool, small, small, small, pool])
   expect network.output_size(227) == 6
-  expect network.stride == 32
+  expect network.stride.whole() == 32
+  expect network.period() == 32
   expect network.min_input_size == 67
 }
 
@@ -54,7 +55,7 @@ test "a stage that's too large to measure is refused" {
 
 test "a stage may be right at each limit, and not past it" {
   most = 1 << 56
-  expect Stage(Window { size: 1, stride: most }).stride == most
+  expect Stage(Window { size: 1, stride: most }).stride.whole() == most
   expect Stage(Window { size: 1, stride: most + 1 }) fails TooLarge {}
 
   widest = Stage(Window { size: most, anchor: :first })
