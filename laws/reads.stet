@@ -150,8 +150,6 @@ spec fn Stage.has_context(self, input_size: Int, output: Int) -> Bool {
     and output * @period() + @steady().context.last < input_size
 }
 
-type End = oldest | newest
-
 spec fn Stage.offset_of(self, end: End) -> Int {
   if end is :oldest { @steady().reads.first } else { @steady().reads.last }
 }

@@ -1,0 +1,38 @@
+// Tests of the private parts. Those of the public calls are in tests/.
+
+import random { Rng }
+
+fn random_staircase(edit rng: Rng, period: Period) -> Staircase {
+  lowest = rng.below(21) - 10
+  steps = List.filled_by(period.outputs, _ => to_offset(lowest + rng.below(period.inputs + 1)))
+  Staircase { period, steps: steps.sorted() }
+}
+
+fn random_period(edit rng: Rng) -> Period {
+  Period { inputs: 1 + rng.below(6), outputs: 1 + rng.below(6) }
+}
+
+test "a staircase repeats in both directions" {
+  stairs = Staircase { period: Period { inputs: 5, outputs: 3 }, steps: [1, 1, 4] }
+  expect List.filled_by(8, index => Int(stairs.at(index - 4))) == [-6, -4, -4, -1, 1, 1, 4, 6]
+}
+
+test "a staircase finds the first output that reaches a position" (seed: u64, position: i32) {
+  var rng = random.new(seed)
+  period = random_period(edit rng)
+  stairs = random_staircase(edit rng, period)
+  first = Int(stairs.first_to_reach(position))
+  expect stairs.at(first - 1) < position <= stairs.at(first)
+}
+
+test "staircases combine output by output, in every period" (seed: u64, output: i32) {
+  var rng = random.new(seed)
+  (period, next_period) = (random_period(edit rng), random_period(edit rng))
+  (stairs, next) = (random_staircase(edit rng, period), random_staircase(edit rng, next_period))
+  expect stairs.then(next).at(output) == stairs.at(Int(next.at(output)))
+
+  a = random_staircase(edit rng, to_period(2 * period.inputs, 2 * period.outputs))
+  b = random_staircase(edit rng, to_period(3 * period.inputs, 3 * period.outputs))
+  expect a.furthest(b, :oldest).at(output) == min(a.at(output), b.at(output))
+  expect a.furthest(b, :newest).at(output) == max(a.at(output), b.at(output))
+}

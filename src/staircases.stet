@@ -1,0 +1,73 @@
+// Positions that depend on an output's place in a repeating pattern.
+
+part of footprint
+
+// A stage that enlarges or trims keeps tables as long as its period, so that has a limit.
+const max_period = 1 << 16
+
+// Shifting a stage's input by `inputs` positions shifts its output by `outputs`.
+data Period { inputs: Length, outputs: PhaseCount }
+
+type PhaseCount = Int where 1 <= it <= max_period
+
+fn to_period(inputs: i128, outputs: i128) -> Period fails TooLarge {
+  require inputs >= 1, outputs >= 1
+
+  if inputs > max_period or outputs > max_period { fail TooLarge {} }
+  Period { inputs: Int(inputs), outputs: Int(outputs) }
+}
+
+// Returns the period of two stages in series, where the signal between them suits both.
+fn Period.then(self, next: Period) -> Period fails TooLarge {
+  common = next.inputs.gcd(@outputs)
+  to_period(i128(@inputs) * (next.inputs / common), next.outputs * (@outputs / common))
+}
+
+// Returns the period of two stages with the same stride, side by side.
+fn Period.beside(self, other: Period) -> Period fails TooLarge {
+  repeats = i128(other.inputs / @inputs.gcd(other.inputs))
+  to_period(@inputs * repeats, @outputs * repeats)
+}
+
+// An input position for each output, which never goes down from one output to the next. `steps` has
+// those of the first period, and the pattern goes on in both directions.
+type Staircase { period: Period, steps: List<Offset> } where steps.size == period.outputs
+
+Staircase is Equal
+
+// Returns the staircase that stays at this position for the whole of its first period.
+fn Staircase.level(period: Period, position: Offset) -> Staircase {
+  Staircase { period, steps: List.filled(period.outputs, position) }
+}
+
+fn Staircase.at(self, output: Int) -> i128 {
+  periods = output.floor_div(@period.outputs)
+  @steps[output.floor_mod(@period.outputs)] + i128(periods) * @period.inputs
+}
+
+// Returns the first output that's at this position or beyond it, which may be negative.
+fn Staircase.first_to_reach(self, position: Int) -> i128 {
+  periods = (i128(position) - 1 - @steps[0]).floor_div(@period.inputs)
+  within = position - periods * @period.inputs
+  periods * @period.outputs + @steps.partition_point(step => step < within)
+}
+
+// Returns where we lead from the positions of `next`, which count our outputs.
+fn Staircase.then(self, next: Staircase) -> Staircase fails TooLarge {
+  period = @period.then(next.period)
+  steps = List.filled_by(period.outputs, output => to_offset(@at(to_offset(next.at(output)))))
+  Staircase { period, steps }
+}
+
+type End = oldest | newest
+
+// Returns whichever of the two is further toward this end of the input, at each output.
+fn Staircase.furthest(self, other: Staircase, end: End) -> Staircase fails TooLarge {
+  period = @period.beside(other.period)
+  steps = List.filled_by(period.outputs, output => {
+    (ours, theirs) = (@at(output), other.at(output))
+    to_offset(if end is :oldest { min(ours, theirs) } else { max(ours, theirs) })
+  })
+
+  Staircase { period, steps }
+}
