@@ -36,3 +36,42 @@ test "staircases combine output by output, in every period" (seed: u64, output: 
   expect a.furthest(b, :oldest).at(output) == min(a.at(output), b.at(output))
   expect a.furthest(b, :newest).at(output) == max(a.at(output), b.at(output))
 }
+
+test "fractions are worked out exactly, or are too large" {
+  expect Fraction(1, 6).plus(Fraction(-5, 12)) == Fraction(-1, 4)
+  expect Fraction(1, 6).minus(Fraction(2, 3)) == Fraction(-1, 2)
+  expect Fraction(1 << 62, 3).times(Fraction(3, 4)) == Fraction(1 << 60)
+  expect Fraction(1 << 62).plus(Fraction(1 << 62)) fails TooLarge {}
+  expect Fraction(1, 1 << 56).plus(Fraction(1, 3)) fails TooLarge {}
+}
+
+fn random_steady(edit rng: Rng) -> Steady {
+  if rng.below(4) == 0 { return cropping(rng.below(5), rng.below(5)) }
+
+  Steady(Window {
+    size: 1 + rng.below(4),
+    stride: 1 + rng.below(3),
+    padding: :explicit(rng.below(6), rng.below(6)),
+    fill: Fill.all[rng.below(Fill.all.size)],
+  })
+}
+
+test "a steady chain has the same geometry in either form" (seed: u64) {
+  var rng = random.new(seed), steady = Steady.identity(), cyclic = Steady.identity().cyclic()
+  for _ in 0..4 {
+    next = random_steady(edit rng)
+    steady = steady.then(next)
+    cyclic = cyclic.then(next.cyclic())
+    expect cyclic == steady.cyclic()
+  }
+
+  stage = steady.stage()
+  expect cyclic.measure()
+    == Measurements { extent: stage.extent(), lookahead: stage.lookahead(), delay: stage.delay() }
+
+  (size, start) = (rng.below(200), rng.below(30))
+  (count, span) = (steady.output_size(size), Span(start, start + 3))
+  expect cyclic.output_size(size) == count
+  expect cyclic.reads.reached(span, count) == steady.reached(steady.reads, span, count)
+  expect cyclic.reads.readers(span, count) == steady.readers(span, count)
+}

@@ -25,6 +25,27 @@ pub fn Fraction.whole(self) -> Int? {
   if @denominator == 1 { @numerator } else { none }
 }
 
+fn to_fraction(numerator: i128, denominator: i128) -> Fraction fails TooLarge {
+  require denominator >= 1
+
+  below = to_offset(denominator)
+  common = below.gcd(Int(numerator % below))
+  Fraction { numerator: to_int(numerator / common), denominator: below / common }
+}
+
+fn Fraction.plus(self, other: Fraction) -> Fraction fails TooLarge { @plus_multiple(other, 1) }
+fn Fraction.minus(self, other: Fraction) -> Fraction fails TooLarge { @plus_multiple(other, -1) }
+
+fn Fraction.plus_multiple(self, other: Fraction, count: i8) -> Fraction fails TooLarge {
+  common = @denominator.gcd(other.denominator)
+  (scale, other_scale) = (i128(other.denominator / common), i128(@denominator / common))
+  to_fraction(@numerator * scale + other.numerator * other_scale * count, @denominator * scale)
+}
+
+fn Fraction.times(self, other: Fraction) -> Fraction fails TooLarge {
+  to_fraction(i128(@numerator) * other.numerator, i128(@denominator) * other.denominator)
+}
+
 pub Fraction is Shown {
   fn text(self) -> Text {
     match @denominator {

@@ -23,3 +23,5 @@ fn to_offset(number: i128) -> Offset fails TooLarge {
   if not (-max_size <= number <= max_size) { fail TooLarge {} }
   Int(number)
 }
+
+fn to_int(number: i128) -> Int fails TooLarge { Int.of(number) else fail TooLarge {} }
