@@ -8,7 +8,7 @@ pub module
 must not panic
 
 part src/numbers, src/fractions, src/window, src/reach, src/steady, src/stage
-part src/staircases, src/cyclic_reach, src/cyclic
+part src/staircases, src/cyclic_reach, src/cyclic, src/enlarging
 part src/spans, src/crops, src/branches, src/tiles
 part src/grids, src/grid_branches, src/grid_tiles
 part laws/networks, laws/building, laws/limits

@@ -4,7 +4,7 @@ part of footprint
 
 // Whether a position, given along each axis, is one of the job's outputs.
 spec fn is_output(axes: [Tiling], point: [Count]) -> Bool {
-  point.size == axes.size and every axis, tiling in axes { point[axis] < tiling.output_size() }
+  point.size == axes.size and every axis, tiling in axes { point[axis] < tiling.output_size }
 }
 
 // Whether a tile writes the output at this position.
@@ -45,7 +45,7 @@ pub proof fn every_output_has_a_tile(tiling: GridTiling, point: [Count]) {
 }
 
 proof fn owner_is_in_range(axes: [Tiling], point: [Count]) {
-  require axes.size <= point.size, every axis, tiling in axes { point[axis] < tiling.output_size() }
+  require axes.size <= point.size, every axis, tiling in axes { point[axis] < tiling.output_size }
   claim owner(axes, point) < tiles_in(axes)
 
   if axes.last() is some(tiling) {
@@ -67,7 +67,7 @@ spec fn is_split(
   if point.size != axes.size { return true }
   if axis + parts.size != axes.size { return false }
 
-  is_inside = every later in axis..axes.size { point[later] < axes[later].output_size() }
+  is_inside = every later in axis..axes.size { point[later] < axes[later].output_size }
   (is_inside and index == owner(axes, point))
     == (writes(parts, point[axis..]) and rest == owner(axes[..axis], point))
 }

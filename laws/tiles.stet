@@ -109,7 +109,7 @@ proof fn context_is_read(network: Network) {
 proof fn tile_hugs_its_span(stage: Stage, input_size: Size, outputs: Span) {
   require stage.needs_only_its_reads(), outputs.start < outputs.end <= stage.output_size(input_size)
 
-  spec tile = stage.tile_for(input_size, outputs)
+  spec tile = stage.tiles(input_size, 1).tile_for(outputs)
   spec span = stage.input_span(input_size, outputs)
 
   claim if span.start > 0 and span.end < input_size {
@@ -141,12 +141,12 @@ spec fn Stage.shelters(self, cut: Cut, output: Int) -> Bool {
 proof fn tile_shelters(stage: Stage, input_size: Size, outputs: Span, kept: Int) {
   require outputs.start < outputs.end <= stage.output_size(input_size)
 
-  spec tile = stage.tile_for(input_size, outputs)
+  spec tile = stage.tiles(input_size, 1).tile_for(outputs)
 
   claim tile.input.start == tile.cut(input_size).skipped * stage.period()
   claim if tile.keep.start <= kept < tile.keep.end { stage.shelters(tile.cut(input_size), kept) }
 
-  cut = stage.tile_for(input_size, outputs).cut(input_size)
+  cut = stage.tiles(input_size, 1).tile_for(outputs).cut(input_size)
   has_output(stage, cut.size, kept)
   scaling_keeps_order(kept + cut.skipped, outputs.end - 1, stage.period())
 }

@@ -39,6 +39,7 @@ pub Unalignable is Shown {
 // equally many in each branch, for any input that's long enough for them all.
 pub fn Stage.side_by_side(branches: [Stage]) -> Stage fails Misaligned | Unalignable {
   require not branches.is_empty()
+  require branches.all(branch => not branch.enlarges())  // Their joins are still to come.
   claim succeeds == every branch in branches { branch.lines_up_with(branches[0]) }
   claim if succeeds { result.joins(branches) }
   claim if fails Misaligned(refusal) { are_best(refusal.crops, branches) }
@@ -54,7 +55,7 @@ fn all_line_up(branches: [Stage]) -> Bool {
   branches.all(branch => branch.lines_up_with(branches[0]))
 }
 
-fn Stage.lines_up_with(self, other: Stage) -> Bool { @geometry.lines_up_with(other.geometry) }
+fn Stage.lines_up_with(self, other: Stage) -> Bool { @steady().lines_up_with(other.steady()) }
 
 fn Steady.lines_up_with(self, other: Steady) -> Bool {
   @stride == other.stride and @origin_halves == other.origin_halves and @needed == other.needed
@@ -65,8 +66,8 @@ fn merge(branches: [Stage]) -> Stage {
   require not branches.is_empty()
   claim result.joins(branches)
 
-  var whole = branches[0].geometry
-  for branch in branches { whole = whole.beside(branch.geometry) }
+  var whole = branches[0].steady()
+  for branch in branches { whole = whole.beside(branch.steady()) }
 
   whole.stage()
 }
@@ -86,19 +87,19 @@ fn aligning_crops(branches: [Stage]) -> List<Crop> fails Unalignable {
   claim if succeeds { are_best(result, branches) }
   claim if fails refusal { refusal.is_true_of(branches) }
 
-  var origin = branches[0].geometry.origin_halves, trail = branches[0].geometry.trail_halves()
+  var origin = branches[0].steady().origin_halves, trail = branches[0].steady().trail_halves()
   for index, branch in branches {
-    invariant (origin - branches[0].geometry.origin_halves) % 2 == 0 and (origin + trail) % 2 == 0
+    invariant (origin - branches[0].steady().origin_halves) % 2 == 0 and (origin + trail) % 2 == 0
     invariant every done in branches[..index] { obstacle_between(branches[0], done) is none }
-    invariant any other in branches { other.geometry.origin_halves == origin }
-    invariant any other in branches { other.geometry.trail_halves() == trail }
+    invariant any other in branches { other.steady().origin_halves == origin }
+    invariant any other in branches { other.steady().trail_halves() == trail }
 
     if obstacle_between(branches[0], branch) is some(obstacle) {
       fail Unalignable { branch: index, obstacle }
     }
 
-    origin = max(origin, branch.geometry.origin_halves)
-    trail = max(trail, branch.geometry.trail_halves())
+    origin = max(origin, branch.steady().origin_halves)
+    trail = max(trail, branch.steady().trail_halves())
   }
 
   branches.map(branch => branch.crop_to(origin, trail))
@@ -106,8 +107,8 @@ fn aligning_crops(branches: [Stage]) -> List<Crop> fails Unalignable {
 
 // A crop keeps the stride, and moves the origin by whole positions.
 fn obstacle_between(a: Stage, b: Stage) -> Obstacle? {
-  if a.geometry.stride != b.geometry.stride { return :different_stride }
-  if (a.geometry.origin_halves - b.geometry.origin_halves) % 2 != 0 { return :half_position_apart }
+  if a.steady().stride != b.steady().stride { return :different_stride }
+  if (a.steady().origin_halves - b.steady().origin_halves) % 2 != 0 { return :half_position_apart }
   none
 }
 
@@ -118,22 +119,22 @@ fn Steady.trail_halves(self) -> Int { 2 * @needed - @origin_halves }
 // Returns the crop that gives the stage this origin and trail. It's of the output if it can be,
 // since a crop of the input moves the padding, and so changes the values near the edges.
 fn Stage.crop_to(self, origin_halves: Offset, trail_halves: Int) -> Crop {
-  require origin_halves >= @geometry.origin_halves, trail_halves >= @geometry.trail_halves()
-  claim if (origin_halves - @geometry.origin_halves) % 2 == 0
+  require origin_halves >= @steady().origin_halves, trail_halves >= @steady().trail_halves()
+  claim if (origin_halves - @steady().origin_halves) % 2 == 0
       and (origin_halves + trail_halves) % 2 == 0
       and @cropped(result) returns stage {
-    stage.geometry.stride == @geometry.stride
-      and stage.geometry.origin_halves == origin_halves
-      and stage.geometry.trail_halves() == trail_halves
+    stage.steady().stride == @steady().stride
+      and stage.steady().origin_halves == origin_halves
+      and stage.steady().trail_halves() == trail_halves
   }
 
-  before = (origin_halves - @geometry.origin_halves) / 2
-  after = Int((i128(trail_halves) - @geometry.trail_halves()) / 2)
-  if before % @geometry.stride != 0 or after % @geometry.stride != 0 {
+  before = (origin_halves - @steady().origin_halves) / 2
+  after = Int((i128(trail_halves) - @steady().trail_halves()) / 2)
+  if before % @steady().stride != 0 or after % @steady().stride != 0 {
     return Crop { side: :input, before, after }
   }
 
-  Crop { side: :output, before: before / @geometry.stride, after: after / @geometry.stride }
+  Crop { side: :output, before: before / @steady().stride, after: after / @steady().stride }
 }
 
 // The claims above are written in terms of these definitions.
@@ -148,8 +149,8 @@ spec fn Stage.joins(self, branches: [Stage]) -> Bool {
 // Whether each of the stage's measurements is that of some branch.
 spec fn Stage.is_no_wider_than(self, branches: [Stage]) -> Bool {
   (any branch in branches { branch.min_input_size == @min_input_size })
-    and @geometry.reads.is_no_wider_than(branches.map(branch => branch.geometry.reads))
-    and @geometry.context.is_no_wider_than(branches.map(branch => branch.geometry.context))
+    and @steady().reads.is_no_wider_than(branches.map(branch => branch.steady().reads))
+    and @steady().context.is_no_wider_than(branches.map(branch => branch.steady().context))
 }
 
 spec fn Reach.is_no_wider_than(self, parts: [Reach]) -> Bool {
@@ -163,8 +164,8 @@ spec fn Reach.is_no_wider_than(self, parts: [Reach]) -> Bool {
 
 spec fn Stage.encloses(self, branch: Stage) -> Bool {
   @min_input_size >= branch.min_input_size
-    and @geometry.reads.encloses(branch.geometry.reads)
-    and @geometry.context.encloses(branch.geometry.context)
+    and @steady().reads.encloses(branch.steady().reads)
+    and @steady().context.encloses(branch.steady().context)
 }
 
 spec fn are_best(crops: [Crop], branches: [Stage]) -> Bool {
@@ -175,18 +176,18 @@ spec fn are_best(crops: [Crop], branches: [Stage]) -> Bool {
 // Whether a crop brings each end of its branch in only as far as some branch already is, and is of
 // the output if that would do.
 spec fn Crop.is_least(self, branch: Stage, branches: [Stage]) -> Bool {
-  origin = branch.geometry.origin_halves + 2 * @before * @unit(branch)
-  trail = branch.geometry.trail_halves() + 2 * @after * @unit(branch)
-  (any other in branches { other.geometry.origin_halves == origin })
-    and (any other in branches { other.geometry.trail_halves() == trail })
+  origin = branch.steady().origin_halves + 2 * @before * @unit(branch)
+  trail = branch.steady().trail_halves() + 2 * @after * @unit(branch)
+  (any other in branches { other.steady().origin_halves == origin })
+    and (any other in branches { other.steady().trail_halves() == trail })
     and (@side is :output
-      or @before % branch.geometry.stride != 0
-      or @after % branch.geometry.stride != 0)
+      or @before % branch.steady().stride != 0
+      or @after % branch.steady().stride != 0)
 }
 
 // The number of input positions that each position in a crop of this stage is worth.
 spec fn Crop.unit(self, stage: Stage) -> Int {
-  if @side is :output { stage.geometry.stride } else { 1 }
+  if @side is :output { stage.steady().stride } else { 1 }
 }
 
 // Whether the branches line up once they're cropped. It leaves out a crop that fails as TooLarge,

@@ -99,7 +99,8 @@ pub fn Grid.cropped(self, crops: [Crop]) -> Grid fails WrongAxisCount | TooLarge
   Grid { axes: List.filled_by(@axes.size, axis => @axes[axis].cropped(crops[axis])) }
 }
 
-pub fn Grid.output_shape(self, input_shape: [Int]) -> List<Int> fails WrongAxisCount | BadSize {
+pub fn Grid.output_shape(self, input_shape: [Int]) -> List<Int>
+    fails WrongAxisCount | BadSize | TooLarge {
   claim succeeds == @takes(input_shape)
   claim if succeeds {
     result.size == @axes.size
@@ -112,7 +113,7 @@ pub fn Grid.output_shape(self, input_shape: [Int]) -> List<Int> fails WrongAxisC
 
 // Returns a region that contains every input position that can affect these outputs.
 pub fn Grid.input_region(self, input_shape: [Int], outputs: [Span]) -> List<Span>
-    fails WrongAxisCount | BadSize | OutOfRange {
+    fails WrongAxisCount | BadSize | OutOfRange | TooLarge {
   claim succeeds
     == (@takes(input_shape)
       and outputs.size == @axes.size
@@ -131,7 +132,7 @@ pub fn Grid.input_region(self, input_shape: [Int], outputs: [Span]) -> List<Span
 
 // Returns a region that contains every output that these input positions can affect.
 pub fn Grid.output_region(self, input_shape: [Int], inputs: [Span]) -> List<Span>
-    fails WrongAxisCount | BadSize | OutOfRange {
+    fails WrongAxisCount | BadSize | OutOfRange | TooLarge {
   claim succeeds
     == (@takes(input_shape)
       and inputs.size == @axes.size

@@ -28,7 +28,7 @@ pub OutOfRange is Shown {
 
 // Returns a span that contains every input position that can affect these outputs. It may contain
 // others too, such as those between spaced taps.
-pub fn Stage.input_span(self, input_size: Size, outputs: Span) -> Span fails OutOfRange {
+pub fn Stage.input_span(self, input_size: Size, outputs: Span) -> Span fails OutOfRange | TooLarge {
   claim succeeds == (outputs.end <= @output_size(input_size))
   claim if succeeds { result.is_within(input_size) }
 
@@ -36,13 +36,17 @@ pub fn Stage.input_span(self, input_size: Size, outputs: Span) -> Span fails Out
   check_within(outputs, count)
   if outputs.is_empty() { return Span(0, 0) }
 
-  (first, last) = @geometry.reached(@geometry.reads, outputs, count)
+  (first, last) = match @geometry {
+    :steady(steady) => steady.reached(steady.reads, outputs, count)
+    :cyclic(cyclic, _) => cyclic.reads.reached(outputs, count)
+  }
+
   part_within(first, last + 1, input_size)
 }
 
 // Returns a span that contains every output that these input positions can affect, which is what
 // has to be worked out again when they change.
-pub fn Stage.output_span(self, input_size: Size, inputs: Span) -> Span fails OutOfRange {
+pub fn Stage.output_span(self, input_size: Size, inputs: Span) -> Span fails OutOfRange | TooLarge {
   claim succeeds == (inputs.end <= input_size)
   claim if succeeds { result.is_within(@output_size(input_size)) }
 
@@ -50,7 +54,11 @@ pub fn Stage.output_span(self, input_size: Size, inputs: Span) -> Span fails Out
   if inputs.is_empty() { return Span(0, 0) }
 
   count = @output_size(input_size)
-  (first, end) = @geometry.readers(inputs, count)
+  (first, end) = match @geometry {
+    :steady(steady) => steady.readers(inputs, count)
+    :cyclic(cyclic, _) => cyclic.reads.readers(inputs, count)
+  }
+
   part_within(first, end, count)
 }
 

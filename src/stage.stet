@@ -8,14 +8,32 @@ pub type Stage {
   pub readonly stride: Fraction,
   // The shortest input that gives any output.
   pub readonly min_input_size: Length,
-  geometry: Steady,
+  geometry: Geometry,
 }
+
+// A stage is cyclic just if it has an enlarging window. The others don't pay for its tables.
+type Geometry = steady(Steady) | cyclic(Frozen<Cyclic>, Measurements)
 
 pub Stage is Equal
 
 fn Steady.stage(self) -> Stage {
   stride = Fraction { numerator: @stride, denominator: 1 }
-  Stage { stride, min_input_size: @min_input_size, geometry: self }
+  Stage { stride, min_input_size: @min_input_size, geometry: :steady(self) }
+}
+
+fn Cyclic.stage(take self) -> Stage fails TooLarge {
+  (stride, min_input_size, measurements) = (@stride(), @min_input_size, @measure())
+  Stage { stride, min_input_size, geometry: :cyclic(Frozen.of(self), measurements) }
+}
+
+fn Stage.enlarges(self) -> Bool { @geometry is :cyclic(_, _) }
+
+// Returns the geometry in the form that suits any stage.
+fn Stage.cyclic(self) -> Frozen<Cyclic> {
+  match @geometry {
+    :steady(steady) => Frozen.of(steady.cyclic())
+    :cyclic(cyclic, _) => cyclic
+  }
 }
 
 // Returns the stage that passes its input on unchanged, such as a skip connection.
@@ -23,7 +41,11 @@ pub fn Stage.identity() -> Stage { Steady.identity().stage() }
 
 // Returns the stage that feeds this one's output to `next`.
 pub fn Stage.then(self, next: Stage) -> Stage fails TooLarge {
-  @geometry.then(next.geometry).stage()
+  if @geometry is :steady(first) and next.geometry is :steady(second) {
+    return first.then(second).stage()
+  }
+
+  @cyclic().then(next.cyclic()).stage()
 }
 
 // Returns the stage that runs these one after another.
@@ -49,30 +71,65 @@ spec fn in_series(stages: [Stage]) -> Stage fails TooLarge {
 }
 
 // Returns the number of outputs, which is 0 if the input is too short for any stage on the way.
-pub fn Stage.output_size(self, input_size: Size) -> Count { @geometry.output_size(input_size) }
+// It only fails if the stage enlarges the input beyond what an Int can count.
+pub fn Stage.output_size(self, input_size: Size) -> Count fails TooLarge {
+  match @geometry {
+    :steady(steady) => steady.output_size(input_size)
+    :cyclic(cyclic, _) => cyclic.output_size(input_size)
+  }
+}
 
 // Returns the smallest shift of the input that shifts every signal inside the stage by whole
 // positions.
-pub fn Stage.period(self) -> Length { @geometry.stride }
+pub fn Stage.period(self) -> Length { @shifts().inputs }
 
-// Returns the width of the input behind one output, which is also called its receptive field.
+fn Stage.shifts(self) -> Period {
+  match @geometry {
+    :steady(steady) => Period { inputs: steady.stride, outputs: 1 }
+    :cyclic(cyclic, _) => cyclic.period()
+  }
+}
+
+// Returns the width of the input behind any one output, which is also called its receptive field.
 //
 // This, the lookahead and the delay are upper bounds if padding copies from outside the window that
 // reads it. They then allow for the first outputs reading further ahead, and the last further back.
-pub fn Stage.extent(self) -> Positive { @geometry.extent() }
+// They're also just bounds if an enlarging window has spaced taps, or is smaller than its factor.
+pub fn Stage.extent(self) -> Positive {
+  match @geometry {
+    :steady(steady) => steady.extent()
+    :cyclic(_, measured) => measured.extent
+  }
+}
 
 // Returns the input position that output 0 stands for. For output i, add `i * stride`.
-pub fn Stage.origin(self) -> Fraction { Fraction.of_halves(@geometry.origin_halves) }
+pub fn Stage.origin(self) -> Fraction {
+  match @geometry {
+    :steady(steady) => Fraction.of_halves(steady.origin_halves)
+    :cyclic(cyclic, _) => cyclic.origin
+  }
+}
 
 // Returns how far ahead the stage reads: output i needs no input after `i * stride + lookahead`.
 pub fn Stage.lookahead(self) -> Fraction {
-  Fraction { numerator: @geometry.lookahead(), denominator: 1 }
+  match @geometry {
+    :steady(steady) => Fraction { numerator: steady.lookahead(), denominator: 1 }
+    :cyclic(_, measured) => measured.lookahead
+  }
 }
 
-// Returns how late the outputs are when the stage runs on a stream. That's the distance from the
-// position that an output stands for to the newest input that it reads.
+// Returns how late the outputs are when the stage runs on a stream. That's the greatest distance
+// from the position that an output stands for to the newest input that it reads.
 pub fn Stage.delay(self) -> Fraction {
-  Fraction.of_halves(2 * @geometry.lookahead() - @geometry.origin_halves)
+  match @geometry {
+    :steady(steady) => Fraction.of_halves(2 * steady.lookahead() - steady.origin_halves)
+    :cyclic(_, measured) => measured.delay
+  }
 }
 
-spec fn Stage.steady(self) -> Steady { @geometry }
+fn Stage.steady(self) -> Steady {
+  require not @enlarges()
+
+  :steady(steady) = @geometry else never
+  steady
+}

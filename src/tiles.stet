@@ -11,33 +11,36 @@ pub Tile is Shown {
 }
 
 // The tiles of a job, numbered from 0. Each is worked out when it's asked for.
-pub type Tiling { stage: Stage, input_size: Size, tile_size: Positive }
+pub type Tiling { stage: Stage, input_size: Size, output_size: Count, tile_size: Positive }
 
 // Cuts a job into tiles of `tile_size` outputs each. The last may have fewer.
-pub fn Stage.tiles(self, input_size: Size, tile_size: Positive) -> Tiling {
-  Tiling { stage: self, input_size, tile_size }
+pub fn Stage.tiles(self, input_size: Size, tile_size: Positive) -> Tiling fails TooLarge {
+  Tiling { stage: self, input_size, output_size: @output_size(input_size), tile_size }
 }
 
-pub fn Tiling.count(self) -> Count { @output_size().ceil_div(@tile_size) }
+pub fn Tiling.count(self) -> Count { @output_size.ceil_div(@tile_size) }
 
 pub fn Tiling.tile(self, index: Count) -> Tile {
   require index < @count()
 
   start = index * @tile_size
-  @stage.tile_for(@input_size, Span(start, start + min(@tile_size, @output_size() - start)))
+  @tile_for(Span(start, start + min(@tile_size, @output_size - start)))
 }
 
-fn Tiling.output_size(self) -> Count { @stage.output_size(@input_size) }
+fn Tiling.tile_for(self, output: Span) -> Tile {
+  require output.start < output.end <= @output_size
 
-fn Stage.tile_for(self, input_size: Size, output: Span) -> Tile {
-  require output.start < output.end <= @output_size(input_size)
+  (oldest, newest) = match @stage.geometry {
+    :steady(steady) => steady.reached(steady.context, output, @output_size)
+    :cyclic(cyclic, _) => cyclic.context.reached(output, @output_size)
+  }
 
   // The tile starts a whole number of periods in, so that its windows fall where the job's do. It
   // starts early enough to give the first output its context, and to be a long enough input.
-  (oldest, newest) = @geometry.reached(@geometry.context, output, @output_size(input_size))
-  skipped = Int(min(max(oldest, 0), input_size - @min_input_size)) / @period()
-  start = skipped * @period()
+  period = @stage.shifts()
+  periods = Int(min(max(oldest, 0), @input_size - @stage.min_input_size)) / period.inputs
+  (start, skipped) = (periods * period.inputs, periods * period.outputs)
 
-  end = Int(min(max(newest + 1, start + @min_input_size), input_size))
+  end = Int(min(max(newest + 1, start + @stage.min_input_size), @input_size))
   Tile { input: Span(start, end), keep: Span(output.start - skipped, output.end - skipped), output }
 }

@@ -53,6 +53,16 @@ fn Padding.amounts(self, extent: Length) -> (Count, Count) {
   }
 }
 
+// Returns twice the distance from the first tap to the anchor.
+fn Anchor.halves(self, extent: Length, spacing: Positive) -> i128 fails TooLarge {
+  match self {
+    :first => 0
+    :middle => extent - 1
+    :last => 2 * (extent - 1)
+    :tap(tap) => 2 * to_offset(i128(tap) * spacing)
+  }
+}
+
 // Returns the stage that slides one window along its input.
 pub fn Stage.new(window: Window) -> Stage fails TooLarge { Steady(window).stage() }
 
@@ -75,18 +85,11 @@ fn Steady.new(window: Window) -> Steady fails TooLarge {
     last_ever: if window.fill is :constant { last } else { last_at_start },
   }
 
-  halves_to_anchor: i128 = match window.anchor {
-    :first => 0
-    :middle => extent - 1
-    :last => 2 * (extent - 1)
-    :tap(tap) => 2 * to_offset(i128(tap) * window.spacing)
-  }
-
   Steady {
     stride: to_offset(window.stride),
     min_input_size: max(needed, 1),
     needed,
-    origin_halves: to_offset(halves_to_anchor - 2 * i128(before)),
+    origin_halves: to_offset(window.anchor.halves(extent, window.spacing) - 2 * i128(before)),
     reads,
     context: reads,
   }

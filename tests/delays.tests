@@ -120,16 +120,26 @@ test "a delay after a decimator counts in the first input's samples" {
 
 expect Fraction(-3, 2).whole() is none
 
-test "origins and lookaheads are those of a real run" (seed: u64) {
+// Returns `output * stride + offset`.
+pub fn advanced(stage: Stage, output: Int, offset: Fraction) -> Fraction {
+  stride = stage.stride
+  numerator = output * stride.numerator * offset.denominator + offset.numerator * stride.denominator
+  Fraction(numerator, stride.denominator * offset.denominator)
+}
+
+test "origins, lookaheads and extents are those of a real run" (seed: u64) {
   for trial in trials(seed) {
-    (stage, origin, lookahead) = (trial.stage, trial.stage.origin(), trial.stage.lookahead())
+    stage = trial.stage
     for output, sample in model.run(trial.network, model.signal(trial.input_size)) {
-      start = output * stage.period()
-      expect sample.sources.all(
-        source => (source - start) * lookahead.denominator <= lookahead.numerator
-      )
+      limit = advanced(stage, output, stage.lookahead())
+      expect sample.sources.all(source => source * limit.denominator <= limit.numerator)
       if sample.stands_for is some(position) {
-        expect position == F64(start) + F64(origin.numerator) / F64(origin.denominator)
+        expect position == advanced(stage, output, stage.origin())
+      }
+
+      sources = sample.sources.keys()
+      if sources.min() is some(oldest) and sources.max() is some(newest) {
+        expect newest - oldest < stage.extent()
       }
     }
   }

@@ -1,10 +1,11 @@
 // A slow, plain model, which really runs a network and notes where each value came from. It uses
 // the package's descriptions of windows, and none of its arithmetic.
 
-import footprint { Anchor, Crop, Fill, Window }
+import footprint { Anchor, Crop, EnlargingWindow, Fill, Fraction, Window }
 
 pub type Network =
   | window(Window)
+  | enlarge(EnlargingWindow)
   | crop(Int, Int)
   | series(List<Network>)
   | side_by_side(List<Network>)
@@ -22,20 +23,21 @@ pub data Sample {
   // The input positions that went into it.
   sources: Set<Int>,
   // The input position that its anchors lead back to, or none if they lead into padding.
-  stands_for: F64? = none,
+  stands_for: Fraction? = none,
 }
 
 pub fn signal(size: Size) -> List<Sample> {
   List.filled_by(size, position => Sample {
     value: u64(position),
     sources: Set.of([position]),
-    stands_for: F64(position),
+    stands_for: Fraction(position),
   })
 }
 
 pub fn run(network: Network, input: [Sample]) -> List<Sample> {
   match network {
     :window(window) => slide(window, input)
+    :enlarge(window) => spread(window, input)
     :crop(before, after) if before + after > input.size => []
     :crop(before, after) => input[before..input.size - after]
     :series(parts) => {
@@ -76,14 +78,56 @@ fn slide(window: Window, input: [Sample]) -> List<Sample> {
   }
 }
 
-fn anchor_position(anchor: Anchor, taps: [Sample]) -> F64? {
+fn anchor_position(anchor: Anchor, taps: [Sample]) -> Fraction? {
   (first, last) = (taps[0].stands_for, taps[taps.size - 1].stands_for)
   match anchor {
     :first => first
-    :middle => ((try first) + (try last)) / 2.0
+    :middle => part_way(try first, try last, 1, 2)
     :last => last
     :tap(tap) => taps[tap].stands_for
   }
+}
+
+// Returns the position that's `step` of `steps` along the way from one position to another.
+fn part_way(from: Fraction, to: Fraction, step: Int, steps: Int) -> Fraction {
+  weighted =
+    from.numerator * to.denominator * (steps - step) + to.numerator * from.denominator * step
+  Fraction(weighted, from.denominator * to.denominator * steps)
+}
+
+fn spread(window: EnlargingWindow, input: [Sample]) -> List<Sample> {
+  if input.is_empty() { return [] }
+
+  size = (input.size - 1) * window.factor + (window.size - 1) * window.spacing + 1 + window.extra
+  var added = List.filled(size, List<Sample>())
+  for index, sample in input {
+    for tap in 0..window.size {
+      // The tap is mixed in too, since each has its own weight.
+      weighted = mix([sample, Sample { value: u64(tap), sources: Set() }])
+      added[index * window.factor + tap * window.spacing].push(weighted)
+    }
+  }
+
+  outputs = List.filled_by(size, output => {
+    Sample { ..mix(added[output]), stands_for: spread_position(window, input, output) }
+  })
+
+  run(:crop(window.cut_before, window.cut_after), outputs)
+}
+
+// The outputs are evenly spaced between the anchors of each two inputs.
+fn spread_position(window: EnlargingWindow, input: [Sample], output: Int) -> Fraction? {
+  anchor_halves = window.spacing * match window.anchor {
+    :first => 0
+    :middle => window.size - 1
+    :last => 2 * (window.size - 1)
+    :tap(tap) => 2 * tap
+  }
+
+  (halves, steps) = (2 * output - anchor_halves, 2 * window.factor)
+  earlier = halves.floor_div(steps)
+  (from, to) = (try input.get(earlier), try input.get(earlier + 1))
+  part_way(try from.stands_for, try to.stands_for, halves.floor_mod(steps), steps)
 }
 
 fn pad(window: Window, input: [Sample]) -> List<Sample> {

@@ -1,6 +1,6 @@
 // Random networks, and the stages that describe them.
 
-import footprint { Anchor, Crop, Fill, Misaligned, Padding, Stage, Window }
+import footprint { Anchor, Crop, EnlargingWindow, Fill, Misaligned, Padding, Stage, Window }
 import random { Rng }
 import ./model { Network }
 
@@ -18,12 +18,21 @@ pub fn trials(seed: u64) -> List<Trial> {
     }
   }
 
+  for depth in 0..=2 {
+    network = Resampling.random(edit rng, :any).network(edit rng, depth)
+    stage = stage_of(network)
+    for limit in [6, 30] {
+      found.push(Trial { network, stage, input_size: rng.below(limit) })
+    }
+  }
+
   found
 }
 
 pub fn stage_of(network: Network) -> Stage {
   match network {
     :window(window) => Stage(window)
+    :enlarge(window) => Stage.enlarging(window)
     :crop(before, after) => Stage.identity().cropped(Crop { before, after })
     :series(parts) => Stage.series(parts.map(part => stage_of(part)))
     :side_by_side(branches) => Stage.side_by_side(branches.map(branch => stage_of(branch)))
@@ -80,6 +89,48 @@ fn random_window(edit rng: Rng, stride: Int) -> Window {
     spacing: [1, 1, 2, 3][rng.below(4)],
     padding: paddings[rng.below(paddings.size)],
     fill: if rng.below(2) == 0 { :constant } else { Fill.all[rng.below(Fill.all.size)] },
+    anchor: anchors[rng.below(anchors.size)],
+  }
+}
+
+// What's asked of a random network that may enlarge. Its stride is `down / up` along every path.
+pub data Resampling { up: Int, down: Int, taps: Taps }
+
+// A dense enlarging window has no spaced taps, and is no smaller than its factor.
+pub type Taps = dense | any
+
+pub fn Resampling.random(edit rng: Rng, taps: Taps) -> Resampling {
+  Resampling { up: 1 + rng.below(4), down: 1 + rng.below(4), taps }
+}
+
+pub fn Resampling.network(self, edit rng: Rng, depth: Int) -> Network {
+  var parts = List<Network>()
+  if depth == 0 {
+    parts.push(:enlarge(random_enlarging_window(edit rng, @up, @taps)))
+    parts.push(random_network(edit rng, 0, @down))
+  } else {
+    (up, down) = (@up.gcd(1 + rng.below(6)), @down.gcd(1 + rng.below(6)))
+    other_depth = rng.below(depth)
+    parts.push(Resampling { ..self, up, down }.network(edit rng, depth - 1))
+    parts.push(
+      Resampling { ..self, up: @up / up, down: @down / down }.network(edit rng, other_depth)
+    )
+  }
+
+  rng.shuffle(edit parts)
+  :series(parts)
+}
+
+fn random_enlarging_window(edit rng: Rng, factor: Int, taps: Taps) -> EnlargingWindow {
+  size = rng.below(4) + if taps is :dense { factor } else { 1 }
+  anchors = [Anchor.middle, :middle, :first, :last, :tap(rng.below(size))]
+  EnlargingWindow {
+    size,
+    factor,
+    spacing: if taps is :dense { 1 } else { [1, 1, 2, 3][rng.below(4)] },
+    extra: rng.below(2) * rng.below(6),
+    cut_before: rng.below(2) * rng.below(6),
+    cut_after: rng.below(2) * rng.below(6),
     anchor: anchors[rng.below(anchors.size)],
   }
 }

@@ -2,7 +2,7 @@ import footprint { Crop, Span, Stage, Window }
 import ./model
 import ./networks { trials }
 
-fn described(stage: Stage, input_size: Size, tile_size: Int) -> List<Text> {
+pub fn described(stage: Stage, input_size: Size, tile_size: Int) -> List<Text> {
   tiling = stage.tiles(input_size, tile_size)
   List.filled_by(tiling.count(), index => "{tiling.tile(index)}")
 }
@@ -78,6 +78,7 @@ test "tiles that are run separately give the whole job's values, each once" (see
       for index in 0..tiling.count() {
         tile = tiling.tile(index)
         samples = model.run(trial.network, input[tile.input.start..tile.input.end])
+        expect tile.input.start % trial.stage.period() == 0
         expect tile.output == Span(stitched.size, stitched.size + tile.keep.size())
         for sample in samples[tile.keep.start..tile.keep.end] { stitched.push(sample.value) }
       }

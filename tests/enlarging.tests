@@ -1,0 +1,108 @@
+import footprint { EnlargingWindow, Fraction, Grid, Span, Stage, TooLarge, Window }
+import ./tiles { described }
+
+pub fn halve() -> Stage { Stage(Window { size: 2, stride: 2 }) }
+pub fn double() -> Stage { enlarge(2, 2) }
+
+pub fn enlarge(size: Int, factor: Int) -> Stage {
+  Stage.enlarging(EnlargingWindow { size, factor })
+}
+
+pub fn measured(stage: Stage) -> Text {
+  "stride {stage.stride}, origin {stage.origin()}, period {stage.period()}, "
+    + "extent {stage.extent()}, delay {stage.delay()}"
+}
+
+pub fn reads(stage: Stage, input_size: Size, output: Int) -> Span {
+  stage.input_span(input_size, Span(output, output + 1))
+}
+
+test "a window of 4 doubles the size, once it's cut at each end" {
+  stage = Stage.enlarging(EnlargingWindow { size: 4, factor: 2, cut_before: 1, cut_after: 1 })
+  expect stage.output_size(10) == 20 and stage.output_size(0) == 0
+  expect measured(stage) == "stride 0.5, origin -1/4, period 1, extent 2, delay 3/4"
+  expect stage.lookahead() == Fraction(1, 2)
+  expect reads(stage, 10, 5) == Span(2, 4)
+  expect stage.output_span(10, Span(3, 4)) == Span(5, 9)
+}
+
+test "a window of 3 doubles the size with an extra output" {
+  window = EnlargingWindow { size: 3, factor: 2, extra: 1, cut_before: 1, cut_after: 1 }
+  stage = Stage.enlarging(window)
+  expect stage.output_size(10) == 20
+  expect stage.origin() == Fraction(0) and stage.delay() == Fraction(1, 2)
+  expect reads(stage, 10, 4) == Span(2, 3)
+  expect reads(stage, 10, 5) == Span(2, 4)
+  expect reads(stage, 10, 19) == Span(9, 10)
+}
+
+test "outputs that no input reaches are still written by their tiles" {
+  stage = enlarge(1, 3)
+  expect stage.output_size(4) == 10
+  expect reads(stage, 4, 4) == Span(0, 0)
+
+  tiling = stage.tiles(4, 1)
+  expect tiling.count() == 10
+  for index in 0..10 {
+    tile = tiling.tile(index)
+    expect tile.output == Span(index, index + 1)
+    expect tile.keep.size() == 1 and tile.keep.end <= stage.output_size(tile.input.size())
+  }
+}
+
+test "a resampler takes 44.1 kHz to 48" {
+  stage = enlarge(3201, 160).then(Stage(Window { size: 1, stride: 147 }))
+  expect stage.output_size(441) == 501
+  expect measured(stage) == "stride 147/160, origin -10, period 147, extent 21, delay 10"
+  expect reads(stage, 441, 200) == Span(164, 184)
+  expect described(stage, 441, 100)[2] == "read 147..275, keep 40..140, write 200..300"
+}
+
+test "the period allows for the signals inside, and not just for the stride" {
+  expect halve().then(double()).period() == 2
+  expect double().then(halve()).period() == 1
+  expect Stage.series([enlarge(6, 6), halve(), halve(), enlarge(4, 4)]).period() == 2
+}
+
+test "a grid can enlarge along one axis and shrink along another" {
+  grid = Grid([double(), halve()])
+  expect grid.output_shape([480, 640]) == [960, 320]
+  expect grid.input_region([480, 640], [Span(5, 6), Span(5, 6)]) == [Span(2, 3), Span(10, 12)]
+  expect grid.output_region([480, 640], [Span(5, 6), Span(5, 6)]) == [Span(10, 12), Span(2, 3)]
+}
+
+test "a period may have 65,536 inputs or outputs, and no more" {
+  expect enlarge(1, 65_536).output_size(2) == 65_537
+  expect enlarge(1, 65_537) fails TooLarge {}
+  expect enlarge(1, 256).then(enlarge(1, 257)) fails TooLarge {}
+  expect Stage(Window { size: 1, stride: 65_536 }).then(double()).period() == 65_536
+  expect Stage(Window { size: 1, stride: 65_537 }).then(double()) fails TooLarge {}
+  expect double().then(Stage(Window { size: 1, stride: 131_072 })).period() == 65_536
+}
+
+test "an enlarging window that's too large to measure is refused" {
+  most = Int.max_value()
+  expect Stage.enlarging(EnlargingWindow { size: most, factor: 2, spacing: most }) fails TooLarge {}
+  expect Stage.enlarging(EnlargingWindow { size: 2, factor: most }) fails TooLarge {}
+  expect Stage.enlarging(EnlargingWindow { size: 2, factor: 2, extra: most }) fails TooLarge {}
+  expect Stage.enlarging(EnlargingWindow { size: 2, factor: 2, cut_after: most }) fails TooLarge {}
+  expect Stage.enlarging(EnlargingWindow { size: 2, factor: 2, cut_before: most }) fails TooLarge {}
+}
+
+test "a huge input is answered exactly, or refused if an Int can't count its outputs" {
+  (stage, most) = (enlarge(128, 128), (1 << 56) - 1)
+  count = most * 128
+  expect stage.output_size(most) == count
+  expect reads(stage, most, count - 1) == Span(most - 1, most)
+  expect stage.output_span(most, Span(most - 1, most)) == Span(count - 128, count)
+  expect stage.tiles(most, 1).tile(count - 1).keep == Span(127, 128)
+
+  expect stage.output_size(most + 1) fails TooLarge {}
+  expect stage.input_span(most + 1, Span(0, 1)) fails TooLarge {}
+  expect stage.output_span(most + 1, Span(0, 1)) fails TooLarge {}
+  expect stage.tiles(most + 1, 1) fails TooLarge {}
+  expect Grid([stage]).output_shape([most + 1]) fails TooLarge {}
+
+  // The signal between two stages may be of any length.
+  expect stage.then(Stage(Window { size: 128, stride: 128 })).output_size(most + 1) == most + 1
+}
