@@ -19,13 +19,21 @@ pub Misaligned is Shown {
 // No crops can line this branch up with branch 0.
 pub data Unalignable { branch: Size, obstacle: Obstacle }
 
-pub type Obstacle = different_stride | half_position_apart
+pub type Obstacle =
+  | different_stride
+  | half_position_apart  // No branch enlarges, so a crop could have made up any whole position.
+  | outputs_between  // Some branch enlarges, and the two are part of a stride apart.
+  | counts_vary  // Some branch enlarges, and the difference in counts depends on the input's size.
 
 pub Unalignable is Shown {
   fn text(self) -> Text {
+    advice = "try another anchor for one of their windows"
     reason = match @obstacle {
       :different_stride => "their strides differ"
-      :half_position_apart => "one's outputs fall on input positions, and the other's between them"
+      :half_position_apart =>
+        "one's outputs fall on input positions, and the other's between them; {advice}"
+      :outputs_between => "their outputs fall between each other; {advice}"
+      :counts_vary => "the difference in their counts depends on the input's size"
     }
 
     "no crop lines up branches 0 and {@branch}, since {reason}"
@@ -37,9 +45,8 @@ pub Unalignable is Shown {
 //
 // The branches have to line up: those outputs stand for the same input position, and there are
 // equally many in each branch, for any input that's long enough for them all.
-pub fn Stage.side_by_side(branches: [Stage]) -> Stage fails Misaligned | Unalignable {
+pub fn Stage.side_by_side(branches: [Stage]) -> Stage fails Misaligned | Unalignable | TooLarge {
   require not branches.is_empty()
-  require branches.all(branch => not branch.enlarges())  // Their joins are still to come.
   claim succeeds == every branch in branches { branch.lines_up_with(branches[0]) }
   claim if succeeds { result.joins(branches) }
   claim if fails Misaligned(refusal) { are_best(refusal.crops, branches) }
@@ -55,34 +62,52 @@ fn all_line_up(branches: [Stage]) -> Bool {
   branches.all(branch => branch.lines_up_with(branches[0]))
 }
 
-fn Stage.lines_up_with(self, other: Stage) -> Bool { @steady().lines_up_with(other.steady()) }
+fn Stage.lines_up_with(self, other: Stage) -> Bool {
+  if @geometry is :steady(ours) and other.geometry is :steady(theirs) {
+    return ours.lines_up_with(theirs)
+  }
+
+  @stride == other.stride
+    and @origin() == other.origin()
+    and @cyclic().last_needed.trails(other.cyclic().last_needed, 0)
+}
 
 fn Steady.lines_up_with(self, other: Steady) -> Bool {
   @stride == other.stride and @origin_halves == other.origin_halves and @needed == other.needed
 }
 
 // Joins branches that line up.
-fn merge(branches: [Stage]) -> Stage {
+fn merge(branches: [Stage]) -> Stage fails TooLarge {
   require not branches.is_empty()
-  claim result.joins(branches)
+  claim if succeeds { result.joins(branches) }
 
-  var whole = branches[0].steady()
-  for branch in branches { whole = whole.beside(branch.steady()) }
+  var whole = branches[0]
+  for branch in branches[1..] { whole = whole.beside(branch) }
 
-  whole.stage()
+  whole
 }
 
-fn Steady.beside(self, other: Steady) -> Steady {
-  Steady {
-    ..self,
-    min_input_size: max(@min_input_size, other.min_input_size),
-    reads: @reads.union(other.reads),
-    context: @context.union(other.context),
+fn Stage.beside(self, other: Stage) -> Stage fails TooLarge {
+  if @geometry is :steady(ours) and other.geometry is :steady(theirs) {
+    return ours.beside(theirs).stage()
   }
+
+  @cyclic().beside(other.cyclic()).stage()
 }
 
 // Returns the smallest crops that line the branches up.
-fn aligning_crops(branches: [Stage]) -> List<Crop> fails Unalignable {
+fn aligning_crops(branches: [Stage]) -> List<Crop> fails Unalignable | TooLarge {
+  require not branches.is_empty()
+
+  if branches.any(branch => branch.enlarges()) {
+    output_crops(branches)
+  } else {
+    steady_crops(branches)
+  }
+}
+
+// When no branch enlarges, a crop may be of an input or an output.
+fn steady_crops(branches: [Stage]) -> List<Crop> fails Unalignable {
   require not branches.is_empty()
   claim if succeeds { are_best(result, branches) }
   claim if fails refusal { refusal.is_true_of(branches) }

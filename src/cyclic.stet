@@ -51,6 +51,17 @@ fn reach_to_exist(last_needed: Staircase) -> CyclicReach {
   CyclicReach.between(Staircase.level(last_needed.period, 0), last_needed)
 }
 
+// Joins two branches whose outputs stand for the same positions.
+fn Cyclic.beside(self, other: Cyclic) -> Cyclic fails TooLarge {
+  Cyclic {
+    min_input_size: max(@min_input_size, other.min_input_size),
+    last_needed: @last_needed.furthest(other.last_needed, :newest),
+    origin: @origin,
+    reads: @reads.union(other.reads),
+    context: @context.union(other.context),
+  }
+}
+
 fn Cyclic.output_size(self, input_size: Size) -> Count fails TooLarge {
   if input_size < @min_input_size { return 0 }
   to_int(@last_needed.first_to_reach(input_size))

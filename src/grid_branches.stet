@@ -29,7 +29,7 @@ pub GridUnalignable is Shown {
 
 // Does what `Stage.side_by_side` does, along every axis. A refusal has the crops for all the axes.
 pub fn Grid.side_by_side(branches: [Grid]) -> Grid
-    fails GridMisaligned | GridUnalignable | WrongAxisCount {
+    fails GridMisaligned | GridUnalignable | WrongAxisCount | TooLarge {
   require not branches.is_empty()
   claim succeeds == every branch in branches { branch.lines_up_with(branches[0]) }
   claim if succeeds {
@@ -56,7 +56,10 @@ pub fn Grid.side_by_side(branches: [Grid]) -> Grid
     invariant crops.size == branches.size and every list in crops { list.size == axis }
     invariant every done in 0..axis { are_best(crops.map(list => list[done]), by_axis[done]) }
 
-    along_axis = aligning_crops(stages) catch cause { fail GridUnalignable { axis, cause } }
+    along_axis = aligning_crops(stages) catch Unalignable(cause) {
+      fail GridUnalignable { axis, cause }
+    }
+
     spec earlier = crops
     for branch, crop in along_axis {
       invariant crops.size == earlier.size and every at, list in crops {

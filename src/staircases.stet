@@ -71,3 +71,13 @@ fn Staircase.furthest(self, other: Staircase, end: End) -> Staircase fails TooLa
 
   Staircase { period, steps }
 }
+
+// Whether this staircase is always where the other was `lag` outputs earlier.
+fn Staircase.trails(self, other: Staircase, lag: Offset) -> Bool {
+  // Two patterns that agree for both their periods end to end agree forever.
+  for output in 0..@period.outputs + other.period.outputs {
+    if @at(output + lag) != other.at(output) { return false }
+  }
+
+  true
+}

@@ -60,6 +60,16 @@ fn Steady.then(self, next: Steady) -> Steady fails TooLarge {
 // Returns the input size at which the last of so many outputs fits.
 fn Steady.size_for(self, outputs: Offset) -> i128 { @needed + i128(outputs - 1) * @stride }
 
+// Joins two branches whose outputs stand for the same positions.
+fn Steady.beside(self, other: Steady) -> Steady {
+  Steady {
+    ..self,
+    min_input_size: max(@min_input_size, other.min_input_size),
+    reads: @reads.union(other.reads),
+    context: @context.union(other.context),
+  }
+}
+
 fn Steady.output_size(self, input_size: Size) -> Count {
   if input_size < @min_input_size { 0 } else { (input_size - @needed) / @stride + 1 }
 }

@@ -3,7 +3,7 @@ import random
 import ./model { Network }
 import ./networks { random_network, stage_of, suggested_crops }
 
-fn refusal(branches: [Stage]) -> Text {
+pub fn refusal(branches: [Stage]) -> Text {
   _ = Stage.side_by_side(branches) catch problem { return "{problem}" }
   "accepted"
 }

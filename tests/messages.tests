@@ -27,4 +27,5 @@ test "a refusal without crops names the axis, the branch and the obstacle" {
   expect "{GridUnalignable { axis: 2, cause }}"
     == "along axis 2, no crop lines up branches 0 and 3, since "
       + "one's outputs fall on input positions, and the other's between them"
+      + "; try another anchor for one of their windows"
 }

@@ -49,6 +49,10 @@ pub fn run(network: Network, input: [Sample]) -> List<Sample> {
   }
 }
 
+pub fn count(network: Network, input_size: Size) -> Int {
+  run(network, List.filled(input_size, mix([]))).size
+}
+
 fn join(outputs: [List<Sample>]) -> List<Sample> {
   if outputs.any(samples => samples.is_empty()) { return [] }
   if outputs.any(samples => samples.size != outputs[0].size) { panic("the branches' sizes differ") }

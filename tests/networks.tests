@@ -1,6 +1,8 @@
 // Random networks, and the stages that describe them.
 
-import footprint { Anchor, Crop, EnlargingWindow, Fill, Misaligned, Padding, Stage, Window }
+import footprint {
+  Anchor, Crop, EnlargingWindow, Fill, Misaligned, Padding, Stage, Unalignable, Window,
+}
 import random { Rng }
 import ./model { Network }
 
@@ -104,6 +106,10 @@ pub fn Resampling.random(edit rng: Rng, taps: Taps) -> Resampling {
 }
 
 pub fn Resampling.network(self, edit rng: Rng, depth: Int) -> Network {
+  if depth > 0 and rng.below(2) == 0 and @branches(edit rng, depth - 1) is some(joined) {
+    return joined
+  }
+
   var parts = List<Network>()
   if depth == 0 {
     parts.push(:enlarge(random_enlarging_window(edit rng, @up, @taps)))
@@ -119,6 +125,27 @@ pub fn Resampling.network(self, edit rng: Rng, depth: Int) -> Network {
 
   rng.shuffle(edit parts)
   :series(parts)
+}
+
+// Draws branches until crops can line them up, or gives up.
+fn Resampling.branches(self, edit rng: Rng, depth: Int) -> Network? {
+  var branches: List<Network> = [@branch(edit rng, depth)]
+  for _ in 0..6 {
+    more = branches + [@branch(edit rng, rng.below(depth + 1))]
+    crops = suggested_crops(more.map(branch => stage_of(branch))) catch Unalignable(_) { continue }
+    branches = List.filled_by(more.size, index => more[index].cropped(crops[index]))
+    if branches.size == 3 { break }
+  }
+
+  if branches.size > 1 { :side_by_side(branches) } else { none }
+}
+
+// A branch may have a longer period than its stride calls for, or not enlarge at all.
+pub fn Resampling.branch(self, edit rng: Rng, depth: Int) -> Network {
+  if @down % @up == 0 and rng.below(3) == 0 { return random_network(edit rng, depth, @down / @up) }
+
+  common = if @up > 4 or @down > 4 { 1 } else { [1, 1, 2, 3][rng.below(4)] }
+  Resampling { ..self, up: @up * common, down: @down * common }.network(edit rng, depth)
 }
 
 fn random_enlarging_window(edit rng: Rng, factor: Int, taps: Taps) -> EnlargingWindow {
