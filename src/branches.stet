@@ -52,62 +52,83 @@ pub fn Stage.side_by_side(branches: [Stage]) -> Stage fails Misaligned | Unalign
   claim if fails Misaligned(refusal) { are_best(refusal.crops, branches) }
   claim if fails Unalignable(refusal) { refusal.is_true_of(branches) }
 
-  if not all_line_up(branches) { fail Misaligned { crops: aligning_crops(branches) } }
-  merge(branches)
+  join(branches, :exact)
 }
 
-fn all_line_up(branches: [Stage]) -> Bool {
+// Does what `side_by_side` does, but keeps as many outputs as the shortest branch has, and drops
+// the others' surplus from the end. So only the positions have to line up, and a refusal's crops
+// are only of the start.
+pub fn Stage.trimming(branches: [Stage]) -> Stage fails Misaligned | Unalignable | TooLarge {
   require not branches.is_empty()
 
-  branches.all(branch => branch.lines_up_with(branches[0]))
+  join(branches, :trimming)
 }
 
-fn Stage.lines_up_with(self, other: Stage) -> Bool {
+type Join = exact | trimming
+
+fn join(branches: [Stage], kind: Join) -> Stage fails Misaligned | Unalignable | TooLarge {
+  require not branches.is_empty()
+
+  if not all_line_up(branches, kind) { fail Misaligned { crops: aligning_crops(branches, kind) } }
+  merge(branches, kind)
+}
+
+fn all_line_up(branches: [Stage], kind: Join) -> Bool {
+  require not branches.is_empty()
+
+  branches.all(branch => branch.lines_up_with(branches[0], kind))
+}
+
+fn Stage.lines_up_with(self, other: Stage, kind: Join = :exact) -> Bool {
   if @geometry is :steady(ours) and other.geometry is :steady(theirs) {
-    return ours.lines_up_with(theirs)
+    return ours.stride == theirs.stride
+      and ours.origin_halves == theirs.origin_halves
+      and (kind is :trimming or ours.needed == theirs.needed)
   }
 
   @stride == other.stride
     and @origin() == other.origin()
-    and @cyclic().last_needed.trails(other.cyclic().last_needed, 0)
-}
-
-fn Steady.lines_up_with(self, other: Steady) -> Bool {
-  @stride == other.stride and @origin_halves == other.origin_halves and @needed == other.needed
+    and (kind is :trimming or @cyclic().last_needed.trails(other.cyclic().last_needed, 0))
 }
 
 // Joins branches that line up.
-fn merge(branches: [Stage]) -> Stage fails TooLarge {
+fn merge(branches: [Stage], kind: Join) -> Stage fails TooLarge {
   require not branches.is_empty()
   claim if succeeds { result.joins(branches) }
 
   var whole = branches[0]
-  for branch in branches[1..] { whole = whole.beside(branch) }
+  for branch in branches[1..] { whole = whole.beside(branch, kind) }
 
   whole
 }
 
-fn Stage.beside(self, other: Stage) -> Stage fails TooLarge {
-  if @geometry is :steady(ours) and other.geometry is :steady(theirs) {
-    return ours.beside(theirs).stage()
+fn Stage.beside(self, other: Stage, kind: Join) -> Stage fails TooLarge {
+  var whole = if @geometry is :steady(ours) and other.geometry is :steady(theirs) {
+    ours.beside(theirs).stage()
+  } else {
+    @cyclic().beside(other.cyclic()).stage()
   }
 
-  @cyclic().beside(other.cyclic()).stage()
+  if kind is :trimming or @trims() or other.trims() {
+    whole.drops = Frozen.of(Drops.beside(self, other, whole.period()))
+  }
+
+  whole
 }
 
 // Returns the smallest crops that line the branches up.
-fn aligning_crops(branches: [Stage]) -> List<Crop> fails Unalignable | TooLarge {
+fn aligning_crops(branches: [Stage], kind: Join) -> List<Crop> fails Unalignable | TooLarge {
   require not branches.is_empty()
 
   if branches.any(branch => branch.enlarges()) {
-    output_crops(branches)
+    output_crops(branches, kind)
   } else {
-    steady_crops(branches)
+    steady_crops(branches, kind)
   }
 }
 
 // When no branch enlarges, a crop may be of an input or an output.
-fn steady_crops(branches: [Stage]) -> List<Crop> fails Unalignable {
+fn steady_crops(branches: [Stage], kind: Join) -> List<Crop> fails Unalignable {
   require not branches.is_empty()
   claim if succeeds { are_best(result, branches) }
   claim if fails refusal { refusal.is_true_of(branches) }
@@ -127,7 +148,9 @@ fn steady_crops(branches: [Stage]) -> List<Crop> fails Unalignable {
     trail = max(trail, branch.steady().trail_halves())
   }
 
-  branches.map(branch => branch.crop_to(origin, trail))
+  branches.map(branch => {
+    branch.crop_to(origin, if kind is :trimming { branch.steady().trail_halves() } else { trail })
+  })
 }
 
 // A crop keeps the stride, and moves the origin by whole positions.

@@ -51,7 +51,7 @@ fn reach_to_exist(last_needed: Staircase) -> CyclicReach {
   CyclicReach.between(Staircase.level(last_needed.period, 0), last_needed)
 }
 
-// Joins two branches whose outputs stand for the same positions.
+// Joins two branches whose outputs stand for the same positions, as far as they both go.
 fn Cyclic.beside(self, other: Cyclic) -> Cyclic fails TooLarge {
   Cyclic {
     min_input_size: max(@min_input_size, other.min_input_size),

@@ -47,8 +47,8 @@ pub fn Grid.side_by_side(branches: [Grid]) -> Grid
   for branch in branches { branches[0].check_axis_count(branch.axes.size) }
 
   by_axis = List.filled_by(branches[0].axes.size, axis => branches.map(branch => branch.axes[axis]))
-  if by_axis.all(stages => all_line_up(stages)) {
-    return Grid { axes: by_axis.map(stages => merge(stages)) }
+  if by_axis.all(stages => all_line_up(stages, :exact)) {
+    return Grid { axes: by_axis.map(stages => merge(stages, :exact)) }
   }
 
   var crops = List.filled(branches.size, List<Crop>())
@@ -56,7 +56,7 @@ pub fn Grid.side_by_side(branches: [Grid]) -> Grid
     invariant crops.size == branches.size and every list in crops { list.size == axis }
     invariant every done in 0..axis { are_best(crops.map(list => list[done]), by_axis[done]) }
 
-    along_axis = aligning_crops(stages) catch Unalignable(cause) {
+    along_axis = aligning_crops(stages, :exact) catch Unalignable(cause) {
       fail GridUnalignable { axis, cause }
     }
 

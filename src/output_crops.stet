@@ -3,16 +3,17 @@
 
 part of footprint
 
-// How many outputs later than branch 0 a branch starts, and ends.
+// How many outputs later than branch 0 a branch starts, and ends. A trimming join ends them
+// all together.
 data Ends { start: Offset, end: Offset }
 
 // Returns the smallest crops of their outputs that line the branches up.
-fn output_crops(branches: [Stage]) -> List<Crop> fails Unalignable | TooLarge {
+fn output_crops(branches: [Stage], kind: Join) -> List<Crop> fails Unalignable | TooLarge {
   require not branches.is_empty()
 
   var all_ends = List<Ends>(), shared = Ends { start: 0, end: 0 }
   for index in 0..branches.size {
-    ends = ends_of(branches, index)
+    ends = ends_of(branches, index, kind)
     shared = Ends { start: max(shared.start, ends.start), end: min(shared.end, ends.end) }
     all_ends.push(ends)
   }
@@ -20,7 +21,7 @@ fn output_crops(branches: [Stage]) -> List<Crop> fails Unalignable | TooLarge {
   all_ends.map(ends => Crop { before: shared.start - ends.start, after: ends.end - shared.end })
 }
 
-fn ends_of(branches: [Stage], index: Size) -> Ends fails Unalignable | TooLarge {
+fn ends_of(branches: [Stage], index: Size, kind: Join) -> Ends fails Unalignable | TooLarge {
   require index < branches.size
 
   (first, branch) = (branches[0], branches[index])
@@ -31,6 +32,7 @@ fn ends_of(branches: [Stage], index: Size) -> Ends fails Unalignable | TooLarge 
   period = first.shifts()
   apart = branch.origin().minus(first.origin()).times(Fraction(period.outputs, period.inputs))
   start = apart.whole() else fail Unalignable { branch: index, obstacle: :outputs_between }
+  if kind is :trimming { return Ends { start: to_offset(start), end: 0 } }
 
   // The branch has this many more outputs at one input size, and has to at every other.
   (ours, theirs) = (branch.cyclic(), first.cyclic())

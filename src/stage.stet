@@ -9,6 +9,8 @@ pub type Stage {
   // The shortest input that gives any output.
   pub readonly min_input_size: Length,
   geometry: Geometry,
+  // This is none if the stage has no trimming join.
+  drops: Frozen<Drops>? = none,
 }
 
 // A stage is cyclic just if it has an enlarging window. The others don't pay for its tables.
@@ -41,11 +43,17 @@ pub fn Stage.identity() -> Stage { Steady.identity().stage() }
 
 // Returns the stage that feeds this one's output to `next`.
 pub fn Stage.then(self, next: Stage) -> Stage fails TooLarge {
-  if @geometry is :steady(first) and next.geometry is :steady(second) {
-    return first.then(second).stage()
+  var whole = if @geometry is :steady(first) and next.geometry is :steady(second) {
+    first.then(second).stage()
+  } else {
+    @cyclic().then(next.cyclic()).stage()
   }
 
-  @cyclic().then(next.cyclic()).stage()
+  if @trims() or next.trims() {
+    whole.drops = Frozen.of(Drops.in_series(self, next, whole.period()))
+  }
+
+  whole
 }
 
 // Returns the stage that runs these one after another.

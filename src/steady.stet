@@ -60,11 +60,12 @@ fn Steady.then(self, next: Steady) -> Steady fails TooLarge {
 // Returns the input size at which the last of so many outputs fits.
 fn Steady.size_for(self, outputs: Offset) -> i128 { @needed + i128(outputs - 1) * @stride }
 
-// Joins two branches whose outputs stand for the same positions.
+// Joins two branches whose outputs stand for the same positions, as far as they both go.
 fn Steady.beside(self, other: Steady) -> Steady {
   Steady {
     ..self,
     min_input_size: max(@min_input_size, other.min_input_size),
+    needed: max(@needed, other.needed),
     reads: @reads.union(other.reads),
     context: @context.union(other.context),
   }

@@ -41,6 +41,10 @@ fn Tiling.tile_for(self, output: Span) -> Tile {
   periods = Int(min(max(oldest, 0), @input_size - @stage.min_input_size)) / period.inputs
   (start, skipped) = (periods * period.inputs, periods * period.outputs)
 
-  end = Int(min(max(newest + 1, start + @stage.min_input_size), @input_size))
+  var end = Int(min(max(newest + 1, start + @stage.min_input_size), @input_size))
+
+  // The rest of the input drops what the whole job does, so this never goes past its end.
+  if @stage.drops is some(drops) { end += drops.shortfall(end - start, @input_size) }
+
   Tile { input: Span(start, end), keep: Span(output.start - skipped, output.end - skipped), output }
 }

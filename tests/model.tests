@@ -9,6 +9,7 @@ pub type Network =
   | crop(Int, Int)
   | series(List<Network>)
   | side_by_side(List<Network>)
+  | trimming(List<Network>)
 
 pub fn Network.cropped(self, crop: Crop) -> Network {
   match crop.side {
@@ -35,6 +36,18 @@ pub fn signal(size: Size) -> List<Sample> {
 }
 
 pub fn run(network: Network, input: [Sample]) -> List<Sample> {
+  var dropped = List<Int>()
+  run_noting(network, input, edit dropped)
+}
+
+// Returns how many outputs each branch of each trimming join loses, in the order that they're run.
+pub fn drops(network: Network, input_size: Size) -> List<Int> {
+  var dropped = List<Int>()
+  _ = run_noting(network, List.filled(input_size, mix([])), edit dropped)
+  dropped
+}
+
+fn run_noting(network: Network, input: [Sample], edit dropped: List<Int>) -> List<Sample> {
   match network {
     :window(window) => slide(window, input)
     :enlarge(window) => spread(window, input)
@@ -42,10 +55,20 @@ pub fn run(network: Network, input: [Sample]) -> List<Sample> {
     :crop(before, after) => input[before..input.size - after]
     :series(parts) => {
       var samples = copy input
-      for part in parts { samples = run(part, samples) }
+      for part in parts { samples = run_noting(part, samples, edit dropped) }
       samples
     }
-    :side_by_side(branches) => join(branches.map(branch => run(branch, input)))
+    :side_by_side(branches) => join(branches.map(branch => run_noting(branch, input, edit dropped)))
+    :trimming(branches) => {
+      var outputs = branches.map(branch => run_noting(branch, input, edit dropped))
+      shortest = outputs.map(samples => samples.size).min() else 0
+      for edit samples in outputs {
+        dropped.push(samples.size - shortest)
+        samples.truncate(shortest)
+      }
+
+      join(outputs)
+    }
   }
 }
 

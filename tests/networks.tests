@@ -38,12 +38,19 @@ pub fn stage_of(network: Network) -> Stage {
     :crop(before, after) => Stage.identity().cropped(Crop { before, after })
     :series(parts) => Stage.series(parts.map(part => stage_of(part)))
     :side_by_side(branches) => Stage.side_by_side(branches.map(branch => stage_of(branch)))
+    :trimming(branches) => Stage.trimming(branches.map(branch => stage_of(branch)))
   }
 }
 
 // Returns the crops that come with a refusal, or empty ones if the branches are accepted.
 pub fn suggested_crops(branches: [Stage]) -> List<Crop> {
   _ = Stage.side_by_side(branches) catch Misaligned(refusal) { return refusal.crops }
+  List.filled(branches.size, Crop {})
+}
+
+// Does the same for the trimming join.
+pub fn trimming_crops(branches: [Stage]) -> List<Crop> {
+  _ = Stage.trimming(branches) catch Misaligned(refusal) { return refusal.crops }
   List.filled(branches.size, Crop {})
 }
 
@@ -95,7 +102,8 @@ fn random_window(edit rng: Rng, stride: Int) -> Window {
   }
 }
 
-// What's asked of a random network that may enlarge. Its stride is `down / up` along every path.
+// What's asked of a random network that may enlarge and trim. Its stride is `down / up` along every
+// path.
 pub data Resampling { up: Int, down: Int, taps: Taps }
 
 // A dense enlarging window has no spaced taps, and is no smaller than its factor.
@@ -129,15 +137,25 @@ pub fn Resampling.network(self, edit rng: Rng, depth: Int) -> Network {
 
 // Draws branches until crops can line them up, or gives up.
 fn Resampling.branches(self, edit rng: Rng, depth: Int) -> Network? {
+  trims = rng.below(3) > 0
   var branches: List<Network> = [@branch(edit rng, depth)]
   for _ in 0..6 {
     more = branches + [@branch(edit rng, rng.below(depth + 1))]
-    crops = suggested_crops(more.map(branch => stage_of(branch))) catch Unalignable(_) { continue }
+    stages = more.map(branch => stage_of(branch))
+    crops = (if trims {
+      trimming_crops(stages)
+    } else {
+      suggested_crops(stages)
+    }) catch Unalignable(_) {
+      continue
+    }
+
     branches = List.filled_by(more.size, index => more[index].cropped(crops[index]))
     if branches.size == 3 { break }
   }
 
-  if branches.size > 1 { :side_by_side(branches) } else { none }
+  if branches.size == 1 { return none }
+  if trims { :trimming(branches) } else { :side_by_side(branches) }
 }
 
 // A branch may have a longer period than its stride calls for, or not enlarge at all.

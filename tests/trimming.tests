@@ -1,0 +1,104 @@
+import footprint { Crop, Fraction, Span, Stage, TooLarge, Unalignable, Window }
+import ./enlarging { double, enlarge, halve, measured, reads }
+import ./model
+import ./networks { trials, trimming_crops }
+import ./tiles { described }
+
+test "a trimming join's refusal crops only the start" {
+  crops = trimming_crops([double(), enlarge(4, 2)])
+  expect crops == [Crop {}, Crop { before: 1 }]
+  joined = Stage.trimming([double(), enlarge(4, 2).cropped(crops[1])])
+  expect joined.output_size(10) == 20 and joined.drops_at(10)
+
+  expect trimming_crops([Stage(Window { size: 5 }), Stage.identity()])
+    == [Crop {}, Crop { before: 2 }]
+  expect trimming_crops([3, 1].map(size => Stage(Window { size, stride: 2 })))
+    == [Crop {}, Crop { side: :input, before: 1 }]
+}
+
+test "a trimming join needs the same positions" {
+  expect Stage.trimming([double(), enlarge(3, 2)]) fails Unalignable {
+    obstacle: :outputs_between,
+    ..,
+  }
+
+  expect Stage.trimming([double(), halve()]) fails Unalignable { obstacle: :different_stride, .. }
+  expect Stage.trimming([
+    Stage.identity(),
+    Stage(Window { size: 4, padding: :centered }),
+  ]) fails Unalignable { obstacle: :half_position_apart, .. }
+}
+
+test "a skip connection is trimmed to match halving and doubling" {
+  stage = Stage.trimming([Stage.identity(), halve().then(double())])
+  expect stage.stride == Fraction(1) and stage.origin() == Fraction(0) and stage.period() == 2
+  expect stage.output_size(10) == 10 and not stage.drops_at(10)
+  expect stage.output_size(11) == 10 and stage.drops_at(11)
+  expect stage.output_size(1) == 0 and not stage.drops_at(1)
+  expect reads(stage, 10, 5) == Span(4, 6)
+  expect described(stage, 10, 3)[1] == "read 2..6, keep 1..4, write 3..6"
+  expect described(stage, 11, 3)[1] == "read 2..7, keep 1..4, write 3..6"
+}
+
+pub fn u_net(level: Int) -> Stage {
+  filters = Stage.series(List.filled(2, Stage(Window { size: 3 })))
+  if level == 0 { return filters }
+
+  margin = [4, 16, 40, 88][level - 1]
+  skip = Stage.identity().cropped(Crop { before: margin, after: margin })
+  below = Stage.series([halve(), u_net(level - 1), double()])
+  Stage.series([filters, Stage.trimming([skip, below]), filters])
+}
+
+test "the original U-Net" {
+  stage = u_net(4)
+  expect stage.output_size(572) == 388
+  expect measured(stage) == "stride 1, origin 92, period 16, extent 204, delay 107"
+  for size in 572..=588 { expect stage.drops_at(size) == (572 < size < 588) }
+  expect reads(stage, 572, 0) == Span(0, 188)
+  expect reads(stage, 572, 100) == Span(96, 300)
+  expect described(stage, 572, 100)[1] == "read 96..396, keep 4..104, write 100..200"
+}
+
+test "a tile needn't match the job's size beyond the last join" {
+  stage = Stage.trimming([Stage.identity(), halve().then(double())])
+    .then(Stage(Window { size: 1, stride: 100 }))
+  expect described(stage, 399, 1)[1] == "read 100..103, keep 0..1, write 1..2"
+}
+
+test "a stage that trims may have a period of 65,536, and no more" {
+  pool = Window { size: 1, stride: 65_536 }
+  stage = Stage.trimming([Stage(pool), Stage(Window { ..pool, padding: :explicit(0, 1) })])
+  expect stage.drops_at(1 << 56) and not stage.drops_at((1 << 56) - 1)
+  expect stage.tiles(1 << 56, 1).tile(7).input == Span(7 << 16, 8 << 16)
+  expect stage.then(halve()) fails TooLarge {}
+  expect Stage.trimming(List.filled(2, Stage(Window { size: 1, stride: 65_537 }))) fails TooLarge {}
+}
+
+test "reusing a chain that enlarges and trims, again and again, costs nothing" {
+  block = halve().then(double())
+  var network = Stage.identity()
+  for _ in 0..1000 { network = Stage.trimming([network, network.then(block)]) }
+
+  expect network.output_size(11) == 10 and network.drops_at(11) and network.extent() == 2
+}
+
+test "a stage drops something just when a real run does" (seed: u64) {
+  for trial in trials(seed) {
+    size = trial.input_size
+    expect trial.stage.drops_at(size)
+      == (model.count(trial.network, size) > 0 and model.drops(trial.network, size).sum() > 0)
+  }
+}
+
+test "a tile drops at each join what the whole job does" (seed: u64) {
+  for trial in trials(seed) {
+    whole = model.drops(trial.network, trial.input_size)
+    if whole.is_empty() { continue }
+
+    tiling = trial.stage.tiles(trial.input_size, 3)
+    for index in 0..tiling.count() {
+      expect model.drops(trial.network, tiling.tile(index).input.size()) == whole
+    }
+  }
+}
