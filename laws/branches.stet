@@ -51,7 +51,7 @@ pub proof fn a_grid_refusal_has_crops_that_work(branches: [Grid], one: Size, oth
   claim if Grid.side_by_side(branches) fails GridMisaligned(refusal)
       and branches[one].cropped(refusal.crops[one]) returns a
       and branches[other].cropped(refusal.crops[other]) returns b {
-    a.lines_up_with(b)
+    a.lines_up_with(b, :exact)
   }
 
   if Grid.side_by_side(branches) fails GridMisaligned(refusal)
@@ -78,7 +78,7 @@ pub proof fn a_grid_refusal_omits_no_crops(branches: [Grid], crops: [Crop], othe
   claim if Grid.side_by_side(branches) fails GridUnalignable(refusal)
       and branches[0].cropped(crops) returns a
       and branches[refusal.cause.branch].cropped(other_crops) returns b {
-    not a.lines_up_with(b)
+    not a.lines_up_with(b, :exact)
   }
 
   if Grid.side_by_side(branches) fails GridUnalignable(refusal)

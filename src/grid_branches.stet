@@ -31,10 +31,25 @@ pub GridUnalignable is Shown {
 pub fn Grid.side_by_side(branches: [Grid]) -> Grid
     fails GridMisaligned | GridUnalignable | WrongAxisCount | TooLarge {
   require not branches.is_empty()
-  claim succeeds == every branch in branches { branch.lines_up_with(branches[0]) }
+
+  join_grids(branches, :exact)
+}
+
+// Does what `Stage.trimming` does, along every axis.
+pub fn Grid.trimming(branches: [Grid]) -> Grid
+    fails GridMisaligned | GridUnalignable | WrongAxisCount | TooLarge {
+  require not branches.is_empty()
+
+  join_grids(branches, :trimming)
+}
+
+fn join_grids(branches: [Grid], kind: Join) -> Grid
+    fails GridMisaligned | GridUnalignable | WrongAxisCount | TooLarge {
+  require not branches.is_empty()
+  claim succeeds == every branch in branches { branch.lines_up_with(branches[0], kind) }
   claim if succeeds {
     result.axes.size == branches[0].axes.size and every axis, stage in result.axes {
-      stage == Stage.side_by_side(branches.map(branch => branch.axes[axis]))
+      stage == join(branches.map(branch => branch.axes[axis]), kind)
     }
   }
 
@@ -47,8 +62,8 @@ pub fn Grid.side_by_side(branches: [Grid]) -> Grid
   for branch in branches { branches[0].check_axis_count(branch.axes.size) }
 
   by_axis = List.filled_by(branches[0].axes.size, axis => branches.map(branch => branch.axes[axis]))
-  if by_axis.all(stages => all_line_up(stages, :exact)) {
-    return Grid { axes: by_axis.map(stages => merge(stages, :exact)) }
+  if by_axis.all(stages => all_line_up(stages, kind)) {
+    return Grid { axes: by_axis.map(stages => merge(stages, kind)) }
   }
 
   var crops = List.filled(branches.size, List<Crop>())
@@ -56,7 +71,7 @@ pub fn Grid.side_by_side(branches: [Grid]) -> Grid
     invariant crops.size == branches.size and every list in crops { list.size == axis }
     invariant every done in 0..axis { are_best(crops.map(list => list[done]), by_axis[done]) }
 
-    along_axis = aligning_crops(stages, :exact) catch Unalignable(cause) {
+    along_axis = aligning_crops(stages, kind) catch Unalignable(cause) {
       fail GridUnalignable { axis, cause }
     }
 
@@ -78,9 +93,9 @@ pub fn Grid.side_by_side(branches: [Grid]) -> Grid
   fail GridMisaligned { crops }
 }
 
-spec fn Grid.lines_up_with(self, other: Grid) -> Bool {
+spec fn Grid.lines_up_with(self, other: Grid, kind: Join) -> Bool {
   @axes.size == other.axes.size
-    and every axis, stage in @axes { stage.lines_up_with(other.axes[axis]) }
+    and every axis, stage in @axes { stage.lines_up_with(other.axes[axis], kind) }
 }
 
 // Whether there's a crop for each branch and axis, and each axis has the best ones for its stages.

@@ -111,6 +111,26 @@ pub fn Grid.output_shape(self, input_shape: [Int]) -> List<Int>
   List.filled_by(@axes.size, axis => @axes[axis].output_size(input_shape[axis]))
 }
 
+// Whether any trimming join drops an output along any axis, for an input of this shape. It's false
+// if the input is too short along some axis to give any outputs.
+pub fn Grid.drops_at(self, input_shape: [Int]) -> Bool fails WrongAxisCount | BadSize {
+  claim succeeds == @takes(input_shape)
+  claim if succeeds {
+    result
+      == ((every axis, stage in @axes { input_shape[axis] >= stage.min_input_size })
+        and any axis, stage in @axes { stage.drops_at(input_shape[axis]) })
+  }
+
+  @check_shape(input_shape, 0, max_size)
+  var drops = false
+  for axis, stage in @axes {
+    if input_shape[axis] < stage.min_input_size { return false }
+    if stage.drops_at(input_shape[axis]) { drops = true }
+  }
+
+  drops
+}
+
 // Returns a region that contains every input position that can affect these outputs.
 pub fn Grid.input_region(self, input_shape: [Int], outputs: [Span]) -> List<Span>
     fails WrongAxisCount | BadSize | OutOfRange | TooLarge {

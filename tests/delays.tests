@@ -121,15 +121,19 @@ test "a delay after a decimator counts in the first input's samples" {
 expect Fraction(-3, 2).whole() is none
 
 // Returns `output * stride + offset`.
-pub fn advanced(stage: Stage, output: Int, offset: Fraction) -> Fraction {
+fn advanced(stage: Stage, output: Int, offset: Fraction) -> Fraction {
   stride = stage.stride
   numerator = output * stride.numerator * offset.denominator + offset.numerator * stride.denominator
   Fraction(numerator, stride.denominator * offset.denominator)
 }
 
-test "origins, lookaheads and extents are those of a real run" (seed: u64) {
+test "origins, lookaheads, delays and extents are those of a real run" (seed: u64) {
   for trial in trials(seed) {
     stage = trial.stage
+    (origin, delay) = (stage.origin(), stage.delay())
+    newest = origin.numerator * delay.denominator + delay.numerator * origin.denominator
+    expect Fraction(newest, origin.denominator * delay.denominator) == stage.lookahead()
+
     for output, sample in model.run(trial.network, model.signal(trial.input_size)) {
       limit = advanced(stage, output, stage.lookahead())
       expect sample.sources.all(source => source * limit.denominator <= limit.numerator)
@@ -138,8 +142,8 @@ test "origins, lookaheads and extents are those of a real run" (seed: u64) {
       }
 
       sources = sample.sources.keys()
-      if sources.min() is some(oldest) and sources.max() is some(newest) {
-        expect newest - oldest < stage.extent()
+      if sources.min() is some(first) and sources.max() is some(last) {
+        expect last - first < stage.extent()
       }
     }
   }

@@ -6,7 +6,7 @@ import random
 import ./branches { refusal }
 import ./enlarging { double, enlarge, halve }
 import ./model { Network }
-import ./networks { Resampling, stage_of, suggested_crops }
+import ./networks { Resampling, stage_of, suggested_crops, trimming_crops }
 
 test "a wider enlarging window needs a crop of its output" {
   crops = suggested_crops([double(), enlarge(4, 2)])
@@ -76,16 +76,16 @@ test "a grid's branches enlarge along each axis separately" {
 }
 
 // How two real runs compare, at some input sizes that are all long enough for both.
-pub data Comparison {
+data Comparison {
   // How many outputs later the second starts, or none if their outputs fall between each other.
   start: Int?,
   // The differences in their counts.
   surpluses: Set<Int>,
 }
 
-pub fn compare(a: Network, b: Network) -> Comparison {
+fn compare(a: Network, b: Network) -> Comparison {
   stages = [stage_of(a), stage_of(b)]
-  shortest = 60 + 2 * max(stages[0].min_input_size, stages[1].min_input_size)
+  shortest = 40 + 2 * stages.sum(stage => stage.min_input_size + stage.extent() + stage.period())
   var surpluses = Set<Int>()
   for size in shortest..shortest + stages[0].period() * stages[1].period() {
     surpluses.add(model.count(b, size) - model.count(a, size))
@@ -120,5 +120,22 @@ test "enlarging branches are accepted, cropped or refused as real runs compare" 
     expect refusal([branches[0].cropped(crops[0]), branches[1].cropped(crops[1])]) == "accepted"
     expect crops.all(crop => crop.side is :output)
     expect crops.any(crop => crop.before == 0) and crops.any(crop => crop.after == 0)
+  }
+}
+
+test "a trimming join accepts, crops or refuses by real runs' positions alone" (seed: u64) {
+  var rng = random.new(seed)
+  resampling = Resampling.random(edit rng, :any)
+  for _ in 0..4 {
+    (a, b) = (resampling.network(edit rng, 0), resampling.branch(edit rng, 0))
+    branches = [stage_of(a), stage_of(b)]
+    start = compare(a, b).start else {
+      expect Stage.trimming(branches) fails Unalignable { obstacle: :outputs_between, .. }
+      continue
+    }
+
+    crops = trimming_crops(branches)
+    expect crops == [Crop { before: max(start, 0) }, Crop { before: max(-start, 0) }]
+    _ = Stage.trimming([branches[0].cropped(crops[0]), branches[1].cropped(crops[1])])
   }
 }

@@ -28,6 +28,14 @@ pub fn trials(seed: u64) -> List<Trial> {
     }
   }
 
+  // Branches can also be trimmed without any of them enlarging.
+  stride = 1 + rng.below(4)
+  branches = List.filled_by(2 + rng.below(2), _ => random_branch(edit rng, 1, stride))
+  crops = trimming_crops(branches.map(branch => stage_of(branch)))
+  joined: Network = :trimming(List.filled_by(branches.size, at => branches[at].cropped(crops[at])))
+  network: Network = :series([joined, random_network(edit rng, 0, 1 + stride % 2)])
+  found.push(Trial { network, stage: stage_of(network), input_size: rng.below(80) })
+
   found
 }
 

@@ -1,4 +1,7 @@
-import footprint { Crop, Fraction, Span, Stage, TooLarge, Unalignable, Window }
+import footprint {
+  BadSize, Crop, Fraction, Grid, GridMisaligned, GridUnalignable, Span, Stage, TooLarge,
+  Unalignable, Window, WrongAxisCount,
+}
 import ./enlarging { double, enlarge, halve, measured, reads }
 import ./model
 import ./networks { trials, trimming_crops }
@@ -58,6 +61,36 @@ test "the original U-Net" {
   expect reads(stage, 572, 0) == Span(0, 188)
   expect reads(stage, 572, 100) == Span(96, 300)
   expect described(stage, 572, 100)[1] == "read 96..396, keep 4..104, write 100..200"
+}
+
+test "a grid drops something if any axis does, and it has outputs" {
+  grid = Grid.uniform(2, u_net(4))
+  expect grid.output_shape([572, 588]) == [388, 404] and not grid.drops_at([572, 588])
+  expect grid.drops_at([572, 580]) and grid.drops_at([580, 572])
+  expect not grid.drops_at([580, 100])
+  expect grid.drops_at([572]) fails WrongAxisCount { expected: 2, found: 1 }
+  expect grid.drops_at([572, -1]) fails BadSize { axis: 1, size: -1 }
+
+  parts = grid.tiles([572, 580], [100, 100]).tile(5)
+  expect parts.map(part => part.input) == [Span(96, 396), Span(96, 404)]
+}
+
+test "grids are trimmed, and refused, along every axis" {
+  (skip, block) = (Stage.identity(), halve().then(double()))
+  branches = [Grid([skip, double()]), Grid([block, enlarge(4, 2)])]
+  joined = Grid.trimming(branches) catch GridMisaligned(refusal) {
+    expect refusal.crops == [[Crop {}, Crop {}], [Crop {}, Crop { before: 1 }]]
+    Grid.trimming([branches[0], branches[1].cropped(refusal.crops[1])])
+  }
+
+  expect joined.output_shape([11, 10]) == [10, 20]
+  expect Grid.side_by_side(branches) fails GridUnalignable { axis: 0, .. }
+  expect Grid.trimming([branches[0], Grid([block, enlarge(3, 2)])]) fails GridUnalignable {
+    axis: 1,
+    ..,
+  }
+
+  expect Grid.trimming([branches[0], Grid([skip])]) fails WrongAxisCount { expected: 2, found: 1 }
 }
 
 test "a tile needn't match the job's size beyond the last join" {
