@@ -96,22 +96,35 @@ fn merge(branches: [Stage], kind: Join) -> Stage fails TooLarge {
   require not branches.is_empty()
   claim if succeeds { result.joins(branches) }
 
-  var whole = branches[0]
-  for branch in branches[1..] { whole = whole.beside(branch, kind) }
+  var whole = if any_enlarges(branches) {
+    merge_cyclic(branches).stage()
+  } else {
+    merge_steady(branches).stage()
+  }
+
+  if kind is :trimming or branches.any(branch => branch.trims()) {
+    whole.drops = Frozen.of(Drops.side_by_side(branches, whole))
+  }
 
   whole
 }
 
-fn Stage.beside(self, other: Stage, kind: Join) -> Stage fails TooLarge {
-  var whole = if @geometry is :steady(ours) and other.geometry is :steady(theirs) {
-    ours.beside(theirs).stage()
-  } else {
-    @cyclic().beside(other.cyclic()).stage()
-  }
+fn any_enlarges(branches: [Stage]) -> Bool { branches.any(branch => branch.enlarges()) }
 
-  if kind is :trimming or @trims() or other.trims() {
-    whole.drops = Frozen.of(Drops.beside(self, other, whole.period()))
-  }
+fn merge_steady(branches: [Stage]) -> Steady {
+  require not branches.is_empty(), not any_enlarges(branches)
+
+  var whole = branches[0].steady()
+  for branch in branches { whole = whole.beside(branch.steady()) }
+
+  whole
+}
+
+fn merge_cyclic(branches: [Stage]) -> Cyclic fails TooLarge {
+  require not branches.is_empty()
+
+  var whole = branches[0].cyclic().into_owned()
+  for branch in branches[1..] { whole = whole.beside(branch.cyclic()) }
 
   whole
 }
@@ -120,11 +133,7 @@ fn Stage.beside(self, other: Stage, kind: Join) -> Stage fails TooLarge {
 fn aligning_crops(branches: [Stage], kind: Join) -> List<Crop> fails Unalignable | TooLarge {
   require not branches.is_empty()
 
-  if branches.any(branch => branch.enlarges()) {
-    output_crops(branches, kind)
-  } else {
-    steady_crops(branches, kind)
-  }
+  if any_enlarges(branches) { output_crops(branches, kind) } else { steady_crops(branches, kind) }
 }
 
 // When no branch enlarges, a crop may be of an input or an output.

@@ -9,9 +9,9 @@ type Drops { kinds: List<Size> } where not kinds.is_empty()
 
 Drops is Equal
 
-// What decides the kind, for a stage that's made of two parts: the kinds of both, and how many more
-// outputs the first has if they're side by side.
-data Dropped { first: Size, second: Size, surplus: i128 }
+// What decides the kind once one more part of a stage is counted: the kind for the earlier parts,
+// the part's own kind, and how many of its outputs the stage drops.
+data Dropped { earlier: Size, inside: Size, surplus: i128 }
 
 // Whether any trimming join inside the stage drops an output, for an input of this size. It's false
 // if the input is too short to give any outputs.
@@ -32,30 +32,34 @@ fn Drops.in_series(first: Stage, second: Stage, period: Length) -> Drops fails T
   geometry = first.cyclic()
   Drops(List.filled_by(period, size => {
     between = geometry.last_needed.first_to_reach(size)
-    Dropped { first: first.drop_kind(size), second: second.drop_kind(between), surplus: 0 }
+    Dropped { earlier: first.drop_kind(size), inside: second.drop_kind(between), surplus: 0 }
   }))
 }
 
-fn Drops.beside(first: Stage, second: Stage, period: Length) -> Drops fails TooLarge {
+fn Drops.side_by_side(branches: [Stage], whole: Stage) -> Drops fails TooLarge {
+  period = whole.period()
   if period > max_period { fail TooLarge {} }
 
-  (ours, theirs) = (first.cyclic(), second.cyclic())
-  Drops(List.filled_by(period, size => {
-    surplus = ours.last_needed.first_to_reach(size) - theirs.last_needed.first_to_reach(size)
-    Dropped { first: first.drop_kind(size), second: second.drop_kind(size), surplus }
-  }))
+  joined = whole.cyclic()
+  var drops = Drops { kinds: List.filled(period, 0) }
+  for branch in branches {
+    geometry = branch.cyclic()
+    drops = Drops(List.filled_by(period, size => {
+      surplus = geometry.last_needed.first_to_reach(size) - joined.last_needed.first_to_reach(size)
+      Dropped { earlier: drops.kinds[size], inside: branch.drop_kind(size), surplus }
+    }))
+  }
+
+  drops
 }
 
-// Numbers the different ways of dropping, in the order that they come up.
+// Numbers each way of dropping something by the first size that has it, counting from 1.
 fn Drops.new(by_size: [Dropped]) -> Drops {
   require 1 <= by_size.size <= max_period
 
   var numbers = Map<Dropped, Size>(), kinds = List<Size>()
-  numbers[Dropped { first: 0, second: 0, surplus: 0 }] = 0
-  for dropped in by_size {
-    unused = numbers.size
-    kinds.push(numbers.get_or_insert(dropped, unused))
-  }
+  numbers[Dropped { earlier: 0, inside: 0, surplus: 0 }] = 0
+  for size, dropped in by_size { kinds.push(numbers.get_or_insert(dropped, size + 1)) }
 
   Drops { kinds }
 }
