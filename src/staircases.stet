@@ -19,12 +19,18 @@ fn to_period(inputs: i128, outputs: i128) -> Period fails TooLarge {
 
 // Returns the period of two stages in series, where the signal between them suits both.
 fn Period.then(self, next: Period) -> Period fails TooLarge {
+  claim if succeeds { result.is_series_of(self, next) }
+
   common = next.inputs.gcd(@outputs)
   to_period(i128(@inputs) * (next.inputs / common), next.outputs * (@outputs / common))
 }
 
 // Returns the period of two stages with the same stride, side by side.
 fn Period.beside(self, other: Period) -> Period fails TooLarge {
+  claim if succeeds { result.is_multiple_of(self) }
+  claim if succeeds and @has_stride_of(other) { result.is_multiple_of(other) }
+  claim if succeeds and self == other { result == self }
+
   repeats = i128(other.inputs / @inputs.gcd(other.inputs))
   to_period(@inputs * repeats, @outputs * repeats)
 }
@@ -32,30 +38,69 @@ fn Period.beside(self, other: Period) -> Period fails TooLarge {
 // An input position for each output, which never goes down from one output to the next. `steps` has
 // those of the first period, and the pattern goes on in both directions.
 type Staircase { period: Period, steps: List<Offset> } where steps.size == period.outputs
+  claim is_rising(@steps, @period.inputs)
 
 Staircase is Equal
 
 // Returns the staircase that stays at this position for the whole of its first period.
 fn Staircase.level(period: Period, position: Offset) -> Staircase {
+  claim result.period == period and every step in result.steps { step == position }
+
   Staircase { period, steps: List.filled(period.outputs, position) }
 }
 
 fn Staircase.at(self, output: Int) -> i128 {
+  claim result == @height(output)
+
   periods = output.floor_div(@period.outputs)
+  proof height_in_period(self, periods, output.floor_mod(@period.outputs))
   @steps[output.floor_mod(@period.outputs)] + i128(periods) * @period.inputs
 }
 
 // Returns the first output that's at this position or beyond it, which may be negative.
 fn Staircase.first_to_reach(self, position: Int) -> i128 {
+  claim result == @count_below(position)
+  claim -(1 << 81) <= result <= 1 << 81
+
   periods = (i128(position) - 1 - @steps[0]).floor_div(@period.inputs)
   within = position - periods * @period.inputs
-  periods * @period.outputs + @steps.partition_point(step => step < within)
+  phase = @steps.partition_point(step => step < within)
+  proof {
+    height_in_period(self, periods, phase - 1)
+    if phase < @period.outputs {
+      height_in_period(self, periods, phase)
+    } else {
+      height_in_period(self, periods + 1, 0)
+    }
+
+    count_is_unique(self, position, phase + periods * @period.outputs)
+  }
+
+  phase + periods * @period.outputs
 }
 
 // Returns where we lead from the positions of `next`, which count our outputs.
 fn Staircase.then(self, next: Staircase) -> Staircase fails TooLarge {
+  claim if succeeds { result.is_series_of(self, next) }
+  claim if succeeds {
+    @period.then(next.period) returns period and period == result.period
+  }
+
   period = @period.then(next.period)
   steps = List.filled_by(period.outputs, output => to_offset(@at(to_offset(next.at(output)))))
+  prove every phase, step in steps { step == @height(next.height(phase)) }
+  prove every i, low in steps {
+    every j, high in steps {
+      if i <= j { low <= high <= low + period.inputs }
+    }
+  } by {
+    height_rises(next, i, j)
+    height_rises(next, j, i + period.outputs)
+    height_rises(self, next.height(i), next.height(j))
+    height_rises(self, next.height(j), next.height(i + period.outputs))
+    composition_repeats(period, self, next, i, 1)
+  }
+
   Staircase { period, steps }
 }
 
@@ -63,17 +108,35 @@ type End = oldest | newest
 
 // Returns whichever of the two is further toward this end of the input, at each output.
 fn Staircase.furthest(self, other: Staircase, end: End) -> Staircase fails TooLarge {
+  proved require @period.has_stride_of(other.period)
+  claim if succeeds { result.is_furthest_of(self, other, end) }
+  claim if succeeds {
+    @period.beside(other.period) returns period and period == result.period
+  }
+
   period = @period.beside(other.period)
   steps = List.filled_by(period.outputs, output => {
     (ours, theirs) = (@at(output), other.at(output))
     to_offset(if end is :oldest { min(ours, theirs) } else { max(ours, theirs) })
   })
 
+  prove every phase, step in steps { step == end.furthest(@height(phase), other.height(phase)) }
+  prove every i, low in steps {
+    every j, high in steps {
+      if i <= j { low <= high <= low + period.inputs }
+    }
+  } by {
+    heights_in_one_period(self, period, i, j)
+    heights_in_one_period(other, period, i, j)
+  }
+
   Staircase { period, steps }
 }
 
 // Whether this staircase is always where the other was `lag` outputs earlier.
 fn Staircase.trails(self, other: Staircase, lag: Offset) -> Bool {
+  claim result == @starts_behind(other, lag)
+
   // Two patterns that agree for both their periods end to end agree forever.
   for output in 0..@period.outputs + other.period.outputs {
     if @at(output + lag) != other.at(output) { return false }

@@ -1,0 +1,255 @@
+// What a staircase's table says about every output, in any period.
+
+part of footprint
+
+// This is `at` for an output of any size, since one partway through a chain has no limit.
+spec fn Staircase.height(self, output: Int) -> Int {
+  opaque
+  periods = floored(output, @period.outputs)
+  @steps[output - periods * @period.outputs] + periods * @period.inputs
+}
+
+// Divides, and rounds down.
+spec fn floored(number: Int, divisor: Int) -> Int {
+  require divisor >= 1
+  claim result * divisor <= number < result * divisor + divisor
+
+  if number >= 0 { number / divisor } else { -((divisor - 1 - number) / divisor) }
+}
+
+// Whether the steps never go down, even from the end of one period to the start of the next.
+spec fn is_rising(steps: [Offset], rise: Int) -> Bool {
+  every i, low in steps {
+    every j, high in steps {
+      if i <= j { low <= high <= low + rise }
+    }
+  }
+}
+
+proof fn height_in_period(stairs: Staircase, periods: Int, phase: Int) {
+  require 0 <= phase < stairs.period.outputs
+  claim stairs.height(phase + periods * stairs.period.outputs)
+    == stairs.steps[phase] + periods * stairs.period.inputs
+
+  output = phase + periods * stairs.period.outputs
+  scaling_keeps_order(periods, floored(output, stairs.period.outputs), stairs.period.outputs)
+  unfold stairs.height(output)
+}
+
+proof fn height_repeats(stairs: Staircase, output: Int, periods: Int) {
+  claim stairs.height(output + periods * stairs.period.outputs)
+    == stairs.height(output) + periods * stairs.period.inputs
+
+  earlier = floored(output, stairs.period.outputs)
+  phase = output - earlier * stairs.period.outputs
+  height_in_period(stairs, earlier, phase)
+  height_in_period(stairs, earlier + periods, phase)
+}
+
+proof fn height_rises(stairs: Staircase, low: Int, high: Int) {
+  claim if low <= high { stairs.height(low) <= stairs.height(high) }
+
+  size = stairs.period.outputs
+  (first, last) = (floored(low, size), floored(high, size))
+  height_in_period(stairs, first, low - first * size)
+  height_in_period(stairs, last, high - last * size)
+  scaling_keeps_order(first, last, size)
+  scaling_keeps_order(first, last, stairs.period.inputs)
+}
+
+// Whether this period is a whole number of the other.
+spec fn Period.is_multiple_of(self, other: Period) -> Bool {
+  count = @inputs / other.inputs
+  @inputs == count * other.inputs and @outputs == count * other.outputs
+}
+
+// Whether this period is a whole number of each of two in series.
+spec fn Period.is_series_of(self, first: Period, second: Period) -> Bool {
+  (firsts, seconds) = (@inputs / first.inputs, @outputs / second.outputs)
+  @inputs == firsts * first.inputs
+    and @outputs == seconds * second.outputs
+    and firsts * first.outputs == seconds * second.inputs
+}
+
+spec fn Period.has_stride_of(self, other: Period) -> Bool {
+  @inputs * other.outputs == other.inputs * @outputs
+}
+
+// Whether `both` has the period of the two in series, and their heights throughout the first one.
+spec fn Staircase.is_series_of(self, inner: Staircase, outer: Staircase) -> Bool {
+  opaque
+  @period.is_series_of(inner.period, outer.period)
+    and every phase, step in @steps { step == inner.height(outer.height(phase)) }
+}
+
+proof fn series_height(both: Staircase, inner: Staircase, outer: Staircase, output: Int) {
+  require both.is_series_of(inner, outer)
+  claim both.height(output) == inner.height(outer.height(output))
+
+  unfold both.is_series_of(inner, outer)
+  periods = floored(output, both.period.outputs)
+  phase = output - periods * both.period.outputs
+  height_in_period(both, periods, phase)
+  composition_repeats(both.period, inner, outer, phase, periods)
+}
+
+proof fn composition_repeats(
+  period: Period,
+  inner: Staircase,
+  outer: Staircase,
+  output: Int,
+  periods: Int,
+) {
+  require period.is_series_of(inner.period, outer.period)
+  claim inner.height(outer.height(output + periods * period.outputs))
+    == inner.height(outer.height(output)) + periods * period.inputs
+
+  (firsts, seconds) = (period.inputs / inner.period.inputs, period.outputs / outer.period.outputs)
+  periods_in_series(period, inner.period, outer.period, periods)
+  height_repeats(outer, output, periods * seconds)
+  height_repeats(inner, outer.height(output), periods * firsts)
+}
+
+// Any number of a series' periods is a whole number of each part's.
+proof fn periods_in_series(whole: Period, first: Period, second: Period, periods: Int) {
+  require whole.is_series_of(first, second)
+
+  spec firsts = periods * (whole.inputs / first.inputs)
+  spec seconds = periods * (whole.outputs / second.outputs)
+
+  claim periods * whole.inputs == firsts * first.inputs
+  claim periods * whole.outputs == seconds * second.outputs
+  claim firsts * first.outputs == seconds * second.inputs
+  claim if periods >= 0 { firsts >= 0 and seconds >= 0 }
+}
+
+proof fn periods_in_multiple(whole: Period, part: Period, periods: Int) {
+  require whole.is_multiple_of(part)
+
+  spec parts = periods * (whole.inputs / part.inputs)
+
+  claim periods * whole.inputs == parts * part.inputs
+  claim periods * whole.outputs == parts * part.outputs
+  claim if periods >= 0 { parts >= 0 }
+}
+
+proof fn height_repeats_with(stairs: Staircase, period: Period, output: Int, periods: Int) {
+  require period.is_multiple_of(stairs.period)
+  claim stairs.height(output + periods * period.outputs)
+    == stairs.height(output) + periods * period.inputs
+
+  periods_in_multiple(period, stairs.period, periods)
+  height_repeats(stairs, output, periods * (period.inputs / stairs.period.inputs))
+}
+
+proof fn heights_in_one_period(stairs: Staircase, period: Period, low: Int, high: Int) {
+  require period.is_multiple_of(stairs.period)
+  claim if low <= high <= low + period.outputs {
+    stairs.height(low) <= stairs.height(high) <= stairs.height(low) + period.inputs
+  }
+
+  height_rises(stairs, low, high)
+  height_rises(stairs, high, low + period.outputs)
+  height_repeats_with(stairs, period, low, 1)
+}
+
+spec fn End.furthest(self, a: Int, b: Int) -> Int {
+  if self is :oldest { min(a, b) } else { max(a, b) }
+}
+
+spec fn Staircase.is_furthest_of(self, a: Staircase, b: Staircase, end: End) -> Bool {
+  opaque
+  @period.is_multiple_of(a.period)
+    and @period.is_multiple_of(b.period)
+    and every phase, step in @steps { step == end.furthest(a.height(phase), b.height(phase)) }
+}
+
+proof fn furthest_height(both: Staircase, a: Staircase, b: Staircase, end: End, output: Int) {
+  require both.is_furthest_of(a, b, end)
+  claim both.height(output) == end.furthest(a.height(output), b.height(output))
+
+  unfold both.is_furthest_of(a, b, end)
+  periods = floored(output, both.period.outputs)
+  phase = output - periods * both.period.outputs
+  height_in_period(both, periods, phase)
+  height_repeats_with(a, both.period, phase, periods)
+  height_repeats_with(b, both.period, phase, periods)
+}
+
+// This is `first_to_reach` for a position of any size.
+spec fn Staircase.count_below(self, position: Int) -> Int {
+  opaque
+
+  claim @height(result - 1) < position <= @height(result)
+
+  periods = floored(position - 1 - @steps[0], @period.inputs)
+  within = position - periods * @period.inputs
+  phase = @steps.find_where(step => step >= within) else @period.outputs
+  proof {
+    height_in_period(self, periods, phase - 1)
+    if phase < @period.outputs {
+      height_in_period(self, periods, phase)
+    } else {
+      height_in_period(self, periods + 1, 0)
+    }
+  }
+
+  phase + periods * @period.outputs
+}
+
+proof fn count_is_unique(stairs: Staircase, position: Int, count: Int) {
+  require stairs.height(count - 1) < position <= stairs.height(count)
+  claim stairs.count_below(position) == count
+
+  height_rises(stairs, count, stairs.count_below(position) - 1)
+  height_rises(stairs, stairs.count_below(position), count - 1)
+}
+
+// Whether the two agree for both their periods end to end.
+spec fn Staircase.starts_behind(self, other: Staircase, lag: Int) -> Bool {
+  every output in 0..@period.outputs + other.period.outputs {
+    @height(output + lag) == other.height(output)
+  }
+}
+
+proof fn trails_forever(stairs: Staircase, other: Staircase, lag: Int, output: Int) {
+  require stairs.starts_behind(other, lag)
+  claim stairs.height(output + lag) == other.height(output)
+
+  // The first one's shift for a period of the other's is the same throughout its own first period.
+  (ours, theirs) = (stairs.period.outputs, other.period.outputs)
+  periods = floored(output, theirs)
+  phase = output - periods * theirs
+  height_repeats(other, phase, periods)
+  shifts_with(stairs, other, lag, phase, periods)
+}
+
+proof fn shifts_with(stairs: Staircase, other: Staircase, lag: Int, output: Int, periods: Int) {
+  require stairs.starts_behind(other, lag)
+  claim stairs.height(output + periods * other.period.outputs + lag)
+    == stairs.height(output + lag) + periods * other.period.inputs
+  decreases max(periods, -periods)
+
+  if periods > 0 {
+    shifts_with(stairs, other, lag, output, periods - 1)
+    shifts_once_with(stairs, other, lag, output + (periods - 1) * other.period.outputs)
+  } else if periods < 0 {
+    shifts_with(stairs, other, lag, output, periods + 1)
+    shifts_once_with(stairs, other, lag, output + periods * other.period.outputs)
+  }
+}
+
+proof fn shifts_once_with(stairs: Staircase, other: Staircase, lag: Int, output: Int) {
+  require stairs.starts_behind(other, lag)
+  claim stairs.height(output + other.period.outputs + lag)
+    == stairs.height(output + lag) + other.period.inputs
+
+  periods = floored(output, stairs.period.outputs)
+  phase = output - periods * stairs.period.outputs
+  later = phase + other.period.outputs
+  prove stairs.height(phase + lag) == other.height(phase)
+  prove stairs.height(later + lag) == other.height(later)
+  height_repeats(other, phase, 1)
+  height_repeats(stairs, phase + lag, periods)
+  height_repeats(stairs, later + lag, periods)
+}
