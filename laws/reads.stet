@@ -50,7 +50,7 @@ pub proof fn measurements_are_exact(network: Network, input_size: Size, output: 
 
   claim output < network.outputs(input_size)
   claim network.reads(input_size, output, oldest) and network.reads(input_size, output, newest)
-  claim stage.delay().equals(2 * newest - network.stands_for(2 * output), 2)
+  claim stage.delay().halves() == 2 * newest - network.stands_for(2 * output)
   claim stage.input_span(input_size, Span(output, output + 1)) returns span
     and span.start == oldest
     and span.end == newest + 1

@@ -10,13 +10,6 @@ pub proof fn output_size_is_right(network: Network, input_size: Size) {
   sizes_agree(network, input_size)
 }
 
-// This is `output_size` for an input of any size, since one partway through a chain has no limit.
-spec fn Stage.outputs(self, input_size: Int) -> Int {
-  claim result >= 0 and (result > 0) == (input_size >= @min_input_size)
-
-  if input_size < @min_input_size { 0 } else { (input_size - @steady().needed) / @period() + 1 }
-}
-
 proof fn sizes_agree(network: Network, input_size: Int) {
   require network.is_built()
   claim network.stage.outputs(input_size) == network.outputs(input_size)
@@ -54,14 +47,6 @@ proof fn series_size(first: Stage, second: Stage, whole: Stage, input_size: Int)
     has_output(first, input_size, (count - 1) * second.period() + second.steady().needed - 1)
     has_output(whole, input_size, count - 1)  // The whole has second's last output,
     has_output(whole, input_size, count)      // and not the one after it.
-  }
-}
-
-// This says which outputs there are, without dividing.
-proof fn has_output(stage: Stage, input_size: Int, output: Int) {
-  claim if input_size >= stage.min_input_size {
-    (output < stage.outputs(input_size))
-      == (output * stage.period() + stage.steady().needed <= input_size)
   }
 }
 

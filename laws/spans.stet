@@ -64,14 +64,6 @@ spec fn Stage.may_read(self, input_size: Int, output: Int, input: Int) -> Bool {
 // through a chain has no limit.
 spec fn Stage.base_of_last(self, input_size: Int) -> Int { (@outputs(input_size) - 1) * @period() }
 
-spec fn Reach.lowest(self, base: Int, last_base: Int) -> Int {
-  max(min(base + @first, last_base + @first_at_end), base + @first_ever)
-}
-
-spec fn Reach.highest(self, base: Int) -> Int {
-  min(max(base + @last, @last_at_start), base + @last_ever)
-}
-
 proof fn spans_have_reads(stage: Stage, input_size: Size, output: Count, input: Count, span: Span) {
   require output < stage.output_size(input_size),
     input < input_size,

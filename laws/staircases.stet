@@ -71,6 +71,8 @@ spec fn Period.is_series_of(self, first: Period, second: Period) -> Bool {
     and firsts * first.outputs == seconds * second.inputs
 }
 
+spec fn Period.stride(self) -> Ratio { ratio(@inputs, @outputs) }
+
 spec fn Period.has_stride_of(self, other: Period) -> Bool {
   @inputs * other.outputs == other.inputs * @outputs
 }

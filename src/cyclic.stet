@@ -11,18 +11,32 @@ type Cyclic {
   reads: CyclicReach,
   context: CyclicReach,
 }
+  claim @reads.first.period == @last_needed.period and @context.first.period == @last_needed.period
+  // The first output fits in the shortest input.
+  claim @last_needed.height(0) < @min_input_size
+  // No output's context starts in a later period than its own.
+  claim @context.first.height(-1) < 0 and @context.first_ever.height(-1) < 0
 
 Cyclic is Equal
 
 // Returns the same geometry, in the form that can be combined with any other.
 fn Steady.cyclic(self) -> Cyclic {
+  claim result.describes(@stage())
+
   period = Period { inputs: @stride, outputs: 1 }
+  (last_needed, context) = (Staircase.level(period, @needed - 1), @context.cyclic(period))
+  proof {
+    level_height(last_needed, @needed - 1, 0)
+    level_height(context.first, @context.first, -1)
+    level_height(context.first_ever, @context.first_ever, -1)
+  }
+
   Cyclic {
     min_input_size: @min_input_size,
-    last_needed: Staircase.level(period, @needed - 1),
+    last_needed,
     origin: Fraction.of_halves(@origin_halves),
     reads: @reads.cyclic(period),
-    context: @context.cyclic(period),
+    context,
   }
 }
 
@@ -36,12 +50,27 @@ fn Cyclic.then(self, next: Cyclic) -> Cyclic fails TooLarge {
   // Our outputs have to exist for all of next's context, and have ours wherever next reads them.
   to_exist = reach_to_exist(@last_needed).then(next.context, next.last_needed)
   to_be_right = @context.then(next.reads, next.last_needed)
+  context = to_exist.union(to_be_right)
+  proof {
+    series_height(last_needed, @last_needed, next.last_needed, 0)
+    height_rises(@last_needed, next.last_needed.height(0), next.min_input_size - 1)
+
+    starts = reach_to_exist(@last_needed).first
+    level_height(starts, 0, -1)
+    series_height(to_exist.first, starts, next.context.first, -1)
+    series_height(to_exist.first_ever, starts, next.context.first_ever, -1)
+    height_rises(starts, next.context.first.height(-1), -1)
+    height_rises(starts, next.context.first_ever.height(-1), -1)
+    furthest_height(context.first, to_exist.first, to_be_right.first, :oldest, -1)
+    furthest_height(context.first_ever, to_exist.first_ever, to_be_right.first_ever, :oldest, -1)
+  }
+
   Cyclic {
     min_input_size: to_offset(max(@last_needed.at(next.min_input_size - 1) + 1, @min_input_size)),
     last_needed,
     origin: @origin.plus(next.origin.times(@stride())),
     reads: @reads.then(next.reads, next.last_needed),
-    context: to_exist.union(to_be_right),
+    context,
   }
 }
 
@@ -53,17 +82,28 @@ fn reach_to_exist(last_needed: Staircase) -> CyclicReach {
 
 // Joins two branches whose outputs stand for the same positions, as far as they both go.
 fn Cyclic.beside(self, other: Cyclic) -> Cyclic fails TooLarge {
+  proved require @period().has_stride_of(other.period())
+
+  last_needed = @last_needed.furthest(other.last_needed, :newest)
+  context = @context.union(other.context)
+  proof {
+    furthest_height(last_needed, @last_needed, other.last_needed, :newest, 0)
+    furthest_height(context.first, @context.first, other.context.first, :oldest, -1)
+    furthest_height(context.first_ever, @context.first_ever, other.context.first_ever, :oldest, -1)
+  }
+
   Cyclic {
     min_input_size: max(@min_input_size, other.min_input_size),
-    last_needed: @last_needed.furthest(other.last_needed, :newest),
+    last_needed,
     origin: @origin,
     reads: @reads.union(other.reads),
-    context: @context.union(other.context),
+    context,
   }
 }
 
 fn Cyclic.output_size(self, input_size: Size) -> Count fails TooLarge {
   if input_size < @min_input_size { return 0 }
+  proof height_rises(@last_needed, @last_needed.count_below(input_size), 0)
   to_int(@last_needed.first_to_reach(input_size))
 }
 
@@ -71,15 +111,47 @@ fn Cyclic.output_size(self, input_size: Size) -> Count fails TooLarge {
 data Measurements { extent: Positive, lookahead: Fraction, delay: Fraction }
 
 fn Cyclic.measure(self) -> Measurements fails TooLarge {
+  claim if succeeds { result.cover(self) }
+
   // Each output reaches furthest ahead in the first period, and furthest back if it's the last.
   period = @period()
+  proof height_in_period(@reads.last, 0, 0)
+  proof height_in_period(@reads.last_ever, 0, 0)
   var extent: i128 = 1, ahead = @reads.newest(0) * period.outputs
   for output in 0..period.outputs {
+    invariant every done in 0..output {
+      @reads.highest(done) - @reads.lowest(done, done) < extent
+        and @reads.highest(done) * period.outputs - done * period.inputs <= ahead
+    }
+
+    proof height_in_period(@reads.last, 0, output)
+    proof height_in_period(@reads.last_ever, 0, output)
     newest = @reads.newest(output)
     extent = max(extent, newest - @reads.oldest(output, output) + 1)
     ahead = max(ahead, newest * period.outputs - i128(output) * period.inputs)
   }
 
   lookahead = to_fraction(ahead, period.outputs)
+  prove every output in 0..period.outputs { @ahead_of(output).is_at_most(lookahead.ratio()) } by {
+    scaling_keeps_order(@ahead_of(output).numerator, ahead, period.outputs)
+    order_chains(@ahead_of(output), ratio(ahead, period.outputs), lookahead.ratio())
+  }
+
   Measurements { extent: to_int(extent), lookahead, delay: lookahead.minus(@origin) }
+}
+
+// Whether the measurements allow for every output of the first period.
+spec fn Measurements.cover(self, cyclic: Cyclic) -> Bool {
+  opaque
+  @delay.ratio().equals(@lookahead.ratio().minus(cyclic.origin.ratio()))
+    and every output in 0..cyclic.period().outputs {
+      cyclic.reads.highest(output) - cyclic.reads.lowest(output, output) < @extent
+        and cyclic.ahead_of(output).is_at_most(@lookahead.ratio())
+    }
+}
+
+// How far an output reaches beyond `output * stride`.
+spec fn Cyclic.ahead_of(self, output: Int) -> Ratio {
+  Period { inputs, outputs } = @period()
+  ratio(@reads.highest(output) * outputs - output * inputs, outputs)
 }

@@ -5,7 +5,7 @@ part of footprint
 // This is a Reach with a staircase for each offset. The positions count from the input's start.
 //
 // If no input reaches an output, its first position may be after its last.
-data CyclicReach {
+type CyclicReach {
   first: Staircase,
   last: Staircase,
   // This one is looked up by the last output, and not by the one that's reading.
@@ -14,9 +14,15 @@ data CyclicReach {
   first_ever: Staircase,
   last_ever: Staircase,
 }
+  claim @last.period == @first.period and @first_at_end.period == @first.period
+  claim @first_ever.period == @first.period and @last_ever.period == @first.period
+
+CyclicReach is Equal
 
 // Returns the reach of taps that never meet any copies.
 fn CyclicReach.between(first: Staircase, last: Staircase) -> CyclicReach {
+  proved require first.period == last.period
+
   CyclicReach {
     first,
     last,
@@ -41,6 +47,8 @@ fn Reach.cyclic(self, period: Period) -> CyclicReach {
 // Returns what's reached through `next`, whose positions count our outputs. For each of next's
 // outputs, `last_needed` is the last of ours that has to exist.
 fn CyclicReach.then(self, next: CyclicReach, last_needed: Staircase) -> CyclicReach fails TooLarge {
+  proved require last_needed.period == next.first.period
+
   CyclicReach {
     first: @first.then(next.first),
     last: @last.then(next.last),
@@ -53,6 +61,8 @@ fn CyclicReach.then(self, next: CyclicReach, last_needed: Staircase) -> CyclicRe
 }
 
 fn CyclicReach.union(self, other: CyclicReach) -> CyclicReach fails TooLarge {
+  proved require @first.period.has_stride_of(other.first.period)
+
   CyclicReach {
     first: @first.furthest(other.first, :oldest),
     last: @last.furthest(other.last, :newest),

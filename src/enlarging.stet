@@ -30,20 +30,49 @@ fn Cyclic.new(window: EnlargingWindow) -> Cyclic fails TooLarge {
     CyclicReach.between(inputs_at(period, cut - extent + window.factor), inputs_at(period, cut))
   end_moved_by = i128(window.extra) - window.cut_after
   last_needed = inputs_at(period, cut - extent + window.factor - end_moved_by)
+  exists = reach_to_exist(last_needed)
+  context = reads.union(exists)
+  proof {
+    height_in_period(last_needed, 0, 0)
+    level_height(exists.first, 0, -1)
+    furthest_height(context.first, reads.first, exists.first, :oldest, -1)
+    furthest_height(context.first_ever, reads.first, exists.first, :oldest, -1)
+  }
+
   Cyclic {
     min_input_size: to_offset(max(last_needed.steps[0] + 1, 1)),
     last_needed,
     origin: to_fraction(2 * cut - window.anchor.halves(extent, window.spacing), 2 * window.factor),
     reads,
-    context: reads.union(reach_to_exist(last_needed)),
+    context,
   }
 }
 
 // Returns the staircase of `(output + shift) / factor`, rounded down.
 fn inputs_at(period: Period, shift: i128) -> Staircase fails TooLarge {
+  require -(1 << 66) <= shift <= 1 << 66
+  claim if succeeds { result.period == period and result.divides(shift) }
+
   steps = List.filled_by(period.outputs, output => {
     to_offset((output + shift).floor_div(period.outputs))
   })
 
+  prove every phase, step in steps { step == floored(phase + shift, period.outputs) } by {
+    scaling_keeps_order(step, floored(phase + shift, period.outputs), period.outputs)
+  }
+
+  prove every i, low in steps {
+    every j, high in steps {
+      if i <= j { low <= high <= low + 1 }
+    }
+  } by {
+    scaling_keeps_order(low, high, period.outputs)
+    scaling_keeps_order(high, low + 1, period.outputs)
+  }
+
   Staircase { period, steps }
+}
+
+spec fn Staircase.divides(self, shift: Int) -> Bool {
+  every phase, step in @steps { step == floored(phase + shift, @period.outputs) }
 }

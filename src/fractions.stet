@@ -8,9 +8,10 @@ pub type Fraction { pub readonly numerator: Int, pub readonly denominator: Lengt
 pub Fraction is Equal
 
 pub fn Fraction.new(numerator: Int, denominator: Length = 1) -> Fraction {
-  claim result.equals(numerator, denominator)
+  claim result.ratio().equals(ratio(numerator, denominator))
 
   common = denominator.gcd(numerator % denominator)
+  proof common_factor_cancels(numerator, denominator, common)
   Fraction { numerator: numerator / common, denominator: denominator / common }
 }
 
@@ -27,9 +28,11 @@ pub fn Fraction.whole(self) -> Int? {
 
 fn to_fraction(numerator: i128, denominator: i128) -> Fraction fails TooLarge {
   require denominator >= 1
+  claim if succeeds { result.ratio().equals(ratio(numerator, denominator)) }
 
   below = to_offset(denominator)
   common = below.gcd(Int(numerator % below))
+  proof common_factor_cancels(numerator, below, common)
   Fraction { numerator: to_int(numerator / common), denominator: below / common }
 }
 
@@ -37,12 +40,18 @@ fn Fraction.plus(self, other: Fraction) -> Fraction fails TooLarge { @plus_multi
 fn Fraction.minus(self, other: Fraction) -> Fraction fails TooLarge { @plus_multiple(other, -1) }
 
 fn Fraction.plus_multiple(self, other: Fraction, count: i8) -> Fraction fails TooLarge {
+  claim if succeeds {
+    result.ratio().equals(@ratio().plus(ratio(other.numerator * count, other.denominator)))
+  }
+
   common = @denominator.gcd(other.denominator)
   (scale, other_scale) = (i128(other.denominator / common), i128(@denominator / common))
   to_fraction(@numerator * scale + other.numerator * other_scale * count, @denominator * scale)
 }
 
 fn Fraction.times(self, other: Fraction) -> Fraction fails TooLarge {
+  claim if succeeds { result.ratio().equals(@ratio().times(other.ratio())) }
+
   to_fraction(i128(@numerator) * other.numerator, i128(@denominator) * other.denominator)
 }
 
@@ -54,10 +63,6 @@ pub Fraction is Shown {
       else => "{@numerator}/{@denominator}"
     }
   }
-}
-
-spec fn Fraction.equals(self, numerator: Int, denominator: Int) -> Bool {
-  @numerator * denominator == numerator * @denominator
 }
 
 // Twice its value, if that's a whole number.

@@ -12,6 +12,13 @@ pub type Stage {
   // This is none if the stage has no trimming join.
   drops: Frozen<Drops>? = none,
 }
+  claim match @geometry {
+    :steady(steady) => @stride.whole() == steady.stride and @min_input_size == steady.min_input_size
+    :cyclic(cyclic, measured) => @stride.ratio().equals(cyclic.period().stride())
+      and @min_input_size == cyclic.min_input_size
+      and measured.cover(cyclic)
+  }
+  claim if @drops is some(drops) { drops.kinds.size == @geometry.period().inputs }
 
 // A stage is cyclic just if it has an enlarging window. The others don't pay for its tables.
 type Geometry = steady(Steady) | cyclic(Frozen<Cyclic>, Measurements)
@@ -32,6 +39,8 @@ fn Stage.enlarges(self) -> Bool { @geometry is :cyclic(_, _) }
 
 // Returns the geometry in the form that suits any stage.
 fn Stage.cyclic(self) -> Frozen<Cyclic> {
+  claim result.describes(self)
+
   match @geometry {
     :steady(steady) => Frozen.of(steady.cyclic())
     :cyclic(cyclic, _) => cyclic
@@ -81,6 +90,10 @@ spec fn in_series(stages: [Stage]) -> Stage fails TooLarge {
 // Returns the number of outputs, which is 0 if the input is too short for any stage on the way.
 // It only fails if the stage enlarges the input beyond what an Int can count.
 pub fn Stage.output_size(self, input_size: Size) -> Count fails TooLarge {
+  claim succeeds == (@outputs(input_size) < 1 << 63)
+  claim if not @enlarges() { succeeds }
+  claim if succeeds { result == @outputs(input_size) }
+
   match @geometry {
     :steady(steady) => steady.output_size(input_size)
     :cyclic(cyclic, _) => cyclic.output_size(input_size)
@@ -91,8 +104,10 @@ pub fn Stage.output_size(self, input_size: Size) -> Count fails TooLarge {
 // positions.
 pub fn Stage.period(self) -> Length { @shifts().inputs }
 
-fn Stage.shifts(self) -> Period {
-  match @geometry {
+fn Stage.shifts(self) -> Period { @geometry.period() }
+
+fn Geometry.period(self) -> Period {
+  match self {
     :steady(steady) => Period { inputs: steady.stride, outputs: 1 }
     :cyclic(cyclic, _) => cyclic.period()
   }

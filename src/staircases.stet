@@ -50,7 +50,7 @@ fn Staircase.level(period: Period, position: Offset) -> Staircase {
 }
 
 fn Staircase.at(self, output: Int) -> i128 {
-  claim result == @height(output)
+  claim result == @height(output) and -(1 << 120) <= result <= 1 << 120
 
   periods = output.floor_div(@period.outputs)
   proof height_in_period(self, periods, output.floor_mod(@period.outputs))
