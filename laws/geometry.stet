@@ -30,6 +30,11 @@ spec fn Stage.outputs(self, input_size: Int) -> Int {
   if input_size < @min_input_size { 0 } else { @fitted(input_size) }
 }
 
+// This is `steady`, with a meaningless answer for a stage that enlarges.
+spec fn Stage.as_steady(self) -> Steady {
+  if @geometry is :steady(steady) { steady } else { Steady.identity() }
+}
+
 // Which of a stage's two reaches is meant.
 type Purpose = reads | context
 

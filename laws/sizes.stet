@@ -37,19 +37,6 @@ proof fn window_size(window: Window, stage: Stage, input_size: Int) {
   claim stage.outputs(input_size) == window.outputs(input_size)
 }
 
-proof fn series_size(first: Stage, second: Stage, whole: Stage, input_size: Int) {
-  require first.then(second) returns made and made == whole
-  claim whole.outputs(input_size) == second.outputs(first.outputs(input_size))
-
-  between = first.outputs(input_size)
-  count = second.outputs(between)
-  if count > 0 {
-    has_output(first, input_size, (count - 1) * second.period() + second.steady().needed - 1)
-    has_output(whole, input_size, count - 1)  // The whole has second's last output,
-    has_output(whole, input_size, count)      // and not the one after it.
-  }
-}
-
 proof fn branches_are_joined(network: Network, branches: [Network]) {
   require network.is_built(), network.wiring is :side_by_side(parts) and parts == branches
   claim every branch in branches {

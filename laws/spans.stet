@@ -127,101 +127,9 @@ proof fn reads_compose(
   require first.may_read(input_size, middle, input), whole.outputs(input_size) > 0
   claim whole.may_read(input_size, output, input)
 
-  series_reaches(
-    first,
-    second,
-    whole,
-    first.steady().reads,
-    second.steady().reads,
-    input_size,
-    output,
-    middle,
-  )
-}
-
-// If the second stage of a series reaches the middle position by `outer`, then what that position
-// reaches by `inner` is within the two reaches' series.
-proof fn series_reaches(
-  first: Stage,
-  second: Stage,
-  whole: Stage,
-  inner: Reach,
-  outer: Reach,
-  input_size: Int,
-  output: Int,
-  middle: Int,
-) {
-  require first.then(second) returns made and made == whole
-  require inner.then(outer, first.period(), second.steady().needed) succeeds,
-    whole.outputs(input_size) > 0
-
-  spec both = inner.then(outer, first.period(), second.steady().needed)
-  spec between = first.outputs(input_size)
-
-  claim if middle >= outer.lowest(output * second.period(), second.base_of_last(between)) {
-    inner.lowest(middle * first.period(), first.base_of_last(input_size))
-      >= both.lowest(output * whole.period(), whole.base_of_last(input_size))
-  }
-
-  claim if middle <= outer.highest(output * second.period()) {
-    inner.highest(middle * first.period()) <= both.highest(output * whole.period())
-  }
-
-  count = first.outputs(input_size)
-  (base, last_base) = (output * second.period(), second.base_of_last(count))
+  (last, last_middle) = (whole.outputs(input_size) - 1, first.outputs(input_size) - 1)
   series_size(first, second, whole, input_size)
-  lowest_composes(
-    inner,
-    outer,
-    first.period(),
-    second.steady().needed,
-    base,
-    last_base,
-    middle,
-    count - 1,
-  )
-  highest_composes(inner, outer, first.period(), second.steady().needed, base, middle)
-}
-
-proof fn lowest_composes(
-  inner: Reach,
-  outer: Reach,
-  stride: Length,
-  needed: Offset,
-  base: Int,
-  last_base: Int,
-  middle: Int,
-  last_middle: Int,
-) {
-  require last_middle >= last_base + needed - 1
-  claim if inner.then(outer, stride, needed) returns both
-      and middle >= outer.lowest(base, last_base) {
-    inner.lowest(middle * stride, last_middle * stride)
-      >= both.lowest(base * stride, last_base * stride)
-  }
-
-  // The middle position is no earlier than the first tap or the furthest copy, and than the limit.
-  scaling_keeps_order(base + outer.first, middle, stride)
-  scaling_keeps_order(last_base + outer.first_at_end, middle, stride)
-  scaling_keeps_order(base + outer.first_ever, middle, stride)
-}
-
-proof fn highest_composes(
-  inner: Reach,
-  outer: Reach,
-  stride: Length,
-  needed: Offset,
-  base: Int,
-  middle: Int,
-) {
-  claim if inner.then(outer, stride, needed) returns both and middle <= outer.highest(base) {
-    inner.highest(middle * stride) <= both.highest(base * stride)
-  }
-
-  // The middle position is no later than the last tap or the furthest copy, and than the limit.
-  scaling_keeps_order(middle, base + outer.last, stride)
-  scaling_keeps_order(middle, outer.last_at_start, stride)
-  scaling_keeps_order(middle, base + outer.last_ever, stride)
+  series_reaches(first, second, whole, :reads, Step { output, last, middle, last_middle })
 }
 
 proof fn branch_has_all_outputs(

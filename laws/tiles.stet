@@ -216,17 +216,6 @@ proof fn second_is_sheltered(first: Stage, second: Stage, whole: Stage, cut: Cut
   series_size(first, second, whole, cut.size)
   has_output(first, cut.input_size, cut.skipped * second.period() + between.size - 1)
   has_output(first, cut.input_size, cut.skipped * second.period() + between.size)
-
-  // The first stage's outputs for the piece go as far each way as the second's context.
-  (size, at, skipped) = (cut.input_size, output + cut.skipped, cut.skipped * second.period())
-  lowest =
-    second.steady().context.lowest(at * second.period(), second.base_of_last(between.input_size))
-  highest = second.steady().context.highest(at * second.period())
-  exists = Reach.between(0, first.steady().needed - 1)
-  series_reaches(first, second, whole, exists, second.steady().context, size, at, lowest)
-  series_reaches(first, second, whole, exists, second.steady().context, size, at, highest)
-  has_output(first, cut.size, highest - skipped)
-  scaling_keeps_order(lowest + 1, skipped, first.period())
 }
 
 proof fn first_is_sheltered(
@@ -247,16 +236,4 @@ proof fn first_is_sheltered(
   )
   claim first.shelters(Cut { ..cut, skipped: cut.skipped * second.period() }, middle)
   claim cut.skipped * second.period() * first.period() == cut.skipped * whole.period()
-
-  (at, position) = (output + cut.skipped, middle + cut.skipped * second.period())
-  series_reaches(
-    first,
-    second,
-    whole,
-    first.steady().context,
-    second.steady().reads,
-    cut.input_size,
-    at,
-    position,
-  )
 }
