@@ -11,6 +11,6 @@ part src/numbers, src/fractions, src/window, src/reach, src/steady, src/stage
 part src/staircases, src/cyclic_reach, src/cyclic, src/enlarging
 part src/spans, src/crops, src/branches, src/output_crops, src/drops, src/tiles
 part src/grids, src/grid_branches, src/grid_tiles
-part laws/ratios, laws/staircases, laws/geometry, laws/series
+part laws/ratios, laws/staircases, laws/geometry, laws/series, laws/joins
 part laws/networks, laws/building, laws/limits
 part laws/sizes, laws/spans, laws/reads, laws/tiles, laws/branches, laws/crops, laws/grids

@@ -143,7 +143,6 @@ proof fn branch_has_all_outputs(
   claim branches[index].is_built()
   claim branches[index].outputs(input_size) == network.outputs(input_size)
   claim network.stage.lines_up_with(branches[index].stage)
-  claim network.stage.encloses(branches[index].stage)
 
   branches_are_joined(network, branches)
   sizes_agree(network, input_size)

@@ -48,7 +48,7 @@ pub Unalignable is Shown {
 pub fn Stage.side_by_side(branches: [Stage]) -> Stage fails Misaligned | Unalignable | TooLarge {
   require not branches.is_empty()
   claim succeeds == every branch in branches { branch.lines_up_with(branches[0]) }
-  claim if succeeds { result.joins(branches) }
+  claim if succeeds { result.joins(branches, :exact) }
   claim if fails Misaligned(refusal) { are_best(refusal.crops, branches) }
   claim if fails Unalignable(refusal) { refusal.is_true_of(branches) }
 
@@ -94,7 +94,9 @@ fn Stage.lines_up_with(self, other: Stage, kind: Join = :exact) -> Bool {
 // Joins branches that line up.
 fn merge(branches: [Stage], kind: Join) -> Stage fails TooLarge {
   require not branches.is_empty()
-  claim if succeeds { result.joins(branches) }
+  proved require every branch in branches { branch.stride == branches[0].stride }
+  claim if succeeds { result.joins(branches, kind) }
+  claim if fails { any_enlarges(branches) or any_trims(branches, kind) }
 
   var whole = if any_enlarges(branches) {
     merge_cyclic(branches).stage()
@@ -102,17 +104,21 @@ fn merge(branches: [Stage], kind: Join) -> Stage fails TooLarge {
     merge_steady(branches).stage()
   }
 
-  if kind is :trimming or branches.any(branch => branch.trims()) {
-    whole.drops = Frozen.of(Drops.side_by_side(branches, whole))
-  }
+  if any_trims(branches, kind) { whole.drops = Frozen.of(Drops.side_by_side(branches, whole)) }
 
   whole
 }
 
 fn any_enlarges(branches: [Stage]) -> Bool { branches.any(branch => branch.enlarges()) }
 
+fn any_trims(branches: [Stage], kind: Join) -> Bool {
+  kind is :trimming or branches.any(branch => branch.trims())
+}
+
 fn merge_steady(branches: [Stage]) -> Steady {
-  require not branches.is_empty(), not any_enlarges(branches)
+  require not branches.is_empty()
+  proved require not any_enlarges(branches)
+  claim result.joins(branches)
 
   var whole = branches[0].steady()
   for branch in branches { whole = whole.beside(branch.steady()) }
@@ -122,9 +128,19 @@ fn merge_steady(branches: [Stage]) -> Steady {
 
 fn merge_cyclic(branches: [Stage]) -> Cyclic fails TooLarge {
   require not branches.is_empty()
+  proved require every branch in branches { branch.stride == branches[0].stride }
+  claim if succeeds { result.joins(branches) }
 
   var whole = branches[0].cyclic().into_owned()
-  for branch in branches[1..] { whole = whole.beside(branch.cyclic()) }
+  proof one_branch_is_joined(whole, branches[..1])
+  for done in 1..branches.size {
+    invariant whole.joins(branches[..done])
+
+    next = branches[done].cyclic()
+    proof next_branch_fits(whole, branches, done)
+    proof one_more_is_joined(whole, next, branches, done)
+    whole = whole.beside(next)
+  }
 
   whole
 }
@@ -195,35 +211,6 @@ fn Stage.crop_to(self, origin_halves: Offset, trail_halves: Int) -> Crop {
 }
 
 // The claims above are written in terms of these definitions.
-
-spec fn Stage.joins(self, branches: [Stage]) -> Bool {
-  branches.size > 0
-    and @lines_up_with(branches[0])
-    and (every branch in branches { @encloses(branch) })
-    and @is_no_wider_than(branches)
-}
-
-// Whether each of the stage's measurements is that of some branch.
-spec fn Stage.is_no_wider_than(self, branches: [Stage]) -> Bool {
-  (any branch in branches { branch.min_input_size == @min_input_size })
-    and @steady().reads.is_no_wider_than(branches.map(branch => branch.steady().reads))
-    and @steady().context.is_no_wider_than(branches.map(branch => branch.steady().context))
-}
-
-spec fn Reach.is_no_wider_than(self, parts: [Reach]) -> Bool {
-  (any part in parts { part.first == @first })
-    and (any part in parts { part.last == @last })
-    and (any part in parts { part.first_at_end == @first_at_end })
-    and (any part in parts { part.last_at_start == @last_at_start })
-    and (any part in parts { part.first_ever == @first_ever })
-    and (any part in parts { part.last_ever == @last_ever })
-}
-
-spec fn Stage.encloses(self, branch: Stage) -> Bool {
-  @min_input_size >= branch.min_input_size
-    and @steady().reads.encloses(branch.steady().reads)
-    and @steady().context.encloses(branch.steady().context)
-}
 
 spec fn are_best(crops: [Crop], branches: [Stage]) -> Bool {
   aligns(crops, branches)

@@ -4,6 +4,7 @@ part of footprint
 
 // A fraction in its lowest terms. It prints as in 2, 2.5 or -3/4.
 pub type Fraction { pub readonly numerator: Int, pub readonly denominator: Length }
+  claim are_coprime(@numerator, @denominator)
 
 pub Fraction is Equal
 
@@ -12,12 +13,16 @@ pub fn Fraction.new(numerator: Int, denominator: Length = 1) -> Fraction {
 
   common = denominator.gcd(numerator % denominator)
   proof common_factor_cancels(numerator, denominator, common)
+  proof greatest_factor_leaves_none(numerator, denominator, common)
   Fraction { numerator: numerator / common, denominator: denominator / common }
 }
 
-// This is `Fraction(count, 2)`, without the cost of looking for a common factor.
+// These two are `Fraction(number)` and `Fraction(count, 2)`, without the search for a common
+// factor.
+fn Fraction.of_whole(number: Int) -> Fraction { Fraction { numerator: number, denominator: 1 } }
+
 fn Fraction.of_halves(count: Int) -> Fraction {
-  if count % 2 == 0 { return Fraction { numerator: count / 2, denominator: 1 } }
+  if count % 2 == 0 { return Fraction.of_whole(count / 2) }
   Fraction { numerator: count, denominator: 2 }
 }
 
@@ -33,6 +38,7 @@ fn to_fraction(numerator: i128, denominator: i128) -> Fraction fails TooLarge {
   below = to_offset(denominator)
   common = below.gcd(Int(numerator % below))
   proof common_factor_cancels(numerator, below, common)
+  proof greatest_factor_leaves_none(numerator, below, common)
   Fraction { numerator: to_int(numerator / common), denominator: below / common }
 }
 

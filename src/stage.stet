@@ -26,8 +26,11 @@ type Geometry = steady(Steady) | cyclic(Frozen<Cyclic>, Measurements)
 pub Stage is Equal
 
 fn Steady.stage(self) -> Stage {
-  stride = Fraction { numerator: @stride, denominator: 1 }
-  Stage { stride, min_input_size: @min_input_size, geometry: :steady(self) }
+  Stage {
+    stride: Fraction.of_whole(@stride),
+    min_input_size: @min_input_size,
+    geometry: :steady(self),
+  }
 }
 
 fn Cyclic.stage(take self) -> Stage fails TooLarge {
@@ -136,7 +139,7 @@ pub fn Stage.origin(self) -> Fraction {
 // Returns how far ahead the stage reads: output i needs no input after `i * stride + lookahead`.
 pub fn Stage.lookahead(self) -> Fraction {
   match @geometry {
-    :steady(steady) => Fraction { numerator: steady.lookahead(), denominator: 1 }
+    :steady(steady) => Fraction.of_whole(steady.lookahead())
     :cyclic(_, measured) => measured.lookahead
   }
 }

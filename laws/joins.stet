@@ -1,0 +1,253 @@
+// What the geometry of branches side by side says, in terms of theirs.
+
+part of footprint
+
+// Whether this stage is the join of those branches, and nothing more.
+spec fn Stage.joins(self, branches: [Stage], kind: Join) -> Bool {
+  opaque
+  branches.size > 0
+    and @enlarges() == any_enlarges(branches)
+    and @trims() == any_trims(branches, kind)
+    and (if @drops is some(drops) { drops.tells_join(branches, self) })
+    and match @geometry {
+      :steady(steady) => steady.joins(branches)
+      :cyclic(cyclic, _) => cyclic.joins(branches)
+    }
+}
+
+spec fn Steady.joins(self, branches: [Stage]) -> Bool {
+  branches.size > 0
+    and @stride == branches[0].as_steady().stride
+    and @origin_halves == branches[0].as_steady().origin_halves
+    and (every branch in branches { @encloses(branch.as_steady()) })
+    and @is_no_wider_than(branches.map(branch => branch.as_steady()))
+}
+
+spec fn Steady.encloses(self, branch: Steady) -> Bool {
+  @min_input_size >= branch.min_input_size
+    and @needed >= branch.needed
+    and @reads.encloses(branch.reads)
+    and @context.encloses(branch.context)
+}
+
+// Whether each of the measurements is that of some branch.
+spec fn Steady.is_no_wider_than(self, branches: [Steady]) -> Bool {
+  (any branch in branches { branch.min_input_size == @min_input_size })
+    and (any branch in branches { branch.needed == @needed })
+    and @reads.is_no_wider_than(branches.map(branch => branch.reads))
+    and @context.is_no_wider_than(branches.map(branch => branch.context))
+}
+
+spec fn Reach.is_no_wider_than(self, parts: [Reach]) -> Bool {
+  (any part in parts { part.first == @first })
+    and (any part in parts { part.last == @last })
+    and (any part in parts { part.first_at_end == @first_at_end })
+    and (any part in parts { part.last_at_start == @last_at_start })
+    and (any part in parts { part.first_ever == @first_ever })
+    and (any part in parts { part.last_ever == @last_ever })
+}
+
+// An output, and the last one that there is.
+spec data Probe { purpose: Purpose, output: Int, last: Int }
+
+spec fn Cyclic.joins(self, branches: [Stage]) -> Bool {
+  opaque
+  branches.size > 0
+    and @origin == branches[0].origin()
+    and (any branch in branches { branch.min_input_size == @min_input_size })
+    and (every branch in branches { @allows_for(branch) })
+    and every probe: Probe { @joins_at(branches, probe) }
+}
+
+spec fn Cyclic.allows_for(self, branch: Stage) -> Bool {
+  @period().is_multiple_of(branch.shifts()) and @min_input_size >= branch.min_input_size
+}
+
+spec fn Cyclic.joins_at(self, branches: [Stage], probe: Probe) -> Bool {
+  opaque
+  Probe { purpose, output, last } = probe
+  (any branch in branches { branch.needs(output) == @last_needed.height(output) })
+    and every branch in branches {
+      branch.needs(output) <= @last_needed.height(output)
+        and branch.lowest(purpose, output, last) >= @reach(purpose).lowest(output, last)
+        and branch.highest(purpose, output) <= @reach(purpose).highest(output)
+    }
+}
+
+proof fn one_branch_is_joined(cyclic: Cyclic, branches: [Stage]) {
+  require branches.size == 1, cyclic.describes(branches[0])
+  claim cyclic.joins(branches)
+
+  prove every probe: Probe { cyclic.joins_at(branches, probe) } by {
+    same_needs(cyclic, branches[0], probe.output)
+    same_reach(cyclic, branches[0], probe.purpose, probe.output, probe.last)
+    unfold cyclic.joins_at(branches, probe)
+  }
+}
+
+// The join of the first `count` branches has the stride of the next.
+proof fn next_branch_fits(whole: Cyclic, branches: [Stage], count: Int) {
+  require 0 < count < branches.size, whole.joins(branches[..count])
+  require branches[count].stride == branches[0].stride
+  claim whole.period().has_stride_of(branches[count].shifts())
+
+  unfold whole.joins(branches[..count])
+  prove whole.allows_for(branches[0])
+  multiple_has_stride(whole.period(), branches[0].shifts())
+  stride_is_the_periods(branches[0])
+  stride_is_the_periods(branches[count])
+  equality_chains(
+    whole.period().stride(),
+    branches[0].shifts().stride(),
+    branches[0].stride.ratio(),
+  )
+  equality_chains(
+    whole.period().stride(),
+    branches[0].stride.ratio(),
+    branches[count].shifts().stride(),
+  )
+}
+
+proof fn one_more_is_joined(so_far: Cyclic, next: Cyclic, branches: [Stage], count: Int) {
+  require 0 < count < branches.size,
+    so_far.joins(branches[..count]),
+    next.describes(branches[count])
+  require so_far.period().has_stride_of(next.period())
+  claim if so_far.beside(next) returns whole { whole.joins(branches[..count + 1]) }
+
+  if so_far.beside(next) returns whole {
+    unfold so_far.joins(branches[..count])
+    prove every probe: Probe { whole.joins_at(branches[..count + 1], probe) } by {
+      prove so_far.joins_at(branches[..count], probe)
+      one_more_at(so_far, next, whole, branches, count, probe)
+    }
+
+    prove every branch in branches[..count] { whole.allows_for(branch) } by {
+      multiples_chain(whole.period(), so_far.period(), branch.shifts())
+    }
+
+    prove whole.allows_for(branches[count])
+    unfold whole.joins(branches[..count + 1])
+  }
+}
+
+proof fn one_more_at(
+  so_far: Cyclic,
+  next: Cyclic,
+  whole: Cyclic,
+  branches: [Stage],
+  count: Int,
+  probe: Probe,
+) {
+  require 0 < count < branches.size,
+    so_far.joins_at(branches[..count], probe),
+    next.describes(branches[count])
+  require so_far.period().has_stride_of(next.period())
+  require so_far.beside(next) returns made and made == whole
+  claim whole.joins_at(branches[..count + 1], probe)
+
+  Probe { purpose, output, last } = probe
+  same_needs(next, branches[count], output)
+  same_reach(next, branches[count], purpose, output, last)
+  furthest_height(whole.last_needed, so_far.last_needed, next.last_needed, :newest, output)
+  union_encloses(so_far.reach(purpose), next.reach(purpose), output, last)
+  unfold so_far.joins_at(branches[..count], probe)
+  unfold whole.joins_at(branches[..count + 1], probe)
+}
+
+proof fn multiples_chain(a: Period, b: Period, c: Period) {
+  require a.is_multiple_of(b), b.is_multiple_of(c)
+  claim a.is_multiple_of(c)
+
+  periods_in_multiple(b, c, a.inputs / b.inputs)
+  quotient_bound(a.inputs, c.inputs, a.inputs / b.inputs * (b.inputs / c.inputs))
+}
+
+proof fn multiple_has_stride(whole: Period, part: Period) {
+  require whole.is_multiple_of(part)
+  claim whole.stride().equals(part.stride())
+}
+
+proof fn stride_is_the_periods(stage: Stage) {
+  claim stage.stride.ratio().equals(stage.shifts().stride())
+}
+
+// Whether a join makes this stage of those branches.
+spec fn Stage.is_join_of(self, branches: [Stage], kind: Join) -> Bool {
+  @joins(branches, kind) and every branch in branches { branch.lines_up_with(branches[0], kind) }
+}
+
+proof fn join_encloses(whole: Stage, branches: [Stage], kind: Join, index: Size, probe: Probe) {
+  require whole.is_join_of(branches, kind), index < branches.size
+
+  spec branch = branches[index]
+
+  claim whole.shifts().is_multiple_of(branch.shifts())
+    and whole.min_input_size >= branch.min_input_size
+  claim branch.needs(probe.output) <= whole.needs(probe.output)
+  claim branch.lowest(probe.purpose, probe.output, probe.last)
+    >= whole.lowest(probe.purpose, probe.output, probe.last)
+  claim branch.highest(probe.purpose, probe.output) <= whole.highest(probe.purpose, probe.output)
+
+  unfold whole.joins(branches, kind)
+  if whole.geometry is :cyclic(cyclic, _) {
+    unfold cyclic.joins(branches)
+    prove cyclic.joins_at(branches, probe)
+    unfold cyclic.joins_at(branches, probe)
+  }
+}
+
+proof fn join_needs(whole: Stage, branches: [Stage], kind: Join, output: Int) {
+  require whole.is_join_of(branches, kind)
+  claim any branch in branches { branch.needs(output) == whole.needs(output) }
+  claim any branch in branches { branch.min_input_size == whole.min_input_size }
+
+  probe = Probe { purpose: :reads, output, last: output }
+  unfold whole.joins(branches, kind)
+  if whole.geometry is :cyclic(cyclic, _) {
+    unfold cyclic.joins(branches)
+    prove cyclic.joins_at(branches, probe)
+    unfold cyclic.joins_at(branches, probe)
+  }
+}
+
+// A join has as many outputs as its shortest branch.
+proof fn join_size(whole: Stage, branches: [Stage], kind: Join, input_size: Int) {
+  require whole.is_join_of(branches, kind)
+  claim every branch in branches { whole.outputs(input_size) <= branch.outputs(input_size) }
+  claim any branch in branches { whole.outputs(input_size) == branch.outputs(input_size) }
+
+  count = whole.fitted(input_size)
+  prove every index, branch in branches {
+    whole.outputs(input_size) <= branch.outputs(input_size)
+  } by {
+    join_encloses(whole, branches, kind, index, Probe {
+      purpose: :reads,
+      output: count - 1,
+      last: 0,
+    })
+
+    has_output(branch, input_size, count - 1)
+  }
+
+  join_needs(whole, branches, kind, count)
+  if branches.first_where(branch => branch.needs(count) == whole.needs(count)) is some(shortest) {
+    has_output(shortest, input_size, count)
+  }
+}
+
+proof fn join_positions(whole: Stage, branches: [Stage], kind: Join, index: Size) {
+  require whole.is_join_of(branches, kind), index < branches.size
+  claim whole.stride == branches[index].stride and whole.origin() == branches[index].origin()
+
+  unfold whole.joins(branches, kind)
+  if whole.geometry is :cyclic(cyclic, _) {
+    unfold cyclic.joins(branches)
+    prove cyclic.allows_for(branches[0])
+    multiple_has_stride(cyclic.period(), branches[0].shifts())
+    stride_is_the_periods(branches[0])
+    equality_chains(whole.stride.ratio(), cyclic.period().stride(), branches[0].shifts().stride())
+    equality_chains(whole.stride.ratio(), branches[0].shifts().stride(), branches[0].stride.ratio())
+    equal_fractions_are_the_same(whole.stride, branches[0].stride)
+  }
+}
