@@ -9,8 +9,10 @@ must not panic
 
 part src/numbers, src/fractions, src/window, src/reach, src/steady, src/stage
 part src/staircases, src/cyclic_reach, src/cyclic, src/enlarging
-part src/spans, src/crops, src/branches, src/output_crops, src/drops, src/tiles
+part src/spans, src/crops, src/branches, src/steady_crops, src/output_crops
+part src/drops, src/tiles
 part src/grids, src/grid_branches, src/grid_tiles
 part laws/ratios, laws/staircases, laws/geometry, laws/series, laws/joins
-part laws/networks, laws/building, laws/limits
-part laws/sizes, laws/spans, laws/reads, laws/tiles, laws/branches, laws/crops, laws/grids
+part laws/networks, laws/parts, laws/building, laws/limits
+part laws/sizes, laws/positions, laws/spans, laws/reads, laws/tiles, laws/drops
+part laws/branches, laws/crops, laws/output_crops, laws/grids

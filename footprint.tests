@@ -69,9 +69,16 @@ test "a steady chain has the same geometry in either form" (seed: u64) {
   expect cyclic.measure()
     == Measurements { extent: stage.extent(), lookahead: stage.lookahead(), delay: stage.delay() }
 
-  (size, start) = (rng.below(200), rng.below(30))
-  (count, span) = (steady.output_size(size), Span(start, start + 3))
+  size = rng.below(200)
+  count = steady.output_size(size)
   expect cyclic.output_size(size) == count
-  expect cyclic.reads.reached(span, count) == steady.reached(steady.reads, span, count)
-  expect cyclic.reads.readers(span, count) == steady.readers(span, count)
+  for output in 0..count {
+    span = Span(output, min(output + 3, count))
+    expect cyclic.reads.reached(span, count) == steady.reached(steady.reads, span, size)
+  }
+
+  for input in 0..size {
+    span = Span(input, min(input + 3, size))
+    expect cyclic.reads.readers(span, count) == steady.readers(span, size)
+  }
 }

@@ -2,21 +2,14 @@
 
 part of footprint
 
-// Two networks are accepted side by side just if their outputs really line up.
-pub proof fn accepted_just_if_lined_up(a: Network, b: Network) {
+// Two networks are accepted side by side just if their outputs really line up. A trimming join
+// needs only their positions to.
+pub proof fn accepted_just_if_lined_up(a: Network, b: Network, kind: Join) {
   require a.is_built(), b.is_built()
-  claim a.stage.lines_up_with(b.stage) == (same_positions(a, b) and same_sizes(a, b))
+  claim a.stage.is_aligned_with(b.stage, kind)
+    == (same_positions(a, b) and (kind is :trimming or same_sizes(a, b)))
 
-  prove every output: Number {
-    a.stands_for(2 * output.value)
-        == 2 * output.value * a.stage.period() + a.stage.steady().origin_halves
-      and b.stands_for(2 * output.value)
-        == 2 * output.value * b.stage.period() + b.stage.steady().origin_halves
-  } by {
-    positions_agree(a, 2 * output.value)
-    positions_agree(b, 2 * output.value)  // The same goes for b.
-  }
-
+  positions_settle_the_line(a, b)
   prove every size: Number {
     a.outputs(size.value) == a.stage.outputs(size.value)
       and b.outputs(size.value) == b.stage.outputs(size.value)
@@ -25,91 +18,207 @@ pub proof fn accepted_just_if_lined_up(a: Network, b: Network) {
     sizes_agree(b, size.value)  // The same goes for b.
   }
 
-  if same_positions(a, b) and same_sizes(a, b) {
+  if a.stage.lags(b.stage, 0) {
+    prove every size: Number { same_size(a, b, size) } by {
+      lagging_counts(a.stage, b.stage, 0, size.value)
+    }
+  } else if a.stage.stride == b.stage.stride and same_sizes(a, b) {
+    prove every output: Number { a.stage.lags_at(b.stage, 0, output) } by {
+      size = telling_size(a.stage, b.stage, output.value)
+      prove same_size(a, b, Number { value: size })
+    }
+
+    unfold a.stage.lags(b.stage, 0)
+  }
+}
+
+proof fn positions_settle_the_line(a: Network, b: Network) {
+  require a.is_built(), b.is_built()
+  claim same_positions(a, b)
+    == (a.stage.stride == b.stage.stride and a.stage.origin() == b.stage.origin())
+
+  if same_positions(a, b) {
     // The first two outputs settle the origin and the stride.
-    prove same_position(a, b, Number { value: 0 }) and same_position(a, b, Number { value: 1 })
-
-    // If one needs less input than the other, it has just gained an output at this size.
-    least = min(a.stage.steady().needed, b.stage.steady().needed)
-    output = max(a.stage.min_input_size, b.stage.min_input_size) - least
-    size = least + output * a.stage.period()
-    prove same_size(a, b, Number { value: size })
-  }
-}
-
-// An obstacle rules out lining up, and no crop of either stage removes it.
-pub proof fn no_crop_removes_an_obstacle(a: Stage, b: Stage, crop: Crop) {
-  require obstacle_between(a, b) is not none
-  claim not a.lines_up_with(b)
-  claim if a.cropped(crop) returns cropped { obstacle_between(cropped, b) is not none }
-  claim if b.cropped(crop) returns cropped { obstacle_between(a, cropped) is not none }
-}
-
-// Any two grids line up once each is given its crops from the refusal.
-pub proof fn a_grid_refusal_has_crops_that_work(branches: [Grid], one: Size, other: Size) {
-  require one < branches.size, other < branches.size
-  claim if Grid.side_by_side(branches) fails GridMisaligned(refusal)
-      and branches[one].cropped(refusal.crops[one]) returns a
-      and branches[other].cropped(refusal.crops[other]) returns b {
-    a.lines_up_with(b, :exact)
-  }
-
-  if Grid.side_by_side(branches) fails GridMisaligned(refusal)
-      and branches[one].cropped(refusal.crops[one]) returns a
-      and branches[other].cropped(refusal.crops[other]) returns b {
-    prove every axis, stage in a.axes { stage.lines_up_with(b.axes[axis]) } by {
-      crops = refusal.crops.map(list => list[axis])
-      pair_is_aligned(crops, branches.map(branch => branch.axes[axis]), one, other)
+    prove stand_together(a, b, Number { value: 0 }) and stand_together(a, b, Number { value: 1 })
+    positions_are_compared(a, b, Number { value: 0 })
+    positions_are_compared(a, b, Number { value: 1 })
+    two_points_settle_a_line(a.stage, b.stage)
+  } else if a.stage.stride == b.stage.stride and a.stage.origin() == b.stage.origin() {
+    prove every output: Number { stand_together(a, b, output) } by {
+      positions_are_compared(a, b, output)
+      same_position(a.stage, b.stage, ratio(output.value, 1))
     }
   }
 }
 
-proof fn pair_is_aligned(crops: [Crop], branches: [Stage], one: Size, other: Size) {
-  require aligns(crops, branches), one < branches.size, other < branches.size
+proof fn positions_are_compared(a: Network, b: Network, output: Number) {
+  require a.is_built(), b.is_built()
+
+  spec at = ratio(output.value, 1)
+
+  claim stand_together(a, b, output) == a.stage.position(at).equals(b.stage.position(at))
+
+  positions_agree(a, at)
+  positions_agree(b, at)
+  equals_compare_alike(
+    a.stands_for(at),
+    b.stands_for(at),
+    a.stage.position(at),
+    b.stage.position(at),
+  )
+}
+
+proof fn two_points_settle_a_line(a: Stage, b: Stage) {
+  require a.position(ratio(0, 1)).equals(b.position(ratio(0, 1)))
+  require a.position(ratio(1, 1)).equals(b.position(ratio(1, 1)))
+  claim a.stride == b.stride and a.origin() == b.origin()
+
+  origin_is_output_zero(a)
+  origin_is_output_zero(b)
+  equals_compare_alike(
+    a.origin().ratio(),
+    b.origin().ratio(),
+    a.position(ratio(0, 1)),
+    b.position(ratio(0, 1)),
+  )
+  equal_fractions_are_the_same(a.origin(), b.origin())
+  unfold a.position(ratio(1, 1))
+  unfold b.position(ratio(1, 1))
+  sums_cancel(a.origin().ratio(), a.stride.ratio(), b.stride.ratio())
+  equal_fractions_are_the_same(a.stride, b.stride)
+}
+
+// A size at which two stages' counts differ, if they need different inputs for this output. It's
+// the size at which the first of them gains that output, moved on until it's long enough for both.
+spec fn telling_size(a: Stage, b: Stage, output: Int) -> Int {
+  require a.stride == b.stride
+  claim result >= a.min_input_size and result >= b.min_input_size
+  claim if a.needs(output) != b.needs(output) { a.fitted(result) != b.fitted(result) }
+
+  (ours, theirs) = (a.shifts(), b.shifts())
+  size = min(a.needs(output), b.needs(output)) + 1
+  rounds = max(max(a.min_input_size, b.min_input_size) - size, 0)
+  proof {
+    stride_is_the_periods(a)
+    stride_is_the_periods(b)
+    equality_chains(ours.stride(), a.stride.ratio(), theirs.stride())
+    multiply_both_sides(ours.inputs * theirs.outputs, theirs.inputs * ours.outputs, rounds)
+    scaling_keeps_order(1, ours.inputs * theirs.outputs, rounds)
+    fitted_repeats(a, size, rounds * theirs.outputs)
+    fitted_repeats(b, size, rounds * ours.outputs)
+    has_output(a, size, output)
+    has_output(b, size, output)
+  }
+
+  size + rounds * theirs.outputs * ours.inputs
+}
+
+// Between branches that don't enlarge, an obstacle rules out lining up, and no crop of either stage
+// removes it. laws/output_crops.stet has the law for those that do.
+pub proof fn no_crop_removes_an_obstacle(
+  a: Stage,
+  b: Stage,
+  kind: Join,
+  a_crop: Crop,
+  b_crop: Crop,
+) {
+  require not a.enlarges(),
+    not b.enlarges(),
+    obstacle_between(a.as_steady(), b.as_steady()) is not none
+  claim not b.is_aligned_with(a, kind)
+  claim if a.cropped(a_crop) returns first and b.cropped(b_crop) returns second {
+    obstacle_between(first.as_steady(), second.as_steady()) is not none
+      and not second.is_aligned_with(first, kind)
+  }
+
+  steady_alignment(b, a, kind)
+  if a.cropped(a_crop) returns first and b.cropped(b_crop) returns second {
+    crop_moves_the_ends(a, a_crop, first)
+    crop_moves_the_ends(b, b_crop, second)
+    steady_alignment(second, first, kind)
+  }
+}
+
+// Any two grids line up once each is given its crops from the refusal. This law and the next start
+// from `is_true_of`, which both of a grid's joins claim of their refusals.
+pub proof fn a_grid_refusal_has_crops_that_work(
+  refusal: GridMisaligned,
+  branches: [Grid],
+  kind: Join,
+  one: Size,
+  other: Size,
+) {
+  require refusal.is_true_of(branches, kind), one < branches.size, other < branches.size
+  claim if branches[one].cropped(refusal.crops[one]) returns a
+      and branches[other].cropped(refusal.crops[other]) returns b {
+    a.is_aligned_with(b, kind)
+  }
+
+  if branches[one].cropped(refusal.crops[one]) returns a
+      and branches[other].cropped(refusal.crops[other]) returns b {
+    prove every axis, stage in a.axes { stage.is_aligned_with(b.axes[axis], kind) } by {
+      crops = refusal.crops.map(list => list[axis])
+      pair_is_aligned(crops, branches.map(branch => branch.axes[axis]), kind, one, other)
+    }
+  }
+}
+
+proof fn pair_is_aligned(crops: [Crop], branches: [Stage], kind: Join, one: Size, other: Size) {
+  require aligns(crops, branches, kind), one < branches.size, other < branches.size
   claim if branches[one].cropped(crops[one]) returns a
       and branches[other].cropped(crops[other]) returns b {
-    a.lines_up_with(b)
+    a.is_aligned_with(b, kind)
   }
 }
 
-// If grids are refused without crops, then no crops line up the two that the refusal names.
-pub proof fn a_grid_refusal_omits_no_crops(branches: [Grid], crops: [Crop], other_crops: [Crop]) {
-  require branches.size > 0
-  claim if Grid.side_by_side(branches) fails GridUnalignable(refusal)
-      and branches[0].cropped(crops) returns a
+// If grids are refused without crops, then no crops line up the two that the refusal names. Where a
+// branch enlarges along the axis that it names, only crops of the outputs count.
+pub proof fn a_grid_refusal_omits_no_crops(
+  refusal: GridUnalignable,
+  branches: [Grid],
+  kind: Join,
+  crops: [Crop],
+  other_crops: [Crop],
+) {
+  require refusal.is_true_of(branches, kind)
+
+  spec axis = refusal.axis
+  spec enlarges = any_enlarges(branches.map(branch => branch.axes[axis]))
+
+  require axis < crops.size, axis < other_crops.size
+  require not enlarges or crops[axis].side is :output and other_crops[axis].side is :output
+
+  claim if branches[0].cropped(crops) returns a
       and branches[refusal.cause.branch].cropped(other_crops) returns b {
-    not a.lines_up_with(b, :exact)
+    not b.is_aligned_with(a, kind)
   }
 
-  if Grid.side_by_side(branches) fails GridUnalignable(refusal)
-      and branches[0].cropped(crops) returns a
+  (first, named) = (branches[0].axes[axis], branches[refusal.cause.branch].axes[axis])
+  if enlarges {
+    no_output_crops_remove_an_obstacle(
+      refusal.cause.obstacle,
+      first,
+      named,
+      kind,
+      crops[axis],
+      other_crops[axis],
+    )
+  } else {
+    no_crop_removes_an_obstacle(first, named, kind, crops[axis], other_crops[axis])
+  }
+
+  if branches[0].cropped(crops) returns a
       and branches[refusal.cause.branch].cropped(other_crops) returns b {
-    axis = refusal.axis
-    (first, named) = (branches[0].axes[axis], branches[refusal.cause.branch].axes[axis])
-    no_crop_removes_an_obstacle(first, named, crops[axis])  // The obstacle outlasts one crop,
-    no_crop_removes_an_obstacle(a.axes[axis], named, other_crops[axis])  // and then the other.
-    prove not a.axes[axis].lines_up_with(b.axes[axis])
+    prove not b.axes[axis].is_aligned_with(a.axes[axis], kind)
   }
 }
-
-// Each output stands for the position that the stage's origin and stride say.
-pub proof fn origin_is_right(network: Network, output: Count) {
-  require network.is_built()
-  claim network.stage.origin().halves() is some(origin)
-    and network.stands_for(2 * output) == origin + 2 * output * network.stage.period()
-
-  positions_agree(network, 2 * output)
-}
-
-// An integer of any size.
-spec data Number { value: Int }
 
 spec fn same_positions(a: Network, b: Network) -> Bool {
-  every output: Number { same_position(a, b, output) }
+  every output: Number { stand_together(a, b, output) }
 }
 
-spec fn same_position(a: Network, b: Network, output: Number) -> Bool {
-  a.stands_for(2 * output.value) == b.stands_for(2 * output.value)
+spec fn stand_together(a: Network, b: Network, output: Number) -> Bool {
+  a.stands_for(ratio(output.value, 1)).equals(b.stands_for(ratio(output.value, 1)))
 }
 
 spec fn same_sizes(a: Network, b: Network) -> Bool {
@@ -119,19 +228,4 @@ spec fn same_sizes(a: Network, b: Network) -> Bool {
 spec fn same_size(a: Network, b: Network, input_size: Number) -> Bool {
   (left, right) = (a.outputs(input_size.value), b.outputs(input_size.value))
   left == 0 or right == 0 or left == right
-}
-
-proof fn positions_agree(network: Network, halves: Int) {
-  require network.is_built()
-  claim network.stands_for(halves)
-    == halves * network.stage.period() + network.stage.steady().origin_halves
-
-  match network.wiring {
-    :window(_) | :crop(_, _) => {}
-    :series(first, second) => {
-      positions_agree(second, halves)
-      positions_agree(first, second.stands_for(halves))
-    }
-    :side_by_side(branches) => { positions_agree(branches[0], halves) }
-  }
 }

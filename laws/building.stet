@@ -43,7 +43,7 @@ spec fn Network.cropped(self, crop: Crop) -> Network fails TooLarge {
 
 spec fn Network.series(parts: [Network]) -> Network fails TooLarge {
   last = parts.last() else return Network.identity()
-  Network.series(parts[..parts.size - 1]).then(last)
+  if parts.size == 1 { last } else { Network.series(parts[..parts.size - 1]).then(last) }
 }
 
 // If the first few stages are too large in series, then so are they all.
@@ -56,7 +56,7 @@ proof fn series_needs_its_start(stages: [Stage], count: Int) {
 
 // If the next grid makes an axis too large, then that axis is too large in the whole series.
 proof fn grid_series_needs_each_step(grids: [Grid], next: Int, so_far: Grid) {
-  require 0 <= next < grids.size, so_far.is_series_of(grids[..next])
+  require 1 <= next < grids.size, so_far.is_series_of(grids[..next])
   claim every axis, stage in so_far.axes {
     if (every grid in grids { axis < grid.axes.size })
         and stage.then(grids[next].axes[axis]) fails {

@@ -3,59 +3,110 @@
 
 part of footprint
 
-// Unless the branches are within a few powers of two of the limit, their crops aren't TooLarge.
-pub proof fn ordinary_branches_take_their_crops(branches: [Network], crops: [Crop], index: Size) {
-  require index < branches.size, are_best(crops, branches.map(branch => branch.stage))
-  require every branch in branches { branch.is_built() and branch.bulk().width <= 1 << 50 }
+// Unless plain branches are within a few powers of two of the limit, their crops aren't TooLarge.
+pub proof fn ordinary_branches_take_their_crops(
+  branches: [Network],
+  kind: Join,
+  crops: [Crop],
+  index: Size,
+) {
+  require index < branches.size, are_best(crops, stages_of(branches), kind)
+  require every branch in branches {
+    branch.is_built() and branch.is_plain() and branch.bulk().width <= 1 << 50
+  }
+
   claim branches[index].stage.cropped(crops[index]) succeeds
 
   prove every branch in branches { branch.stage.is_modest() } by { network_fits(branch) }
 
-  least_crop_fits(crops[index], branches[index].stage, branches.map(branch => branch.stage))
+  least_crop_fits(crops[index], branches[index].stage, stages_of(branches), kind)
 }
 
-// Any other crops that line the branches up drop at least as much from each end of each branch.
+// If no branch enlarges, any other crops that line the branches up drop at least as much from each
+// end of each branch.
 pub proof fn no_smaller_crops_would_do(
   branches: [Stage],
+  kind: Join,
   crops: [Crop],
   others: [Crop],
   index: Size,
 ) {
-  require index < branches.size, are_best(crops, branches), aligns(others, branches)
+  require index < branches.size, not any_enlarges(branches)
+  require are_best(crops, branches, kind), aligns(others, branches, kind)
   require every at, branch in branches { branch.cropped(others[at]) succeeds }
 
-  spec stage = branches[index]
+  spec steady = branches[index].as_steady()
   spec crop = crops[index]
   spec other = others[index]
 
-  claim crop.before * crop.unit(stage) <= other.before * other.unit(stage)
-  claim crop.after * crop.unit(stage) <= other.after * other.unit(stage)
+  claim crop.before * crop.unit(steady) <= other.before * other.unit(steady)
+  claim crop.after * crop.unit(steady) <= other.after * other.unit(steady)
 
   if branches[index].cropped(others[index]) returns goal {
+    crop_moves_the_ends(branches[index], other, goal)
     prove every at, branch in branches {
-      branch.steady().origin_halves <= goal.steady().origin_halves
-        and branch.steady().trail_halves() <= goal.steady().trail_halves()
+      branch.as_steady().origin_halves <= goal.as_steady().origin_halves
+        and (kind is :trimming
+          or branch.as_steady().trail_halves() <= goal.as_steady().trail_halves())
     } by {
       // Cropping only moves a branch's ends inward, and it ends up where `goal` is.
-      pair_is_aligned(others, branches, at, index)
-      crop_moves_the_ends(branch, others[at])
+      pair_is_aligned(others, branches, kind, at, index)
+      if branch.cropped(others[at]) returns cropped {
+        crop_moves_the_ends(branch, others[at], cropped)
+        steady_alignment(cropped, goal, kind)
+      }
     }
   }
 }
 
-proof fn crop_moves_the_ends(stage: Stage, crop: Crop) {
-  claim if stage.cropped(crop) returns cropped {
-    cropped.steady().origin_halves
-        == stage.steady().origin_halves + 2 * crop.before * crop.unit(stage)
-      and cropped.steady().trail_halves()
-        == stage.steady().trail_halves() + 2 * crop.after * crop.unit(stage)
+proof fn crop_moves_the_ends(stage: Stage, crop: Crop, cropped: Stage) {
+  require not stage.enlarges(), stage.cropped(crop) returns made and made == cropped
+
+  spec before = stage.as_steady()
+  spec after = cropped.as_steady()
+
+  claim not cropped.enlarges() and after.stride == before.stride
+  claim after.origin_halves == crop.origin_after(before)
+    and after.trail_halves() == crop.trail_after(before)
+}
+
+proof fn same_ends_align(
+  crops: [Crop],
+  branches: [Stage],
+  kind: Join,
+  stride: Int,
+  origin: Int,
+  trail: Int,
+) {
+  require crops.size == branches.size, not any_enlarges(branches)
+  require every index, branch in branches {
+    steady = branch.as_steady()
+    steady.stride == stride
+      and crops[index].origin_after(steady) == origin
+      and (kind is :trimming or crops[index].trail_after(steady) == trail)
+  }
+
+  claim aligns(crops, branches, kind)
+
+  prove every i, one in branches {
+    every j, other in branches {
+      if one.cropped(crops[i]) returns a and other.cropped(crops[j]) returns b {
+        a.is_aligned_with(b, kind)
+      }
+    }
+  } by {
+    if one.cropped(crops[i]) returns a and other.cropped(crops[j]) returns b {
+      crop_moves_the_ends(one, crops[i], a)
+      crop_moves_the_ends(other, crops[j], b)
+      steady_alignment(a, b, kind)
+    }
   }
 }
 
 spec fn Stage.is_modest(self) -> Bool { @fits(Bulk { stride: @period(), width: 1 << 50 }) }
 
-proof fn least_crop_fits(crop: Crop, branch: Stage, branches: [Stage]) {
-  require crop.is_least(branch, branches), branch.is_modest()
-  require every other in branches { other.is_modest() }
+proof fn least_crop_fits(crop: Crop, branch: Stage, branches: [Stage], kind: Join) {
+  require crop.is_least(branch.as_steady(), branches, kind), kind is :exact or crop.after == 0
+  require branch.is_modest(), every other in branches { other.is_modest() }
   claim branch.cropped(crop) succeeds
 }

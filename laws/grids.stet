@@ -91,7 +91,7 @@ proof fn split_one_more(
     (earlier, along) = (owner(axes[..axis], point), point[axis] / tiling.tile_size)
 
     // Along this axis, just the tile numbered `along` writes the point.
-    tiles_cover_once(tiling.stage, tiling.input_size, tiling.tile_size, point[axis])
+    tiles_cover_once(tiling, point[axis])
     prove owner(axes[..axis + 1], point) == earlier * tiling.count() + along
     prove writes([part] + parts, point[axis..])
       == (part.output.has(point[axis]) and writes(parts, point[axis + 1..]))

@@ -174,7 +174,7 @@ proof fn stride_is_the_periods(stage: Stage) {
 
 // Whether a join makes this stage of those branches.
 spec fn Stage.is_join_of(self, branches: [Stage], kind: Join) -> Bool {
-  @joins(branches, kind) and every branch in branches { branch.lines_up_with(branches[0], kind) }
+  @joins(branches, kind) and are_aligned(branches, kind)
 }
 
 proof fn join_encloses(whole: Stage, branches: [Stage], kind: Join, index: Size, probe: Probe) {
@@ -250,4 +250,52 @@ proof fn join_positions(whole: Stage, branches: [Stage], kind: Join, index: Size
     equality_chains(whole.stride.ratio(), branches[0].shifts().stride(), branches[0].stride.ratio())
     equal_fractions_are_the_same(whole.stride, branches[0].stride)
   }
+}
+
+// An integer of any size.
+spec data Number { value: Int }
+
+proof fn lagging_needs(a: Stage, b: Stage, surplus: Int, output: Int) {
+  require a.lags(b, surplus)
+  claim a.needs(output + surplus) == b.needs(output)
+
+  unfold a.lags(b, surplus)
+  prove a.lags_at(b, surplus, Number { value: output })
+}
+
+// A look at the first few outputs settles whether one stage lags another.
+proof fn lags_are_found(a: Stage, b: Stage, surplus: Int) {
+  spec ours = a.cyclic().last_needed
+  spec theirs = b.cyclic().last_needed
+
+  claim a.lags(b, surplus) == ours.starts_behind(theirs, surplus)
+
+  if a.lags(b, surplus) {
+    prove every output in 0..ours.period.outputs + theirs.period.outputs {
+      ours.height(output + surplus) == theirs.height(output)
+    } by {
+      lagging_needs(a, b, surplus, output)
+      same_needs(a.cyclic(), a, output + surplus)
+      same_needs(b.cyclic(), b, output)
+    }
+  } else if ours.starts_behind(theirs, surplus) {
+    prove every output: Number { a.lags_at(b, surplus, output) } by {
+      trails_forever(ours, theirs, surplus, output.value)
+      same_needs(a.cyclic(), a, output.value + surplus)
+      same_needs(b.cyclic(), b, output.value)
+    }
+
+    unfold a.lags(b, surplus)
+  }
+}
+
+proof fn steady_alignment(a: Stage, b: Stage, kind: Join) {
+  claim if a.geometry is :steady(ours) and b.geometry is :steady(theirs) {
+    a.is_aligned_with(b, kind)
+      == (ours.stride == theirs.stride
+        and ours.origin_halves == theirs.origin_halves
+        and (kind is :trimming or ours.needed == theirs.needed))
+  }
+
+  if a.lags(b, 0) { lagging_needs(a, b, 0, 0) } else { unfold a.lags(b, 0) }
 }

@@ -1,9 +1,9 @@
-// Stages of an ordinary size are built. Without this, the other laws would hold of a package that
-// refused every stage as TooLarge.
+// Plain stages of an ordinary size are built. Without this, the other laws would hold of a package
+// that refused every stage as TooLarge.
 
 part of footprint
 
-// A network's size, worked out from the descriptions of its windows and crops alone.
+// A plain network's size, worked out from the descriptions of its windows and crops alone.
 spec data Bulk {
   // The product of the strides.
   stride: Int,
@@ -19,7 +19,8 @@ pub proof fn ordinary_windows_are_built(window: Window) {
 }
 
 pub proof fn ordinary_pairs_are_built(first: Network, second: Network) {
-  require first.is_built(), second.is_built(), first.bulk().then(second.bulk()).is_ordinary()
+  require first.is_built(), first.is_plain(), second.is_built(), second.is_plain()
+  require first.bulk().then(second.bulk()).is_ordinary()
   claim first.stage.then(second.stage) succeeds
 
   network_fits(first)
@@ -28,7 +29,7 @@ pub proof fn ordinary_pairs_are_built(first: Network, second: Network) {
 }
 
 pub proof fn ordinary_series_are_built(parts: [Network]) {
-  require every part in parts { part.is_built() }
+  require every part in parts { part.is_built() and part.is_plain() }
   require series_bulk(parts).is_ordinary()
   claim Stage.series(parts.map(part => part.stage)) succeeds
 
@@ -36,7 +37,7 @@ pub proof fn ordinary_series_are_built(parts: [Network]) {
 }
 
 pub proof fn ordinary_crops_are_built(network: Network, crop: Crop) {
-  require network.is_built(), network.bulk().cropped(crop).is_ordinary()
+  require network.is_built(), network.is_plain(), network.bulk().cropped(crop).is_ordinary()
   claim network.stage.cropped(crop) succeeds
 
   network_fits(network)
@@ -50,7 +51,8 @@ spec fn Network.bulk(self) -> Bulk {
     :window(window) => window.bulk()
     :crop(before, after) => Bulk { stride: 1, width: before + after }
     :series(first, second) => first.bulk().then(second.bulk())
-    :side_by_side(branches) => Bulk {
+    :enlarge(_) => Bulk { stride: 1, width: 0 }
+    :join(_, branches) => Bulk {
       stride: if branches.size > 0 { branches[0].bulk().stride } else { 1 },
       width: largest(branches.map(branch => branch.bulk().width)),
     }
@@ -88,14 +90,16 @@ spec fn series_bulk(parts: [Network]) -> Bulk {
 }
 
 // Whether the stage has this stride, and its distances are in proportion to this width.
-spec fn Stage.fits(self, bulk: Bulk) -> Bool {
+spec fn Stage.fits(self, bulk: Bulk) -> Bool { @is_plain() and @as_steady().fits(bulk) }
+
+spec fn Steady.fits(self, bulk: Bulk) -> Bool {
   most = 2 * bulk.width
-  @period() == bulk.stride
+  @stride == bulk.stride
     and @min_input_size - 1 <= most
-    and -bulk.width <= @steady().needed - 1 <= bulk.width
-    and -most <= @steady().origin_halves <= most
-    and @steady().reads.fits(bulk.width, @steady().needed)
-    and @steady().context.fits(bulk.width, @steady().needed)
+    and -bulk.width <= @needed - 1 <= bulk.width
+    and -most <= @origin_halves <= most
+    and @reads.fits(bulk.width, @needed)
+    and @context.fits(bulk.width, @needed)
 }
 
 // Whether the taps are within this width of their base, and the copies within it of their edge.
@@ -109,40 +113,31 @@ spec fn Reach.fits(self, width: Int, needed: Int) -> Bool {
 }
 
 proof fn network_fits(network: Network) {
-  require network.is_built()
+  require network.is_built(), network.is_plain()
   claim network.stage.fits(network.bulk())
 
   match network.wiring {
     :window(window) => window_fits(window)
-    :crop(_, _) => {}
+    :enlarge(_) => {}
+    :crop(before, after) => crop_geometry(before, after, network.stage)
     :series(first, second) => {
       network_fits(first)
       network_fits(second)
       pair_fits(first.stage, first.bulk(), second.stage, second.bulk())
     }
-    :side_by_side(branches) => {
+    :join(_, branches) => {
       prove every branch in branches { branch.stage.fits(branch.bulk()) } by {
         network_fits(branch)
       }
 
       prove every branch in branches { branch.bulk().width <= network.bulk().width }
-      branches_are_joined(network, branches)
+      plain_parts_are_joined(network, branches)
 
       // Each of the whole's distances is that of some branch.
-      (width, needed) = (network.bulk().width, network.stage.steady().needed)
-      stages = branches.map(branch => branch.stage)
-      widest_fits(
-        network.stage.steady().reads,
-        stages.map(stage => stage.steady().reads),
-        width,
-        needed,
-      )
-      widest_fits(
-        network.stage.steady().context,
-        stages.map(stage => stage.steady().context),
-        width,
-        needed,
-      )
+      (whole, width) = (network.stage.as_steady(), network.bulk().width)
+      parts = stages_of(branches).map(stage => stage.as_steady())
+      widest_fits(whole.reads, parts.map(part => part.reads), width, whole.needed)
+      widest_fits(whole.context, parts.map(part => part.context), width, whole.needed)
     }
   }
 }
@@ -162,39 +157,23 @@ proof fn pair_fits(first: Stage, first_bulk: Bulk, second: Stage, second_bulk: B
   claim if first.then(second) returns whole { whole.fits(first_bulk.then(second_bulk)) }
   claim if first_bulk.then(second_bulk).is_ordinary() { first.then(second) succeeds }
 
-  (stride, needed) = (first.period(), first.steady().needed)
+  steady_pair_fits(first.as_steady(), first_bulk, second.as_steady(), second_bulk)
+}
+
+proof fn steady_pair_fits(first: Steady, first_bulk: Bulk, second: Steady, second_bulk: Bulk) {
+  require first.fits(first_bulk), second.fits(second_bulk)
+  claim if first.then(second) returns whole { whole.fits(first_bulk.then(second_bulk)) }
+  claim if first_bulk.then(second_bulk).is_ordinary() { first.then(second) succeeds }
+
+  (stride, needed) = (first.stride, first.needed)
   (width, next_width) = (first_bulk.width, second_bulk.width)
-  scaling_keeps_order(second.steady().needed - 1, next_width, stride)
-  scaling_keeps_order(-next_width, second.steady().needed - 1, stride)
-  reaches_fit(
-    first.steady().reads,
-    needed,
-    width,
-    stride,
-    second.steady().reads,
-    second.steady().needed,
-    next_width,
-  )
-  reaches_fit(
-    first.steady().context,
-    needed,
-    width,
-    stride,
-    second.steady().reads,
-    second.steady().needed,
-    next_width,
-  )
+  scaling_keeps_order(second.needed - 1, next_width, stride)
+  scaling_keeps_order(-next_width, second.needed - 1, stride)
+  reaches_fit(first.reads, needed, width, stride, second.reads, second.needed, next_width)
+  reaches_fit(first.context, needed, width, stride, second.reads, second.needed, next_width)
   if needed > -max_size {
     exists = Reach.between(0, needed - 1)
-    reaches_fit(
-      exists,
-      needed,
-      width,
-      stride,
-      second.steady().context,
-      second.steady().needed,
-      next_width,
-    )
+    reaches_fit(exists, needed, width, stride, second.context, second.needed, next_width)
   }
 }
 
@@ -223,8 +202,8 @@ proof fn crop_fits(stage: Stage, bulk: Bulk, crop: Crop) {
   require stage.fits(bulk), bulk.cropped(crop).is_ordinary()
   claim stage.cropped(crop) succeeds
 
-  if cropping(crop.before, crop.after) returns geometry {
-    alone = geometry.stage()
+  if cropping(crop.before, crop.after) returns steady {
+    alone = steady.stage()
     alone_bulk = Bulk { stride: 1, width: crop.before + crop.after }
     pair_fits(alone, alone_bulk, stage, bulk)  // The crop is of the input,
     pair_fits(stage, bulk, alone, alone_bulk)  // or of the output.
@@ -232,7 +211,7 @@ proof fn crop_fits(stage: Stage, bulk: Bulk, crop: Crop) {
 }
 
 proof fn series_fits(parts: [Network]) {
-  require every part in parts { part.is_built() }
+  require every part in parts { part.is_built() and part.is_plain() }
   require series_bulk(parts).is_ordinary()
   claim in_series(parts.map(part => part.stage)) returns whole and whole.fits(series_bulk(parts))
 

@@ -45,6 +45,35 @@ proof fn equality_chains(a: Ratio, b: Ratio, c: Ratio) {
   scaling_keeps_order(a.numerator * c.denominator, c.numerator * a.denominator, b.denominator)
 }
 
+proof fn equals_compare_alike(a: Ratio, b: Ratio, same_a: Ratio, same_b: Ratio) {
+  require a.equals(same_a), b.equals(same_b)
+  claim a.equals(b) == same_a.equals(same_b)
+
+  if a.equals(b) {
+    equality_chains(same_a, a, b)
+    equality_chains(same_a, b, same_b)
+  } else if same_a.equals(same_b) {
+    equality_chains(a, same_a, same_b)
+    equality_chains(a, same_b, b)
+  }
+}
+
+proof fn scaled_is_equal(a: Ratio, b: Ratio, scale: Int) {
+  require b.numerator == a.numerator * scale, b.denominator == a.denominator * scale
+  claim a.equals(b)
+}
+
+proof fn sums_cancel(common: Ratio, a: Ratio, b: Ratio) {
+  require common.plus(a).equals(common.plus(b))
+  claim a.equals(b)
+
+  scaling_keeps_order(
+    a.numerator * b.denominator,
+    b.numerator * a.denominator,
+    common.denominator * common.denominator,
+  )
+}
+
 proof fn order_chains(a: Ratio, b: Ratio, c: Ratio) {
   require a.is_at_most(b), b.is_at_most(c)
   claim a.is_at_most(c)

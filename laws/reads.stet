@@ -11,14 +11,120 @@ pub proof fn lookahead_and_delay_are_enough(
   route: Route,
 ) {
   require network.is_built(), output < network.outputs(input_size)
+
+  spec stage = network.stage
+  spec at = ratio(output, 1)
+
   claim if network.source(input_size, output, route) is some(input) {
-    input <= output * network.stage.period() + network.stage.steady().lookahead()
-      and network.stage.delay().halves() is some(delay)
-      and 2 * input <= network.stands_for(2 * output) + delay
+    ratio(input, 1).is_at_most(stage.stride.ratio().times(at).plus(stage.lookahead().ratio()))
+      and ratio(input, 1).is_at_most(network.stands_for(at).plus(stage.delay().ratio()))
   }
 
   source_is_read(network, input_size, output, route)
-  positions_agree(network, 2 * output)
+  if network.source(input_size, output, route) is some(input) {
+    newest = ratio(stage.highest(:reads, output), 1)
+    lookahead_covers(stage, output)
+    delay_reaches_the_lookahead(network, at)
+    order_chains(ratio(input, 1), newest, stage.furthest_ahead(at))
+    order_chains(
+      ratio(input, 1),
+      stage.furthest_ahead(at),
+      network.stands_for(at).plus(stage.delay().ratio()),
+    )
+  }
+}
+
+spec fn Stage.furthest_ahead(self, at: Ratio) -> Ratio {
+  @stride.ratio().times(at).plus(@lookahead().ratio())
+}
+
+proof fn lookahead_covers(stage: Stage, output: Count) {
+  spec newest = ratio(stage.highest(:reads, output), 1)
+
+  claim newest.is_at_most(stage.furthest_ahead(ratio(output, 1)))
+
+  if stage.geometry is :cyclic(cyclic, measured) {
+    (at, lookahead) = (ratio(output, 1), measured.lookahead.ratio())
+    measurements_cover(cyclic, measured, output, output)
+    ahead_is_added(newest.numerator, output, cyclic.period(), lookahead)
+    equal_lines(lookahead, cyclic.period().stride(), at, lookahead, stage.stride.ratio(), at)
+    order_chains(
+      newest,
+      lookahead.plus(cyclic.period().stride().times(at)),
+      stage.furthest_ahead(at),
+    )
+  }
+}
+
+proof fn ahead_is_added(newest: Int, output: Int, period: Period, lookahead: Ratio) {
+  require ratio(newest * period.outputs - output * period.inputs, period.outputs)
+    .is_at_most(lookahead)
+  claim ratio(newest, 1).is_at_most(lookahead.plus(period.stride().times(ratio(output, 1))))
+}
+
+// What was measured in the first period holds in all the later ones.
+proof fn measurements_cover(cyclic: Cyclic, measured: Measurements, output: Count, last: Int) {
+  require measured.cover(cyclic), output <= last
+  claim cyclic.reads.highest(output) - cyclic.reads.lowest(output, last) < measured.extent
+  claim cyclic.ahead_of(output).is_at_most(measured.lookahead.ratio())
+
+  (period, reads) = (cyclic.period(), cyclic.reads)
+  (periods, phase) = (output / period.outputs, output % period.outputs)
+  height_repeats(reads.first, phase, periods)
+  height_repeats(reads.last, phase, periods)
+  height_repeats(reads.first_at_end, phase, periods)
+  height_repeats(reads.first_ever, phase, periods)
+  height_repeats(reads.last_ever, phase, periods)
+  height_rises(reads.first_at_end, output, last)
+  unfold measured.cover(cyclic)
+  scaling_keeps_order(
+    reads.highest(output),
+    reads.highest(phase) + periods * period.inputs,
+    period.outputs,
+  )
+  multiply_both_sides(output, phase + periods * period.outputs, period.inputs)
+  prove cyclic.ahead_of(output).numerator <= cyclic.ahead_of(phase).numerator
+  scaling_keeps_order(
+    cyclic.ahead_of(output).numerator,
+    cyclic.ahead_of(phase).numerator,
+    measured.lookahead.denominator,
+  )
+}
+
+proof fn delay_reaches_the_lookahead(network: Network, at: Ratio) {
+  require network.is_built()
+
+  spec stage = network.stage
+  spec delayed = network.stands_for(at).plus(stage.delay().ratio())
+
+  claim delayed.equals(stage.furthest_ahead(at))
+
+  (origin, lookahead) = (stage.origin().ratio(), stage.lookahead().ratio())
+  positions_agree(network, at)
+  delay_is_the_difference(stage)
+  equal_parts(
+    network.stands_for(at),
+    stage.delay().ratio(),
+    stage.position(at),
+    lookahead.minus(origin),
+  )
+  origins_cancel(origin, stage.stride.ratio().times(at), lookahead)
+  unfold stage.position(at)
+  equality_chains(
+    delayed,
+    stage.position(at).plus(lookahead.minus(origin)),
+    stage.furthest_ahead(at),
+  )
+}
+
+proof fn delay_is_the_difference(stage: Stage) {
+  claim stage.delay().ratio().equals(stage.lookahead().ratio().minus(stage.origin().ratio()))
+
+  if stage.geometry is :cyclic(cyclic, measured) { unfold measured.cover(cyclic) }
+}
+
+proof fn origins_cancel(origin: Ratio, base: Ratio, lookahead: Ratio) {
+  claim origin.plus(base).plus(lookahead.minus(origin)).equals(base.plus(lookahead))
 }
 
 // Any two inputs that one output reads fit in the extent.
@@ -37,20 +143,34 @@ pub proof fn extent_is_enough(
 
   source_is_read(network, input_size, output, route)
   source_is_read(network, input_size, output, other_route)  // The same goes for the other.
+  sizes_agree(network, input_size)
+  extent_covers(network.stage, output, network.outputs(input_size) - 1)
 }
 
-// An output that's clear of the edges really reads as far as the three numbers say, and really
-// reads both ends of its span.
+proof fn extent_covers(stage: Stage, output: Count, last: Int) {
+  require output <= last
+  claim stage.highest(:reads, output) - stage.lowest(:reads, output, last) < stage.extent()
+
+  match stage.geometry {
+    :steady(steady) => scaling_keeps_order(output, last, steady.stride)
+    :cyclic(cyclic, measured) => measurements_cover(cyclic, measured, output, last)
+  }
+}
+
+// In a plain network, an output that's clear of the edges really reads as far as the three numbers
+// say, and really reads both ends of its span.
 pub proof fn measurements_are_exact(network: Network, input_size: Size, output: Count) {
-  require network.is_built(), network.copies_stay_near(), network.is_clear(input_size, output)
+  require network.is_built(), network.is_plain(), network.copies_stay_near()
+  require network.is_clear(input_size, output)
 
   spec stage = network.stage
-  spec newest = output * stage.period() + stage.steady().lookahead()
+  spec newest = output * stage.stride.numerator + stage.lookahead().numerator
   spec oldest = newest - stage.extent() + 1
 
   claim output < network.outputs(input_size)
   claim network.reads(input_size, output, oldest) and network.reads(input_size, output, newest)
-  claim stage.delay().halves() == 2 * newest - network.stands_for(2 * output)
+  claim stage.stride.denominator == 1 and stage.lookahead().denominator == 1
+  claim network.stands_for(ratio(output, 1)).plus(stage.delay().ratio()).equals(ratio(newest, 1))
   claim stage.input_span(input_size, Span(output, output + 1)) returns span
     and span.start == oldest
     and span.end == newest + 1
@@ -59,14 +179,14 @@ pub proof fn measurements_are_exact(network: Network, input_size: Size, output: 
   near_copies_add_nothing(network)
   end_is_read(network, input_size, output, :oldest)
   end_is_read(network, input_size, output, :newest)
-  positions_agree(network, 2 * output)
+  delay_reaches_the_lookahead(network, ratio(output, 1))
   sizes_agree(network, input_size)
 }
 
-// Whatever the padding holds, outputs really read both ends of their span if they and the next one
-// are clear of the edges.
+// Whatever the padding holds, a plain network's outputs really read both ends of their span if they
+// and the next one are clear of the edges.
 pub proof fn inner_spans_are_exact(network: Network, input_size: Size, outputs: Span) {
-  require network.is_built(), not outputs.is_empty()
+  require network.is_built(), network.is_plain(), not outputs.is_empty()
   require network.is_clear(input_size, outputs.start), network.is_clear(input_size, outputs.end)
 
   claim outputs.end <= network.outputs(input_size)
@@ -88,8 +208,8 @@ proof fn inner_span_is_its_taps(stage: Stage, bulk: Bulk, input_size: Size, outp
   claim stage.has_context(input_size, outputs.start)
     and stage.has_context(input_size, outputs.end - 1)
   claim stage.input_span(input_size, outputs) returns span
-    and span.start == outputs.start * stage.period() + stage.steady().reads.first
-    and span.end == (outputs.end - 1) * stage.period() + stage.steady().reads.last + 1
+    and span.start == outputs.start * stage.period() + stage.as_steady().reads.first
+    and span.end == (outputs.end - 1) * stage.period() + stage.as_steady().reads.last + 1
 }
 
 // Whether all of the network's padding copies only from within the windows that read it.
@@ -98,7 +218,8 @@ spec fn Network.copies_stay_near(self) -> Bool {
     :window(window) => window.copies_stay_near()
     :crop(_, _) => true
     :series(first, second) => first.copies_stay_near() and second.copies_stay_near()
-    :side_by_side(branches) => every branch in branches { branch.copies_stay_near() }
+    :enlarge(_) => true
+    :join(_, branches) => every branch in branches { branch.copies_stay_near() }
   }
 }
 
@@ -113,17 +234,21 @@ spec fn Window.copies_stay_near(self) -> Bool {
 }
 
 proof fn near_copies_add_nothing(network: Network) {
-  require network.is_built(), network.copies_stay_near()
-  claim network.stage.steady().reads.stays_on_its_taps()
+  require network.is_built(), network.is_plain(), network.copies_stay_near()
+  claim network.stage.as_steady().reads.stays_on_its_taps()
 
   match network.wiring {
-    :window(_) | :crop(_, _) => {}
+    :window(_) => {}
+    :crop(before, after) => crop_geometry(before, after, network.stage)
     :series(first, second) => {
+      plain_parts_are_in_series(network, first, second)
       near_copies_add_nothing(first)
       near_copies_add_nothing(second)
     }
-    :side_by_side(branches) => {
-      prove every branch in branches { branch.stage.steady().reads.stays_on_its_taps() } by {
+    :enlarge(_) => {}
+    :join(_, branches) => {
+      plain_parts_are_joined(network, branches)
+      prove every branch in branches { branch.stage.as_steady().reads.stays_on_its_taps() } by {
         near_copies_add_nothing(branch)
       }
     }
@@ -145,13 +270,14 @@ spec fn Network.reads(self, input_size: Int, output: Int, input: Int) -> Bool {
 }
 
 spec fn Stage.has_context(self, input_size: Int, output: Int) -> Bool {
-  input_size >= @min_input_size
-    and output * @period() + @steady().context.first >= 0
-    and output * @period() + @steady().context.last < input_size
+  not @enlarges()
+    and input_size >= @min_input_size
+    and output * @period() + @as_steady().context.first >= 0
+    and output * @period() + @as_steady().context.last < input_size
 }
 
 spec fn Stage.offset_of(self, end: End) -> Int {
-  if end is :oldest { @steady().reads.first } else { @steady().reads.last }
+  if end is :oldest { @as_steady().reads.first } else { @as_steady().reads.last }
 }
 
 // The route that takes the first tap of every window, or the last, by the branch that goes
@@ -161,7 +287,8 @@ spec fn Network.route_to(self, end: End) -> Route {
     :window(window) => :tap(if end is :oldest { 0 } else { window.size - 1 })
     :crop(_, _) => :tap(0)
     :series(first, second) => :series(first.route_to(end), second.route_to(end))
-    :side_by_side(branches) => {
+    :enlarge(_) => :tap(0)
+    :join(_, branches) => {
       index = furthest(branches, @stage, end) else return :tap(0)
       :branch(index, branches[index].route_to(end))
     }
@@ -173,23 +300,26 @@ spec fn furthest(branches: [Network], whole: Stage, end: End) -> Int? {
 }
 
 proof fn end_is_read(network: Network, input_size: Int, output: Int, end: End) {
-  require network.is_built(), network.stage.has_context(input_size, output)
+  require network.is_built(), network.is_plain(), network.stage.has_context(input_size, output)
   claim network.source(input_size, output, network.route_to(end)) is some(input)
     and input == output * network.stage.period() + network.stage.offset_of(end)
 
   match network.wiring {
     :window(window) => end_tap_is_read(window, network.stage, input_size, output, end)
-    :crop(_, _) => {}
+    :crop(before, after) => crop_geometry(before, after, network.stage)
     :series(first, second) => {
       middle = output * second.stage.period() + second.stage.offset_of(end)
+      plain_parts_are_in_series(network, first, second)
       sizes_agree(first, input_size)
       parts_have_context(first.stage, second.stage, network.stage, input_size, output, end)
       end_is_read(second, first.outputs(input_size), output, end)
       end_is_read(first, input_size, middle, end)
     }
-    :side_by_side(branches) => {
-      branches_are_joined(network, branches)
+    :enlarge(_) => {}
+    :join(_, branches) => {
+      plain_parts_are_joined(network, branches)
       if furthest(branches, network.stage, end) is some(index) {
+        stage_is_plain(branches[index])
         end_is_read(branches[index], input_size, output, end)
       }
     }
@@ -212,7 +342,7 @@ proof fn parts_have_context(
   output: Int,
   end: End,
 ) {
-  require first.then(second) returns made and made == whole
+  require first.is_plain(), second.is_plain(), whole.is_series_of(first, second)
   require whole.has_context(input_size, output)
 
   spec middle = output * second.period() + second.offset_of(end)
@@ -222,5 +352,10 @@ proof fn parts_have_context(
   claim middle * first.period() + first.offset_of(end)
     == output * whole.period() + whole.offset_of(end)
 
-  has_output(first, input_size, output * second.period() + second.steady().context.last)
+  series_geometry(first, second, whole)
+  (base, context) = (output * second.period(), second.as_steady().context)
+  multiply_both_sides(whole.period(), second.period() * first.period(), output)
+  scaling_keeps_order(base + context.first, 0, first.period())
+  has_output(first, input_size, second.min_input_size - 1)
+  has_output(first, input_size, output * second.period() + second.as_steady().context.last)
 }

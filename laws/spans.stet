@@ -11,7 +11,7 @@ pub proof fn spans_miss_nothing(
   route: Route,
   span: Span,
 ) {
-  require network.is_built(), output < network.outputs(input_size)
+  require network.is_built(), output < network.outputs(input_size) < 1 << 63
   claim if network.source(input_size, output, route) is some(input)
       and span.has(output)
       and span.end <= network.outputs(input_size) {
@@ -24,31 +24,34 @@ pub proof fn spans_miss_nothing(
     network.stage.output_span(input_size, span).has(output)
   }
 
+  sizes_agree(network, input_size)
   source_is_read(network, input_size, output, route)
   if network.source(input_size, output, route) is some(input) {
     spans_have_reads(network.stage, input_size, output, input, span)
   }
 }
 
-// A span runs from the first output's extent to the last one's. laws/reads.stet says when those are
-// really read.
+// A span runs from the first output's extent to the last one's, if the stage doesn't enlarge.
+// laws/reads.stet says when those are really read.
 pub proof fn input_spans_stop_at_the_extent(
   stage: Stage,
   input_size: Size,
   outputs: Span,
   input: Int,
 ) {
-  require outputs.end <= stage.output_size(input_size)
+  require not stage.enlarges(), outputs.end <= stage.outputs(input_size)
   claim if stage.input_span(input_size, outputs).has(input) {
     outputs.start < outputs.end
-      and input > outputs.start * stage.period() + stage.steady().lookahead() - stage.extent()
-      and input <= (outputs.end - 1) * stage.period() + stage.steady().lookahead()
+      and stage.stride.whole() is some(stride)
+      and stage.lookahead().whole() is some(lookahead)
+      and input > outputs.start * stride + lookahead - stage.extent()
+      and input <= (outputs.end - 1) * stride + lookahead
   }
 }
 
-// An output is only reported as affected if its own span has one of the inputs.
+// An output is only reported as affected if its own span has one of the inputs, likewise.
 pub proof fn output_spans_add_nothing(stage: Stage, input_size: Size, inputs: Span, output: Count) {
-  require inputs.end <= input_size
+  require not stage.enlarges(), inputs.end <= input_size
   claim if stage.output_span(input_size, inputs).has(output) {
     stage.input_span(input_size, Span(output, output + 1)) returns behind
       and max(behind.start, inputs.start) < min(behind.end, inputs.end)
@@ -56,24 +59,32 @@ pub proof fn output_spans_add_nothing(stage: Stage, input_size: Size, inputs: Sp
 }
 
 spec fn Stage.may_read(self, input_size: Int, output: Int, input: Int) -> Bool {
-  base = output * @period()
-  @steady().reads.lowest(base, @base_of_last(input_size)) <= input <= @steady().reads.highest(base)
+  @lowest(:reads, output, @outputs(input_size) - 1) <= input <= @highest(:reads, output)
 }
 
-// These three are `last_base`, `oldest` and `newest` for an input of any size, since one partway
-// through a chain has no limit.
-spec fn Stage.base_of_last(self, input_size: Int) -> Int { (@outputs(input_size) - 1) * @period() }
-
 proof fn spans_have_reads(stage: Stage, input_size: Size, output: Count, input: Count, span: Span) {
-  require output < stage.output_size(input_size),
+  require output < stage.outputs(input_size) < 1 << 63,
     input < input_size,
     stage.may_read(input_size, output, input)
-  claim if span.has(output) and span.end <= stage.output_size(input_size) {
+  claim if span.has(output) and span.end <= stage.outputs(input_size) {
     stage.input_span(input_size, span).has(input)
   }
 
   claim if span.has(input) and span.end <= input_size {
     stage.output_span(input_size, span).has(output)
+  }
+
+  last = stage.outputs(input_size) - 1
+  if span.has(output) {
+    reach_rises(stage, :reads, span.start, output, last, last)
+    reach_rises(stage, :reads, output, span.end - 1, last, last)
+  }
+
+  if stage.geometry is :cyclic(cyclic, _) {
+    is_counted(cyclic.reads.last, span.start, output)
+    is_counted(cyclic.reads.last_ever, span.start, output)
+    is_counted(cyclic.reads.first, span.end, output)
+    is_counted(cyclic.reads.first_ever, span.end, output)
   }
 }
 
@@ -83,13 +94,21 @@ proof fn source_is_read(network: Network, input_size: Int, output: Int, route: R
     0 <= input < input_size and network.stage.may_read(input_size, output, input)
   }
 
+  sizes_agree(network, input_size)
+  probe = Probe { purpose: :reads, output, last: network.outputs(input_size) - 1 }
   match network.wiring {
     :window(window) => if route is :tap(tap) {
       tap_is_read(window, network.stage, input_size, output, tap)
     }
-    :crop(_, _) => {}
+    :enlarge(window) => if route is :tap(tap)
+        and window.source(input_size, output, tap) is some(input) {
+      enlarged_reach(window, network.stage, probe, input)
+      scaling_keeps_order(tap, window.size - 1, window.spacing)
+    }
+    :crop(before, after) => crop_geometry(before, after, network.stage)
     :series(first, second) => if route is :series(first_route, second_route) {
       between = first.outputs(input_size)
+      sizes_agree(first, input_size)
       source_is_read(second, between, output, second_route)
       if second.source(between, output, second_route) is some(middle) {
         source_is_read(first, input_size, middle, first_route)
@@ -98,8 +117,8 @@ proof fn source_is_read(network: Network, input_size: Int, output: Int, route: R
         }
       }
     }
-    :side_by_side(branches) => if route is :branch(index, rest) and index < branches.size {
-      branch_has_all_outputs(network, branches, index, input_size)
+    :join(kind, branches) => if route is :branch(index, rest) and index < branches.size {
+      branch_is_enclosed(network, kind, branches, index, input_size, probe)
       source_is_read(branches[index], input_size, output, rest)
     }
   }
@@ -111,6 +130,8 @@ proof fn tap_is_read(window: Window, stage: Stage, input_size: Int, output: Int,
   claim if window.source(input_size, output, tap) is some(input) {
     0 <= input < input_size and stage.may_read(input_size, output, input)
   }
+
+  window_size(window, stage, input_size)
 }
 
 proof fn reads_compose(
@@ -122,7 +143,7 @@ proof fn reads_compose(
   middle: Int,
   input: Int,
 ) {
-  require first.then(second) returns made and made == whole
+  require whole.is_series_of(first, second)
   require second.may_read(first.outputs(input_size), output, middle)
   require first.may_read(input_size, middle, input), whole.outputs(input_size) > 0
   claim whole.may_read(input_size, output, input)
@@ -132,18 +153,37 @@ proof fn reads_compose(
   series_reaches(first, second, whole, :reads, Step { output, last, middle, last_middle })
 }
 
-proof fn branch_has_all_outputs(
+// A branch has all of its join's outputs, and reaches no further for them.
+proof fn branch_is_enclosed(
   network: Network,
+  kind: Join,
   branches: [Network],
   index: Size,
   input_size: Int,
+  probe: Probe,
 ) {
-  require network.is_built(), network.wiring is :side_by_side(parts) and parts == branches
-  require index < branches.size, network.outputs(input_size) > 0
-  claim branches[index].is_built()
-  claim branches[index].outputs(input_size) == network.outputs(input_size)
-  claim network.stage.lines_up_with(branches[index].stage)
+  require network.is_built(),
+    network.wiring is :join(how, parts) and how == kind and parts == branches
+  require index < branches.size, probe.last == network.outputs(input_size) - 1
 
-  branches_are_joined(network, branches)
-  sizes_agree(network, input_size)
+  spec branch = branches[index]
+
+  claim branch.is_built() and network.stage.shifts().is_multiple_of(branch.stage.shifts())
+  claim branch.outputs(input_size) >= network.outputs(input_size)
+  claim branch.stage.lowest(probe.purpose, probe.output, branch.stage.outputs(input_size) - 1)
+    >= network.stage.lowest(probe.purpose, probe.output, probe.last)
+  claim branch.stage.highest(probe.purpose, probe.output)
+    <= network.stage.highest(probe.purpose, probe.output)
+
+  parts_are_joined(network, kind, branches)
+  join_encloses(network.stage, stages_of(branches), kind, index, probe)
+  sizes_agree(branch, input_size)
+  reach_rises(
+    branch.stage,
+    probe.purpose,
+    probe.output,
+    probe.output,
+    probe.last,
+    branch.outputs(input_size) - 1,
+  )
 }

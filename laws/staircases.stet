@@ -207,6 +207,13 @@ proof fn count_is_unique(stairs: Staircase, position: Int, count: Int) {
   height_rises(stairs, stairs.count_below(position), count - 1)
 }
 
+proof fn is_counted(stairs: Staircase, position: Int, output: Int) {
+  claim (output < stairs.count_below(position)) == (stairs.height(output) < position)
+
+  height_rises(stairs, output, stairs.count_below(position) - 1)
+  height_rises(stairs, stairs.count_below(position), output)
+}
+
 // Whether the two agree for both their periods end to end.
 spec fn Staircase.starts_behind(self, other: Staircase, lag: Int) -> Bool {
   every output in 0..@period.outputs + other.period.outputs {

@@ -3,10 +3,9 @@
 part of footprint
 
 // Each output is written by one tile and no other, and no tile writes anything else.
-pub proof fn tiles_cover_once(stage: Stage, input_size: Size, tile_size: Positive, output: Count) {
-  spec tiling = stage.tiles(input_size, tile_size)
-  spec is_output = output < stage.output_size(input_size)
-  spec owner = output / tile_size
+pub proof fn tiles_cover_once(tiling: Tiling, output: Count) {
+  spec is_output = output < tiling.output_size
+  spec owner = output / tiling.tile_size
 
   claim if is_output { owner < tiling.count() }
   claim every index in 0..tiling.count() {
@@ -14,21 +13,22 @@ pub proof fn tiles_cover_once(stage: Stage, input_size: Size, tile_size: Positiv
   }
 }
 
-// Running the network on a tile's input gives all the outputs that the tile keeps. Every route from
-// one of them leads to the same input as it does in the whole job, or ends in the same window's
-// constant padding.
+// A tile starts at a multiple of the period, and running the network on its input gives all the
+// outputs that it keeps. Every route from one of them leads to the same input as it does in the
+// whole job, or ends at the same window without one.
 pub proof fn tiles_have_no_seams(
   network: Network,
-  input_size: Size,
-  tile_size: Positive,
+  tiling: Tiling,
   index: Count,
   offset: Count,
   route: Route,
 ) {
-  require network.is_built(), index < network.stage.tiles(input_size, tile_size).count()
+  require network.is_built(), tiling.stage == network.stage, index < tiling.count()
 
-  spec tile = network.stage.tiles(input_size, tile_size).tile(index)
+  spec input_size = tiling.input_size
+  spec tile = tiling.tile(index)
 
+  claim tile.input.start % network.stage.period() == 0
   claim tile.input.end <= input_size and tile.keep.size() == tile.output.size()
   claim tile.keep.end <= network.outputs(tile.input.size())
   claim if offset < tile.output.size() {
@@ -41,37 +41,34 @@ pub proof fn tiles_have_no_seams(
       == network.steps(input_size, tile.output.start + offset, route)
   }
 
-  piece = network.stage.tiles(input_size, tile_size).tile(index)
-  sizes_agree(network, piece.input.size())
-  tile_shelters(network.stage, input_size, piece.output, piece.keep.end - 1)
-  if offset < piece.output.size() {
-    tile_shelters(network.stage, input_size, piece.output, piece.keep.start + offset)
-    cut_is_unseen(network, piece.cut(input_size), piece.keep.start + offset, route)
+  sizes_agree(network, tile.input.size())
+  unfold tiling.is_served_by(tile)
+  context_is_enough(network, tile.output.end - 1)
+  tile_shelters(tiling, tile, tile.keep.end - 1)
+  if offset < tile.output.size() {
+    context_is_enough(network, tile.output.start + offset)
+    tile_shelters(tiling, tile, tile.keep.start + offset)
+    cut_is_unseen(network, tiling.cut(tile), tile.keep.start + offset, route)
   }
 }
 
-// Without crops, a tile that's clear of the edges takes just the span behind its outputs, and less
-// than a stride more at the start.
-pub proof fn tiles_take_no_more_than_their_span(
-  network: Network,
-  input_size: Size,
-  tile_size: Positive,
-  index: Count,
-) {
-  require network.is_built(), not network.has_crops()
-  require index < network.stage.tiles(input_size, tile_size).count()
+// Without crops, a plain network's tile that's clear of the edges takes just the span behind its
+// outputs, and less than a stride more at the start.
+pub proof fn tiles_take_no_more_than_their_span(network: Network, tiling: Tiling, index: Count) {
+  require network.is_built(), network.is_plain(), not network.has_crops()
+  require tiling.stage == network.stage, index < tiling.count()
 
   spec stage = network.stage
-  spec tile = stage.tiles(input_size, tile_size).tile(index)
-  spec span = stage.input_span(input_size, tile.output)
+  spec tile = tiling.tile(index)
+  spec span = stage.input_span(tiling.input_size, tile.output)
 
-  claim if span.start > 0 and span.end < input_size {
+  claim if span.start > 0 and span.end < tiling.input_size {
     tile.input.end == span.end and span.start - stage.period() < tile.input.start <= span.start
   }
 
+  stage_is_plain(network)
   context_is_read(network)
-  outputs = network.stage.tiles(input_size, tile_size).tile(index).output
-  tile_hugs_its_span(network.stage, input_size, outputs)
+  tile_hugs_its_span(tiling, tile.output)
 }
 
 spec fn Network.has_crops(self) -> Bool {
@@ -79,115 +76,214 @@ spec fn Network.has_crops(self) -> Bool {
     :window(_) => false
     :crop(before, after) => before > 0 or after > 0
     :series(first, second) => first.has_crops() or second.has_crops()
-    :side_by_side(branches) => any branch in branches { branch.has_crops() }
+    :enlarge(_) => false
+    :join(_, branches) => any branch in branches { branch.has_crops() }
   }
 }
 
 spec fn Stage.needs_only_its_reads(self) -> Bool {
-  @steady().context == @steady().reads
-    and @min_input_size <= @steady().reads.last - @steady().reads.first + 1
+  @as_steady().context == @as_steady().reads
+    and @min_input_size <= @as_steady().reads.last - @as_steady().reads.first + 1
 }
 
 proof fn context_is_read(network: Network) {
-  require network.is_built(), not network.has_crops()
+  require network.is_built(), network.is_plain(), not network.has_crops()
   claim network.stage.needs_only_its_reads()
 
   match network.wiring {
-    :window(_) | :crop(_, _) => {}
+    :window(_) => {}
+    :crop(before, after) => crop_geometry(before, after, network.stage)
     :series(first, second) => {
+      plain_parts_are_in_series(network, first, second)
       context_is_read(first)
       context_is_read(second)
     }
-    :side_by_side(branches) => {
+    :enlarge(_) => {}
+    :join(_, branches) => {
+      plain_parts_are_joined(network, branches)
       prove every branch in branches { branch.stage.needs_only_its_reads() } by {
         context_is_read(branch)
       }
+
+      parts = stages_of(branches).map(stage => stage.as_steady())
+      prove parts.map(part => part.context) == parts.map(part => part.reads)
+      widest_is_unique(
+        network.stage.as_steady().context,
+        network.stage.as_steady().reads,
+        parts.map(part => part.reads),
+      )
     }
   }
 }
 
-proof fn tile_hugs_its_span(stage: Stage, input_size: Size, outputs: Span) {
-  require stage.needs_only_its_reads(), outputs.start < outputs.end <= stage.output_size(input_size)
+proof fn widest_is_unique(a: Reach, b: Reach, parts: [Reach]) {
+  require a.is_no_wider_than(parts), b.is_no_wider_than(parts)
+  require every part in parts { a.encloses(part) and b.encloses(part) }
+  claim a == b
+}
 
-  spec tile = stage.tiles(input_size, 1).tile_for(outputs)
-  spec span = stage.input_span(input_size, outputs)
+proof fn tile_hugs_its_span(tiling: Tiling, outputs: Span) {
+  spec stage = tiling.stage
 
-  claim if span.start > 0 and span.end < input_size {
+  require stage.is_plain(),
+    stage.needs_only_its_reads(),
+    outputs.start < outputs.end <= tiling.output_size
+
+  spec tile = tiling.tile_for(outputs)
+  spec span = stage.input_span(tiling.input_size, outputs)
+
+  claim if span.start > 0 and span.end < tiling.input_size {
     tile.input.end == span.end and span.start - stage.period() < tile.input.start <= span.start
   }
 }
 
 spec fn shifted(position: Int?, distance: Int) -> Int? { (try position) + distance }
 
-// A piece of an input that starts `skipped` strides in, and has `size` positions.
-spec data Cut { input_size: Int, skipped: Int, size: Int }
+// A piece of an input that starts so many periods in, and has `size` positions.
+spec data Cut { input_size: Int, periods: Int, size: Int }
 
-spec fn Tile.cut(self, input_size: Int) -> Cut {
-  Cut { input_size, skipped: @output.start - @keep.start, size: @input.size() }
+spec fn Tiling.cut(self, tile: Tile) -> Cut {
+  Cut {
+    input_size: @input_size,
+    periods: tile.input.start / @stage.period(),
+    size: tile.input.size(),
+  }
 }
+
+// The number of inputs before the piece.
+spec fn Cut.start(self, stage: Stage) -> Int { @periods * stage.period() }
+
+// The number of the whole job's outputs before the piece's first.
+spec fn Cut.skipped(self, stage: Stage) -> Int { @periods * stage.shifts().outputs }
 
 // Whether the piece gives this output, and has its context at each end that isn't the input's own.
 spec fn Stage.shelters(self, cut: Cut, output: Int) -> Bool {
-  start = cut.skipped * @period()
+  (start, in_job) = (cut.start(self), output + cut.skipped(self))
   end = start + cut.size
-  base = (output + cut.skipped) * @period()
-  cut.skipped >= 0
+  cut.periods >= 0
     and end <= cut.input_size
     and 0 <= output < @outputs(cut.size)
-    and (cut.skipped == 0 or start <= @steady().context.lowest(base, @base_of_last(cut.input_size)))
-    and (end == cut.input_size or @steady().context.highest(base) < end)
+    and (cut.periods == 0 or start <= @lowest(:context, in_job, @outputs(cut.input_size) - 1))
+    and (end == cut.input_size or @highest(:context, in_job) < end)
 }
 
-proof fn tile_shelters(stage: Stage, input_size: Size, outputs: Span, kept: Int) {
-  require outputs.start < outputs.end <= stage.output_size(input_size)
+// Whether a tile is a long enough piece of the input, and has the context of all its outputs.
+spec fn Tiling.is_served_by(self, tile: Tile) -> Bool {
+  opaque
+  cut = @cut(tile)
+  Tile { input, keep, output } = tile
+  input.start == cut.start(@stage)
+    and keep.start == output.start - cut.skipped(@stage)
+    and keep.end == output.end - cut.skipped(@stage)
+    and output.start < output.end <= @output_size
+    and input.start + @stage.min_input_size <= input.end <= @input_size
+    and (input.start == 0 or input.start <= @stage.lowest(:context, output.start, @output_size - 1))
+    and (input.end == @input_size or @stage.highest(:context, output.end - 1) < input.end)
+    and @stage.kind_at(input.size()) == @stage.kind_at(@input_size)
+}
 
-  spec tile = stage.tiles(input_size, 1).tile_for(outputs)
+proof fn tile_shelters(tiling: Tiling, tile: Tile, kept: Int) {
+  require tiling.is_served_by(tile), tile.keep.start <= kept < tile.keep.end
 
-  claim tile.input.start == tile.cut(input_size).skipped * stage.period()
-  claim if tile.keep.start <= kept < tile.keep.end { stage.shelters(tile.cut(input_size), kept) }
+  spec stage = tiling.stage
+  spec cut = tiling.cut(tile)
+  spec in_job = kept + cut.skipped(stage)
 
-  cut = stage.tiles(input_size, 1).tile_for(outputs).cut(input_size)
-  has_output(stage, cut.size, kept)
-  scaling_keeps_order(kept + cut.skipped, outputs.end - 1, stage.period())
+  require stage.needs(in_job) <= stage.highest(:context, in_job)
+
+  claim stage.shelters(cut, kept)
+
+  unfold tiling.is_served_by(tile)
+  last = tiling.output_size - 1
+  reach_rises(stage, :context, tile.output.start, in_job, last, last)
+  reach_rises(stage, :context, in_job, tile.output.end - 1, last, last)
+  fitted_repeats(stage, cut.size, cut.periods)
+  has_output(stage, tile.input.end, in_job)
+}
+
+// An output's context goes at least as far as the input that its window needs.
+proof fn context_is_enough(network: Network, output: Int) {
+  require network.is_built()
+  claim network.stage.needs(output) <= network.stage.highest(:context, output)
+
+  match network.wiring {
+    :window(window) => window_context(window, network.stage, output)
+    :enlarge(window) => enlarged_needs(window, network.stage, output, 0)
+    :crop(before, after) => crop_geometry(before, after, network.stage)
+    :series(first, second) => {
+      context_is_enough(second, output)
+      series_needs(first.stage, second.stage, network.stage, output)
+      series_exists(first.stage, second.stage, network.stage, output, output, 0)
+      needs_rise(first.stage, second.stage.needs(output), second.stage.highest(:context, output))
+    }
+    :join(kind, branches) => {
+      stages = stages_of(branches)
+      parts_are_joined(network, kind, branches)
+      join_needs(network.stage, stages, kind, output)
+      prove every index, stage in stages {
+        stage.needs(output) <= network.stage.highest(:context, output)
+      } by {
+        context_is_enough(branches[index], output)
+        join_encloses(network.stage, stages, kind, index, Probe {
+          purpose: :context,
+          output,
+          last: output,
+        })
+      }
+    }
+  }
+}
+
+proof fn window_context(window: Window, stage: Stage, output: Int) {
+  require Stage.new(window) returns made and made == stage
+  claim stage.needs(output) <= stage.highest(:context, output)
 }
 
 // A sheltered output can't tell the piece from the whole input.
 proof fn cut_is_unseen(network: Network, cut: Cut, output: Int, route: Route) {
   require network.is_built(), network.stage.shelters(cut, output)
-  claim shifted(network.source(cut.size, output, route), cut.skipped * network.stage.period())
-    == network.source(cut.input_size, output + cut.skipped, route)
 
-  claim network.steps(cut.size, output, route)
-    == network.steps(cut.input_size, output + cut.skipped, route)
+  spec in_job = output + cut.skipped(network.stage)
+
+  claim shifted(network.source(cut.size, output, route), cut.start(network.stage))
+    == network.source(cut.input_size, in_job, route)
+
+  claim network.steps(cut.size, output, route) == network.steps(cut.input_size, in_job, route)
 
   sizes_agree(network, cut.size)
+  sizes_agree(network, cut.input_size)
   match network.wiring {
     :window(window) => if route is :tap(tap) {
       window_misses_cut(window, network.stage, cut, output, tap)
     }
-    :crop(_, _) => {}
+    :enlarge(window) => if route is :tap(tap) {
+      enlarging_misses_cut(window, network.stage, cut, output, tap)
+    }
+    :crop(before, after) => crop_geometry(before, after, network.stage)
     :series(first, second) => if route is :series(first_route, second_route) {
-      between = cut.after(first.stage)
+      between = cut.of_second(first.stage, second.stage, network.stage)
       sizes_agree(first, cut.size)
       sizes_agree(first, cut.input_size)
       second_is_sheltered(first.stage, second.stage, network.stage, cut, output)
       cut_is_unseen(second, between, output, second_route)
+      piece_is_part(second.stage, between)
+      sizes_agree(second, between.size)
+      sizes_agree(second, between.input_size)
       source_is_read(second, between.size, output, second_route)
-      source_is_read(second, between.input_size, output + cut.skipped, second_route)
+      source_is_read(second, between.input_size, in_job, second_route)
       if second.source(between.size, output, second_route) is some(middle) {
         first_is_sheltered(first.stage, second.stage, network.stage, cut, output, middle)
-        cut_is_unseen(
-          first,
-          Cut { ..cut, skipped: cut.skipped * second.stage.period() },
-          middle,
-          first_route,
-        )
+        cut_is_unseen(first, cut.of_part(first.stage, network.stage), middle, first_route)
       }
     }
-    :side_by_side(branches) => if route is :branch(index, rest) and index < branches.size {
-      branch_has_all_outputs(network, branches, index, cut.size)
-      sizes_agree(branches[index], cut.size)
-      cut_is_unseen(branches[index], cut, output, rest)
+    :join(kind, branches) => if route is :branch(index, rest) and index < branches.size {
+      branch_is_sheltered(network, kind, branches, index, cut, output)
+      cut_is_unseen(
+        branches[index],
+        cut.of_part(branches[index].stage, network.stage),
+        output,
+        rest,
+      )
     }
   }
 }
@@ -195,27 +291,87 @@ proof fn cut_is_unseen(network: Network, cut: Cut, output: Int, route: Route) {
 proof fn window_misses_cut(window: Window, stage: Stage, cut: Cut, output: Int, tap: Count) {
   require Stage.new(window) returns made and made == stage
   require stage.shelters(cut, output)
-  claim shifted(window.source(cut.size, output, tap), cut.skipped * stage.period())
-    == window.source(cut.input_size, output + cut.skipped, tap)
+  claim shifted(window.source(cut.size, output, tap), cut.start(stage))
+    == window.source(cut.input_size, output + cut.skipped(stage), tap)
 
   has_output(stage, cut.size, output)
   scaling_keeps_order(tap, window.size - 1, window.spacing)
 }
 
+proof fn enlarging_misses_cut(
+  window: EnlargingWindow,
+  stage: Stage,
+  cut: Cut,
+  output: Int,
+  tap: Count,
+) {
+  require Stage.enlarging(window) returns made and made == stage
+  require stage.shelters(cut, output)
+
+  spec in_job = output + cut.skipped(stage)
+
+  claim shifted(window.source(cut.size, output, tap), cut.start(stage))
+    == window.source(cut.input_size, in_job, tap)
+
+  start = output + window.cut_before - tap * window.spacing
+  input = floored(start + cut.periods * window.factor, window.factor)
+  probe = Probe { purpose: :context, output: in_job, last: stage.outputs(cut.input_size) - 1 }
+  enlarged_reach(window, stage, probe, input)
+  scaling_keeps_order(tap, window.size - 1, window.spacing)
+  scaling_keeps_order(floored(start, window.factor) + cut.periods, input, window.factor)
+}
+
+// The same piece, in the periods of a part that's given the whole's input.
+spec fn Cut.of_part(self, part: Stage, whole: Stage) -> Cut {
+  Cut { ..self, periods: @periods * (whole.period() / part.period()) }
+}
+
 // The piece that the second stage of a series gets, if the series gets this one.
-spec fn Cut.after(self, first: Stage) -> Cut {
-  Cut { ..self, input_size: first.outputs(@input_size), size: first.outputs(@size) }
+spec fn Cut.of_second(self, first: Stage, second: Stage, whole: Stage) -> Cut {
+  Cut {
+    input_size: first.outputs(@input_size),
+    periods: @periods * (whole.shifts().outputs / second.shifts().outputs),
+    size: first.outputs(@size),
+  }
 }
 
 proof fn second_is_sheltered(first: Stage, second: Stage, whole: Stage, cut: Cut, output: Int) {
-  require first.then(second) returns made and made == whole
-  require whole.shelters(cut, output)
-  claim second.shelters(cut.after(first), output)
+  require whole.is_series_of(first, second), whole.shelters(cut, output)
 
-  between = cut.after(first)
+  spec inner = cut.of_part(first, whole)
+  spec between = cut.of_second(first, second, whole)
+
+  claim second.shelters(between, output)
+  claim inner.periods >= 0 and inner.start(first) == cut.start(whole)
+  claim inner.skipped(first) == between.start(second)
+    and between.skipped(second) == cut.skipped(whole)
+
+  series_period(first, second, whole)
+  periods_in_series(whole.shifts(), first.shifts(), second.shifts(), cut.periods)
   series_size(first, second, whole, cut.size)
-  has_output(first, cut.input_size, cut.skipped * second.period() + between.size - 1)
-  has_output(first, cut.input_size, cut.skipped * second.period() + between.size)
+  series_size(first, second, whole, cut.input_size)
+  piece_is_part(first, inner)
+
+  // The first stage's outputs for the piece go as far each way as the second's context.
+  (in_job, last) = (output + cut.skipped(whole), whole.outputs(cut.input_size) - 1)
+  series_exists(first, second, whole, in_job, last, inner.periods)
+  has_output(first, cut.start(whole) + cut.size, second.highest(:context, in_job))
+}
+
+// A piece's outputs are among the whole input's, and end with them if the piece ends the input.
+proof fn piece_is_part(stage: Stage, cut: Cut) {
+  require cut.periods >= 0, stage.outputs(cut.size) > 0
+
+  spec end = cut.start(stage) + cut.size
+
+  require end <= cut.input_size
+
+  claim stage.outputs(cut.size) + cut.skipped(stage) == stage.fitted(end)
+  claim stage.fitted(end) <= stage.outputs(cut.input_size)
+  claim if end == cut.input_size { stage.fitted(end) == stage.outputs(cut.input_size) }
+
+  fitted_repeats(stage, cut.size, cut.periods)
+  has_output(stage, cut.input_size, stage.fitted(end) - 1)
 }
 
 proof fn first_is_sheltered(
@@ -226,14 +382,57 @@ proof fn first_is_sheltered(
   output: Int,
   middle: Int,
 ) {
-  require first.then(second) returns made and made == whole
-  require whole.shelters(cut, output)
+  require whole.is_series_of(first, second), whole.shelters(cut, output)
   require 0 <= middle < first.outputs(cut.size)
-  require second.may_read(
-    first.outputs(cut.input_size),
-    output + cut.skipped,
-    middle + cut.skipped * second.period(),
-  )
-  claim first.shelters(Cut { ..cut, skipped: cut.skipped * second.period() }, middle)
-  claim cut.skipped * second.period() * first.period() == cut.skipped * whole.period()
+
+  spec inner = cut.of_part(first, whole)
+  spec in_job = output + cut.skipped(whole)
+
+  require second.may_read(first.outputs(cut.input_size), in_job, middle + inner.skipped(first))
+
+  claim first.shelters(inner, middle)
+
+  second_is_sheltered(first, second, whole, cut, output)
+  piece_is_part(whole, cut)
+  series_size(first, second, whole, cut.input_size)
+  step = Step {
+    output: in_job,
+    last: whole.outputs(cut.input_size) - 1,
+    middle: middle + inner.skipped(first),
+    last_middle: first.outputs(cut.input_size) - 1,
+  }
+
+  series_reaches(first, second, whole, :context, step)
+}
+
+proof fn branch_is_sheltered(
+  network: Network,
+  kind: Join,
+  branches: [Network],
+  index: Size,
+  cut: Cut,
+  output: Int,
+) {
+  require network.is_built(),
+    network.wiring is :join(how, parts) and how == kind and parts == branches
+  require index < branches.size, network.stage.shelters(cut, output)
+
+  spec whole = network.stage
+  spec branch = branches[index].stage
+  spec inner = cut.of_part(branch, whole)
+
+  claim branches[index].is_built() and branch.shelters(inner, output)
+  claim inner.start(branch) == cut.start(whole) and inner.skipped(branch) == cut.skipped(whole)
+
+  probe = Probe {
+    purpose: :context,
+    output: output + cut.skipped(whole),
+    last: network.outputs(cut.input_size) - 1,
+  }
+
+  branch_is_enclosed(network, kind, branches, index, cut.input_size, probe)
+  periods_in_multiple(whole.shifts(), branch.shifts(), cut.periods)
+  sizes_agree(network, cut.input_size)
+  sizes_agree(network, cut.size)
+  sizes_agree(branches[index], cut.size)
 }

@@ -47,10 +47,16 @@ pub Unalignable is Shown {
 // equally many in each branch, for any input that's long enough for them all.
 pub fn Stage.side_by_side(branches: [Stage]) -> Stage fails Misaligned | Unalignable | TooLarge {
   require not branches.is_empty()
-  claim succeeds == every branch in branches { branch.lines_up_with(branches[0]) }
-  claim if succeeds { result.joins(branches, :exact) }
-  claim if fails Misaligned(refusal) { are_best(refusal.crops, branches) }
-  claim if fails Unalignable(refusal) { refusal.is_true_of(branches) }
+  claim if succeeds { result.is_join_of(branches, :exact) }
+  claim if fails Misaligned(refusal) {
+    not are_aligned(branches, :exact) and are_best(refusal.crops, branches, :exact)
+  }
+
+  claim if fails Unalignable(refusal) {
+    not are_aligned(branches, :exact) and refusal.is_true_of(branches, :exact)
+  }
+
+  claim if fails TooLarge(_) { any_enlarges(branches) or any_trims(branches, :exact) }
 
   join(branches, :exact)
 }
@@ -60,6 +66,14 @@ pub fn Stage.side_by_side(branches: [Stage]) -> Stage fails Misaligned | Unalign
 // are only of the start.
 pub fn Stage.trimming(branches: [Stage]) -> Stage fails Misaligned | Unalignable | TooLarge {
   require not branches.is_empty()
+  claim if succeeds { result.is_join_of(branches, :trimming) }
+  claim if fails Misaligned(refusal) {
+    not are_aligned(branches, :trimming) and are_best(refusal.crops, branches, :trimming)
+  }
+
+  claim if fails Unalignable(refusal) {
+    not are_aligned(branches, :trimming) and refusal.is_true_of(branches, :trimming)
+  }
 
   join(branches, :trimming)
 }
@@ -69,23 +83,39 @@ type Join = exact | trimming
 fn join(branches: [Stage], kind: Join) -> Stage fails Misaligned | Unalignable | TooLarge {
   require not branches.is_empty()
 
+  claim if succeeds { result.is_join_of(branches, kind) }
+  claim if fails Misaligned(refusal) {
+    not are_aligned(branches, kind) and are_best(refusal.crops, branches, kind)
+  }
+
+  claim if fails Unalignable(refusal) {
+    not are_aligned(branches, kind) and refusal.is_true_of(branches, kind)
+  }
+
+  claim if fails TooLarge(_) { any_enlarges(branches) or any_trims(branches, kind) }
+
   if not all_line_up(branches, kind) { fail Misaligned { crops: aligning_crops(branches, kind) } }
   merge(branches, kind)
 }
 
 fn all_line_up(branches: [Stage], kind: Join) -> Bool {
   require not branches.is_empty()
+  claim result == are_aligned(branches, kind)
 
   branches.all(branch => branch.lines_up_with(branches[0], kind))
 }
 
-fn Stage.lines_up_with(self, other: Stage, kind: Join = :exact) -> Bool {
+fn Stage.lines_up_with(self, other: Stage, kind: Join) -> Bool {
+  claim result == @is_aligned_with(other, kind)
+
+  proof steady_alignment(self, other, kind)
   if @geometry is :steady(ours) and other.geometry is :steady(theirs) {
     return ours.stride == theirs.stride
       and ours.origin_halves == theirs.origin_halves
       and (kind is :trimming or ours.needed == theirs.needed)
   }
 
+  proof lags_are_found(self, other, 0)
   @stride == other.stride
     and @origin() == other.origin()
     and (kind is :trimming or @cyclic().last_needed.trails(other.cyclic().last_needed, 0))
@@ -148,104 +178,61 @@ fn merge_cyclic(branches: [Stage]) -> Cyclic fails TooLarge {
 // Returns the smallest crops that line the branches up.
 fn aligning_crops(branches: [Stage], kind: Join) -> List<Crop> fails Unalignable | TooLarge {
   require not branches.is_empty()
+  claim if succeeds { are_best(result, branches, kind) }
+  claim if fails Unalignable(refusal) { refusal.is_true_of(branches, kind) }
+  claim if fails TooLarge(_) { any_enlarges(branches) }
 
   if any_enlarges(branches) { output_crops(branches, kind) } else { steady_crops(branches, kind) }
 }
 
-// When no branch enlarges, a crop may be of an input or an output.
-fn steady_crops(branches: [Stage], kind: Join) -> List<Crop> fails Unalignable {
-  require not branches.is_empty()
-  claim if succeeds { are_best(result, branches) }
-  claim if fails refusal { refusal.is_true_of(branches) }
-
-  var origin = branches[0].steady().origin_halves, trail = branches[0].steady().trail_halves()
-  for index, branch in branches {
-    invariant (origin - branches[0].steady().origin_halves) % 2 == 0 and (origin + trail) % 2 == 0
-    invariant every done in branches[..index] { obstacle_between(branches[0], done) is none }
-    invariant any other in branches { other.steady().origin_halves == origin }
-    invariant any other in branches { other.steady().trail_halves() == trail }
-
-    if obstacle_between(branches[0], branch) is some(obstacle) {
-      fail Unalignable { branch: index, obstacle }
-    }
-
-    origin = max(origin, branch.steady().origin_halves)
-    trail = max(trail, branch.steady().trail_halves())
-  }
-
-  branches.map(branch => {
-    branch.crop_to(origin, if kind is :trimming { branch.steady().trail_halves() } else { trail })
-  })
-}
-
-// A crop keeps the stride, and moves the origin by whole positions.
-fn obstacle_between(a: Stage, b: Stage) -> Obstacle? {
-  if a.steady().stride != b.steady().stride { return :different_stride }
-  if (a.steady().origin_halves - b.steady().origin_halves) % 2 != 0 { return :half_position_apart }
-  none
-}
-
-// Returns twice the input that an output needs from the position that it stands for onward. The
-// origin says how near the start of the input the outputs get, and this says that of the end.
-fn Steady.trail_halves(self) -> Int { 2 * @needed - @origin_halves }
-
-// Returns the crop that gives the stage this origin and trail. It's of the output if it can be,
-// since a crop of the input moves the padding, and so changes the values near the edges.
-fn Stage.crop_to(self, origin_halves: Offset, trail_halves: Int) -> Crop {
-  require origin_halves >= @steady().origin_halves, trail_halves >= @steady().trail_halves()
-  claim if (origin_halves - @steady().origin_halves) % 2 == 0
-      and (origin_halves + trail_halves) % 2 == 0
-      and @cropped(result) returns stage {
-    stage.steady().stride == @steady().stride
-      and stage.steady().origin_halves == origin_halves
-      and stage.steady().trail_halves() == trail_halves
-  }
-
-  before = (origin_halves - @steady().origin_halves) / 2
-  after = Int((i128(trail_halves) - @steady().trail_halves()) / 2)
-  if before % @steady().stride != 0 or after % @steady().stride != 0 {
-    return Crop { side: :input, before, after }
-  }
-
-  Crop { side: :output, before: before / @steady().stride, after: after / @steady().stride }
-}
-
 // The claims above are written in terms of these definitions.
 
-spec fn are_best(crops: [Crop], branches: [Stage]) -> Bool {
-  aligns(crops, branches)
-    and every index, crop in crops { crop.is_least(branches[index], branches) }
+spec fn are_aligned(branches: [Stage], kind: Join) -> Bool {
+  every branch in branches { branch.is_aligned_with(branches[0], kind) }
 }
 
-// Whether a crop brings each end of its branch in only as far as some branch already is, and is of
-// the output if that would do.
-spec fn Crop.is_least(self, branch: Stage, branches: [Stage]) -> Bool {
-  origin = branch.steady().origin_halves + 2 * @before * @unit(branch)
-  trail = branch.steady().trail_halves() + 2 * @after * @unit(branch)
-  (any other in branches { other.steady().origin_halves == origin })
-    and (any other in branches { other.steady().trail_halves() == trail })
-    and (@side is :output
-      or @before % branch.steady().stride != 0
-      or @after % branch.steady().stride != 0)
+spec fn Stage.is_aligned_with(self, other: Stage, kind: Join) -> Bool {
+  @stride == other.stride and @origin() == other.origin() and (kind is :trimming or @lags(other, 0))
 }
 
-// The number of input positions that each position in a crop of this stage is worth.
-spec fn Crop.unit(self, stage: Stage) -> Int {
-  if @side is :output { stage.steady().stride } else { 1 }
+// Whether this stage has `surplus` more outputs than the other, at every size that's long enough.
+spec fn Stage.lags(self, other: Stage, surplus: Int) -> Bool {
+  opaque
+  every output: Number { @lags_at(other, surplus, output) }
+}
+
+spec fn Stage.lags_at(self, other: Stage, surplus: Int, output: Number) -> Bool {
+  @needs(output.value + surplus) == other.needs(output.value)
+}
+
+spec fn are_best(crops: [Crop], branches: [Stage], kind: Join) -> Bool {
+  aligns(crops, branches, kind) and every index, crop in crops {
+    (kind is :exact or crop.after == 0)
+      and if any_enlarges(branches) {
+        crop.side is :output
+      } else {
+        crop.is_least(branches[index].as_steady(), branches, kind)
+      }
+  }
 }
 
 // Whether the branches line up once they're cropped. It leaves out a crop that fails as TooLarge,
-// which laws/crops.stet rules out for branches of an ordinary size.
-spec fn aligns(crops: [Crop], branches: [Stage]) -> Bool {
+// which laws/crops.stet rules out for plain branches of an ordinary size.
+spec fn aligns(crops: [Crop], branches: [Stage], kind: Join) -> Bool {
   crops.size == branches.size and every i, one in branches {
     every j, other in branches {
       if one.cropped(crops[i]) returns a and other.cropped(crops[j]) returns b {
-        a.lines_up_with(b)
+        a.is_aligned_with(b, kind)
       }
     }
   }
 }
 
-spec fn Unalignable.is_true_of(self, branches: [Stage]) -> Bool {
-  @branch < branches.size and obstacle_between(branches[0], branches[@branch]) == @obstacle
+spec fn Unalignable.is_true_of(self, branches: [Stage], kind: Join) -> Bool {
+  @branch < branches.size
+    and if any_enlarges(branches) {
+      @obstacle.parts(branches[0], branches[@branch], kind)
+    } else {
+      obstacle_between(branches[0].as_steady(), branches[@branch].as_steady()) == @obstacle
+    }
 }

@@ -70,12 +70,3 @@ pub Fraction is Shown {
     }
   }
 }
-
-// Twice its value, if that's a whole number.
-spec fn Fraction.halves(self) -> Int? {
-  match @denominator {
-    1 => 2 * @numerator
-    2 => @numerator
-    else => none
-  }
-}

@@ -31,6 +31,13 @@ pub GridUnalignable is Shown {
 pub fn Grid.side_by_side(branches: [Grid]) -> Grid
     fails GridMisaligned | GridUnalignable | WrongAxisCount | TooLarge {
   require not branches.is_empty()
+  claim if succeeds { result.is_join_of(branches, :exact) }
+  claim (fails WrongAxisCount(_))
+    == any branch in branches { branch.axes.size != branches[0].axes.size }
+
+  claim if fails GridMisaligned(refusal) { refusal.is_true_of(branches, :exact) }
+  claim if fails GridUnalignable(refusal) { refusal.is_true_of(branches, :exact) }
+  claim if fails TooLarge(_) { may_be_too_large(branches, :exact) }
 
   join_grids(branches, :exact)
 }
@@ -39,6 +46,12 @@ pub fn Grid.side_by_side(branches: [Grid]) -> Grid
 pub fn Grid.trimming(branches: [Grid]) -> Grid
     fails GridMisaligned | GridUnalignable | WrongAxisCount | TooLarge {
   require not branches.is_empty()
+  claim if succeeds { result.is_join_of(branches, :trimming) }
+  claim (fails WrongAxisCount(_))
+    == any branch in branches { branch.axes.size != branches[0].axes.size }
+
+  claim if fails GridMisaligned(refusal) { refusal.is_true_of(branches, :trimming) }
+  claim if fails GridUnalignable(refusal) { refusal.is_true_of(branches, :trimming) }
 
   join_grids(branches, :trimming)
 }
@@ -46,18 +59,13 @@ pub fn Grid.trimming(branches: [Grid]) -> Grid
 fn join_grids(branches: [Grid], kind: Join) -> Grid
     fails GridMisaligned | GridUnalignable | WrongAxisCount | TooLarge {
   require not branches.is_empty()
-  claim succeeds == every branch in branches { branch.lines_up_with(branches[0], kind) }
-  claim if succeeds {
-    result.axes.size == branches[0].axes.size and every axis, stage in result.axes {
-      stage == join(branches.map(branch => branch.axes[axis]), kind)
-    }
-  }
-
+  claim if succeeds { result.is_join_of(branches, kind) }
   claim (fails WrongAxisCount(_))
     == any branch in branches { branch.axes.size != branches[0].axes.size }
 
-  claim if fails GridMisaligned(refusal) { are_best_on_every_axis(refusal.crops, branches) }
-  claim if fails GridUnalignable(refusal) { refusal.is_true_of(branches) }
+  claim if fails GridMisaligned(refusal) { refusal.is_true_of(branches, kind) }
+  claim if fails GridUnalignable(refusal) { refusal.is_true_of(branches, kind) }
+  claim if fails TooLarge(_) { may_be_too_large(branches, kind) }
 
   for branch in branches { branches[0].check_axis_count(branch.axes.size) }
 
@@ -69,7 +77,7 @@ fn join_grids(branches: [Grid], kind: Join) -> Grid
   var crops = List.filled(branches.size, List<Crop>())
   for axis, stages in by_axis {
     invariant crops.size == branches.size and every list in crops { list.size == axis }
-    invariant every done in 0..axis { are_best(crops.map(list => list[done]), by_axis[done]) }
+    invariant every done in 0..axis { are_best(crops.map(list => list[done]), by_axis[done], kind) }
 
     along_axis = aligning_crops(stages, kind) catch Unalignable(cause) {
       fail GridUnalignable { axis, cause }
@@ -93,23 +101,47 @@ fn join_grids(branches: [Grid], kind: Join) -> Grid
   fail GridMisaligned { crops }
 }
 
-spec fn Grid.lines_up_with(self, other: Grid, kind: Join) -> Bool {
+// The claims above are written in terms of these definitions.
+
+spec fn Grid.is_aligned_with(self, other: Grid, kind: Join) -> Bool {
   @axes.size == other.axes.size
-    and every axis, stage in @axes { stage.lines_up_with(other.axes[axis], kind) }
+    and every axis, stage in @axes { stage.is_aligned_with(other.axes[axis], kind) }
 }
 
-// Whether there's a crop for each branch and axis, and each axis has the best ones for its stages.
-spec fn are_best_on_every_axis(crops: [List<Crop>], branches: [Grid]) -> Bool {
+spec fn grids_are_aligned(branches: [Grid], kind: Join) -> Bool {
+  every branch in branches { branch.is_aligned_with(branches[0], kind) }
+}
+
+// Whether the branches line up, and each axis has what their stages' join gives.
+spec fn Grid.is_join_of(self, branches: [Grid], kind: Join) -> Bool {
   branches.size > 0
-    and crops.size == branches.size
-    and (every branch in branches { branch.axes.size == branches[0].axes.size })
-    and (every list in crops { list.size == branches[0].axes.size })
-    and every axis in 0..branches[0].axes.size {
-      are_best(crops.map(list => list[axis]), branches.map(branch => branch.axes[axis]))
+    and grids_are_aligned(branches, kind)
+    and @axes.size == branches[0].axes.size
+    and every axis, stage in @axes {
+      kind.of(branches.map(branch => branch.axes[axis])) returns joined and joined == stage
     }
 }
 
-spec fn GridUnalignable.is_true_of(self, branches: [Grid]) -> Bool {
-  (every branch in branches { @axis < branch.axes.size })
-    and @cause.is_true_of(branches.map(branch => branch.axes[@axis]))
+// Whether the branches don't line up, and each axis has the best crops for its stages.
+spec fn GridMisaligned.is_true_of(self, branches: [Grid], kind: Join) -> Bool {
+  branches.size > 0
+    and not grids_are_aligned(branches, kind)
+    and @crops.size == branches.size
+    and (every branch in branches { branch.axes.size == branches[0].axes.size })
+    and (every list in @crops { list.size == branches[0].axes.size })
+    and every axis in 0..branches[0].axes.size {
+      are_best(@crops.map(list => list[axis]), branches.map(branch => branch.axes[axis]), kind)
+    }
+}
+
+spec fn GridUnalignable.is_true_of(self, branches: [Grid], kind: Join) -> Bool {
+  not grids_are_aligned(branches, kind)
+    and (every branch in branches { @axis < branch.axes.size })
+    and @cause.is_true_of(branches.map(branch => branch.axes[@axis]), kind)
+}
+
+spec fn may_be_too_large(branches: [Grid], kind: Join) -> Bool {
+  kind is :trimming or any branch in branches {
+    any stage in branch.axes { not stage.is_plain() }
+  }
 }

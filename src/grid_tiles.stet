@@ -80,9 +80,9 @@ pub fn GridTiling.tile(self, index: Count) -> List<Tile> {
   parts
 }
 
-// Whether both shapes are valid, and an Int can count the tiles.
+// Whether both shapes are valid, and an Int can count the outputs and the tiles.
 spec fn Grid.can_be_tiled(self, input_shape: [Int], tile_shape: [Int]) -> Bool {
-  if not @takes(input_shape) or tile_shape.size != @axes.size { return false }
+  if not @can_count(input_shape) or tile_shape.size != @axes.size { return false }
   if any size in tile_shape { size < 1 } { return false }
 
   axes = range_list(0, @axes.size)

@@ -101,7 +101,7 @@ pub fn Grid.cropped(self, crops: [Crop]) -> Grid fails WrongAxisCount | TooLarge
 
 pub fn Grid.output_shape(self, input_shape: [Int]) -> List<Int>
     fails WrongAxisCount | BadSize | TooLarge {
-  claim succeeds == @takes(input_shape)
+  claim succeeds == @can_count(input_shape)
   claim if succeeds {
     result.size == @axes.size
       and every axis, size in result { size == @axes[axis].output_size(input_shape[axis]) }
@@ -135,7 +135,7 @@ pub fn Grid.drops_at(self, input_shape: [Int]) -> Bool fails WrongAxisCount | Ba
 pub fn Grid.input_region(self, input_shape: [Int], outputs: [Span]) -> List<Span>
     fails WrongAxisCount | BadSize | OutOfRange | TooLarge {
   claim succeeds
-    == (@takes(input_shape)
+    == (@can_count(input_shape)
       and outputs.size == @axes.size
       and every axis, span in outputs { span.end <= @axes[axis].output_size(input_shape[axis]) })
 
@@ -154,7 +154,7 @@ pub fn Grid.input_region(self, input_shape: [Int], outputs: [Span]) -> List<Span
 pub fn Grid.output_region(self, input_shape: [Int], inputs: [Span]) -> List<Span>
     fails WrongAxisCount | BadSize | OutOfRange | TooLarge {
   claim succeeds
-    == (@takes(input_shape)
+    == (@can_count(input_shape)
       and inputs.size == @axes.size
       and every axis, span in inputs { span.end <= input_shape[axis] })
 
@@ -183,9 +183,15 @@ fn Grid.check_shape(self, shape: [Int], least: Int, most: Int) fails WrongAxisCo
   }
 }
 
-// Whether the grid has to accept an input of this shape.
+// Whether the shape is valid.
 spec fn Grid.takes(self, input_shape: [Int]) -> Bool {
   input_shape.size == @axes.size and every size in input_shape { 0 <= size <= 1 << 56 }
+}
+
+// Whether the shape is valid, and an Int can count the outputs along each axis.
+spec fn Grid.can_count(self, input_shape: [Int]) -> Bool {
+  @takes(input_shape)
+    and every axis, stage in @axes { stage.output_size(input_shape[axis]) succeeds }
 }
 
 // Whether each axis has the grids' stages for that axis, in their order.

@@ -29,7 +29,7 @@ pub OutOfRange is Shown {
 // Returns a span that contains every input position that can affect these outputs. It may contain
 // others too, such as those between spaced taps.
 pub fn Stage.input_span(self, input_size: Size, outputs: Span) -> Span fails OutOfRange | TooLarge {
-  claim succeeds == (outputs.end <= @output_size(input_size))
+  claim succeeds == (@output_size(input_size) returns count and outputs.end <= count)
   claim if succeeds { result.is_within(input_size) }
 
   count = @output_size(input_size)
@@ -37,7 +37,7 @@ pub fn Stage.input_span(self, input_size: Size, outputs: Span) -> Span fails Out
   if outputs.is_empty() { return Span(0, 0) }
 
   (first, last) = match @geometry {
-    :steady(steady) => steady.reached(steady.reads, outputs, count)
+    :steady(steady) => steady.reached(steady.reads, outputs, input_size)
     :cyclic(cyclic, _) => cyclic.reads.reached(outputs, count)
   }
 
@@ -47,15 +47,15 @@ pub fn Stage.input_span(self, input_size: Size, outputs: Span) -> Span fails Out
 // Returns a span that contains every output that these input positions can affect, which is what
 // has to be worked out again when they change.
 pub fn Stage.output_span(self, input_size: Size, inputs: Span) -> Span fails OutOfRange | TooLarge {
-  claim succeeds == (inputs.end <= input_size)
+  claim succeeds == (@output_size(input_size) succeeds and inputs.end <= input_size)
   claim if succeeds { result.is_within(@output_size(input_size)) }
 
+  count = @output_size(input_size)
   check_within(inputs, input_size)
   if inputs.is_empty() { return Span(0, 0) }
 
-  count = @output_size(input_size)
   (first, end) = match @geometry {
-    :steady(steady) => steady.readers(inputs, count)
+    :steady(steady) => steady.readers(inputs, input_size)
     :cyclic(cyclic, _) => cyclic.reads.readers(inputs, count)
   }
 

@@ -73,12 +73,14 @@ pub fn Stage.series(stages: [Stage]) -> Stage fails TooLarge {
   claim succeeds == (in_series(stages) succeeds)
   claim if succeeds { result == in_series(stages) }
 
-  var whole = Stage.identity()
-  for done, stage in stages {
+  if stages.is_empty() { return Stage.identity() }
+
+  var whole = stages[0]
+  for done in 1..stages.size {
     invariant in_series(stages[..done]) returns so_far and so_far == whole
 
     proof series_needs_its_start(stages, done + 1)
-    whole = whole.then(stage)
+    whole = whole.then(stages[done])
   }
 
   whole
@@ -87,7 +89,7 @@ pub fn Stage.series(stages: [Stage]) -> Stage fails TooLarge {
 // The last stage is fed by all those before it.
 spec fn in_series(stages: [Stage]) -> Stage fails TooLarge {
   last = stages.last() else return Stage.identity()
-  in_series(stages[..stages.size - 1]).then(last)
+  if stages.size == 1 { last } else { in_series(stages[..stages.size - 1]).then(last) }
 }
 
 // Returns the number of outputs, which is 0 if the input is too short for any stage on the way.

@@ -12,9 +12,15 @@ pub Tile is Shown {
 
 // The tiles of a job, numbered from 0. Each is worked out when it's asked for.
 pub type Tiling { stage: Stage, input_size: Size, output_size: Count, tile_size: Positive }
+  claim @output_size == @stage.outputs(@input_size)
 
 // Cuts a job into tiles of `tile_size` outputs each. The last may have fewer.
 pub fn Stage.tiles(self, input_size: Size, tile_size: Positive) -> Tiling fails TooLarge {
+  claim succeeds == (@output_size(input_size) succeeds)
+  claim if succeeds {
+    result.stage == self and result.input_size == input_size and result.tile_size == tile_size
+  }
+
   Tiling { stage: self, input_size, output_size: @output_size(input_size), tile_size }
 }
 
@@ -22,6 +28,7 @@ pub fn Tiling.count(self) -> Count { @output_size.ceil_div(@tile_size) }
 
 pub fn Tiling.tile(self, index: Count) -> Tile {
   require index < @count()
+  claim @is_served_by(result)
 
   start = index * @tile_size
   @tile_for(Span(start, start + min(@tile_size, @output_size - start)))
@@ -29,9 +36,10 @@ pub fn Tiling.tile(self, index: Count) -> Tile {
 
 fn Tiling.tile_for(self, output: Span) -> Tile {
   require output.start < output.end <= @output_size
+  claim result.output == output and @is_served_by(result)
 
   (oldest, newest) = match @stage.geometry {
-    :steady(steady) => steady.reached(steady.context, output, @output_size)
+    :steady(steady) => steady.reached(steady.context, output, @input_size)
     :cyclic(cyclic, _) => cyclic.context.reached(output, @output_size)
   }
 
@@ -39,12 +47,19 @@ fn Tiling.tile_for(self, output: Span) -> Tile {
   // starts early enough to give the first output its context, and to be a long enough input.
   period = @stage.shifts()
   periods = Int(min(max(oldest, 0), @input_size - @stage.min_input_size)) / period.inputs
+  proof context_starts_in_time(@stage, output.start, @output_size - 1, periods)
+  proof multiple_divides(periods, period.inputs)
   (start, skipped) = (periods * period.inputs, periods * period.outputs)
+  prove oldest == @stage.lowest(:context, output.start, @output_size - 1)
+  prove newest == @stage.highest(:context, output.end - 1)
 
   var end = Int(min(max(newest + 1, start + @stage.min_input_size), @input_size))
 
   // The rest of the input drops what the whole job does, so this never goes past its end.
-  if @stage.drops is some(drops) { end += drops.shortfall(end - start, @input_size) }
+  if @stage.drops is some(drops) {
+    proof shortfall_matches(@stage, drops, end - start, @input_size, periods)
+    end += drops.shortfall(end - start, @input_size)
+  }
 
   Tile { input: Span(start, end), keep: Span(output.start - skipped, output.end - skipped), output }
 }

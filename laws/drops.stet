@@ -1,0 +1,233 @@
+// A stage knows when its joins drop anything, and its tiles drop what the whole job does.
+
+part of footprint
+
+pub proof fn drops_are_reported(network: Network, input_size: Size) {
+  require network.is_built()
+  claim network.stage.drops_at(input_size)
+    == (network.outputs(input_size) > 0 and network.drops(input_size))
+
+  sizes_agree(network, input_size)
+  if network.outputs(input_size) > 0 { kinds_are_right(network, input_size, input_size) }
+}
+
+// Each branch of each join loses as many outputs in a tile as it does in the whole job.
+pub proof fn tiles_drop_what_the_job_does(network: Network, tiling: Tiling, index: Count) {
+  require network.is_built(), tiling.stage == network.stage, index < tiling.count()
+  claim network.drops_alike(tiling.tile(index).input.size(), tiling.input_size)
+
+  tile = tiling.tile(index)
+  unfold tiling.is_served_by(tile)
+  sizes_agree(network, tile.input.size())
+  sizes_agree(network, tiling.input_size)
+  kinds_are_right(network, tile.input.size(), tiling.input_size)
+}
+
+// Whether any join has fewer outputs than one of its branches.
+spec fn Network.drops(self, input_size: Int) -> Bool {
+  match @wiring {
+    :window(_) | :enlarge(_) | :crop(_, _) => false
+    :series(first, second) => first.drops(input_size) or second.drops(first.outputs(input_size))
+    :join(_, branches) => any branch in branches {
+      branch.drops(input_size) or branch.outputs(input_size) != @outputs(input_size)
+    }
+  }
+}
+
+// Whether every branch of every join loses equally many outputs at both input sizes.
+spec fn Network.drops_alike(self, a: Int, b: Int) -> Bool {
+  match @wiring {
+    :window(_) | :enlarge(_) | :crop(_, _) => true
+    :series(first, second) =>
+      first.drops_alike(a, b) and second.drops_alike(first.outputs(a), first.outputs(b))
+    :join(_, branches) => every branch in branches {
+      branch.drops_alike(a, b)
+        and branch.outputs(a) - @outputs(a) == branch.outputs(b) - @outputs(b)
+    }
+  }
+}
+
+proof fn kinds_are_right(network: Network, a: Int, b: Int) {
+  require network.is_built(), network.outputs(a) > 0, network.outputs(b) > 0
+  claim (network.stage.kind_at(a) != 0) == network.drops(a)
+  claim if network.stage.kind_at(a) == network.stage.kind_at(b) { network.drops_alike(a, b) }
+
+  sizes_agree(network, a)
+  sizes_agree(network, b)
+  match network.wiring {
+    :window(_) | :enlarge(_) | :crop(_, _) => leaf_drops_nothing(network)
+    :series(first, second) => {
+      sizes_agree(first, a)
+      sizes_agree(first, b)
+      sizes_agree(second, first.outputs(a))
+      sizes_agree(second, first.outputs(b))
+      kinds_are_right(first, a, b)
+      kinds_are_right(second, first.outputs(a), first.outputs(b))
+      series_kinds(first.stage, second.stage, network.stage, a, b)
+    }
+    :join(kind, branches) => {
+      stages = stages_of(branches)
+      parts_are_joined(network, kind, branches)
+      join_kinds(network.stage, stages, kind, a, b)
+      prove every index, branch in branches {
+        (loss, other) = (stages[index].loss(network.stage, a), stages[index].loss(network.stage, b))
+        loss.is_nothing() == (not branch.drops(a) and branch.outputs(a) == network.outputs(a))
+          and if loss == other {
+            branch.drops_alike(a, b)
+              and branch.outputs(a) - network.outputs(a) == branch.outputs(b) - network.outputs(b)
+          }
+      } by {
+        sizes_agree(branch, a)
+        sizes_agree(branch, b)
+        kinds_are_right(branch, a, b)
+        unfold stages[index].loss(network.stage, a)
+        unfold stages[index].loss(network.stage, b)
+      }
+    }
+  }
+}
+
+proof fn leaf_drops_nothing(network: Network) {
+  require network.is_built(), network.wiring is :window(_) | :enlarge(_) | :crop(_, _)
+  claim not network.stage.trims()
+}
+
+proof fn kind_repeats(stage: Stage, input_size: Int, periods: Int) {
+  claim stage.kind_at(input_size + periods * stage.period()) == stage.kind_at(input_size)
+
+  own = floored(input_size, stage.period())
+  scaling_keeps_order(
+    own + periods,
+    floored(input_size + periods * stage.period(), stage.period()),
+    stage.period(),
+  )
+}
+
+// What's left of an input's size after the whole periods.
+spec fn Stage.phase(self, input_size: Int) -> Int {
+  claim 0 <= result < @period()
+
+  input_size - floored(input_size, @period()) * @period()
+}
+
+proof fn series_kinds(first: Stage, second: Stage, whole: Stage, a: Int, b: Int) {
+  require whole.is_series_of(first, second)
+  claim (whole.kind_at(a) == 0) == (first.kind_at(a) == 0 and second.kind_at(first.fitted(a)) == 0)
+  claim if whole.kind_at(a) == whole.kind_at(b) {
+    first.kind_at(a) == first.kind_at(b)
+      and second.kind_at(first.fitted(a)) == second.kind_at(first.fitted(b))
+  }
+
+  series_geometry(first, second, whole)
+  series_period(first, second, whole)
+  if whole.drops is some(drops) {
+    series_kinds_repeat(first, second, whole, a)
+    series_kinds_repeat(first, second, whole, b)
+    prove drops.tells_series(first, second)
+    unfold drops.tells_series(first, second)
+    prove whole.kind_at(a) == drops.kinds[whole.phase(a)]
+      and whole.kind_at(b) == drops.kinds[whole.phase(b)]
+  }
+}
+
+proof fn series_kinds_repeat(first: Stage, second: Stage, whole: Stage, input_size: Int) {
+  require whole.shifts().is_series_of(first.shifts(), second.shifts())
+
+  spec phase = whole.phase(input_size)
+
+  claim first.kind_at(input_size) == first.kind_at(phase)
+  claim second.kind_at(first.fitted(input_size)) == second.kind_at(first.fitted(phase))
+
+  periods = floored(input_size, whole.period())
+  firsts = periods * (whole.period() / first.period())
+  periods_in_series(whole.shifts(), first.shifts(), second.shifts(), periods)
+  kind_repeats(first, phase, firsts)
+  fitted_repeats(first, phase, firsts)
+  kind_repeats(
+    second,
+    first.fitted(phase),
+    periods * (whole.shifts().outputs / second.shifts().outputs),
+  )
+}
+
+proof fn join_kinds(whole: Stage, branches: [Stage], kind: Join, a: Int, b: Int) {
+  require whole.is_join_of(branches, kind)
+  claim (whole.kind_at(a) == 0) == every branch in branches { branch.loss(whole, a).is_nothing() }
+  claim if whole.kind_at(a) == whole.kind_at(b) {
+    every branch in branches { branch.loss(whole, a) == branch.loss(whole, b) }
+  }
+
+  unfold whole.joins(branches, kind)
+  if whole.drops is some(drops) {
+    prove every index, branch in branches {
+      branch.loss(whole, a) == branch.loss(whole, whole.phase(a))
+        and branch.loss(whole, b) == branch.loss(whole, whole.phase(b))
+    } by {
+      join_encloses(whole, branches, kind, index, Probe { purpose: :reads, output: 0, last: 0 })
+      loss_repeats(branch, whole, a)
+      loss_repeats(branch, whole, b)
+    }
+
+    unfold drops.tells_join(branches, whole)
+    prove whole.kind_at(a) == drops.kinds[whole.phase(a)]
+      and whole.kind_at(b) == drops.kinds[whole.phase(b)]
+  } else {
+    prove every index, branch in branches {
+      branch.loss(whole, a).is_nothing() and branch.loss(whole, b).is_nothing()
+    } by {
+      exact_join_fits(whole, branches, index, a)
+      exact_join_fits(whole, branches, index, b)
+      unfold branch.loss(whole, a)
+      unfold branch.loss(whole, b)
+    }
+  }
+}
+
+proof fn loss_repeats(branch: Stage, whole: Stage, input_size: Int) {
+  require whole.shifts().is_multiple_of(branch.shifts())
+  claim branch.loss(whole, input_size) == branch.loss(whole, whole.phase(input_size))
+
+  (periods, phase) = (floored(input_size, whole.period()), whole.phase(input_size))
+  own = periods * (whole.period() / branch.period())
+  periods_in_multiple(whole.shifts(), branch.shifts(), periods)
+  kind_repeats(branch, phase, own)
+  fitted_repeats(branch, phase, own)
+  fitted_repeats(whole, phase, periods)
+  unfold branch.loss(whole, input_size)
+  unfold branch.loss(whole, phase)
+}
+
+// A join that doesn't trim has as many outputs as each of its branches.
+proof fn exact_join_fits(whole: Stage, branches: [Stage], index: Size, input_size: Int) {
+  require whole.is_join_of(branches, :exact), index < branches.size
+  claim branches[index].fitted(input_size) == whole.fitted(input_size)
+
+  count = whole.fitted(input_size)
+  prove every branch in branches {
+    branch.needs(count - 1) == branches[0].needs(count - 1)
+      and branch.needs(count) == branches[0].needs(count)
+  } by {
+    lagging_needs(branch, branches[0], 0, count - 1)
+    lagging_needs(branch, branches[0], 0, count)
+  }
+
+  join_needs(whole, branches, :exact, count - 1)
+  join_needs(whole, branches, :exact, count)
+  has_output(branches[index], input_size, count - 1)
+  has_output(branches[index], input_size, count)
+}
+
+proof fn shortfall_matches(stage: Stage, drops: Drops, size: Size, job_size: Size, periods: Int) {
+  require stage.drops is some(own) and own.value == drops
+  require periods >= 0, size + periods * stage.period() <= job_size
+
+  spec longer = size + drops.shortfall(size, job_size)
+
+  claim longer + periods * stage.period() <= job_size
+    and stage.kind_at(longer) == stage.kind_at(job_size)
+
+  period = stage.period()
+  scaling_keeps_order(periods, (job_size - size) / period, period)
+  scaling_keeps_order(floored(longer, period), longer / period, period)
+  scaling_keeps_order(floored(job_size, period), job_size / period, period)
+}

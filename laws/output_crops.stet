@@ -1,0 +1,264 @@
+// Where a branch enlarges, a refusal's crops work, and one without crops has missed none.
+
+part of footprint
+
+// No crops of their outputs line up two branches that an obstacle parts.
+pub proof fn no_output_crops_remove_an_obstacle(
+  obstacle: Obstacle,
+  a: Stage,
+  b: Stage,
+  kind: Join,
+  a_crop: Crop,
+  b_crop: Crop,
+) {
+  require obstacle.parts(a, b, kind), a_crop.side is :output, b_crop.side is :output
+  claim if a.cropped(a_crop) returns first and b.cropped(b_crop) returns second {
+    not second.is_aligned_with(first, kind)
+  }
+
+  if a.cropped(a_crop) returns first
+      and b.cropped(b_crop) returns second
+      and second.is_aligned_with(first, kind) {
+    // If they did line up, b would start at one of a's outputs,
+    back = ratio(-b_crop.before, 1)
+    start = Number { value: a_crop.before - b_crop.before }
+    cropped_position(a, a_crop, first, -b_crop.before)
+    cropped_position(b, b_crop, second, -b_crop.before)
+    same_position(first, second, back)
+    origin_is_output_zero(b)
+    equality_chains(b.origin().ratio(), b.position(ratio(0, 1)), first.position(back))
+    equality_chains(b.origin().ratio(), first.position(back), a.position(ratio(start.value, 1)))
+    unfold a.has_output_at(start, b.origin())
+    prove a.has_output_at(start, b.origin())
+
+    // and have a fixed number more than a has.
+    if kind is :exact {
+      lost = a_crop.before + a_crop.after
+      surplus = Number { value: b_crop.before + b_crop.after - lost }
+      prove every output: Number { b.lags_at(a, surplus.value, output) } by {
+        lagging_needs(second, first, 0, output.value - lost)
+        cropped_needs(a, a_crop, first, output.value - lost)
+        cropped_needs(b, b_crop, second, output.value - lost)
+      }
+
+      unfold b.lags(a, surplus.value)
+      prove b.lags_by(a, surplus)
+    }
+  }
+}
+
+proof fn origin_is_output_zero(stage: Stage) {
+  claim stage.origin().ratio().equals(stage.position(ratio(0, 1)))
+
+  unfold stage.position(ratio(0, 1))
+}
+
+proof fn cropped_needs(stage: Stage, crop: Crop, cropped: Stage, output: Int) {
+  require crop.side is :output, stage.cropped(crop) returns made and made == cropped
+  claim cropped.needs(output) == stage.needs(output + crop.before + crop.after)
+
+  if cropping(crop.before, crop.after) returns alone {
+    series_needs(stage, alone.stage(), cropped, output)
+  }
+}
+
+proof fn cropped_position(stage: Stage, crop: Crop, cropped: Stage, output: Int) {
+  require crop.side is :output, stage.cropped(crop) returns made and made == cropped
+
+  spec at = ratio(output, 1)
+  spec uncropped = ratio(output + crop.before, 1)
+
+  claim cropped.stride == stage.stride and stage.position(uncropped).equals(cropped.position(at))
+
+  if cropping(crop.before, crop.after) returns steady {
+    alone = steady.stage()
+    series_stride(stage, alone, cropped)
+    equal_fractions_are_the_same(cropped.stride, stage.stride)
+    series_position(stage, alone, cropped, at)
+    unfold alone.position(at)
+    equal_positions(stage, uncropped, alone.position(at))
+    equality_chains(
+      stage.position(uncropped),
+      stage.position(alone.position(at)),
+      cropped.position(at),
+    )
+  }
+}
+
+proof fn shared_ends_align(
+  crops: [Crop],
+  branches: [Stage],
+  kind: Join,
+  all_ends: [Ends],
+  shared: Ends,
+) {
+  require crops.size == branches.size, all_ends.size == branches.size
+  require every index, ends in all_ends {
+    ends.place(branches[index], branches[0], kind) and crops[index].goes_between(ends, shared)
+  }
+
+  claim aligns(crops, branches, kind)
+
+  prove every i, one in branches {
+    every j, other in branches {
+      if one.cropped(crops[i]) returns a and other.cropped(crops[j]) returns b {
+        a.is_aligned_with(b, kind)
+      }
+    }
+  } by {
+    if one.cropped(crops[i]) returns a and other.cropped(crops[j]) returns b {
+      crop_reaches_shared_ends(one, branches[0], kind, all_ends[i], shared, crops[i], a)
+      crop_reaches_shared_ends(other, branches[0], kind, all_ends[j], shared, crops[j], b)
+      same_ends_are_aligned(a, b, branches[0], kind, shared)
+    }
+  }
+}
+
+spec fn Crop.goes_between(self, from: Ends, to: Ends) -> Bool {
+  @side is :output and @before == to.start - from.start and @after == from.end - to.end
+}
+
+spec fn Stage.has_ends(self, ends: Ends, first: Stage, kind: Join) -> Bool {
+  @stride == first.stride
+    and first.has_output_at(Number { value: ends.start }, @origin())
+    and (kind is :trimming or @lags(first, ends.end - ends.start))
+}
+
+proof fn crop_reaches_shared_ends(
+  branch: Stage,
+  first: Stage,
+  kind: Join,
+  ends: Ends,
+  shared: Ends,
+  crop: Crop,
+  cropped: Stage,
+) {
+  require ends.place(branch, first, kind), crop.goes_between(ends, shared)
+  require branch.cropped(crop) returns made and made == cropped
+  claim cropped.has_ends(shared, first, kind)
+
+  (origin, moved) = (cropped.origin().ratio(), branch.position(ratio(crop.before, 1)))
+  cropped_position(branch, crop, cropped, 0)
+  origin_is_output_zero(cropped)
+  later_outputs_agree(branch, first, ends.start, crop.before)
+  equality_chains(origin, cropped.position(ratio(0, 1)), moved)
+  equality_chains(origin, moved, first.position(ratio(shared.start, 1)))
+  unfold first.has_output_at(Number { value: shared.start }, cropped.origin())
+  if kind is :exact {
+    surplus = shared.end - shared.start
+    prove every output: Number { cropped.lags_at(first, surplus, output) } by {
+      cropped_needs(branch, crop, cropped, output.value + surplus)
+      lagging_needs(branch, first, ends.end - ends.start, output.value)
+    }
+
+    unfold cropped.lags(first, surplus)
+  }
+}
+
+proof fn later_outputs_agree(branch: Stage, first: Stage, start: Int, output: Int) {
+  require branch.stride == first.stride,
+    first.has_output_at(Number { value: start }, branch.origin())
+  claim branch.position(ratio(output, 1)).equals(first.position(ratio(start + output, 1)))
+
+  (origin, stride) = (first.origin().ratio(), first.stride.ratio())
+  unfold first.has_output_at(Number { value: start }, branch.origin())
+  unfold first.position(ratio(start, 1))
+  unfold first.position(ratio(start + output, 1))
+  position_on_line(
+    branch,
+    origin.plus(stride.times(ratio(start, 1))),
+    stride,
+    ratio(output, 1),
+    first.position(ratio(start + output, 1)),
+  )
+}
+
+proof fn same_ends_are_aligned(a: Stage, b: Stage, first: Stage, kind: Join, ends: Ends) {
+  require a.has_ends(ends, first, kind), b.has_ends(ends, first, kind)
+  claim a.is_aligned_with(b, kind)
+
+  unfold first.has_output_at(Number { value: ends.start }, a.origin())
+  unfold first.has_output_at(Number { value: ends.start }, b.origin())
+  equality_chains(a.origin().ratio(), first.position(ratio(ends.start, 1)), b.origin().ratio())
+  equal_fractions_are_the_same(a.origin(), b.origin())
+  if kind is :exact {
+    surplus = ends.end - ends.start
+    prove every output: Number { a.lags_at(b, 0, output) } by {
+      lagging_needs(a, first, surplus, output.value - surplus)
+      lagging_needs(b, first, surplus, output.value - surplus)
+    }
+
+    unfold a.lags(b, 0)
+  }
+}
+
+// If one stage always has the same surplus over another, it's the one that it has at size 0.
+proof fn surplus_is_the_only_one(a: Stage, b: Stage, surplus: Int) {
+  require surplus == a.cyclic().last_needed.count_below(0) - b.cyclic().last_needed.count_below(0)
+  claim every other: Number {
+    if a.lags_by(b, other) { other.value == surplus }
+  } by {
+    same_fitted(a.cyclic(), a, 0)
+    same_fitted(b.cyclic(), b, 0)
+    lagging_counts(a, b, other.value, 0)
+  }
+}
+
+proof fn lagging_counts(a: Stage, b: Stage, surplus: Int, input_size: Int) {
+  claim if a.lags(b, surplus) { a.fitted(input_size) == b.fitted(input_size) + surplus }
+
+  if a.lags(b, surplus) {
+    count = b.fitted(input_size)
+    lagging_needs(a, b, surplus, count - 1)
+    lagging_needs(a, b, surplus, count)
+    has_output(a, input_size, count - 1 + surplus)
+    has_output(a, input_size, count + surplus)
+  }
+}
+
+proof fn outputs_are_counted(
+  stage: Stage,
+  position: Fraction,
+  distance: Fraction,
+  rate: Fraction,
+  outputs: Fraction,
+  output: Number,
+) {
+  spec period = stage.shifts()
+  spec origin = stage.origin().ratio()
+
+  require distance.ratio().equals(position.ratio().minus(origin))
+  require rate.ratio().equals(ratio(period.outputs, period.inputs))
+  require outputs.ratio().equals(distance.ratio().times(rate.ratio()))
+
+  claim stage.has_output_at(output, position)
+    == (outputs.whole() is some(whole) and whole == output.value)
+
+  at = ratio(output.value, 1)
+  exact = position.ratio().minus(origin).times(ratio(period.outputs, period.inputs))
+  on_line = origin.plus(period.stride().times(at))
+  equal_parts(
+    distance.ratio(),
+    rate.ratio(),
+    position.ratio().minus(origin),
+    ratio(period.outputs, period.inputs),
+  )
+  equality_chains(outputs.ratio(), distance.ratio().times(rate.ratio()), exact)
+  stride_is_the_periods(stage)
+  position_on_line(stage, origin, period.stride(), at, on_line)
+  line_is_solved(position.ratio(), origin, period, at)
+  unfold stage.has_output_at(output, position)
+  if stage.has_output_at(output, position) {
+    equality_chains(position.ratio(), stage.position(at), on_line)
+    equality_chains(outputs.ratio(), exact, at)
+    equal_fractions_are_the_same(outputs, Fraction.of_whole(output.value))
+  } else if outputs.ratio().equals(at) {
+    equality_chains(exact, outputs.ratio(), at)
+    equality_chains(position.ratio(), on_line, stage.position(at))
+  }
+}
+
+proof fn line_is_solved(position: Ratio, origin: Ratio, period: Period, at: Ratio) {
+  claim position.equals(origin.plus(period.stride().times(at)))
+    == position.minus(origin).times(ratio(period.outputs, period.inputs)).equals(at)
+}
