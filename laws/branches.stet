@@ -27,8 +27,6 @@ pub proof fn accepted_just_if_lined_up(a: Network, b: Network, kind: Join) {
       size = telling_size(a.stage, b.stage, output.value)
       prove same_size(a, b, Number { value: size })
     }
-
-    unfold a.stage.lags(b.stage, 0)
   }
 }
 
@@ -46,7 +44,6 @@ proof fn positions_settle_the_line(a: Network, b: Network) {
   } else if a.stage.stride == b.stage.stride and a.stage.origin() == b.stage.origin() {
     prove every output: Number { stand_together(a, b, output) } by {
       positions_are_compared(a, b, output)
-      same_position(a.stage, b.stage, ratio(output.value, 1))
     }
   }
 }
@@ -59,7 +56,7 @@ proof fn positions_are_compared(a: Network, b: Network, output: Number) {
   claim stand_together(a, b, output) == a.stage.position(at).equals(b.stage.position(at))
 
   positions_agree(a, at)
-  positions_agree(b, at)
+  positions_agree(b, at)  // The same goes for b.
   equals_compare_alike(
     a.stands_for(at),
     b.stands_for(at),
@@ -82,8 +79,6 @@ proof fn two_points_settle_a_line(a: Stage, b: Stage) {
     b.position(ratio(0, 1)),
   )
   equal_fractions_are_the_same(a.origin(), b.origin())
-  unfold a.position(ratio(1, 1))
-  unfold b.position(ratio(1, 1))
   sums_cancel(a.origin().ratio(), a.stride.ratio(), b.stride.ratio())
   equal_fractions_are_the_same(a.stride, b.stride)
 }
@@ -131,7 +126,6 @@ pub proof fn no_crop_removes_an_obstacle(
       and not second.is_aligned_with(first, kind)
   }
 
-  steady_alignment(b, a, kind)
   if a.cropped(a_crop) returns first and b.cropped(b_crop) returns second {
     crop_moves_the_ends(a, a_crop, first)
     crop_moves_the_ends(b, b_crop, second)
@@ -205,11 +199,6 @@ pub proof fn a_grid_refusal_omits_no_crops(
     )
   } else {
     no_crop_removes_an_obstacle(first, named, kind, crops[axis], other_crops[axis])
-  }
-
-  if branches[0].cropped(crops) returns a
-      and branches[refusal.cause.branch].cropped(other_crops) returns b {
-    prove not b.axes[axis].is_aligned_with(a.axes[axis], kind)
   }
 }
 

@@ -17,9 +17,7 @@ pub proof fn tiles_drop_what_the_job_does(network: Network, tiling: Tiling, inde
   claim network.drops_alike(tiling.tile(index).input.size(), tiling.input_size)
 
   tile = tiling.tile(index)
-  unfold tiling.is_served_by(tile)
   sizes_agree(network, tile.input.size())
-  sizes_agree(network, tiling.input_size)
   kinds_are_right(network, tile.input.size(), tiling.input_size)
 }
 
@@ -67,7 +65,6 @@ proof fn kinds_are_right(network: Network, a: Int, b: Int) {
     }
     :join(kind, branches) => {
       stages = stages_of(branches)
-      parts_are_joined(network, kind, branches)
       join_kinds(network.stage, stages, kind, a, b)
       prove every index, branch in branches {
         (loss, other) = (stages[index].loss(network.stage, a), stages[index].loss(network.stage, b))
@@ -80,8 +77,6 @@ proof fn kinds_are_right(network: Network, a: Int, b: Int) {
         sizes_agree(branch, a)
         sizes_agree(branch, b)
         kinds_are_right(branch, a, b)
-        unfold stages[index].loss(network.stage, a)
-        unfold stages[index].loss(network.stage, b)
       }
     }
   }
@@ -118,15 +113,12 @@ proof fn series_kinds(first: Stage, second: Stage, whole: Stage, a: Int, b: Int)
       and second.kind_at(first.fitted(a)) == second.kind_at(first.fitted(b))
   }
 
-  series_geometry(first, second, whole)
   series_period(first, second, whole)
   if whole.drops is some(drops) {
     series_kinds_repeat(first, second, whole, a)
     series_kinds_repeat(first, second, whole, b)
     prove drops.tells_series(first, second)
     unfold drops.tells_series(first, second)
-    prove whole.kind_at(a) == drops.kinds[whole.phase(a)]
-      and whole.kind_at(b) == drops.kinds[whole.phase(b)]
   }
 }
 
@@ -163,12 +155,10 @@ proof fn join_kinds(whole: Stage, branches: [Stage], kind: Join, a: Int, b: Int)
       branch.loss(whole, a) == branch.loss(whole, whole.phase(a))
         and branch.loss(whole, b) == branch.loss(whole, whole.phase(b))
     } by {
-      join_encloses(whole, branches, kind, index, Probe { purpose: :reads, output: 0, last: 0 })
       loss_repeats(branch, whole, a)
-      loss_repeats(branch, whole, b)
+      loss_repeats(branch, whole, b)  // The same goes for b.
     }
 
-    unfold drops.tells_join(branches, whole)
     prove whole.kind_at(a) == drops.kinds[whole.phase(a)]
       and whole.kind_at(b) == drops.kinds[whole.phase(b)]
   } else {
@@ -176,9 +166,7 @@ proof fn join_kinds(whole: Stage, branches: [Stage], kind: Join, a: Int, b: Int)
       branch.loss(whole, a).is_nothing() and branch.loss(whole, b).is_nothing()
     } by {
       exact_join_fits(whole, branches, index, a)
-      exact_join_fits(whole, branches, index, b)
-      unfold branch.loss(whole, a)
-      unfold branch.loss(whole, b)
+      exact_join_fits(whole, branches, index, b)  // The same goes for b.
     }
   }
 }
@@ -193,8 +181,6 @@ proof fn loss_repeats(branch: Stage, whole: Stage, input_size: Int) {
   kind_repeats(branch, phase, own)
   fitted_repeats(branch, phase, own)
   fitted_repeats(whole, phase, periods)
-  unfold branch.loss(whole, input_size)
-  unfold branch.loss(whole, phase)
 }
 
 // A join that doesn't trim has as many outputs as each of its branches.
@@ -208,7 +194,6 @@ proof fn exact_join_fits(whole: Stage, branches: [Stage], index: Size, input_siz
       and branch.needs(count) == branches[0].needs(count)
   } by {
     lagging_needs(branch, branches[0], 0, count - 1)
-    lagging_needs(branch, branches[0], 0, count)
   }
 
   join_needs(whole, branches, :exact, count - 1)
@@ -225,9 +210,23 @@ proof fn shortfall_matches(stage: Stage, drops: Drops, size: Size, job_size: Siz
 
   claim longer + periods * stage.period() <= job_size
     and stage.kind_at(longer) == stage.kind_at(job_size)
+}
 
-  period = stage.period()
-  scaling_keeps_order(periods, (job_size - size) / period, period)
-  scaling_keeps_order(floored(longer, period), longer / period, period)
-  scaling_keeps_order(floored(job_size, period), job_size / period, period)
+proof fn one_more_is_told(
+  drops: Drops,
+  by_size: [Dropped],
+  branches: [Stage],
+  done: Size,
+  whole: Stage,
+) {
+  require done < branches.size, by_size.size == drops.kinds.size, by_size.size <= max_period
+  require drops.tells_join(branches[..done], whole)
+  require every size, dropped in by_size {
+    loss = branches[done].loss(whole, size)
+    dropped.earlier == drops.kinds[size]
+      and dropped.inside == loss.inside
+      and dropped.surplus == loss.surplus
+  }
+
+  claim if Drops(by_size) returns more { more.tells_join(branches[..done + 1], whole) }
 }

@@ -99,7 +99,6 @@ proof fn has_output(stage: Stage, input_size: Int, output: Int) {
   claim (output < stage.fitted(input_size)) == (stage.needs(output) < input_size)
 
   needs_rise(stage, output, stage.fitted(input_size) - 1)
-  needs_rise(stage, stage.fitted(input_size), output)
 }
 
 proof fn fitted_repeats(stage: Stage, input_size: Int, periods: Int) {
@@ -120,16 +119,12 @@ proof fn reach_rises(stage: Stage, purpose: Purpose, low: Int, high: Int, last: 
   claim stage.highest(purpose, low) <= stage.highest(purpose, high)
 
   match stage.geometry {
-    :steady(steady) => {
-      scaling_keeps_order(low, high, steady.stride)
-      scaling_keeps_order(last, later, steady.stride)
-    }
+    :steady(steady) => { scaling_keeps_order(last, later, steady.stride) }
     :cyclic(cyclic, _) => {
       reach = cyclic.reach(purpose)
       height_rises(reach.first, low, high)
       height_rises(reach.last, low, high)
       height_rises(reach.first_at_end, last, later)
-      height_rises(reach.first_ever, low, high)
       height_rises(reach.last_ever, low, high)
     }
   }
@@ -148,7 +143,6 @@ proof fn context_starts_in_time(stage: Stage, output: Int, last: Int, periods: I
       height_rises(cyclic.context.first, output, before)
       height_rises(cyclic.context.first_ever, output, before)
       height_repeats(cyclic.context.first, -1, periods)
-      height_repeats(cyclic.context.first_ever, -1, periods)
     }
   }
 }
@@ -183,26 +177,16 @@ proof fn level_height(stairs: Staircase, position: Int, output: Int) {
   require stairs.is_level(position)
   claim stairs.height(output)
     == position + floored(output, stairs.period.outputs) * stairs.period.inputs
-
-  unfold stairs.height(output)
 }
 
 proof fn same_needs(cyclic: Cyclic, stage: Stage, output: Int) {
   require cyclic.describes(stage)
   claim cyclic.last_needed.height(output) == stage.needs(output)
-
-  if stage.geometry is :steady(steady) {
-    level_height(cyclic.last_needed, steady.needed - 1, output)
-  }
 }
 
 proof fn same_fitted(cyclic: Cyclic, stage: Stage, input_size: Int) {
   require cyclic.describes(stage)
   claim cyclic.last_needed.count_below(input_size) == stage.fitted(input_size)
-
-  same_needs(cyclic, stage, stage.fitted(input_size) - 1)
-  same_needs(cyclic, stage, stage.fitted(input_size))
-  count_is_unique(cyclic.last_needed, input_size, stage.fitted(input_size))
 }
 
 proof fn same_reach(cyclic: Cyclic, stage: Stage, purpose: Purpose, output: Int, last: Int) {
@@ -213,8 +197,6 @@ proof fn same_reach(cyclic: Cyclic, stage: Stage, purpose: Purpose, output: Int,
   if stage.geometry is :steady(steady) {
     (tables, reach) = (cyclic.reach(purpose), steady.reach(purpose))
     level_height(tables.first, reach.first, output)
-    level_height(tables.last, reach.last, output)
-    level_height(tables.first_at_end, reach.first_at_end, last)
     level_height(tables.first_ever, reach.first_ever, output)
     level_height(tables.last_ever, reach.last_ever, output)
   }

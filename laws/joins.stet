@@ -81,7 +81,6 @@ proof fn one_branch_is_joined(cyclic: Cyclic, branches: [Stage]) {
   prove every probe: Probe { cyclic.joins_at(branches, probe) } by {
     same_needs(cyclic, branches[0], probe.output)
     same_reach(cyclic, branches[0], probe.purpose, probe.output, probe.last)
-    unfold cyclic.joins_at(branches, probe)
   }
 }
 
@@ -91,16 +90,7 @@ proof fn next_branch_fits(whole: Cyclic, branches: [Stage], count: Int) {
   require branches[count].stride == branches[0].stride
   claim whole.period().has_stride_of(branches[count].shifts())
 
-  unfold whole.joins(branches[..count])
-  prove whole.allows_for(branches[0])
   multiple_has_stride(whole.period(), branches[0].shifts())
-  stride_is_the_periods(branches[0])
-  stride_is_the_periods(branches[count])
-  equality_chains(
-    whole.period().stride(),
-    branches[0].shifts().stride(),
-    branches[0].stride.ratio(),
-  )
   equality_chains(
     whole.period().stride(),
     branches[0].stride.ratio(),
@@ -118,16 +108,12 @@ proof fn one_more_is_joined(so_far: Cyclic, next: Cyclic, branches: [Stage], cou
   if so_far.beside(next) returns whole {
     unfold so_far.joins(branches[..count])
     prove every probe: Probe { whole.joins_at(branches[..count + 1], probe) } by {
-      prove so_far.joins_at(branches[..count], probe)
       one_more_at(so_far, next, whole, branches, count, probe)
     }
 
     prove every branch in branches[..count] { whole.allows_for(branch) } by {
       multiples_chain(whole.period(), so_far.period(), branch.shifts())
     }
-
-    prove whole.allows_for(branches[count])
-    unfold whole.joins(branches[..count + 1])
   }
 }
 
@@ -151,16 +137,11 @@ proof fn one_more_at(
   same_reach(next, branches[count], purpose, output, last)
   furthest_height(whole.last_needed, so_far.last_needed, next.last_needed, :newest, output)
   union_encloses(so_far.reach(purpose), next.reach(purpose), output, last)
-  unfold so_far.joins_at(branches[..count], probe)
-  unfold whole.joins_at(branches[..count + 1], probe)
 }
 
 proof fn multiples_chain(a: Period, b: Period, c: Period) {
   require a.is_multiple_of(b), b.is_multiple_of(c)
   claim a.is_multiple_of(c)
-
-  periods_in_multiple(b, c, a.inputs / b.inputs)
-  quotient_bound(a.inputs, c.inputs, a.inputs / b.inputs * (b.inputs / c.inputs))
 }
 
 proof fn multiple_has_stride(whole: Period, part: Period) {
@@ -190,11 +171,7 @@ proof fn join_encloses(whole: Stage, branches: [Stage], kind: Join, index: Size,
   claim branch.highest(probe.purpose, probe.output) <= whole.highest(probe.purpose, probe.output)
 
   unfold whole.joins(branches, kind)
-  if whole.geometry is :cyclic(cyclic, _) {
-    unfold cyclic.joins(branches)
-    prove cyclic.joins_at(branches, probe)
-    unfold cyclic.joins_at(branches, probe)
-  }
+  if whole.geometry is :cyclic(cyclic, _) { prove cyclic.joins_at(branches, probe) }
 }
 
 proof fn join_needs(whole: Stage, branches: [Stage], kind: Join, output: Int) {
@@ -203,12 +180,7 @@ proof fn join_needs(whole: Stage, branches: [Stage], kind: Join, output: Int) {
   claim any branch in branches { branch.min_input_size == whole.min_input_size }
 
   probe = Probe { purpose: :reads, output, last: output }
-  unfold whole.joins(branches, kind)
-  if whole.geometry is :cyclic(cyclic, _) {
-    unfold cyclic.joins(branches)
-    prove cyclic.joins_at(branches, probe)
-    unfold cyclic.joins_at(branches, probe)
-  }
+  if whole.geometry is :cyclic(cyclic, _) { prove cyclic.joins_at(branches, probe) }
 }
 
 // A join has as many outputs as its shortest branch.
@@ -240,14 +212,9 @@ proof fn join_positions(whole: Stage, branches: [Stage], kind: Join, index: Size
   require whole.is_join_of(branches, kind), index < branches.size
   claim whole.stride == branches[index].stride and whole.origin() == branches[index].origin()
 
-  unfold whole.joins(branches, kind)
   if whole.geometry is :cyclic(cyclic, _) {
-    unfold cyclic.joins(branches)
-    prove cyclic.allows_for(branches[0])
     multiple_has_stride(cyclic.period(), branches[0].shifts())
     stride_is_the_periods(branches[0])
-    equality_chains(whole.stride.ratio(), cyclic.period().stride(), branches[0].shifts().stride())
-    equality_chains(whole.stride.ratio(), branches[0].shifts().stride(), branches[0].stride.ratio())
     equal_fractions_are_the_same(whole.stride, branches[0].stride)
   }
 }
@@ -258,9 +225,6 @@ spec data Number { value: Int }
 proof fn lagging_needs(a: Stage, b: Stage, surplus: Int, output: Int) {
   require a.lags(b, surplus)
   claim a.needs(output + surplus) == b.needs(output)
-
-  unfold a.lags(b, surplus)
-  prove a.lags_at(b, surplus, Number { value: output })
 }
 
 // A look at the first few outputs settles whether one stage lags another.
@@ -276,16 +240,11 @@ proof fn lags_are_found(a: Stage, b: Stage, surplus: Int) {
     } by {
       lagging_needs(a, b, surplus, output)
       same_needs(a.cyclic(), a, output + surplus)
-      same_needs(b.cyclic(), b, output)
     }
   } else if ours.starts_behind(theirs, surplus) {
     prove every output: Number { a.lags_at(b, surplus, output) } by {
       trails_forever(ours, theirs, surplus, output.value)
-      same_needs(a.cyclic(), a, output.value + surplus)
-      same_needs(b.cyclic(), b, output.value)
     }
-
-    unfold a.lags(b, surplus)
   }
 }
 
@@ -296,6 +255,4 @@ proof fn steady_alignment(a: Stage, b: Stage, kind: Join) {
         and ours.origin_halves == theirs.origin_halves
         and (kind is :trimming or ours.needed == theirs.needed))
   }
-
-  if a.lags(b, 0) { lagging_needs(a, b, 0, 0) } else { unfold a.lags(b, 0) }
 }

@@ -26,10 +26,8 @@ pub proof fn no_output_crops_remove_an_obstacle(
     cropped_position(b, b_crop, second, -b_crop.before)
     same_position(first, second, back)
     origin_is_output_zero(b)
-    equality_chains(b.origin().ratio(), b.position(ratio(0, 1)), first.position(back))
     equality_chains(b.origin().ratio(), first.position(back), a.position(ratio(start.value, 1)))
     unfold a.has_output_at(start, b.origin())
-    prove a.has_output_at(start, b.origin())
 
     // and have a fixed number more than a has.
     if kind is :exact {
@@ -49,8 +47,6 @@ pub proof fn no_output_crops_remove_an_obstacle(
 
 proof fn origin_is_output_zero(stage: Stage) {
   claim stage.origin().ratio().equals(stage.position(ratio(0, 1)))
-
-  unfold stage.position(ratio(0, 1))
 }
 
 proof fn cropped_needs(stage: Stage, crop: Crop, cropped: Stage, output: Int) {
@@ -76,12 +72,6 @@ proof fn cropped_position(stage: Stage, crop: Crop, cropped: Stage, output: Int)
     equal_fractions_are_the_same(cropped.stride, stage.stride)
     series_position(stage, alone, cropped, at)
     unfold alone.position(at)
-    equal_positions(stage, uncropped, alone.position(at))
-    equality_chains(
-      stage.position(uncropped),
-      stage.position(alone.position(at)),
-      cropped.position(at),
-    )
   }
 }
 
@@ -142,16 +132,11 @@ proof fn crop_reaches_shared_ends(
   origin_is_output_zero(cropped)
   later_outputs_agree(branch, first, ends.start, crop.before)
   equality_chains(origin, cropped.position(ratio(0, 1)), moved)
-  equality_chains(origin, moved, first.position(ratio(shared.start, 1)))
-  unfold first.has_output_at(Number { value: shared.start }, cropped.origin())
   if kind is :exact {
     surplus = shared.end - shared.start
     prove every output: Number { cropped.lags_at(first, surplus, output) } by {
       cropped_needs(branch, crop, cropped, output.value + surplus)
-      lagging_needs(branch, first, ends.end - ends.start, output.value)
     }
-
-    unfold cropped.lags(first, surplus)
   }
 }
 
@@ -161,7 +146,6 @@ proof fn later_outputs_agree(branch: Stage, first: Stage, start: Int, output: In
   claim branch.position(ratio(output, 1)).equals(first.position(ratio(start + output, 1)))
 
   (origin, stride) = (first.origin().ratio(), first.stride.ratio())
-  unfold first.has_output_at(Number { value: start }, branch.origin())
   unfold first.position(ratio(start, 1))
   unfold first.position(ratio(start + output, 1))
   position_on_line(
@@ -177,19 +161,7 @@ proof fn same_ends_are_aligned(a: Stage, b: Stage, first: Stage, kind: Join, end
   require a.has_ends(ends, first, kind), b.has_ends(ends, first, kind)
   claim a.is_aligned_with(b, kind)
 
-  unfold first.has_output_at(Number { value: ends.start }, a.origin())
-  unfold first.has_output_at(Number { value: ends.start }, b.origin())
-  equality_chains(a.origin().ratio(), first.position(ratio(ends.start, 1)), b.origin().ratio())
   equal_fractions_are_the_same(a.origin(), b.origin())
-  if kind is :exact {
-    surplus = ends.end - ends.start
-    prove every output: Number { a.lags_at(b, 0, output) } by {
-      lagging_needs(a, first, surplus, output.value - surplus)
-      lagging_needs(b, first, surplus, output.value - surplus)
-    }
-
-    unfold a.lags(b, 0)
-  }
 }
 
 // If one stage always has the same surplus over another, it's the one that it has at size 0.
@@ -198,8 +170,6 @@ proof fn surplus_is_the_only_one(a: Stage, b: Stage, surplus: Int) {
   claim every other: Number {
     if a.lags_by(b, other) { other.value == surplus }
   } by {
-    same_fitted(a.cyclic(), a, 0)
-    same_fitted(b.cyclic(), b, 0)
     lagging_counts(a, b, other.value, 0)
   }
 }
@@ -209,8 +179,6 @@ proof fn lagging_counts(a: Stage, b: Stage, surplus: Int, input_size: Int) {
 
   if a.lags(b, surplus) {
     count = b.fitted(input_size)
-    lagging_needs(a, b, surplus, count - 1)
-    lagging_needs(a, b, surplus, count)
     has_output(a, input_size, count - 1 + surplus)
     has_output(a, input_size, count + surplus)
   }
@@ -243,18 +211,12 @@ proof fn outputs_are_counted(
     position.ratio().minus(origin),
     ratio(period.outputs, period.inputs),
   )
-  equality_chains(outputs.ratio(), distance.ratio().times(rate.ratio()), exact)
-  stride_is_the_periods(stage)
   position_on_line(stage, origin, period.stride(), at, on_line)
   line_is_solved(position.ratio(), origin, period, at)
-  unfold stage.has_output_at(output, position)
   if stage.has_output_at(output, position) {
     equality_chains(position.ratio(), stage.position(at), on_line)
     equality_chains(outputs.ratio(), exact, at)
     equal_fractions_are_the_same(outputs, Fraction.of_whole(output.value))
-  } else if outputs.ratio().equals(at) {
-    equality_chains(exact, outputs.ratio(), at)
-    equality_chains(position.ratio(), on_line, stage.position(at))
   }
 }
 

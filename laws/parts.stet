@@ -59,9 +59,6 @@ proof fn divided_height(stairs: Staircase, shift: Int, output: Int) {
   spec factor = stairs.period.outputs
 
   claim stairs.height(output) * factor <= output + shift < stairs.height(output) * factor + factor
-
-  periods = floored(output, factor)
-  height_in_period(stairs, periods, output - periods * factor)
 }
 
 proof fn parts_are_joined(network: Network, kind: Join, branches: [Network]) {
@@ -115,7 +112,6 @@ proof fn plain_parts_are_joined(network: Network, branches: [Network]) {
   stages = stages_of(branches)
   stage_is_plain(network)
   parts_are_joined(network, :exact, branches)
-  unfold network.stage.joins(stages, :exact)
   prove every stage in stages {
     stage.as_steady().stride == whole.stride
       and stage.as_steady().needed == stages[0].as_steady().needed
@@ -133,5 +129,4 @@ proof fn plain_parts_are_in_series(network: Network, first: Network, second: Net
     and made == network.stage.as_steady()
 
   stage_is_plain(network)
-  series_geometry(first.stage, second.stage, network.stage)
 }

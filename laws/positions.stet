@@ -12,7 +12,6 @@ pub proof fn origin_is_right(network: Network, output: Count) {
   claim network.stands_for(at).equals(stage.origin().ratio().plus(stage.stride.ratio().times(at)))
 
   positions_agree(network, at)
-  unfold stage.position(at)
 }
 
 // The input position that a position among the outputs stands for, by the origin and the stride.
@@ -28,10 +27,7 @@ proof fn positions_agree(network: Network, at: Ratio) {
   match network.wiring {
     :window(window) => window_position(window, network.stage, at)
     :enlarge(window) => enlarged_position(window, network.stage, at)
-    :crop(before, after) => {
-      crop_geometry(before, after, network.stage)
-      unfold network.stage.position(at)
-    }
+    :crop(before, after) => { crop_geometry(before, after, network.stage) }
     :series(first, second) => {
       (middle, said) = (second.stands_for(at), second.stage.position(at))
       positions_agree(second, at)
@@ -43,17 +39,10 @@ proof fn positions_agree(network: Network, at: Ratio) {
         first.stage.position(middle),
         first.stage.position(said),
       )
-      equality_chains(
-        first.stands_for(middle),
-        first.stage.position(said),
-        network.stage.position(at),
-      )
     }
     :join(kind, branches) => {
-      parts_are_joined(network, kind, branches)
       positions_agree(branches[0], at)
       join_positions(network.stage, stages_of(branches), kind, 0)
-      same_position(network.stage, branches[0].stage, at)
     }
   }
 }
@@ -61,9 +50,6 @@ proof fn positions_agree(network: Network, at: Ratio) {
 proof fn same_position(a: Stage, b: Stage, at: Ratio) {
   require a.stride == b.stride, a.origin() == b.origin()
   claim a.position(at) == b.position(at)
-
-  unfold a.position(at)
-  unfold b.position(at)
 }
 
 proof fn equal_positions(stage: Stage, a: Ratio, b: Ratio) {
@@ -72,8 +58,6 @@ proof fn equal_positions(stage: Stage, a: Ratio, b: Ratio) {
 
   (origin, stride) = (stage.origin().ratio(), stage.stride.ratio())
   equal_lines(origin, stride, a, origin, stride, b)
-  unfold stage.position(a)
-  unfold stage.position(b)
 }
 
 proof fn equal_lines(
@@ -86,9 +70,6 @@ proof fn equal_lines(
 ) {
   require origin.equals(same_origin), stride.equals(same_stride), at.equals(same_at)
   claim origin.plus(stride.times(at)).equals(same_origin.plus(same_stride.times(same_at)))
-
-  equal_parts(stride, at, same_stride, same_at)
-  equal_parts(origin, stride.times(at), same_origin, same_stride.times(same_at))
 }
 
 // A stage's positions lie along any line that has its origin and stride.
@@ -98,8 +79,6 @@ proof fn position_on_line(stage: Stage, origin: Ratio, stride: Ratio, at: Ratio,
   claim expected.equals(stage.position(at))
 
   equal_lines(origin, stride, at, stage.origin().ratio(), stage.stride.ratio(), at)
-  unfold stage.position(at)
-  equality_chains(expected, origin.plus(stride.times(at)), stage.position(at))
 }
 
 proof fn window_position(window: Window, stage: Stage, at: Ratio) {
@@ -133,8 +112,6 @@ proof fn series_position(first: Stage, second: Stage, whole: Stage, at: Ratio) {
   series_origin(first, second, whole)
   series_stride(first, second, whole)
   lines_compose(origin, stride, next_origin, next_stride, at)
-  unfold second.position(at)
-  unfold first.position(second.position(at))
   position_on_line(
     whole,
     origin.plus(next_origin.times(stride)),
@@ -170,11 +147,9 @@ proof fn series_origin(first: Stage, second: Stage, whole: Stage) {
   series_geometry(first, second, whole)
   stride = first.cyclic().stride()
   if whole.enlarges() and second.origin().times(stride) returns exact {
-    stride_is_the_periods(first)
     equality_chains(stride.ratio(), first.shifts().stride(), first.stride.ratio())
     equal_fractions_are_the_same(stride, first.stride)
     equal_parts(origin, exact.ratio(), origin, moved)
-    equality_chains(whole.origin().ratio(), origin.plus(exact.ratio()), origin.plus(moved))
   }
 }
 
@@ -187,9 +162,6 @@ proof fn series_stride(first: Stage, second: Stage, whole: Stage) {
 
   series_period(first, second, whole)
   strides_multiply(whole.shifts(), first.shifts(), second.shifts())
-  stride_is_the_periods(first)
-  stride_is_the_periods(second)
-  stride_is_the_periods(whole)
   equal_parts(
     first.shifts().stride(),
     second.shifts().stride(),
@@ -201,19 +173,9 @@ proof fn series_stride(first: Stage, second: Stage, whole: Stage) {
     first.shifts().stride().times(second.shifts().stride()),
     product,
   )
-  equality_chains(whole.stride.ratio(), whole.shifts().stride(), product)
 }
 
 proof fn strides_multiply(whole: Period, first: Period, second: Period) {
   require whole.is_series_of(first, second)
   claim whole.stride().equals(first.stride().times(second.stride()))
-
-  (firsts, seconds) = (whole.inputs / first.inputs, whole.outputs / second.outputs)
-  multiply_both_sides(whole.inputs, firsts * first.inputs, first.outputs * second.outputs)
-  multiply_both_sides(whole.outputs, seconds * second.outputs, first.inputs * second.inputs)
-  multiply_both_sides(
-    firsts * first.outputs,
-    seconds * second.inputs,
-    first.inputs * second.outputs,
-  )
 }

@@ -26,11 +26,6 @@ pub proof fn lookahead_and_delay_are_enough(
     lookahead_covers(stage, output)
     delay_reaches_the_lookahead(network, at)
     order_chains(ratio(input, 1), newest, stage.furthest_ahead(at))
-    order_chains(
-      ratio(input, 1),
-      stage.furthest_ahead(at),
-      network.stands_for(at).plus(stage.delay().ratio()),
-    )
   }
 }
 
@@ -48,11 +43,6 @@ proof fn lookahead_covers(stage: Stage, output: Count) {
     measurements_cover(cyclic, measured, output, output)
     ahead_is_added(newest.numerator, output, cyclic.period(), lookahead)
     equal_lines(lookahead, cyclic.period().stride(), at, lookahead, stage.stride.ratio(), at)
-    order_chains(
-      newest,
-      lookahead.plus(cyclic.period().stride().times(at)),
-      stage.furthest_ahead(at),
-    )
   }
 }
 
@@ -82,8 +72,6 @@ proof fn measurements_cover(cyclic: Cyclic, measured: Measurements, output: Coun
     reads.highest(phase) + periods * period.inputs,
     period.outputs,
   )
-  multiply_both_sides(output, phase + periods * period.outputs, period.inputs)
-  prove cyclic.ahead_of(output).numerator <= cyclic.ahead_of(phase).numerator
   scaling_keeps_order(
     cyclic.ahead_of(output).numerator,
     cyclic.ahead_of(phase).numerator,
@@ -101,7 +89,6 @@ proof fn delay_reaches_the_lookahead(network: Network, at: Ratio) {
 
   (origin, lookahead) = (stage.origin().ratio(), stage.lookahead().ratio())
   positions_agree(network, at)
-  delay_is_the_difference(stage)
   equal_parts(
     network.stands_for(at),
     stage.delay().ratio(),
@@ -109,18 +96,6 @@ proof fn delay_reaches_the_lookahead(network: Network, at: Ratio) {
     lookahead.minus(origin),
   )
   origins_cancel(origin, stage.stride.ratio().times(at), lookahead)
-  unfold stage.position(at)
-  equality_chains(
-    delayed,
-    stage.position(at).plus(lookahead.minus(origin)),
-    stage.furthest_ahead(at),
-  )
-}
-
-proof fn delay_is_the_difference(stage: Stage) {
-  claim stage.delay().ratio().equals(stage.lookahead().ratio().minus(stage.origin().ratio()))
-
-  if stage.geometry is :cyclic(cyclic, measured) { unfold measured.cover(cyclic) }
 }
 
 proof fn origins_cancel(origin: Ratio, base: Ratio, lookahead: Ratio) {
@@ -309,7 +284,6 @@ proof fn end_is_read(network: Network, input_size: Int, output: Int, end: End) {
     :crop(before, after) => crop_geometry(before, after, network.stage)
     :series(first, second) => {
       middle = output * second.stage.period() + second.stage.offset_of(end)
-      plain_parts_are_in_series(network, first, second)
       sizes_agree(first, input_size)
       parts_have_context(first.stage, second.stage, network.stage, input_size, output, end)
       end_is_read(second, first.outputs(input_size), output, end)

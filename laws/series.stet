@@ -39,8 +39,6 @@ proof fn series_needs(first: Stage, second: Stage, whole: Stage, output: Int) {
       output,
     )
     same_needs(second.cyclic(), second, output)
-    same_needs(first.cyclic(), first, second.needs(output))
-    same_needs(first.cyclic(), first, second.min_input_size - 1)
   }
 }
 
@@ -85,7 +83,6 @@ proof fn series_reaches(first: Stage, second: Stage, whole: Stage, purpose: Purp
       steady_series_reaches(first.as_steady(), second.as_steady(), steady, purpose, step)
     :cyclic(cyclic, _) => {
       cyclic_series_reaches(first.cyclic(), second.cyclic(), cyclic, purpose, step)
-      same_needs(second.cyclic(), second, step.last)
       same_reach(second.cyclic(), second, :reads, step.output, step.last)
       same_reach(first.cyclic(), first, purpose, step.middle, step.last_middle)
     }
@@ -115,7 +112,6 @@ proof fn series_exists(
     :cyclic(cyclic, _) => {
       cyclic_series_exists(first.cyclic(), second.cyclic(), cyclic, output, last, periods)
       same_reach(second.cyclic(), second, :context, output, last)
-      same_needs(first.cyclic(), first, second.highest(:context, output))
     }
   }
 }
@@ -219,7 +215,6 @@ proof fn highest_composes(
 
   // The middle position is no later than the last tap or the furthest copy, and than the limit.
   scaling_keeps_order(middle, base + outer.last, stride)
-  scaling_keeps_order(middle, outer.last_at_start, stride)
   scaling_keeps_order(middle, base + outer.last_ever, stride)
 }
 
@@ -307,14 +302,12 @@ proof fn tables_compose(
     series_height(both.first, inner.first, outer.first, output)
     series_height(both.first_ever, inner.first_ever, outer.first_ever, output)
     series_height(ours, inner.first_at_end, last_needed, last)
-    series_height(theirs, inner.first, outer.first_at_end, last)
     furthest_height(both.first_at_end, ours, theirs, :oldest, last)
     height_rises(inner.first, outer.first.height(output), middle)
     height_rises(inner.first, outer.first_at_end.height(last), middle)
     height_rises(inner.first_at_end, last_needed.height(last), last_middle)
     height_rises(inner.first_ever, outer.first_ever.height(output), middle)
 
-    series_height(both.last, inner.last, outer.last, output)
     series_height(both.last_ever, inner.last_ever, outer.last_ever, output)
     height_rises(inner.last, middle, outer.last.height(output))
     height_rises(inner.last, middle, outer.last_at_start)

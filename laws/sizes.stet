@@ -37,7 +37,6 @@ proof fn sizes_agree(network: Network, input_size: Int) {
         sizes_agree(branch, input_size)
       }
 
-      parts_are_joined(network, kind, branches)
       join_size(network.stage, stages_of(branches), kind, input_size)
     }
   }
@@ -53,7 +52,6 @@ proof fn enlarged_size(window: EnlargingWindow, stage: Stage, input_size: Int) {
   claim stage.outputs(input_size) == window.outputs(input_size)
 
   count = window.fitted(input_size)
-  enlarged_needs(window, stage, 0, input_size)
   enlarged_needs(window, stage, count - 1, input_size)
   enlarged_needs(window, stage, count, input_size)
   has_output(stage, input_size, count - 1)

@@ -175,7 +175,6 @@ proof fn branch_is_enclosed(
   claim branch.stage.highest(probe.purpose, probe.output)
     <= network.stage.highest(probe.purpose, probe.output)
 
-  parts_are_joined(network, kind, branches)
   join_encloses(network.stage, stages_of(branches), kind, index, probe)
   sizes_agree(branch, input_size)
   reach_rises(

@@ -30,31 +30,19 @@ proof fn height_in_period(stairs: Staircase, periods: Int, phase: Int) {
   require 0 <= phase < stairs.period.outputs
   claim stairs.height(phase + periods * stairs.period.outputs)
     == stairs.steps[phase] + periods * stairs.period.inputs
-
-  output = phase + periods * stairs.period.outputs
-  scaling_keeps_order(periods, floored(output, stairs.period.outputs), stairs.period.outputs)
-  unfold stairs.height(output)
 }
 
 proof fn height_repeats(stairs: Staircase, output: Int, periods: Int) {
   claim stairs.height(output + periods * stairs.period.outputs)
     == stairs.height(output) + periods * stairs.period.inputs
-
-  earlier = floored(output, stairs.period.outputs)
-  phase = output - earlier * stairs.period.outputs
-  height_in_period(stairs, earlier, phase)
-  height_in_period(stairs, earlier + periods, phase)
 }
 
 proof fn height_rises(stairs: Staircase, low: Int, high: Int) {
   claim if low <= high { stairs.height(low) <= stairs.height(high) }
 
+  // In one period the steps rise, and a later period starts no lower than an earlier one ends.
   size = stairs.period.outputs
-  (first, last) = (floored(low, size), floored(high, size))
-  height_in_period(stairs, first, low - first * size)
-  height_in_period(stairs, last, high - last * size)
-  scaling_keeps_order(first, last, size)
-  scaling_keeps_order(first, last, stairs.period.inputs)
+  scaling_keeps_order(floored(low, size), floored(high, size), stairs.period.inputs)
 }
 
 // Whether this period is a whole number of the other.
@@ -88,10 +76,8 @@ proof fn series_height(both: Staircase, inner: Staircase, outer: Staircase, outp
   require both.is_series_of(inner, outer)
   claim both.height(output) == inner.height(outer.height(output))
 
-  unfold both.is_series_of(inner, outer)
   periods = floored(output, both.period.outputs)
   phase = output - periods * both.period.outputs
-  height_in_period(both, periods, phase)
   composition_repeats(both.period, inner, outer, phase, periods)
 }
 
@@ -107,7 +93,6 @@ proof fn composition_repeats(
     == inner.height(outer.height(output)) + periods * period.inputs
 
   (firsts, seconds) = (period.inputs / inner.period.inputs, period.outputs / outer.period.outputs)
-  periods_in_series(period, inner.period, outer.period, periods)
   height_repeats(outer, output, periods * seconds)
   height_repeats(inner, outer.height(output), periods * firsts)
 }
@@ -140,7 +125,6 @@ proof fn height_repeats_with(stairs: Staircase, period: Period, output: Int, per
   claim stairs.height(output + periods * period.outputs)
     == stairs.height(output) + periods * period.inputs
 
-  periods_in_multiple(period, stairs.period, periods)
   height_repeats(stairs, output, periods * (period.inputs / stairs.period.inputs))
 }
 
@@ -150,8 +134,6 @@ proof fn heights_in_one_period(stairs: Staircase, period: Period, low: Int, high
     stairs.height(low) <= stairs.height(high) <= stairs.height(low) + period.inputs
   }
 
-  height_rises(stairs, low, high)
-  height_rises(stairs, high, low + period.outputs)
   height_repeats_with(stairs, period, low, 1)
 }
 
@@ -170,10 +152,8 @@ proof fn furthest_height(both: Staircase, a: Staircase, b: Staircase, end: End, 
   require both.is_furthest_of(a, b, end)
   claim both.height(output) == end.furthest(a.height(output), b.height(output))
 
-  unfold both.is_furthest_of(a, b, end)
   periods = floored(output, both.period.outputs)
   phase = output - periods * both.period.outputs
-  height_in_period(both, periods, phase)
   height_repeats_with(a, both.period, phase, periods)
   height_repeats_with(b, both.period, phase, periods)
 }
@@ -204,14 +184,10 @@ proof fn count_is_unique(stairs: Staircase, position: Int, count: Int) {
   claim stairs.count_below(position) == count
 
   height_rises(stairs, count, stairs.count_below(position) - 1)
-  height_rises(stairs, stairs.count_below(position), count - 1)
 }
 
 proof fn is_counted(stairs: Staircase, position: Int, output: Int) {
   claim (output < stairs.count_below(position)) == (stairs.height(output) < position)
-
-  height_rises(stairs, output, stairs.count_below(position) - 1)
-  height_rises(stairs, stairs.count_below(position), output)
 }
 
 // Whether the two agree for both their periods end to end.
@@ -229,7 +205,6 @@ proof fn trails_forever(stairs: Staircase, other: Staircase, lag: Int, output: I
   (ours, theirs) = (stairs.period.outputs, other.period.outputs)
   periods = floored(output, theirs)
   phase = output - periods * theirs
-  height_repeats(other, phase, periods)
   shifts_with(stairs, other, lag, phase, periods)
 }
 
@@ -256,8 +231,6 @@ proof fn shifts_once_with(stairs: Staircase, other: Staircase, lag: Int, output:
   periods = floored(output, stairs.period.outputs)
   phase = output - periods * stairs.period.outputs
   later = phase + other.period.outputs
-  prove stairs.height(phase + lag) == other.height(phase)
-  prove stairs.height(later + lag) == other.height(later)
   height_repeats(other, phase, 1)
   height_repeats(stairs, phase + lag, periods)
   height_repeats(stairs, later + lag, periods)

@@ -42,7 +42,6 @@ pub proof fn tiles_have_no_seams(
   }
 
   sizes_agree(network, tile.input.size())
-  unfold tiling.is_served_by(tile)
   context_is_enough(network, tile.output.end - 1)
   tile_shelters(tiling, tile, tile.keep.end - 1)
   if offset < tile.output.size() {
@@ -193,7 +192,6 @@ proof fn tile_shelters(tiling: Tiling, tile: Tile, kept: Int) {
 
   claim stage.shelters(cut, kept)
 
-  unfold tiling.is_served_by(tile)
   last = tiling.output_size - 1
   reach_rises(stage, :context, tile.output.start, in_job, last, last)
   reach_rises(stage, :context, in_job, tile.output.end - 1, last, last)
@@ -218,7 +216,6 @@ proof fn context_is_enough(network: Network, output: Int) {
     }
     :join(kind, branches) => {
       stages = stages_of(branches)
-      parts_are_joined(network, kind, branches)
       join_needs(network.stage, stages, kind, output)
       prove every index, stage in stages {
         stage.needs(output) <= network.stage.highest(:context, output)
@@ -251,7 +248,6 @@ proof fn cut_is_unseen(network: Network, cut: Cut, output: Int, route: Route) {
   claim network.steps(cut.size, output, route) == network.steps(cut.input_size, in_job, route)
 
   sizes_agree(network, cut.size)
-  sizes_agree(network, cut.input_size)
   match network.wiring {
     :window(window) => if route is :tap(tap) {
       window_misses_cut(window, network.stage, cut, output, tap)
@@ -317,7 +313,6 @@ proof fn enlarging_misses_cut(
   input = floored(start + cut.periods * window.factor, window.factor)
   probe = Probe { purpose: :context, output: in_job, last: stage.outputs(cut.input_size) - 1 }
   enlarged_reach(window, stage, probe, input)
-  scaling_keeps_order(tap, window.size - 1, window.spacing)
   scaling_keeps_order(floored(start, window.factor) + cut.periods, input, window.factor)
 }
 
@@ -434,5 +429,4 @@ proof fn branch_is_sheltered(
   periods_in_multiple(whole.shifts(), branch.shifts(), cut.periods)
   sizes_agree(network, cut.input_size)
   sizes_agree(network, cut.size)
-  sizes_agree(branches[index], cut.size)
 }

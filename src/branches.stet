@@ -82,7 +82,6 @@ type Join = exact | trimming
 
 fn join(branches: [Stage], kind: Join) -> Stage fails Misaligned | Unalignable | TooLarge {
   require not branches.is_empty()
-
   claim if succeeds { result.is_join_of(branches, kind) }
   claim if fails Misaligned(refusal) {
     not are_aligned(branches, kind) and are_best(refusal.crops, branches, kind)
@@ -108,7 +107,6 @@ fn all_line_up(branches: [Stage], kind: Join) -> Bool {
 fn Stage.lines_up_with(self, other: Stage, kind: Join) -> Bool {
   claim result == @is_aligned_with(other, kind)
 
-  proof steady_alignment(self, other, kind)
   if @geometry is :steady(ours) and other.geometry is :steady(theirs) {
     return ours.stride == theirs.stride
       and ours.origin_halves == theirs.origin_halves
@@ -164,6 +162,7 @@ fn merge_cyclic(branches: [Stage]) -> Cyclic fails TooLarge {
   var whole = branches[0].cyclic().into_owned()
   proof one_branch_is_joined(whole, branches[..1])
   for done in 1..branches.size {
+    // So far, `whole` is the join of the branches that are done.
     invariant whole.joins(branches[..done])
 
     next = branches[done].cyclic()

@@ -24,19 +24,12 @@ fn Steady.cyclic(self) -> Cyclic {
   claim result.describes(@stage())
 
   period = Period { inputs: @stride, outputs: 1 }
-  (last_needed, context) = (Staircase.level(period, @needed - 1), @context.cyclic(period))
-  proof {
-    level_height(last_needed, @needed - 1, 0)
-    level_height(context.first, @context.first, -1)
-    level_height(context.first_ever, @context.first_ever, -1)
-  }
-
   Cyclic {
     min_input_size: @min_input_size,
-    last_needed,
+    last_needed: Staircase.level(period, @needed - 1),
     origin: Fraction.of_halves(@origin_halves),
     reads: @reads.cyclic(period),
-    context,
+    context: @context.cyclic(period),
   }
 }
 
@@ -52,9 +45,11 @@ fn Cyclic.then(self, next: Cyclic) -> Cyclic fails TooLarge {
   to_be_right = @context.then(next.reads, next.last_needed)
   context = to_exist.union(to_be_right)
   proof {
+    // The first output still fits,
     series_height(last_needed, @last_needed, next.last_needed, 0)
     height_rises(@last_needed, next.last_needed.height(0), next.min_input_size - 1)
 
+    // and each context still starts in time.
     starts = reach_to_exist(@last_needed).first
     level_height(starts, 0, -1)
     series_height(to_exist.first, starts, next.context.first, -1)
@@ -103,7 +98,6 @@ fn Cyclic.beside(self, other: Cyclic) -> Cyclic fails TooLarge {
 
 fn Cyclic.output_size(self, input_size: Size) -> Count fails TooLarge {
   if input_size < @min_input_size { return 0 }
-  proof height_rises(@last_needed, @last_needed.count_below(input_size), 0)
   to_int(@last_needed.first_to_reach(input_size))
 }
 
@@ -115,8 +109,6 @@ fn Cyclic.measure(self) -> Measurements fails TooLarge {
 
   // Each output reaches furthest ahead in the first period, and furthest back if it's the last.
   period = @period()
-  proof height_in_period(@reads.last, 0, 0)
-  proof height_in_period(@reads.last_ever, 0, 0)
   var extent: i128 = 1, ahead = @reads.newest(0) * period.outputs
   for output in 0..period.outputs {
     invariant every done in 0..output {
@@ -124,8 +116,6 @@ fn Cyclic.measure(self) -> Measurements fails TooLarge {
         and @reads.highest(done) * period.outputs - done * period.inputs <= ahead
     }
 
-    proof height_in_period(@reads.last, 0, output)
-    proof height_in_period(@reads.last_ever, 0, output)
     newest = @reads.newest(output)
     extent = max(extent, newest - @reads.oldest(output, output) + 1)
     ahead = max(ahead, newest * period.outputs - i128(output) * period.inputs)
@@ -134,7 +124,6 @@ fn Cyclic.measure(self) -> Measurements fails TooLarge {
   lookahead = to_fraction(ahead, period.outputs)
   prove every output in 0..period.outputs { @ahead_of(output).is_at_most(lookahead.ratio()) } by {
     scaling_keeps_order(@ahead_of(output).numerator, ahead, period.outputs)
-    order_chains(@ahead_of(output), ratio(ahead, period.outputs), lookahead.ratio())
   }
 
   Measurements { extent: to_int(extent), lookahead, delay: lookahead.minus(@origin) }

@@ -167,24 +167,3 @@ spec fn Stage.loss(self, whole: Stage, input_size: Int) -> Loss {
   opaque
   Loss { inside: @kind_at(input_size), surplus: @fitted(input_size) - whole.fitted(input_size) }
 }
-
-proof fn one_more_is_told(
-  drops: Drops,
-  by_size: [Dropped],
-  branches: [Stage],
-  done: Size,
-  whole: Stage,
-) {
-  require done < branches.size, by_size.size == drops.kinds.size, by_size.size <= max_period
-  require drops.tells_join(branches[..done], whole)
-  require every size, dropped in by_size {
-    loss = branches[done].loss(whole, size)
-    dropped.earlier == drops.kinds[size]
-      and dropped.inside == loss.inside
-      and dropped.surplus == loss.surplus
-  }
-
-  claim if Drops(by_size) returns more { more.tells_join(branches[..done + 1], whole) }
-
-  unfold drops.tells_join(branches[..done], whole)
-}

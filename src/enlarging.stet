@@ -32,12 +32,7 @@ fn Cyclic.new(window: EnlargingWindow) -> Cyclic fails TooLarge {
   last_needed = inputs_at(period, cut - extent + window.factor - end_moved_by)
   exists = reach_to_exist(last_needed)
   context = reads.union(exists)
-  proof {
-    height_in_period(last_needed, 0, 0)
-    level_height(exists.first, 0, -1)
-    furthest_height(context.first, reads.first, exists.first, :oldest, -1)
-    furthest_height(context.first_ever, reads.first, exists.first, :oldest, -1)
-  }
+  proof furthest_height(context.first, reads.first, exists.first, :oldest, -1)
 
   Cyclic {
     min_input_size: to_offset(max(last_needed.steps[0] + 1, 1)),
@@ -56,19 +51,6 @@ fn inputs_at(period: Period, shift: i128) -> Staircase fails TooLarge {
   steps = List.filled_by(period.outputs, output => {
     to_offset((output + shift).floor_div(period.outputs))
   })
-
-  prove every phase, step in steps { step == floored(phase + shift, period.outputs) } by {
-    scaling_keeps_order(step, floored(phase + shift, period.outputs), period.outputs)
-  }
-
-  prove every i, low in steps {
-    every j, high in steps {
-      if i <= j { low <= high <= low + 1 }
-    }
-  } by {
-    scaling_keeps_order(low, high, period.outputs)
-    scaling_keeps_order(high, low + 1, period.outputs)
-  }
 
   Staircase { period, steps }
 }

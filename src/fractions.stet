@@ -17,8 +17,7 @@ pub fn Fraction.new(numerator: Int, denominator: Length = 1) -> Fraction {
   Fraction { numerator: numerator / common, denominator: denominator / common }
 }
 
-// These two are `Fraction(number)` and `Fraction(count, 2)`, without the search for a common
-// factor.
+// These two are `Fraction(number)` and `Fraction(count, 2)`, without the cost of a gcd.
 fn Fraction.of_whole(number: Int) -> Fraction { Fraction { numerator: number, denominator: 1 } }
 
 fn Fraction.of_halves(count: Int) -> Fraction {

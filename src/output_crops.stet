@@ -23,6 +23,8 @@ fn output_crops(branches: [Stage], kind: Join) -> List<Crop> fails Unalignable |
   var all_ends = List<Ends>(), shared = Ends { start: 0, end: 0 }
   for index in 0..branches.size {
     invariant all_ends.size == index and (kind is :exact or shared.end == 0)
+
+    // `shared` is within the ends of every branch that's done.
     invariant every done, ends in all_ends {
       ends.start <= shared.start
         and ends.end >= shared.end

@@ -53,7 +53,6 @@ fn Staircase.at(self, output: Int) -> i128 {
   claim result == @height(output) and -(1 << 120) <= result <= 1 << 120
 
   periods = output.floor_div(@period.outputs)
-  proof height_in_period(self, periods, output.floor_mod(@period.outputs))
   @steps[output.floor_mod(@period.outputs)] + i128(periods) * @period.inputs
 }
 
@@ -65,17 +64,7 @@ fn Staircase.first_to_reach(self, position: Int) -> i128 {
   periods = (i128(position) - 1 - @steps[0]).floor_div(@period.inputs)
   within = position - periods * @period.inputs
   phase = @steps.partition_point(step => step < within)
-  proof {
-    height_in_period(self, periods, phase - 1)
-    if phase < @period.outputs {
-      height_in_period(self, periods, phase)
-    } else {
-      height_in_period(self, periods + 1, 0)
-    }
-
-    count_is_unique(self, position, phase + periods * @period.outputs)
-  }
-
+  proof count_is_unique(self, position, phase + periods * @period.outputs)
   phase + periods * @period.outputs
 }
 

@@ -51,7 +51,6 @@ fn Tiling.tile_for(self, output: Span) -> Tile {
   proof multiple_divides(periods, period.inputs)
   (start, skipped) = (periods * period.inputs, periods * period.outputs)
   prove oldest == @stage.lowest(:context, output.start, @output_size - 1)
-  prove newest == @stage.highest(:context, output.end - 1)
 
   var end = Int(min(max(newest + 1, start + @stage.min_input_size), @input_size))
 
