@@ -74,11 +74,11 @@ test "a steady chain has the same geometry in either form" (seed: u64) {
   expect cyclic.output_size(size) == count
   for output in 0..count {
     span = Span(output, min(output + 3, count))
-    expect cyclic.reads.reached(span, count) == steady.reached(steady.reads, span, size)
+    expect cyclic.reads.reached(span, count) == steady.reached(steady.reads, span, count)
   }
 
   for input in 0..size {
     span = Span(input, min(input + 3, size))
-    expect cyclic.reads.readers(span, count) == steady.readers(span, size)
+    expect cyclic.reads.readers(span, count) == steady.readers(span, count)
   }
 }

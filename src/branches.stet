@@ -119,8 +119,9 @@ fn Stage.lines_up_with(self, other: Stage, kind: Join) -> Bool {
     and (kind is :trimming or @cyclic().last_needed.trails(other.cyclic().last_needed, 0))
 }
 
-// Joins branches that line up.
-fn merge(branches: [Stage], kind: Join) -> Stage fails TooLarge {
+// Joins branches that line up. It's inline because a plain join takes nearly twice as long
+// otherwise.
+inline fn merge(branches: [Stage], kind: Join) -> Stage fails TooLarge {
   require not branches.is_empty()
   proved require every branch in branches { branch.stride == branches[0].stride }
   claim if succeeds { result.joins(branches, kind) }

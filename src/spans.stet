@@ -37,7 +37,7 @@ pub fn Stage.input_span(self, input_size: Size, outputs: Span) -> Span fails Out
   if outputs.is_empty() { return Span(0, 0) }
 
   (first, last) = match @geometry {
-    :steady(steady) => steady.reached(steady.reads, outputs, input_size)
+    :steady(steady) => steady.reached(steady.reads, outputs, count)
     :cyclic(cyclic, _) => cyclic.reads.reached(outputs, count)
   }
 
@@ -55,7 +55,7 @@ pub fn Stage.output_span(self, input_size: Size, inputs: Span) -> Span fails Out
   if inputs.is_empty() { return Span(0, 0) }
 
   (first, end) = match @geometry {
-    :steady(steady) => steady.readers(inputs, input_size)
+    :steady(steady) => steady.readers(inputs, count)
     :cyclic(cyclic, _) => cyclic.reads.readers(inputs, count)
   }
 

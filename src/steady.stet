@@ -81,25 +81,25 @@ fn Steady.extent(self) -> Positive {
 
 fn Steady.lookahead(self) -> Int { min(@reads.last_at_start, @reads.last_ever) }
 
-// Returns `i * stride` for the last output, if there are any.
-fn Steady.last_base(self, input_size: Size) -> Int { (@output_size(input_size) - 1) * @stride }
+// Returns the lowest and highest positions that some outputs reach, when there are `count` in all.
+fn Steady.reached(self, reach: Reach, outputs: Span, count: Count) -> (i128, i128) {
+  proved require outputs.start < outputs.end <= count and @can_give(count)
 
-// Returns the lowest and highest positions that some outputs reach.
-fn Steady.reached(self, reach: Reach, outputs: Span, input_size: Size) -> (i128, i128) {
-  require outputs.start < outputs.end <= @output_size(input_size)
-
-  oldest = reach.oldest(outputs.start * @stride, @last_base(input_size))
+  oldest = reach.oldest(outputs.start * @stride, (count - 1) * @stride)
   (oldest, reach.newest((outputs.end - 1) * @stride))
 }
 
-// Returns where the outputs that read some inputs start and end, which may be beyond the real ones.
-fn Steady.readers(self, inputs: Span, input_size: Size) -> (i128, i128) {
-  require inputs.end <= input_size
+// Returns where the outputs that read some inputs start and end, which may be outside 0..count.
+fn Steady.readers(self, inputs: Span, count: Count) -> (i128, i128) {
+  proved require inputs.end <= max_size and @can_give(count)
 
   // Only inputs that are near an edge can be copied to outputs whose taps miss them.
   is_near_start = inputs.start <= @reads.last_at_start
-  is_near_end = inputs.end > @last_base(input_size) + @reads.first_at_end
+  is_near_end = inputs.end > (count - 1) * @stride + @reads.first_at_end
   ahead = if is_near_start { @reads.last_ever } else { @reads.last }
   behind = if is_near_end { @reads.first_ever } else { @reads.first }
   ((inputs.start - ahead).ceil_div(@stride), (inputs.end - behind).ceil_div(@stride))
 }
+
+// Whether an input that's within the limit could have this many outputs.
+spec fn Steady.can_give(self, count: Count) -> Bool { (count - 1) * @stride <= max_size - @needed }

@@ -39,7 +39,7 @@ fn Tiling.tile_for(self, output: Span) -> Tile {
   claim result.output == output and @is_served_by(result)
 
   (oldest, newest) = match @stage.geometry {
-    :steady(steady) => steady.reached(steady.context, output, @input_size)
+    :steady(steady) => steady.reached(steady.context, output, @output_size)
     :cyclic(cyclic, _) => cyclic.context.reached(output, @output_size)
   }
 
