@@ -89,6 +89,22 @@ test "an enlarging window that's too large to measure is refused" {
   expect Stage.enlarging(EnlargingWindow { size: 2, factor: 2, cut_before: most }) fails TooLarge {}
 }
 
+test "each leading part of a series has to be within the limit" {
+  (up, down) = (enlarge(300, 300), Stage(Window { size: 300, stride: 300 }))
+  expect Stage.series([up, up, down]) fails TooLarge {}
+  expect Stage.series([up, up.then(down)]).output_size(7) == 2100
+}
+
+test "an origin that no fraction can hold is refused" {
+  // Each of these moves the origin by a fraction with a different prime below it.
+  nudges = [65_521, 65_519, 65_497, 65_479].map(factor => {
+    enlarge(3, factor).then(Stage(Window { size: 1, stride: factor }))
+  })
+
+  expect Stage.series(nudges[..3]).origin().denominator == 65_521 * 65_519 * 65_497
+  expect Stage.series(nudges) fails TooLarge {}
+}
+
 test "a huge input is answered exactly, or refused if an Int can't count its outputs" {
   (stage, most) = (enlarge(128, 128), (1 << 56) - 1)
   count = most * 128
@@ -100,6 +116,7 @@ test "a huge input is answered exactly, or refused if an Int can't count its out
   expect stage.output_size(most + 1) fails TooLarge {}
   expect stage.input_span(most + 1, Span(0, 1)) fails TooLarge {}
   expect stage.output_span(most + 1, Span(0, 1)) fails TooLarge {}
+  expect stage.output_span(most + 1, Span(0, 0)) fails TooLarge {}
   expect stage.tiles(most + 1, 1) fails TooLarge {}
   expect Grid([stage]).output_shape([most + 1]) fails TooLarge {}
 

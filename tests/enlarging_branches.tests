@@ -14,6 +14,13 @@ test "a wider enlarging window needs a crop of its output" {
   expect Stage.side_by_side([double(), enlarge(4, 2).cropped(crops[1])]).output_size(10) == 20
 }
 
+test "the crops of several branches meet where the latest starts and the earliest ends" {
+  late = enlarge(4, 2).cropped(Crop { before: 3 })
+  early = double().cropped(Crop { after: 2 })
+  expect suggested_crops([enlarge(6, 2), late, early])
+    == [Crop { before: 4, after: 4 }, Crop { after: 3 }, Crop { before: 2 }]
+}
+
 test "outputs that fall between each other need an anchor" {
   expect refusal([double(), enlarge(3, 2)])
     == "no crop lines up branches 0 and 1, since their outputs fall between each other"
@@ -34,6 +41,11 @@ test "no crop matches a skip connection to halving and doubling" {
 test "if any branch enlarges, no branch's input is cropped" {
   (wide, narrow) = (Stage(Window { size: 3, stride: 2 }), Stage(Window { size: 1, stride: 2 }))
   expect suggested_crops([wide, narrow])[1].side == :input
+  expect Stage.side_by_side([wide, enlarge(1, 1).then(narrow)]) fails Unalignable {
+    obstacle: :outputs_between,
+    ..,
+  }
+
   expect Stage.side_by_side([
     wide,
     narrow,

@@ -76,6 +76,25 @@ pub fn count(network: Network, input_size: Size) -> Int {
   run(network, List.filled(input_size, mix([]))).size
 }
 
+// Returns how far a shift of the input shifts the output, or none if it shifts any signal on the
+// way by part of a position.
+pub fn shifted(network: Network, shift: Int) -> Int? {
+  match network {
+    :window(window) => if shift % window.stride == 0 { shift / window.stride } else { none }
+    :enlarge(window) => shift * window.factor
+    :crop(_, _) => shift
+    :series(parts) => {
+      var so_far = shift
+      for part in parts { so_far = try shifted(part, so_far) }
+      so_far
+    }
+    :side_by_side(branches) | :trimming(branches) => {
+      for branch in branches[1..] { _ = try shifted(branch, shift) }
+      shifted(branches[0], shift)
+    }
+  }
+}
+
 fn join(outputs: [List<Sample>]) -> List<Sample> {
   if outputs.any(samples => samples.is_empty()) { return [] }
   if outputs.any(samples => samples.size != outputs[0].size) { panic("the branches' sizes differ") }

@@ -85,6 +85,15 @@ test "the output size is that of a real run" (seed: u64) {
   }
 }
 
+test "the period is the smallest shift that keeps every signal whole" (seed: u64) {
+  for trial in trials(seed) {
+    var shift = 1
+    while model.shifted(trial.network, shift) is none { shift += 1 }
+
+    expect trial.stage.period() == shift
+  }
+}
+
 test "a series can be grouped in any way" (seed: u64) {
   var rng = random.new(seed)
   stages = [2, 1, 3].map(stride => stage_of(random_network(edit rng, 2, stride)))
