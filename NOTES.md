@@ -3,6 +3,7 @@
 ## Open questions
 - **Does a series have to stay within the period's limit all the way along?** Here it does, since `series` is `then` from left to right, and each leading part is a stage. So enlarging by 300 twice and then shrinking by 300 is `TooLarge`, though the whole has only 300 outputs in its period. Joining the last two first gets around that.
 - **Does an enlarging window of factor 1 enlarge?** Here it does, so a join with one in any branch offers only crops of outputs. A grid decides that for each axis separately.
+- **Is a limit on fractions acceptable?** The ticket gives none, but a Fraction's parts are Ints. So a stage is `TooLarge` if its origin needs a denominator over 2^56, which takes four resamplings by different primes near 65,536, or if a numerator overflows, which takes an offset of some 2^45 positions.
 - **How should a fraction print?** Here a half prints as it always has, as in `2.5`, and any other as in `3/4`.
 
 ## Rules that must always hold
@@ -24,7 +25,7 @@
 - If padding can copy a position from outside the window that reads it, the outputs near that edge all count as reading as far in as any copy comes from, in their spans and their tiles' overlap.
 - Where no branch enlarges, branches whose output sizes agree for only some input sizes are refused, with a crop that makes them agree for all.
 - A crop is of a branch's input only if no crop of its output would bring it to where the smallest crops meet. Both of its ends are then cropped on the input, even if only one has to be.
-- An input that gives no outputs drops nothing. For a grid, that's one with no outputs along any one axis.
+- A grid drops nothing if any one axis has no outputs.
 - A tile is lengthened by as little as makes it drop what the whole job does.
-- A stage fails with `TooLarge` if its stride or one window's extent would pass 2^56 positions, if its first output would need anything further than that from the input's start, if its padding would lengthen the input by more than that, or if its origin would pass 2^55. So does a grid's tiling with more tiles than an Int can count.
-- A stage that enlarges also fails with `TooLarge` if its origin, lookahead or delay needs a numerator that isn't an Int, or a denominator over 2^56. An input is only refused as `TooLarge` if an Int can't count its outputs.
+- A stage fails with `TooLarge` if its stride or one window's extent would pass 2^56 positions, if its first output would need anything further than that from the input's start, if its padding would lengthen the input by more than that, or if it doesn't enlarge and its origin would pass 2^55. So does a grid's tiling with more tiles than an Int can count.
+- A stage that enlarges also fails with `TooLarge` if its origin, lookahead or delay needs a numerator that isn't an Int, or a denominator over 2^56.

@@ -1,11 +1,11 @@
 # footprint
-Sliding window geometry for image filters, signal blocks and rolling statistics. Describe each stage's window, and combine the stages in series or side by side. The package gives output sizes, delays, the input behind any output, and tiles with the overlap that each one needs. It only does the bookkeeping, and never sees your data.
+Sliding window geometry for image filters, signal blocks, rolling statistics, decoders and resamplers. Describe each stage's window, and combine the stages in series or side by side. The package gives output sizes, delays, the input behind any output, and tiles with the overlap that each one needs. It only does the bookkeeping, and never sees your data.
 
 Add it with `stet add DIR local/footprint`, where DIR is this folder. demo/main.stet is a whole program, which filters a picture in tiles.
 
 ## Stages in series
 ```stet
-import local/footprint { Grid, Misaligned, Span, Stage, Window }
+import local/footprint { EnlargingWindow, Fraction, Grid, Misaligned, Span, Stage, Window }
 
 blur = Stage(Window { size: 5, padding: :centered, fill: :reflect })
 halve = Stage(Window { size: 2, stride: 2 })
@@ -16,7 +16,7 @@ expect shrink.input_span(100, Span(10, 20)) == Span(18, 42)  // What these outpu
 expect shrink.output_span(100, Span(40, 41)) == Span(19, 22)  // What this input affects.
 expect "{shrink.delay()}" == "2.5"
 ```
-A span includes its start and not its end. A stage is a few numbers however many windows went into it, so each of its answers takes constant time.
+A span includes its start and not its end. A stage doesn't grow with the number of windows that went into it, and no answer's time grows with the input's size. One that neither enlarges nor trims is just a few numbers.
 
 | A Window's | Is | Default |
 |-|-|-|
@@ -27,12 +27,13 @@ A span includes its start and not its end. A stage is a few numbers however many
 | `fill` | what the padding holds: `:constant`, `:edge`, `:symmetric` or `:reflect`, as in NumPy | `:constant` |
 | `anchor` | the place that an output stands for: `:first`, `:middle`, `:last` or `:tap(n)` | `:middle` |
 
-`:centered` pads the same for every input size, so with a stride over 1 it can differ from TensorFlow's `SAME`. Use `:explicit` for that. Upsampling and wrap-around padding can't be described.
+`:centered` pads the same for every input size, so with a stride over 1 it can differ from TensorFlow's `SAME`. Use `:explicit` for that. Wrap-around padding, and padding that depends on the input's size, can't be described.
 
 | A Stage's | Is, in input positions |
 |-|-|
 | `stride` | the step between outputs |
-| `extent()` | the width that one output's reads fit in, or its receptive field |
+| `period()` | the smallest shift of the input that shifts every signal inside by whole positions |
+| `extent()` | the width that any one output's reads fit in, or its receptive field |
 | `min_input_size` | the shortest input that gives any output |
 | `origin()` | the position that output 0 stands for |
 | `lookahead()` | how far it reads ahead: output `i` needs nothing after `i * stride + lookahead()` |
@@ -40,7 +41,33 @@ A span includes its start and not its end. A stage is a few numbers however many
 
 `extent()`, `lookahead()` and `delay()` are exact away from the edges, unless padding copies from outside the window that reads it. Then they're only upper bounds, since they allow for the first outputs reading further ahead, and the last ones further back. A causal window of 7 with `:reflect` and `anchor: :last` reports an extent of 13 and a delay of 6, though no output reads more than 7 positions and only the first three are late. A stack of such windows has that same delay. The bounds can be looser if a crop, spaced taps or a delay line comes later. Such copying happens with `:reflect` or `:symmetric` padding that's wider than about half the window (even a `:centered` one of even size, with `:reflect`), and with `:edge` padding that's as wide as all of it. It never happens with `:constant`.
 
-An origin or a delay can end in a half, so it's a `Halves`, whose `whole()` gives an Int if there is one.
+The stride, the origin, the lookahead and the delay are each a `Fraction`. That has a `numerator` and a `denominator` in lowest terms, and its `whole()` gives an Int if there is one. It prints as in `2`, `2.5` or `-3/4`.
+
+## Enlarging
+An `EnlargingWindow` is a transposed window. Input `j` adds to output `j * factor + tap * spacing` for each tap, and lies at its window's anchor. The outputs are `1 / factor` apart. Its stage goes wherever a window's does.
+```stet
+upsample = Stage.enlarging(EnlargingWindow { size: 4, factor: 2, cut_before: 1, cut_after: 1 })
+expect upsample.output_size(10) == 20
+expect upsample.stride == Fraction(1, 2) and upsample.origin() == Fraction(-1, 4)
+
+interpolate = Stage.enlarging(EnlargingWindow { size: 3201, factor: 160 })
+resample = interpolate.then(Stage(Window { size: 1, stride: 147 }))
+expect resample.period() == 147
+expect resample.input_span(441, Span(200, 201)) == Span(164, 184)
+```
+
+| An EnlargingWindow's | Is | Default |
+|-|-|-|
+| `size` | the number of taps, or outputs that one input adds to | |
+| `factor` | the step from one input's window to the next | |
+| `spacing` | the step between taps | 1 |
+| `extra` | the outputs added at the end, which no input reaches | 0 |
+| `cut_before`, `cut_after` | the outputs that are then cut from each end | 0 |
+| `anchor` | the place in its window where an input lies | `:middle` |
+
+Outputs then differ in what they read, and the extent, the lookahead and the delay are those of the worst. If an enlarging window has spaced taps or is smaller than its factor, those three and the spans are safe, but may be wider than what's read.
+
+A stage that enlarges or trims keeps tables as long as its period. It's `TooLarge` if that period passes 65,536 inputs or outputs, and so is a series whose first few stages are. Sizes, spans and tiles fail with `TooLarge` if an Int can't count the outputs, which only enlarging can cause.
 
 ## Side by side
 `Stage.side_by_side` gives one input to several branches, and joins their outputs index by index, as a sum or a stack of channels does. Those outputs have to stand for the same positions, and be equally many. If they aren't, it fails with `Misaligned`, which has a crop for each branch, or with `Unalignable` if no crop would help.
@@ -56,8 +83,25 @@ expect trend.output_size(100) == 81
 ```
 Crop your real data in the same way. The crops are the smallest that will do. A crop's `side` is the branch's output if it drops whole outputs at both ends. Otherwise it's the input, which moves any padding, and so changes the branch's values near the edges. `Stage.identity()` is a skip connection. Give trailing statistics and causal convolutions `anchor: :last`, so that they line up at their newest sample.
 
+If any branch enlarges, only outputs are cropped, since cropping an input changes which samples are pooled together. An `Unalignable` has one of these obstacles:
+
+| Obstacle | Means |
+|-|-|
+| `:different_stride` | The strides differ. |
+| `:half_position_apart`, or where a branch enlarges `:outputs_between` | The outputs fall between each other. Try another anchor. |
+| `:counts_vary` | A branch enlarges, and the difference in the counts depends on the input's size. Try trimming. |
+
+## Trimming
+`Stage.trimming` is a join that keeps as many outputs as its shortest branch has, and drops the others' surplus from the end. It needs the same positions too, and its refusals crop only the start. `drops_at` says whether any join inside a stage drops anything, and is false for an input that gives no outputs.
+```stet
+double = Stage.enlarging(EnlargingWindow { size: 2, factor: 2 })
+block = Stage.trimming([Stage.identity(), halve.then(double)])
+expect block.output_size(10) == 10 and not block.drops_at(10)
+expect block.output_size(11) == 10 and block.drops_at(11)
+```
+
 ## Tiles
-Run your usual code, with its usual padding, on just a tile's `input`. The part `keep` of what comes out is the part `output` of the whole result.
+Run your usual code, with its usual padding, on just a tile's `input`. The part `keep` of what comes out is the part `output` of the whole result. A tile starts at a multiple of the period. At each trimming join it drops just what the whole job drops, so code that accepts the job's size accepts the tile's too.
 ```stet
 tiling = shrink.tiles(100, 20)  // 100 inputs, and 20 outputs in each tile.
 expect tiling.count() == 3
@@ -67,7 +111,7 @@ expect tile.input == Span(38, 82) and tile.keep == Span(1, 21) and tile.output =
 ```
 
 ## Several axes
-A `Grid` has a stage for each axis, in `axes`. It combines just as a stage does, and refuses branches with `GridMisaligned` or `GridUnalignable`.
+A `Grid` has a stage for each axis, in `axes`. It combines, trims and reports its drops just as a stage does, and refuses branches with `GridMisaligned` or `GridUnalignable`.
 ```stet
 image = Grid([shrink, blur]).then(Grid.uniform(2, halve))
 expect image.output_shape([480, 640]) == [120, 320]
@@ -78,22 +122,33 @@ expect parts.map(part => part.output) == [Span(64, 120), Span(64, 128)]
 ```
 
 ## What's proved
-These are proved for every combination of windows and crops that `Stage(…)`, `identity`, `then`, `series`, `cropped` and `side_by_side` can make, at every input size. A combination's *width* here is the total of its windows, paddings and crops, in input positions, counting only the widest of any branches.
+These are proved for every combination that `Stage(…)`, `enlarging`, `identity`, `then`, `series`, `cropped`, `side_by_side` and `trimming` can make, at every input size whose outputs an Int can count. Sizes, spans and tiles are refused at any other.
 - The span reported for some outputs contains every input that can affect them, and the span reported for some inputs contains every output that they can affect.
-- A span of inputs goes no further than its outputs' extents, and an output is only reported as affected if its own span has one of the inputs.
-- Output sizes, origins and `min_input_size` are those of running the stages one after another, in the order given.
-- No output reads beyond the lookahead, the delay or the extent. If no padding copies from outside its window, an output that's at least twice the width from each edge reads just as far as those say.
-- Such an output also reads both ends of its span. So do outputs with any padding, if they and the next one are that far from each edge.
-- Tiles cover each output exactly once, on any number of axes.
+- Output sizes, strides, origins and `min_input_size` are those of running the stages one after another, in the order given.
+- No output reads beyond the lookahead, the delay or the extent.
+- Tiles cover each output exactly once, on any number of axes, and each starts at a multiple of `period()`.
 - Tiles leave no seams: each output that a tile keeps reads the same inputs and the same windows' padding, through the same taps, as in the whole job.
-- If there are no crops, a tile whose span touches neither edge takes just that span, and less than a stride more at its start.
-- Branches are accepted just when they line up. On any number of axes, a refusal's crops line them up, no smaller crops would, and a refusal has no crops only if none would do. That leaves out a crop that fails as `TooLarge`, which a refusal's never does if every branch's width is at most 2^50.
-- A grid's shapes, regions, tiles, crops and series are those of its stages, axis by axis.
-- No stage is `TooLarge` if its strides multiply to at most 2^56 and its width is under 2^55. A span, a shape or a region is refused just when it's out of range or has the wrong number of axes. The only other reason to refuse a grid's tiling is that an Int can't count its tiles.
+- Each branch of each join loses as many outputs in a tile as in the whole job. `drops_at` is true just when there are outputs and some branch loses any.
+- Branches are accepted only if they line up, and are refused as misaligned or unalignable only if they don't. For a trimming join, that's by their positions alone.
+- On any number of axes, a refusal's crops line the branches up, and a refusal has no crops only if none would do. Where a branch enlarges, that's of crops of the outputs. It leaves out a crop that fails as `TooLarge`.
+- A grid's shapes, regions, drops, tiles, crops, series and joins are those of its stages, axis by axis.
+- Otherwise, a span, a shape or a region is refused just when it's out of range or has the wrong number of axes. The only other reason to refuse a grid's tiling is that an Int can't count its tiles.
+- Two Fractions are `==` if their values are equal.
 - No call panics, if its arguments pass the checks below.
 
-**Where the proofs stop.** They compare the package with laws/networks.stet, which defines what a combination does, a tap at a time. Nothing can check that your own filters do what their Windows say. That definition has one axis, so a grid's answers suit filters whose windows are boxes. A span can be wider than it has to be near the edges.
+These are proved too, if nothing enlarges:
+- A span of inputs goes no further than its outputs' extents, and an output is only reported as affected if its own span has one of the inputs.
+- No smaller crops than a refusal's would line the branches up.
 
-**Only tested:** how far tiles overlap at the edges or with crops; that copying padding widens the extent and the lookahead no more than the edges need, for one window or a chain of filters without gaps or crops; which stages beyond those sizes are `TooLarge`; the details in an `OutOfRange`, a `BadSize` or a `WrongAxisCount`; `Halves.whole`; and all printed text. The tests also run random networks, whole and in tiles, and compare their values.
+And these, if nothing enlarges or trims. A combination's *width* here is the total of its windows, paddings and crops, in input positions, counting only the widest of any branches.
+- If no padding copies from outside its window, an output that's at least twice the width from each edge reads just as far as the lookahead, the delay and the extent say.
+- Such an output also reads both ends of its span. So do outputs with any padding, if they and the next one are that far from each edge.
+- If there are no crops, a tile whose span touches neither edge takes just that span, and less than a stride more at its start.
+- Branches that line up are always accepted, and a refusal's crop is never `TooLarge` if every branch's width is at most 2^50.
+- No stage is `TooLarge` if its strides multiply to at most 2^56 and its width is under 2^55.
 
-**Checked at run time,** with a panic: a window's size, stride and spacing and a tile's size are positive; an anchor is one of its window's taps; paddings, crops, positions and counts aren't negative; a span doesn't end before it starts; a stage's input size is at most 2^56; a tile's index is under the count; and a list of branches, or of grids in series, isn't empty.
+**Where the proofs stop.** They compare the package with laws/networks.stet, which defines what a combination does, a tap at a time. Nothing can check that your own filters do what their windows say. That definition has one axis, so a grid's answers suit filters whose windows are boxes. A span can be wider than it has to be near the edges.
+
+**Only tested:** those last two lists' rules about spans, measurements, overlap and crops, for the stages that they leave out; that a stage which enlarges or trims is built, and not `TooLarge`, when it's within the limits; that the period is the smallest; how far tiles overlap at the edges or with crops; that copying padding widens the extent and the lookahead no more than the edges need, for one window or a chain of filters without gaps or crops; which stages beyond those sizes are `TooLarge`; the details in an `OutOfRange`, a `BadSize` or a `WrongAxisCount`; `Fraction.whole`; and all printed text. The tests also run random networks, whole and in tiles, and compare their values.
+
+**Checked at run time,** with a panic: a window's size, stride, factor and spacing and a tile's size are positive; an anchor is one of its window's taps; paddings, crops, cuts, positions and counts aren't negative; a Fraction's denominator is from 1 to 2^56; a span doesn't end before it starts; a stage's input size is at most 2^56; a tile's index is under the count; and a list of branches, or of grids in series, isn't empty.

@@ -1,7 +1,7 @@
 // Sliding window geometry: which inputs affect which outputs, through a whole chain of stages.
 //
-// Describe each filter as a Window, make a Stage of it, and combine stages in series or side by
-// side. The package only does the bookkeeping, and never sees the data.
+// Describe each filter as a Window or an EnlargingWindow, make a Stage of it, and combine stages in
+// series or side by side. The package only does the bookkeeping, and never sees the data.
 
 pub module
 

@@ -1,4 +1,4 @@
-import footprint { Grid, Misaligned, Span, Stage, Window }
+import footprint { EnlargingWindow, Fraction, Grid, Misaligned, Span, Stage, Window }
 
 test "the examples in README.md" {
   blur = Stage(Window { size: 5, padding: :centered, fill: :reflect })
@@ -10,6 +10,15 @@ test "the examples in README.md" {
   expect shrink.output_span(100, Span(40, 41)) == Span(19, 22)  // What this input affects.
   expect "{shrink.delay()}" == "2.5"
 
+  upsample = Stage.enlarging(EnlargingWindow { size: 4, factor: 2, cut_before: 1, cut_after: 1 })
+  expect upsample.output_size(10) == 20
+  expect upsample.stride == Fraction(1, 2) and upsample.origin() == Fraction(-1, 4)
+
+  interpolate = Stage.enlarging(EnlargingWindow { size: 3201, factor: 160 })
+  resample = interpolate.then(Stage(Window { size: 1, stride: 147 }))
+  expect resample.period() == 147
+  expect resample.input_span(441, Span(200, 201)) == Span(164, 184)
+
   fast = Stage(Window { size: 5, anchor: :last })
   slow = Stage(Window { size: 20, anchor: :last })
   trend = Stage.side_by_side([fast, slow]) catch Misaligned(refusal) {
@@ -18,6 +27,11 @@ test "the examples in README.md" {
   }
 
   expect trend.output_size(100) == 81
+
+  double = Stage.enlarging(EnlargingWindow { size: 2, factor: 2 })
+  block = Stage.trimming([Stage.identity(), halve.then(double)])
+  expect block.output_size(10) == 10 and not block.drops_at(10)
+  expect block.output_size(11) == 10 and block.drops_at(11)
 
   tiling = shrink.tiles(100, 20)  // 100 inputs, and 20 outputs in each tile.
   expect tiling.count() == 3
