@@ -149,6 +149,6 @@ And these, if nothing enlarges or trims. A combination's *width* here is the tot
 
 **Where the proofs stop.** They compare the package with laws/networks.stet, which defines what a combination does, a tap at a time. Nothing can check that your own filters do what their windows say. That definition has one axis, so a grid's answers suit filters whose windows are boxes. A span can be wider than it has to be near the edges.
 
-**Only tested:** those last two lists' rules about spans, measurements, overlap and crops, for the stages that they leave out; that a stage which enlarges or trims is built, and not `TooLarge`, when it's within the limits; that the period is the smallest; how far tiles overlap at the edges or with crops; that copying padding widens the extent and the lookahead no more than the edges need, for one window or a chain of filters without gaps or crops; which stages beyond those sizes are `TooLarge`; the details in an `OutOfRange`, a `BadSize` or a `WrongAxisCount`; `Fraction.whole`; and all printed text. The tests also run random networks, whole and in tiles, and compare their values.
+**Only tested:** that spans, measurements, overlaps and crops are no larger than they need be for the stages that those last two lists leave out, unless an enlarging window has gaps; that a stage which enlarges or trims is built, and not `TooLarge`, when it's within the limits; that the period is the smallest; how far tiles overlap at the edges or with crops; that copying padding widens the extent and the lookahead no more than the edges need, for one window or a chain of filters without gaps or crops; which stages beyond those sizes are `TooLarge`; the details in an `OutOfRange`, a `BadSize` or a `WrongAxisCount`; `Fraction.whole`; and all printed text. The tests also run random networks, whole and in tiles, and compare their values.
 
 **Checked at run time,** with a panic: a window's size, stride, factor and spacing and a tile's size are positive; an anchor is one of its window's taps; paddings, crops, cuts, positions and counts aren't negative; a Fraction's denominator is from 1 to 2^56; a span doesn't end before it starts; a stage's input size is at most 2^56; a tile's index is under the count; and a list of branches, or of grids in series, isn't empty.
