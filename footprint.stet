@@ -10,7 +10,7 @@ must not panic
 part src/numbers, src/fractions, src/window, src/reach, src/steady, src/stage
 part src/staircases, src/cyclic_reach, src/cyclic, src/enlarging
 part src/spans, src/crops, src/branches, src/steady_crops, src/output_crops
-part src/drops, src/tiles
+part src/drops, src/tiles, src/longest_tile, src/even_tiles
 part src/grids, src/grid_branches, src/grid_tiles
 part laws/ratios, laws/staircases, laws/geometry, laws/series, laws/joins
 part laws/networks, laws/parts, laws/building, laws/limits

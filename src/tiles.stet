@@ -30,13 +30,32 @@ pub fn Tiling.tile(self, index: Count) -> Tile {
   require index < @count()
   claim @is_served_by(result)
 
+  @tile_for(@outputs_of(index))
+}
+
+fn Tiling.outputs_of(self, index: Count) -> Span {
+  require index < @count()
+
   start = index * @tile_size
-  @tile_for(Span(start, start + min(@tile_size, @output_size - start)))
+  Span(start, start + min(@tile_size, @output_size - start))
 }
 
 fn Tiling.tile_for(self, output: Span) -> Tile {
   require output.start < output.end <= @output_size
   claim result.output == output and @is_served_by(result)
+
+  tile = @bare_tile(output)
+  drops = @stage.drops else return tile
+
+  // The rest of the input drops what the whole job does, so this never goes past its end.
+  Span { start, end } = tile.input
+  proof shortfall_matches(@stage, drops, end - start, @input_size, @cut(tile).periods)
+  Tile { ..tile, input: Span(start, end + drops.shortfall(end - start, @input_size)) }
+}
+
+// Returns the tile for some outputs, before it's lengthened to drop what the whole job does.
+fn Tiling.bare_tile(self, output: Span) -> Tile {
+  require output.start < output.end <= @output_size
 
   (oldest, newest) = match @stage.geometry {
     :steady(steady) => steady.reached(steady.context, output, @output_size)
@@ -52,13 +71,6 @@ fn Tiling.tile_for(self, output: Span) -> Tile {
   (start, skipped) = (periods * period.inputs, periods * period.outputs)
   prove oldest == @stage.lowest(:context, output.start, @output_size - 1)
 
-  var end = Int(min(max(newest + 1, start + @stage.min_input_size), @input_size))
-
-  // The rest of the input drops what the whole job does, so this never goes past its end.
-  if @stage.drops is some(drops) {
-    proof shortfall_matches(@stage, drops, end - start, @input_size, periods)
-    end += drops.shortfall(end - start, @input_size)
-  }
-
+  end = Int(min(max(newest + 1, start + @stage.min_input_size), @input_size))
   Tile { input: Span(start, end), keep: Span(output.start - skipped, output.end - skipped), output }
 }

@@ -1,0 +1,48 @@
+// Tiles that all read equally many inputs, so that they can be stacked in a batch.
+
+part of footprint
+
+// The tiles of a Tiling, each grown to read the same number of inputs.
+pub type EvenTiling { ordinary: Tiling, size: Size }
+
+// Cuts a job into tiles that write what those of `tiles` do, and all read equally many inputs.
+pub fn Stage.even_tiles(self, input_size: Size, tile_size: Positive) -> EvenTiling fails TooLarge {
+  @tiles(input_size, tile_size).evened()
+}
+
+fn Tiling.evened(take self) -> EvenTiling {
+  size = @even_size()
+  EvenTiling { ordinary: self, size }
+}
+
+fn Tiling.even_size(self) -> Size {
+  if @count() == 0 { return 0 }
+
+  // A tile has to start at a multiple of the period, so the last place for the longest may leave a
+  // gap at the input's end. If the last tile reads into that gap, they all grow to close it.
+  longest = @tile(@longest_tile()).input.size()
+  gap = (@input_size - longest) % @stage.period()
+  if @tile(@count() - 1).input.end <= @input_size - gap { longest } else { longest + gap }
+}
+
+pub fn EvenTiling.count(self) -> Count { @ordinary.count() }
+
+// Returns how many inputs each tile reads, which is 0 if there are no tiles. It's as many as the
+// longest ordinary tile reads, unless the last tile couldn't then both start at a multiple of the
+// period and have all its inputs. In that case it's more, by less than a period.
+pub fn EvenTiling.tile_input_size(self) -> Size { @size }
+
+pub fn EvenTiling.tile(self, index: Count) -> Tile {
+  require index < @count()
+
+  @grown(@ordinary.tile(index))
+}
+
+// Grows an ordinary tile at its end, and moves it back by whole periods until it fits in the input.
+fn EvenTiling.grown(self, tile: Tile) -> Tile {
+  period = @ordinary.stage.shifts()
+  periods = min(tile.input.start, @ordinary.input_size - @size) / period.inputs
+  (start, skipped) = (periods * period.inputs, periods * period.outputs)
+  keep = Span(tile.output.start - skipped, tile.output.end - skipped)
+  Tile { input: Span(start, start + @size), keep, output: tile.output }
+}
