@@ -4,11 +4,11 @@ import ./model
 import ./networks { trials }
 import ./trimming { u_net }
 
-fn blur() -> Stage {
+pub fn blur() -> Stage {
   Stage(Window { size: 5, padding: :centered, fill: :reflect })
 }
 
-fn shrink() -> Stage { blur().then(halve()) }
+pub fn shrink() -> Stage { blur().then(halve()) }
 
 // Returns the number of inputs that an even tiling reports, and its tiles.
 fn described(stage: Stage, input_size: Size, tile_size: Int) -> (Int, List<Text>) {

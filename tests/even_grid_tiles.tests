@@ -1,0 +1,49 @@
+import footprint { BadSize, Grid, Span, Stage, TooLarge, WrongAxisCount }
+import ./enlarging { enlarge }
+import ./even_tiles { blur, shrink }
+import ./networks { trials }
+
+test "a grid's even tiles all read one shape" {
+  tiling = Grid([shrink(), blur()]).even_tiles([480, 640], [64, 256])
+  expect tiling.count() == 12 and tiling.tile_input_shape() == [132, 260]
+  expect tiling.tile(0).map(part => part.input) == [Span(0, 132), Span(0, 260)]
+  expect tiling.tile(11).map(part => "{part}") == [
+    "read 348..480, keep 18..66, write 192..240",
+    "read 380..640, keep 132..260, write 512..640",
+  ]
+}
+
+test "an even tiling reports 0 for just the axes that have no outputs" {
+  tiling = Grid([shrink(), blur()]).even_tiles([1, 640], [64, 256])
+  expect tiling.count() == 0 and tiling.tile_input_shape() == [0, 260]
+}
+
+test "a grid with no axes has one even tile, as it has one ordinary tile" {
+  tiling = Grid([]).even_tiles([], [])
+  expect tiling.count() == 1 and tiling.tile(0).is_empty() and tiling.tile_input_shape().is_empty()
+}
+
+test "a grid's even tiling is refused as an ordinary one is" {
+  (grid, huge) = (Grid.uniform(2, Stage.identity()), 1 << 56)
+  expect grid.even_tiles([9], [2, 2]) fails WrongAxisCount { expected: 2, found: 1 }
+  expect grid.even_tiles([9, 9], [2]) fails WrongAxisCount { expected: 2, found: 1 }
+  expect grid.even_tiles([9, -1], [2, 2]) fails BadSize { axis: 1, size: -1 }
+  expect grid.even_tiles([9, 9], [0, 2]) fails BadSize { axis: 0, size: 0 }
+  expect grid.even_tiles([huge, huge], [1, 1]) fails TooLarge {}
+  expect Grid([enlarge(128, 128)]).even_tiles([huge], [huge]) fails TooLarge {}
+}
+
+test "a grid's even tiles are those of its axes, in the ordinary order" (seed: u64) {
+  all = trials(seed)
+  (rows, columns) = (all[Int(seed % u64(all.size))], all[all.size - 1])
+  tiling =
+    Grid([rows.stage, columns.stage]).even_tiles([rows.input_size, columns.input_size], [5, 3])
+  down = rows.stage.even_tiles(rows.input_size, 5)
+  across = columns.stage.even_tiles(columns.input_size, 3)
+  expect tiling.count() == down.count() * across.count()
+  expect tiling.tile_input_shape() == [down.tile_input_size(), across.tile_input_size()]
+  for index in 0..tiling.count() {
+    expect tiling.tile(index)
+      == [down.tile(index / across.count()), across.tile(index % across.count())]
+  }
+}
