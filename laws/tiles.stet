@@ -166,8 +166,13 @@ spec fn Stage.shelters(self, cut: Cut, output: Int) -> Bool {
     and (end == cut.input_size or @highest(:context, in_job) < end)
 }
 
-// Whether a tile is a long enough piece of the input, and has the context of all its outputs.
+// Whether a tile has all that its outputs need, and drops what the whole job does.
 spec fn Tiling.is_served_by(self, tile: Tile) -> Bool {
+  @has_context_in(tile) and @stage.kind_at(tile.input.size()) == @stage.kind_at(@input_size)
+}
+
+// Whether a tile is a long enough piece of the input, and has the context of all its outputs.
+spec fn Tiling.has_context_in(self, tile: Tile) -> Bool {
   opaque
   cut = @cut(tile)
   Tile { input, keep, output } = tile
@@ -178,7 +183,6 @@ spec fn Tiling.is_served_by(self, tile: Tile) -> Bool {
     and input.start + @stage.min_input_size <= input.end <= @input_size
     and (input.start == 0 or input.start <= @stage.lowest(:context, output.start, @output_size - 1))
     and (input.end == @input_size or @stage.highest(:context, output.end - 1) < input.end)
-    and @stage.kind_at(input.size()) == @stage.kind_at(@input_size)
 }
 
 proof fn tile_shelters(tiling: Tiling, tile: Tile, kept: Int) {

@@ -113,6 +113,7 @@ fn Drops.shortfall(self, size: Size, job_size: Size) -> Size {
 
   claim @kinds[(size + result) % period] == @kinds[job_size % period]
   claim if size <= job_size { result <= (job_size - size) % period }
+  claim every less in 0..result { @kinds[(size + less) % period] != @kinds[job_size % period] }
 
   (kind, from) = (@kinds[job_size % @kinds.size], size % @kinds.size)
   if @kinds[from..].find(kind) is some(ahead) { return ahead }

@@ -56,6 +56,10 @@ fn Tiling.tile_for(self, output: Span) -> Tile {
 // Returns the tile for some outputs, before it's lengthened to drop what the whole job does.
 fn Tiling.bare_tile(self, output: Span) -> Tile {
   require output.start < output.end <= @output_size
+  claim result.output == output and @has_context_in(result)
+  claim result.input.start == @start_for(output.start)
+  claim result.input.end
+    == max(@newest_for(output.end - 1) + 1, result.input.start + @stage.min_input_size)
 
   (oldest, newest) = match @stage.geometry {
     :steady(steady) => steady.reached(steady.context, output, @output_size)
