@@ -15,5 +15,5 @@ part src/grids, src/grid_branches, src/grid_tiles, src/even_grid_tiles
 part laws/ratios, laws/staircases, laws/geometry, laws/series, laws/joins
 part laws/networks, laws/parts, laws/building, laws/limits
 part laws/sizes, laws/positions, laws/spans, laws/reads, laws/tiles, laws/drops
-part laws/longest_tile
+part laws/longest_tile, laws/even_tiles
 part laws/branches, laws/crops, laws/output_crops, laws/grids

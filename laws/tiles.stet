@@ -41,6 +41,34 @@ pub proof fn tiles_have_no_seams(
       == network.steps(input_size, tile.output.start + offset, route)
   }
 
+  served_tile_has_no_seams(network, tiling, tile, offset, route)
+}
+
+// Whether the tile lies in the input and gives the outputs that it keeps, and this route from one
+// of those goes just where it does in the whole job.
+spec fn Network.is_seamless(self, input_size: Int, tile: Tile, offset: Int, route: Route) -> Bool {
+  Tile { input, keep, output } = tile
+  input.end <= input_size
+    and keep.size() == output.size()
+    and keep.end <= @outputs(input.size())
+    and if offset < output.size() {
+      shifted(@source(input.size(), keep.start + offset, route), input.start)
+          == @source(input_size, output.start + offset, route)
+        and @steps(input.size(), keep.start + offset, route)
+          == @steps(input_size, output.start + offset, route)
+    }
+}
+
+proof fn served_tile_has_no_seams(
+  network: Network,
+  tiling: Tiling,
+  tile: Tile,
+  offset: Count,
+  route: Route,
+) {
+  require network.is_built(), tiling.stage == network.stage, tiling.is_served_by(tile)
+  claim network.is_seamless(tiling.input_size, tile, offset, route)
+
   sizes_agree(network, tile.input.size())
   context_is_enough(network, tile.output.end - 1)
   tile_shelters(tiling, tile, tile.keep.end - 1)
