@@ -88,9 +88,8 @@ proof fn closed_gap_leaves_room(tiling: Tiling, size: Int) {
 
   claim tiling.has_room_for(closed)
 
-  periods = (tiling.input_size - size) / tiling.stage.period()
-  multiple_divides(periods, tiling.stage.period())
-  kind_repeats(tiling.stage, closed, periods)
+  // It's shorter than the input by whole periods, so it drops the same.
+  kind_repeats(tiling.stage, closed, (tiling.input_size - size) / tiling.stage.period())
 }
 
 // A grown tile skips no more outputs than it did, and still goes as far as its context.

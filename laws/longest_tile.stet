@@ -21,21 +21,6 @@ proof fn lengthening_is_least(tiling: Tiling, index: Count, size: Size) {
   claim if bare <= size and tiling.stage.kind_at(size) == tiling.stage.kind_at(tiling.input_size) {
     tiling.tile(index).input.size() <= size
   }
-
-  from = tiling.bare_size(index)
-  if tiling.stage.drops is some(drops) {
-    shortfall_is_least(tiling.stage, drops, from, tiling.input_size, size)
-  }
-}
-
-proof fn shortfall_is_least(stage: Stage, drops: Drops, size: Size, job_size: Size, longer: Size) {
-  require stage.drops is some(own) and own.value == drops
-  claim if size <= longer and stage.kind_at(longer) == stage.kind_at(job_size) {
-    size + drops.shortfall(size, job_size) <= longer
-  }
-
-  prove stage.kind_at(longer) == drops.kinds[(size + (longer - size)) % drops.kinds.size]
-  prove stage.kind_at(job_size) == drops.kinds[job_size % drops.kinds.size]
 }
 
 // Where a tile starts, if this is its first output.
@@ -118,7 +103,6 @@ proof fn longest_is_near_a_stall(
   position = if is_early { last_copied } else { last_input }
   stall = if is_early { first_stall } else { last_stall }
   later = index + tiling.stage.shifts().outputs
-  prove tiling.nearest_to(stall) < tiling.count()
   if index > tiling.nearest_to(stall) {
     stalled_tiles_shrink(tiling, position, stall, index)
   } else if later < tiling.nearest_to(stall) {
@@ -135,7 +119,6 @@ proof fn stalled_tiles_shrink(tiling: Tiling, position: Int, stall: Int, index: 
 
   claim tiling.bare_length(index) <= tiling.bare_length(nearest)
 
-  scaling_keeps_order(nearest, index, tiling.tile_size)
   reach_rises(tiling.stage, :context, stall, tiling.last_output(nearest), 0, 0)
   starts_rise(tiling, nearest * tiling.tile_size, index * tiling.tile_size)
 }
@@ -154,7 +137,6 @@ proof fn moving_tiles_grow(tiling: Tiling, position: Int, stall: Int, index: Int
   // Both tiles are full, so they're as many periods apart as a tile has outputs.
   periods = tiling.tile_size
   prove later * periods + periods <= min(stall, tiling.output_size - 1)
-  prove tiling.last_output(later) == tiling.last_output(index) + periods * stage.shifts().outputs
   reach_rises(stage, :context, tiling.last_output(later), stall - 1, 0, 0)
   context_repeats(stage, tiling.last_output(index), 0, periods)
   starts_keep_pace(tiling, index * tiling.tile_size, periods)

@@ -59,7 +59,6 @@ fn EvenTiling.grown(self, tile: Tile) -> Tile {
   period = @ordinary.stage.shifts()
   periods = min(tile.input.start, @ordinary.input_size - @size) / period.inputs
   proof moving_back_is_safe(@ordinary, tile, @size, periods)
-  proof multiple_divides(periods, period.inputs)
   (start, skipped) = (periods * period.inputs, periods * period.outputs)
   keep = Span(tile.output.start - skipped, tile.output.end - skipped)
   Tile { input: Span(start, start + @size), keep, output: tile.output }

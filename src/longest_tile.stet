@@ -62,7 +62,6 @@ fn Tiling.bare_size(self, index: Count) -> Count {
 // Returns the first output that reaches this position or a later one, which may be negative.
 fn CyclicReach.first_to_reach(self, position: Int) -> i128 {
   claim @highest(result - 1) < position <= @highest(result) by {
-    is_counted(@last_ever, position, result)
     is_counted(@last, position, result)
   }
 
