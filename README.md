@@ -110,6 +110,19 @@ tile = tiling.tile(1)
 expect tile.input == Span(38, 82) and tile.keep == Span(1, 21) and tile.output == Span(20, 40)
 ```
 
+## Even tiles
+`even_tiles` gives tiles that all read equally many inputs, for a batch or for code that's compiled for one shape. It takes and refuses what `tiles` does, and its tiles write the same outputs, in the same order. Each reads as many inputs as the longest ordinary tile does. A shorter one grows at its end, or if that would pass the end of the input, it ends there and starts earlier. `tile_input_size()` says how many they read, and is 0 if there are no outputs.
+```stet
+batch = shrink.even_tiles(100, 20)
+expect batch.count() == 3 and batch.tile_input_size() == 44
+
+last = batch.tile(2)  // The ordinary tile reads 78..100.
+expect last.input == Span(56, 100) and last.keep == Span(12, 22) and last.output == Span(40, 50)
+```
+An even tile still has to start at a multiple of the period, or it would give wrong values. If ending with the input would start it between two, it starts at the earlier one. It then stops short of the input's end, unless the last ordinary tile reads further. In that case it ends with the input, and all the tiles read more than the longest ordinary one, by less than a period. So allocate by `tile_input_size()`: on 101 inputs, these tiles read 45.
+
+Making an even tiling takes a time that depends on the number of outputs in a period, as making the stage does.
+
 ## Several axes
 A `Grid` has a stage for each axis, in `axes`. It combines, trims and reports its drops just as a stage does, and refuses branches with `GridMisaligned` or `GridUnalignable`.
 ```stet
@@ -119,6 +132,7 @@ expect image.input_region([480, 640], [Span(0, 1), Span(5, 6)]) == [Span(0, 6), 
 
 parts = image.tiles([480, 640], [64, 64]).tile(6)  // A Tile for each axis.
 expect parts.map(part => part.output) == [Span(64, 120), Span(64, 128)]
+expect image.even_tiles([480, 640], [64, 64]).tile_input_shape() == [260, 132]
 ```
 
 ## What's proved
@@ -131,7 +145,11 @@ These are proved for every combination that `Stage(…)`, `enlarging`, `identity
 - Each branch of each join loses as many outputs in a tile as in the whole job. `drops_at` is true just when there are outputs and some branch loses any.
 - Branches are accepted only if they line up, and are refused as misaligned or unalignable only if they don't. For a trimming join, that's by their positions alone.
 - On any number of axes, a refusal's crops line the branches up, and a refusal has no crops only if none would do. Where a branch enlarges, that's of crops of the outputs. It leaves out a crop that fails as `TooLarge`.
-- A grid's shapes, regions, drops, tiles, crops, series and joins are those of its stages, axis by axis.
+- Those rules for tiles hold for even tiles too, and no tile of either kind reads outside the input.
+- An even tiling is refused just when the ordinary one is, and otherwise has as many tiles, which write the same outputs. They all read the number of inputs that it reports, which is 0 just when there are no outputs.
+- That number is the longest ordinary tile's, if a tile that long can start at a multiple of the period, fit in the input and go as far as the last ordinary tile. It's never less, and never a whole period more.
+- An even tile starts where the ordinary one does if it fits there, and otherwise ends less than a period from the input's end.
+- A grid's shapes, regions, drops, tiles, even tiles, crops, series and joins are those of its stages, axis by axis.
 - Otherwise, a span, a shape or a region is refused just when it's out of range or has the wrong number of axes. The only other reason to refuse a grid's tiling is that an Int can't count its tiles.
 - Two Fractions are `==` if their values are equal.
 - No call panics, if its arguments pass the checks below.
@@ -149,6 +167,6 @@ And these, if nothing enlarges or trims. A combination's *width* here is the tot
 
 **Where the proofs stop.** They compare the package with laws/networks.stet, which defines what a combination does, a tap at a time. Nothing can check that your own filters do what their windows say. That definition has one axis, so a grid's answers suit filters whose windows are boxes. A span can be wider than it has to be near the edges.
 
-**Only tested:** that spans, measurements, overlaps and crops are no larger than they need be for the stages that those last two lists leave out, unless an enlarging window has gaps; that a stage which enlarges or trims is built, and not `TooLarge`, when it's within the limits; that the period is the smallest; how far tiles overlap at the edges or with crops; that copying padding widens the extent and the lookahead no more than the edges need, for one window or a chain of filters without gaps or crops; which stages beyond those sizes are `TooLarge`; the details in an `OutOfRange`, a `BadSize` or a `WrongAxisCount`; `Fraction.whole`; and all printed text. The tests also run random networks, whole and in tiles, and compare their values.
+**Only tested:** that spans, measurements, overlaps and crops are no larger than they need be for the stages that those last two lists leave out, unless an enlarging window has gaps; that a stage which enlarges or trims is built, and not `TooLarge`, when it's within the limits; that the period is the smallest; how far tiles overlap at the edges or with crops; that even tiles which have to read more than the longest ordinary one grow just enough to end with the input; which failure a grid's even tiling is refused with; that copying padding widens the extent and the lookahead no more than the edges need, for one window or a chain of filters without gaps or crops; which stages beyond those sizes are `TooLarge`; the details in an `OutOfRange`, a `BadSize` or a `WrongAxisCount`; `Fraction.whole`; and all printed text. The tests also run random networks, whole and in tiles, and compare their values.
 
 **Checked at run time,** with a panic: a window's size, stride, factor and spacing and a tile's size are positive; an anchor is one of its window's taps; paddings, crops, cuts, positions and counts aren't negative; a Fraction's denominator is from 1 to 2^56; a span doesn't end before it starts; a stage's input size is at most 2^56; a tile's index is under the count; and a list of branches, or of grids in series, isn't empty.

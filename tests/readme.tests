@@ -39,10 +39,17 @@ test "the examples in README.md" {
   tile = tiling.tile(1)
   expect tile.input == Span(38, 82) and tile.keep == Span(1, 21) and tile.output == Span(20, 40)
 
+  batch = shrink.even_tiles(100, 20)
+  expect batch.count() == 3 and batch.tile_input_size() == 44
+
+  last = batch.tile(2)  // The ordinary tile reads 78..100.
+  expect last.input == Span(56, 100) and last.keep == Span(12, 22) and last.output == Span(40, 50)
+
   image = Grid([shrink, blur]).then(Grid.uniform(2, halve))
   expect image.output_shape([480, 640]) == [120, 320]
   expect image.input_region([480, 640], [Span(0, 1), Span(5, 6)]) == [Span(0, 6), Span(8, 14)]
 
   parts = image.tiles([480, 640], [64, 64]).tile(6)  // A Tile for each axis.
   expect parts.map(part => part.output) == [Span(64, 120), Span(64, 128)]
+  expect image.even_tiles([480, 640], [64, 64]).tile_input_shape() == [260, 132]
 }
