@@ -101,7 +101,7 @@ expect block.output_size(11) == 10 and block.drops_at(11)
 ```
 
 ## Tiles
-Run your usual code, with its usual padding, on just a tile's `input`. The part `keep` of what comes out is the part `output` of the whole result. A tile starts at a multiple of the period. At each trimming join it drops just what the whole job drops, so code that accepts the job's size accepts the tile's too.
+Run your usual code, with its usual padding, on just a tile's `input`. The part `keep` of what comes out is the part `output` of the whole result. A tile starts at a multiple of the period. At each trimming join it drops just what the whole job drops, so code that accepts the job's size accepts the tile's too. That's proved of the joins alone. A tile can still be an odd size when the job is even, or be shorter than its own padding, so check any such limits that your code has.
 ```stet
 tiling = shrink.tiles(100, 20)  // 100 inputs, and 20 outputs in each tile.
 expect tiling.count() == 3
@@ -137,36 +137,59 @@ expect image.even_tiles([480, 640], [64, 64]).tile_input_shape() == [260, 132]
 
 ## What's proved
 These are proved for every combination that `Stage(…)`, `enlarging`, `identity`, `then`, `series`, `cropped`, `side_by_side` and `trimming` can make, at every input size whose outputs an Int can count. Sizes, spans and tiles are refused at any other.
-- The span reported for some outputs contains every input that can affect them, and the span reported for some inputs contains every output that they can affect.
+
+**Sizes and spans**
 - Output sizes, strides, origins and `min_input_size` are those of running the stages one after another, in the order given.
+- The span reported for some outputs contains every input that can affect them, and the span reported for some inputs contains every output that they can affect.
 - No output reads beyond the lookahead, the delay or the extent.
-- Tiles cover each output exactly once, on any number of axes, and each starts at a multiple of `period()`.
+- `drops_at` is true just when there are outputs and some join drops any.
+
+**Branches**
+- Branches are accepted only if they line up, and are refused as misaligned or unalignable only if they don't. For a trimming join, only their positions count.
+- A refusal's crops line the branches up, unless applying one fails as `TooLarge`.
+- A refusal has no crops only if none would do. Where a branch enlarges, only crops of the outputs count.
+
+**Tiles, ordinary or even**
+- Tiles cover each output exactly once. Each starts at a multiple of `period()`, and reads nothing outside the input.
 - Tiles leave no seams: each output that a tile keeps reads the same inputs and the same windows' padding, through the same taps, as in the whole job.
-- Each branch of each join loses as many outputs in a tile as in the whole job. `drops_at` is true just when there are outputs and some branch loses any.
-- Branches are accepted only if they line up, and are refused as misaligned or unalignable only if they don't. For a trimming join, that's by their positions alone.
-- On any number of axes, a refusal's crops line the branches up, and a refusal has no crops only if none would do. Where a branch enlarges, that's of crops of the outputs. It leaves out a crop that fails as `TooLarge`.
-- Those rules for tiles hold for even tiles too, and no tile of either kind reads outside the input.
-- An even tiling is refused just when the ordinary one is, and otherwise has as many tiles, which write the same outputs. They all read the number of inputs that it reports, which is 0 just when there are no outputs.
-- That number is the longest ordinary tile's, if a tile that long can start at a multiple of the period, fit in the input and go as far as the last ordinary tile. It's never less, and never a whole period more.
+- Each branch of each join loses as many outputs in a tile as in the whole job.
+
+**Even tiles**
+- An even tiling is refused just when the ordinary one is. Otherwise it has as many tiles, which write the same outputs.
+- They all read the number of inputs that it reports, which is 0 just when there are no outputs.
+- That number is at least the longest ordinary tile's, and less than a period more. It's no more at all if a tile that long can start at a multiple of the period, fit in the input and go as far as the last ordinary tile.
 - An even tile starts where the ordinary one does if it fits there, and otherwise ends less than a period from the input's end.
-- A grid's shapes, regions, drops, tiles, even tiles, crops, series and joins are those of its stages, axis by axis.
-- Otherwise, a span, a shape or a region is refused just when it's out of range or has the wrong number of axes. The only other reason to refuse a grid's tiling is that an Int can't count its tiles.
+
+**Grids and the rest**
+- A grid's shapes, regions, drops, tiles, even tiles, crops, series and joins are those of its stages, axis by axis. The rules for branches and tiles hold on any number of axes, except that the `count()` of a grid's even tiling is only tested.
+- A span, a shape or a region is refused just when it's out of range or has the wrong number of axes. A grid's tiling is also refused if an Int can't count its tiles.
 - Two Fractions are `==` if their values are equal.
 - No call panics, if its arguments pass the checks below.
 
-These are proved too, if nothing enlarges:
+**If nothing enlarges,** these are proved too:
 - A span of inputs goes no further than its outputs' extents, and an output is only reported as affected if its own span has one of the inputs.
 - No smaller crops than a refusal's would line the branches up.
 
-And these, if nothing enlarges or trims. A combination's *width* here is the total of its windows, paddings and crops, in input positions, counting only the widest of any branches.
-- If no padding copies from outside its window, an output that's at least twice the width from each edge reads just as far as the lookahead, the delay and the extent say.
-- Such an output also reads both ends of its span. So do outputs with any padding, if they and the next one are that far from each edge.
-- If there are no crops, a tile whose span touches neither edge takes just that span, and less than a stride more at its start.
-- Branches that line up are always accepted, and a refusal's crop is never `TooLarge` if every branch's width is at most 2^50.
-- No stage is `TooLarge` if its strides multiply to at most 2^56 and its width is under 2^55.
+**If nothing enlarges or trims,** so are these. A combination's *width* is the total of its windows, paddings and crops, in input positions, counting only the widest of any branches. An *inner* output is at least twice that width from each edge.
+- An inner output reads both ends of its span, and just as far as the lookahead, the delay and the extent say, if no padding copies from outside its window.
+- With any padding, a run of inner outputs reads both ends of its span, if the output after it is inner too.
+- If there are no crops, an ordinary tile whose span touches neither edge takes just that span, and less than a stride more at its start.
+- Branches that line up are always accepted.
+- No stage is `TooLarge` if its strides multiply to at most 2^56 and its width is under 2^55. Nor is a refusal's crop, if every branch's width is at most 2^50.
 
 **Where the proofs stop.** They compare the package with laws/networks.stet, which defines what a combination does, a tap at a time. Nothing can check that your own filters do what their windows say. That definition has one axis, so a grid's answers suit filters whose windows are boxes. A span can be wider than it has to be near the edges.
 
-**Only tested:** that spans, measurements, overlaps and crops are no larger than they need be for the stages that those last two lists leave out, unless an enlarging window has gaps; that a stage which enlarges or trims is built, and not `TooLarge`, when it's within the limits; that the period is the smallest; how far tiles overlap at the edges or with crops; that even tiles which have to read more than the longest ordinary one grow just enough to end with the input; which failure a grid's even tiling is refused with; that copying padding widens the extent and the lookahead no more than the edges need, for one window or a chain of filters without gaps or crops; which stages beyond those sizes are `TooLarge`; the details in an `OutOfRange`, a `BadSize` or a `WrongAxisCount`; `Fraction.whole`; and all printed text. The tests also run random networks, whole and in tiles, and compare their values.
+**Only tested:**
+- That a stage which enlarges or trims is built when it's within the limits, and which stages beyond them are `TooLarge`.
+- That such a stage's spans, measurements and overlaps are no larger than they need be away from the edges, with the exceptions given above for copying padding and for enlarging windows with gaps.
+- That crops are the smallest where a branch enlarges, and that the period is the smallest.
+- How far tiles overlap at the edges or with crops.
+- That even tiles which have to read more than the longest ordinary one grow just enough to end with the input.
+- That copying padding widens the extent and the lookahead no more than the edges need, for one window or a chain of filters without gaps or crops.
+- That no answer's time grows with the input's size.
+- Which failure a grid's even tiling is refused with, and which obstacle is named where no branch enlarges.
+- The details in an `OutOfRange`, a `BadSize` or a `WrongAxisCount`, `Fraction.whole`, and all printed text.
+
+The tests also run random networks, whole and in tiles, and compare their values.
 
 **Checked at run time,** with a panic: a window's size, stride, factor and spacing and a tile's size are positive; an anchor is one of its window's taps; paddings, crops, cuts, positions and counts aren't negative; a Fraction's denominator is from 1 to 2^56; a span doesn't end before it starts; a stage's input size is at most 2^56; a tile's index is under the count; and a list of branches, or of grids in series, isn't empty.
