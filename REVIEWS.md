@@ -17,3 +17,22 @@ I added the package to a separate program, built it, and compared its answers wi
    - A centered window of 3 and then a window of 2 with stride 2, on 100 inputs, with 20 outputs in a tile, reads 0..41. Code that pools by reshaping into pairs takes 100 and not 41.
    - A window of 3 with `:explicit(0, 28)` and `:reflect`, on 100 inputs, with 16 outputs in a tile, reads 0..18. That's shorter than its padding, which NumPy allows and some libraries don't. With `:centered` or `:causal` padding, it didn't happen in 20,000 random chains.
 3. **The limit on fractions depends on how a series is grouped.** Let `a` be an enlarging window of size 1 and factor 5, and then a window of 1 with stride 13,103. Let `b` be an enlarging window of size 3 and factor p, and then a window of 1 with stride p, for p = 13,103, 13,099, 13,093 and 13,063 in turn. The ten windows are built as one series, with an origin of -1794149108450/2240372519041, which is within every limit in NOTES.md. But `a.then(b)` is `TooLarge`. I don't count it as a bug, since it's only a refusal, and no real chain that I can think of comes near it.
+
+## 2027-01-09, a second look (3c07efc)
+**No bug found.** The three points above still stand.
+
+### What I tried
+I used release builds of separate callers, and a new model that runs each window on values. I looked where the review above didn't.
+- **Thirteen real designs at full size,** such as WaveNet, ResNet, DeepLab, HiFi-GAN, EnCodec, Demucs, Wave-U-Net, an STFT and its inverse, and wavelet and Laplacian pyramids. Sizes and drops agreed, spans held what's read, and the ordinary and even tiles that I ran, which included those at both edges, gave the whole job's values.
+- **The shortest inputs:** 1,365 small windows and 9,500 pairs of them, at every size from 0 to 12, with padding and cuts longer than the input, and with every tile run.
+- **One network described in two ways.** Regrouping a series, reordering or nesting branches, adding identities or an enlarging window of factor 1, and giving cuts as a crop changed no answer. Giving padding as a stage of its own kept the sizes, but moved the bounds in 4% of networks, and some spans and tiles too. With 2^56 inputs, the last tile was that of a small job, shifted.
+- **The two earlier versions,** which the tickets say keep their answers. They did, on 66,000 networks from before even tilings (6cef6fc), and 28,000 plain ones from before enlarging (55344d6). Even tilings cost ordinary ones no speed.
+- **Huge windows:** 60,000 with sizes, strides, paddings and cuts up to 2^63. None panicked, and those that were built had the right sizes and origins.
+- **Misuse and sharing:** 21 bad arguments, each of which panicked as README.md says, grids' failures and messages, a grid with no axes, extreme fractions, and 16 tasks that read one tiling.
+- **Time:** 100,000 stages or branches, a U-Net with 16 levels, and 100,000 tiles at a period of 65,536 each took under half a second.
+
+### For the owner to decide
+1. **An even tiling's shape can change with each input size,** which adds to the open question in NOTES.md. README.md's resampler, with 256 outputs in a tile, has a longest ordinary tile of 382 at every size from 44,100 to 44,246. Its even tiles have 147 different sizes there, from 382 to 528. So code that's compiled for one shape serves one job, but maybe not the next, and may read 38% more. The last tile has to start at a multiple of the period and end with the input, so I don't count it as a bug.
+2. **`output_span` can name outputs that aren't affected, even far from the edges.** For a window of 1 with stride 2 and then a window of 3, on 100 inputs, nothing reads input 51, but it's reported to affect 24..26. For a window of 2 with stride 2 and spacing 3, input 50 affects only output 25, and gets 24..26 too. That's safe, and README.md allows it, but rule 9 in NOTES.md could be read to rule it out.
+3. **Enlarging made plain stages a little slower,** though its ticket says that they keep their speed. Against 55344d6, shrink's tiles take 1.3 times as long and its spans 1.6 times, and making a small join went from 4 ns to 28 ns. Each still takes under 30 ns.
+4. **A stage that enlarges or trims can't be a `const`,** though a plain one can. The compiler refuses it with `const-owns` and says to drop a `Frozen`, which a caller can't do. Building it at run time works.
