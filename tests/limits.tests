@@ -1,9 +1,11 @@
 // What's refused as too large, and what isn't.
 
-import footprint { EnlargingWindow, Fraction, Span, Stage, Unalignable, Window }
-import ./enlarging { enlarge, reads }
+import footprint { EnlargingWindow, Fraction, Span, Stage, TooLarge, Unalignable, Window }
+import random { Rng }
+import ./chain_model { Exact }
+import ./enlarging { reads }
 import ./model { Network }
-import ./networks { stage_of }
+import ./networks { stage_of, trimming_crops }
 
 // Returns two windows that keep the stride, and move the origin by `(cut - 1) / factor`.
 fn nudge(factor: Int, cut: Int = 0) -> List<Network> {
@@ -43,4 +45,75 @@ test "branches whose outputs are between each other are refused for that, howeve
   branches = [series(nudges([251, 241, 239, 233])), series(nudges([229, 227, 223, 211]))]
   expect Stage.side_by_side(branches) fails Unalignable { branch: 1, obstacle: :outputs_between }
   expect Stage.trimming(branches) fails Unalignable { branch: 1, obstacle: :outputs_between }
+}
+
+// Returns nudges by some of these factors, which move the origin either way, and are followed by a
+// delay line or a cut that can take its numerator to the limit.
+fn random_nudges(edit rng: Rng, factors: [Int]) -> List<Network> {
+  var windows = List<Network>()
+  for factor in factors {
+    if rng.below(4) > 0 { windows += nudge(factor, cut: 2 * rng.below(2)) }
+  }
+
+  shift = rng.below(1 << rng.below(16))
+  windows.push(
+    if rng.below(2) == 0 {
+      :window(Window { size: 1, padding: :explicit(shift, 0) })
+    } else {
+      :enlarge(EnlargingWindow { size: 1, factor: 1, cut_before: shift })
+    }
+  )
+
+  windows
+}
+
+// Returns factors whose product is a little over the limit on a denominator.
+fn random_factors(edit rng: Rng) -> List<Int> {
+  var factors: List<Int> = [64, 81, 125, 49, 121, 61, 67, 71, 73, 79, 83, 89, 97, 101]
+  rng.shuffle(edit factors)
+  factors[..10]
+}
+
+test "two parts in series are refused just if a fraction in its lowest terms is too large" (
+  seed: u64,
+) {
+  var rng = random.new(seed)
+  for _ in 0..20 {
+    factors = random_factors(edit rng)
+    first =
+      random_nudges(edit rng, factors) + resample(1 + rng.below(4), [1, factors[0]][rng.below(2)])
+    second = random_nudges(edit rng, factors) + resample(1 + rng.below(12), 1 + rng.below(3))
+    (a, b) = (series(first), series(second)) catch TooLarge(_) { continue }
+
+    exact = chain_model.fractions(first + second).map(number => number.fraction())
+    found = {
+      stage = a.then(b)
+      [stage.origin(), stage.lookahead(), stage.delay()]
+    } catch TooLarge(_) {
+      expect exact.any(fraction => fraction is none)
+      continue
+    }
+
+    expect exact.filter_map(fraction => fraction) == found
+  }
+}
+
+test "branches are cropped or refused by the exact distance between their origins" (seed: u64) {
+  var rng = random.new(seed)
+  for _ in 0..20 {
+    factors = random_factors(edit rng)
+    (up, down) = (1 + rng.below(4), 1 + rng.below(4))
+    ours = random_nudges(edit rng, factors)
+    theirs = [random_nudges(edit rng, factors), ours + random_nudges(edit rng, [])][rng.below(2)]
+    (first, second) = (ours + resample(up, down), theirs + resample(up, down))
+    branches = [series(first), series(second)] catch TooLarge(_) { continue }
+
+    apart = chain_model.origin(second).minus(chain_model.origin(first)).times(Exact(up, down))
+    outputs = apart.fraction()?.whole() else {
+      expect Stage.trimming(branches) fails Unalignable { branch: 1, obstacle: :outputs_between }
+      continue
+    }
+
+    expect trimming_crops(branches).map(crop => crop.before) == [max(outputs, 0), max(-outputs, 0)]
+  }
 }
