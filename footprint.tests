@@ -38,11 +38,23 @@ test "staircases combine output by output, in every period" (seed: u64, output: 
 }
 
 test "fractions are worked out exactly, or are too large" {
-  expect Fraction(1, 6).plus(Fraction(-5, 12)) == Fraction(-1, 4)
+  one = to_period(1, 1)
+  expect Fraction(1, 6).plus_strides(Fraction(-5, 12), one) == Fraction(-1, 4)
   expect Fraction(1, 6).minus(Fraction(2, 3)) == Fraction(-1, 2)
-  expect Fraction(1 << 62, 3).times(Fraction(3, 4)) == Fraction(1 << 60)
-  expect Fraction(1 << 62).plus(Fraction(1 << 62)) fails TooLarge {}
-  expect Fraction(1, 1 << 56).plus(Fraction(1, 3)) fails TooLarge {}
+  expect Fraction(0).plus_strides(Fraction(1 << 62, 3), to_period(3, 4)) == Fraction(1 << 60)
+  expect Fraction(1 << 62).plus_strides(Fraction(1 << 62), one) fails TooLarge {}
+  expect Fraction(1, 1 << 56).plus_strides(Fraction(1, 3), one) fails TooLarge {}
+}
+
+test "only the answer has to be within the limit on fractions" {
+  // The common denominator is past the limit, and then the product is.
+  expect Fraction(1, 3 << 53).minus(Fraction(1, 15)) == Fraction((5 - (1 << 53)) / 3, 5 << 53)
+  expect Fraction(Int.min_value()).plus_strides(Fraction(1 << 62), to_period(3, 1))
+    == Fraction(1 << 62)
+
+  // This one's numerator would overflow an i128.
+  expect Fraction(Int.max_value())
+    .plus_strides(Fraction(1, 1 << 56), to_period(1, 65_536)) fails TooLarge {}
 }
 
 fn random_steady(edit rng: Rng) -> Steady {

@@ -187,40 +187,45 @@ proof fn lagging_counts(a: Stage, b: Stage, surplus: Int, input_size: Int) {
 proof fn outputs_are_counted(
   stage: Stage,
   position: Fraction,
-  distance: Fraction,
-  rate: Fraction,
-  outputs: Fraction,
+  from: Mixed,
+  to: Mixed,
   output: Number,
 ) {
   spec period = stage.shifts()
   spec origin = stage.origin().ratio()
 
-  require distance.ratio().equals(position.ratio().minus(origin))
-  require rate.ratio().equals(ratio(period.outputs, period.inputs))
-  require outputs.ratio().equals(distance.ratio().times(rate.ratio()))
+  require from.is_multiple(origin, period.outputs), to.is_multiple(position.ratio(), period.outputs)
 
   claim stage.has_output_at(output, position)
-    == (outputs.whole() is some(whole) and whole == output.value)
+    == (from.rest * position.denominator == to.rest * origin.denominator
+      and to.whole - from.whole == output.value * period.inputs)
 
   at = ratio(output.value, 1)
-  exact = position.ratio().minus(origin).times(ratio(period.outputs, period.inputs))
   on_line = origin.plus(period.stride().times(at))
-  equal_parts(
-    distance.ratio(),
-    rate.ratio(),
-    position.ratio().minus(origin),
-    ratio(period.outputs, period.inputs),
-  )
   position_on_line(stage, origin, period.stride(), at, on_line)
-  line_is_solved(position.ratio(), origin, period, at)
-  if stage.has_output_at(output, position) {
-    equality_chains(position.ratio(), stage.position(at), on_line)
-    equality_chains(outputs.ratio(), exact, at)
-    equal_fractions_are_the_same(outputs, Fraction.of_whole(output.value))
-  }
+  equals_compare_alike(position.ratio(), on_line, position.ratio(), stage.position(at))
+  unfold stage.has_output_at(output, position)
+  line_is_solved(position.ratio(), origin, period, from, to, output.value)
 }
 
-proof fn line_is_solved(position: Ratio, origin: Ratio, period: Period, at: Ratio) {
-  claim position.equals(origin.plus(period.stride().times(at)))
-    == position.minus(origin).times(ratio(period.outputs, period.inputs)).equals(at)
+proof fn line_is_solved(
+  position: Ratio,
+  origin: Ratio,
+  period: Period,
+  from: Mixed,
+  to: Mixed,
+  output: Int,
+) {
+  require from.is_multiple(origin, period.outputs), to.is_multiple(position, period.outputs)
+  claim position.equals(origin.plus(period.stride().times(ratio(output, 1))))
+    == (from.rest * position.denominator == to.rest * origin.denominator
+      and to.whole - from.whole == output * period.inputs)
+
+  // The rests differ by less than 1, so they can't make up for the whole numbers.
+  (wholes, both) =
+    (to.whole - from.whole - output * period.inputs, origin.denominator * position.denominator)
+  rests = from.rest * position.denominator - to.rest * origin.denominator
+  prove -both < rests < both
+  prove position.equals(origin.plus(period.stride().times(ratio(output, 1))))
+    == (wholes * both == rests)
 }

@@ -145,11 +145,21 @@ proof fn series_origin(first: Stage, second: Stage, whole: Stage) {
   claim whole.origin().ratio().equals(origin.plus(moved))
 
   series_geometry(first, second, whole)
-  stride = first.cyclic().stride()
-  if whole.enlarges() and second.origin().times(stride) returns exact {
-    equality_chains(stride.ratio(), first.shifts().stride(), first.stride.ratio())
-    equal_fractions_are_the_same(stride, first.stride)
-    equal_parts(origin, exact.ratio(), origin, moved)
+  stride_is_the_periods(first)
+  equal_lines(
+    origin,
+    second.origin().ratio(),
+    first.shifts().stride(),
+    origin,
+    second.origin().ratio(),
+    first.stride.ratio(),
+  )
+  if whole.enlarges() {
+    equality_chains(
+      whole.origin().ratio(),
+      origin.plus(second.origin().ratio().times(first.shifts().stride())),
+      origin.plus(moved),
+    )
   }
 }
 

@@ -82,9 +82,11 @@ proof fn common_factor_cancels(numerator: Int, denominator: Int, common: Int) {
 // Whether two numbers have no common factor.
 spec fn are_coprime(numerator: Int, denominator: Int) -> Bool {
   opaque
-  every factor: Int {
-    if factor > 1 { numerator % factor != 0 or denominator % factor != 0 }
-  }
+  every factor: Number { not factor.is_common_to(numerator, denominator) }
+}
+
+spec fn Number.is_common_to(self, first: Int, second: Int) -> Bool {
+  @value > 1 and first % @value == 0 and second % @value == 0
 }
 
 proof fn greatest_factor_leaves_none(numerator: Int, denominator: Length, common: Int) {
@@ -93,11 +95,9 @@ proof fn greatest_factor_leaves_none(numerator: Int, denominator: Length, common
 
   common_factor_cancels(numerator, denominator, common)
   (above, below) = (numerator / common, denominator / common)
-  prove every factor: Int {
-    if factor > 1 { above % factor != 0 or below % factor != 0 }
-  } by {
-    if factor > 1 and above % factor == 0 and below % factor == 0 {
-      no_larger_factor(numerator, denominator, common * factor)
+  prove every factor: Number { not factor.is_common_to(above, below) } by {
+    if factor.is_common_to(above, below) {
+      no_larger_factor(numerator, denominator, common * factor.value)
     }
   }
 }
@@ -142,18 +142,57 @@ pub proof fn equal_fractions_are_the_same(a: Fraction, b: Fraction) {
   require a.ratio().equals(b.ratio())
   claim a == b
 
-  lowest_denominator(a, b)
-  lowest_denominator(b, a)
+  lowest_terms_are_least(a.ratio(), b.ratio())
+  lowest_terms_are_least(b.ratio(), a.ratio())
 }
 
-proof fn lowest_denominator(a: Fraction, b: Fraction) {
-  require a.ratio().equals(b.ratio())
+proof fn lowest_terms_are_least(a: Ratio, b: Ratio) {
+  require a.equals(b), are_coprime(a.numerator, a.denominator)
   claim a.denominator <= b.denominator
+  claim min(b.numerator, 0) <= a.numerator <= max(b.numerator, 0)
 
   Combination { factor, firsts, seconds } = combine(a.numerator, a.denominator)
+  coprimes_combine_to_one(a.numerator, a.denominator)
   multiply_both_sides(1, firsts * a.numerator + seconds * a.denominator, b.denominator)
   multiply_both_sides(a.numerator * b.denominator, b.numerator * a.denominator, firsts)
 
   // That factor is 1, so b's denominator is a multiple of a's.
   prove b.denominator == (firsts * b.numerator + seconds * b.denominator) * a.denominator
+}
+
+proof fn combination_is_coprime(first: Int, second: Int, firsts: Int, seconds: Int) {
+  require firsts * first + seconds * second == 1
+  claim are_coprime(first, second)
+
+  prove every factor: Number { not factor.is_common_to(first, second) } by {
+    if factor.is_common_to(first, second) {
+      prove (firsts * (first / factor.value) + seconds * (second / factor.value)) * factor.value
+        == 1
+    }
+  }
+}
+
+proof fn coprimes_combine_to_one(first: Int, second: Int) {
+  require second >= 1, are_coprime(first, second)
+  claim combine(first, second).factor == 1
+
+  unfold are_coprime(first, second)
+  prove not Number { value: combine(first, second).factor }.is_common_to(first, second)
+}
+
+// A number has no factor in common with a product, if it has none with either part. It's enough
+// that a multiple of it has none with the first.
+proof fn coprime_to_product(number: Int, count: Int, first: Int, second: Int) {
+  require first >= 1, second >= 1, are_coprime(number * count, first), are_coprime(number, second)
+  claim are_coprime(number, first * second)
+
+  (a, b) = (combine(number * count, first), combine(number, second))
+  coprimes_combine_to_one(number * count, first)
+  coprimes_combine_to_one(number, second)
+  combination_is_coprime(
+    number,
+    first * second,
+    a.firsts * count + a.seconds * first * b.firsts,
+    a.seconds * b.seconds,
+  )
 }

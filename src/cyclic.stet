@@ -63,7 +63,7 @@ fn Cyclic.then(self, next: Cyclic) -> Cyclic fails TooLarge {
   Cyclic {
     min_input_size: to_offset(max(@last_needed.at(next.min_input_size - 1) + 1, @min_input_size)),
     last_needed,
-    origin: @origin.plus(next.origin.times(@stride())),
+    origin: @origin.plus_strides(next.origin, @period()),
     reads: @reads.then(next.reads, next.last_needed),
     context,
   }

@@ -30,34 +30,83 @@ pub fn Fraction.whole(self) -> Int? {
   if @denominator == 1 { @numerator } else { none }
 }
 
-fn to_fraction(numerator: i128, denominator: i128) -> Fraction fails TooLarge {
-  require denominator >= 1
-  claim if succeeds { result.ratio().equals(ratio(numerator, denominator)) }
+// Returns `numerator / (first * second)`, if its lowest terms are within the limit.
+fn to_fraction(numerator: i128, first: Length, second: Length = 1) -> Fraction fails TooLarge {
+  spec exact = ratio(numerator, first * second)
 
-  below = to_offset(denominator)
-  common = below.gcd(Int(numerator % below))
-  proof common_factor_cancels(numerator, below, common)
-  proof greatest_factor_leaves_none(numerator, below, common)
-  Fraction { numerator: to_int(numerator / common), denominator: below / common }
+  claim if succeeds { result.ratio().equals(exact) } else { not exact.fits() }
+
+  (partly, first_left) = cancel(numerator, first)
+  (above, second_left) = cancel(partly, second)
+  below = i128(first_left) * second_left
+  proof coprime_to_product(above, second / second_left, first_left, second_left)
+  proof any_terms_show_a_fit(exact, ratio(above, below))
+  Fraction { numerator: to_int(above), denominator: to_offset(below) }
 }
 
-fn Fraction.plus(self, other: Fraction) -> Fraction fails TooLarge { @plus_multiple(other, 1) }
-fn Fraction.minus(self, other: Fraction) -> Fraction fails TooLarge { @plus_multiple(other, -1) }
+// Returns the two numbers without their common factors.
+fn cancel(numerator: i128, denominator: Length) -> (i128, Length) {
+  claim ratio(result.0, result.1).equals(ratio(numerator, denominator))
+  claim are_coprime(result.0, result.1) and numerator == result.0 * (denominator / result.1)
 
-fn Fraction.plus_multiple(self, other: Fraction, count: i8) -> Fraction fails TooLarge {
-  claim if succeeds {
-    result.ratio().equals(@ratio().plus(ratio(other.numerator * count, other.denominator)))
+  // Dividing an i128 is slow, and many denominators are 1.
+  if denominator == 1 { return (numerator, 1) }
+
+  common = denominator.gcd(Int(numerator % denominator))
+  proof common_factor_cancels(numerator, denominator, common)
+  proof greatest_factor_leaves_none(numerator, denominator, common)
+  (numerator / common, denominator / common)
+}
+
+fn Fraction.minus(self, other: Fraction) -> Fraction fails TooLarge {
+  spec exact = @ratio().minus(other.ratio())
+
+  claim if succeeds { result.ratio().equals(exact) } else { not exact.fits() }
+
+  above = i128(@numerator) * other.denominator - i128(other.numerator) * @denominator
+  to_fraction(above, @denominator, other.denominator)
+}
+
+// Returns this plus `count` strides of the period. It's one step, since the product alone may be
+// past the limit when the sum isn't.
+fn Fraction.plus_strides(self, count: Fraction, period: Period) -> Fraction fails TooLarge {
+  require period.inputs <= max_period
+
+  spec exact = @ratio().plus(count.ratio().times(period.stride()))
+
+  claim if succeeds { result.ratio().equals(exact) } else { not exact.fits() }
+
+  // The numerator over all three denominators could overflow an i128. So this works out the sum
+  // times `period.outputs`, with the whole numbers apart. Neither that nor its fractional part
+  // needs a larger denominator than the sum does.
+  (ours, theirs) = (@mixed_multiple(period.outputs), count.mixed_multiple(period.inputs))
+  rests = i128(ours.rest) * count.denominator + i128(theirs.rest) * @denominator
+  whole = ours.whole + theirs.whole
+  spec unreduced = ratio(rests, @denominator * count.denominator)
+  proof sum_is_split(@ratio(), count.ratio(), period, ours, theirs)
+  proof parts_of_a_sum_fit(unreduced, whole, period.outputs)
+  part = to_fraction(rests, @denominator, count.denominator)
+
+  spec joined = part.ratio().joined(whole, period.outputs)
+  proof {
+    equal_parts_join_alike(part.ratio(), unreduced, whole, period.outputs)
+    equal_ratios_fit_alike(joined, exact)
+    parts_of_a_sum_fit(part.ratio(), whole, period.outputs)
   }
 
-  common = @denominator.gcd(other.denominator)
-  (scale, other_scale) = (i128(other.denominator / common), i128(@denominator / common))
-  to_fraction(@numerator * scale + other.numerator * other_scale * count, @denominator * scale)
+  above = whole.checked_mul(part.denominator)?.checked_add(part.numerator)
+  to_fraction(above else fail TooLarge {}, part.denominator, period.outputs)
 }
 
-fn Fraction.times(self, other: Fraction) -> Fraction fails TooLarge {
-  claim if succeeds { result.ratio().equals(@ratio().times(other.ratio())) }
+// A whole number, and the numerator of what's left over.
+data Mixed { whole: i128, rest: Size }
 
-  to_fraction(i128(@numerator) * other.numerator, i128(@denominator) * other.denominator)
+// Returns a multiple of the fraction. The rest is over the same denominator, and is less than 1.
+fn Fraction.mixed_multiple(self, factor: PhaseCount) -> Mixed {
+  claim result.is_multiple(@ratio(), factor) and -(1 << 80) <= result.whole <= 1 << 80
+
+  multiple = i128(@numerator) * factor
+  Mixed { whole: multiple.floor_div(@denominator), rest: Int(multiple.floor_mod(@denominator)) }
 }
 
 pub Fraction is Shown {

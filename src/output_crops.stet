@@ -72,29 +72,30 @@ fn ends_of(branches: [Stage], index: Size, kind: Join) -> Ends fails Unalignable
     fail Unalignable { branch: index, obstacle: :counts_vary }
   }
 
-  Ends { start: to_offset(start), end: to_offset(i128(start) + surplus) }
+  Ends { start: to_offset(start), end: to_offset(start + surplus) }
 }
 
 // Returns the output that would stand for this position, if the outputs went on in both directions.
-fn Stage.output_at(self, position: Fraction) -> Int? fails TooLarge {
-  claim if succeeds and result is some(output) {
+fn Stage.output_at(self, position: Fraction) -> i128? {
+  claim if result is some(output) {
     @has_output_at(Number { value: output }, position)
-  }
-
-  claim if succeeds and result is none {
+  } else {
     every output: Number { not @has_output_at(output, position) }
   }
 
-  period = @shifts()
-  (distance, rate) = (position.minus(@origin()), Fraction(period.outputs, period.inputs))
-  outputs = distance.times(rate)
+  // The distance from the origin may be past the limit on fractions, so it's never worked out. If
+  // both are multiplied by the outputs in a period, it has to be a multiple of the inputs in one.
+  (period, origin) = (@shifts(), @origin())
+  (from, to) = (origin.mixed_multiple(period.outputs), position.mixed_multiple(period.outputs))
+  is_whole = i128(from.rest) * position.denominator == i128(to.rest) * origin.denominator
+  distance = to.whole - from.whole
   prove every output: Number {
-    @has_output_at(output, position) == (outputs.whole() is some(whole) and whole == output.value)
+    @has_output_at(output, position) == (is_whole and distance == output.value * period.inputs)
   } by {
-    outputs_are_counted(self, position, distance, rate, outputs, output)
+    outputs_are_counted(self, position, from, to, output)
   }
 
-  outputs.whole()
+  if is_whole and distance % period.inputs == 0 { distance / period.inputs } else { none }
 }
 
 // The claims above are written in terms of these definitions.

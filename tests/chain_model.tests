@@ -31,7 +31,9 @@ pub fn Exact.times(self, other: Exact) -> Exact {
 
 fn Exact.exceeds(self, other: Exact) -> Bool { @minus(other).numerator.sign() > 0 }
 
-fn Exact.floor(self) -> Exact { Exact { ..Exact(0), numerator: divide(@numerator, @denominator) } }
+fn Exact.floor(self) -> Exact {
+  Exact { ..Exact(0), numerator: divide(@numerator, @denominator) }
+}
 
 fn Exact.reduced(self) -> Exact {
   common = Integer.from_sign_and_magnitude(false, @numerator.magnitude.gcd(@denominator.magnitude))
@@ -86,7 +88,9 @@ pub fn origin(chain: [Network]) -> Exact {
 // Returns the furthest input that an output can read.
 fn newest(links: [Link], output: Int) -> Exact {
   var position = Exact(output)
-  for link in reverse links { position = position.times(link.stride).plus(link.newest).floor() }
+  for link in reverse links {
+    position = position.times(link.stride).plus(link.newest).floor()
+  }
 
   position
 }

@@ -1,0 +1,118 @@
+// The limit on fractions, which is on a value's lowest terms and not on how it was worked out.
+
+part of footprint
+
+// Whether it's within the limit on fractions, once it's in its lowest terms.
+spec fn Ratio.fits(self) -> Bool {
+  opaque
+  @lowest_terms().fits_as_written()
+}
+
+spec fn Ratio.fits_as_written(self) -> Bool {
+  -(1 << 63) <= @numerator < 1 << 63 and @denominator <= 1 << 56
+}
+
+spec fn Ratio.lowest_terms(self) -> Ratio {
+  opaque
+
+  claim result.equals(self) and are_coprime(result.numerator, result.denominator)
+
+  Combination { factor, firsts, seconds } = combine(@numerator, @denominator)
+  (above, below) = (@numerator / factor, @denominator / factor)
+  prove @numerator == above * factor and @denominator == below * factor
+  prove (firsts * above + seconds * below) * factor == factor
+  proof combination_is_coprime(above, below, firsts, seconds)
+  ratio(above, below)
+}
+
+proof fn any_terms_show_a_fit(exact: Ratio, terms: Ratio) {
+  require terms.equals(exact)
+  claim if terms.fits_as_written() { exact.fits() }
+  claim if exact.fits() and are_coprime(terms.numerator, terms.denominator) {
+    terms.fits_as_written()
+  }
+
+  lowest = exact.lowest_terms()
+  unfold exact.fits()
+  equality_chains(lowest, exact, terms)
+  lowest_terms_are_least(lowest, terms)
+  if are_coprime(terms.numerator, terms.denominator) { lowest_terms_are_least(terms, lowest) }
+}
+
+proof fn equal_ratios_fit_alike(a: Ratio, b: Ratio) {
+  require a.equals(b)
+  claim a.fits() == b.fits()
+
+  unfold a.fits()
+  unfold b.fits()
+  equality_chains(a.lowest_terms(), a, b)
+  any_terms_show_a_fit(b, a.lowest_terms())
+  equality_chains(b.lowest_terms(), b, a)
+  any_terms_show_a_fit(a, b.lowest_terms())
+}
+
+spec fn Mixed.is_multiple(self, of: Ratio, factor: Int) -> Bool {
+  @whole * of.denominator + @rest == of.numerator * factor and @rest < of.denominator
+}
+
+// The steps of `Fraction.plus_strides`. The sum is `(whole + part) / outputs`.
+proof fn sum_is_split(start: Ratio, count: Ratio, period: Period, ours: Mixed, theirs: Mixed) {
+  require ours.is_multiple(start, period.outputs), theirs.is_multiple(count, period.inputs)
+
+  spec rests = ours.rest * count.denominator + theirs.rest * start.denominator
+  spec part = ratio(rests, start.denominator * count.denominator)
+
+  claim part.joined(ours.whole + theirs.whole, period.outputs)
+    == start.plus(count.times(period.stride()))
+  claim 0 <= part.numerator < 2 * part.denominator
+}
+
+// This is `(whole + self) / divisor`.
+spec fn Ratio.joined(self, whole: Int, divisor: Int) -> Ratio {
+  require divisor >= 1
+
+  ratio(whole * @denominator + @numerator, @denominator * divisor)
+}
+
+proof fn equal_parts_join_alike(a: Ratio, b: Ratio, whole: Int, divisor: PhaseCount) {
+  require a.equals(b)
+  claim a.joined(whole, divisor).equals(b.joined(whole, divisor))
+}
+
+// If the sum fits, so does its part, and the sum's numerator over that part's denominator is small.
+proof fn parts_of_a_sum_fit(part: Ratio, whole: Int, divisor: PhaseCount) {
+  require 0 <= part.numerator < 2 * part.denominator
+  claim if part.joined(whole, divisor).fits() {
+    part.fits()
+      and if are_coprime(part.numerator, part.denominator) {
+        -(1 << 79) <= part.joined(whole, divisor).numerator <= 1 << 79
+      }
+  }
+
+  exact = part.joined(whole, divisor)
+  if exact.fits() {
+    unfold exact.fits()
+    sum = exact.lowest_terms()
+    same = ratio(sum.numerator * divisor - whole * sum.denominator, sum.denominator)
+    prove same.equals(part)
+    prove 0 <= same.numerator < 2 * same.denominator
+    any_terms_show_a_fit(part, same)
+    if are_coprime(part.numerator, part.denominator) {
+      lowest_terms_are_least(part, same)
+      prove exact.numerator * sum.denominator == sum.numerator * divisor * part.denominator
+      prove -(1 << 79) <= sum.numerator * divisor <= 1 << 79
+      smaller_denominator_bounds(
+        exact.numerator,
+        part.denominator,
+        sum.numerator * divisor,
+        sum.denominator,
+        1 << 79,
+      )
+    }
+  }
+}
+
+proof fn smaller_denominator_bounds(a: Int, below_a: Int, b: Int, below_b: Int, most: Int) {
+  require 1 <= below_a <= below_b, a * below_b == b * below_a, -most <= b <= most
+  claim -most <= a <= most
+}
