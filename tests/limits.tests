@@ -1,9 +1,12 @@
 // What's refused as too large, and what isn't.
 
-import footprint { EnlargingWindow, Fraction, Span, Stage, TooLarge, Unalignable, Window }
+import footprint {
+  EnlargingWindow, Fraction, Grid, Misaligned, OutOfRange, BadSize, WrongAxisCount, Span, Stage,
+  TooLarge, Unalignable, Window,
+}
 import random { Rng }
 import ./chain_model { Exact }
-import ./enlarging { reads }
+import ./enlarging { double, enlarge, halve, reads }
 import ./model { Network }
 import ./networks { stage_of, trimming_crops }
 
@@ -116,4 +119,79 @@ test "branches are cropped or refused by the exact distance between their origin
 
     expect trimming_crops(branches).map(crop => crop.before) == [max(outputs, 0), max(-outputs, 0)]
   }
+}
+
+const limit_names: List<Text> = [
+  "period", "stride or distance", "fraction", "number of outputs", "number of tiles",
+]
+
+// Returns the limits that a refusal's message names.
+fn names_in(refusal: TooLarge) -> Text {
+  limit_names.filter(name => "{refusal}".contains(name)).join(" and ")
+}
+
+fn blamed<T>(
+  call: fn() -> T fails TooLarge | Misaligned | Unalignable | OutOfRange | BadSize | WrongAxisCount,
+) -> Text {
+  _ = call() catch TooLarge(refusal) { return names_in(refusal) }
+  "nothing"
+}
+
+test "a refusal names the period" {
+  expect blamed(() => enlarge(1, 96_000)) == "period"
+  expect blamed(() => enlarge(1, 256).then(enlarge(1, 257))) == "period"
+  expect blamed(() => Stage.trimming(List.filled(2, Stage(Window { size: 1, stride: 65_537 }))))
+    == "period"
+
+  reduced = series(resample(320, 147))
+  expect reduced.stride == Fraction(147, 320) and reduced.period() == 147
+}
+
+fn u_net(levels: Int) -> Stage {
+  var stage = Stage.identity()
+  for _ in 0..levels {
+    stage = Stage.trimming([Stage.identity(), Stage.series([halve(), stage, double()])])
+  }
+
+  stage
+}
+
+test "a U-Net with 17 levels is refused for its period" {
+  expect blamed(() => u_net(17)) == "period"
+}
+
+test "a refusal names the number of outputs" {
+  (stage, size) = (enlarge(65_536, 65_536), 1 << 47)
+  expect stage.output_size(size - 1) == 9_223_372_036_854_710_272
+  expect blamed(() => stage.output_size(size)) == "number of outputs"
+  expect blamed(() => stage.input_span(size, Span(0, 1))) == "number of outputs"
+  expect blamed(() => stage.output_span(size, Span(0, 1))) == "number of outputs"
+  expect blamed(() => stage.tiles(size, 1)) == "number of outputs"
+  expect blamed(() => stage.even_tiles(size, 1)) == "number of outputs"
+
+  grid = Grid([stage])
+  expect blamed(() => grid.output_shape([size])) == "number of outputs"
+  expect blamed(() => grid.input_region([size], [Span(0, 1)])) == "number of outputs"
+  expect blamed(() => grid.output_region([size], [Span(0, 1)])) == "number of outputs"
+  expect blamed(() => grid.tiles([size], [1])) == "number of outputs"
+  expect blamed(() => grid.even_tiles([size], [1])) == "number of outputs"
+}
+
+test "a refusal names the number of tiles" {
+  (grid, shape) = (Grid.uniform(2, Stage.identity()), [1 << 32, 1 << 32])
+  expect blamed(() => grid.tiles(shape, [1, 1])) == "number of tiles"
+  expect blamed(() => grid.even_tiles(shape, [1, 1])) == "number of tiles"
+}
+
+test "a refusal names a stride or distance, or a fraction" {
+  far = Stage(Window { size: 1, stride: 1 << 30 })
+  expect blamed(() => far.then(far)) == "stride or distance"
+  expect blamed(() => series(nudges([65_521, 65_519, 65_497, 65_479]))) == "fraction"
+}
+
+test "the widest window can follow an enlarging one, since it's then narrower in the input" {
+  stage = enlarge(3, 3).then(Stage(Window { size: 1 << 56, anchor: :first }))
+  expect stage.min_input_size == (1 << 56).ceil_div(3)
+    and stage.output_size(1 << 56) == (2 << 56) + 1
+  expect reads(stage, 1 << 56, 2) == Span(0, (1 << 56) / 3 + 1)
 }
