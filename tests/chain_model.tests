@@ -29,6 +29,8 @@ pub fn Exact.times(self, other: Exact) -> Exact {
   }
 }
 
+fn Exact.inverse(self) -> Exact { Exact { numerator: @denominator, denominator: @numerator } }
+
 fn Exact.exceeds(self, other: Exact) -> Bool { @minus(other).numerator.sign() > 0 }
 
 fn Exact.floor(self) -> Exact {
@@ -51,8 +53,9 @@ fn divide(number: Integer, divisor: Integer) -> Integer {
   number.div_rounded(divisor, :floor) else panic("the divisor is 0")
 }
 
-// One window. Output i stands for `i * stride + origin`, and reads up to `i * stride + newest`.
-data Link { stride: Exact, origin: Exact, newest: Exact }
+// One window. The offsets are from `i * stride`, for output i: what it stands for, and the first and
+// last inputs that it reads, before they're rounded down.
+data Link { stride: Exact, origin: Exact, oldest: Exact, newest: Exact }
 
 fn Link.new(network: Network) -> Link {
   match network {
@@ -61,6 +64,7 @@ fn Link.new(network: Network) -> Link {
       Link {
         stride: Exact(window.stride),
         origin: Exact(window.size - 1, 2).minus(Exact(before)),
+        oldest: Exact(-before),
         newest: Exact(window.size - 1 - before),
       }
     }
@@ -69,6 +73,7 @@ fn Link.new(network: Network) -> Link {
       Link {
         stride,
         origin: cut.minus(Exact(window.size - 1, 2)).times(stride),
+        oldest: cut.plus(Exact(window.factor - window.size)).times(stride),
         newest: cut.times(stride),
       }
     }
@@ -86,8 +91,8 @@ pub fn origin(chain: [Network]) -> Exact {
 }
 
 // Returns the furthest input that an output can read.
-fn newest(links: [Link], output: Int) -> Exact {
-  var position = Exact(output)
+fn newest(links: [Link], output: Exact) -> Exact {
+  var position = output
   for link in reverse links {
     position = position.times(link.stride).plus(link.newest).floor()
   }
@@ -100,8 +105,7 @@ fn newest(links: [Link], output: Int) -> Exact {
 fn period(links: [Link]) -> (Exact, Exact) {
   var inputs = Exact(1), shift = Exact(1)
   for link in links {
-    rate = Exact { numerator: link.stride.denominator, denominator: link.stride.numerator }
-    shift = shift.times(rate).reduced()
+    shift = shift.times(link.stride.inverse()).reduced()
     repeats = Exact { ..Exact(0), numerator: shift.denominator }
     inputs = inputs.times(repeats)
     shift = shift.times(repeats).floor()
@@ -115,11 +119,40 @@ pub fn fractions(chain: [Network]) -> List<Exact> {
   links = chain.map(window => Link(window))
   (inputs, shift) = period(links)
   outputs = shift.numerator.to_int() else panic("the period is too long")
-  var lookahead = newest(links, 0)
+  var lookahead = newest(links, Exact(0))
   for output in 1..outputs {
-    ahead = newest(links, output).minus(inputs.times(Exact(output, outputs)))
+    ahead = newest(links, Exact(output)).minus(inputs.times(Exact(output, outputs)))
     if ahead.exceeds(lookahead) { lookahead = ahead }
   }
 
   [origin(chain), lookahead, lookahead.minus(origin(chain))]
+}
+
+// Whether the chain is past the limit that has this name. It has no padding or cuts, and none of its
+// enlarging windows is smaller than its factor.
+pub fn is_past(limit: Str, chain: [Network], trims: Bool) -> Bool {
+  links = chain.map(window => Link(window))
+  (inputs, outputs) = period(links)
+  enlarges = chain.any(window => window is :enlarge(_))
+  match limit {
+    "period" => (enlarges or trims) and [inputs, outputs].any(size => size.exceeds(Exact(65_536)))
+    "fraction" => enlarges and fractions(chain).any(number => number.fraction() is none)
+    "stride or distance" => {
+      var distances = distances_in(links)
+      if not enlarges { distances += [inputs, origin(chain).times(Exact(2))] }
+      if chain is [:enlarge(window)] { distances.push(Exact(window.size)) }
+      distances.any(distance => distance.exceeds(Exact(1 << 56)))
+    }
+    else => false
+  }
+}
+
+// Returns how far before and after the input's start a tile for the first period's outputs goes.
+fn distances_in(links: [Link]) -> List<Exact> {
+  (inputs, outputs) = period(links)
+  var oldest = Exact(0)
+  for link in reverse links { oldest = oldest.times(link.stride).plus(link.oldest).floor() }
+
+  start = oldest.times(inputs.inverse()).floor().times(inputs)
+  [Exact(0).minus(start), newest(links, outputs.minus(Exact(1))).plus(Exact(1))]
 }

@@ -195,3 +195,39 @@ test "the widest window can follow an enlarging one, since it's then narrower in
     and stage.output_size(1 << 56) == (2 << 56) + 1
   expect reads(stage, 1 << 56, 2) == Span(0, (1 << 56) / 3 + 1)
 }
+
+// Returns a window whose numbers are mostly small, or else near a limit or past it.
+fn random_large_window(edit rng: Rng) -> Network {
+  sizes = [1, 1, 2, 5, 1 << 40, 1 << 55, (1 << 56) - 4, 1 << 56, 1 << 62]
+  steps = [1, 1, 1, 2, 3, 3, 7, 257, 65_537, 1 << 30, 1 << 57]
+  (size, step) = (sizes[rng.below(sizes.size)], steps[rng.below(steps.size)])
+  if rng.below(2) == 0 { return :window(Window { size, stride: step }) }
+  :enlarge(EnlargingWindow { size: max(size, step), factor: step })
+}
+
+test "a refusal names a limit that the model finds to be passed" (seed: u64) {
+  var rng = random.new(seed)
+  for _ in 0..20 {
+    var chain = List<Network>(), stage = Stage.identity(), trims = false
+    for _ in 0..5 {
+      window = random_large_window(edit rng)
+      next = stage_of(window) catch TooLarge(refusal) {
+        expect chain_model.is_past(names_in(refusal), [window], trims: false)
+        continue
+      }
+
+      (longer, joins) = (chain + [window], rng.below(8) == 0)
+      stage = (if joins {
+        Stage.trimming([stage.then(next)])
+      } else {
+        stage.then(next)
+      }) catch TooLarge(refusal) {
+        expect chain_model.is_past(names_in(refusal), longer, trims or joins)
+        continue
+      }
+
+      chain = longer
+      trims = trims or joins
+    }
+  }
+}
