@@ -19,6 +19,7 @@
 11. All the tiles of an even tiling read equally many inputs, which is the number that it reports.
 12. No tile reads outside the input.
 13. Two stages in series are never refused for fractions that are within the limit in their lowest terms.
+14. A refusal as too large names a limit that really was passed.
 
 ## Other rules
 - Branches line up if output `i` of each stands for the same input position, and they give equally many outputs at every input size that they all accept. A trimming join needs only the positions.
@@ -31,5 +32,6 @@
 - An ordinary tile is lengthened by as little as makes it drop what the whole job does.
 - If one axis of a grid has no outputs, its even tiling has no tiles, but reports 0 only for that axis.
 - An enlarging window of factor 1 counts as enlarging, so a join with one in any branch offers only crops of outputs. A grid decides that for each axis separately.
-- A stage fails with `TooLarge` if its stride or one window's extent would pass 2^56 positions, if its first output would need anything further than that from the input's start, if its padding would lengthen the input by more than that, or if it doesn't enlarge and its origin would pass 2^55. So does a grid's tiling with more tiles than an Int can count.
-- A stage that enlarges also fails with `TooLarge` if its origin, lookahead or delay, in its lowest terms, needs a numerator that isn't an Int, or a denominator over 2^56. The distance between two branches' origins has no such limit.
+- A stride or distance is too large if the stride or one window's extent would pass 2^56 positions, if a tile for the outputs of the first period would need anything further than that from the input's start, or if padding would lengthen the input by more than that, or could copy from further than that from an output. The copies of a series' windows are added up for this. All of these are measured in the stage's input, and not in a signal inside it.
+- So is an origin past 2^55 in a stage that doesn't enlarge, and a crop of more than 2^55 from the start or of 2^56 or more in all. So is a gap of more than 2^56 outputs between two branches' starts, ends or counts, where a branch enlarges.
+- The distance between two branches' origins isn't held to the limit on fractions.

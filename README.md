@@ -5,7 +5,7 @@ Add it with `stet add DIR local/footprint`, where DIR is this folder. demo/main.
 
 ## Stages in series
 ```stet
-import local/footprint { EnlargingWindow, Fraction, Grid, Misaligned, Span, Stage, Window }
+import local/footprint { EnlargingWindow, Fraction, Grid, Misaligned, Span, Stage, TooLarge, Window }
 
 blur = Stage(Window { size: 5, padding: :centered, fill: :reflect })
 halve = Stage(Window { size: 2, stride: 2 })
@@ -67,7 +67,7 @@ expect resample.input_span(441, Span(200, 201)) == Span(164, 184)
 
 Outputs then differ in what they read, and the extent, the lookahead and the delay are those of the worst. If an enlarging window has spaced taps or is smaller than its factor, those three and the spans are safe, but may be wider than what's read.
 
-A stage that enlarges or trims keeps tables as long as its period. It's `TooLarge` if that period passes 65,536 inputs or outputs, and so is a series whose first few stages are. Sizes, spans and tiles fail with `TooLarge` if an Int can't count the outputs, which only enlarging can cause.
+A stage that enlarges or trims keeps tables as long as its period. So that period has a limit, which is under "Limits" below.
 
 ## Side by side
 `Stage.side_by_side` gives one input to several branches, and joins their outputs index by index, as a sum or a stack of channels does. Those outputs have to stand for the same positions, and be equally many. If they aren't, it fails with `Misaligned`, which has a crop for each branch, or with `Unalignable` if no crop would help.
@@ -133,6 +133,23 @@ expect image.input_region([480, 640], [Span(0, 1), Span(5, 6)]) == [Span(0, 6), 
 parts = image.tiles([480, 640], [64, 64]).tile(6)  // A Tile for each axis.
 expect parts.map(part => part.output) == [Span(64, 120), Span(64, 128)]
 expect image.even_tiles([480, 640], [64, 64]).tile_input_shape() == [260, 132]
+```
+
+## Limits
+A stage or a grid that's past a limit fails with `TooLarge`. Its `limit` says which, and its message says what that limit is. If several are passed, it names one of them.
+
+| `limit` | Is on | Which may be at most |
+|-|-|-|
+| `:period` | the period of a stage that enlarges or trims | 65,536 inputs, and 65,536 outputs |
+| `:distance` | a stride or distance | 2^56 positions, or 2^55 for the origin of a crop or of a stage that doesn't enlarge |
+| `:fraction` | the origin, the lookahead and the delay, in their lowest terms | an Int over a denominator of 2^56 |
+| `:outputs` | the number of outputs along an axis, when you ask for a size, a span or tiles | 2^63 - 1, which only enlarging can pass |
+| `:tiles` | the number of a grid's tiles | 2^63 - 1 |
+
+Each leading part of a series has to be within the limits too. So describe a resampler by its reduced ratio and not by its rates: 44,100 to 96,000 samples a second is a factor of 320 and then a stride of 147.
+```stet
+by_rate = EnlargingWindow { size: 1, factor: 96_000 }
+expect Stage.enlarging(by_rate) fails TooLarge { limit: :period }
 ```
 
 ## What's proved

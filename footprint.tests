@@ -42,8 +42,8 @@ test "fractions are worked out exactly, or are too large" {
   expect Fraction(1, 6).plus_strides(Fraction(-5, 12), one) == Fraction(-1, 4)
   expect Fraction(1, 6).minus(Fraction(2, 3)) == Fraction(-1, 2)
   expect Fraction(0).plus_strides(Fraction(1 << 62, 3), to_period(3, 4)) == Fraction(1 << 60)
-  expect Fraction(1 << 62).plus_strides(Fraction(1 << 62), one) fails TooLarge {}
-  expect Fraction(1, 1 << 56).plus_strides(Fraction(1, 3), one) fails TooLarge {}
+  expect Fraction(1 << 62).plus_strides(Fraction(1 << 62), one) fails TooLarge { limit: :fraction }
+  expect Fraction(1, 1 << 56).plus_strides(Fraction(1, 3), one) fails TooLarge { limit: :fraction }
 }
 
 test "only the answer has to be within the limit on fractions" {
@@ -54,7 +54,7 @@ test "only the answer has to be within the limit on fractions" {
 
   // This one's numerator would overflow an i128.
   expect Fraction(Int.max_value())
-    .plus_strides(Fraction(1, 1 << 56), to_period(1, 65_536)) fails TooLarge {}
+    .plus_strides(Fraction(1, 1 << 56), to_period(1, 65_536)) fails TooLarge { limit: :fraction }
 }
 
 fn random_steady(edit rng: Rng) -> Steady {

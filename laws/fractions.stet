@@ -64,8 +64,11 @@ proof fn sum_is_split(start: Ratio, count: Ratio, period: Period, ours: Mixed, t
 
   claim part.joined(ours.whole + theirs.whole, period.outputs)
     == start.plus(count.times(period.stride()))
-  claim 0 <= part.numerator < 2 * part.denominator
+  claim part.is_part()
 }
+
+// Whether it could be the sum of two rests.
+spec fn Ratio.is_part(self) -> Bool { 0 <= @numerator < 2 * @denominator }
 
 // This is `(whole + self) / divisor`.
 spec fn Ratio.joined(self, whole: Int, divisor: Int) -> Ratio {
@@ -77,11 +80,12 @@ spec fn Ratio.joined(self, whole: Int, divisor: Int) -> Ratio {
 proof fn equal_parts_join_alike(a: Ratio, b: Ratio, whole: Int, divisor: PhaseCount) {
   require a.equals(b)
   claim a.joined(whole, divisor).equals(b.joined(whole, divisor))
+  claim a.is_part() == b.is_part()
 }
 
 // If the sum fits, so does its part, and the sum's numerator over that part's denominator is small.
 proof fn parts_of_a_sum_fit(part: Ratio, whole: Int, divisor: PhaseCount) {
-  require 0 <= part.numerator < 2 * part.denominator
+  require part.is_part()
   claim if part.joined(whole, divisor).fits() {
     part.fits()
       and if are_coprime(part.numerator, part.denominator) {
@@ -95,7 +99,7 @@ proof fn parts_of_a_sum_fit(part: Ratio, whole: Int, divisor: PhaseCount) {
     sum = exact.lowest_terms()
     same = ratio(sum.numerator * divisor - whole * sum.denominator, sum.denominator)
     prove same.equals(part)
-    prove 0 <= same.numerator < 2 * same.denominator
+    prove same.is_part()
     any_terms_show_a_fit(part, same)
     if are_coprime(part.numerator, part.denominator) {
       lowest_terms_are_least(part, same)

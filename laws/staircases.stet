@@ -97,6 +97,20 @@ proof fn composition_repeats(
   height_repeats(inner, outer.height(output), periods * firsts)
 }
 
+// A series' first period has at most 2^32 positions between its two stages.
+proof fn first_period_is_near(period: Period, inner: Staircase, outer: Staircase, output: Int) {
+  require period.is_series_of(inner.period, outer.period), period.inputs <= max_period
+  require 0 <= output < period.outputs
+  claim -max_size <= outer.height(output) <= max_size + (1 << 32)
+
+  (firsts, seconds) = (period.inputs / inner.period.inputs, period.outputs / outer.period.outputs)
+  prove firsts * inner.period.outputs <= 1 << 32
+  height_in_period(outer, 0, 0)
+  height_in_period(outer, seconds, 0)
+  height_rises(outer, 0, output)
+  height_rises(outer, output, period.outputs)
+}
+
 // Any number of a series' periods is a whole number of each part's.
 proof fn periods_in_series(whole: Period, first: Period, second: Period, periods: Int) {
   require whole.is_series_of(first, second)

@@ -98,7 +98,7 @@ fn Cyclic.beside(self, other: Cyclic) -> Cyclic fails TooLarge {
 
 fn Cyclic.output_size(self, input_size: Size) -> Count fails TooLarge {
   if input_size < @min_input_size { return 0 }
-  to_int(@last_needed.first_to_reach(input_size))
+  Int.of(@last_needed.first_to_reach(input_size)) else fail TooLarge { limit: :outputs }
 }
 
 // The answers that take a look at every output in a period, and so are worked out just once.
@@ -111,6 +111,7 @@ fn Cyclic.measure(self) -> Measurements fails TooLarge {
   period = @period()
   var extent: i128 = 1, ahead = @reads.newest(0) * period.outputs
   for output in 0..period.outputs {
+    invariant 1 <= extent <= 2 * max_size + 1
     invariant every done in 0..output {
       @reads.highest(done) - @reads.lowest(done, done) < extent
         and @reads.highest(done) * period.outputs - done * period.inputs <= ahead
@@ -126,7 +127,7 @@ fn Cyclic.measure(self) -> Measurements fails TooLarge {
     scaling_keeps_order(@ahead_of(output).numerator, ahead, period.outputs)
   }
 
-  Measurements { extent: to_int(extent), lookahead, delay: lookahead.minus(@origin) }
+  Measurements { extent: Int(extent), lookahead, delay: lookahead.minus(@origin) }
 }
 
 // Whether the measurements allow for every output of the first period.

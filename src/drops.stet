@@ -35,7 +35,7 @@ fn Drops.in_series(first: Stage, second: Stage, period: Length) -> Drops fails T
     result.kinds.size == period and result.tells_series(first, second)
   }
 
-  if period > max_period { fail TooLarge {} }
+  if period > max_period { fail TooLarge { limit: :period } }
 
   geometry = first.cyclic()
   by_size = List.filled_by(period, size => {
@@ -56,7 +56,7 @@ fn Drops.side_by_side(branches: [Stage], whole: Stage) -> Drops fails TooLarge {
   }
 
   period = whole.period()
-  if period > max_period { fail TooLarge {} }
+  if period > max_period { fail TooLarge { limit: :period } }
 
   joined = whole.cyclic()
   var drops = Drops { kinds: List.filled(period, 0) }

@@ -41,7 +41,11 @@ fn to_fraction(numerator: i128, first: Length, second: Length = 1) -> Fraction f
   below = i128(first_left) * second_left
   proof coprime_to_product(above, second / second_left, first_left, second_left)
   proof any_terms_show_a_fit(exact, ratio(above, below))
-  Fraction { numerator: to_int(above), denominator: to_offset(below) }
+  if below > max_size { fail TooLarge { limit: :fraction } }
+  Fraction {
+    numerator: Int.of(above) else fail TooLarge { limit: :fraction },
+    denominator: Int(below),
+  }
 }
 
 // Returns the two numbers without their common factors.
@@ -95,7 +99,8 @@ fn Fraction.plus_strides(self, count: Fraction, period: Period) -> Fraction fail
   }
 
   above = whole.checked_mul(part.denominator)?.checked_add(part.numerator)
-  to_fraction(above else fail TooLarge {}, part.denominator, period.outputs)
+    else fail TooLarge { limit: :fraction }
+  to_fraction(above, part.denominator, period.outputs)
 }
 
 // A whole number, and the numerator of what's left over.

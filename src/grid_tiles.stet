@@ -34,7 +34,7 @@ fn count_tiles(axes: [Tiling]) -> Count fails TooLarge {
     invariant count == tiles_in(axes[..axis])
 
     proof later_axes_only_add_tiles(axes, axis + 1)
-    count = count.checked_mul(tiling.count()) else fail TooLarge {}
+    count = count.checked_mul(tiling.count()) else fail TooLarge { limit: :tiles }
   }
 
   count

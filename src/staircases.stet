@@ -13,7 +13,7 @@ type PhaseCount = Int where 1 <= it <= max_period
 fn to_period(inputs: i128, outputs: i128) -> Period fails TooLarge {
   require inputs >= 1, outputs >= 1
 
-  if inputs > max_period or outputs > max_period { fail TooLarge {} }
+  if inputs > max_period or outputs > max_period { fail TooLarge { limit: :period } }
   Period { inputs: Int(inputs), outputs: Int(outputs) }
 }
 
@@ -76,7 +76,12 @@ fn Staircase.then(self, next: Staircase) -> Staircase fails TooLarge {
   }
 
   period = @period.then(next.period)
-  steps = List.filled_by(period.outputs, output => to_offset(@at(to_offset(next.at(output)))))
+  steps = List.filled_by(period.outputs, output => {
+    // The limit on distances is on our input, and not on the signal in between.
+    proof first_period_is_near(period, self, next, output)
+    to_offset(@at(Int(next.at(output))))
+  })
+
   prove every phase, step in steps { step == @height(next.height(phase)) }
   prove every i, low in steps {
     every j, high in steps {

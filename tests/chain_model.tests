@@ -53,8 +53,8 @@ fn divide(number: Integer, divisor: Integer) -> Integer {
   number.div_rounded(divisor, :floor) else panic("the divisor is 0")
 }
 
-// One window. The offsets are from `i * stride`, for output i: what it stands for, and the first and
-// last inputs that it reads, before they're rounded down.
+// One window. The offsets are from `i * stride`, for output i: what it stands for, and the first
+// and last inputs that it reads, before they're rounded down.
 data Link { stride: Exact, origin: Exact, oldest: Exact, newest: Exact }
 
 fn Link.new(network: Network) -> Link {
@@ -128,8 +128,8 @@ pub fn fractions(chain: [Network]) -> List<Exact> {
   [origin(chain), lookahead, lookahead.minus(origin(chain))]
 }
 
-// Whether the chain is past the limit that has this name. It has no padding or cuts, and none of its
-// enlarging windows is smaller than its factor.
+// Whether the chain is past the limit that has this name. It has no padding or cuts, and none of
+// its enlarging windows is smaller than its factor.
 pub fn is_past(limit: Str, chain: [Network], trims: Bool) -> Bool {
   links = chain.map(window => Link(window))
   (inputs, outputs) = period(links)

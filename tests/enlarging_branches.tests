@@ -68,7 +68,9 @@ test "branches with different periods are joined with a period that suits them a
   expect joined.period() == 12 and joined.stride == Fraction(1)
   expect joined.output_size(17) == 17
   expect Stage.side_by_side([there_and_back(253), there_and_back(255)]).period() == 253 * 255
-  expect Stage.side_by_side([253, 254, 255].map(period => there_and_back(period))) fails TooLarge {}
+  expect Stage.side_by_side([253, 254, 255].map(period => there_and_back(period))) fails TooLarge {
+    limit: :period,
+  }
 }
 
 test "a grid's branches enlarge along each axis separately" {

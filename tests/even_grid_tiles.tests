@@ -29,8 +29,8 @@ test "a grid's even tiling is refused as an ordinary one is" {
   expect grid.even_tiles([9, 9], [2]) fails WrongAxisCount { expected: 2, found: 1 }
   expect grid.even_tiles([9, -1], [2, 2]) fails BadSize { axis: 1, size: -1 }
   expect grid.even_tiles([9, 9], [0, 2]) fails BadSize { axis: 0, size: 0 }
-  expect grid.even_tiles([huge, huge], [1, 1]) fails TooLarge {}
-  expect Grid([enlarge(128, 128)]).even_tiles([huge], [huge]) fails TooLarge {}
+  expect grid.even_tiles([huge, huge], [1, 1]) fails TooLarge { limit: :tiles }
+  expect Grid([enlarge(128, 128)]).even_tiles([huge], [huge]) fails TooLarge { limit: :outputs }
 }
 
 test "a grid's even tiles are those of its axes, in the ordinary order" (seed: u64) {

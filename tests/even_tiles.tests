@@ -97,7 +97,7 @@ test "even tiles all read more, if the last can't otherwise start at a multiple 
 }
 
 test "an even tiling is refused if an Int can't count the outputs" {
-  expect enlarge(128, 128).even_tiles(1 << 56, 1) fails TooLarge {}
+  expect enlarge(128, 128).even_tiles(1 << 56, 1) fails TooLarge { limit: :outputs }
 
   tiling = enlarge(128, 128).even_tiles((1 << 56) - 1, each(3, 127))
   expect tiling.tile(tiling.count() - 1).input == Span((1 << 56) - 3, (1 << 56) - 1)

@@ -133,7 +133,7 @@ test "tiles go along a row before they go down" {
 
 test "too many tiles are refused, unless an empty axis means that there are none" {
   (grid, huge) = (Grid.uniform(3, Stage.identity()), 1 << 56)
-  expect grid.tiles([huge, huge, 1], [1, 1, 1]) fails TooLarge {}
+  expect grid.tiles([huge, huge, 1], [1, 1, 1]) fails TooLarge { limit: :tiles }
   expect grid.tiles([huge, huge, 0], [1, 1, 1]).count() == 0
 }
 

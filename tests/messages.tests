@@ -1,13 +1,28 @@
 import footprint {
-  BadSize, Crop, GridMisaligned, GridUnalignable, Misaligned, OutOfRange, Span, TooLarge,
+  BadSize, Crop, GridMisaligned, GridUnalignable, Limit, Misaligned, OutOfRange, Span, TooLarge,
   Unalignable,
 }
 
 test "failures and crops read plainly" {
-  expect "{TooLarge {}}" == "a stride, a distance or a number of tiles is too large"
   expect "{OutOfRange { span: Span(7, 9), size: 8 }}" == "7..9 isn't within 0..8"
   expect "{BadSize { axis: 1, size: -3 }}" == "the size -3 along axis 1 is out of range"
   expect "{Crop {}}" == "nothing"
+}
+
+fn too_large(limit: Limit) -> Text { "{TooLarge { limit }}" }
+
+test "a refusal as too large says what its limit is" {
+  expect too_large(:period)
+    == "the period is over its limit of 65,536 positions, in the input or the output"
+      + "; if you resample, try reducing the ratio"
+  expect too_large(:distance)
+    == "a stride or distance is over its limit of 2^56 positions"
+      + ", or 2^55 for the origin of a crop or of a stage that doesn't enlarge"
+  expect too_large(:fraction)
+    == "a fraction is over its limit: in its lowest terms, the origin, lookahead or delay"
+      + " needs a denominator over 2^56, or a numerator outside -2^63 to 2^63 - 1"
+  expect too_large(:outputs) == "the number of outputs is over its limit of 2^63 - 1"
+  expect too_large(:tiles) == "the number of tiles is over its limit of 2^63 - 1"
 }
 
 test "a refusal names each crop that drops anything, with its side, branch and axis" {

@@ -1,4 +1,4 @@
-import footprint { EnlargingWindow, Fraction, Grid, Misaligned, Span, Stage, Window }
+import footprint { EnlargingWindow, Fraction, Grid, Misaligned, Span, Stage, TooLarge, Window }
 
 test "the examples in README.md" {
   blur = Stage(Window { size: 5, padding: :centered, fill: :reflect })
@@ -52,4 +52,7 @@ test "the examples in README.md" {
   parts = image.tiles([480, 640], [64, 64]).tile(6)  // A Tile for each axis.
   expect parts.map(part => part.output) == [Span(64, 120), Span(64, 128)]
   expect image.even_tiles([480, 640], [64, 64]).tile_input_shape() == [260, 132]
+
+  by_rate = EnlargingWindow { size: 1, factor: 96_000 }
+  expect Stage.enlarging(by_rate) fails TooLarge { limit: :period }
 }

@@ -104,8 +104,10 @@ test "a stage that trims may have a period of 65,536, and no more" {
   stage = Stage.trimming([Stage(pool), Stage(Window { ..pool, padding: :explicit(0, 1) })])
   expect stage.drops_at(1 << 56) and not stage.drops_at((1 << 56) - 1)
   expect stage.tiles(1 << 56, 1).tile(7).input == Span(7 << 16, 8 << 16)
-  expect stage.then(halve()) fails TooLarge {}
-  expect Stage.trimming(List.filled(2, Stage(Window { size: 1, stride: 65_537 }))) fails TooLarge {}
+  expect stage.then(halve()) fails TooLarge { limit: :period }
+  expect Stage.trimming(List.filled(2, Stage(Window { size: 1, stride: 65_537 }))) fails TooLarge {
+    limit: :period,
+  }
 }
 
 test "reusing a chain that enlarges and trims, again and again, costs nothing" {
