@@ -11,6 +11,7 @@ pub type EvenGridTiling { ordinary: GridTiling, axes: List<EvenTiling> }
 pub fn Grid.even_tiles(self, input_shape: [Int], tile_shape: [Int]) -> EvenGridTiling
     fails WrongAxisCount | BadSize | TooLarge {
   claim succeeds == (@tiles(input_shape, tile_shape) succeeds)
+  claim if fails TooLarge(refusal) { @tiling_passes(refusal.limit, input_shape, tile_shape) }
   claim if succeeds { result.ordinary == @tiles(input_shape, tile_shape) }
 
   ordinary = @tiles(input_shape, tile_shape)

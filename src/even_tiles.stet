@@ -9,6 +9,7 @@ pub type EvenTiling { ordinary: Tiling, size: Size }
 // Cuts a job into tiles that write what those of `tiles` do, and all read equally many inputs.
 pub fn Stage.even_tiles(self, input_size: Size, tile_size: Positive) -> EvenTiling fails TooLarge {
   claim succeeds == (@tiles(input_size, tile_size) succeeds)
+  claim if fails TooLarge(refusal) { refusal.limit is :outputs }
   claim if succeeds { result.ordinary == @tiles(input_size, tile_size) }
 
   @tiles(input_size, tile_size).evened()

@@ -10,6 +10,7 @@ pub type GridTiling { axes: List<Tiling>, tile_count: Count }
 pub fn Grid.tiles(self, input_shape: [Int], tile_shape: [Int]) -> GridTiling
     fails WrongAxisCount | BadSize | TooLarge {
   claim succeeds == @can_be_tiled(input_shape, tile_shape)
+  claim if fails TooLarge(refusal) { @tiling_passes(refusal.limit, input_shape, tile_shape) }
   claim if succeeds {
     result.axes.size == @axes.size and every axis, tiling in result.axes {
       tiling == @axes[axis].tiles(input_shape[axis], tile_shape[axis])
@@ -24,6 +25,7 @@ pub fn Grid.tiles(self, input_shape: [Int], tile_shape: [Int]) -> GridTiling
 
 fn count_tiles(axes: [Tiling]) -> Count fails TooLarge {
   claim succeeds == (tiles_in(axes) < 1 << 63)
+  claim if fails refusal { refusal.limit is :tiles }
   claim if succeeds { result == tiles_in(axes) }
 
   // This comes first, since the other axes' product could overflow before it met the zero.
@@ -87,4 +89,16 @@ spec fn Grid.can_be_tiled(self, input_shape: [Int], tile_shape: [Int]) -> Bool {
 
   axes = range_list(0, @axes.size)
   tiles_in(axes.map(axis => @axes[axis].tiles(input_shape[axis], tile_shape[axis]))) < 1 << 63
+}
+
+// Whether the shapes are valid, and their tiling is past this limit.
+spec fn Grid.tiling_passes(self, limit: Limit, input_shape: [Int], tile_shape: [Int]) -> Bool {
+  match limit {
+    :outputs => @overflows(input_shape)
+    :tiles => @can_count(input_shape)
+      and tile_shape.size == @axes.size
+      and (every size in tile_shape { size >= 1 })
+      and not @can_be_tiled(input_shape, tile_shape)
+    :period | :distance | :fraction => false
+  }
 }

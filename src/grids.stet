@@ -102,6 +102,7 @@ pub fn Grid.cropped(self, crops: [Crop]) -> Grid fails WrongAxisCount | TooLarge
 pub fn Grid.output_shape(self, input_shape: [Int]) -> List<Int>
     fails WrongAxisCount | BadSize | TooLarge {
   claim succeeds == @can_count(input_shape)
+  claim if fails TooLarge(refusal) { refusal.limit is :outputs and @overflows(input_shape) }
   claim if succeeds {
     result.size == @axes.size
       and every axis, size in result { size == @axes[axis].output_size(input_shape[axis]) }
@@ -139,6 +140,7 @@ pub fn Grid.input_region(self, input_shape: [Int], outputs: [Span]) -> List<Span
       and outputs.size == @axes.size
       and every axis, span in outputs { span.end <= @axes[axis].output_size(input_shape[axis]) })
 
+  claim if fails TooLarge(refusal) { refusal.limit is :outputs and @overflows(input_shape) }
   claim if succeeds {
     result.size == @axes.size and every axis, span in result {
       span == @axes[axis].input_span(input_shape[axis], outputs[axis])
@@ -158,6 +160,7 @@ pub fn Grid.output_region(self, input_shape: [Int], inputs: [Span]) -> List<Span
       and inputs.size == @axes.size
       and every axis, span in inputs { span.end <= input_shape[axis] })
 
+  claim if fails TooLarge(refusal) { refusal.limit is :outputs and @overflows(input_shape) }
   claim if succeeds {
     result.size == @axes.size and every axis, span in result {
       span == @axes[axis].output_span(input_shape[axis], inputs[axis])
@@ -192,6 +195,11 @@ spec fn Grid.takes(self, input_shape: [Int]) -> Bool {
 spec fn Grid.can_count(self, input_shape: [Int]) -> Bool {
   @takes(input_shape)
     and every axis, stage in @axes { stage.output_size(input_shape[axis]) succeeds }
+}
+
+// Whether the shape is valid, but some axis has more outputs than an Int can count.
+spec fn Grid.overflows(self, input_shape: [Int]) -> Bool {
+  @takes(input_shape) and not @can_count(input_shape)
 }
 
 // Whether each axis has the grids' stages for that axis, in their order.

@@ -30,6 +30,7 @@ pub OutOfRange is Shown {
 // others too, such as those between spaced taps.
 pub fn Stage.input_span(self, input_size: Size, outputs: Span) -> Span fails OutOfRange | TooLarge {
   claim succeeds == (@output_size(input_size) returns count and outputs.end <= count)
+  claim if fails TooLarge(refusal) { refusal.limit is :outputs and @output_size(input_size) fails }
   claim if succeeds { result.is_within(input_size) }
 
   count = @output_size(input_size)
@@ -48,6 +49,7 @@ pub fn Stage.input_span(self, input_size: Size, outputs: Span) -> Span fails Out
 // has to be worked out again when they change.
 pub fn Stage.output_span(self, input_size: Size, inputs: Span) -> Span fails OutOfRange | TooLarge {
   claim succeeds == (@output_size(input_size) succeeds and inputs.end <= input_size)
+  claim if fails TooLarge(refusal) { refusal.limit is :outputs and @output_size(input_size) fails }
   claim if succeeds { result.is_within(@output_size(input_size)) }
 
   count = @output_size(input_size)

@@ -96,6 +96,7 @@ spec fn in_series(stages: [Stage]) -> Stage fails TooLarge {
 // It only fails if the stage enlarges the input beyond what an Int can count.
 pub fn Stage.output_size(self, input_size: Size) -> Count fails TooLarge {
   claim succeeds == (@outputs(input_size) < 1 << 63)
+  claim if fails TooLarge(refusal) { refusal.limit is :outputs }
   claim if not @enlarges() { succeeds }
   claim if succeeds { result == @outputs(input_size) }
 

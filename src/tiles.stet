@@ -17,6 +17,7 @@ pub type Tiling { stage: Stage, input_size: Size, output_size: Count, tile_size:
 // Cuts a job into tiles of `tile_size` outputs each. The last may have fewer.
 pub fn Stage.tiles(self, input_size: Size, tile_size: Positive) -> Tiling fails TooLarge {
   claim succeeds == (@output_size(input_size) succeeds)
+  claim if fails TooLarge(refusal) { refusal.limit is :outputs }
   claim if succeeds {
     result.stage == self and result.input_size == input_size and result.tile_size == tile_size
   }
