@@ -177,6 +177,10 @@ These are proved for every combination that `Stage(…)`, `enlarging`, `identity
 - That number is at least the longest ordinary tile's, and less than a period more. It's no more at all if a tile that long can start at a multiple of the period, fit in the input and go as far as the last ordinary tile.
 - An even tile starts where the ordinary one does if it fits there, and otherwise ends less than a period from the input's end.
 
+**Refusals as too large**
+- Two stages in series are refused for a fraction only if their origin, lookahead or delay is past the limit in its lowest terms. They're refused for the period only if one enlarges or trims, and no period within the limit suits both.
+- Sizes, spans and tiles name the number of outputs only if an Int can't count those, and a grid's tiling names the number of tiles only if it can't count them. They name no other limit.
+
 **Grids and the rest**
 - A grid's shapes, regions, drops, tiles, even tiles, crops, series and joins are those of its stages, axis by axis. The rules for branches and tiles hold on any number of axes, except that the `count()` of a grid's even tiling is only tested.
 - A span, a shape or a region is refused just when it's out of range or has the wrong number of axes. A grid's tiling is also refused if an Int can't count its tiles.
@@ -198,6 +202,7 @@ These are proved for every combination that `Stage(…)`, `enlarging`, `identity
 
 **Only tested:**
 - That a stage which enlarges or trims is built when it's within the limits, and which stages beyond them are `TooLarge`.
+- That a refusal which names a stride or distance has passed that limit, and that an enlarging window's or a join's names the right limit.
 - That such a stage's spans, measurements and overlaps are no larger than they need be away from the edges, with the exceptions given above for copying padding and for enlarging windows with gaps.
 - That crops are the smallest where a branch enlarges, and that the period is the smallest.
 - How far tiles overlap at the edges or with crops.

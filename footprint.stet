@@ -13,7 +13,7 @@ part src/spans, src/crops, src/branches, src/steady_crops, src/output_crops
 part src/drops, src/tiles, src/longest_tile, src/even_tiles
 part src/grids, src/grid_branches, src/grid_tiles, src/even_grid_tiles
 part laws/ratios, laws/fractions, laws/staircases, laws/geometry, laws/series, laws/joins
-part laws/networks, laws/parts, laws/building, laws/limits
+part laws/networks, laws/parts, laws/building, laws/limits, laws/refusals
 part laws/sizes, laws/positions, laws/spans, laws/reads, laws/tiles, laws/drops
 part laws/longest_tile, laws/even_tiles
 part laws/branches, laws/crops, laws/output_crops, laws/grids

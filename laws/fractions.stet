@@ -120,3 +120,10 @@ proof fn smaller_denominator_bounds(a: Int, below_a: Int, b: Int, below_b: Int, 
   require 1 <= below_a <= below_b, a * below_b == b * below_a, -most <= b <= most
   claim -most <= a <= most
 }
+
+proof fn equal_delays_fit_alike(lookahead: Ratio, same: Ratio, origin: Ratio) {
+  require lookahead.equals(same)
+  claim lookahead.minus(origin).fits() == same.minus(origin).fits()
+
+  equal_ratios_fit_alike(lookahead.minus(origin), same.minus(origin))
+}

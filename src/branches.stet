@@ -180,7 +180,7 @@ fn aligning_crops(branches: [Stage], kind: Join) -> List<Crop> fails Unalignable
   require not branches.is_empty()
   claim if succeeds { are_best(result, branches, kind) }
   claim if fails Unalignable(refusal) { refusal.is_true_of(branches, kind) }
-  claim if fails TooLarge(_) { any_enlarges(branches) }
+  claim if fails TooLarge(refusal) { any_enlarges(branches) and refusal.limit is :distance }
 
   if any_enlarges(branches) { output_crops(branches, kind) } else { steady_crops(branches, kind) }
 }

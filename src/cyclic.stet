@@ -106,12 +106,14 @@ data Measurements { extent: Positive, lookahead: Fraction, delay: Fraction }
 
 fn Cyclic.measure(self) -> Measurements fails TooLarge {
   claim if succeeds { result.cover(self) }
+  claim if fails refusal { refusal.limit is :fraction and @has_large_measurement() }
 
   // Each output reaches furthest ahead in the first period, and furthest back if it's the last.
   period = @period()
   var extent: i128 = 1, ahead = @reads.newest(0) * period.outputs
   for output in 0..period.outputs {
     invariant 1 <= extent <= 2 * max_size + 1
+    invariant any furthest in 0..period.outputs { @ahead_of(furthest).numerator == ahead }
     invariant every done in 0..output {
       @reads.highest(done) - @reads.lowest(done, done) < extent
         and @reads.highest(done) * period.outputs - done * period.inputs <= ahead
@@ -127,6 +129,7 @@ fn Cyclic.measure(self) -> Measurements fails TooLarge {
     scaling_keeps_order(@ahead_of(output).numerator, ahead, period.outputs)
   }
 
+  proof equal_delays_fit_alike(lookahead.ratio(), ratio(ahead, period.outputs), @origin.ratio())
   Measurements { extent: Int(extent), lookahead, delay: lookahead.minus(@origin) }
 }
 

@@ -34,7 +34,8 @@ pub fn Fraction.whole(self) -> Int? {
 fn to_fraction(numerator: i128, first: Length, second: Length = 1) -> Fraction fails TooLarge {
   spec exact = ratio(numerator, first * second)
 
-  claim if succeeds { result.ratio().equals(exact) } else { not exact.fits() }
+  claim if succeeds { result.ratio().equals(exact) }
+  claim if fails refusal { refusal.limit is :fraction and not exact.fits() }
 
   (partly, first_left) = cancel(numerator, first)
   (above, second_left) = cancel(partly, second)
@@ -65,7 +66,8 @@ fn cancel(numerator: i128, denominator: Length) -> (i128, Length) {
 fn Fraction.minus(self, other: Fraction) -> Fraction fails TooLarge {
   spec exact = @ratio().minus(other.ratio())
 
-  claim if succeeds { result.ratio().equals(exact) } else { not exact.fits() }
+  claim if succeeds { result.ratio().equals(exact) }
+  claim if fails refusal { refusal.limit is :fraction and not exact.fits() }
 
   above = i128(@numerator) * other.denominator - i128(other.numerator) * @denominator
   to_fraction(above, @denominator, other.denominator)
@@ -78,7 +80,8 @@ fn Fraction.plus_strides(self, count: Fraction, period: Period) -> Fraction fail
 
   spec exact = @ratio().plus(count.ratio().times(period.stride()))
 
-  claim if succeeds { result.ratio().equals(exact) } else { not exact.fits() }
+  claim if succeeds { result.ratio().equals(exact) }
+  claim if fails refusal { refusal.limit is :fraction and not exact.fits() }
 
   // The numerator over all three denominators could overflow an i128. So this works out the sum
   // times `period.outputs`, with the whole numbers apart. Neither that nor its fractional part

@@ -75,6 +75,8 @@ fn Staircase.then(self, next: Staircase) -> Staircase fails TooLarge {
     @period.then(next.period) returns period and period == result.period
   }
 
+  claim if fails refusal { refusal.is_of_tables(@period.then(next.period) succeeds) }
+
   period = @period.then(next.period)
   steps = List.filled_by(period.outputs, output => {
     // The limit on distances is on our input, and not on the signal in between.
@@ -107,6 +109,8 @@ fn Staircase.furthest(self, other: Staircase, end: End) -> Staircase fails TooLa
   claim if succeeds {
     @period.beside(other.period) returns period and period == result.period
   }
+
+  claim if fails refusal { refusal.is_of_tables(@period.beside(other.period) succeeds) }
 
   period = @period.beside(other.period)
   steps = List.filled_by(period.outputs, output => {

@@ -1,0 +1,123 @@
+// A stage that's refused for its period or for a fraction is past that limit. laws/limits.stet has
+// what's proved of strides and distances.
+
+part of footprint
+
+pub proof fn windows_name_a_passed_limit(window: Window) {
+  claim if Stage.new(window) fails TooLarge(refusal) { refusal.limit is :distance }
+}
+
+pub proof fn series_name_a_passed_limit(first: Stage, second: Stage) {
+  claim if first.then(second) fails TooLarge(refusal) {
+    match refusal.limit {
+      :period => not (first.is_plain() and second.is_plain())
+        and every period: Period { not period.suits_series(first.shifts(), second.shifts()) }
+      :fraction => series_has_large_fraction(first, second)
+      :distance => true
+      :outputs | :tiles => false
+    }
+  }
+
+  if first.enlarges() or second.enlarges() {
+    cyclic_series_refusal(first.cyclic(), second.cyclic())
+    stride_is_the_periods(first)
+    (origin, count) = (first.origin().ratio(), second.origin().ratio())
+    equal_lines(origin, count, first.shifts().stride(), origin, count, first.stride.ratio())
+    equal_ratios_fit_alike(
+      origin.plus(count.times(first.shifts().stride())),
+      origin.plus(count.times(first.stride.ratio())),
+    )
+  }
+
+  prove every period: Period {
+    if period.suits_series(first.shifts(), second.shifts()) {
+      first.shifts().then(second.shifts()) succeeds
+        and if first.then(second) fails TooLarge(refusal) { refusal.limit is not :period }
+    }
+  } by {
+    if period.suits_series(first.shifts(), second.shifts()) {
+      least_period_is_found(period, first.shifts(), second.shifts())
+    }
+  }
+}
+
+// Whether this period is within the limit, and is a whole number of each of two in series.
+spec fn Period.suits_series(self, first: Period, second: Period) -> Bool {
+  @inputs <= 65_536 and @outputs <= 65_536 and @is_series_of(first, second)
+}
+
+// Whether the origin, the lookahead or the delay of two stages in series is past the limit.
+spec fn series_has_large_fraction(first: Stage, second: Stage) -> Bool {
+  origin = first.origin().ratio().plus(second.origin().ratio().times(first.stride.ratio()))
+  not origin.fits()
+    or first.cyclic().then(second.cyclic()) returns whole and whole.has_large_measurement()
+}
+
+// Whether the lookahead or the delay is past the limit. Some output reads furthest ahead, and
+// they're both that output's.
+spec fn Cyclic.has_large_measurement(self) -> Bool {
+  any output in 0..@period().outputs {
+    lookahead = @ahead_of(output)
+    (every other in 0..@period().outputs { @ahead_of(other).numerator <= lookahead.numerator })
+      and not (lookahead.fits() and lookahead.minus(@origin.ratio()).fits())
+  }
+}
+
+proof fn least_period_is_found(period: Period, first: Period, second: Period) {
+  require period.suits_series(first, second)
+  claim first.then(second) succeeds
+
+  (firsts, seconds) = (period.inputs / first.inputs, period.outputs / second.outputs)
+  common = second.inputs.gcd(first.outputs)
+  greatest_factor_leaves_none(first.outputs, second.inputs, common)
+  lowest_terms_are_least(
+    ratio(first.outputs / common, second.inputs / common),
+    ratio(seconds, firsts),
+  )
+}
+
+proof fn cyclic_series_refusal(first: Cyclic, second: Cyclic) {
+  claim if first.then(second) fails refusal {
+    match refusal.limit {
+      :period => first.period().then(second.period()) fails
+      :fraction =>
+        not first.origin.ratio().plus(second.origin.ratio().times(first.period().stride())).fits()
+      :distance => true
+      :outputs | :tiles => false
+    }
+  }
+
+  exists = reach_to_exist(first.last_needed)
+  reach_series_refusal(exists, second.context, second.last_needed)
+  reach_series_refusal(first.context, second.reads, second.last_needed)
+  reach_series_refusal(first.reads, second.reads, second.last_needed)
+  if exists.then(second.context, second.last_needed) returns to_exist
+      and first.context.then(second.reads, second.last_needed) returns to_be_right {
+    reach_union_refusal(to_exist, to_be_right)
+  }
+}
+
+// Whether it's a refusal to make tables: for their period if they have none, or else for a
+// position.
+spec fn TooLarge.is_of_tables(self, has_period: Bool) -> Bool {
+  if has_period { @limit is :distance } else { @limit is :period }
+}
+
+proof fn reach_series_refusal(inner: CyclicReach, outer: CyclicReach, last_needed: Staircase) {
+  require last_needed.period == outer.first.period
+  claim if inner.then(outer, last_needed) fails refusal {
+    refusal.is_of_tables(inner.first.period.then(outer.first.period) succeeds)
+  }
+
+  if inner.first.period.then(outer.first.period) returns period { own_period_suits(period) }
+}
+
+proof fn reach_union_refusal(a: CyclicReach, b: CyclicReach) {
+  require a.first.period == b.first.period, a.first.period.inputs <= max_period
+  claim if a.union(b) fails refusal { refusal.limit is :distance }
+}
+
+proof fn own_period_suits(period: Period) {
+  require period.inputs <= max_period
+  claim period.beside(period) succeeds
+}
