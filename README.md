@@ -101,13 +101,24 @@ expect block.output_size(11) == 10 and block.drops_at(11)
 ```
 
 ## Tiles
-Run your usual code, with its usual padding, on just a tile's `input`. The part `keep` of what comes out is the part `output` of the whole result. A tile starts at a multiple of the period. At each trimming join it drops just what the whole job drops, so code that accepts the job's size accepts the tile's too. That's proved of the joins alone. A tile can still be an odd size when the job is even, or be shorter than its own padding, so check any such limits that your code has.
+Run your usual code, with its usual padding, on just a tile's `input`. The part `keep` of what comes out is the part `output` of the whole result. A tile starts at a multiple of the period. At each trimming join it drops just what the whole job drops, so a join that drops nothing in the job drops nothing in a tile.
 ```stet
 tiling = shrink.tiles(100, 20)  // 100 inputs, and 20 outputs in each tile.
 expect tiling.count() == 3
 
 tile = tiling.tile(1)
 expect tile.input == Span(38, 82) and tile.keep == Span(1, 21) and tile.output == Span(20, 40)
+```
+Nothing else is promised of a tile's size. It can be odd when the job's is even, or shorter than its own padding, so check any such limits that your code has.
+
+If your code needs an even size, as it does to pool by reshaping into pairs, put a trimming join of a skip connection and halve-then-double just before the halve. Put it in the description alone, and leave your code as it is. That join drops an output just when the size there is odd, so each tile's size there is even if the job's is. The stage then enlarges and trims, and has the limits of one that does.
+```stet
+smooth = Stage(Window { size: 3, padding: :centered })
+expect smooth.then(halve).tiles(100, 20).tile(0).input == Span(0, 41)
+
+in_pairs = Stage.trimming([Stage.identity(), halve.then(double)])
+paired = Stage.series([smooth, in_pairs, halve])
+expect paired.tiles(100, 20).tile(0).input == Span(0, 42)  // Then 38..82 and 78..100.
 ```
 
 ## Even tiles

@@ -39,6 +39,13 @@ test "the examples in README.md" {
   tile = tiling.tile(1)
   expect tile.input == Span(38, 82) and tile.keep == Span(1, 21) and tile.output == Span(20, 40)
 
+  smooth = Stage(Window { size: 3, padding: :centered })
+  expect smooth.then(halve).tiles(100, 20).tile(0).input == Span(0, 41)
+
+  in_pairs = Stage.trimming([Stage.identity(), halve.then(double)])
+  paired = Stage.series([smooth, in_pairs, halve])
+  expect paired.tiles(100, 20).tile(0).input == Span(0, 42)  // Then 38..82 and 78..100.
+
   batch = shrink.even_tiles(100, 20)
   expect batch.count() == 3 and batch.tile_input_size() == 44
 

@@ -3,7 +3,7 @@ import footprint {
   Unalignable, Window, WrongAxisCount,
 }
 import ./enlarging { double, enlarge, halve, measured, reads }
-import ./model
+import ./model { Network }
 import ./networks { trials, trimming_crops }
 import ./tiles { described }
 
@@ -97,6 +97,48 @@ test "a tile needn't match the job's size beyond the last join" {
   stage = Stage.trimming([Stage.identity(), halve().then(double())])
     .then(Stage(Window { size: 1, stride: 100 }))
   expect described(stage, 399, 1)[1] == "read 100..103, keep 0..1, write 1..2"
+}
+
+fn in_pairs() -> Stage { Stage.trimming([Stage.identity(), halve().then(double())]) }
+
+test "a tile's size can be odd when the job's is even, unless a join asks for pairs" {
+  smooth = Stage(Window { size: 3, padding: :centered })
+  expect described(smooth.then(halve()), 100, 20) == [
+    "read 0..41, keep 0..20, write 0..20",
+    "read 38..81, keep 1..21, write 20..40",
+    "read 78..100, keep 1..11, write 40..50",
+  ]
+
+  expect described(Stage.series([smooth, in_pairs(), halve()]), 100, 20) == [
+    "read 0..42, keep 0..20, write 0..20",
+    "read 38..82, keep 1..21, write 20..40",
+    "read 78..100, keep 1..11, write 40..50",
+  ]
+}
+
+test "a join that asks for pairs gives each tile the job's parity, and the same values" (
+  seed: u64,
+) {
+  for trial in trials(seed) {
+    (size, stage) = (trial.input_size, Stage.series([trial.stage, in_pairs(), halve()]))
+    parity = model.count(trial.network, size) % 2
+
+    // The code that's run has no such join.
+    (real, input) =
+      (Network.series([trial.network, :window(Window { size: 2, stride: 2 })]), model.signal(size))
+    whole = model.run(real, input).map(sample => sample.value)
+    expect stage.output_size(size) == whole.size
+
+    (ordinary, even) = (stage.tiles(size, 7), stage.even_tiles(size, 7))
+    for index in 0..ordinary.count() {
+      for tile in [ordinary.tile(index), even.tile(index)] {
+        expect model.count(trial.network, tile.input.size()) % 2 == parity
+        values =
+          model.run(real, input[tile.input.start..tile.input.end]).map(sample => sample.value)
+        expect values[tile.keep.start..tile.keep.end] == whole[tile.output.start..tile.output.end]
+      }
+    }
+  }
 }
 
 test "a stage that trims may have a period of 65,536, and no more" {
