@@ -44,7 +44,7 @@ A span includes its start and not its end. A stage doesn't grow with the number 
 The stride, the origin, the lookahead and the delay are each a `Fraction`. That has a `numerator` and a `denominator` in lowest terms, and its `whole()` gives an Int if there is one. It prints as in `2`, `2.5` or `-3/4`.
 
 ## Enlarging
-An `EnlargingWindow` is a transposed window. Input `j` adds to output `j * factor + tap * spacing` for each tap, and lies at its window's anchor. The outputs are `1 / factor` apart. Its stage goes wherever a window's does.
+An `EnlargingWindow` is a transposed window. Input `j` adds to output `j * factor + tap * spacing` for each tap, and lies at its window's anchor. The outputs are `1 / factor` apart. Its stage combines and answers as a window's does.
 ```stet
 upsample = Stage.enlarging(EnlargingWindow { size: 4, factor: 2, cut_before: 1, cut_after: 1 })
 expect upsample.output_size(10) == 20
@@ -161,6 +161,13 @@ Each leading part of a series has to be within the limits too. So describe a res
 ```stet
 by_rate = EnlargingWindow { size: 1, factor: 96_000 }
 expect Stage.enlarging(by_rate) fails TooLarge { limit: :period }
+```
+
+A stage that enlarges or trims can't be a `const`, and nor can a grid that has one. The compiler refuses it with `const-owns`. Keep its windows as constants, and build the stage in a function. Call that once and pass the stage around, since copies share its tables.
+```stet
+const doubling = EnlargingWindow { size: 2, factor: 2 }
+
+fn decoder() -> Stage { Stage.series(List.filled(3, Stage.enlarging(doubling))) }
 ```
 
 ## What's proved

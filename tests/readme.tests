@@ -63,3 +63,12 @@ test "the examples in README.md" {
   by_rate = EnlargingWindow { size: 1, factor: 96_000 }
   expect Stage.enlarging(by_rate) fails TooLarge { limit: :period }
 }
+
+const halving = Stage(Window { size: 2, stride: 2 })
+const doubling = EnlargingWindow { size: 2, factor: 2 }
+
+fn decoder() -> Stage { Stage.series(List.filled(3, Stage.enlarging(doubling))) }
+
+test "a plain stage can be a constant, and one that enlarges is built from constants" {
+  expect halving.then(decoder()).output_size(10) == 40
+}
