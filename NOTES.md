@@ -1,9 +1,7 @@
 # Notes
 
 ## Open questions
-- **What should an even tile do if ending at the input's end would start it between periods?** The ticket then clashes with rule 4, which wins, since such a tile's windows fall in the wrong places. Shrink on 101 inputs, with 20 outputs in a tile, would read 57..101 and pool the wrong pairs. On just those inputs:
-  - The tile starts at the multiple of the period before that, and stops short of the input's end, if it still goes as far as the last ordinary tile does. Halving 101 inputs, with 20 outputs in a tile, reads 40 in each, and last reads 60..100.
-  - Otherwise every tile reads more than the longest ordinary one, by less than a period, so that it can start there and end with the input. That shrink reads 45 in each tile and not 44, and last reads 56..101.
+None.
 
 ## Rules that must always hold
 1. The input range reported for an output contains every position that can affect it, through enlarging and trimming too.

@@ -132,6 +132,8 @@ expect last.input == Span(56, 100) and last.keep == Span(12, 22) and last.output
 ```
 An even tile still has to start at a multiple of the period, or it would give wrong values. If ending with the input would start it between two, it starts at the earlier one. It then stops short of the input's end, unless the last ordinary tile reads further. In that case it ends with the input, and all the tiles read more than the longest ordinary one, by less than a period. So allocate by `tile_input_size()`: on 101 inputs, these tiles read 45.
 
+**That size can change with each input size,** so code that's compiled for one job's shape may not serve the next job. With 256 outputs in a tile, the resampler above reads 147 different sizes, from 382 to 528, on the inputs from 44,100 to 44,246.
+
 Making an even tiling takes a time that depends on the number of outputs in a period, as making the stage does.
 
 ## Several axes

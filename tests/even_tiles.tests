@@ -96,6 +96,12 @@ test "even tiles all read more, if the last can't otherwise start at a multiple 
     )
 }
 
+test "a resampler's even tiles have another size at each input size in a period" {
+  stage = enlarge(3201, 160).then(Stage(Window { size: 1, stride: 147 }))
+  sizes = List.filled_by(147, more => Int(stage.even_tiles(44_100 + more, 256).tile_input_size()))
+  expect sizes.sorted() == List.filled_by(147, more => 382 + more)
+}
+
 test "an even tiling is refused if an Int can't count the outputs" {
   expect enlarge(128, 128).even_tiles(1 << 56, 1) fails TooLarge { limit: :outputs }
 
