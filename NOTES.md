@@ -12,7 +12,7 @@ None.
 6. A refusal comes with a crop whenever one would align the branches, and that crop does align them. Where a branch enlarges, only crops of the outputs count. A trimming join's refusal crops only the start.
 7. No output reads beyond the lookahead, the delay or the extent that's reported.
 8. A stage of an ordinary size is always built, and a valid span, shape or region is never refused. One that enlarges or trims is only ordinary if its period is at most 65,536 inputs and outputs. An input that would be enlarged past 2^56 positions may be refused, but is never answered wrongly.
-9. Away from the edges, a span is no wider than what's read, whatever the padding holds, unless an enlarging window has spaced taps or is smaller than its factor.
+9. Away from the edges, a span of inputs runs from the first that's read to the last, whatever the padding holds. An output is reported as affected there just when its own span has one of the inputs, even in a gap between its taps. Either span may be wider if an enlarging window has spaced taps or is smaller than its factor.
 10. No answer's time grows with the input's size.
 11. All the tiles of an even tiling read equally many inputs, which is the number that it reports.
 12. No tile reads outside the input.

@@ -18,6 +18,8 @@ expect "{shrink.delay()}" == "2.5"
 ```
 A span includes its start and not its end. A stage doesn't grow with the number of windows that went into it, and no answer's time grows with the input's size. One that neither enlarges nor trims is just a few numbers.
 
+Away from the edges, an output is reported as affected just when its own span has one of the inputs, even in a gap between its taps. So with a window of 1 with stride 2 and then a window of 3, nothing reads input 51 of 100, but it's reported to affect 24..26. "Enlarging" below has the exceptions.
+
 | A Window's | Is | Default |
 |-|-|-|
 | `size` | the number of taps, or positions that one output reads | |
@@ -208,7 +210,7 @@ These are proved for every combination that `Stage(…)`, `enlarging`, `identity
 - No call panics, if its arguments pass the checks below.
 
 **If nothing enlarges,** these are proved too:
-- A span of inputs goes no further than its outputs' extents, and an output is only reported as affected if its own span has one of the inputs.
+- A span of inputs goes no further than its outputs' extents, and an output is reported as affected just when its own span has one of the inputs.
 - No smaller crops than a refusal's would line the branches up.
 
 **If nothing enlarges or trims,** so are these. A combination's *width* is the total of its windows, paddings and crops, in input positions, counting only the widest of any branches. An *inner* output is at least twice that width from each edge.

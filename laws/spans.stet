@@ -49,13 +49,18 @@ pub proof fn input_spans_stop_at_the_extent(
   }
 }
 
-// An output is only reported as affected if its own span has one of the inputs, likewise.
-pub proof fn output_spans_add_nothing(stage: Stage, input_size: Size, inputs: Span, output: Count) {
+// An output is reported as affected just when its own span has one of the inputs, likewise.
+pub proof fn output_spans_match_input_spans(
+  stage: Stage,
+  input_size: Size,
+  inputs: Span,
+  output: Count,
+) {
   require not stage.enlarges(), inputs.end <= input_size
-  claim if stage.output_span(input_size, inputs).has(output) {
-    stage.input_span(input_size, Span(output, output + 1)) returns behind
-      and max(behind.start, inputs.start) < min(behind.end, inputs.end)
-  }
+  claim stage.output_span(input_size, inputs).has(output)
+    == (output < stage.outputs(input_size)
+      and stage.input_span(input_size, Span(output, output + 1)) returns behind
+      and max(behind.start, inputs.start) < min(behind.end, inputs.end))
 }
 
 spec fn Stage.may_read(self, input_size: Int, output: Int, input: Int) -> Bool {

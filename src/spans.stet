@@ -46,7 +46,8 @@ pub fn Stage.input_span(self, input_size: Size, outputs: Span) -> Span fails Out
 }
 
 // Returns a span that contains every output that these input positions can affect, which is what
-// has to be worked out again when they change.
+// has to be worked out again when they change. An output counts if its own span has one of them,
+// even in a gap between its taps.
 pub fn Stage.output_span(self, input_size: Size, inputs: Span) -> Span fails OutOfRange | TooLarge {
   claim succeeds == (@output_size(input_size) succeeds and inputs.end <= input_size)
   claim if fails TooLarge(refusal) { refusal.limit is :outputs and @output_size(input_size) fails }

@@ -80,6 +80,23 @@ test "away from the edges, spans and measurements are just what's read" (seed: u
   }
 }
 
+test "away from the edges, an output is affected just when what it reads spans an input" (
+  seed: u64,
+) {
+  var rng = random.new(seed)
+  network = random_dense(edit rng)
+  Job { stage, input_size, middle } = random_job(edit rng, network)
+  samples = model.run(network, model.signal(input_size))
+  for output in middle.start..middle.end {
+    sources = samples[output].sources.keys().sorted()
+    (first, last, size) = (sources[0], sources[sources.size - 1], 1 + rng.below(3))
+    for start in first - size..=last + 1 {
+      expect stage.output_span(input_size, Span(start, start + size)).has(output)
+        == (first < start + size and start <= last)
+    }
+  }
+}
+
 test "an inner tile takes its span, and less than a period more at each end" (seed: u64) {
   var rng = random.new(seed)
   dense = random_dense(edit rng)

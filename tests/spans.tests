@@ -35,6 +35,14 @@ test "a span is empty where nothing is connected" {
   expect wide.output_span(9, Span(3, 3)) == Span(0, 0)
 }
 
+test "an input in a gap between an output's taps counts as affecting it" {
+  skip = Stage(Window { size: 1, stride: 2 })
+  expect skip.then(Stage(Window { size: 3 })).output_span(100, Span(51, 52)) == Span(24, 26)
+  expect Stage(Window { size: 2, stride: 2, spacing: 3 }).output_span(100, Span(50, 51))
+    == Span(24, 26)
+  expect skip.output_span(100, Span(51, 52)) == Span(0, 0)
+}
+
 test "mirrored padding brings in positions from outside the window" {
   causal = Window { size: 4, padding: :causal }
   expect Stage(causal).input_span(20, Span(0, 1)) == Span(0, 1)
