@@ -33,8 +33,6 @@ proof fn any_terms_show_a_fit(exact: Ratio, terms: Ratio) {
   }
 
   lowest = exact.lowest_terms()
-  unfold exact.fits()
-  equality_chains(lowest, exact, terms)
   lowest_terms_are_least(lowest, terms)
   if are_coprime(terms.numerator, terms.denominator) { lowest_terms_are_least(terms, lowest) }
 }
@@ -43,12 +41,7 @@ proof fn equal_ratios_fit_alike(a: Ratio, b: Ratio) {
   require a.equals(b)
   claim a.fits() == b.fits()
 
-  unfold a.fits()
-  unfold b.fits()
-  equality_chains(a.lowest_terms(), a, b)
   any_terms_show_a_fit(b, a.lowest_terms())
-  equality_chains(b.lowest_terms(), b, a)
-  any_terms_show_a_fit(a, b.lowest_terms())
 }
 
 spec fn Mixed.is_multiple(self, of: Ratio, factor: Int) -> Bool {
@@ -95,7 +88,6 @@ proof fn parts_of_a_sum_fit(part: Ratio, whole: Int, divisor: PhaseCount) {
 
   exact = part.joined(whole, divisor)
   if exact.fits() {
-    unfold exact.fits()
     sum = exact.lowest_terms()
     same = ratio(sum.numerator * divisor - whole * sum.denominator, sum.denominator)
     prove same.equals(part)
@@ -103,8 +95,6 @@ proof fn parts_of_a_sum_fit(part: Ratio, whole: Int, divisor: PhaseCount) {
     any_terms_show_a_fit(part, same)
     if are_coprime(part.numerator, part.denominator) {
       lowest_terms_are_least(part, same)
-      prove exact.numerator * sum.denominator == sum.numerator * divisor * part.denominator
-      prove -(1 << 79) <= sum.numerator * divisor <= 1 << 79
       smaller_denominator_bounds(
         exact.numerator,
         part.denominator,

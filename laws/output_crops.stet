@@ -203,8 +203,6 @@ proof fn outputs_are_counted(
   at = ratio(output.value, 1)
   on_line = origin.plus(period.stride().times(at))
   position_on_line(stage, origin, period.stride(), at, on_line)
-  equals_compare_alike(position.ratio(), on_line, position.ratio(), stage.position(at))
-  unfold stage.has_output_at(output, position)
   line_is_solved(position.ratio(), origin, period, from, to, output.value)
 }
 
@@ -225,7 +223,6 @@ proof fn line_is_solved(
   (wholes, both) =
     (to.whole - from.whole - output * period.inputs, origin.denominator * position.denominator)
   rests = from.rest * position.denominator - to.rest * origin.denominator
-  prove -both < rests < both
   prove position.equals(origin.plus(period.stride().times(ratio(output, 1))))
     == (wholes * both == rests)
 }

@@ -106,6 +106,7 @@ proof fn no_larger_factor(numerator: Int, denominator: Length, factor: Int) {
   require factor >= 1, numerator % factor == 0, denominator % factor == 0
   claim factor <= denominator.gcd(numerator % denominator)
 
+  // The factor divides the remainder too.
   count = numerator / factor - numerator / denominator * (denominator / factor)
   prove numerator % denominator == count * factor
 }
@@ -153,8 +154,6 @@ proof fn lowest_terms_are_least(a: Ratio, b: Ratio) {
 
   Combination { factor, firsts, seconds } = combine(a.numerator, a.denominator)
   coprimes_combine_to_one(a.numerator, a.denominator)
-  multiply_both_sides(1, firsts * a.numerator + seconds * a.denominator, b.denominator)
-  multiply_both_sides(a.numerator * b.denominator, b.numerator * a.denominator, firsts)
 
   // That factor is 1, so b's denominator is a multiple of a's.
   prove b.denominator == (firsts * b.numerator + seconds * b.denominator) * a.denominator
@@ -176,7 +175,6 @@ proof fn coprimes_combine_to_one(first: Int, second: Int) {
   require second >= 1, are_coprime(first, second)
   claim combine(first, second).factor == 1
 
-  unfold are_coprime(first, second)
   prove not Number { value: combine(first, second).factor }.is_common_to(first, second)
 }
 
@@ -187,6 +185,8 @@ proof fn coprime_to_product(number: Int, count: Int, first: Int, second: Int) {
   claim are_coprime(number, first * second)
 
   (a, b) = (combine(number * count, first), combine(number, second))
+
+  // Each pair combines to 1, and so does the product of those two combinations.
   coprimes_combine_to_one(number * count, first)
   coprimes_combine_to_one(number, second)
   combination_is_coprime(

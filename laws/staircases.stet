@@ -102,13 +102,6 @@ proof fn first_period_is_near(period: Period, inner: Staircase, outer: Staircase
   require period.is_series_of(inner.period, outer.period), period.inputs <= max_period
   require 0 <= output < period.outputs
   claim -max_size <= outer.height(output) <= max_size + (1 << 32)
-
-  (firsts, seconds) = (period.inputs / inner.period.inputs, period.outputs / outer.period.outputs)
-  prove firsts * inner.period.outputs <= 1 << 32
-  height_in_period(outer, 0, 0)
-  height_in_period(outer, seconds, 0)
-  height_rises(outer, 0, output)
-  height_rises(outer, output, period.outputs)
 }
 
 // Any number of a series' periods is a whole number of each part's.
