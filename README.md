@@ -224,7 +224,7 @@ These are proved for every combination that `Stage(…)`, `enlarging`, `identity
 
 **Only tested:**
 - That a stage which enlarges or trims is built when it's within the limits, and which stages beyond them are `TooLarge`.
-- That a refusal which names a stride or distance has passed that limit, and that an enlarging window's or a join's names the right limit.
+- That a refusal which names a stride or distance has passed that limit, and that the other calls which build a stage or a grid name the right limit.
 - That such a stage's spans, measurements and overlaps are no larger than they need be away from the edges, with the exceptions given above for copying padding and for enlarging windows with gaps.
 - That crops are the smallest where a branch enlarges, and that the period is the smallest.
 - How far tiles overlap at the edges or with crops.

@@ -1,8 +1,8 @@
 // What's refused as too large, and what isn't.
 
 import footprint {
-  EnlargingWindow, Fraction, Grid, Misaligned, OutOfRange, BadSize, WrongAxisCount, Span, Stage,
-  TooLarge, Unalignable, Window,
+  EnlargingWindow, Fraction, Grid, Misaligned, OutOfRange, BadSize, Crop, WrongAxisCount, Span,
+  Stage, TooLarge, Unalignable, Window,
 }
 import random { Rng }
 import ./chain_model { Exact }
@@ -187,6 +187,19 @@ test "a refusal names a stride or distance, or a fraction" {
   far = Stage(Window { size: 1, stride: 1 << 30 })
   expect blamed(() => far.then(far)) == "stride or distance"
   expect blamed(() => series(nudges([65_521, 65_519, 65_497, 65_479]))) == "fraction"
+}
+
+test "a grid or a crop that can't be built names its limit as a stage does" {
+  (up, far) = (Grid([halve(), enlarge(1, 300)]), Grid([Stage(Window { size: 1, stride: 65_537 })]))
+  expect blamed(() => up.then(up)) == "period" and blamed(() => Grid.series([up, up])) == "period"
+  expect Grid.trimming([far, far]) fails TooLarge { limit: :period }
+  expect up.cropped([Crop {}, Crop { before: 1 << 55 }]) succeeds
+  expect blamed(() => up.cropped([Crop {}, Crop { before: (1 << 55) + 1 }])) == "stride or distance"
+}
+
+test "branches that are too far apart to crop are refused for that distance" {
+  late = Stage.enlarging(EnlargingWindow { size: 4, factor: 4, cut_before: 1 << 57 })
+  expect blamed(() => Stage.trimming([enlarge(4, 4), late])) == "stride or distance"
 }
 
 test "the widest window can follow an enlarging one, since it's then narrower in the input" {
