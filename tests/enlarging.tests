@@ -1,4 +1,4 @@
-import footprint { EnlargingWindow, Fraction, Grid, Span, Stage, TooLarge, Window }
+import footprint { Crop, EnlargingWindow, Fraction, Grid, Span, Stage, TooLarge, Window }
 import ./tiles { described }
 
 pub fn halve() -> Stage { Stage(Window { size: 2, stride: 2 }) }
@@ -34,6 +34,33 @@ test "a window of 3 doubles the size with an extra output" {
   expect reads(stage, 10, 4) == Span(2, 3)
   expect reads(stage, 10, 5) == Span(2, 4)
   expect reads(stage, 10, 19) == Span(9, 10)
+}
+
+test "spaced taps spread each input further" {
+  stage = Stage.enlarging(EnlargingWindow { size: 3, factor: 2, spacing: 2 })
+  expect stage.origin() == Fraction(-1) and stage.output_size(5) == 13
+  expect reads(stage, 5, 4) == Span(0, 3)
+  expect reads(stage, 5, 12) == Span(4, 5)
+}
+
+test "an input can lie at its window's last tap" {
+  stage = Stage.enlarging(EnlargingWindow { size: 4, factor: 2, anchor: :last })
+  expect stage.origin() == Fraction(-3, 2)
+  expect stage.lookahead() == Fraction(0) and stage.delay() == Fraction(3, 2)
+  expect stage.output_size(10) == 22
+  expect reads(stage, 10, 5) == Span(1, 3)
+}
+
+test "an enlarging window's input can be cropped" {
+  stage = enlarge(4, 2).cropped(Crop { side: :input, before: 2, after: 1 })
+  expect stage.origin() == Fraction(5, 4) and stage.min_input_size == 4
+  expect stage.output_size(10) == 16
+  expect stage.output_span(10, Span(4, 5)) == Span(4, 8)
+  expect described(stage, 10, 6) == [
+    "read 0..6, keep 0..6, write 0..6",
+    "read 2..9, keep 2..8, write 6..12",
+    "read 5..10, keep 2..6, write 12..16",
+  ]
 }
 
 test "outputs that no input reaches are still written by their tiles" {

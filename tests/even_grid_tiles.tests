@@ -1,5 +1,5 @@
-import footprint { BadSize, Grid, Span, Stage, TooLarge, WrongAxisCount }
-import ./enlarging { enlarge }
+import footprint { BadSize, Grid, Span, Stage, TooLarge, Window, WrongAxisCount }
+import ./enlarging { double, enlarge, halve }
 import ./even_tiles { blur, shrink }
 import ./networks { trials }
 
@@ -10,6 +10,21 @@ test "a grid's even tiles all read one shape" {
   expect tiling.tile(11).map(part => "{part}") == [
     "read 348..480, keep 18..66, write 192..240",
     "read 380..640, keep 132..260, write 512..640",
+  ]
+}
+
+test "a volume's even tiles read one shape, whether an axis filters, shrinks or enlarges" {
+  grid = Grid([Stage(Window { size: 3, padding: :centered }), halve(), double()])
+  tiling = grid.even_tiles([10, 9, 5], [4, 3, 4])
+  expect tiling.count() == 18 and tiling.tile_input_shape() == [6, 6, 2]
+  for index in 0..18 {
+    expect tiling.tile(index).map(part => Int(part.input.size())) == [6, 6, 2]
+  }
+
+  expect tiling.tile(17).map(part => "{part}") == [
+    "read 4..10, keep 4..6, write 8..10",
+    "read 2..8, keep 2..3, write 3..4",
+    "read 3..5, keep 2..4, write 8..10",
   ]
 }
 

@@ -71,6 +71,24 @@ test "the original U-Net's even tiles" {
     )
 }
 
+test "the original U-Net's tiles, ordinary and even, on an input that it trims" {
+  stage = u_net(4)
+  expect stage.output_size(1090) == 900 and stage.drops_at(1090)
+
+  ordinary = stage.tiles(1090, 388)
+  expect List.filled_by(ordinary.count(), index => ordinary.tile(index).input)
+    == [Span(0, 578), Span(384, 978), Span(768, 1090)]
+  expect described(stage, 1090, 388)
+    == (
+      594,
+      [
+        "read 0..594, keep 0..388, write 0..388",
+        "read 384..978, keep 4..392, write 388..776",
+        "read 496..1090, keep 280..404, write 776..900",
+      ],
+    )
+}
+
 test "an even tile stops short of unread inputs, so as to start at a multiple of the period" {
   expect described(halve(), 101, 20)
     == (

@@ -43,6 +43,27 @@ test "a skip connection is trimmed to match halving and doubling" {
   expect described(stage, 11, 3)[1] == "read 2..7, keep 1..4, write 3..6"
 }
 
+test "three branches are trimmed to the shortest, in a period that suits them all" {
+  in_threes = Stage(Window { size: 3, stride: 3 }).then(enlarge(3, 3))
+  stage = Stage.trimming([Stage.identity(), halve().then(double()), in_threes])
+  expect stage.period() == 6
+  expect List.filled_by(7, more => Int(stage.output_size(18 + more)))
+    == [18, 18, 18, 20, 21, 21, 24]
+  for size in 18..=24 { expect stage.drops_at(size) == (18 < size < 24) }
+  expect described(stage, 23, 8) == [
+    "read 0..11, keep 0..8, write 0..8",
+    "read 6..23, keep 2..10, write 8..16",
+    "read 12..23, keep 4..9, write 16..21",
+  ]
+
+  even = stage.even_tiles(23, 8)
+  expect List.filled_by(even.count(), index => "{even.tile(index)}") == [
+    "read 0..17, keep 0..8, write 0..8",
+    "read 6..23, keep 2..10, write 8..16",
+    "read 6..23, keep 10..15, write 16..21",
+  ]
+}
+
 pub fn u_net(level: Int) -> Stage {
   filters = Stage.series(List.filled(2, Stage(Window { size: 3 })))
   if level == 0 { return filters }
