@@ -1,7 +1,7 @@
 import footprint { Crop, Misaligned, Span, Stage, Unalignable, Window }
 import random
-import ./model { Network }
-import ./networks { random_network, stage_of, suggested_crops }
+import ./support/model { Network }
+import ./support/networks { random_network, stage_of, suggested_crops }
 
 pub fn refusal(branches: [Stage]) -> Text {
   _ = Stage.side_by_side(branches) catch problem { return "{problem}" }

@@ -1,7 +1,7 @@
 import footprint { Crop, Fill, Fraction, Stage, Window }
 import random { Rng }
-import ./model { Network }
-import ./networks { stage_of, trials }
+import ./support/model { Network }
+import ./support/networks { stage_of, trials }
 
 fn timing(window: Window) -> Text {
   stage = Stage(window)

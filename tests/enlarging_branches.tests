@@ -5,8 +5,8 @@ import footprint {
 import random
 import ./branches { refusal }
 import ./enlarging { double, enlarge, halve }
-import ./model { Network }
-import ./networks { Resampling, stage_of, suggested_crops, trimming_crops }
+import ./support/model { Network }
+import ./support/networks { Resampling, stage_of, suggested_crops, trimming_crops }
 
 test "a wider enlarging window needs a crop of its output" {
   crops = suggested_crops([double(), enlarge(4, 2)])

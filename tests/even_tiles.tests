@@ -1,7 +1,7 @@
 import footprint { EnlargingWindow, Span, Stage, TooLarge, Window }
 import ./enlarging { double, enlarge, halve }
-import ./model
-import ./networks { trials }
+import ./support/model
+import ./support/networks { trials }
 import ./trimming { u_net }
 
 pub fn blur() -> Stage {

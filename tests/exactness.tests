@@ -2,8 +2,8 @@
 
 import footprint { EnlargingWindow, Fraction, Span, Stage, Window }
 import random { Rng }
-import ./model { Network }
-import ./networks { Resampling, stage_of }
+import ./support/model { Network }
+import ./support/networks { Resampling, stage_of }
 
 // Whether the network, and every part of it, passes a test.
 fn is_all<E>(network: Network, passes: fn(Network) -> Bool fails E) -> Bool fails E {

@@ -4,8 +4,8 @@ import footprint {
 }
 import random
 import ./branches { runs_line_up }
-import ./model
-import ./networks { random_branch, random_network, stage_of }
+import ./support/model
+import ./support/networks { random_branch, random_network, stage_of }
 
 fn filter(rows: Int, columns: Int) -> Grid {
   Grid([Stage(Window { size: rows }), Stage(Window { size: columns })])

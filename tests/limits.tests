@@ -5,10 +5,10 @@ import footprint {
   Stage, TooLarge, Unalignable, Window,
 }
 import random { Rng }
-import ./chain_model { Exact }
+import ./support/chain_model { Exact }
 import ./enlarging { double, enlarge, halve, reads }
-import ./model { Network }
-import ./networks { stage_of, trimming_crops }
+import ./support/model { Network }
+import ./support/networks { stage_of, trimming_crops }
 
 // Returns two windows that keep the stride, and move the origin by `(cut - 1) / factor`.
 fn nudge(factor: Int, cut: Int = 0) -> List<Network> {

@@ -1,7 +1,7 @@
 import footprint { Crop, Stage, TooLarge, Window }
 import random
-import ./model
-import ./networks { random_network, stage_of, trials }
+import ./support/model
+import ./support/networks { random_network, stage_of, trials }
 
 fn outputs(window: Window, input_size: Size) -> Int { Stage(window).output_size(input_size) }
 

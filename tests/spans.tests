@@ -1,7 +1,7 @@
 import footprint { Crop, Fill, OutOfRange, Span, Stage, Window }
 import random
-import ./model
-import ./networks { random_network, stage_of, trials }
+import ./support/model
+import ./support/networks { random_network, stage_of, trials }
 
 test "a span is followed through a strided chain, in both directions" {
   convolve = Stage(Window { size: 7, stride: 2, padding: :centered })

@@ -1,6 +1,6 @@
 import footprint { Crop, Span, Stage, Window }
-import ./model
-import ./networks { trials }
+import ./support/model
+import ./support/networks { trials }
 
 pub fn described(stage: Stage, input_size: Size, tile_size: Int) -> List<Text> {
   tiling = stage.tiles(input_size, tile_size)

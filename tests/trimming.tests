@@ -3,8 +3,8 @@ import footprint {
   Unalignable, Window, WrongAxisCount,
 }
 import ./enlarging { double, enlarge, halve, measured, reads }
-import ./model { Network }
-import ./networks { trials, trimming_crops }
+import ./support/model { Network }
+import ./support/networks { trials, trimming_crops }
 import ./tiles { described }
 
 test "a trimming join's refusal crops only the start" {
