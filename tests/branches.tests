@@ -1,4 +1,4 @@
-import footprint { Crop, Misaligned, Span, Stage, Unalignable, Window }
+import footprint { Crop, Span, Stage, Unalignable, Window }
 import random
 import ./support/model { Network }
 import ./support/networks { random_network, stage_of, suggested_crops }

@@ -1,12 +1,6 @@
 import footprint { Crop, EnlargingWindow, Fraction, Grid, Span, Stage, TooLarge, Window }
 import ./tiles { described }
-
-pub fn halve() -> Stage { Stage(Window { size: 2, stride: 2 }) }
-pub fn double() -> Stage { enlarge(2, 2) }
-
-pub fn enlarge(size: Int, factor: Int) -> Stage {
-  Stage.enlarging(EnlargingWindow { size, factor })
-}
+import ./support/stages { double, enlarge, halve, resampler }
 
 pub fn measured(stage: Stage) -> Text {
   "stride {stage.stride}, origin {stage.origin()}, period {stage.period()}, "
@@ -78,7 +72,7 @@ test "outputs that no input reaches are still written by their tiles" {
 }
 
 test "a resampler takes 44.1 kHz to 48" {
-  stage = enlarge(3201, 160).then(Stage(Window { size: 1, stride: 147 }))
+  stage = resampler()
   expect stage.output_size(441) == 501
   expect measured(stage) == "stride 147/160, origin -10, period 147, extent 21, delay 10"
   expect reads(stage, 441, 200) == Span(164, 184)

@@ -4,9 +4,9 @@ import footprint {
 }
 import random
 import ./branches { refusal }
-import ./enlarging { double, enlarge, halve }
 import ./support/model { Network }
 import ./support/networks { Resampling, stage_of, suggested_crops, trimming_crops }
+import ./support/stages { double, enlarge, halve }
 
 test "a wider enlarging window needs a crop of its output" {
   crops = suggested_crops([double(), enlarge(4, 2)])

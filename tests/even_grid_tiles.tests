@@ -1,7 +1,6 @@
 import footprint { BadSize, Grid, Span, Stage, TooLarge, Window, WrongAxisCount }
-import ./enlarging { double, enlarge, halve }
-import ./even_tiles { blur, shrink }
 import ./support/networks { trials }
+import ./support/stages { blur, double, enlarge, halve, shrink }
 
 test "a grid's even tiles all read one shape" {
   tiling = Grid([shrink(), blur()]).even_tiles([480, 640], [64, 256])

@@ -1,14 +1,7 @@
 import footprint { EnlargingWindow, Span, Stage, TooLarge, Window }
-import ./enlarging { double, enlarge, halve }
 import ./support/model
 import ./support/networks { trials }
-import ./trimming { u_net }
-
-pub fn blur() -> Stage {
-  Stage(Window { size: 5, padding: :centered, fill: :reflect })
-}
-
-pub fn shrink() -> Stage { blur().then(halve()) }
+import ./support/stages { bare_u_net, blur, enlarge, halve, original_u_net, resampler, shrink }
 
 // Returns the number of inputs that an even tiling reports, and its tiles.
 fn described(stage: Stage, input_size: Size, tile_size: Int) -> (Int, List<Text>) {
@@ -60,7 +53,7 @@ test "the part that an even tile keeps moves by outputs, not inputs" {
 }
 
 test "the original U-Net's even tiles" {
-  expect described(u_net(4), 1084, 388)
+  expect described(original_u_net(), 1084, 388)
     == (
       588,
       [
@@ -72,7 +65,7 @@ test "the original U-Net's even tiles" {
 }
 
 test "the original U-Net's tiles, ordinary and even, on an input that it trims" {
-  stage = u_net(4)
+  stage = original_u_net()
   expect stage.output_size(1090) == 900 and stage.drops_at(1090)
 
   ordinary = stage.tiles(1090, 388)
@@ -115,7 +108,7 @@ test "even tiles all read more, if the last can't otherwise start at a multiple 
 }
 
 test "a resampler's even tiles have another size at each input size in a period" {
-  stage = enlarge(3201, 160).then(Stage(Window { size: 1, stride: 147 }))
+  stage = resampler()
   sizes = List.filled_by(147, more => Int(stage.even_tiles(44_100 + more, 256).tile_input_size()))
   expect sizes.sorted() == List.filled_by(147, more => 382 + more)
 }
@@ -131,7 +124,7 @@ test "the largest input is tiled evenly at once" {
   size = 1 << 56
   expect blur().even_tiles(size, 1).tile(size - 1).input == Span(size - 5, size)
   expect blur().even_tiles(size, Int.max_value()).tile_input_size() == size
-  expect u_net(4).even_tiles(size - 4, 388).tile_input_size() == 588
+  expect original_u_net().even_tiles(size - 4, 388).tile_input_size() == 588
 }
 
 test "the longest tile is found at once, however many tiles meet an edge" {
@@ -147,13 +140,8 @@ test "the longest tile may be one that mirrored padding stretches" {
 }
 
 test "the longest period is tiled evenly at once" {
-  var block = Stage.identity()
-  for _ in 0..16 {
-    block = Stage.trimming([Stage.identity(), Stage.series([halve(), block, double()])])
-  }
-
   // Only two tiles in 65,536 straddle two periods.
-  expect block.even_tiles((1 << 56) - 1, 3).tile_input_size() == 3 * 65_536 - 1
+  expect bare_u_net(16).even_tiles((1 << 56) - 1, 3).tile_input_size() == 3 * 65_536 - 1
 }
 
 // A slow model, which looks at every ordinary tile. It follows the ticket's words, unless they'd

@@ -1,14 +1,15 @@
 // What's refused as too large, and what isn't.
 
 import footprint {
-  EnlargingWindow, Fraction, Grid, Misaligned, OutOfRange, BadSize, Crop, WrongAxisCount, Span,
-  Stage, TooLarge, Unalignable, Window,
+  BadSize, Crop, EnlargingWindow, Fraction, Grid, Misaligned, OutOfRange, Span, Stage, TooLarge,
+  Unalignable, Window, WrongAxisCount,
 }
 import random { Rng }
+import ./enlarging { reads }
 import ./support/chain_model { Exact }
-import ./enlarging { double, enlarge, halve, reads }
 import ./support/model { Network }
 import ./support/networks { stage_of, trimming_crops }
+import ./support/stages { bare_u_net, enlarge, halve }
 
 // Returns two windows that keep the stride, and move the origin by `(cut - 1) / factor`.
 fn nudge(factor: Int, cut: Int = 0) -> List<Network> {
@@ -147,17 +148,8 @@ test "a refusal names the period" {
   expect reduced.stride == Fraction(147, 320) and reduced.period() == 147
 }
 
-fn u_net(levels: Int) -> Stage {
-  var stage = Stage.identity()
-  for _ in 0..levels {
-    stage = Stage.trimming([Stage.identity(), Stage.series([halve(), stage, double()])])
-  }
-
-  stage
-}
-
 test "a U-Net with 17 levels is refused for its period" {
-  expect blamed(() => u_net(17)) == "period"
+  expect blamed(() => bare_u_net(17)) == "period"
 }
 
 test "a refusal names the number of outputs" {

@@ -2,6 +2,7 @@ import footprint { Crop, Stage, TooLarge, Window }
 import random
 import ./support/model
 import ./support/networks { random_network, stage_of, trials }
+import ./support/stages { halve }
 
 fn outputs(window: Window, input_size: Size) -> Int { Stage(window).output_size(input_size) }
 
@@ -50,9 +51,8 @@ test "a stage that's too large to measure is refused" {
     limit: :distance,
   }
 
-  halve = Stage(Window { size: 2, stride: 2 })
-  expect Stage.series(List.filled(56, halve)).output_size(1 << 56) == 1
-  expect Stage.series(List.filled(57, halve)) fails TooLarge { limit: :distance }
+  expect Stage.series(List.filled(56, halve())).output_size(1 << 56) == 1
+  expect Stage.series(List.filled(57, halve())) fails TooLarge { limit: :distance }
 }
 
 test "a stage may be right at each limit, and not past it" {

@@ -1,6 +1,7 @@
 import footprint { Crop, Span, Stage, Window }
 import ./support/model
 import ./support/networks { trials }
+import ./support/stages { blur }
 
 pub fn described(stage: Stage, input_size: Size, tile_size: Int) -> List<Text> {
   tiling = stage.tiles(input_size, tile_size)
@@ -8,7 +9,7 @@ pub fn described(stage: Stage, input_size: Size, tile_size: Int) -> List<Text> {
 }
 
 test "a blur's tiles overlap by its radius" {
-  expect described(Stage(Window { size: 5, padding: :centered, fill: :reflect }), 25, 10) == [
+  expect described(blur(), 25, 10) == [
     "read 0..12, keep 0..10, write 0..10",
     "read 8..22, keep 2..12, write 10..20",
     "read 18..25, keep 2..7, write 20..25",
@@ -27,16 +28,16 @@ test "a tile starts on a multiple of the stride" {
 }
 
 test "a tile allows for padding that comes after a crop" {
-  blur = Stage(Window { size: 3, padding: :centered })
-  stage = blur.cropped(Crop { side: :input, before: 5, after: 5 })
+  smooth = Stage(Window { size: 3, padding: :centered })
+  stage = smooth.cropped(Crop { side: :input, before: 5, after: 5 })
   expect described(stage, 40, 10)[1] == "read 9..31, keep 1..11, write 10..20"
 }
 
 test "a tile needs no more overlap for padding whose outputs are cropped away" {
-  blur = Stage(Window { size: 3, padding: :centered })
-  stage = blur.cropped(Crop { before: 5, after: 5 })
+  smooth = Stage(Window { size: 3, padding: :centered })
+  stage = smooth.cropped(Crop { before: 5, after: 5 })
   expect described(stage, 40, 10)[1] == "read 10..30, keep 0..10, write 10..20"
-  expect described(stage.then(blur), 40, 10)[1] == "read 9..31, keep 1..11, write 10..20"
+  expect described(stage.then(smooth), 40, 10)[1] == "read 9..31, keep 1..11, write 10..20"
 }
 
 test "mirrored padding adds no overlap to a tile that's far from it" {

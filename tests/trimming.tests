@@ -2,10 +2,11 @@ import footprint {
   BadSize, Crop, Fraction, Grid, GridMisaligned, GridUnalignable, Span, Stage, TooLarge,
   Unalignable, Window, WrongAxisCount,
 }
-import ./enlarging { double, enlarge, halve, measured, reads }
+import ./enlarging { measured, reads }
+import ./tiles { described }
 import ./support/model { Network }
 import ./support/networks { trials, trimming_crops }
-import ./tiles { described }
+import ./support/stages { double, enlarge, halve, in_pairs, original_u_net }
 
 test "a trimming join's refusal crops only the start" {
   crops = trimming_crops([double(), enlarge(4, 2)])
@@ -64,18 +65,8 @@ test "three branches are trimmed to the shortest, in a period that suits them al
   ]
 }
 
-pub fn u_net(level: Int) -> Stage {
-  filters = Stage.series(List.filled(2, Stage(Window { size: 3 })))
-  if level == 0 { return filters }
-
-  margin = [4, 16, 40, 88][level - 1]
-  skip = Stage.identity().cropped(Crop { before: margin, after: margin })
-  below = Stage.series([halve(), u_net(level - 1), double()])
-  Stage.series([filters, Stage.trimming([skip, below]), filters])
-}
-
 test "the original U-Net" {
-  stage = u_net(4)
+  stage = original_u_net()
   expect stage.output_size(572) == 388
   expect measured(stage) == "stride 1, origin 92, period 16, extent 204, delay 107"
   for size in 572..=588 { expect stage.drops_at(size) == (572 < size < 588) }
@@ -85,7 +76,7 @@ test "the original U-Net" {
 }
 
 test "a grid drops something if any axis does, and it has outputs" {
-  grid = Grid.uniform(2, u_net(4))
+  grid = Grid.uniform(2, original_u_net())
   expect grid.output_shape([572, 588]) == [388, 404] and not grid.drops_at([572, 588])
   expect grid.drops_at([572, 580]) and grid.drops_at([580, 572])
   expect not grid.drops_at([580, 100])
@@ -115,12 +106,9 @@ test "grids are trimmed, and refused, along every axis" {
 }
 
 test "a tile needn't match the job's size beyond the last join" {
-  stage = Stage.trimming([Stage.identity(), halve().then(double())])
-    .then(Stage(Window { size: 1, stride: 100 }))
+  stage = in_pairs().then(Stage(Window { size: 1, stride: 100 }))
   expect described(stage, 399, 1)[1] == "read 100..103, keep 0..1, write 1..2"
 }
-
-fn in_pairs() -> Stage { Stage.trimming([Stage.identity(), halve().then(double())]) }
 
 test "a tile's size can be odd when the job's is even, unless a join asks for pairs" {
   smooth = Stage(Window { size: 3, padding: :centered })
