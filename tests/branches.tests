@@ -1,12 +1,8 @@
 import footprint { Crop, Span, Stage, Unalignable, Window }
 import random
+import ./support/answers { refusal, suggested_crops }
 import ./support/model { Network }
-import ./support/networks { random_network, stage_of, suggested_crops }
-
-pub fn refusal(branches: [Stage]) -> Text {
-  _ = Stage.side_by_side(branches) catch problem { return "{problem}" }
-  "accepted"
-}
+import ./support/networks { random_network, stage_of }
 
 test "branches that line up read all that any of them does" {
   small = Stage(Window { size: 3, padding: :centered })

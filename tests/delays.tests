@@ -19,35 +19,35 @@ test timing {
   Window { size: 4, spacing: 2, anchor: :tap(1) } => "origin 2, lookahead 6, delay 4"
 }
 
-fn measured(stage: Stage) -> Text {
+fn bounds(stage: Stage) -> Text {
   "extent {stage.extent()}, lookahead {stage.lookahead()}, delay {stage.delay()}"
 }
 
 test "a crop or wide padding shifts the reads, and leaves the extent and the delay alone" {
   filter = Stage(Window { size: 3 })
-  expect measured(filter.cropped(Crop { before: 4 })) == "extent 3, lookahead 6, delay 1"
-  expect measured(filter.cropped(Crop { after: 4 })) == "extent 3, lookahead 2, delay 1"
+  expect bounds(filter.cropped(Crop { before: 4 })) == "extent 3, lookahead 6, delay 1"
+  expect bounds(filter.cropped(Crop { after: 4 })) == "extent 3, lookahead 2, delay 1"
 
   padded = Stage(Window { size: 3, padding: :explicit(6, 0) })
-  expect measured(padded) == "extent 3, lookahead -4, delay 1"
+  expect bounds(padded) == "extent 3, lookahead -4, delay 1"
 }
 
 test "padding that copies from outside its window counts for every output" {
   causal = Window { size: 7, padding: :causal, anchor: :last }
-  expect measured(Stage(causal)) == "extent 7, lookahead 0, delay 0"
-  expect measured(Stage(Window { ..causal, fill: :edge })) == "extent 7, lookahead 0, delay 0"
-  expect measured(Stage(Window { ..causal, fill: :reflect })) == "extent 13, lookahead 6, delay 6"
+  expect bounds(Stage(causal)) == "extent 7, lookahead 0, delay 0"
+  expect bounds(Stage(Window { ..causal, fill: :edge })) == "extent 7, lookahead 0, delay 0"
+  expect bounds(Stage(Window { ..causal, fill: :reflect })) == "extent 13, lookahead 6, delay 6"
 
   even = Window { size: 4, padding: :centered, fill: :reflect }
-  expect measured(Stage(even)) == "extent 5, lookahead 2, delay 1.5"
+  expect bounds(Stage(even)) == "extent 5, lookahead 2, delay 1.5"
 
   repeated = Window { size: 1, padding: :explicit(3, 0), fill: :edge }
-  expect measured(Stage(repeated)) == "extent 4, lookahead 0, delay 3"
+  expect bounds(Stage(repeated)) == "extent 4, lookahead 0, delay 3"
 }
 
 test "mirroring in a stage of its own measures the same as in the window that follows it" {
   mirror = Stage(Window { size: 1, padding: :explicit(3, 3), fill: :reflect })
-  expect measured(mirror.then(Stage(Window { size: 7 }))) == "extent 7, lookahead 3, delay 3"
+  expect bounds(mirror.then(Stage(Window { size: 7 }))) == "extent 7, lookahead 3, delay 3"
 }
 
 test "a stack of mirrored causal windows waits no longer than one of them" {
@@ -58,7 +58,7 @@ test "a stack of mirrored causal windows waits no longer than one of them" {
 test "holding the outputs back doesn't change how long they wait for their copies" {
   causal = Stage(Window { size: 7, padding: :causal, fill: :reflect, anchor: :last })
   hold = Stage(Window { size: 1, padding: :explicit(10, 0) })
-  expect measured(causal.then(hold)) == "extent 13, lookahead -4, delay 6"
+  expect bounds(causal.then(hold)) == "extent 13, lookahead -4, delay 6"
 }
 
 test "whatever a window's fill, it's widened no more than its outputs at the edges need" {

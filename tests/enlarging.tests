@@ -1,20 +1,11 @@
 import footprint { Crop, EnlargingWindow, Fraction, Grid, Span, Stage, TooLarge, Window }
-import ./tiles { described }
+import ./support/answers { printed_tiles, reads, summary }
 import ./support/stages { double, enlarge, halve, resampler }
-
-pub fn measured(stage: Stage) -> Text {
-  "stride {stage.stride}, origin {stage.origin()}, period {stage.period()}, "
-    + "extent {stage.extent()}, delay {stage.delay()}"
-}
-
-pub fn reads(stage: Stage, input_size: Size, output: Int) -> Span {
-  stage.input_span(input_size, Span(output, output + 1))
-}
 
 test "a window of 4 doubles the size, once it's cut at each end" {
   stage = Stage.enlarging(EnlargingWindow { size: 4, factor: 2, cut_before: 1, cut_after: 1 })
   expect stage.output_size(10) == 20 and stage.output_size(0) == 0
-  expect measured(stage) == "stride 0.5, origin -1/4, period 1, extent 2, delay 3/4"
+  expect summary(stage) == "stride 0.5, origin -1/4, period 1, extent 2, delay 3/4"
   expect stage.lookahead() == Fraction(1, 2)
   expect reads(stage, 10, 5) == Span(2, 4)
   expect stage.output_span(10, Span(3, 4)) == Span(5, 9)
@@ -50,7 +41,7 @@ test "an enlarging window's input can be cropped" {
   expect stage.origin() == Fraction(5, 4) and stage.min_input_size == 4
   expect stage.output_size(10) == 16
   expect stage.output_span(10, Span(4, 5)) == Span(4, 8)
-  expect described(stage, 10, 6) == [
+  expect printed_tiles(stage, 10, 6) == [
     "read 0..6, keep 0..6, write 0..6",
     "read 2..9, keep 2..8, write 6..12",
     "read 5..10, keep 2..6, write 12..16",
@@ -74,9 +65,9 @@ test "outputs that no input reaches are still written by their tiles" {
 test "a resampler takes 44.1 kHz to 48" {
   stage = resampler()
   expect stage.output_size(441) == 501
-  expect measured(stage) == "stride 147/160, origin -10, period 147, extent 21, delay 10"
+  expect summary(stage) == "stride 147/160, origin -10, period 147, extent 21, delay 10"
   expect reads(stage, 441, 200) == Span(164, 184)
-  expect described(stage, 441, 100)[2] == "read 147..275, keep 40..140, write 200..300"
+  expect printed_tiles(stage, 441, 100)[2] == "read 147..275, keep 40..140, write 200..300"
 }
 
 test "the period allows for the signals inside, and not just for the stride" {

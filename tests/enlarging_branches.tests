@@ -3,9 +3,9 @@ import footprint {
   Unalignable, Window,
 }
 import random
-import ./branches { refusal }
+import ./support/answers { refusal, suggested_crops, trimming_crops }
 import ./support/model { Network }
-import ./support/networks { Resampling, stage_of, suggested_crops, trimming_crops }
+import ./support/networks { Resampling, stage_of }
 import ./support/stages { double, enlarge, halve }
 
 test "a wider enlarging window needs a crop of its output" {

@@ -1,16 +1,11 @@
 import footprint { EnlargingWindow, Span, Stage, TooLarge, Window }
+import ./support/answers { all_tiles, printed_even_tiling }
 import ./support/model
 import ./support/networks { trials }
 import ./support/stages { bare_u_net, blur, enlarge, halve, original_u_net, resampler, shrink }
 
-// Returns the number of inputs that an even tiling reports, and its tiles.
-fn described(stage: Stage, input_size: Size, tile_size: Int) -> (Int, List<Text>) {
-  tiling = stage.even_tiles(input_size, tile_size)
-  (tiling.tile_input_size(), List.filled_by(tiling.count(), index => "{tiling.tile(index)}"))
-}
-
 test "a short tile grows at its end, or ends with the input and starts earlier" {
-  expect described(blur(), 100, 30)
+  expect printed_even_tiling(blur(), 100, 30)
     == (
       34,
       [
@@ -23,14 +18,14 @@ test "a short tile grows at its end, or ends with the input and starts earlier" 
 }
 
 test "an even tiling may have two tiles, one or none" {
-  expect described(blur(), 10, 6)
+  expect printed_even_tiling(blur(), 10, 6)
     == (8, ["read 0..8, keep 0..6, write 0..6", "read 2..10, keep 4..8, write 6..10"])
-  expect described(blur(), 10, 30) == (10, ["read 0..10, keep 0..10, write 0..10"])
-  expect described(Stage(Window { size: 5 }), each(0, 4), 6) == (0, [])
+  expect printed_even_tiling(blur(), 10, 30) == (10, ["read 0..10, keep 0..10, write 0..10"])
+  expect printed_even_tiling(Stage(Window { size: 5 }), each(0, 4), 6) == (0, [])
 }
 
 test "the part that an even tile keeps moves by outputs, not inputs" {
-  expect described(shrink(), 100, 20)
+  expect printed_even_tiling(shrink(), 100, 20)
     == (
       44,
       [
@@ -41,7 +36,7 @@ test "the part that an even tile keeps moves by outputs, not inputs" {
     )
 
   upsample = Stage.enlarging(EnlargingWindow { size: 4, factor: 2, cut_before: 1, cut_after: 1 })
-  expect described(upsample, 10, 8)
+  expect printed_even_tiling(upsample, 10, 8)
     == (
       6,
       [
@@ -53,7 +48,7 @@ test "the part that an even tile keeps moves by outputs, not inputs" {
 }
 
 test "the original U-Net's even tiles" {
-  expect described(original_u_net(), 1084, 388)
+  expect printed_even_tiling(original_u_net(), 1084, 388)
     == (
       588,
       [
@@ -67,11 +62,9 @@ test "the original U-Net's even tiles" {
 test "the original U-Net's tiles, ordinary and even, on an input that it trims" {
   stage = original_u_net()
   expect stage.output_size(1090) == 900 and stage.drops_at(1090)
-
-  ordinary = stage.tiles(1090, 388)
-  expect List.filled_by(ordinary.count(), index => ordinary.tile(index).input)
+  expect all_tiles(stage, 1090, 388).map(tile => tile.input)
     == [Span(0, 578), Span(384, 978), Span(768, 1090)]
-  expect described(stage, 1090, 388)
+  expect printed_even_tiling(stage, 1090, 388)
     == (
       594,
       [
@@ -83,7 +76,7 @@ test "the original U-Net's tiles, ordinary and even, on an input that it trims" 
 }
 
 test "an even tile stops short of unread inputs, so as to start at a multiple of the period" {
-  expect described(halve(), 101, 20)
+  expect printed_even_tiling(halve(), 101, 20)
     == (
       40,
       [
@@ -96,7 +89,7 @@ test "an even tile stops short of unread inputs, so as to start at a multiple of
 
 test "even tiles all read more, if the last can't otherwise start at a multiple of the period" {
   expect shrink().tiles(101, 20).tile(1).input.size() == 44
-  expect described(shrink(), 101, 20)
+  expect printed_even_tiling(shrink(), 101, 20)
     == (
       45,
       [
@@ -147,8 +140,7 @@ test "the longest period is tiled evenly at once" {
 // A slow model, which looks at every ordinary tile. It follows the ticket's words, unless they'd
 // start a tile between periods.
 fn even_inputs(stage: Stage, input_size: Size, tile_size: Int) -> List<Span> {
-  tiling = stage.tiles(input_size, tile_size)
-  ordinary = List.filled_by(tiling.count(), index => tiling.tile(index).input)
+  ordinary = all_tiles(stage, input_size, tile_size).map(tile => tile.input)
   longest = ordinary.map(input => input.size()).max() else return []
   as_asked = all_grown(ordinary, longest, input_size)
   if as_asked.all(input => input.start % stage.period() == 0) { return as_asked }

@@ -65,12 +65,12 @@ test "a size that's out of range is refused" {
   expect filter(3, 3).tiles([9, 9], [0, 4]) fails BadSize { axis: 0, size: 0 }
 }
 
-fn refusal(branches: [Grid]) -> Text {
+fn grid_refusal(branches: [Grid]) -> Text {
   _ = Grid.side_by_side(branches) catch problem { return "{problem}" }
   "accepted"
 }
 
-fn suggested_crops(branches: [Grid]) -> List<List<Crop>> {
+fn grid_crops(branches: [Grid]) -> List<List<Crop>> {
   _ = Grid.side_by_side(branches) catch GridMisaligned(refused) { return refused.crops }
   []
 }
@@ -78,7 +78,7 @@ fn suggested_crops(branches: [Grid]) -> List<List<Crop>> {
 test "one refusal has the crops for every branch and axis" {
   branches = [filter(1, 7), filter(3, 1), filter(1, 1)]
   (rows, columns) = (Crop { before: 1, after: 1 }, Crop { before: 3, after: 3 })
-  crops = suggested_crops(branches)
+  crops = grid_crops(branches)
   expect crops == [[rows, Crop {}], [Crop {}, columns], [rows, columns]]
 
   cropped = List.filled_by(3, branch => branches[branch].cropped(crops[branch]))
@@ -89,7 +89,7 @@ test "a strided grid may need its input cropped along one axis, and its output a
   wide = Grid([3, 5].map(size => Stage(Window { size, stride: 2 })))
   shortcut = Grid.uniform(2, Stage(Window { size: 1, stride: 2 }))
   crops = [Crop { side: :input, before: 1, after: 1 }, Crop { before: 1, after: 1 }]
-  expect suggested_crops([wide, shortcut]) == [[Crop {}, Crop {}], crops]
+  expect grid_crops([wide, shortcut]) == [[Crop {}, Crop {}], crops]
   expect Grid.side_by_side([wide, shortcut.cropped(crops)]) == wide
 }
 
@@ -101,11 +101,11 @@ test "a grid's crops line up real runs along every axis" (seed: u64) {
   })
 
   branches = networks.map(axes => Grid(axes.map(network => stage_of(network))))
-  if refusal(branches) == "accepted" { return }
+  if grid_refusal(branches) == "accepted" { return }
 
-  crops = suggested_crops(branches)
+  crops = grid_crops(branches)
   cropped = List.filled_by(branches.size, branch => branches[branch].cropped(crops[branch]))
-  expect refusal(cropped) == "accepted"
+  expect grid_refusal(cropped) == "accepted"
   for branch in 1..branches.size {
     for axis, network in networks[branch] {
       first = networks[0][axis].cropped(crops[0][axis])
@@ -119,9 +119,10 @@ test "no crop is offered if any axis is beyond help" {
 }
 
 test "a refusal names the axis" {
-  expect refusal([filter(1, 1), filter(1, 3)]).ends_with("of the output of branch 0 along axis 1")
-  expect refusal([filter(1, 1), filter(2, 1)]).starts_with("along axis 0, no crop lines up")
-  expect refusal([Grid([Stage.identity()]), filter(1, 1)]) == "expected 1 axis, but found 2"
+  expect grid_refusal([filter(1, 1), filter(1, 3)])
+    .ends_with("of the output of branch 0 along axis 1")
+  expect grid_refusal([filter(1, 1), filter(2, 1)]).starts_with("along axis 0, no crop lines up")
+  expect grid_refusal([Grid([Stage.identity()]), filter(1, 1)]) == "expected 1 axis, but found 2"
 }
 
 test "tiles go along a row before they go down" {

@@ -5,10 +5,10 @@ import footprint {
   Unalignable, Window, WrongAxisCount,
 }
 import random { Rng }
-import ./enlarging { reads }
+import ./support/answers { reads, trimming_crops }
 import ./support/chain_model { Exact }
 import ./support/model { Network }
-import ./support/networks { stage_of, trimming_crops }
+import ./support/networks { stage_of }
 import ./support/stages { bare_u_net, enlarge, halve }
 
 // Returns two windows that keep the stride, and move the origin by `(cut - 1) / factor`.

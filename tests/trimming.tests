@@ -2,10 +2,9 @@ import footprint {
   BadSize, Crop, Fraction, Grid, GridMisaligned, GridUnalignable, Span, Stage, TooLarge,
   Unalignable, Window, WrongAxisCount,
 }
-import ./enlarging { measured, reads }
-import ./tiles { described }
+import ./support/answers { all_even_tiles, printed_tiles, reads, summary, trimming_crops }
 import ./support/model { Network }
-import ./support/networks { trials, trimming_crops }
+import ./support/networks { trials }
 import ./support/stages { double, enlarge, halve, in_pairs, original_u_net }
 
 test "a trimming join's refusal crops only the start" {
@@ -40,8 +39,8 @@ test "a skip connection is trimmed to match halving and doubling" {
   expect stage.output_size(11) == 10 and stage.drops_at(11)
   expect stage.output_size(1) == 0 and not stage.drops_at(1)
   expect reads(stage, 10, 5) == Span(4, 6)
-  expect described(stage, 10, 3)[1] == "read 2..6, keep 1..4, write 3..6"
-  expect described(stage, 11, 3)[1] == "read 2..7, keep 1..4, write 3..6"
+  expect printed_tiles(stage, 10, 3)[1] == "read 2..6, keep 1..4, write 3..6"
+  expect printed_tiles(stage, 11, 3)[1] == "read 2..7, keep 1..4, write 3..6"
 }
 
 test "three branches are trimmed to the shortest, in a period that suits them all" {
@@ -51,14 +50,13 @@ test "three branches are trimmed to the shortest, in a period that suits them al
   expect List.filled_by(7, more => Int(stage.output_size(18 + more)))
     == [18, 18, 18, 20, 21, 21, 24]
   for size in 18..=24 { expect stage.drops_at(size) == (18 < size < 24) }
-  expect described(stage, 23, 8) == [
+  expect printed_tiles(stage, 23, 8) == [
     "read 0..11, keep 0..8, write 0..8",
     "read 6..23, keep 2..10, write 8..16",
     "read 12..23, keep 4..9, write 16..21",
   ]
 
-  even = stage.even_tiles(23, 8)
-  expect List.filled_by(even.count(), index => "{even.tile(index)}") == [
+  expect all_even_tiles(stage, 23, 8).map(tile => "{tile}") == [
     "read 0..17, keep 0..8, write 0..8",
     "read 6..23, keep 2..10, write 8..16",
     "read 6..23, keep 10..15, write 16..21",
@@ -68,11 +66,11 @@ test "three branches are trimmed to the shortest, in a period that suits them al
 test "the original U-Net" {
   stage = original_u_net()
   expect stage.output_size(572) == 388
-  expect measured(stage) == "stride 1, origin 92, period 16, extent 204, delay 107"
+  expect summary(stage) == "stride 1, origin 92, period 16, extent 204, delay 107"
   for size in 572..=588 { expect stage.drops_at(size) == (572 < size < 588) }
   expect reads(stage, 572, 0) == Span(0, 188)
   expect reads(stage, 572, 100) == Span(96, 300)
-  expect described(stage, 572, 100)[1] == "read 96..396, keep 4..104, write 100..200"
+  expect printed_tiles(stage, 572, 100)[1] == "read 96..396, keep 4..104, write 100..200"
 }
 
 test "a grid drops something if any axis does, and it has outputs" {
@@ -107,18 +105,18 @@ test "grids are trimmed, and refused, along every axis" {
 
 test "a tile needn't match the job's size beyond the last join" {
   stage = in_pairs().then(Stage(Window { size: 1, stride: 100 }))
-  expect described(stage, 399, 1)[1] == "read 100..103, keep 0..1, write 1..2"
+  expect printed_tiles(stage, 399, 1)[1] == "read 100..103, keep 0..1, write 1..2"
 }
 
 test "a tile's size can be odd when the job's is even, unless a join asks for pairs" {
   smooth = Stage(Window { size: 3, padding: :centered })
-  expect described(smooth.then(halve()), 100, 20) == [
+  expect printed_tiles(smooth.then(halve()), 100, 20) == [
     "read 0..41, keep 0..20, write 0..20",
     "read 38..81, keep 1..21, write 20..40",
     "read 78..100, keep 1..11, write 40..50",
   ]
 
-  expect described(Stage.series([smooth, in_pairs(), halve()]), 100, 20) == [
+  expect printed_tiles(Stage.series([smooth, in_pairs(), halve()]), 100, 20) == [
     "read 0..42, keep 0..20, write 0..20",
     "read 38..82, keep 1..21, write 20..40",
     "read 78..100, keep 1..11, write 40..50",

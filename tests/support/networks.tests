@@ -1,9 +1,8 @@
 // Random networks, and the stages that describe them.
 
-import footprint {
-  Anchor, Crop, EnlargingWindow, Fill, Misaligned, Padding, Stage, Unalignable, Window,
-}
+import footprint { Anchor, Crop, EnlargingWindow, Fill, Padding, Stage, Unalignable, Window }
 import random { Rng }
+import ./answers { suggested_crops, trimming_crops }
 import ./model { Network }
 
 // A network, its stage, and the size of an input to try them on.
@@ -48,18 +47,6 @@ pub fn stage_of(network: Network) -> Stage {
     :side_by_side(branches) => Stage.side_by_side(branches.map(branch => stage_of(branch)))
     :trimming(branches) => Stage.trimming(branches.map(branch => stage_of(branch)))
   }
-}
-
-// Returns the crops that come with a refusal, or empty ones if the branches are accepted.
-pub fn suggested_crops(branches: [Stage]) -> List<Crop> {
-  _ = Stage.side_by_side(branches) catch Misaligned(refusal) { return refusal.crops }
-  List.filled(branches.size, Crop {})
-}
-
-// Does the same for the trimming join.
-pub fn trimming_crops(branches: [Stage]) -> List<Crop> {
-  _ = Stage.trimming(branches) catch Misaligned(refusal) { return refusal.crops }
-  List.filled(branches.size, Crop {})
 }
 
 // Returns a network whose strides multiply to `stride` along every path.
