@@ -1,8 +1,8 @@
 import footprint { Crop, Span, Stage, Unalignable, Window }
 import random
 import ./support/answers { refusal, suggested_crops }
-import ./support/model { Network }
 import ./support/networks { random_network, stage_of }
+import ./support/runs { runs_line_up }
 
 test "branches that line up read all that any of them does" {
   small = Stage(Window { size: 3, padding: :centered })
@@ -64,23 +64,6 @@ test "reusing a chain in both branches, again and again, costs nothing" {
   }
 
   expect network.extent() == 2001
-}
-
-// Whether real runs give outputs that match in number and position. It tries an input size for each
-// remainder of a stride up to 3, all long enough for some outputs to be clear of the padding.
-pub fn runs_line_up(a: Network, b: Network) -> Bool {
-  for input_size in 70..73 {
-    input = model.signal(input_size)
-    (left, right) = (model.run(a, input), model.run(b, input))
-    if left.size != right.size { return false }
-    for index, sample in left {
-      if sample.stands_for is some(x) and right[index].stands_for is some(y) and x != y {
-        return false
-      }
-    }
-  }
-
-  true
 }
 
 test "branches are accepted just when real runs line up, and their crops work" (seed: u64) {

@@ -1,7 +1,7 @@
 import footprint { EnlargingWindow, Span, Stage, TooLarge, Window }
-import ./support/answers { all_tiles, printed_even_tiling }
-import ./support/model
+import ./support/answers { all_even_tiles, all_tiles, printed_even_tiling }
 import ./support/networks { trials }
+import ./support/runs { expect_no_seams }
 import ./support/stages { bare_u_net, blur, enlarge, halve, original_u_net, resampler, shrink }
 
 test "a short tile grows at its end, or ends with the input and starts earlier" {
@@ -180,18 +180,6 @@ test "even tiles read what a look at every ordinary tile says that they should" 
 
 test "even tiles that are run separately give the whole job's values and drops" (seed: u64) {
   for trial in trials(seed) {
-    input = model.signal(trial.input_size)
-    drops = model.drops(trial.network, trial.input_size)
-    tiling = trial.stage.even_tiles(trial.input_size, 1 + Int(seed % 9))
-    var stitched = List<u64>()
-    for index in 0..tiling.count() {
-      tile = tiling.tile(index)
-      samples = model.run(trial.network, input[tile.input.start..tile.input.end])
-      expect drops.is_empty() or model.drops(trial.network, tile.input.size()) == drops
-      expect tile.output == Span(stitched.size, stitched.size + tile.keep.size())
-      for sample in samples[tile.keep.start..tile.keep.end] { stitched.push(sample.value) }
-    }
-
-    expect stitched == model.run(trial.network, input).map(sample => sample.value)
+    expect_no_seams(trial, all_even_tiles(trial.stage, trial.input_size, 1 + Int(seed % 9)))
   }
 }

@@ -3,9 +3,9 @@ import footprint {
   WrongAxisCount,
 }
 import random
-import ./branches { runs_line_up }
 import ./support/model
 import ./support/networks { random_branch, random_network, stage_of }
+import ./support/runs { runs_line_up }
 
 fn filter(rows: Int, columns: Int) -> Grid {
   Grid([Stage(Window { size: rows }), Stage(Window { size: columns })])

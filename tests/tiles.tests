@@ -1,7 +1,7 @@
 import footprint { Crop, Span, Stage, Window }
-import ./support/answers { printed_tiles }
-import ./support/model
+import ./support/answers { all_tiles, printed_tiles }
 import ./support/networks { trials }
+import ./support/runs { expect_no_seams }
 import ./support/stages { blur }
 
 test "a blur's tiles overlap by its radius" {
@@ -65,22 +65,10 @@ test "the largest input can be cut into the smallest tiles, or the largest" {
   expect stage.tiles(size, Int.max_value()).tile(0).output == Span(0, size + 2)
 }
 
-test "tiles that are run separately give the whole job's values, each once" (seed: u64) {
+test "tiles that are run separately give the whole job's values and drops" (seed: u64) {
   for trial in trials(seed) {
-    input = model.signal(trial.input_size)
-    whole = model.run(trial.network, input).map(sample => sample.value)
-    for tile_size in [1, 2, 7] {
-      tiling = trial.stage.tiles(trial.input_size, tile_size)
-      var stitched = List<u64>()
-      for index in 0..tiling.count() {
-        tile = tiling.tile(index)
-        samples = model.run(trial.network, input[tile.input.start..tile.input.end])
-        expect tile.input.start % trial.stage.period() == 0
-        expect tile.output == Span(stitched.size, stitched.size + tile.keep.size())
-        for sample in samples[tile.keep.start..tile.keep.end] { stitched.push(sample.value) }
-      }
-
-      expect stitched == whole
+    for tile_size in [1, 2, 3, 7] {
+      expect_no_seams(trial, all_tiles(trial.stage, trial.input_size, tile_size))
     }
   }
 }

@@ -2,9 +2,12 @@ import footprint {
   BadSize, Crop, Fraction, Grid, GridMisaligned, GridUnalignable, Span, Stage, TooLarge,
   Unalignable, Window, WrongAxisCount,
 }
-import ./support/answers { all_even_tiles, printed_tiles, reads, summary, trimming_crops }
+import ./support/answers {
+  all_even_tiles, all_tiles, printed_tiles, reads, summary, trimming_crops,
+}
 import ./support/model { Network }
-import ./support/networks { trials }
+import ./support/networks { Trial, trials }
+import ./support/runs { expect_no_seams }
 import ./support/stages { double, enlarge, halve, in_pairs, original_u_net }
 
 test "a trimming join's refusal crops only the start" {
@@ -131,19 +134,12 @@ test "a join that asks for pairs gives each tile the job's parity, and the same 
     parity = model.count(trial.network, size) % 2
 
     // The code that's run has no such join.
-    (real, input) =
-      (Network.series([trial.network, :window(Window { size: 2, stride: 2 })]), model.signal(size))
-    whole = model.run(real, input).map(sample => sample.value)
-    expect stage.output_size(size) == whole.size
+    real = Network.series([trial.network, :window(Window { size: 2, stride: 2 })])
+    expect stage.output_size(size) == model.count(real, size)
 
-    (ordinary, even) = (stage.tiles(size, 7), stage.even_tiles(size, 7))
-    for index in 0..ordinary.count() {
-      for tile in [ordinary.tile(index), even.tile(index)] {
-        expect model.count(trial.network, tile.input.size()) % 2 == parity
-        values =
-          model.run(real, input[tile.input.start..tile.input.end]).map(sample => sample.value)
-        expect values[tile.keep.start..tile.keep.end] == whole[tile.output.start..tile.output.end]
-      }
+    for tiles in [all_tiles(stage, size, 7), all_even_tiles(stage, size, 7)] {
+      expect_no_seams(Trial { network: real, stage, input_size: size }, tiles)
+      expect tiles.all(tile => model.count(trial.network, tile.input.size()) % 2 == parity)
     }
   }
 }
@@ -172,17 +168,5 @@ test "a stage drops something just when a real run does" (seed: u64) {
     size = trial.input_size
     expect trial.stage.drops_at(size)
       == (model.count(trial.network, size) > 0 and model.drops(trial.network, size).sum() > 0)
-  }
-}
-
-test "a tile drops at each join what the whole job does" (seed: u64) {
-  for trial in trials(seed) {
-    whole = model.drops(trial.network, trial.input_size)
-    if whole.is_empty() { continue }
-
-    tiling = trial.stage.tiles(trial.input_size, 3)
-    for index in 0..tiling.count() {
-      expect model.drops(trial.network, tiling.tile(index).input.size()) == whole
-    }
   }
 }
