@@ -1,8 +1,7 @@
 // What's refused as too large, and what isn't.
 
 import footprint {
-  BadSize, Crop, EnlargingWindow, Fraction, Grid, Misaligned, OutOfRange, Span, Stage, TooLarge,
-  Unalignable, Window, WrongAxisCount,
+  Crop, EnlargingWindow, Fraction, Grid, Span, Stage, TooLarge, Unalignable, Window,
 }
 import random { Rng }
 import ./support/answers { reads, trimming_crops }
@@ -122,76 +121,62 @@ test "branches are cropped or refused by the exact distance between their origin
   }
 }
 
-const limit_names: List<Text> = [
-  "period", "stride or distance", "fraction", "number of outputs", "number of tiles",
-]
-
-// Returns the limits that a refusal's message names.
-fn names_in(refusal: TooLarge) -> Text {
-  limit_names.filter(name => "{refusal}".contains(name)).join(" and ")
-}
-
-fn blamed<T>(
-  call: fn() -> T fails TooLarge | Misaligned | Unalignable | OutOfRange | BadSize | WrongAxisCount,
-) -> Text {
-  _ = call() catch TooLarge(refusal) { return names_in(refusal) }
-  "nothing"
-}
-
 test "a refusal names the period" {
-  expect blamed(() => enlarge(1, 96_000)) == "period"
-  expect blamed(() => enlarge(1, 256).then(enlarge(1, 257))) == "period"
-  expect blamed(() => Stage.trimming(List.filled(2, Stage(Window { size: 1, stride: 65_537 }))))
-    == "period"
+  expect enlarge(1, 96_000) fails TooLarge { limit: :period }
+  expect enlarge(1, 256).then(enlarge(1, 257)) fails TooLarge { limit: :period }
+  expect Stage.trimming(List.filled(2, Stage(Window { size: 1, stride: 65_537 }))) fails TooLarge {
+    limit: :period,
+  }
 
   reduced = series(resample(320, 147))
   expect reduced.stride == Fraction(147, 320) and reduced.period() == 147
 }
 
 test "a U-Net with 17 levels is refused for its period" {
-  expect blamed(() => bare_u_net(17)) == "period"
+  expect bare_u_net(17) fails TooLarge { limit: :period }
 }
 
 test "a refusal names the number of outputs" {
   (stage, size) = (enlarge(65_536, 65_536), 1 << 47)
   expect stage.output_size(size - 1) == 9_223_372_036_854_710_272
-  expect blamed(() => stage.output_size(size)) == "number of outputs"
-  expect blamed(() => stage.input_span(size, Span(0, 1))) == "number of outputs"
-  expect blamed(() => stage.output_span(size, Span(0, 1))) == "number of outputs"
-  expect blamed(() => stage.tiles(size, 1)) == "number of outputs"
-  expect blamed(() => stage.even_tiles(size, 1)) == "number of outputs"
+  expect stage.output_size(size) fails TooLarge { limit: :outputs }
+  expect stage.input_span(size, Span(0, 1)) fails TooLarge { limit: :outputs }
+  expect stage.output_span(size, Span(0, 1)) fails TooLarge { limit: :outputs }
+  expect stage.tiles(size, 1) fails TooLarge { limit: :outputs }
+  expect stage.even_tiles(size, 1) fails TooLarge { limit: :outputs }
 
   grid = Grid([stage])
-  expect blamed(() => grid.output_shape([size])) == "number of outputs"
-  expect blamed(() => grid.input_region([size], [Span(0, 1)])) == "number of outputs"
-  expect blamed(() => grid.output_region([size], [Span(0, 1)])) == "number of outputs"
-  expect blamed(() => grid.tiles([size], [1])) == "number of outputs"
-  expect blamed(() => grid.even_tiles([size], [1])) == "number of outputs"
+  expect grid.output_shape([size]) fails TooLarge { limit: :outputs }
+  expect grid.input_region([size], [Span(0, 1)]) fails TooLarge { limit: :outputs }
+  expect grid.output_region([size], [Span(0, 1)]) fails TooLarge { limit: :outputs }
+  expect grid.tiles([size], [1]) fails TooLarge { limit: :outputs }
+  expect grid.even_tiles([size], [1]) fails TooLarge { limit: :outputs }
 }
 
 test "a refusal names the number of tiles" {
   (grid, shape) = (Grid.uniform(2, Stage.identity()), [1 << 32, 1 << 32])
-  expect blamed(() => grid.tiles(shape, [1, 1])) == "number of tiles"
-  expect blamed(() => grid.even_tiles(shape, [1, 1])) == "number of tiles"
+  expect grid.tiles(shape, [1, 1]) fails TooLarge { limit: :tiles }
+  expect grid.even_tiles(shape, [1, 1]) fails TooLarge { limit: :tiles }
 }
 
 test "a refusal names a stride or distance, or a fraction" {
   far = Stage(Window { size: 1, stride: 1 << 30 })
-  expect blamed(() => far.then(far)) == "stride or distance"
-  expect blamed(() => series(nudges([65_521, 65_519, 65_497, 65_479]))) == "fraction"
+  expect far.then(far) fails TooLarge { limit: :distance }
+  expect series(nudges([65_521, 65_519, 65_497, 65_479])) fails TooLarge { limit: :fraction }
 }
 
 test "a grid or a crop that can't be built names its limit as a stage does" {
   (up, far) = (Grid([halve(), enlarge(1, 300)]), Grid([Stage(Window { size: 1, stride: 65_537 })]))
-  expect blamed(() => up.then(up)) == "period" and blamed(() => Grid.series([up, up])) == "period"
+  expect up.then(up) fails TooLarge { limit: :period }
+  expect Grid.series([up, up]) fails TooLarge { limit: :period }
   expect Grid.trimming([far, far]) fails TooLarge { limit: :period }
   expect up.cropped([Crop {}, Crop { before: 1 << 55 }]) succeeds
-  expect blamed(() => up.cropped([Crop {}, Crop { before: (1 << 55) + 1 }])) == "stride or distance"
+  expect up.cropped([Crop {}, Crop { before: (1 << 55) + 1 }]) fails TooLarge { limit: :distance }
 }
 
 test "branches that are too far apart to crop are refused for that distance" {
   late = Stage.enlarging(EnlargingWindow { size: 4, factor: 4, cut_before: 1 << 57 })
-  expect blamed(() => Stage.trimming([enlarge(4, 4), late])) == "stride or distance"
+  expect Stage.trimming([enlarge(4, 4), late]) fails TooLarge { limit: :distance }
 }
 
 test "the widest window can follow an enlarging one, since it's then narrower in the input" {
@@ -217,7 +202,7 @@ test "a refusal names a limit that the model finds to be passed" (seed: u64) {
     for _ in 0..5 {
       window = random_large_window(edit rng)
       next = stage_of(window) catch TooLarge(refusal) {
-        expect chain_model.is_past(names_in(refusal), [window], trims: false)
+        expect chain_model.is_past(refusal.limit, [window], trims: false)
         continue
       }
 
@@ -227,7 +212,7 @@ test "a refusal names a limit that the model finds to be passed" (seed: u64) {
       } else {
         stage.then(next)
       }) catch TooLarge(refusal) {
-        expect chain_model.is_past(names_in(refusal), longer, trims or joins)
+        expect chain_model.is_past(refusal.limit, longer, trims or joins)
         continue
       }
 

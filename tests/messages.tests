@@ -11,7 +11,7 @@ test "failures and crops read plainly" {
 
 fn too_large(limit: Limit) -> Text { "{TooLarge { limit }}" }
 
-test "a refusal as too large says what its limit is" {
+test "a refusal as too large names its limit, and says what that is" {
   expect too_large(:period)
     == "the period is over its limit of 65,536 positions, in the input or the output"
       + "; if you resample, try reducing the ratio"

@@ -3,7 +3,7 @@
 // fill, and no padding but what's explicit.
 
 import big { Integer }
-import footprint { Fraction }
+import footprint { Fraction, Limit }
 import ./model { Network }
 
 // A fraction of any size, which needn't be in its lowest terms.
@@ -128,22 +128,22 @@ pub fn fractions(chain: [Network]) -> List<Exact> {
   [origin(chain), lookahead, lookahead.minus(origin(chain))]
 }
 
-// Whether the chain is past the limit that has this name. It has no padding or cuts, and none of
-// its enlarging windows is smaller than its factor.
-pub fn is_past(limit: Str, chain: [Network], trims: Bool) -> Bool {
+// Whether the chain is past this limit. It has no padding or cuts, and none of its enlarging
+// windows is smaller than its factor.
+pub fn is_past(limit: Limit, chain: [Network], trims: Bool) -> Bool {
   links = chain.map(window => Link(window))
   (inputs, outputs) = period(links)
   enlarges = chain.any(window => window is :enlarge(_))
   match limit {
-    "period" => (enlarges or trims) and [inputs, outputs].any(size => size.exceeds(Exact(65_536)))
-    "fraction" => enlarges and fractions(chain).any(number => number.fraction() is none)
-    "stride or distance" => {
+    :period => (enlarges or trims) and [inputs, outputs].any(size => size.exceeds(Exact(65_536)))
+    :fraction => enlarges and fractions(chain).any(number => number.fraction() is none)
+    :distance => {
       var distances = distances_in(links)
       if not enlarges { distances += [inputs, origin(chain).times(Exact(2))] }
       if chain is [:enlarge(window)] { distances.push(Exact(window.size)) }
       distances.any(distance => distance.exceeds(Exact(1 << 56)))
     }
-    else => false
+    :outputs | :tiles => false
   }
 }
 
