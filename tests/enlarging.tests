@@ -1,4 +1,4 @@
-import footprint { Crop, EnlargingWindow, Fraction, Grid, Span, Stage, TooLarge, Window }
+import footprint { Crop, EnlargingWindow, Fraction, Grid, Span, Stage }
 import ./support/answers { printed_tiles, reads, summary }
 import ./support/stages { double, enlarge, halve, resampler }
 
@@ -81,71 +81,4 @@ test "a grid can enlarge along one axis and shrink along another" {
   expect grid.output_shape([480, 640]) == [960, 320]
   expect grid.input_region([480, 640], [Span(5, 6), Span(5, 6)]) == [Span(2, 3), Span(10, 12)]
   expect grid.output_region([480, 640], [Span(5, 6), Span(5, 6)]) == [Span(10, 12), Span(2, 3)]
-}
-
-test "a period may have 65,536 inputs or outputs, and no more" {
-  expect enlarge(1, 65_536).output_size(2) == 65_537
-  expect enlarge(1, 65_537) fails TooLarge { limit: :period }
-  expect enlarge(1, 256).then(enlarge(1, 257)) fails TooLarge { limit: :period }
-  expect Stage(Window { size: 1, stride: 65_536 }).then(double()).period() == 65_536
-  expect Stage(Window { size: 1, stride: 65_537 }).then(double()) fails TooLarge { limit: :period }
-  expect double().then(Stage(Window { size: 1, stride: 131_072 })).period() == 65_536
-}
-
-test "an enlarging window that's too large to measure is refused" {
-  most = Int.max_value()
-  expect Stage.enlarging(EnlargingWindow { size: most, factor: 2, spacing: most }) fails TooLarge {
-    limit: :distance,
-  }
-
-  expect Stage.enlarging(EnlargingWindow { size: 2, factor: most }) fails TooLarge {
-    limit: :period,
-  }
-
-  expect Stage.enlarging(EnlargingWindow { size: 2, factor: 2, extra: most }) fails TooLarge {
-    limit: :distance,
-  }
-
-  expect Stage.enlarging(EnlargingWindow { size: 2, factor: 2, cut_after: most }) fails TooLarge {
-    limit: :distance,
-  }
-
-  expect Stage.enlarging(EnlargingWindow { size: 2, factor: 2, cut_before: most }) fails TooLarge {
-    limit: :distance,
-  }
-}
-
-test "each leading part of a series has to be within the limit" {
-  (up, down) = (enlarge(300, 300), Stage(Window { size: 300, stride: 300 }))
-  expect Stage.series([up, up, down]) fails TooLarge { limit: :period }
-  expect Stage.series([up, up.then(down)]).output_size(7) == 2100
-}
-
-test "an origin that no fraction can hold is refused" {
-  // Each of these moves the origin by a fraction with a different prime below it.
-  nudges = [65_521, 65_519, 65_497, 65_479].map(factor => {
-    enlarge(3, factor).then(Stage(Window { size: 1, stride: factor }))
-  })
-
-  expect Stage.series(nudges[..3]).origin().denominator == 65_521 * 65_519 * 65_497
-  expect Stage.series(nudges) fails TooLarge { limit: :fraction }
-}
-
-test "a huge input is answered exactly, or refused if an Int can't count its outputs" {
-  (stage, most) = (enlarge(128, 128), (1 << 56) - 1)
-  count = most * 128
-  expect stage.output_size(most) == count
-  expect reads(stage, most, count - 1) == Span(most - 1, most)
-  expect stage.output_span(most, Span(most - 1, most)) == Span(count - 128, count)
-  expect stage.tiles(most, 1).tile(count - 1).keep == Span(127, 128)
-
-  expect stage.output_size(most + 1) fails TooLarge { limit: :outputs }
-  expect stage.input_span(most + 1, Span(0, 1)) fails TooLarge { limit: :outputs }
-  expect stage.output_span(most + 1, Span(0, 1)) fails TooLarge { limit: :outputs }
-  expect stage.output_span(most + 1, Span(0, 0)) fails TooLarge { limit: :outputs }
-  expect stage.tiles(most + 1, 1) fails TooLarge { limit: :outputs }
-  expect Grid([stage]).output_shape([most + 1]) fails TooLarge { limit: :outputs }
-
-  // The signal between two stages may be of any length.
-  expect stage.then(Stage(Window { size: 128, stride: 128 })).output_size(most + 1) == most + 1
 }

@@ -1,12 +1,12 @@
 import footprint {
-  Crop, EnlargingWindow, Fraction, Grid, GridMisaligned, GridUnalignable, Obstacle, Stage, TooLarge,
+  Crop, EnlargingWindow, Fraction, Grid, GridMisaligned, GridUnalignable, Obstacle, Stage,
   Unalignable, Window,
 }
 import random
 import ./support/answers { refusal, suggested_crops, trimming_crops }
 import ./support/model { Network }
 import ./support/networks { Resampling, stage_of }
-import ./support/stages { double, enlarge, halve }
+import ./support/stages { double, enlarge, halve, there_and_back }
 
 test "a wider enlarging window needs a crop of its output" {
   crops = suggested_crops([double(), enlarge(4, 2)])
@@ -53,24 +53,10 @@ test "if any branch enlarges, no branch's input is cropped" {
   ]) fails Unalignable { branch: 1, obstacle: :outputs_between }
 }
 
-// Returns a stage that resamples its input and then goes back, and so has this period.
-fn there_and_back(period: Int) -> Stage {
-  Stage.series([
-    enlarge(1, period + 1),
-    Stage(Window { size: 1, stride: period }),
-    Stage.enlarging(EnlargingWindow { size: period, factor: period, anchor: :first }),
-    Stage(Window { size: 1, stride: period + 1 }),
-  ])
-}
-
 test "branches with different periods are joined with a period that suits them all" {
   joined = Stage.side_by_side([there_and_back(4), Stage.identity(), there_and_back(6)])
   expect joined.period() == 12 and joined.stride == Fraction(1)
   expect joined.output_size(17) == 17
-  expect Stage.side_by_side([there_and_back(253), there_and_back(255)]).period() == 253 * 255
-  expect Stage.side_by_side([253, 254, 255].map(period => there_and_back(period))) fails TooLarge {
-    limit: :period,
-  }
 }
 
 test "a grid's branches enlarge along each axis separately" {

@@ -1,6 +1,6 @@
-import footprint { BadSize, Grid, Span, Stage, TooLarge, Window, WrongAxisCount }
+import footprint { BadSize, Grid, Span, Stage, Window, WrongAxisCount }
 import ./support/networks { trials }
-import ./support/stages { blur, double, enlarge, halve, shrink }
+import ./support/stages { blur, double, halve, shrink }
 
 test "a grid's even tiles all read one shape" {
   tiling = Grid([shrink(), blur()]).even_tiles([480, 640], [64, 256])
@@ -37,14 +37,12 @@ test "a grid with no axes has one even tile, as it has one ordinary tile" {
   expect tiling.count() == 1 and tiling.tile(0).is_empty() and tiling.tile_input_shape().is_empty()
 }
 
-test "a grid's even tiling is refused as an ordinary one is" {
-  (grid, huge) = (Grid.uniform(2, Stage.identity()), 1 << 56)
+test "a grid's even tiling refuses the shapes that an ordinary one does" {
+  grid = Grid.uniform(2, Stage.identity())
   expect grid.even_tiles([9], [2, 2]) fails WrongAxisCount { expected: 2, found: 1 }
   expect grid.even_tiles([9, 9], [2]) fails WrongAxisCount { expected: 2, found: 1 }
   expect grid.even_tiles([9, -1], [2, 2]) fails BadSize { axis: 1, size: -1 }
   expect grid.even_tiles([9, 9], [0, 2]) fails BadSize { axis: 0, size: 0 }
-  expect grid.even_tiles([huge, huge], [1, 1]) fails TooLarge { limit: :tiles }
-  expect Grid([enlarge(128, 128)]).even_tiles([huge], [huge]) fails TooLarge { limit: :outputs }
 }
 
 test "a grid's even tiles are those of its axes, in the ordinary order" (seed: u64) {

@@ -1,8 +1,8 @@
-import footprint { EnlargingWindow, Span, Stage, TooLarge, Window }
+import footprint { EnlargingWindow, Span, Stage, Window }
 import ./support/answers { all_even_tiles, all_tiles, printed_even_tiling }
 import ./support/networks { trials }
 import ./support/runs { expect_no_seams }
-import ./support/stages { bare_u_net, blur, enlarge, halve, original_u_net, resampler, shrink }
+import ./support/stages { bare_u_net, blur, halve, original_u_net, resampler, shrink }
 
 test "a short tile grows at its end, or ends with the input and starts earlier" {
   expect printed_even_tiling(blur(), 100, 30)
@@ -104,13 +104,6 @@ test "a resampler's even tiles have another size at each input size in a period"
   stage = resampler()
   sizes = List.filled_by(147, more => Int(stage.even_tiles(44_100 + more, 256).tile_input_size()))
   expect sizes.sorted() == List.filled_by(147, more => 382 + more)
-}
-
-test "an even tiling is refused if an Int can't count the outputs" {
-  expect enlarge(128, 128).even_tiles(1 << 56, 1) fails TooLarge { limit: :outputs }
-
-  tiling = enlarge(128, 128).even_tiles((1 << 56) - 1, each(3, 127))
-  expect tiling.tile(tiling.count() - 1).input == Span((1 << 56) - 3, (1 << 56) - 1)
 }
 
 test "the largest input is tiled evenly at once" {

@@ -1,5 +1,5 @@
 import footprint {
-  BadSize, Crop, Grid, GridMisaligned, GridUnalignable, OutOfRange, Span, Stage, TooLarge, Window,
+  BadSize, Crop, Grid, GridMisaligned, GridUnalignable, OutOfRange, Span, Stage, Window,
   WrongAxisCount,
 }
 import random
@@ -130,12 +130,6 @@ test "tiles go along a row before they go down" {
   expect tiling.count() == 9
   expect tiling.tile(5).map(part => part.output) == [Span(4, 8), Span(20, 30)]
   expect tiling.tile(5).map(part => part.input) == [Span(4, 10), Span(20, 34)]
-}
-
-test "too many tiles are refused, unless an empty axis means that there are none" {
-  (grid, huge) = (Grid.uniform(3, Stage.identity()), 1 << 56)
-  expect grid.tiles([huge, huge, 1], [1, 1, 1]) fails TooLarge { limit: :tiles }
-  expect grid.tiles([huge, huge, 0], [1, 1, 1]).count() == 0
 }
 
 type Small = Int where 1 <= it <= 9

@@ -1,4 +1,5 @@
-// What's refused as too large, and what isn't.
+// What's refused as too large, and what isn't. There's a section for each limit, and a check
+// matches the refusal's `limit`. The message for each is in messages.tests.
 
 import footprint {
   Crop, EnlargingWindow, Fraction, Grid, Span, Stage, TooLarge, Unalignable, Window,
@@ -8,7 +9,7 @@ import ./support/answers { reads, trimming_crops }
 import ./support/chain_model { Exact }
 import ./support/model { Network }
 import ./support/networks { stage_of }
-import ./support/stages { bare_u_net, enlarge, halve }
+import ./support/stages { bare_u_net, double, enlarge, halve, there_and_back }
 
 // Returns two windows that keep the stride, and move the origin by `(cut - 1) / factor`.
 fn nudge(factor: Int, cut: Int = 0) -> List<Network> {
@@ -25,6 +26,152 @@ fn resample(up: Int, down: Int) -> List<Network> {
 }
 
 fn series(windows: [Network]) -> Stage { stage_of(:series(windows)) }
+
+// ---- The period ----
+
+test "a period may have 65,536 inputs or outputs, and no more" {
+  expect enlarge(1, 65_536).output_size(2) == 65_537
+  expect enlarge(1, 65_537) fails TooLarge { limit: :period }
+  expect enlarge(2, Int.max_value()) fails TooLarge { limit: :period }
+  expect enlarge(1, 256).then(enlarge(1, 257)) fails TooLarge { limit: :period }
+  expect Stage(Window { size: 1, stride: 65_536 }).then(double()).period() == 65_536
+  expect Stage(Window { size: 1, stride: 65_537 }).then(double()) fails TooLarge { limit: :period }
+  expect double().then(Stage(Window { size: 1, stride: 131_072 })).period() == 65_536
+}
+
+test "a resampler is refused if it's given by its rates, and built from their reduced ratio" {
+  expect enlarge(1, 96_000) fails TooLarge { limit: :period }
+
+  reduced = series(resample(320, 147))
+  expect reduced.stride == Fraction(147, 320) and reduced.period() == 147
+}
+
+test "each leading part of a series has to be within the limit" {
+  (up, down) = (enlarge(300, 300), Stage(Window { size: 300, stride: 300 }))
+  expect Stage.series([up, up, down]) fails TooLarge { limit: :period }
+  expect Stage.series([up, up.then(down)]).output_size(7) == 2100
+}
+
+test "a stage that trims may have a period of 65,536, and no more" {
+  pool = Window { size: 1, stride: 65_536 }
+  stage = Stage.trimming([Stage(pool), Stage(Window { ..pool, padding: :explicit(0, 1) })])
+  expect stage.drops_at(1 << 56) and not stage.drops_at((1 << 56) - 1)
+  expect stage.tiles(1 << 56, 1).tile(7).input == Span(7 << 16, 8 << 16)
+  expect stage.then(halve()) fails TooLarge { limit: :period }
+  expect Stage.trimming(List.filled(2, Stage(Window { size: 1, stride: 65_537 }))) fails TooLarge {
+    limit: :period,
+  }
+}
+
+test "the period that suits all of a join's branches has to be within the limit" {
+  expect Stage.side_by_side([there_and_back(253), there_and_back(255)]).period() == 253 * 255
+  expect Stage.side_by_side([253, 254, 255].map(period => there_and_back(period))) fails TooLarge {
+    limit: :period,
+  }
+}
+
+test "a U-Net with 17 levels is refused for its period" {
+  expect bare_u_net(17) fails TooLarge { limit: :period }
+}
+
+test "a grid is refused for the period along any axis" {
+  (up, far) = (Grid([halve(), enlarge(1, 300)]), Grid([Stage(Window { size: 1, stride: 65_537 })]))
+  expect up.then(up) fails TooLarge { limit: :period }
+  expect Grid.series([up, up]) fails TooLarge { limit: :period }
+  expect Grid.trimming([far, far]) fails TooLarge { limit: :period }
+}
+
+// ---- Strides and distances ----
+
+test "a stage that's too large to measure is refused" {
+  most = Int.max_value()
+  expect Stage(Window { size: most, spacing: most }) fails TooLarge { limit: :distance }
+  expect Stage(Window { size: 1, stride: most }) fails TooLarge { limit: :distance }
+  expect Stage(Window { size: 1, padding: :explicit(most, most) }) fails TooLarge {
+    limit: :distance,
+  }
+
+  expect Stage.series(List.filled(56, halve())).output_size(1 << 56) == 1
+  expect Stage.series(List.filled(57, halve())) fails TooLarge { limit: :distance }
+
+  far = Stage(Window { size: 1, stride: 1 << 30 })
+  expect far.then(far) fails TooLarge { limit: :distance }
+}
+
+test "a stage may be right at each limit on distances, and not past it" {
+  most = 1 << 56
+  expect Stage(Window { size: 1, stride: most }).stride.whole() == most
+  expect Stage(Window { size: 1, stride: most + 1 }) fails TooLarge { limit: :distance }
+
+  widest = Stage(Window { size: most, anchor: :first })
+  expect widest.extent() == most
+  expect Stage(Window { size: most + 1, anchor: :first }) fails TooLarge { limit: :distance }
+  expect widest.then(Stage(Window { size: 2, anchor: :first })) fails TooLarge { limit: :distance }
+
+  expect Stage.identity().cropped(Crop { after: most - 1 }).min_input_size == most
+  expect Stage.identity().cropped(Crop { after: most }) fails TooLarge { limit: :distance }
+
+  expect Stage(Window { size: 1, padding: :explicit(0, most) }).output_size(1) == most + 1
+  expect Stage(Window { size: 1, padding: :explicit(0, most + 1) }) fails TooLarge {
+    limit: :distance,
+  }
+
+  latest = Stage.identity().cropped(Crop { before: most / 2 })
+  expect latest.origin().whole() == most / 2
+  expect latest.then(Stage(Window { size: 2 })) fails TooLarge { limit: :distance }
+
+  earliest = Stage(Window { size: 1, padding: :explicit(most / 2, 0) })
+  expect earliest.origin().whole() == -most / 2
+  expect earliest.then(Stage(Window { size: 2, padding: :causal })) fails TooLarge {
+    limit: :distance,
+  }
+}
+
+test "an enlarging window that's too large to measure is refused" {
+  most = Int.max_value()
+  expect Stage.enlarging(EnlargingWindow { size: most, factor: 2, spacing: most }) fails TooLarge {
+    limit: :distance,
+  }
+
+  expect Stage.enlarging(EnlargingWindow { size: 2, factor: 2, extra: most }) fails TooLarge {
+    limit: :distance,
+  }
+
+  expect Stage.enlarging(EnlargingWindow { size: 2, factor: 2, cut_after: most }) fails TooLarge {
+    limit: :distance,
+  }
+
+  expect Stage.enlarging(EnlargingWindow { size: 2, factor: 2, cut_before: most }) fails TooLarge {
+    limit: :distance,
+  }
+}
+
+test "the widest window can follow an enlarging one, since it's then narrower in the input" {
+  stage = enlarge(3, 3).then(Stage(Window { size: 1 << 56, anchor: :first }))
+  expect stage.min_input_size == (1 << 56).ceil_div(3)
+    and stage.output_size(1 << 56) == (2 << 56) + 1
+  expect reads(stage, 1 << 56, 2) == Span(0, (1 << 56) / 3 + 1)
+}
+
+test "branches that are too far apart to crop are refused for that distance" {
+  late = Stage.enlarging(EnlargingWindow { size: 4, factor: 4, cut_before: 1 << 57 })
+  expect Stage.trimming([enlarge(4, 4), late]) fails TooLarge { limit: :distance }
+}
+
+test "a grid's crop may be right at the limit, and not past it" {
+  grid = Grid([halve(), enlarge(1, 300)])
+  expect grid.cropped([Crop {}, Crop { before: 1 << 55 }]) succeeds
+  expect grid.cropped([Crop {}, Crop { before: (1 << 55) + 1 }]) fails TooLarge { limit: :distance }
+}
+
+// ---- Fractions ----
+
+test "an origin that no fraction can hold is refused" {
+  // Each of these moves the origin by a fraction with a different prime below it.
+  parts = [65_521, 65_519, 65_497, 65_479].map(prime => series(nudge(prime)))
+  expect Stage.series(parts[..3]).origin().denominator == 65_521 * 65_519 * 65_497
+  expect Stage.series(parts) fails TooLarge { limit: :fraction }
+}
 
 test "two parts are built in series if the first's stride cancels in the second's origin" {
   (first, second) = (resample(5, 13_103), nudges([13_103, 13_099, 13_093, 13_063]))
@@ -121,27 +268,31 @@ test "branches are cropped or refused by the exact distance between their origin
   }
 }
 
-test "a refusal names the period" {
-  expect enlarge(1, 96_000) fails TooLarge { limit: :period }
-  expect enlarge(1, 256).then(enlarge(1, 257)) fails TooLarge { limit: :period }
-  expect Stage.trimming(List.filled(2, Stage(Window { size: 1, stride: 65_537 }))) fails TooLarge {
-    limit: :period,
-  }
+// ---- The number of outputs ----
 
-  reduced = series(resample(320, 147))
-  expect reduced.stride == Fraction(147, 320) and reduced.period() == 147
+test "a huge input is answered exactly while an Int can count its outputs" {
+  (stage, most) = (enlarge(128, 128), (1 << 56) - 1)
+  count = most * 128
+  expect stage.output_size(most) == count
+  expect reads(stage, most, count - 1) == Span(most - 1, most)
+  expect stage.output_span(most, Span(most - 1, most)) == Span(count - 128, count)
+  expect stage.tiles(most, 1).tile(count - 1).keep == Span(127, 128)
+
+  even = stage.even_tiles(most, each(3, 127))
+  expect even.tile(even.count() - 1).input == Span(most - 2, most)
+  expect enlarge(65_536, 65_536).output_size((1 << 47) - 1) == 9_223_372_036_854_710_272
+
+  // The signal between two stages may be of any length.
+  expect stage.then(Stage(Window { size: 128, stride: 128 })).output_size(most + 1) == most + 1
 }
 
-test "a U-Net with 17 levels is refused for its period" {
-  expect bare_u_net(17) fails TooLarge { limit: :period }
-}
-
-test "a refusal names the number of outputs" {
-  (stage, size) = (enlarge(65_536, 65_536), 1 << 47)
-  expect stage.output_size(size - 1) == 9_223_372_036_854_710_272
+test "sizes, spans and tiles are refused once an Int can't count the outputs" {
+  (factor, size) = each((128, 1 << 56), (65_536, 1 << 47))
+  stage = enlarge(factor, factor)
   expect stage.output_size(size) fails TooLarge { limit: :outputs }
   expect stage.input_span(size, Span(0, 1)) fails TooLarge { limit: :outputs }
   expect stage.output_span(size, Span(0, 1)) fails TooLarge { limit: :outputs }
+  expect stage.output_span(size, Span(0, 0)) fails TooLarge { limit: :outputs }
   expect stage.tiles(size, 1) fails TooLarge { limit: :outputs }
   expect stage.even_tiles(size, 1) fails TooLarge { limit: :outputs }
 
@@ -151,40 +302,24 @@ test "a refusal names the number of outputs" {
   expect grid.output_region([size], [Span(0, 1)]) fails TooLarge { limit: :outputs }
   expect grid.tiles([size], [1]) fails TooLarge { limit: :outputs }
   expect grid.even_tiles([size], [1]) fails TooLarge { limit: :outputs }
+  expect grid.even_tiles([size], [size]) fails TooLarge { limit: :outputs }
 }
 
-test "a refusal names the number of tiles" {
-  (grid, shape) = (Grid.uniform(2, Stage.identity()), [1 << 32, 1 << 32])
-  expect grid.tiles(shape, [1, 1]) fails TooLarge { limit: :tiles }
-  expect grid.even_tiles(shape, [1, 1]) fails TooLarge { limit: :tiles }
+// ---- The number of tiles ----
+
+test "too many tiles are refused, ordinary or even" {
+  (grid, size) = (Grid.uniform(2, Stage.identity()), each(1 << 32, 1 << 56))
+  expect grid.tiles([size, size], [1, 1]) fails TooLarge { limit: :tiles }
+  expect grid.even_tiles([size, size], [1, 1]) fails TooLarge { limit: :tiles }
 }
 
-test "a refusal names a stride or distance, or a fraction" {
-  far = Stage(Window { size: 1, stride: 1 << 30 })
-  expect far.then(far) fails TooLarge { limit: :distance }
-  expect series(nudges([65_521, 65_519, 65_497, 65_479])) fails TooLarge { limit: :fraction }
+test "an empty axis means that there are no tiles, however many the others would give" {
+  (grid, huge) = (Grid.uniform(3, Stage.identity()), 1 << 56)
+  expect grid.tiles([huge, huge, 1], [1, 1, 1]) fails TooLarge { limit: :tiles }
+  expect grid.tiles([huge, huge, 0], [1, 1, 1]).count() == 0
 }
 
-test "a grid or a crop that can't be built names its limit as a stage does" {
-  (up, far) = (Grid([halve(), enlarge(1, 300)]), Grid([Stage(Window { size: 1, stride: 65_537 })]))
-  expect up.then(up) fails TooLarge { limit: :period }
-  expect Grid.series([up, up]) fails TooLarge { limit: :period }
-  expect Grid.trimming([far, far]) fails TooLarge { limit: :period }
-  expect up.cropped([Crop {}, Crop { before: 1 << 55 }]) succeeds
-  expect up.cropped([Crop {}, Crop { before: (1 << 55) + 1 }]) fails TooLarge { limit: :distance }
-}
-
-test "branches that are too far apart to crop are refused for that distance" {
-  late = Stage.enlarging(EnlargingWindow { size: 4, factor: 4, cut_before: 1 << 57 })
-  expect Stage.trimming([enlarge(4, 4), late]) fails TooLarge { limit: :distance }
-}
-
-test "the widest window can follow an enlarging one, since it's then narrower in the input" {
-  stage = enlarge(3, 3).then(Stage(Window { size: 1 << 56, anchor: :first }))
-  expect stage.min_input_size == (1 << 56).ceil_div(3)
-    and stage.output_size(1 << 56) == (2 << 56) + 1
-  expect reads(stage, 1 << 56, 2) == Span(0, (1 << 56) / 3 + 1)
-}
+// ---- Drawn chains, which may pass any of the first three ----
 
 // Returns a window whose numbers are mostly small, or else near a limit or past it.
 fn random_large_window(edit rng: Rng) -> Network {

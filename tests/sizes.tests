@@ -1,8 +1,7 @@
-import footprint { Crop, Stage, TooLarge, Window }
+import footprint { Stage, Window }
 import random
 import ./support/model
 import ./support/networks { random_network, stage_of, trials }
-import ./support/stages { halve }
 
 fn outputs(window: Window, input_size: Size) -> Int { Stage(window).output_size(input_size) }
 
@@ -41,47 +40,6 @@ test "later padding doesn't make up for an input that's too short" {
 test "an empty series changes nothing" {
   expect Stage.series([]) == Stage.identity()
   expect Stage(Window { size: 1 }) == Stage.identity()
-}
-
-test "a stage that's too large to measure is refused" {
-  most = Int.max_value()
-  expect Stage(Window { size: most, spacing: most }) fails TooLarge { limit: :distance }
-  expect Stage(Window { size: 1, stride: most }) fails TooLarge { limit: :distance }
-  expect Stage(Window { size: 1, padding: :explicit(most, most) }) fails TooLarge {
-    limit: :distance,
-  }
-
-  expect Stage.series(List.filled(56, halve())).output_size(1 << 56) == 1
-  expect Stage.series(List.filled(57, halve())) fails TooLarge { limit: :distance }
-}
-
-test "a stage may be right at each limit, and not past it" {
-  most = 1 << 56
-  expect Stage(Window { size: 1, stride: most }).stride.whole() == most
-  expect Stage(Window { size: 1, stride: most + 1 }) fails TooLarge { limit: :distance }
-
-  widest = Stage(Window { size: most, anchor: :first })
-  expect widest.extent() == most
-  expect Stage(Window { size: most + 1, anchor: :first }) fails TooLarge { limit: :distance }
-  expect widest.then(Stage(Window { size: 2, anchor: :first })) fails TooLarge { limit: :distance }
-
-  expect Stage.identity().cropped(Crop { after: most - 1 }).min_input_size == most
-  expect Stage.identity().cropped(Crop { after: most }) fails TooLarge { limit: :distance }
-
-  expect Stage(Window { size: 1, padding: :explicit(0, most) }).output_size(1) == most + 1
-  expect Stage(Window { size: 1, padding: :explicit(0, most + 1) }) fails TooLarge {
-    limit: :distance,
-  }
-
-  latest = Stage.identity().cropped(Crop { before: most / 2 })
-  expect latest.origin().whole() == most / 2
-  expect latest.then(Stage(Window { size: 2 })) fails TooLarge { limit: :distance }
-
-  earliest = Stage(Window { size: 1, padding: :explicit(most / 2, 0) })
-  expect earliest.origin().whole() == -most / 2
-  expect earliest.then(Stage(Window { size: 2, padding: :causal })) fails TooLarge {
-    limit: :distance,
-  }
 }
 
 test "the output size is that of a real run" (seed: u64) {

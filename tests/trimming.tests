@@ -1,6 +1,6 @@
 import footprint {
-  BadSize, Crop, Fraction, Grid, GridMisaligned, GridUnalignable, Span, Stage, TooLarge,
-  Unalignable, Window, WrongAxisCount,
+  BadSize, Crop, Fraction, Grid, GridMisaligned, GridUnalignable, Span, Stage, Unalignable, Window,
+  WrongAxisCount,
 }
 import ./support/answers {
   all_even_tiles, all_tiles, printed_tiles, reads, summary, trimming_crops,
@@ -141,17 +141,6 @@ test "a join that asks for pairs gives each tile the job's parity, and the same 
       expect_no_seams(Trial { network: real, stage, input_size: size }, tiles)
       expect tiles.all(tile => model.count(trial.network, tile.input.size()) % 2 == parity)
     }
-  }
-}
-
-test "a stage that trims may have a period of 65,536, and no more" {
-  pool = Window { size: 1, stride: 65_536 }
-  stage = Stage.trimming([Stage(pool), Stage(Window { ..pool, padding: :explicit(0, 1) })])
-  expect stage.drops_at(1 << 56) and not stage.drops_at((1 << 56) - 1)
-  expect stage.tiles(1 << 56, 1).tile(7).input == Span(7 << 16, 8 << 16)
-  expect stage.then(halve()) fails TooLarge { limit: :period }
-  expect Stage.trimming(List.filled(2, Stage(Window { size: 1, stride: 65_537 }))) fails TooLarge {
-    limit: :period,
   }
 }
 

@@ -44,3 +44,13 @@ pub fn bare_u_net(levels: Int) -> Stage {
 
   stage
 }
+
+// Resamples its input and then goes back, and so has this period.
+pub fn there_and_back(period: Int) -> Stage {
+  Stage.series([
+    enlarge(1, period + 1),
+    Stage(Window { size: 1, stride: period }),
+    Stage.enlarging(EnlargingWindow { size: period, factor: period, anchor: :first }),
+    Stage(Window { size: 1, stride: period + 1 }),
+  ])
+}
