@@ -30,13 +30,12 @@ fn Stage.drop_kind(self, input_size: i128) -> Size {
   drops.kinds[Int(input_size.floor_mod(drops.kinds.size))]
 }
 
-fn Drops.in_series(first: Stage, second: Stage, period: Length) -> Drops fails TooLarge {
+fn Drops.in_series(first: Stage, second: Stage, whole: Stage) -> Drops fails TooLarge {
   claim if succeeds {
-    result.kinds.size == period and result.tells_series(first, second)
+    result.kinds.size == whole.period() and result.tells_series(first, second)
   }
 
-  if period > max_period { fail TooLarge { limit: :period } }
-
+  period = to_phase_count(whole.period())
   geometry = first.cyclic()
   by_size = List.filled_by(period, size => {
     between = geometry.last_needed.first_to_reach(size)
@@ -55,9 +54,7 @@ fn Drops.side_by_side(branches: [Stage], whole: Stage) -> Drops fails TooLarge {
     result.kinds.size == whole.period() and result.tells_join(branches, whole)
   }
 
-  period = whole.period()
-  if period > max_period { fail TooLarge { limit: :period } }
-
+  period = to_phase_count(whole.period())
   joined = whole.cyclic()
   var drops = Drops { kinds: List.filled(period, 0) }
   for done, branch in branches {

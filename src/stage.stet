@@ -61,9 +61,7 @@ pub fn Stage.then(self, next: Stage) -> Stage fails TooLarge {
     @cyclic().then(next.cyclic()).stage()
   }
 
-  if @trims() or next.trims() {
-    whole.drops = Frozen.of(Drops.in_series(self, next, whole.period()))
-  }
+  if @trims() or next.trims() { whole.drops = Frozen.of(Drops.in_series(self, next, whole)) }
 
   whole
 }

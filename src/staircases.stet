@@ -2,39 +2,6 @@
 
 part of footprint
 
-// A stage that enlarges or trims keeps tables as long as its period, so that has a limit.
-const max_period = 1 << 16
-
-// Shifting a stage's input by `inputs` positions shifts its output by `outputs`.
-data Period { inputs: Length, outputs: PhaseCount }
-
-type PhaseCount = Int where 1 <= it <= max_period
-
-fn to_period(inputs: i128, outputs: i128) -> Period fails TooLarge {
-  require inputs >= 1, outputs >= 1
-
-  if inputs > max_period or outputs > max_period { fail TooLarge { limit: :period } }
-  Period { inputs: Int(inputs), outputs: Int(outputs) }
-}
-
-// Returns the period of two stages in series, where the signal between them suits both.
-fn Period.then(self, next: Period) -> Period fails TooLarge {
-  claim if succeeds { result.is_series_of(self, next) }
-
-  common = next.inputs.gcd(@outputs)
-  to_period(i128(@inputs) * (next.inputs / common), next.outputs * (@outputs / common))
-}
-
-// Returns the period of two stages with the same stride, side by side.
-fn Period.beside(self, other: Period) -> Period fails TooLarge {
-  claim if succeeds { result.is_multiple_of(self) }
-  claim if succeeds and @has_stride_of(other) { result.is_multiple_of(other) }
-  claim if succeeds and self == other { result == self }
-
-  repeats = i128(other.inputs / @inputs.gcd(other.inputs))
-  to_period(@inputs * repeats, @outputs * repeats)
-}
-
 // An input position for each output, which never goes down from one output to the next. `steps` has
 // those of the first period, and the pattern goes on in both directions.
 type Staircase { period: Period, steps: List<Offset> } where steps.size == period.outputs
