@@ -7,7 +7,7 @@ pub module
 
 must not panic
 
-part src/numbers, src/fractions, src/period, src/window, src/reach, src/steady, src/stage
+part src/numbers, src/fractions, src/cycles, src/window, src/reach, src/steady, src/stage
 part src/staircases, src/cyclic_reach, src/cyclic, src/enlarging
 part src/spans, src/crops, src/branches, src/steady_crops, src/output_crops
 part src/drops, src/tiles, src/longest_tile, src/even_tiles

@@ -90,12 +90,12 @@ spec fn telling_size(a: Stage, b: Stage, output: Int) -> Int {
   claim result >= a.min_input_size and result >= b.min_input_size
   claim if a.needs(output) != b.needs(output) { a.fitted(result) != b.fitted(result) }
 
-  (ours, theirs) = (a.shifts(), b.shifts())
+  (ours, theirs) = (a.cycle(), b.cycle())
   size = min(a.needs(output), b.needs(output)) + 1
   rounds = max(max(a.min_input_size, b.min_input_size) - size, 0)
   proof {
-    stride_is_the_periods(a)
-    stride_is_the_periods(b)
+    stride_is_the_cycles(a)
+    stride_is_the_cycles(b)
     equality_chains(ours.stride(), a.stride.ratio(), theirs.stride())
     multiply_both_sides(ours.inputs * theirs.outputs, theirs.inputs * ours.outputs, rounds)
     scaling_keeps_order(1, ours.inputs * theirs.outputs, rounds)

@@ -113,7 +113,7 @@ proof fn series_kinds(first: Stage, second: Stage, whole: Stage, a: Int, b: Int)
       and second.kind_at(first.fitted(a)) == second.kind_at(first.fitted(b))
   }
 
-  series_period(first, second, whole)
+  series_cycle(first, second, whole)
   if whole.drops is some(drops) {
     series_kinds_repeat(first, second, whole, a)
     series_kinds_repeat(first, second, whole, b)
@@ -123,7 +123,7 @@ proof fn series_kinds(first: Stage, second: Stage, whole: Stage, a: Int, b: Int)
 }
 
 proof fn series_kinds_repeat(first: Stage, second: Stage, whole: Stage, input_size: Int) {
-  require whole.shifts().is_series_of(first.shifts(), second.shifts())
+  require whole.cycle().is_series_of(first.cycle(), second.cycle())
 
   spec phase = whole.phase(input_size)
 
@@ -132,13 +132,13 @@ proof fn series_kinds_repeat(first: Stage, second: Stage, whole: Stage, input_si
 
   periods = floored(input_size, whole.period())
   firsts = periods * (whole.period() / first.period())
-  periods_in_series(whole.shifts(), first.shifts(), second.shifts(), periods)
+  periods_in_series(whole.cycle(), first.cycle(), second.cycle(), periods)
   kind_repeats(first, phase, firsts)
   fitted_repeats(first, phase, firsts)
   kind_repeats(
     second,
     first.fitted(phase),
-    periods * (whole.shifts().outputs / second.shifts().outputs),
+    periods * (whole.cycle().outputs / second.cycle().outputs),
   )
 }
 
@@ -172,12 +172,12 @@ proof fn join_kinds(whole: Stage, branches: [Stage], kind: Join, a: Int, b: Int)
 }
 
 proof fn loss_repeats(branch: Stage, whole: Stage, input_size: Int) {
-  require whole.shifts().is_multiple_of(branch.shifts())
+  require whole.cycle().is_multiple_of(branch.cycle())
   claim branch.loss(whole, input_size) == branch.loss(whole, whole.phase(input_size))
 
   (periods, phase) = (floored(input_size, whole.period()), whole.phase(input_size))
   own = periods * (whole.period() / branch.period())
-  periods_in_multiple(whole.shifts(), branch.shifts(), periods)
+  periods_in_multiple(whole.cycle(), branch.cycle(), periods)
   kind_repeats(branch, phase, own)
   fitted_repeats(branch, phase, own)
   fitted_repeats(whole, phase, periods)

@@ -94,16 +94,16 @@ proof fn closed_gap_leaves_room(tiling: Tiling, size: Int) {
 
 // A grown tile skips no more outputs than it did, and still goes as far as its context.
 proof fn moving_back_is_safe(tiling: Tiling, tile: Tile, size: Int, periods: Int) {
-  spec period = tiling.stage.shifts()
-  spec end = periods * period.inputs + size
+  spec cycle = tiling.stage.cycle()
+  spec end = periods * cycle.inputs + size
 
   require tiling.is_served_by(tile), tile.input.size() <= size, tiling.has_room_for(size)
-  require periods == min(tile.input.start, tiling.input_size - size) / period.inputs
+  require periods == min(tile.input.start, tiling.input_size - size) / cycle.inputs
 
-  claim 0 <= periods * period.inputs <= tile.input.start
-  claim 0 <= periods * period.outputs <= tile.output.start
+  claim 0 <= periods * cycle.inputs <= tile.input.start
+  claim 0 <= periods * cycle.outputs <= tile.output.start
   claim tiling.newest_for(tile.output.end - 1) < end <= tiling.input_size
 
-  scaling_keeps_order(periods, tiling.cut(tile).periods, period.outputs)
+  scaling_keeps_order(periods, tiling.cut(tile).periods, cycle.outputs)
   reach_rises(tiling.stage, :context, tile.output.end - 1, tiling.output_size - 1, 0, 0)
 }

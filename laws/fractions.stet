@@ -49,14 +49,14 @@ spec fn Mixed.is_multiple(self, of: Ratio, factor: Int) -> Bool {
 }
 
 // The steps of `Fraction.plus_strides`. The sum is `(whole + part) / outputs`.
-proof fn sum_is_split(start: Ratio, count: Ratio, period: Period, ours: Mixed, theirs: Mixed) {
-  require ours.is_multiple(start, period.outputs), theirs.is_multiple(count, period.inputs)
+proof fn sum_is_split(start: Ratio, count: Ratio, cycle: Cycle, ours: Mixed, theirs: Mixed) {
+  require ours.is_multiple(start, cycle.outputs), theirs.is_multiple(count, cycle.inputs)
 
   spec rests = ours.rest * count.denominator + theirs.rest * start.denominator
   spec part = ratio(rests, start.denominator * count.denominator)
 
-  claim part.joined(ours.whole + theirs.whole, period.outputs)
-    == start.plus(count.times(period.stride()))
+  claim part.joined(ours.whole + theirs.whole, cycle.outputs)
+    == start.plus(count.times(cycle.stride()))
   claim part.is_part()
 }
 

@@ -88,7 +88,7 @@ proof fn needs_rise(stage: Stage, low: Int, high: Int) {
 }
 
 proof fn needs_repeat(stage: Stage, output: Int, periods: Int) {
-  claim stage.needs(output + periods * stage.shifts().outputs)
+  claim stage.needs(output + periods * stage.cycle().outputs)
     == stage.needs(output) + periods * stage.period()
 
   if stage.geometry is :cyclic(cyclic, _) { height_repeats(cyclic.last_needed, output, periods) }
@@ -104,13 +104,13 @@ proof fn has_output(stage: Stage, input_size: Int, output: Int) {
 proof fn fitted_repeats(stage: Stage, input_size: Int, periods: Int) {
   spec longer = input_size + periods * stage.period()
 
-  claim stage.fitted(longer) == stage.fitted(input_size) + periods * stage.shifts().outputs
+  claim stage.fitted(longer) == stage.fitted(input_size) + periods * stage.cycle().outputs
 
   count = stage.fitted(input_size)
   needs_repeat(stage, count - 1, periods)
   needs_repeat(stage, count, periods)
-  has_output(stage, longer, count - 1 + periods * stage.shifts().outputs)
-  has_output(stage, longer, count + periods * stage.shifts().outputs)
+  has_output(stage, longer, count - 1 + periods * stage.cycle().outputs)
+  has_output(stage, longer, count + periods * stage.cycle().outputs)
 }
 
 proof fn reach_rises(stage: Stage, purpose: Purpose, low: Int, high: Int, last: Int, later: Int) {
@@ -133,10 +133,10 @@ proof fn reach_rises(stage: Stage, purpose: Purpose, low: Int, high: Int, last: 
 // An output's context starts in that output's own period, or earlier.
 proof fn context_starts_in_time(stage: Stage, output: Int, last: Int, periods: Int) {
   claim if periods * stage.period() <= stage.lowest(:context, output, last) {
-    periods * stage.shifts().outputs <= output
+    periods * stage.cycle().outputs <= output
   }
 
-  before = periods * stage.shifts().outputs - 1
+  before = periods * stage.cycle().outputs - 1
   match stage.geometry {
     :steady(steady) => scaling_keeps_order(output, periods, steady.stride)
     :cyclic(cyclic, _) => {
@@ -149,7 +149,7 @@ proof fn context_starts_in_time(stage: Stage, output: Int, last: Int, periods: I
 
 // Whether the tables say just what the stage does.
 spec fn Cyclic.describes(self, stage: Stage) -> Bool {
-  @period() == stage.shifts()
+  @cycle() == stage.cycle()
     and @min_input_size == stage.min_input_size
     and @origin == stage.origin()
     and match stage.geometry {
@@ -176,7 +176,7 @@ spec fn CyclicReach.is_level(self, reach: Reach) -> Bool {
 proof fn level_height(stairs: Staircase, position: Int, output: Int) {
   require stairs.is_level(position)
   claim stairs.height(output)
-    == position + floored(output, stairs.period.outputs) * stairs.period.inputs
+    == position + floored(output, stairs.cycle.outputs) * stairs.cycle.inputs
 }
 
 proof fn same_needs(cyclic: Cyclic, stage: Stage, output: Int) {

@@ -60,7 +60,7 @@ spec fn Cyclic.joins(self, branches: [Stage]) -> Bool {
 }
 
 spec fn Cyclic.allows_for(self, branch: Stage) -> Bool {
-  @period().is_multiple_of(branch.shifts()) and @min_input_size >= branch.min_input_size
+  @cycle().is_multiple_of(branch.cycle()) and @min_input_size >= branch.min_input_size
 }
 
 spec fn Cyclic.joins_at(self, branches: [Stage], probe: Probe) -> Bool {
@@ -88,13 +88,13 @@ proof fn one_branch_is_joined(cyclic: Cyclic, branches: [Stage]) {
 proof fn next_branch_fits(whole: Cyclic, branches: [Stage], count: Int) {
   require 0 < count < branches.size, whole.joins(branches[..count])
   require branches[count].stride == branches[0].stride
-  claim whole.period().has_stride_of(branches[count].shifts())
+  claim whole.cycle().has_stride_of(branches[count].cycle())
 
-  multiple_has_stride(whole.period(), branches[0].shifts())
+  multiple_has_stride(whole.cycle(), branches[0].cycle())
   equality_chains(
-    whole.period().stride(),
+    whole.cycle().stride(),
     branches[0].stride.ratio(),
-    branches[count].shifts().stride(),
+    branches[count].cycle().stride(),
   )
 }
 
@@ -102,7 +102,7 @@ proof fn one_more_is_joined(so_far: Cyclic, next: Cyclic, branches: [Stage], cou
   require 0 < count < branches.size,
     so_far.joins(branches[..count]),
     next.describes(branches[count])
-  require so_far.period().has_stride_of(next.period())
+  require so_far.cycle().has_stride_of(next.cycle())
   claim if so_far.beside(next) returns whole { whole.joins(branches[..count + 1]) }
 
   if so_far.beside(next) returns whole {
@@ -112,7 +112,7 @@ proof fn one_more_is_joined(so_far: Cyclic, next: Cyclic, branches: [Stage], cou
     }
 
     prove every branch in branches[..count] { whole.allows_for(branch) } by {
-      multiples_chain(whole.period(), so_far.period(), branch.shifts())
+      multiples_chain(whole.cycle(), so_far.cycle(), branch.cycle())
     }
   }
 }
@@ -128,7 +128,7 @@ proof fn one_more_at(
   require 0 < count < branches.size,
     so_far.joins_at(branches[..count], probe),
     next.describes(branches[count])
-  require so_far.period().has_stride_of(next.period())
+  require so_far.cycle().has_stride_of(next.cycle())
   require so_far.beside(next) returns made and made == whole
   claim whole.joins_at(branches[..count + 1], probe)
 
@@ -139,18 +139,18 @@ proof fn one_more_at(
   union_encloses(so_far.reach(purpose), next.reach(purpose), output, last)
 }
 
-proof fn multiples_chain(a: Period, b: Period, c: Period) {
+proof fn multiples_chain(a: Cycle, b: Cycle, c: Cycle) {
   require a.is_multiple_of(b), b.is_multiple_of(c)
   claim a.is_multiple_of(c)
 }
 
-proof fn multiple_has_stride(whole: Period, part: Period) {
+proof fn multiple_has_stride(whole: Cycle, part: Cycle) {
   require whole.is_multiple_of(part)
   claim whole.stride().equals(part.stride())
 }
 
-proof fn stride_is_the_periods(stage: Stage) {
-  claim stage.stride.ratio().equals(stage.shifts().stride())
+proof fn stride_is_the_cycles(stage: Stage) {
+  claim stage.stride.ratio().equals(stage.cycle().stride())
 }
 
 // Whether a join makes this stage of those branches.
@@ -163,7 +163,7 @@ proof fn join_encloses(whole: Stage, branches: [Stage], kind: Join, index: Size,
 
   spec branch = branches[index]
 
-  claim whole.shifts().is_multiple_of(branch.shifts())
+  claim whole.cycle().is_multiple_of(branch.cycle())
     and whole.min_input_size >= branch.min_input_size
   claim branch.needs(probe.output) <= whole.needs(probe.output)
   claim branch.lowest(probe.purpose, probe.output, probe.last)
@@ -213,8 +213,8 @@ proof fn join_positions(whole: Stage, branches: [Stage], kind: Join, index: Size
   claim whole.stride == branches[index].stride and whole.origin() == branches[index].origin()
 
   if whole.geometry is :cyclic(cyclic, _) {
-    multiple_has_stride(cyclic.period(), branches[0].shifts())
-    stride_is_the_periods(branches[0])
+    multiple_has_stride(cyclic.cycle(), branches[0].cycle())
+    stride_is_the_cycles(branches[0])
     equal_fractions_are_the_same(whole.stride, branches[0].stride)
   }
 }
@@ -235,7 +235,7 @@ proof fn lags_are_found(a: Stage, b: Stage, surplus: Int) {
   claim a.lags(b, surplus) == ours.starts_behind(theirs, surplus)
 
   if a.lags(b, surplus) {
-    prove every output in 0..ours.period.outputs + theirs.period.outputs {
+    prove every output in 0..ours.cycle.outputs + theirs.cycle.outputs {
       ours.height(output + surplus) == theirs.height(output)
     } by {
       lagging_needs(a, b, surplus, output)

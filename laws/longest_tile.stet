@@ -73,7 +73,7 @@ spec fn Tiling.nearest_to(self, output: Int) -> Int {
 // Whether none of the tiles that `longest_near` looks at is longer than this.
 spec fn Tiling.is_bounded_near(self, output: Int, bound: Int) -> Bool {
   nearest = @nearest_to(output)
-  every index in max(nearest - @stage.shifts().outputs, 0)..nearest + 1 {
+  every index in max(nearest - @stage.cycle().outputs, 0)..nearest + 1 {
     @bare_length(index) <= bound
   }
 }
@@ -102,7 +102,7 @@ proof fn longest_is_near_a_stall(
   is_early = tiling.newest_for(tiling.last_output(index)) <= last_copied
   position = if is_early { last_copied } else { last_input }
   stall = if is_early { first_stall } else { last_stall }
-  later = index + tiling.stage.shifts().outputs
+  later = index + tiling.stage.cycle().outputs
   if index > tiling.nearest_to(stall) {
     stalled_tiles_shrink(tiling, position, stall, index)
   } else if later < tiling.nearest_to(stall) {
@@ -125,7 +125,7 @@ proof fn stalled_tiles_shrink(tiling: Tiling, position: Int, stall: Int, index: 
 
 proof fn moving_tiles_grow(tiling: Tiling, position: Int, stall: Int, index: Int) {
   spec stage = tiling.stage
-  spec later = index + stage.shifts().outputs
+  spec later = index + stage.cycle().outputs
 
   require stage.is_first_to_reach(position, stall), position < tiling.input_size
   require 0 <= index, later < tiling.nearest_to(stall)
@@ -151,7 +151,7 @@ proof fn starts_rise(tiling: Tiling, low: Int, high: Int) {
 
 proof fn starts_keep_pace(tiling: Tiling, output: Int, periods: Int) {
   require periods >= 0
-  claim tiling.start_for(output + periods * tiling.stage.shifts().outputs)
+  claim tiling.start_for(output + periods * tiling.stage.cycle().outputs)
     <= tiling.start_for(output) + periods * tiling.stage.period()
 
   context_repeats(tiling.stage, output, tiling.output_size - 1, periods)
@@ -162,7 +162,7 @@ proof fn starts_keep_pace(tiling: Tiling, output: Int, periods: Int) {
 proof fn context_repeats(stage: Stage, output: Int, last: Int, periods: Int) {
   require periods >= 0
 
-  spec later = output + periods * stage.shifts().outputs
+  spec later = output + periods * stage.cycle().outputs
   spec shift = periods * stage.period()
   spec from = stage.highest(:context, output)
   spec to = stage.highest(:context, later)

@@ -191,38 +191,38 @@ proof fn outputs_are_counted(
   to: Mixed,
   output: Number,
 ) {
-  spec period = stage.shifts()
+  spec cycle = stage.cycle()
   spec origin = stage.origin().ratio()
 
-  require from.is_multiple(origin, period.outputs), to.is_multiple(position.ratio(), period.outputs)
+  require from.is_multiple(origin, cycle.outputs), to.is_multiple(position.ratio(), cycle.outputs)
 
   claim stage.has_output_at(output, position)
     == (from.rest * position.denominator == to.rest * origin.denominator
-      and to.whole - from.whole == output.value * period.inputs)
+      and to.whole - from.whole == output.value * cycle.inputs)
 
   at = ratio(output.value, 1)
-  on_line = origin.plus(period.stride().times(at))
-  position_on_line(stage, origin, period.stride(), at, on_line)
-  line_is_solved(position.ratio(), origin, period, from, to, output.value)
+  on_line = origin.plus(cycle.stride().times(at))
+  position_on_line(stage, origin, cycle.stride(), at, on_line)
+  line_is_solved(position.ratio(), origin, cycle, from, to, output.value)
 }
 
 proof fn line_is_solved(
   position: Ratio,
   origin: Ratio,
-  period: Period,
+  cycle: Cycle,
   from: Mixed,
   to: Mixed,
   output: Int,
 ) {
-  require from.is_multiple(origin, period.outputs), to.is_multiple(position, period.outputs)
-  claim position.equals(origin.plus(period.stride().times(ratio(output, 1))))
+  require from.is_multiple(origin, cycle.outputs), to.is_multiple(position, cycle.outputs)
+  claim position.equals(origin.plus(cycle.stride().times(ratio(output, 1))))
     == (from.rest * position.denominator == to.rest * origin.denominator
-      and to.whole - from.whole == output * period.inputs)
+      and to.whole - from.whole == output * cycle.inputs)
 
   // The rests differ by less than 1, so they can't make up for the whole numbers.
   (wholes, both) =
-    (to.whole - from.whole - output * period.inputs, origin.denominator * position.denominator)
+    (to.whole - from.whole - output * cycle.inputs, origin.denominator * position.denominator)
   rests = from.rest * position.denominator - to.rest * origin.denominator
-  prove position.equals(origin.plus(period.stride().times(ratio(output, 1))))
+  prove position.equals(origin.plus(cycle.stride().times(ratio(output, 1))))
     == (wholes * both == rests)
 }

@@ -33,7 +33,7 @@ proof fn enlarged_reach(window: EnlargingWindow, stage: Stage, probe: Probe, inp
 
   spec along = probe.output + window.cut_before - input * window.factor
 
-  claim stage.period() == 1 and stage.shifts().outputs == window.factor and not stage.trims()
+  claim stage.period() == 1 and stage.cycle().outputs == window.factor and not stage.trims()
   claim if 0 <= along <= (window.size - 1) * window.spacing {
     stage.lowest(probe.purpose, probe.output, probe.last) <= input
       and input <= stage.highest(probe.purpose, probe.output)
@@ -54,9 +54,9 @@ proof fn enlarged_reach(window: EnlargingWindow, stage: Stage, probe: Probe, inp
 }
 
 proof fn divided_height(stairs: Staircase, shift: Int, output: Int) {
-  require stairs.divides(shift), stairs.period.inputs == 1
+  require stairs.divides(shift), stairs.cycle.inputs == 1
 
-  spec factor = stairs.period.outputs
+  spec factor = stairs.cycle.outputs
 
   claim stairs.height(output) * factor <= output + shift < stairs.height(output) * factor + factor
 }

@@ -145,11 +145,11 @@ proof fn series_origin(first: Stage, second: Stage, whole: Stage) {
   claim whole.origin().ratio().equals(origin.plus(moved))
 
   series_geometry(first, second, whole)
-  stride_is_the_periods(first)
+  stride_is_the_cycles(first)
   equal_lines(
     origin,
     second.origin().ratio(),
-    first.shifts().stride(),
+    first.cycle().stride(),
     origin,
     second.origin().ratio(),
     first.stride.ratio(),
@@ -157,7 +157,7 @@ proof fn series_origin(first: Stage, second: Stage, whole: Stage) {
   if whole.enlarges() {
     equality_chains(
       whole.origin().ratio(),
-      origin.plus(second.origin().ratio().times(first.shifts().stride())),
+      origin.plus(second.origin().ratio().times(first.cycle().stride())),
       origin.plus(moved),
     )
   }
@@ -170,22 +170,22 @@ proof fn series_stride(first: Stage, second: Stage, whole: Stage) {
 
   claim whole.stride.ratio().equals(product)
 
-  series_period(first, second, whole)
-  strides_multiply(whole.shifts(), first.shifts(), second.shifts())
+  series_cycle(first, second, whole)
+  strides_multiply(whole.cycle(), first.cycle(), second.cycle())
   equal_parts(
-    first.shifts().stride(),
-    second.shifts().stride(),
+    first.cycle().stride(),
+    second.cycle().stride(),
     first.stride.ratio(),
     second.stride.ratio(),
   )
   equality_chains(
-    whole.shifts().stride(),
-    first.shifts().stride().times(second.shifts().stride()),
+    whole.cycle().stride(),
+    first.cycle().stride().times(second.cycle().stride()),
     product,
   )
 }
 
-proof fn strides_multiply(whole: Period, first: Period, second: Period) {
+proof fn strides_multiply(whole: Cycle, first: Cycle, second: Cycle) {
   require whole.is_series_of(first, second)
   claim whole.stride().equals(first.stride().times(second.stride()))
 }

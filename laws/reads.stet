@@ -41,15 +41,14 @@ proof fn lookahead_covers(stage: Stage, output: Count) {
   if stage.geometry is :cyclic(cyclic, measured) {
     (at, lookahead) = (ratio(output, 1), measured.lookahead.ratio())
     measurements_cover(cyclic, measured, output, output)
-    ahead_is_added(newest.numerator, output, cyclic.period(), lookahead)
-    equal_lines(lookahead, cyclic.period().stride(), at, lookahead, stage.stride.ratio(), at)
+    ahead_is_added(newest.numerator, output, cyclic.cycle(), lookahead)
+    equal_lines(lookahead, cyclic.cycle().stride(), at, lookahead, stage.stride.ratio(), at)
   }
 }
 
-proof fn ahead_is_added(newest: Int, output: Int, period: Period, lookahead: Ratio) {
-  require ratio(newest * period.outputs - output * period.inputs, period.outputs)
-    .is_at_most(lookahead)
-  claim ratio(newest, 1).is_at_most(lookahead.plus(period.stride().times(ratio(output, 1))))
+proof fn ahead_is_added(newest: Int, output: Int, cycle: Cycle, lookahead: Ratio) {
+  require ratio(newest * cycle.outputs - output * cycle.inputs, cycle.outputs).is_at_most(lookahead)
+  claim ratio(newest, 1).is_at_most(lookahead.plus(cycle.stride().times(ratio(output, 1))))
 }
 
 // What was measured in the first period holds in all the later ones.
@@ -58,8 +57,8 @@ proof fn measurements_cover(cyclic: Cyclic, measured: Measurements, output: Coun
   claim cyclic.reads.highest(output) - cyclic.reads.lowest(output, last) < measured.extent
   claim cyclic.ahead_of(output).is_at_most(measured.lookahead.ratio())
 
-  (period, reads) = (cyclic.period(), cyclic.reads)
-  (periods, phase) = (output / period.outputs, output % period.outputs)
+  (cycle, reads) = (cyclic.cycle(), cyclic.reads)
+  (periods, phase) = (output / cycle.outputs, output % cycle.outputs)
   height_repeats(reads.first, phase, periods)
   height_repeats(reads.last, phase, periods)
   height_repeats(reads.first_at_end, phase, periods)
@@ -69,8 +68,8 @@ proof fn measurements_cover(cyclic: Cyclic, measured: Measurements, output: Coun
   unfold measured.cover(cyclic)
   scaling_keeps_order(
     reads.highest(output),
-    reads.highest(phase) + periods * period.inputs,
-    period.outputs,
+    reads.highest(phase) + periods * cycle.inputs,
+    cycle.outputs,
   )
   scaling_keeps_order(
     cyclic.ahead_of(output).numerator,

@@ -11,7 +11,7 @@ pub proof fn series_name_a_passed_limit(first: Stage, second: Stage) {
   claim if first.then(second) fails TooLarge(refusal) {
     match refusal.limit {
       :period => not (first.is_plain() and second.is_plain())
-        and every period: Period { not period.suits_series(first.shifts(), second.shifts()) }
+        and every cycle: Cycle { not cycle.suits_series(first.cycle(), second.cycle()) }
       :fraction => series_has_large_fraction(first, second)
       :distance => true
       :outputs | :tiles => false
@@ -20,29 +20,29 @@ pub proof fn series_name_a_passed_limit(first: Stage, second: Stage) {
 
   if first.enlarges() or second.enlarges() {
     cyclic_series_refusal(first.cyclic(), second.cyclic())
-    stride_is_the_periods(first)
+    stride_is_the_cycles(first)
     (origin, count) = (first.origin().ratio(), second.origin().ratio())
-    equal_lines(origin, count, first.shifts().stride(), origin, count, first.stride.ratio())
+    equal_lines(origin, count, first.cycle().stride(), origin, count, first.stride.ratio())
     equal_ratios_fit_alike(
-      origin.plus(count.times(first.shifts().stride())),
+      origin.plus(count.times(first.cycle().stride())),
       origin.plus(count.times(first.stride.ratio())),
     )
   }
 
-  prove every period: Period {
-    if period.suits_series(first.shifts(), second.shifts()) {
-      first.shifts().then(second.shifts()) succeeds
+  prove every cycle: Cycle {
+    if cycle.suits_series(first.cycle(), second.cycle()) {
+      first.cycle().then(second.cycle()) succeeds
         and if first.then(second) fails TooLarge(refusal) { refusal.limit is not :period }
     }
   } by {
-    if period.suits_series(first.shifts(), second.shifts()) {
-      least_period_is_found(period, first.shifts(), second.shifts())
+    if cycle.suits_series(first.cycle(), second.cycle()) {
+      least_cycle_is_found(cycle, first.cycle(), second.cycle())
     }
   }
 }
 
-// Whether this period is within the limit, and is a whole number of each of two in series.
-spec fn Period.suits_series(self, first: Period, second: Period) -> Bool {
+// Whether this cycle is within the limit, and is a whole number of each of two in series.
+spec fn Cycle.suits_series(self, first: Cycle, second: Cycle) -> Bool {
   @inputs <= 65_536 and @outputs <= 65_536 and @is_series_of(first, second)
 }
 
@@ -56,18 +56,18 @@ spec fn series_has_large_fraction(first: Stage, second: Stage) -> Bool {
 // Whether the lookahead or the delay is past the limit. Some output reads furthest ahead, and
 // they're both that output's.
 spec fn Cyclic.has_large_measurement(self) -> Bool {
-  any output in 0..@period().outputs {
+  any output in 0..@cycle().outputs {
     lookahead = @ahead_of(output)
-    (every other in 0..@period().outputs { @ahead_of(other).numerator <= lookahead.numerator })
+    (every other in 0..@cycle().outputs { @ahead_of(other).numerator <= lookahead.numerator })
       and not (lookahead.fits() and lookahead.minus(@origin.ratio()).fits())
   }
 }
 
-proof fn least_period_is_found(period: Period, first: Period, second: Period) {
-  require period.suits_series(first, second)
+proof fn least_cycle_is_found(cycle: Cycle, first: Cycle, second: Cycle) {
+  require cycle.suits_series(first, second)
   claim first.then(second) succeeds
 
-  (firsts, seconds) = (period.inputs / first.inputs, period.outputs / second.outputs)
+  (firsts, seconds) = (cycle.inputs / first.inputs, cycle.outputs / second.outputs)
   common = second.inputs.gcd(first.outputs)
   greatest_factor_leaves_none(first.outputs, second.inputs, common)
   lowest_terms_are_least(
@@ -79,9 +79,9 @@ proof fn least_period_is_found(period: Period, first: Period, second: Period) {
 proof fn cyclic_series_refusal(first: Cyclic, second: Cyclic) {
   claim if first.then(second) fails refusal {
     match refusal.limit {
-      :period => first.period().then(second.period()) fails
+      :period => first.cycle().then(second.cycle()) fails
       :fraction =>
-        not first.origin.ratio().plus(second.origin.ratio().times(first.period().stride())).fits()
+        not first.origin.ratio().plus(second.origin.ratio().times(first.cycle().stride())).fits()
       :distance => true
       :outputs | :tiles => false
     }
@@ -97,27 +97,27 @@ proof fn cyclic_series_refusal(first: Cyclic, second: Cyclic) {
   }
 }
 
-// Whether it's a refusal to make tables: for their period if they have none, or else for a
+// Whether it's a refusal to make tables: for their cycle if they have none, or else for a
 // position.
-spec fn TooLarge.is_of_tables(self, has_period: Bool) -> Bool {
-  if has_period { @limit is :distance } else { @limit is :period }
+spec fn TooLarge.is_of_tables(self, has_cycle: Bool) -> Bool {
+  if has_cycle { @limit is :distance } else { @limit is :period }
 }
 
 proof fn reach_series_refusal(inner: CyclicReach, outer: CyclicReach, last_needed: Staircase) {
-  require last_needed.period == outer.first.period
+  require last_needed.cycle == outer.first.cycle
   claim if inner.then(outer, last_needed) fails refusal {
-    refusal.is_of_tables(inner.first.period.then(outer.first.period) succeeds)
+    refusal.is_of_tables(inner.first.cycle.then(outer.first.cycle) succeeds)
   }
 
-  if inner.first.period.then(outer.first.period) returns period { own_period_suits(period) }
+  if inner.first.cycle.then(outer.first.cycle) returns cycle { own_cycle_suits(cycle) }
 }
 
 proof fn reach_union_refusal(a: CyclicReach, b: CyclicReach) {
-  require a.first.period == b.first.period, a.first.period.inputs <= max_period
+  require a.first.cycle == b.first.cycle, a.first.cycle.inputs <= max_period
   claim if a.union(b) fails refusal { refusal.limit is :distance }
 }
 
-proof fn own_period_suits(period: Period) {
-  require period.inputs <= max_period
-  claim period.beside(period) succeeds
+proof fn own_cycle_suits(cycle: Cycle) {
+  require cycle.inputs <= max_period
+  claim cycle.beside(cycle) succeeds
 }

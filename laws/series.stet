@@ -17,9 +17,9 @@ proof fn series_geometry(first: Stage, second: Stage, whole: Stage) {
   }
 }
 
-proof fn series_period(first: Stage, second: Stage, whole: Stage) {
+proof fn series_cycle(first: Stage, second: Stage, whole: Stage) {
   require whole.is_series_of(first, second)
-  claim whole.shifts().is_series_of(first.shifts(), second.shifts())
+  claim whole.cycle().is_series_of(first.cycle(), second.cycle())
 
   series_geometry(first, second, whole)
 }
@@ -100,7 +100,7 @@ proof fn series_exists(
 ) {
   require whole.is_series_of(first, second)
   claim if periods * first.period() <= whole.lowest(:context, output, last) {
-    periods * first.shifts().outputs <= second.lowest(:context, output, last)
+    periods * first.cycle().outputs <= second.lowest(:context, output, last)
   }
 
   claim first.needs(second.highest(:context, output)) <= whole.highest(:context, output)
@@ -256,8 +256,8 @@ proof fn cyclic_series_exists(
   spec lowest = second.context.lowest(output, last)
   spec highest = second.context.highest(output)
 
-  claim if periods * first.period().inputs <= whole.context.lowest(output, last) {
-    periods * first.period().outputs <= lowest
+  claim if periods * first.cycle().inputs <= whole.context.lowest(output, last) {
+    periods * first.cycle().outputs <= lowest
   }
 
   claim first.last_needed.height(highest) <= whole.context.highest(output)
@@ -272,9 +272,9 @@ proof fn cyclic_series_exists(
   }
 
   level_height(exists.first, 0, lowest)
-  own = floored(lowest, first.period().outputs)
-  scaling_keeps_order(periods, own, first.period().inputs)
-  scaling_keeps_order(periods, own, first.period().outputs)
+  own = floored(lowest, first.cycle().outputs)
+  scaling_keeps_order(periods, own, first.cycle().inputs)
+  scaling_keeps_order(periods, own, first.cycle().outputs)
 }
 
 proof fn tables_compose(
@@ -283,8 +283,7 @@ proof fn tables_compose(
   last_needed: Staircase,
   step: Step,
 ) {
-  require last_needed.period == outer.first.period,
-    last_needed.height(step.last) <= step.last_middle
+  require last_needed.cycle == outer.first.cycle, last_needed.height(step.last) <= step.last_middle
   claim if inner.then(outer, last_needed) returns both
       and outer.lowest(step.output, step.last) <= step.middle {
     both.lowest(step.output, step.last) <= inner.lowest(step.middle, step.last_middle)
@@ -316,7 +315,7 @@ proof fn tables_compose(
 }
 
 proof fn union_encloses(a: CyclicReach, b: CyclicReach, output: Int, last: Int) {
-  require a.first.period.has_stride_of(b.first.period)
+  require a.first.cycle.has_stride_of(b.first.cycle)
   claim if a.union(b) returns both {
     both.lowest(output, last) <= min(a.lowest(output, last), b.lowest(output, last))
       and both.highest(output) >= max(a.highest(output), b.highest(output))

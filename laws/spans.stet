@@ -173,7 +173,7 @@ proof fn branch_is_enclosed(
 
   spec branch = branches[index]
 
-  claim branch.is_built() and network.stage.shifts().is_multiple_of(branch.stage.shifts())
+  claim branch.is_built() and network.stage.cycle().is_multiple_of(branch.stage.cycle())
   claim branch.outputs(input_size) >= network.outputs(input_size)
   claim branch.stage.lowest(probe.purpose, probe.output, branch.stage.outputs(input_size) - 1)
     >= network.stage.lowest(probe.purpose, probe.output, probe.last)

@@ -5,8 +5,8 @@ part of footprint
 // This is `at` for an output of any size, since one partway through a chain has no limit.
 spec fn Staircase.height(self, output: Int) -> Int {
   opaque
-  periods = floored(output, @period.outputs)
-  @steps[output - periods * @period.outputs] + periods * @period.inputs
+  periods = floored(output, @cycle.outputs)
+  @steps[output - periods * @cycle.outputs] + periods * @cycle.inputs
 }
 
 // Divides, and rounds down.
@@ -27,48 +27,48 @@ spec fn is_rising(steps: [Offset], rise: Int) -> Bool {
 }
 
 proof fn height_in_period(stairs: Staircase, periods: Int, phase: Int) {
-  require 0 <= phase < stairs.period.outputs
-  claim stairs.height(phase + periods * stairs.period.outputs)
-    == stairs.steps[phase] + periods * stairs.period.inputs
+  require 0 <= phase < stairs.cycle.outputs
+  claim stairs.height(phase + periods * stairs.cycle.outputs)
+    == stairs.steps[phase] + periods * stairs.cycle.inputs
 }
 
 proof fn height_repeats(stairs: Staircase, output: Int, periods: Int) {
-  claim stairs.height(output + periods * stairs.period.outputs)
-    == stairs.height(output) + periods * stairs.period.inputs
+  claim stairs.height(output + periods * stairs.cycle.outputs)
+    == stairs.height(output) + periods * stairs.cycle.inputs
 }
 
 proof fn height_rises(stairs: Staircase, low: Int, high: Int) {
   claim if low <= high { stairs.height(low) <= stairs.height(high) }
 
   // In one period the steps rise, and a later period starts no lower than an earlier one ends.
-  size = stairs.period.outputs
-  scaling_keeps_order(floored(low, size), floored(high, size), stairs.period.inputs)
+  size = stairs.cycle.outputs
+  scaling_keeps_order(floored(low, size), floored(high, size), stairs.cycle.inputs)
 }
 
-// Whether this period is a whole number of the other.
-spec fn Period.is_multiple_of(self, other: Period) -> Bool {
+// Whether this cycle is a whole number of the other.
+spec fn Cycle.is_multiple_of(self, other: Cycle) -> Bool {
   count = @inputs / other.inputs
   @inputs == count * other.inputs and @outputs == count * other.outputs
 }
 
-// Whether this period is a whole number of each of two in series.
-spec fn Period.is_series_of(self, first: Period, second: Period) -> Bool {
+// Whether this cycle is a whole number of each of two in series.
+spec fn Cycle.is_series_of(self, first: Cycle, second: Cycle) -> Bool {
   (firsts, seconds) = (@inputs / first.inputs, @outputs / second.outputs)
   @inputs == firsts * first.inputs
     and @outputs == seconds * second.outputs
     and firsts * first.outputs == seconds * second.inputs
 }
 
-spec fn Period.stride(self) -> Ratio { ratio(@inputs, @outputs) }
+spec fn Cycle.stride(self) -> Ratio { ratio(@inputs, @outputs) }
 
-spec fn Period.has_stride_of(self, other: Period) -> Bool {
+spec fn Cycle.has_stride_of(self, other: Cycle) -> Bool {
   @inputs * other.outputs == other.inputs * @outputs
 }
 
-// Whether `both` has the period of the two in series, and their heights throughout the first one.
+// Whether this has the cycle of the two in series, and their heights throughout the first one.
 spec fn Staircase.is_series_of(self, inner: Staircase, outer: Staircase) -> Bool {
   opaque
-  @period.is_series_of(inner.period, outer.period)
+  @cycle.is_series_of(inner.cycle, outer.cycle)
     and every phase, step in @steps { step == inner.height(outer.height(phase)) }
 }
 
@@ -76,36 +76,36 @@ proof fn series_height(both: Staircase, inner: Staircase, outer: Staircase, outp
   require both.is_series_of(inner, outer)
   claim both.height(output) == inner.height(outer.height(output))
 
-  periods = floored(output, both.period.outputs)
-  phase = output - periods * both.period.outputs
-  composition_repeats(both.period, inner, outer, phase, periods)
+  periods = floored(output, both.cycle.outputs)
+  phase = output - periods * both.cycle.outputs
+  composition_repeats(both.cycle, inner, outer, phase, periods)
 }
 
 proof fn composition_repeats(
-  period: Period,
+  cycle: Cycle,
   inner: Staircase,
   outer: Staircase,
   output: Int,
   periods: Int,
 ) {
-  require period.is_series_of(inner.period, outer.period)
-  claim inner.height(outer.height(output + periods * period.outputs))
-    == inner.height(outer.height(output)) + periods * period.inputs
+  require cycle.is_series_of(inner.cycle, outer.cycle)
+  claim inner.height(outer.height(output + periods * cycle.outputs))
+    == inner.height(outer.height(output)) + periods * cycle.inputs
 
-  (firsts, seconds) = (period.inputs / inner.period.inputs, period.outputs / outer.period.outputs)
+  (firsts, seconds) = (cycle.inputs / inner.cycle.inputs, cycle.outputs / outer.cycle.outputs)
   height_repeats(outer, output, periods * seconds)
   height_repeats(inner, outer.height(output), periods * firsts)
 }
 
 // A series' first period has at most 2^32 positions between its two stages.
-proof fn first_period_is_near(period: Period, inner: Staircase, outer: Staircase, output: Int) {
-  require period.is_series_of(inner.period, outer.period), period.inputs <= max_period
-  require 0 <= output < period.outputs
+proof fn first_period_is_near(cycle: Cycle, inner: Staircase, outer: Staircase, output: Int) {
+  require cycle.is_series_of(inner.cycle, outer.cycle), cycle.inputs <= max_period
+  require 0 <= output < cycle.outputs
   claim -max_size <= outer.height(output) <= max_size + (1 << 32)
 }
 
 // Any number of a series' periods is a whole number of each part's.
-proof fn periods_in_series(whole: Period, first: Period, second: Period, periods: Int) {
+proof fn periods_in_series(whole: Cycle, first: Cycle, second: Cycle, periods: Int) {
   require whole.is_series_of(first, second)
 
   spec firsts = periods * (whole.inputs / first.inputs)
@@ -117,7 +117,7 @@ proof fn periods_in_series(whole: Period, first: Period, second: Period, periods
   claim if periods >= 0 { firsts >= 0 and seconds >= 0 }
 }
 
-proof fn periods_in_multiple(whole: Period, part: Period, periods: Int) {
+proof fn periods_in_multiple(whole: Cycle, part: Cycle, periods: Int) {
   require whole.is_multiple_of(part)
 
   spec parts = periods * (whole.inputs / part.inputs)
@@ -127,21 +127,21 @@ proof fn periods_in_multiple(whole: Period, part: Period, periods: Int) {
   claim if periods >= 0 { parts >= 0 }
 }
 
-proof fn height_repeats_with(stairs: Staircase, period: Period, output: Int, periods: Int) {
-  require period.is_multiple_of(stairs.period)
-  claim stairs.height(output + periods * period.outputs)
-    == stairs.height(output) + periods * period.inputs
+proof fn height_repeats_with(stairs: Staircase, cycle: Cycle, output: Int, periods: Int) {
+  require cycle.is_multiple_of(stairs.cycle)
+  claim stairs.height(output + periods * cycle.outputs)
+    == stairs.height(output) + periods * cycle.inputs
 
-  height_repeats(stairs, output, periods * (period.inputs / stairs.period.inputs))
+  height_repeats(stairs, output, periods * (cycle.inputs / stairs.cycle.inputs))
 }
 
-proof fn heights_in_one_period(stairs: Staircase, period: Period, low: Int, high: Int) {
-  require period.is_multiple_of(stairs.period)
-  claim if low <= high <= low + period.outputs {
-    stairs.height(low) <= stairs.height(high) <= stairs.height(low) + period.inputs
+proof fn heights_in_one_period(stairs: Staircase, cycle: Cycle, low: Int, high: Int) {
+  require cycle.is_multiple_of(stairs.cycle)
+  claim if low <= high <= low + cycle.outputs {
+    stairs.height(low) <= stairs.height(high) <= stairs.height(low) + cycle.inputs
   }
 
-  height_repeats_with(stairs, period, low, 1)
+  height_repeats_with(stairs, cycle, low, 1)
 }
 
 spec fn End.furthest(self, a: Int, b: Int) -> Int {
@@ -150,8 +150,8 @@ spec fn End.furthest(self, a: Int, b: Int) -> Int {
 
 spec fn Staircase.is_furthest_of(self, a: Staircase, b: Staircase, end: End) -> Bool {
   opaque
-  @period.is_multiple_of(a.period)
-    and @period.is_multiple_of(b.period)
+  @cycle.is_multiple_of(a.cycle)
+    and @cycle.is_multiple_of(b.cycle)
     and every phase, step in @steps { step == end.furthest(a.height(phase), b.height(phase)) }
 }
 
@@ -159,10 +159,10 @@ proof fn furthest_height(both: Staircase, a: Staircase, b: Staircase, end: End, 
   require both.is_furthest_of(a, b, end)
   claim both.height(output) == end.furthest(a.height(output), b.height(output))
 
-  periods = floored(output, both.period.outputs)
-  phase = output - periods * both.period.outputs
-  height_repeats_with(a, both.period, phase, periods)
-  height_repeats_with(b, both.period, phase, periods)
+  periods = floored(output, both.cycle.outputs)
+  phase = output - periods * both.cycle.outputs
+  height_repeats_with(a, both.cycle, phase, periods)
+  height_repeats_with(b, both.cycle, phase, periods)
 }
 
 // This is `first_to_reach` for a position of any size.
@@ -171,19 +171,19 @@ spec fn Staircase.count_below(self, position: Int) -> Int {
 
   claim @height(result - 1) < position <= @height(result)
 
-  periods = floored(position - 1 - @steps[0], @period.inputs)
-  within = position - periods * @period.inputs
-  phase = @steps.find_where(step => step >= within) else @period.outputs
+  periods = floored(position - 1 - @steps[0], @cycle.inputs)
+  within = position - periods * @cycle.inputs
+  phase = @steps.find_where(step => step >= within) else @cycle.outputs
   proof {
     height_in_period(self, periods, phase - 1)
-    if phase < @period.outputs {
+    if phase < @cycle.outputs {
       height_in_period(self, periods, phase)
     } else {
       height_in_period(self, periods + 1, 0)
     }
   }
 
-  phase + periods * @period.outputs
+  phase + periods * @cycle.outputs
 }
 
 proof fn count_is_unique(stairs: Staircase, position: Int, count: Int) {
@@ -199,7 +199,7 @@ proof fn is_counted(stairs: Staircase, position: Int, output: Int) {
 
 // Whether the two agree for both their periods end to end.
 spec fn Staircase.starts_behind(self, other: Staircase, lag: Int) -> Bool {
-  every output in 0..@period.outputs + other.period.outputs {
+  every output in 0..@cycle.outputs + other.cycle.outputs {
     @height(output + lag) == other.height(output)
   }
 }
@@ -209,7 +209,7 @@ proof fn trails_forever(stairs: Staircase, other: Staircase, lag: Int, output: I
   claim stairs.height(output + lag) == other.height(output)
 
   // The first one's shift for a period of the other's is the same throughout its own first period.
-  (ours, theirs) = (stairs.period.outputs, other.period.outputs)
+  (ours, theirs) = (stairs.cycle.outputs, other.cycle.outputs)
   periods = floored(output, theirs)
   phase = output - periods * theirs
   shifts_with(stairs, other, lag, phase, periods)
@@ -217,27 +217,27 @@ proof fn trails_forever(stairs: Staircase, other: Staircase, lag: Int, output: I
 
 proof fn shifts_with(stairs: Staircase, other: Staircase, lag: Int, output: Int, periods: Int) {
   require stairs.starts_behind(other, lag)
-  claim stairs.height(output + periods * other.period.outputs + lag)
-    == stairs.height(output + lag) + periods * other.period.inputs
+  claim stairs.height(output + periods * other.cycle.outputs + lag)
+    == stairs.height(output + lag) + periods * other.cycle.inputs
   decreases max(periods, -periods)
 
   if periods > 0 {
     shifts_with(stairs, other, lag, output, periods - 1)
-    shifts_once_with(stairs, other, lag, output + (periods - 1) * other.period.outputs)
+    shifts_once_with(stairs, other, lag, output + (periods - 1) * other.cycle.outputs)
   } else if periods < 0 {
     shifts_with(stairs, other, lag, output, periods + 1)
-    shifts_once_with(stairs, other, lag, output + periods * other.period.outputs)
+    shifts_once_with(stairs, other, lag, output + periods * other.cycle.outputs)
   }
 }
 
 proof fn shifts_once_with(stairs: Staircase, other: Staircase, lag: Int, output: Int) {
   require stairs.starts_behind(other, lag)
-  claim stairs.height(output + other.period.outputs + lag)
-    == stairs.height(output + lag) + other.period.inputs
+  claim stairs.height(output + other.cycle.outputs + lag)
+    == stairs.height(output + lag) + other.cycle.inputs
 
-  periods = floored(output, stairs.period.outputs)
-  phase = output - periods * stairs.period.outputs
-  later = phase + other.period.outputs
+  periods = floored(output, stairs.cycle.outputs)
+  phase = output - periods * stairs.cycle.outputs
+  later = phase + other.cycle.outputs
   height_repeats(other, phase, 1)
   height_repeats(stairs, phase + lag, periods)
   height_repeats(stairs, later + lag, periods)

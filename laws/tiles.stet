@@ -181,7 +181,7 @@ spec fn Tiling.cut(self, tile: Tile) -> Cut {
 spec fn Cut.start(self, stage: Stage) -> Int { @periods * stage.period() }
 
 // The number of the whole job's outputs before the piece's first.
-spec fn Cut.skipped(self, stage: Stage) -> Int { @periods * stage.shifts().outputs }
+spec fn Cut.skipped(self, stage: Stage) -> Int { @periods * stage.cycle().outputs }
 
 // Whether the piece gives this output, and has its context at each end that isn't the input's own.
 spec fn Stage.shelters(self, cut: Cut, output: Int) -> Bool {
@@ -357,7 +357,7 @@ spec fn Cut.of_part(self, part: Stage, whole: Stage) -> Cut {
 spec fn Cut.of_second(self, first: Stage, second: Stage, whole: Stage) -> Cut {
   Cut {
     input_size: first.outputs(@input_size),
-    periods: @periods * (whole.shifts().outputs / second.shifts().outputs),
+    periods: @periods * (whole.cycle().outputs / second.cycle().outputs),
     size: first.outputs(@size),
   }
 }
@@ -373,8 +373,8 @@ proof fn second_is_sheltered(first: Stage, second: Stage, whole: Stage, cut: Cut
   claim inner.skipped(first) == between.start(second)
     and between.skipped(second) == cut.skipped(whole)
 
-  series_period(first, second, whole)
-  periods_in_series(whole.shifts(), first.shifts(), second.shifts(), cut.periods)
+  series_cycle(first, second, whole)
+  periods_in_series(whole.cycle(), first.cycle(), second.cycle(), cut.periods)
   series_size(first, second, whole, cut.size)
   series_size(first, second, whole, cut.input_size)
   piece_is_part(first, inner)
@@ -458,7 +458,7 @@ proof fn branch_is_sheltered(
   }
 
   branch_is_enclosed(network, kind, branches, index, cut.input_size, probe)
-  periods_in_multiple(whole.shifts(), branch.shifts(), cut.periods)
+  periods_in_multiple(whole.cycle(), branch.cycle(), cut.periods)
   sizes_agree(network, cut.input_size)
   sizes_agree(network, cut.size)
 }

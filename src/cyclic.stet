@@ -2,7 +2,7 @@
 
 part of footprint
 
-// This is a Steady with a staircase for each offset. They all have the stage's period.
+// This is a Steady with a staircase for each offset. They all have the stage's cycle.
 type Cyclic {
   min_input_size: Length,
   // An output's window fits once the input has this position.
@@ -11,7 +11,7 @@ type Cyclic {
   reads: CyclicReach,
   context: CyclicReach,
 }
-  claim @reads.first.period == @last_needed.period and @context.first.period == @last_needed.period
+  claim @reads.first.cycle == @last_needed.cycle and @context.first.cycle == @last_needed.cycle
   // The first output fits in the shortest input.
   claim @last_needed.height(0) < @min_input_size
   // No output's context starts in a later period than its own.
@@ -23,19 +23,19 @@ Cyclic is Equal
 fn Steady.cyclic(self) -> Cyclic {
   claim result.describes(@stage())
 
-  period = Period { inputs: @stride, outputs: 1 }
+  cycle = Cycle { inputs: @stride, outputs: 1 }
   Cyclic {
     min_input_size: @min_input_size,
-    last_needed: Staircase.level(period, @needed - 1),
+    last_needed: Staircase.level(cycle, @needed - 1),
     origin: Fraction.of_halves(@origin_halves),
-    reads: @reads.cyclic(period),
-    context: @context.cyclic(period),
+    reads: @reads.cyclic(cycle),
+    context: @context.cyclic(cycle),
   }
 }
 
-fn Cyclic.period(self) -> Period { @last_needed.period }
+fn Cyclic.cycle(self) -> Cycle { @last_needed.cycle }
 
-fn Cyclic.stride(self) -> Fraction { Fraction(@period().inputs, @period().outputs) }
+fn Cyclic.stride(self) -> Fraction { Fraction(@cycle().inputs, @cycle().outputs) }
 
 fn Cyclic.then(self, next: Cyclic) -> Cyclic fails TooLarge {
   last_needed = @last_needed.then(next.last_needed)
@@ -63,7 +63,7 @@ fn Cyclic.then(self, next: Cyclic) -> Cyclic fails TooLarge {
   Cyclic {
     min_input_size: to_offset(max(@last_needed.at(next.min_input_size - 1) + 1, @min_input_size)),
     last_needed,
-    origin: @origin.plus_strides(next.origin, @period()),
+    origin: @origin.plus_strides(next.origin, @cycle()),
     reads: @reads.then(next.reads, next.last_needed),
     context,
   }
@@ -72,12 +72,12 @@ fn Cyclic.then(self, next: Cyclic) -> Cyclic fails TooLarge {
 // Returns what a piece of the input has to cover in order to have an output at all. It mustn't
 // start after that output's period does, or end before its window fits.
 fn reach_to_exist(last_needed: Staircase) -> CyclicReach {
-  CyclicReach.between(Staircase.level(last_needed.period, 0), last_needed)
+  CyclicReach.between(Staircase.level(last_needed.cycle, 0), last_needed)
 }
 
 // Joins two branches whose outputs stand for the same positions, as far as they both go.
 fn Cyclic.beside(self, other: Cyclic) -> Cyclic fails TooLarge {
-  proved require @period().has_stride_of(other.period())
+  proved require @cycle().has_stride_of(other.cycle())
 
   last_needed = @last_needed.furthest(other.last_needed, :newest)
   context = @context.union(other.context)
@@ -109,27 +109,27 @@ fn Cyclic.measure(self) -> Measurements fails TooLarge {
   claim if fails refusal { refusal.limit is :fraction and @has_large_measurement() }
 
   // Each output reaches furthest ahead in the first period, and furthest back if it's the last.
-  period = @period()
-  var extent: i128 = 1, ahead = @reads.newest(0) * period.outputs
-  for output in 0..period.outputs {
+  cycle = @cycle()
+  var extent: i128 = 1, ahead = @reads.newest(0) * cycle.outputs
+  for output in 0..cycle.outputs {
     invariant 1 <= extent <= 2 * max_size + 1
-    invariant any furthest in 0..period.outputs { @ahead_of(furthest).numerator == ahead }
+    invariant any furthest in 0..cycle.outputs { @ahead_of(furthest).numerator == ahead }
     invariant every done in 0..output {
       @reads.highest(done) - @reads.lowest(done, done) < extent
-        and @reads.highest(done) * period.outputs - done * period.inputs <= ahead
+        and @reads.highest(done) * cycle.outputs - done * cycle.inputs <= ahead
     }
 
     newest = @reads.newest(output)
     extent = max(extent, newest - @reads.oldest(output, output) + 1)
-    ahead = max(ahead, newest * period.outputs - i128(output) * period.inputs)
+    ahead = max(ahead, newest * cycle.outputs - i128(output) * cycle.inputs)
   }
 
-  lookahead = to_fraction(ahead, period.outputs)
-  prove every output in 0..period.outputs { @ahead_of(output).is_at_most(lookahead.ratio()) } by {
-    scaling_keeps_order(@ahead_of(output).numerator, ahead, period.outputs)
+  lookahead = to_fraction(ahead, cycle.outputs)
+  prove every output in 0..cycle.outputs { @ahead_of(output).is_at_most(lookahead.ratio()) } by {
+    scaling_keeps_order(@ahead_of(output).numerator, ahead, cycle.outputs)
   }
 
-  proof equal_delays_fit_alike(lookahead.ratio(), ratio(ahead, period.outputs), @origin.ratio())
+  proof equal_delays_fit_alike(lookahead.ratio(), ratio(ahead, cycle.outputs), @origin.ratio())
   Measurements { extent: Int(extent), lookahead, delay: lookahead.minus(@origin) }
 }
 
@@ -137,7 +137,7 @@ fn Cyclic.measure(self) -> Measurements fails TooLarge {
 spec fn Measurements.cover(self, cyclic: Cyclic) -> Bool {
   opaque
   @delay.ratio().equals(@lookahead.ratio().minus(cyclic.origin.ratio()))
-    and every output in 0..cyclic.period().outputs {
+    and every output in 0..cyclic.cycle().outputs {
       cyclic.reads.highest(output) - cyclic.reads.lowest(output, output) < @extent
         and cyclic.ahead_of(output).is_at_most(@lookahead.ratio())
     }
@@ -145,6 +145,6 @@ spec fn Measurements.cover(self, cyclic: Cyclic) -> Bool {
 
 // How far an output reaches beyond `output * stride`.
 spec fn Cyclic.ahead_of(self, output: Int) -> Ratio {
-  Period { inputs, outputs } = @period()
+  Cycle { inputs, outputs } = @cycle()
   ratio(@reads.highest(output) * outputs - output * inputs, outputs)
 }

@@ -14,14 +14,14 @@ type CyclicReach {
   first_ever: Staircase,
   last_ever: Staircase,
 }
-  claim @last.period == @first.period and @first_at_end.period == @first.period
-  claim @first_ever.period == @first.period and @last_ever.period == @first.period
+  claim @last.cycle == @first.cycle and @first_at_end.cycle == @first.cycle
+  claim @first_ever.cycle == @first.cycle and @last_ever.cycle == @first.cycle
 
 CyclicReach is Equal
 
 // Returns the reach of taps that never meet any copies.
 fn CyclicReach.between(first: Staircase, last: Staircase) -> CyclicReach {
-  proved require first.period == last.period
+  proved require first.cycle == last.cycle
 
   CyclicReach {
     first,
@@ -33,21 +33,21 @@ fn CyclicReach.between(first: Staircase, last: Staircase) -> CyclicReach {
   }
 }
 
-fn Reach.cyclic(self, period: Period) -> CyclicReach {
+fn Reach.cyclic(self, cycle: Cycle) -> CyclicReach {
   CyclicReach {
-    first: Staircase.level(period, @first),
-    last: Staircase.level(period, @last),
-    first_at_end: Staircase.level(period, @first_at_end),
+    first: Staircase.level(cycle, @first),
+    last: Staircase.level(cycle, @last),
+    first_at_end: Staircase.level(cycle, @first_at_end),
     last_at_start: @last_at_start,
-    first_ever: Staircase.level(period, @first_ever),
-    last_ever: Staircase.level(period, @last_ever),
+    first_ever: Staircase.level(cycle, @first_ever),
+    last_ever: Staircase.level(cycle, @last_ever),
   }
 }
 
 // Returns what's reached through `next`, whose positions count our outputs. For each of next's
 // outputs, `last_needed` is the last of ours that has to exist.
 fn CyclicReach.then(self, next: CyclicReach, last_needed: Staircase) -> CyclicReach fails TooLarge {
-  proved require last_needed.period == next.first.period
+  proved require last_needed.cycle == next.first.cycle
 
   CyclicReach {
     first: @first.then(next.first),
@@ -61,7 +61,7 @@ fn CyclicReach.then(self, next: CyclicReach, last_needed: Staircase) -> CyclicRe
 }
 
 fn CyclicReach.union(self, other: CyclicReach) -> CyclicReach fails TooLarge {
-  proved require @first.period.has_stride_of(other.first.period)
+  proved require @first.cycle.has_stride_of(other.first.cycle)
 
   CyclicReach {
     first: @first.furthest(other.first, :oldest),

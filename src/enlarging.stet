@@ -19,17 +19,16 @@ pub data EnlargingWindow {
 pub fn Stage.enlarging(window: EnlargingWindow) -> Stage fails TooLarge { Cyclic(window).stage() }
 
 fn Cyclic.new(window: EnlargingWindow) -> Cyclic fails TooLarge {
-  period = to_period(1, window.factor)
+  cycle = to_cycle(1, window.factor)
   extent = to_offset(i128(window.size - 1) * window.spacing + 1)
   cut = i128(window.cut_before)
 
   // Input j's window ends just before output `j * factor + extent - cut`. The first input whose
   // window ends after an output is the first to reach it. If it's the last input, the output is
   // there, unless the end has been moved.
-  reads =
-    CyclicReach.between(inputs_at(period, cut - extent + window.factor), inputs_at(period, cut))
+  reads = CyclicReach.between(inputs_at(cycle, cut - extent + window.factor), inputs_at(cycle, cut))
   end_moved_by = i128(window.extra) - window.cut_after
-  last_needed = inputs_at(period, cut - extent + window.factor - end_moved_by)
+  last_needed = inputs_at(cycle, cut - extent + window.factor - end_moved_by)
   exists = reach_to_exist(last_needed)
   context = reads.union(exists)
   proof furthest_height(context.first, reads.first, exists.first, :oldest, -1)
@@ -44,17 +43,17 @@ fn Cyclic.new(window: EnlargingWindow) -> Cyclic fails TooLarge {
 }
 
 // Returns the staircase of `(output + shift) / factor`, rounded down.
-fn inputs_at(period: Period, shift: i128) -> Staircase fails TooLarge {
+fn inputs_at(cycle: Cycle, shift: i128) -> Staircase fails TooLarge {
   require -(1 << 66) <= shift <= 1 << 66
-  claim if succeeds { result.period == period and result.divides(shift) }
+  claim if succeeds { result.cycle == cycle and result.divides(shift) }
 
-  steps = List.filled_by(period.outputs, output => {
-    to_offset((output + shift).floor_div(period.outputs))
+  steps = List.filled_by(cycle.outputs, output => {
+    to_offset((output + shift).floor_div(cycle.outputs))
   })
 
-  Staircase { period, steps }
+  Staircase { cycle, steps }
 }
 
 spec fn Staircase.divides(self, shift: Int) -> Bool {
-  every phase, step in @steps { step == floored(phase + shift, @period.outputs) }
+  every phase, step in @steps { step == floored(phase + shift, @cycle.outputs) }
 }

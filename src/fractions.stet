@@ -73,37 +73,37 @@ fn Fraction.minus(self, other: Fraction) -> Fraction fails TooLarge {
   to_fraction(above, @denominator, other.denominator)
 }
 
-// Returns this plus `count` strides of the period. It's one step, since the product alone may be
+// Returns this plus `count` strides of the cycle. It's one step, since the product alone may be
 // past the limit when the sum isn't.
-fn Fraction.plus_strides(self, count: Fraction, period: Period) -> Fraction fails TooLarge {
-  require period.inputs <= max_period
+fn Fraction.plus_strides(self, count: Fraction, cycle: Cycle) -> Fraction fails TooLarge {
+  require cycle.inputs <= max_period
 
-  spec exact = @ratio().plus(count.ratio().times(period.stride()))
+  spec exact = @ratio().plus(count.ratio().times(cycle.stride()))
 
   claim if succeeds { result.ratio().equals(exact) }
   claim if fails refusal { refusal.limit is :fraction and not exact.fits() }
 
   // The numerator over all three denominators could overflow an i128. So this works out the sum
-  // times `period.outputs`, with the whole numbers apart. Neither that nor its fractional part
+  // times `cycle.outputs`, with the whole numbers apart. Neither that nor its fractional part
   // needs a larger denominator than the sum does.
-  (ours, theirs) = (@mixed_multiple(period.outputs), count.mixed_multiple(period.inputs))
+  (ours, theirs) = (@mixed_multiple(cycle.outputs), count.mixed_multiple(cycle.inputs))
   rests = i128(ours.rest) * count.denominator + i128(theirs.rest) * @denominator
   whole = ours.whole + theirs.whole
   spec unreduced = ratio(rests, @denominator * count.denominator)
-  proof sum_is_split(@ratio(), count.ratio(), period, ours, theirs)
-  proof parts_of_a_sum_fit(unreduced, whole, period.outputs)
+  proof sum_is_split(@ratio(), count.ratio(), cycle, ours, theirs)
+  proof parts_of_a_sum_fit(unreduced, whole, cycle.outputs)
   part = to_fraction(rests, @denominator, count.denominator)
 
-  spec joined = part.ratio().joined(whole, period.outputs)
+  spec joined = part.ratio().joined(whole, cycle.outputs)
   proof {
-    equal_parts_join_alike(part.ratio(), unreduced, whole, period.outputs)
+    equal_parts_join_alike(part.ratio(), unreduced, whole, cycle.outputs)
     equal_ratios_fit_alike(joined, exact)
-    parts_of_a_sum_fit(part.ratio(), whole, period.outputs)
+    parts_of_a_sum_fit(part.ratio(), whole, cycle.outputs)
   }
 
   above = whole.checked_mul(part.denominator)?.checked_add(part.numerator)
     else fail TooLarge { limit: :fraction }
-  to_fraction(above, part.denominator, period.outputs)
+  to_fraction(above, part.denominator, cycle.outputs)
 }
 
 // A whole number, and the numerator of what's left over.

@@ -38,9 +38,9 @@ fn Tiling.longest_near(self, output: i128) -> Count {
 
   nearest = Int(output.clamp(0, @output_size - 1)) / @tile_size
   var longest = nearest
-  for index in max(nearest - @stage.shifts().outputs, 0)..nearest {
+  for index in max(nearest - @stage.cycle().outputs, 0)..nearest {
     invariant 0 <= longest <= nearest and @bare_length(nearest) <= @bare_length(longest)
-    invariant every done in max(nearest - @stage.shifts().outputs, 0)..index {
+    invariant every done in max(nearest - @stage.cycle().outputs, 0)..index {
       @bare_length(done) <= @bare_length(longest)
     }
 

@@ -85,17 +85,17 @@ fn Stage.output_at(self, position: Fraction) -> i128? {
 
   // The distance from the origin may be past the limit on fractions, so it's never worked out. If
   // both are multiplied by the outputs in a period, it has to be a multiple of the inputs in one.
-  (period, origin) = (@shifts(), @origin())
-  (from, to) = (origin.mixed_multiple(period.outputs), position.mixed_multiple(period.outputs))
+  (cycle, origin) = (@cycle(), @origin())
+  (from, to) = (origin.mixed_multiple(cycle.outputs), position.mixed_multiple(cycle.outputs))
   is_whole = i128(from.rest) * position.denominator == i128(to.rest) * origin.denominator
   distance = to.whole - from.whole
   prove every output: Number {
-    @has_output_at(output, position) == (is_whole and distance == output.value * period.inputs)
+    @has_output_at(output, position) == (is_whole and distance == output.value * cycle.inputs)
   } by {
     outputs_are_counted(self, position, from, to, output)
   }
 
-  if is_whole and distance % period.inputs == 0 { distance / period.inputs } else { none }
+  if is_whole and distance % cycle.inputs == 0 { distance / cycle.inputs } else { none }
 }
 
 // The claims above are written in terms of these definitions.

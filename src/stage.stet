@@ -14,11 +14,11 @@ pub type Stage {
 }
   claim match @geometry {
     :steady(steady) => @stride.whole() == steady.stride and @min_input_size == steady.min_input_size
-    :cyclic(cyclic, measured) => @stride.ratio().equals(cyclic.period().stride())
+    :cyclic(cyclic, measured) => @stride.ratio().equals(cyclic.cycle().stride())
       and @min_input_size == cyclic.min_input_size
       and measured.cover(cyclic)
   }
-  claim if @drops is some(drops) { drops.kinds.size == @geometry.period().inputs }
+  claim if @drops is some(drops) { drops.kinds.size == @geometry.cycle().inputs }
 
 // A stage is cyclic just if it has an enlarging window. The others don't pay for its tables.
 type Geometry = steady(Steady) | cyclic(Frozen<Cyclic>, Measurements)
@@ -106,14 +106,14 @@ pub fn Stage.output_size(self, input_size: Size) -> Count fails TooLarge {
 
 // Returns the smallest shift of the input that shifts every signal inside the stage by whole
 // positions.
-pub fn Stage.period(self) -> Length { @shifts().inputs }
+pub fn Stage.period(self) -> Length { @cycle().inputs }
 
-fn Stage.shifts(self) -> Period { @geometry.period() }
+fn Stage.cycle(self) -> Cycle { @geometry.cycle() }
 
-fn Geometry.period(self) -> Period {
+fn Geometry.cycle(self) -> Cycle {
   match self {
-    :steady(steady) => Period { inputs: steady.stride, outputs: 1 }
-    :cyclic(cyclic, _) => cyclic.period()
+    :steady(steady) => Cycle { inputs: steady.stride, outputs: 1 }
+    :cyclic(cyclic, _) => cyclic.cycle()
   }
 }
 

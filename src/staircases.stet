@@ -4,23 +4,23 @@ part of footprint
 
 // An input position for each output, which never goes down from one output to the next. `steps` has
 // those of the first period, and the pattern goes on in both directions.
-type Staircase { period: Period, steps: List<Offset> } where steps.size == period.outputs
-  claim is_rising(@steps, @period.inputs)
+type Staircase { cycle: Cycle, steps: List<Offset> } where steps.size == cycle.outputs
+  claim is_rising(@steps, @cycle.inputs)
 
 Staircase is Equal
 
 // Returns the staircase that stays at this position for the whole of its first period.
-fn Staircase.level(period: Period, position: Offset) -> Staircase {
-  claim result.period == period and every step in result.steps { step == position }
+fn Staircase.level(cycle: Cycle, position: Offset) -> Staircase {
+  claim result.cycle == cycle and every step in result.steps { step == position }
 
-  Staircase { period, steps: List.filled(period.outputs, position) }
+  Staircase { cycle, steps: List.filled(cycle.outputs, position) }
 }
 
 fn Staircase.at(self, output: Int) -> i128 {
   claim result == @height(output) and -(1 << 120) <= result <= 1 << 120
 
-  periods = output.floor_div(@period.outputs)
-  @steps[output.floor_mod(@period.outputs)] + i128(periods) * @period.inputs
+  periods = output.floor_div(@cycle.outputs)
+  @steps[output.floor_mod(@cycle.outputs)] + i128(periods) * @cycle.inputs
 }
 
 // Returns the first output that's at this position or beyond it, which may be negative.
@@ -28,59 +28,59 @@ fn Staircase.first_to_reach(self, position: Int) -> i128 {
   claim result == @count_below(position)
   claim -(1 << 81) <= result <= 1 << 81
 
-  periods = (i128(position) - 1 - @steps[0]).floor_div(@period.inputs)
-  within = position - periods * @period.inputs
+  periods = (i128(position) - 1 - @steps[0]).floor_div(@cycle.inputs)
+  within = position - periods * @cycle.inputs
   phase = @steps.partition_point(step => step < within)
-  proof count_is_unique(self, position, phase + periods * @period.outputs)
-  phase + periods * @period.outputs
+  proof count_is_unique(self, position, phase + periods * @cycle.outputs)
+  phase + periods * @cycle.outputs
 }
 
 // Returns where we lead from the positions of `next`, which count our outputs.
 fn Staircase.then(self, next: Staircase) -> Staircase fails TooLarge {
   claim if succeeds { result.is_series_of(self, next) }
   claim if succeeds {
-    @period.then(next.period) returns period and period == result.period
+    @cycle.then(next.cycle) returns cycle and cycle == result.cycle
   }
 
-  claim if fails refusal { refusal.is_of_tables(@period.then(next.period) succeeds) }
+  claim if fails refusal { refusal.is_of_tables(@cycle.then(next.cycle) succeeds) }
 
-  period = @period.then(next.period)
-  steps = List.filled_by(period.outputs, output => {
+  cycle = @cycle.then(next.cycle)
+  steps = List.filled_by(cycle.outputs, output => {
     // The limit on distances is on our input, and not on the signal in between.
-    proof first_period_is_near(period, self, next, output)
+    proof first_period_is_near(cycle, self, next, output)
     to_offset(@at(Int(next.at(output))))
   })
 
   prove every phase, step in steps { step == @height(next.height(phase)) }
   prove every i, low in steps {
     every j, high in steps {
-      if i <= j { low <= high <= low + period.inputs }
+      if i <= j { low <= high <= low + cycle.inputs }
     }
   } by {
     height_rises(next, i, j)
-    height_rises(next, j, i + period.outputs)
+    height_rises(next, j, i + cycle.outputs)
     height_rises(self, next.height(i), next.height(j))
-    height_rises(self, next.height(j), next.height(i + period.outputs))
-    composition_repeats(period, self, next, i, 1)
+    height_rises(self, next.height(j), next.height(i + cycle.outputs))
+    composition_repeats(cycle, self, next, i, 1)
   }
 
-  Staircase { period, steps }
+  Staircase { cycle, steps }
 }
 
 type End = oldest | newest
 
 // Returns whichever of the two is further toward this end of the input, at each output.
 fn Staircase.furthest(self, other: Staircase, end: End) -> Staircase fails TooLarge {
-  proved require @period.has_stride_of(other.period)
+  proved require @cycle.has_stride_of(other.cycle)
   claim if succeeds { result.is_furthest_of(self, other, end) }
   claim if succeeds {
-    @period.beside(other.period) returns period and period == result.period
+    @cycle.beside(other.cycle) returns cycle and cycle == result.cycle
   }
 
-  claim if fails refusal { refusal.is_of_tables(@period.beside(other.period) succeeds) }
+  claim if fails refusal { refusal.is_of_tables(@cycle.beside(other.cycle) succeeds) }
 
-  period = @period.beside(other.period)
-  steps = List.filled_by(period.outputs, output => {
+  cycle = @cycle.beside(other.cycle)
+  steps = List.filled_by(cycle.outputs, output => {
     (ours, theirs) = (@at(output), other.at(output))
     to_offset(if end is :oldest { min(ours, theirs) } else { max(ours, theirs) })
   })
@@ -88,14 +88,14 @@ fn Staircase.furthest(self, other: Staircase, end: End) -> Staircase fails TooLa
   prove every phase, step in steps { step == end.furthest(@height(phase), other.height(phase)) }
   prove every i, low in steps {
     every j, high in steps {
-      if i <= j { low <= high <= low + period.inputs }
+      if i <= j { low <= high <= low + cycle.inputs }
     }
   } by {
-    heights_in_one_period(self, period, i, j)
-    heights_in_one_period(other, period, i, j)
+    heights_in_one_period(self, cycle, i, j)
+    heights_in_one_period(other, cycle, i, j)
   }
 
-  Staircase { period, steps }
+  Staircase { cycle, steps }
 }
 
 // Whether this staircase is always where the other was `lag` outputs earlier.
@@ -103,7 +103,7 @@ fn Staircase.trails(self, other: Staircase, lag: Offset) -> Bool {
   claim result == @starts_behind(other, lag)
 
   // Two patterns that agree for both their periods end to end agree forever.
-  for output in 0..@period.outputs + other.period.outputs {
+  for output in 0..@cycle.outputs + other.cycle.outputs {
     if @at(output + lag) != other.at(output) { return false }
   }
 

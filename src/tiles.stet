@@ -69,11 +69,11 @@ fn Tiling.bare_tile(self, output: Span) -> Tile {
 
   // The tile starts a whole number of periods in, so that its windows fall where the job's do. It
   // starts early enough to give the first output its context, and to be a long enough input.
-  period = @stage.shifts()
-  periods = Int(min(max(oldest, 0), @input_size - @stage.min_input_size)) / period.inputs
+  cycle = @stage.cycle()
+  periods = Int(min(max(oldest, 0), @input_size - @stage.min_input_size)) / cycle.inputs
   proof context_starts_in_time(@stage, output.start, @output_size - 1, periods)
-  proof multiple_divides(periods, period.inputs)
-  (start, skipped) = (periods * period.inputs, periods * period.outputs)
+  proof multiple_divides(periods, cycle.inputs)
+  (start, skipped) = (periods * cycle.inputs, periods * cycle.outputs)
   prove oldest == @stage.lowest(:context, output.start, @output_size - 1)
 
   end = Int(min(max(newest + 1, start + @stage.min_input_size), @input_size))
