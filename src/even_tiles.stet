@@ -57,10 +57,8 @@ fn EvenTiling.grown(self, tile: Tile) -> Tile {
   proved require @ordinary.is_served_by(tile), tile.input.size() <= @size
   claim @is_grown_from(result, tile)
 
-  cycle = @ordinary.stage.cycle()
-  periods = min(tile.input.start, @ordinary.input_size - @size) / cycle.inputs
-  proof moving_back_is_safe(@ordinary, tile, @size, periods)
-  (start, skipped) = (periods * cycle.inputs, periods * cycle.outputs)
-  keep = Span(tile.output.start - skipped, tile.output.end - skipped)
+  latest = min(tile.input.start, @ordinary.input_size - @size)
+  proof moving_back_is_safe(@ordinary, tile, @size, latest / @ordinary.stage.period())
+  (start, keep) = @ordinary.stage.cycle().start_and_keep(latest, tile.output)
   Tile { input: Span(start, start + @size), keep, output: tile.output }
 }

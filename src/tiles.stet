@@ -67,15 +67,25 @@ fn Tiling.bare_tile(self, output: Span) -> Tile {
     :cyclic(cyclic, _) => cyclic.context.reached(output, @output_size)
   }
 
-  // The tile starts a whole number of periods in, so that its windows fall where the job's do. It
-  // starts early enough to give the first output its context, and to be a long enough input.
-  cycle = @stage.cycle()
-  periods = Int(min(max(oldest, 0), @input_size - @stage.min_input_size)) / cycle.inputs
-  proof context_starts_in_time(@stage, output.start, @output_size - 1, periods)
-  proof multiple_divides(periods, cycle.inputs)
-  (start, skipped) = (periods * cycle.inputs, periods * cycle.outputs)
+  // The tile starts early enough to give the first output its context, and to be a long enough
+  // input.
+  latest = Int(min(max(oldest, 0), @input_size - @stage.min_input_size))
   prove oldest == @stage.lowest(:context, output.start, @output_size - 1)
+  proof context_starts_in_time(@stage, output.start, @output_size - 1, latest / @stage.period())
+  proof multiple_divides(latest / @stage.period(), @stage.period())
+  (start, keep) = @stage.cycle().start_and_keep(latest, output)
 
   end = Int(min(max(newest + 1, start + @stage.min_input_size), @input_size))
-  Tile { input: Span(start, end), keep: Span(output.start - skipped, output.end - skipped), output }
+  Tile { input: Span(start, end), keep, output }
+}
+
+// Returns the last start for a tile that's no later than `latest`, and where these outputs then are
+// among the tile's own. It starts a whole number of periods in, so that its windows fall where the
+// job's do.
+fn Cycle.start_and_keep(self, latest: Size, output: Span) -> (Size, Span) {
+  proved require latest / @inputs * @outputs <= output.start
+
+  periods = latest / @inputs
+  skipped = periods * @outputs
+  (periods * @inputs, Span(output.start - skipped, output.end - skipped))
 }
