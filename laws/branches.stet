@@ -88,7 +88,7 @@ proof fn two_points_settle_a_line(a: Stage, b: Stage) {
 spec fn telling_size(a: Stage, b: Stage, output: Int) -> Int {
   require a.stride == b.stride
   claim result >= a.min_input_size and result >= b.min_input_size
-  claim if a.needs(output) != b.needs(output) { a.fitted(result) != b.fitted(result) }
+  claim if a.needs(output) != b.needs(output) { a.raw_outputs(result) != b.raw_outputs(result) }
 
   (ours, theirs) = (a.cycle(), b.cycle())
   size = min(a.needs(output), b.needs(output)) + 1
@@ -99,8 +99,8 @@ spec fn telling_size(a: Stage, b: Stage, output: Int) -> Int {
     equality_chains(ours.stride(), a.stride.ratio(), theirs.stride())
     multiply_both_sides(ours.inputs * theirs.outputs, theirs.inputs * ours.outputs, rounds)
     scaling_keeps_order(1, ours.inputs * theirs.outputs, rounds)
-    fitted_repeats(a, size, rounds * theirs.outputs)
-    fitted_repeats(b, size, rounds * ours.outputs)
+    raw_outputs_repeat(a, size, rounds * theirs.outputs)
+    raw_outputs_repeat(b, size, rounds * ours.outputs)
     has_output(a, size, output)
     has_output(b, size, output)
   }

@@ -17,9 +17,9 @@ pub proof fn ordinary_branches_take_their_crops(
 
   claim branches[index].stage.cropped(crops[index]) succeeds
 
-  prove every branch in branches { branch.stage.is_modest() } by { network_fits(branch) }
+  prove every branch in branches { branch.stage.is_modest() } by { network_is_bounded(branch) }
 
-  least_crop_fits(crops[index], branches[index].stage, stages_of(branches), kind)
+  least_crop_is_built(crops[index], branches[index].stage, stages_of(branches), kind)
 }
 
 // If no branch enlarges, any other crops that line the branches up drop at least as much from each
@@ -103,9 +103,9 @@ proof fn same_ends_align(
   }
 }
 
-spec fn Stage.is_modest(self) -> Bool { @fits(Bulk { stride: @period(), width: 1 << 50 }) }
+spec fn Stage.is_modest(self) -> Bool { @is_bounded_by(Bulk { stride: @period(), width: 1 << 50 }) }
 
-proof fn least_crop_fits(crop: Crop, branch: Stage, branches: [Stage], kind: Join) {
+proof fn least_crop_is_built(crop: Crop, branch: Stage, branches: [Stage], kind: Join) {
   require crop.is_least(branch.as_steady(), branches, kind), kind is :exact or crop.after == 0
   require branch.is_modest(), every other in branches { other.is_modest() }
   claim branch.cropped(crop) succeeds

@@ -107,10 +107,11 @@ spec fn Stage.phase(self, input_size: Int) -> Int {
 
 proof fn series_kinds(first: Stage, second: Stage, whole: Stage, a: Int, b: Int) {
   require whole.is_series_of(first, second)
-  claim (whole.kind_at(a) == 0) == (first.kind_at(a) == 0 and second.kind_at(first.fitted(a)) == 0)
+  claim (whole.kind_at(a) == 0)
+    == (first.kind_at(a) == 0 and second.kind_at(first.raw_outputs(a)) == 0)
   claim if whole.kind_at(a) == whole.kind_at(b) {
     first.kind_at(a) == first.kind_at(b)
-      and second.kind_at(first.fitted(a)) == second.kind_at(first.fitted(b))
+      and second.kind_at(first.raw_outputs(a)) == second.kind_at(first.raw_outputs(b))
   }
 
   series_cycle(first, second, whole)
@@ -128,16 +129,16 @@ proof fn series_kinds_repeat(first: Stage, second: Stage, whole: Stage, input_si
   spec phase = whole.phase(input_size)
 
   claim first.kind_at(input_size) == first.kind_at(phase)
-  claim second.kind_at(first.fitted(input_size)) == second.kind_at(first.fitted(phase))
+  claim second.kind_at(first.raw_outputs(input_size)) == second.kind_at(first.raw_outputs(phase))
 
   periods = floored(input_size, whole.period())
   firsts = periods * (whole.period() / first.period())
   periods_in_series(whole.cycle(), first.cycle(), second.cycle(), periods)
   kind_repeats(first, phase, firsts)
-  fitted_repeats(first, phase, firsts)
+  raw_outputs_repeat(first, phase, firsts)
   kind_repeats(
     second,
-    first.fitted(phase),
+    first.raw_outputs(phase),
     periods * (whole.cycle().outputs / second.cycle().outputs),
   )
 }
@@ -165,8 +166,8 @@ proof fn join_kinds(whole: Stage, branches: [Stage], kind: Join, a: Int, b: Int)
     prove every index, branch in branches {
       branch.loss(whole, a).is_nothing() and branch.loss(whole, b).is_nothing()
     } by {
-      exact_join_fits(whole, branches, index, a)
-      exact_join_fits(whole, branches, index, b)  // The same goes for b.
+      exact_join_has_no_surplus(whole, branches, index, a)
+      exact_join_has_no_surplus(whole, branches, index, b)  // The same goes for b.
     }
   }
 }
@@ -179,16 +180,16 @@ proof fn loss_repeats(branch: Stage, whole: Stage, input_size: Int) {
   own = periods * (whole.period() / branch.period())
   periods_in_multiple(whole.cycle(), branch.cycle(), periods)
   kind_repeats(branch, phase, own)
-  fitted_repeats(branch, phase, own)
-  fitted_repeats(whole, phase, periods)
+  raw_outputs_repeat(branch, phase, own)
+  raw_outputs_repeat(whole, phase, periods)
 }
 
 // A join that doesn't trim has as many outputs as each of its branches.
-proof fn exact_join_fits(whole: Stage, branches: [Stage], index: Size, input_size: Int) {
+proof fn exact_join_has_no_surplus(whole: Stage, branches: [Stage], index: Size, input_size: Int) {
   require whole.is_join_of(branches, :exact), index < branches.size
-  claim branches[index].fitted(input_size) == whole.fitted(input_size)
+  claim branches[index].raw_outputs(input_size) == whole.raw_outputs(input_size)
 
-  count = whole.fitted(input_size)
+  count = whole.raw_outputs(input_size)
   prove every branch in branches {
     branch.needs(count - 1) == branches[0].needs(count - 1)
       and branch.needs(count) == branches[0].needs(count)

@@ -2,13 +2,13 @@
 
 part of footprint
 
-// Whether it's within the limit on fractions, once it's in its lowest terms.
-spec fn Ratio.fits(self) -> Bool {
+// Whether a Fraction can hold it, which is whether its lowest terms are within the limit.
+spec fn Ratio.is_representable(self) -> Bool {
   opaque
-  @lowest_terms().fits_as_written()
+  @lowest_terms().has_small_terms()
 }
 
-spec fn Ratio.fits_as_written(self) -> Bool {
+spec fn Ratio.has_small_terms(self) -> Bool {
   -(1 << 63) <= @numerator < 1 << 63 and @denominator <= 1 << 56
 }
 
@@ -25,11 +25,11 @@ spec fn Ratio.lowest_terms(self) -> Ratio {
   ratio(above, below)
 }
 
-proof fn any_terms_show_a_fit(exact: Ratio, terms: Ratio) {
+proof fn small_terms_are_representable(exact: Ratio, terms: Ratio) {
   require terms.equals(exact)
-  claim if terms.fits_as_written() { exact.fits() }
-  claim if exact.fits() and are_coprime(terms.numerator, terms.denominator) {
-    terms.fits_as_written()
+  claim if terms.has_small_terms() { exact.is_representable() }
+  claim if exact.is_representable() and are_coprime(terms.numerator, terms.denominator) {
+    terms.has_small_terms()
   }
 
   lowest = exact.lowest_terms()
@@ -37,11 +37,11 @@ proof fn any_terms_show_a_fit(exact: Ratio, terms: Ratio) {
   if are_coprime(terms.numerator, terms.denominator) { lowest_terms_are_least(terms, lowest) }
 }
 
-proof fn equal_ratios_fit_alike(a: Ratio, b: Ratio) {
+proof fn equals_are_representable_alike(a: Ratio, b: Ratio) {
   require a.equals(b)
-  claim a.fits() == b.fits()
+  claim a.is_representable() == b.is_representable()
 
-  any_terms_show_a_fit(b, a.lowest_terms())
+  small_terms_are_representable(b, a.lowest_terms())
 }
 
 spec fn Mixed.is_multiple(self, of: Ratio, factor: Int) -> Bool {
@@ -76,23 +76,24 @@ proof fn equal_parts_join_alike(a: Ratio, b: Ratio, whole: Int, divisor: PhaseCo
   claim a.is_part() == b.is_part()
 }
 
-// If the sum fits, so does its part, and the sum's numerator over that part's denominator is small.
-proof fn parts_of_a_sum_fit(part: Ratio, whole: Int, divisor: PhaseCount) {
+// If the sum is representable, so is its part, and the sum's numerator over that part's denominator
+// is small.
+proof fn parts_of_a_sum_are_representable(part: Ratio, whole: Int, divisor: PhaseCount) {
   require part.is_part()
-  claim if part.joined(whole, divisor).fits() {
-    part.fits()
+  claim if part.joined(whole, divisor).is_representable() {
+    part.is_representable()
       and if are_coprime(part.numerator, part.denominator) {
         -(1 << 79) <= part.joined(whole, divisor).numerator <= 1 << 79
       }
   }
 
   exact = part.joined(whole, divisor)
-  if exact.fits() {
+  if exact.is_representable() {
     sum = exact.lowest_terms()
     same = ratio(sum.numerator * divisor - whole * sum.denominator, sum.denominator)
     prove same.equals(part)
     prove same.is_part()
-    any_terms_show_a_fit(part, same)
+    small_terms_are_representable(part, same)
     if are_coprime(part.numerator, part.denominator) {
       lowest_terms_are_least(part, same)
       smaller_denominator_bounds(
@@ -111,9 +112,9 @@ proof fn smaller_denominator_bounds(a: Int, below_a: Int, b: Int, below_b: Int, 
   claim -most <= a <= most
 }
 
-proof fn equal_delays_fit_alike(lookahead: Ratio, same: Ratio, origin: Ratio) {
+proof fn delays_are_representable_alike(lookahead: Ratio, same: Ratio, origin: Ratio) {
   require lookahead.equals(same)
-  claim lookahead.minus(origin).fits() == same.minus(origin).fits()
+  claim lookahead.minus(origin).is_representable() == same.minus(origin).is_representable()
 
-  equal_ratios_fit_alike(lookahead.minus(origin), same.minus(origin))
+  equals_are_representable_alike(lookahead.minus(origin), same.minus(origin))
 }

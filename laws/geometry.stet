@@ -11,8 +11,9 @@ spec fn Stage.needs(self, output: Int) -> Int {
   }
 }
 
-// The first output whose window doesn't fit in an input of this size, which may be negative.
-spec fn Stage.fitted(self, input_size: Int) -> Int {
+// The number of outputs whose windows fit in an input of this size. Unlike `outputs`, it takes no
+// account of `min_input_size`, and may be negative.
+spec fn Stage.raw_outputs(self, input_size: Int) -> Int {
   claim @needs(result - 1) < input_size <= @needs(result)
 
   match @geometry {
@@ -25,9 +26,9 @@ spec fn Stage.fitted(self, input_size: Int) -> Int {
 spec fn Stage.outputs(self, input_size: Int) -> Int {
   claim result >= 0 and (result > 0) == (input_size >= @min_input_size)
 
-  proof needs_rise(self, @fitted(input_size), 0)
+  proof needs_rise(self, @raw_outputs(input_size), 0)
 
-  if input_size < @min_input_size { 0 } else { @fitted(input_size) }
+  if input_size < @min_input_size { 0 } else { @raw_outputs(input_size) }
 }
 
 // This is `steady`, with a meaningless answer for a stage that enlarges.
@@ -96,17 +97,17 @@ proof fn needs_repeat(stage: Stage, output: Int, periods: Int) {
 
 // This says which outputs there are, without dividing.
 proof fn has_output(stage: Stage, input_size: Int, output: Int) {
-  claim (output < stage.fitted(input_size)) == (stage.needs(output) < input_size)
+  claim (output < stage.raw_outputs(input_size)) == (stage.needs(output) < input_size)
 
-  needs_rise(stage, output, stage.fitted(input_size) - 1)
+  needs_rise(stage, output, stage.raw_outputs(input_size) - 1)
 }
 
-proof fn fitted_repeats(stage: Stage, input_size: Int, periods: Int) {
+proof fn raw_outputs_repeat(stage: Stage, input_size: Int, periods: Int) {
   spec longer = input_size + periods * stage.period()
 
-  claim stage.fitted(longer) == stage.fitted(input_size) + periods * stage.cycle().outputs
+  claim stage.raw_outputs(longer) == stage.raw_outputs(input_size) + periods * stage.cycle().outputs
 
-  count = stage.fitted(input_size)
+  count = stage.raw_outputs(input_size)
   needs_repeat(stage, count - 1, periods)
   needs_repeat(stage, count, periods)
   has_output(stage, longer, count - 1 + periods * stage.cycle().outputs)
@@ -184,9 +185,9 @@ proof fn same_needs(cyclic: Cyclic, stage: Stage, output: Int) {
   claim cyclic.last_needed.height(output) == stage.needs(output)
 }
 
-proof fn same_fitted(cyclic: Cyclic, stage: Stage, input_size: Int) {
+proof fn same_raw_outputs(cyclic: Cyclic, stage: Stage, input_size: Int) {
   require cyclic.describes(stage)
-  claim cyclic.last_needed.count_below(input_size) == stage.fitted(input_size)
+  claim cyclic.last_needed.count_below(input_size) == stage.raw_outputs(input_size)
 }
 
 proof fn same_reach(cyclic: Cyclic, stage: Stage, purpose: Purpose, output: Int, last: Int) {

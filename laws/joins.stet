@@ -85,7 +85,7 @@ proof fn one_branch_is_joined(cyclic: Cyclic, branches: [Stage]) {
 }
 
 // The join of the first `count` branches has the stride of the next.
-proof fn next_branch_fits(whole: Cyclic, branches: [Stage], count: Int) {
+proof fn next_branch_has_the_stride(whole: Cyclic, branches: [Stage], count: Int) {
   require 0 < count < branches.size, whole.joins(branches[..count])
   require branches[count].stride == branches[0].stride
   claim whole.cycle().has_stride_of(branches[count].cycle())
@@ -189,7 +189,7 @@ proof fn join_size(whole: Stage, branches: [Stage], kind: Join, input_size: Int)
   claim every branch in branches { whole.outputs(input_size) <= branch.outputs(input_size) }
   claim any branch in branches { whole.outputs(input_size) == branch.outputs(input_size) }
 
-  count = whole.fitted(input_size)
+  count = whole.raw_outputs(input_size)
   prove every index, branch in branches {
     whole.outputs(input_size) <= branch.outputs(input_size)
   } by {

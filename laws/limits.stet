@@ -23,9 +23,9 @@ pub proof fn ordinary_pairs_are_built(first: Network, second: Network) {
   require first.bulk().then(second.bulk()).is_ordinary()
   claim first.stage.then(second.stage) succeeds
 
-  network_fits(first)
-  network_fits(second)  // The same goes for the second.
-  pair_fits(first.stage, first.bulk(), second.stage, second.bulk())
+  network_is_bounded(first)
+  network_is_bounded(second)  // The same goes for the second.
+  pair_is_bounded(first.stage, first.bulk(), second.stage, second.bulk())
 }
 
 pub proof fn ordinary_series_are_built(parts: [Network]) {
@@ -33,15 +33,15 @@ pub proof fn ordinary_series_are_built(parts: [Network]) {
   require series_bulk(parts).is_ordinary()
   claim Stage.series(parts.map(part => part.stage)) succeeds
 
-  series_fits(parts)
+  series_is_bounded(parts)
 }
 
 pub proof fn ordinary_crops_are_built(network: Network, crop: Crop) {
   require network.is_built(), network.is_plain(), network.bulk().cropped(crop).is_ordinary()
   claim network.stage.cropped(crop) succeeds
 
-  network_fits(network)
-  crop_fits(network.stage, network.bulk(), crop)
+  network_is_bounded(network)
+  bounded_crop_is_built(network.stage, network.bulk(), crop)
 }
 
 spec fn Network.bulk(self) -> Bulk {
@@ -90,20 +90,22 @@ spec fn series_bulk(parts: [Network]) -> Bulk {
 }
 
 // Whether the stage has this stride, and its distances are in proportion to this width.
-spec fn Stage.fits(self, bulk: Bulk) -> Bool { @is_plain() and @as_steady().fits(bulk) }
+spec fn Stage.is_bounded_by(self, bulk: Bulk) -> Bool {
+  @is_plain() and @as_steady().is_bounded_by(bulk)
+}
 
-spec fn Steady.fits(self, bulk: Bulk) -> Bool {
+spec fn Steady.is_bounded_by(self, bulk: Bulk) -> Bool {
   most = 2 * bulk.width
   @stride == bulk.stride
     and @min_input_size - 1 <= most
     and -bulk.width <= @needed - 1 <= bulk.width
     and -most <= @origin_halves <= most
-    and @reads.fits(bulk.width, @needed)
-    and @context.fits(bulk.width, @needed)
+    and @reads.is_bounded_by(bulk.width, @needed)
+    and @context.is_bounded_by(bulk.width, @needed)
 }
 
 // Whether the taps are within this width of their base, and the copies within it of their edge.
-spec fn Reach.fits(self, width: Int, needed: Int) -> Bool {
+spec fn Reach.is_bounded_by(self, width: Int, needed: Int) -> Bool {
   -width <= @first <= width
     and -width <= @last <= width
     and needed - 1 - @first_at_end <= width
@@ -112,22 +114,22 @@ spec fn Reach.fits(self, width: Int, needed: Int) -> Bool {
     and @last_ever <= 2 * width
 }
 
-proof fn network_fits(network: Network) {
+proof fn network_is_bounded(network: Network) {
   require network.is_built(), network.is_plain()
-  claim network.stage.fits(network.bulk())
+  claim network.stage.is_bounded_by(network.bulk())
 
   match network.wiring {
-    :window(window) => window_fits(window)
+    :window(window) => window_is_bounded(window)
     :enlarge(_) => {}
     :crop(before, after) => crop_geometry(before, after, network.stage)
     :series(first, second) => {
-      network_fits(first)
-      network_fits(second)
-      pair_fits(first.stage, first.bulk(), second.stage, second.bulk())
+      network_is_bounded(first)
+      network_is_bounded(second)
+      pair_is_bounded(first.stage, first.bulk(), second.stage, second.bulk())
     }
     :join(_, branches) => {
-      prove every branch in branches { branch.stage.fits(branch.bulk()) } by {
-        network_fits(branch)
+      prove every branch in branches { branch.stage.is_bounded_by(branch.bulk()) } by {
+        network_is_bounded(branch)
       }
 
       prove every branch in branches { branch.bulk().width <= network.bulk().width }
@@ -136,48 +138,53 @@ proof fn network_fits(network: Network) {
       // Each of the whole's distances is that of some branch.
       (whole, width) = (network.stage.as_steady(), network.bulk().width)
       parts = stages_of(branches).map(stage => stage.as_steady())
-      widest_fits(whole.reads, parts.map(part => part.reads), width, whole.needed)
-      widest_fits(whole.context, parts.map(part => part.context), width, whole.needed)
+      widest_is_bounded(whole.reads, parts.map(part => part.reads), width, whole.needed)
+      widest_is_bounded(whole.context, parts.map(part => part.context), width, whole.needed)
     }
   }
 }
 
-proof fn widest_fits(whole: Reach, parts: [Reach], width: Int, needed: Int) {
-  require whole.is_no_wider_than(parts), every part in parts { part.fits(width, needed) }
-  claim whole.fits(width, needed)
+proof fn widest_is_bounded(whole: Reach, parts: [Reach], width: Int, needed: Int) {
+  require whole.is_no_wider_than(parts), every part in parts { part.is_bounded_by(width, needed) }
+  claim whole.is_bounded_by(width, needed)
 }
 
-proof fn window_fits(window: Window) {
-  claim if Stage.new(window) returns stage { stage.fits(window.bulk()) }
+proof fn window_is_bounded(window: Window) {
+  claim if Stage.new(window) returns stage { stage.is_bounded_by(window.bulk()) }
   claim if window.bulk().is_ordinary() { Stage.new(window) succeeds }
 }
 
-proof fn pair_fits(first: Stage, first_bulk: Bulk, second: Stage, second_bulk: Bulk) {
-  require first.fits(first_bulk), second.fits(second_bulk)
-  claim if first.then(second) returns whole { whole.fits(first_bulk.then(second_bulk)) }
+proof fn pair_is_bounded(first: Stage, first_bulk: Bulk, second: Stage, second_bulk: Bulk) {
+  require first.is_bounded_by(first_bulk), second.is_bounded_by(second_bulk)
+  claim if first.then(second) returns whole { whole.is_bounded_by(first_bulk.then(second_bulk)) }
   claim if first_bulk.then(second_bulk).is_ordinary() { first.then(second) succeeds }
 
-  steady_pair_fits(first.as_steady(), first_bulk, second.as_steady(), second_bulk)
+  steady_pair_is_bounded(first.as_steady(), first_bulk, second.as_steady(), second_bulk)
 }
 
-proof fn steady_pair_fits(first: Steady, first_bulk: Bulk, second: Steady, second_bulk: Bulk) {
-  require first.fits(first_bulk), second.fits(second_bulk)
-  claim if first.then(second) returns whole { whole.fits(first_bulk.then(second_bulk)) }
+proof fn steady_pair_is_bounded(
+  first: Steady,
+  first_bulk: Bulk,
+  second: Steady,
+  second_bulk: Bulk,
+) {
+  require first.is_bounded_by(first_bulk), second.is_bounded_by(second_bulk)
+  claim if first.then(second) returns whole { whole.is_bounded_by(first_bulk.then(second_bulk)) }
   claim if first_bulk.then(second_bulk).is_ordinary() { first.then(second) succeeds }
 
   (stride, needed) = (first.stride, first.needed)
   (width, next_width) = (first_bulk.width, second_bulk.width)
   scaling_keeps_order(second.needed - 1, next_width, stride)
   scaling_keeps_order(-next_width, second.needed - 1, stride)
-  reaches_fit(first.reads, needed, width, stride, second.reads, second.needed, next_width)
-  reaches_fit(first.context, needed, width, stride, second.reads, second.needed, next_width)
+  reaches_are_bounded(first.reads, needed, width, stride, second.reads, second.needed, next_width)
+  reaches_are_bounded(first.context, needed, width, stride, second.reads, second.needed, next_width)
   if needed > -max_size {
     exists = Reach.between(0, needed - 1)
-    reaches_fit(exists, needed, width, stride, second.context, second.needed, next_width)
+    reaches_are_bounded(exists, needed, width, stride, second.context, second.needed, next_width)
   }
 }
 
-proof fn reaches_fit(
+proof fn reaches_are_bounded(
   inner: Reach,
   needed: Int,
   width: Int,
@@ -186,40 +193,41 @@ proof fn reaches_fit(
   next_needed: Offset,
   next_width: Int,
 ) {
-  require inner.fits(width, needed), -width <= needed - 1 <= width
-  require outer.fits(next_width, next_needed), -next_width <= next_needed - 1 <= next_width
+  require inner.is_bounded_by(width, needed), -width <= needed - 1 <= width
+  require outer.is_bounded_by(next_width, next_needed), -next_width <= next_needed - 1 <= next_width
 
   spec total = width + next_width * stride
 
   claim if inner.then(outer, stride, next_needed) returns both {
-    both.fits(total, needed + (next_needed - 1) * stride)
+    both.is_bounded_by(total, needed + (next_needed - 1) * stride)
   }
 
   claim if total < 1 << 55 { inner.then(outer, stride, next_needed) succeeds }
 }
 
-proof fn crop_fits(stage: Stage, bulk: Bulk, crop: Crop) {
-  require stage.fits(bulk), bulk.cropped(crop).is_ordinary()
+proof fn bounded_crop_is_built(stage: Stage, bulk: Bulk, crop: Crop) {
+  require stage.is_bounded_by(bulk), bulk.cropped(crop).is_ordinary()
   claim stage.cropped(crop) succeeds
 
   if cropping(crop.before, crop.after) returns steady {
     alone = steady.stage()
     alone_bulk = Bulk { stride: 1, width: crop.before + crop.after }
-    pair_fits(alone, alone_bulk, stage, bulk)  // The crop is of the input,
-    pair_fits(stage, bulk, alone, alone_bulk)  // or of the output.
+    pair_is_bounded(alone, alone_bulk, stage, bulk)  // The crop is of the input,
+    pair_is_bounded(stage, bulk, alone, alone_bulk)  // or of the output.
   }
 }
 
-proof fn series_fits(parts: [Network]) {
+proof fn series_is_bounded(parts: [Network]) {
   require every part in parts { part.is_built() and part.is_plain() }
   require series_bulk(parts).is_ordinary()
-  claim in_series(parts.map(part => part.stage)) returns whole and whole.fits(series_bulk(parts))
+  claim in_series(parts.map(part => part.stage)) returns whole
+    and whole.is_bounded_by(series_bulk(parts))
 
   if parts.last() is some(last) {
     earlier = parts[..parts.size - 1]
-    series_fits(earlier)
-    network_fits(last)
+    series_is_bounded(earlier)
+    network_is_bounded(last)
     so_far = in_series(earlier.map(part => part.stage))
-    pair_fits(so_far, series_bulk(earlier), last.stage, last.bulk())
+    pair_is_bounded(so_far, series_bulk(earlier), last.stage, last.bulk())
   }
 }

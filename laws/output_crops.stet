@@ -175,10 +175,12 @@ proof fn surplus_is_the_only_one(a: Stage, b: Stage, surplus: Int) {
 }
 
 proof fn lagging_counts(a: Stage, b: Stage, surplus: Int, input_size: Int) {
-  claim if a.lags(b, surplus) { a.fitted(input_size) == b.fitted(input_size) + surplus }
+  claim if a.lags(b, surplus) {
+    a.raw_outputs(input_size) == b.raw_outputs(input_size) + surplus
+  }
 
   if a.lags(b, surplus) {
-    count = b.fitted(input_size)
+    count = b.raw_outputs(input_size)
     has_output(a, input_size, count - 1 + surplus)
     has_output(a, input_size, count + surplus)
   }

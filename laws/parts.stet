@@ -8,18 +8,18 @@ proof fn crop_geometry(before: Count, after: Count, stage: Stage) {
 }
 
 // The number of outputs, or how many it's short by.
-spec fn EnlargingWindow.fitted(self, input_size: Int) -> Int {
+spec fn EnlargingWindow.raw_outputs(self, input_size: Int) -> Int {
   (input_size - 1) * @factor + (@size - 1) * @spacing + 1 + @extra - @cut_before - @cut_after
 }
 
 proof fn enlarged_needs(window: EnlargingWindow, stage: Stage, output: Int, input_size: Int) {
   require Stage.enlarging(window) returns made and made == stage
-  claim (stage.needs(output) < input_size) == (output < window.fitted(input_size))
+  claim (stage.needs(output) < input_size) == (output < window.raw_outputs(input_size))
   claim stage.min_input_size == max(stage.needs(0) + 1, 1)
   claim stage.needs(output) <= stage.highest(:context, output)
 
   if Cyclic(window) returns cyclic {
-    shift = window.factor - window.fitted(1)
+    shift = window.factor - window.raw_outputs(1)
     divided_height(cyclic.last_needed, shift, output)
     height_in_period(cyclic.last_needed, 0, 0)
     scaling_keeps_order(stage.needs(output), input_size, window.factor)

@@ -149,7 +149,7 @@ pub proof fn measurements_are_exact(network: Network, input_size: Size, output: 
     and span.start == oldest
     and span.end == newest + 1
 
-  network_fits(network)
+  network_is_bounded(network)
   near_copies_add_nothing(network)
   end_is_read(network, input_size, output, :oldest)
   end_is_read(network, input_size, output, :newest)
@@ -168,7 +168,7 @@ pub proof fn inner_spans_are_exact(network: Network, input_size: Size, outputs: 
     and network.reads(input_size, outputs.start, span.start)
     and network.reads(input_size, outputs.end - 1, span.end - 1)
 
-  network_fits(network)
+  network_is_bounded(network)
   sizes_agree(network, input_size)
   inner_span_is_its_taps(network.stage, network.bulk(), input_size, outputs)
   end_is_read(network, input_size, outputs.start, :oldest)
@@ -176,7 +176,7 @@ pub proof fn inner_spans_are_exact(network: Network, input_size: Size, outputs: 
 }
 
 proof fn inner_span_is_its_taps(stage: Stage, bulk: Bulk, input_size: Size, outputs: Span) {
-  require stage.fits(bulk), not outputs.is_empty()
+  require stage.is_bounded_by(bulk), not outputs.is_empty()
   require 2 * bulk.width <= outputs.start * stage.period()
   require outputs.end * stage.period() < input_size - 2 * bulk.width
   claim stage.has_context(input_size, outputs.start)

@@ -23,7 +23,7 @@ pub proof fn series_name_a_passed_limit(first: Stage, second: Stage) {
     stride_is_the_cycles(first)
     (origin, count) = (first.origin().ratio(), second.origin().ratio())
     equal_lines(origin, count, first.cycle().stride(), origin, count, first.stride.ratio())
-    equal_ratios_fit_alike(
+    equals_are_representable_alike(
       origin.plus(count.times(first.cycle().stride())),
       origin.plus(count.times(first.stride.ratio())),
     )
@@ -49,7 +49,7 @@ spec fn Cycle.suits_series(self, first: Cycle, second: Cycle) -> Bool {
 // Whether the origin, the lookahead or the delay of two stages in series is past the limit.
 spec fn series_has_large_fraction(first: Stage, second: Stage) -> Bool {
   origin = first.origin().ratio().plus(second.origin().ratio().times(first.stride.ratio()))
-  not origin.fits()
+  not origin.is_representable()
     or first.cyclic().then(second.cyclic()) returns whole and whole.has_large_measurement()
 }
 
@@ -59,7 +59,7 @@ spec fn Cyclic.has_large_measurement(self) -> Bool {
   any output in 0..@cycle().outputs {
     lookahead = @ahead_of(output)
     (every other in 0..@cycle().outputs { @ahead_of(other).numerator <= lookahead.numerator })
-      and not (lookahead.fits() and lookahead.minus(@origin.ratio()).fits())
+      and not (lookahead.is_representable() and lookahead.minus(@origin.ratio()).is_representable())
   }
 }
 
@@ -80,8 +80,9 @@ proof fn cyclic_series_refusal(first: Cyclic, second: Cyclic) {
   claim if first.then(second) fails refusal {
     match refusal.limit {
       :period => first.cycle().then(second.cycle()) fails
-      :fraction =>
-        not first.origin.ratio().plus(second.origin.ratio().times(first.cycle().stride())).fits()
+      :fraction => not first.origin.ratio()
+        .plus(second.origin.ratio().times(first.cycle().stride()))
+        .is_representable()
       :distance => true
       :outputs | :tiles => false
     }

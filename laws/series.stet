@@ -46,8 +46,8 @@ proof fn series_size(first: Stage, second: Stage, whole: Stage, input_size: Int)
   require whole.is_series_of(first, second)
   claim whole.outputs(input_size) == second.outputs(first.outputs(input_size))
 
-  between = first.fitted(input_size)
-  count = second.fitted(between)
+  between = first.raw_outputs(input_size)
+  count = second.raw_outputs(between)
   has_output(first, input_size, second.min_input_size - 1)
 
   // The whole has second's last output,

@@ -51,7 +51,7 @@ proof fn enlarged_size(window: EnlargingWindow, stage: Stage, input_size: Int) {
   require Stage.enlarging(window) returns made and made == stage
   claim stage.outputs(input_size) == window.outputs(input_size)
 
-  count = window.fitted(input_size)
+  count = window.raw_outputs(input_size)
   enlarged_needs(window, stage, count - 1, input_size)
   enlarged_needs(window, stage, count, input_size)
   has_output(stage, input_size, count - 1)

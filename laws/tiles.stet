@@ -227,7 +227,7 @@ proof fn tile_shelters(tiling: Tiling, tile: Tile, kept: Int) {
   last = tiling.output_size - 1
   reach_rises(stage, :context, tile.output.start, in_job, last, last)
   reach_rises(stage, :context, in_job, tile.output.end - 1, last, last)
-  fitted_repeats(stage, cut.size, cut.periods)
+  raw_outputs_repeat(stage, cut.size, cut.periods)
   has_output(stage, tile.input.end, in_job)
 }
 
@@ -393,12 +393,12 @@ proof fn piece_is_part(stage: Stage, cut: Cut) {
 
   require end <= cut.input_size
 
-  claim stage.outputs(cut.size) + cut.skipped(stage) == stage.fitted(end)
-  claim stage.fitted(end) <= stage.outputs(cut.input_size)
-  claim if end == cut.input_size { stage.fitted(end) == stage.outputs(cut.input_size) }
+  claim stage.outputs(cut.size) + cut.skipped(stage) == stage.raw_outputs(end)
+  claim stage.raw_outputs(end) <= stage.outputs(cut.input_size)
+  claim if end == cut.input_size { stage.raw_outputs(end) == stage.outputs(cut.input_size) }
 
-  fitted_repeats(stage, cut.size, cut.periods)
-  has_output(stage, cut.input_size, stage.fitted(end) - 1)
+  raw_outputs_repeat(stage, cut.size, cut.periods)
+  has_output(stage, cut.input_size, stage.raw_outputs(end) - 1)
 }
 
 proof fn first_is_sheltered(

@@ -167,7 +167,7 @@ fn merge_cyclic(branches: [Stage]) -> Cyclic fails TooLarge {
     invariant whole.joins(branches[..done])
 
     next = branches[done].cyclic()
-    proof next_branch_fits(whole, branches, done)
+    proof next_branch_has_the_stride(whole, branches, done)
     proof one_more_is_joined(whole, next, branches, done)
     whole = whole.beside(next)
   }

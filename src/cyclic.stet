@@ -129,7 +129,11 @@ fn Cyclic.measure(self) -> Measurements fails TooLarge {
     scaling_keeps_order(@ahead_of(output).numerator, ahead, cycle.outputs)
   }
 
-  proof equal_delays_fit_alike(lookahead.ratio(), ratio(ahead, cycle.outputs), @origin.ratio())
+  proof delays_are_representable_alike(
+    lookahead.ratio(),
+    ratio(ahead, cycle.outputs),
+    @origin.ratio(),
+  )
   Measurements { extent: Int(extent), lookahead, delay: lookahead.minus(@origin) }
 }
 

@@ -42,8 +42,10 @@ fn Drops.in_series(first: Stage, second: Stage, whole: Stage) -> Drops fails Too
     Dropped { earlier: first.drop_kind(size), inside: second.drop_kind(between), surplus: 0 }
   })
 
-  prove every size, dropped in by_size { dropped.inside == second.kind_at(first.fitted(size)) } by {
-    same_fitted(geometry, first, size)
+  prove every size, dropped in by_size {
+    dropped.inside == second.kind_at(first.raw_outputs(size))
+  } by {
+    same_raw_outputs(geometry, first, size)
   }
 
   Drops(by_size)
@@ -69,8 +71,8 @@ fn Drops.side_by_side(branches: [Stage], whole: Stage) -> Drops fails TooLarge {
     prove every size, dropped in by_size {
       dropped.surplus == branch.loss(whole, size).surplus
     } by {
-      same_fitted(geometry, branch, size)
-      same_fitted(joined, whole, size)
+      same_raw_outputs(geometry, branch, size)
+      same_raw_outputs(joined, whole, size)
     }
 
     proof one_more_is_told(drops, by_size, branches, done, whole)
@@ -133,11 +135,11 @@ spec fn kind_stands_for(kind: Size, dropped: Dropped, by_size: [Dropped]) -> Boo
 spec fn Drops.tells_series(self, first: Stage, second: Stage) -> Bool {
   opaque
   every size, kind in @kinds {
-    (kind == 0) == (first.kind_at(size) == 0 and second.kind_at(first.fitted(size)) == 0)
+    (kind == 0) == (first.kind_at(size) == 0 and second.kind_at(first.raw_outputs(size)) == 0)
       and every other, other_kind in @kinds {
         if other_kind == kind {
           first.kind_at(other) == first.kind_at(size)
-            and second.kind_at(first.fitted(other)) == second.kind_at(first.fitted(size))
+            and second.kind_at(first.raw_outputs(other)) == second.kind_at(first.raw_outputs(size))
         }
       }
   }
@@ -163,5 +165,8 @@ spec fn Loss.is_nothing(self) -> Bool { @inside == 0 and @surplus == 0 }
 
 spec fn Stage.loss(self, whole: Stage, input_size: Int) -> Loss {
   opaque
-  Loss { inside: @kind_at(input_size), surplus: @fitted(input_size) - whole.fitted(input_size) }
+  Loss {
+    inside: @kind_at(input_size),
+    surplus: @raw_outputs(input_size) - whole.raw_outputs(input_size),
+  }
 }

@@ -35,13 +35,13 @@ fn to_fraction(numerator: i128, first: Length, second: Length = 1) -> Fraction f
   spec exact = ratio(numerator, first * second)
 
   claim if succeeds { result.ratio().equals(exact) }
-  claim if fails refusal { refusal.limit is :fraction and not exact.fits() }
+  claim if fails refusal { refusal.limit is :fraction and not exact.is_representable() }
 
   (partly, first_left) = cancel(numerator, first)
   (above, second_left) = cancel(partly, second)
   below = i128(first_left) * second_left
   proof coprime_to_product(above, second / second_left, first_left, second_left)
-  proof any_terms_show_a_fit(exact, ratio(above, below))
+  proof small_terms_are_representable(exact, ratio(above, below))
   if below > max_size { fail TooLarge { limit: :fraction } }
   Fraction {
     numerator: Int.of(above) else fail TooLarge { limit: :fraction },
@@ -67,7 +67,7 @@ fn Fraction.minus(self, other: Fraction) -> Fraction fails TooLarge {
   spec exact = @ratio().minus(other.ratio())
 
   claim if succeeds { result.ratio().equals(exact) }
-  claim if fails refusal { refusal.limit is :fraction and not exact.fits() }
+  claim if fails refusal { refusal.limit is :fraction and not exact.is_representable() }
 
   above = i128(@numerator) * other.denominator - i128(other.numerator) * @denominator
   to_fraction(above, @denominator, other.denominator)
@@ -81,7 +81,7 @@ fn Fraction.plus_strides(self, count: Fraction, cycle: Cycle) -> Fraction fails 
   spec exact = @ratio().plus(count.ratio().times(cycle.stride()))
 
   claim if succeeds { result.ratio().equals(exact) }
-  claim if fails refusal { refusal.limit is :fraction and not exact.fits() }
+  claim if fails refusal { refusal.limit is :fraction and not exact.is_representable() }
 
   // The numerator over all three denominators could overflow an i128. So this works out the sum
   // times `cycle.outputs`, with the whole numbers apart. Neither that nor its fractional part
@@ -91,14 +91,14 @@ fn Fraction.plus_strides(self, count: Fraction, cycle: Cycle) -> Fraction fails 
   whole = ours.whole + theirs.whole
   spec unreduced = ratio(rests, @denominator * count.denominator)
   proof sum_is_split(@ratio(), count.ratio(), cycle, ours, theirs)
-  proof parts_of_a_sum_fit(unreduced, whole, cycle.outputs)
+  proof parts_of_a_sum_are_representable(unreduced, whole, cycle.outputs)
   part = to_fraction(rests, @denominator, count.denominator)
 
   spec joined = part.ratio().joined(whole, cycle.outputs)
   proof {
     equal_parts_join_alike(part.ratio(), unreduced, whole, cycle.outputs)
-    equal_ratios_fit_alike(joined, exact)
-    parts_of_a_sum_fit(part.ratio(), whole, cycle.outputs)
+    equals_are_representable_alike(joined, exact)
+    parts_of_a_sum_are_representable(part.ratio(), whole, cycle.outputs)
   }
 
   above = whole.checked_mul(part.denominator)?.checked_add(part.numerator)
