@@ -8,7 +8,7 @@ pub proof fn drops_are_reported(network: Network, input_size: Size) {
     == (network.outputs(input_size) > 0 and network.drops(input_size))
 
   sizes_agree(network, input_size)
-  if network.outputs(input_size) > 0 { kinds_are_right(network, input_size, input_size) }
+  if network.outputs(input_size) > 0 { classes_are_right(network, input_size, input_size) }
 }
 
 // Each branch of each join loses as many outputs in a tile as it does in the whole job.
@@ -18,7 +18,7 @@ pub proof fn tiles_drop_what_the_job_does(network: Network, tiling: Tiling, inde
 
   tile = tiling.tile(index)
   sizes_agree(network, tile.input.size())
-  kinds_are_right(network, tile.input.size(), tiling.input_size)
+  classes_are_right(network, tile.input.size(), tiling.input_size)
 }
 
 // Whether any join has fewer outputs than one of its branches.
@@ -45,10 +45,10 @@ spec fn Network.drops_alike(self, a: Int, b: Int) -> Bool {
   }
 }
 
-proof fn kinds_are_right(network: Network, a: Int, b: Int) {
+proof fn classes_are_right(network: Network, a: Int, b: Int) {
   require network.is_built(), network.outputs(a) > 0, network.outputs(b) > 0
-  claim (network.stage.kind_at(a) != 0) == network.drops(a)
-  claim if network.stage.kind_at(a) == network.stage.kind_at(b) { network.drops_alike(a, b) }
+  claim (network.stage.class_at(a) != 0) == network.drops(a)
+  claim if network.stage.class_at(a) == network.stage.class_at(b) { network.drops_alike(a, b) }
 
   sizes_agree(network, a)
   sizes_agree(network, b)
@@ -59,13 +59,13 @@ proof fn kinds_are_right(network: Network, a: Int, b: Int) {
       sizes_agree(first, b)
       sizes_agree(second, first.outputs(a))
       sizes_agree(second, first.outputs(b))
-      kinds_are_right(first, a, b)
-      kinds_are_right(second, first.outputs(a), first.outputs(b))
-      series_kinds(first.stage, second.stage, network.stage, a, b)
+      classes_are_right(first, a, b)
+      classes_are_right(second, first.outputs(a), first.outputs(b))
+      series_classes(first.stage, second.stage, network.stage, a, b)
     }
     :join(kind, branches) => {
       stages = stages_of(branches)
-      join_kinds(network.stage, stages, kind, a, b)
+      join_classes(network.stage, stages, kind, a, b)
       prove every index, branch in branches {
         (loss, other) = (stages[index].loss(network.stage, a), stages[index].loss(network.stage, b))
         loss.is_nothing() == (not branch.drops(a) and branch.outputs(a) == network.outputs(a))
@@ -76,7 +76,7 @@ proof fn kinds_are_right(network: Network, a: Int, b: Int) {
       } by {
         sizes_agree(branch, a)
         sizes_agree(branch, b)
-        kinds_are_right(branch, a, b)
+        classes_are_right(branch, a, b)
       }
     }
   }
@@ -87,8 +87,8 @@ proof fn leaf_drops_nothing(network: Network) {
   claim not network.stage.trims()
 }
 
-proof fn kind_repeats(stage: Stage, input_size: Int, periods: Int) {
-  claim stage.kind_at(input_size + periods * stage.period()) == stage.kind_at(input_size)
+proof fn class_repeats(stage: Stage, input_size: Int, periods: Int) {
+  claim stage.class_at(input_size + periods * stage.period()) == stage.class_at(input_size)
 
   own = floored(input_size, stage.period())
   scaling_keeps_order(
@@ -105,48 +105,48 @@ spec fn Stage.phase(self, input_size: Int) -> Int {
   input_size - floored(input_size, @period()) * @period()
 }
 
-proof fn series_kinds(first: Stage, second: Stage, whole: Stage, a: Int, b: Int) {
+proof fn series_classes(first: Stage, second: Stage, whole: Stage, a: Int, b: Int) {
   require whole.is_series_of(first, second)
-  claim (whole.kind_at(a) == 0)
-    == (first.kind_at(a) == 0 and second.kind_at(first.raw_outputs(a)) == 0)
-  claim if whole.kind_at(a) == whole.kind_at(b) {
-    first.kind_at(a) == first.kind_at(b)
-      and second.kind_at(first.raw_outputs(a)) == second.kind_at(first.raw_outputs(b))
+  claim (whole.class_at(a) == 0)
+    == (first.class_at(a) == 0 and second.class_at(first.raw_outputs(a)) == 0)
+  claim if whole.class_at(a) == whole.class_at(b) {
+    first.class_at(a) == first.class_at(b)
+      and second.class_at(first.raw_outputs(a)) == second.class_at(first.raw_outputs(b))
   }
 
   series_cycle(first, second, whole)
   if whole.drops is some(drops) {
-    series_kinds_repeat(first, second, whole, a)
-    series_kinds_repeat(first, second, whole, b)
+    series_classes_repeat(first, second, whole, a)
+    series_classes_repeat(first, second, whole, b)
     prove drops.tells_series(first, second)
     unfold drops.tells_series(first, second)
   }
 }
 
-proof fn series_kinds_repeat(first: Stage, second: Stage, whole: Stage, input_size: Int) {
+proof fn series_classes_repeat(first: Stage, second: Stage, whole: Stage, input_size: Int) {
   require whole.cycle().is_series_of(first.cycle(), second.cycle())
 
   spec phase = whole.phase(input_size)
 
-  claim first.kind_at(input_size) == first.kind_at(phase)
-  claim second.kind_at(first.raw_outputs(input_size)) == second.kind_at(first.raw_outputs(phase))
+  claim first.class_at(input_size) == first.class_at(phase)
+  claim second.class_at(first.raw_outputs(input_size)) == second.class_at(first.raw_outputs(phase))
 
   periods = floored(input_size, whole.period())
   firsts = periods * (whole.period() / first.period())
   periods_in_series(whole.cycle(), first.cycle(), second.cycle(), periods)
-  kind_repeats(first, phase, firsts)
+  class_repeats(first, phase, firsts)
   raw_outputs_repeat(first, phase, firsts)
-  kind_repeats(
+  class_repeats(
     second,
     first.raw_outputs(phase),
     periods * (whole.cycle().outputs / second.cycle().outputs),
   )
 }
 
-proof fn join_kinds(whole: Stage, branches: [Stage], kind: Join, a: Int, b: Int) {
+proof fn join_classes(whole: Stage, branches: [Stage], kind: Join, a: Int, b: Int) {
   require whole.is_join_of(branches, kind)
-  claim (whole.kind_at(a) == 0) == every branch in branches { branch.loss(whole, a).is_nothing() }
-  claim if whole.kind_at(a) == whole.kind_at(b) {
+  claim (whole.class_at(a) == 0) == every branch in branches { branch.loss(whole, a).is_nothing() }
+  claim if whole.class_at(a) == whole.class_at(b) {
     every branch in branches { branch.loss(whole, a) == branch.loss(whole, b) }
   }
 
@@ -160,8 +160,8 @@ proof fn join_kinds(whole: Stage, branches: [Stage], kind: Join, a: Int, b: Int)
       loss_repeats(branch, whole, b)  // The same goes for b.
     }
 
-    prove whole.kind_at(a) == drops.kinds[whole.phase(a)]
-      and whole.kind_at(b) == drops.kinds[whole.phase(b)]
+    prove whole.class_at(a) == drops.classes[whole.phase(a)]
+      and whole.class_at(b) == drops.classes[whole.phase(b)]
   } else {
     prove every index, branch in branches {
       branch.loss(whole, a).is_nothing() and branch.loss(whole, b).is_nothing()
@@ -179,7 +179,7 @@ proof fn loss_repeats(branch: Stage, whole: Stage, input_size: Int) {
   (periods, phase) = (floored(input_size, whole.period()), whole.phase(input_size))
   own = periods * (whole.period() / branch.period())
   periods_in_multiple(whole.cycle(), branch.cycle(), periods)
-  kind_repeats(branch, phase, own)
+  class_repeats(branch, phase, own)
   raw_outputs_repeat(branch, phase, own)
   raw_outputs_repeat(whole, phase, periods)
 }
@@ -210,7 +210,7 @@ proof fn shortfall_matches(stage: Stage, drops: Drops, size: Size, job_size: Siz
   spec longer = size + drops.shortfall(size, job_size)
 
   claim longer + periods * stage.period() <= job_size
-    and stage.kind_at(longer) == stage.kind_at(job_size)
+    and stage.class_at(longer) == stage.class_at(job_size)
 }
 
 proof fn one_more_is_told(
@@ -220,11 +220,11 @@ proof fn one_more_is_told(
   done: Size,
   whole: Stage,
 ) {
-  require done < branches.size, by_size.size == drops.kinds.size, by_size.size <= max_period
+  require done < branches.size, by_size.size == drops.classes.size, by_size.size <= max_period
   require drops.tells_join(branches[..done], whole)
   require every size, dropped in by_size {
     loss = branches[done].loss(whole, size)
-    dropped.earlier == drops.kinds[size]
+    dropped.earlier == drops.classes[size]
       and dropped.inside == loss.inside
       and dropped.surplus == loss.surplus
   }

@@ -34,7 +34,7 @@ pub proof fn even_tiles_have_no_seams(
   served_tile_has_no_seams(network, even.ordinary, tile, offset, route)
   sizes_agree(network, tile.input.size())
   sizes_agree(network, input_size)
-  kinds_are_right(network, tile.input.size(), input_size)
+  classes_are_right(network, tile.input.size(), input_size)
 }
 
 // The tiles read as much as the longest ordinary one, if that much can hold the last tile's end
@@ -73,7 +73,7 @@ pub proof fn even_tiles_grow_at_their_end(even: EvenTiling, index: Count) {
 // it starts at the last multiple of the period where it fits.
 spec fn Tiling.has_room_for(self, size: Int) -> Bool {
   size <= @input_size
-    and @stage.kind_at(size) == @stage.kind_at(@input_size)
+    and @stage.class_at(size) == @stage.class_at(@input_size)
     and @newest_for(@output_size - 1) < @input_size - (@input_size - size) % @stage.period()
 }
 
@@ -89,7 +89,7 @@ proof fn closed_gap_leaves_room(tiling: Tiling, size: Int) {
   claim tiling.has_room_for(closed)
 
   // It's shorter than the input by whole periods, so it drops the same.
-  kind_repeats(tiling.stage, closed, (tiling.input_size - size) / tiling.stage.period())
+  class_repeats(tiling.stage, closed, (tiling.input_size - size) / tiling.stage.period())
 }
 
 // A grown tile skips no more outputs than it did, and still goes as far as its context.

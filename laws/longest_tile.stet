@@ -18,7 +18,8 @@ proof fn lengthening_is_least(tiling: Tiling, index: Count, size: Size) {
   spec bare = tiling.bare_length(index)
 
   claim bare <= tiling.tile(index).input.size()
-  claim if bare <= size and tiling.stage.kind_at(size) == tiling.stage.kind_at(tiling.input_size) {
+  claim if bare <= size
+      and tiling.stage.class_at(size) == tiling.stage.class_at(tiling.input_size) {
     tiling.tile(index).input.size() <= size
   }
 }

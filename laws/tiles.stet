@@ -196,7 +196,7 @@ spec fn Stage.shelters(self, cut: Cut, output: Int) -> Bool {
 
 // Whether a tile has all that its outputs need, and drops what the whole job does.
 spec fn Tiling.is_served_by(self, tile: Tile) -> Bool {
-  @has_context_in(tile) and @stage.kind_at(tile.input.size()) == @stage.kind_at(@input_size)
+  @has_context_in(tile) and @stage.class_at(tile.input.size()) == @stage.class_at(@input_size)
 }
 
 // Whether a tile is a long enough piece of the input, and has the context of all its outputs.

@@ -18,7 +18,7 @@ pub type Stage {
       and @min_input_size == cyclic.min_input_size
       and measured.cover(cyclic)
   }
-  claim if @drops is some(drops) { drops.kinds.size == @geometry.cycle().inputs }
+  claim if @drops is some(drops) { drops.classes.size == @geometry.cycle().inputs }
 
 // A stage is cyclic just if it has an enlarging window. The others don't pay for its tables.
 type Geometry = steady(Steady) | cyclic(Frozen<Cyclic>, Measurements)
