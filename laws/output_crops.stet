@@ -2,7 +2,7 @@
 
 part of footprint
 
-// No crops of their outputs line up two branches that an obstacle parts.
+// No crops of their outputs line up two branches that an obstacle keeps apart.
 pub proof fn no_output_crops_remove_an_obstacle(
   obstacle: Obstacle,
   a: Stage,
@@ -11,7 +11,7 @@ pub proof fn no_output_crops_remove_an_obstacle(
   a_crop: Crop,
   b_crop: Crop,
 ) {
-  require obstacle.parts(a, b, kind), a_crop.side is :output, b_crop.side is :output
+  require obstacle.keeps_apart(a, b, kind), a_crop.side is :output, b_crop.side is :output
   claim if a.cropped(a_crop) returns first and b.cropped(b_crop) returns second {
     not second.is_aligned_with(first, kind)
   }
@@ -84,7 +84,7 @@ proof fn shared_ends_align(
 ) {
   require crops.size == branches.size, all_ends.size == branches.size
   require every index, ends in all_ends {
-    ends.place(branches[index], branches[0], kind) and crops[index].goes_between(ends, shared)
+    branches[index].has_ends(ends, branches[0], kind) and crops[index].goes_between(ends, shared)
   }
 
   claim aligns(crops, branches, kind)
@@ -108,12 +108,6 @@ spec fn Crop.goes_between(self, from: Ends, to: Ends) -> Bool {
   @side is :output and @before == to.start - from.start and @after == from.end - to.end
 }
 
-spec fn Stage.has_ends(self, ends: Ends, first: Stage, kind: Join) -> Bool {
-  @stride == first.stride
-    and first.has_output_at(Number { value: ends.start }, @origin())
-    and (kind is :trimming or @lags(first, ends.end - ends.start))
-}
-
 proof fn crop_reaches_shared_ends(
   branch: Stage,
   first: Stage,
@@ -123,7 +117,7 @@ proof fn crop_reaches_shared_ends(
   crop: Crop,
   cropped: Stage,
 ) {
-  require ends.place(branch, first, kind), crop.goes_between(ends, shared)
+  require branch.has_ends(ends, first, kind), crop.goes_between(ends, shared)
   require branch.cropped(crop) returns made and made == cropped
   claim cropped.has_ends(shared, first, kind)
 

@@ -250,61 +250,67 @@ spec fn Stage.has_context(self, input_size: Int, output: Int) -> Bool {
     and output * @period() + @as_steady().context.last < input_size
 }
 
-spec fn Stage.offset_of(self, end: End) -> Int {
-  if end is :oldest { @as_steady().reads.first } else { @as_steady().reads.last }
+spec fn Stage.offset_of(self, direction: Direction) -> Int {
+  if direction is :oldest { @as_steady().reads.first } else { @as_steady().reads.last }
 }
 
 // The route that takes the first tap of every window, or the last, by the branch that goes
 // furthest.
-spec fn Network.route_to(self, end: End) -> Route {
+spec fn Network.route_to(self, direction: Direction) -> Route {
   match @wiring {
-    :window(window) => :tap(if end is :oldest { 0 } else { window.size - 1 })
+    :window(window) => :tap(if direction is :oldest { 0 } else { window.size - 1 })
     :crop(_, _) => :tap(0)
-    :series(first, second) => :series(first.route_to(end), second.route_to(end))
+    :series(first, second) => :series(first.route_to(direction), second.route_to(direction))
     :enlarge(_) => :tap(0)
     :join(_, branches) => {
-      index = furthest(branches, @stage, end) else return :tap(0)
-      :branch(index, branches[index].route_to(end))
+      index = furthest(branches, @stage, direction) else return :tap(0)
+      :branch(index, branches[index].route_to(direction))
     }
   }
 }
 
-spec fn furthest(branches: [Network], whole: Stage, end: End) -> Int? {
-  branches.find_where(branch => branch.stage.offset_of(end) == whole.offset_of(end))
+spec fn furthest(branches: [Network], whole: Stage, direction: Direction) -> Int? {
+  branches.find_where(branch => branch.stage.offset_of(direction) == whole.offset_of(direction))
 }
 
-proof fn end_is_read(network: Network, input_size: Int, output: Int, end: End) {
+proof fn end_is_read(network: Network, input_size: Int, output: Int, direction: Direction) {
   require network.is_built(), network.is_plain(), network.stage.has_context(input_size, output)
-  claim network.source(input_size, output, network.route_to(end)) is some(input)
-    and input == output * network.stage.period() + network.stage.offset_of(end)
+  claim network.source(input_size, output, network.route_to(direction)) is some(input)
+    and input == output * network.stage.period() + network.stage.offset_of(direction)
 
   match network.wiring {
-    :window(window) => end_tap_is_read(window, network.stage, input_size, output, end)
+    :window(window) => end_tap_is_read(window, network.stage, input_size, output, direction)
     :crop(before, after) => crop_geometry(before, after, network.stage)
     :series(first, second) => {
-      middle = output * second.stage.period() + second.stage.offset_of(end)
+      middle = output * second.stage.period() + second.stage.offset_of(direction)
       sizes_agree(first, input_size)
-      parts_have_context(first.stage, second.stage, network.stage, input_size, output, end)
-      end_is_read(second, first.outputs(input_size), output, end)
-      end_is_read(first, input_size, middle, end)
+      parts_have_context(first.stage, second.stage, network.stage, input_size, output, direction)
+      end_is_read(second, first.outputs(input_size), output, direction)
+      end_is_read(first, input_size, middle, direction)
     }
     :enlarge(_) => {}
     :join(_, branches) => {
       plain_parts_are_joined(network, branches)
-      if furthest(branches, network.stage, end) is some(index) {
+      if furthest(branches, network.stage, direction) is some(index) {
         stage_is_plain(branches[index])
-        end_is_read(branches[index], input_size, output, end)
+        end_is_read(branches[index], input_size, output, direction)
       }
     }
   }
 }
 
-proof fn end_tap_is_read(window: Window, stage: Stage, input_size: Int, output: Int, end: End) {
+proof fn end_tap_is_read(
+  window: Window,
+  stage: Stage,
+  input_size: Int,
+  output: Int,
+  direction: Direction,
+) {
   require Stage.new(window) returns made and made == stage
   require stage.has_context(input_size, output)
-  claim window.source(input_size, output, if end is :oldest { 0 } else { window.size - 1 })
+  claim window.source(input_size, output, if direction is :oldest { 0 } else { window.size - 1 })
       is some(input)
-    and input == output * stage.period() + stage.offset_of(end)
+    and input == output * stage.period() + stage.offset_of(direction)
 }
 
 proof fn parts_have_context(
@@ -313,17 +319,17 @@ proof fn parts_have_context(
   whole: Stage,
   input_size: Int,
   output: Int,
-  end: End,
+  direction: Direction,
 ) {
   require first.is_plain(), second.is_plain(), whole.is_series_of(first, second)
   require whole.has_context(input_size, output)
 
-  spec middle = output * second.period() + second.offset_of(end)
+  spec middle = output * second.period() + second.offset_of(direction)
 
   claim second.has_context(first.outputs(input_size), output)
   claim first.has_context(input_size, middle)
-  claim middle * first.period() + first.offset_of(end)
-    == output * whole.period() + whole.offset_of(end)
+  claim middle * first.period() + first.offset_of(direction)
+    == output * whole.period() + whole.offset_of(direction)
 
   series_geometry(first, second, whole)
   (base, context) = (output * second.period(), second.as_steady().context)

@@ -144,20 +144,26 @@ proof fn heights_in_one_period(stairs: Staircase, cycle: Cycle, low: Int, high: 
   height_repeats_with(stairs, cycle, low, 1)
 }
 
-spec fn End.furthest(self, a: Int, b: Int) -> Int {
+spec fn Direction.furthest(self, a: Int, b: Int) -> Int {
   if self is :oldest { min(a, b) } else { max(a, b) }
 }
 
-spec fn Staircase.is_furthest_of(self, a: Staircase, b: Staircase, end: End) -> Bool {
+spec fn Staircase.is_furthest_of(self, a: Staircase, b: Staircase, direction: Direction) -> Bool {
   opaque
   @cycle.is_multiple_of(a.cycle)
     and @cycle.is_multiple_of(b.cycle)
-    and every phase, step in @steps { step == end.furthest(a.height(phase), b.height(phase)) }
+    and every phase, step in @steps { step == direction.furthest(a.height(phase), b.height(phase)) }
 }
 
-proof fn furthest_height(both: Staircase, a: Staircase, b: Staircase, end: End, output: Int) {
-  require both.is_furthest_of(a, b, end)
-  claim both.height(output) == end.furthest(a.height(output), b.height(output))
+proof fn furthest_height(
+  both: Staircase,
+  a: Staircase,
+  b: Staircase,
+  direction: Direction,
+  output: Int,
+) {
+  require both.is_furthest_of(a, b, direction)
+  claim both.height(output) == direction.furthest(a.height(output), b.height(output))
 
   periods = floored(output, both.cycle.outputs)
   phase = output - periods * both.cycle.outputs

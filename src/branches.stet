@@ -231,7 +231,7 @@ spec fn aligns(crops: [Crop], branches: [Stage], kind: Join) -> Bool {
 spec fn Unalignable.is_true_of(self, branches: [Stage], kind: Join) -> Bool {
   @branch < branches.size
     and if any_enlarges(branches) {
-      @obstacle.parts(branches[0], branches[@branch], kind)
+      @obstacle.keeps_apart(branches[0], branches[@branch], kind)
     } else {
       obstacle_between(branches[0].as_steady(), branches[@branch].as_steady()) == @obstacle
     }

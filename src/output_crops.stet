@@ -17,7 +17,7 @@ fn output_crops(branches: [Stage], kind: Join) -> List<Crop> fails Unalignable |
 
   claim if fails Unalignable(refusal) {
     refusal.branch < branches.size
-      and refusal.obstacle.parts(branches[0], branches[refusal.branch], kind)
+      and refusal.obstacle.keeps_apart(branches[0], branches[refusal.branch], kind)
   }
 
   var all_ends = List<Ends>(), shared = Ends { start: 0, end: 0 }
@@ -28,7 +28,8 @@ fn output_crops(branches: [Stage], kind: Join) -> List<Crop> fails Unalignable |
     invariant every done, ends in all_ends {
       ends.start <= shared.start
         and ends.end >= shared.end
-        and ends.place(branches[done], branches[0], kind)
+        and (kind is :exact or ends.end == 0)
+        and branches[done].has_ends(ends, branches[0], kind)
     }
 
     ends = ends_of(branches, index, kind)
@@ -49,9 +50,10 @@ fn Ends.crop_from(self, wider: Ends) -> Crop {
 
 fn ends_of(branches: [Stage], index: Size, kind: Join) -> Ends fails Unalignable | TooLarge {
   require index < branches.size
-  claim if succeeds { result.place(branches[index], branches[0], kind) }
+  claim if succeeds { branches[index].has_ends(result, branches[0], kind) }
+  claim if succeeds and kind is :trimming { result.end == 0 }
   claim if fails Unalignable(refusal) {
-    refusal.branch == index and refusal.obstacle.parts(branches[0], branches[index], kind)
+    refusal.branch == index and refusal.obstacle.keeps_apart(branches[0], branches[index], kind)
   }
 
   (first, branch) = (branches[0], branches[index])
@@ -105,15 +107,16 @@ spec fn Stage.has_output_at(self, output: Number, position: Fraction) -> Bool {
   position.ratio().equals(@position(ratio(output.value, 1)))
 }
 
-// Whether a branch starts and ends here, compared with the first.
-spec fn Ends.place(self, branch: Stage, first: Stage, kind: Join) -> Bool {
-  branch.stride == first.stride
-    and first.has_output_at(Number { value: @start }, branch.origin())
-    and if kind is :trimming { @end == 0 } else { branch.lags(first, @end - @start) }
+// Whether this branch starts and ends here, compared with the first. For a trimming join, only the
+// start counts.
+spec fn Stage.has_ends(self, ends: Ends, first: Stage, kind: Join) -> Bool {
+  @stride == first.stride
+    and first.has_output_at(Number { value: ends.start }, @origin())
+    and (kind is :trimming or @lags(first, ends.end - ends.start))
 }
 
 // Whether this is what keeps two branches apart, however their outputs are cropped.
-spec fn Obstacle.parts(self, first: Stage, branch: Stage, kind: Join) -> Bool {
+spec fn Obstacle.keeps_apart(self, first: Stage, branch: Stage, kind: Join) -> Bool {
   match self {
     :different_stride => branch.stride != first.stride
     :half_position_apart => false

@@ -67,12 +67,13 @@ fn Staircase.then(self, next: Staircase) -> Staircase fails TooLarge {
   Staircase { cycle, steps }
 }
 
-type End = oldest | newest
+// Toward the start of the input, or toward its end.
+type Direction = oldest | newest
 
-// Returns whichever of the two is further toward this end of the input, at each output.
-fn Staircase.furthest(self, other: Staircase, end: End) -> Staircase fails TooLarge {
+// Returns whichever of the two is further in this direction, at each output.
+fn Staircase.furthest(self, other: Staircase, direction: Direction) -> Staircase fails TooLarge {
   proved require @cycle.has_stride_of(other.cycle)
-  claim if succeeds { result.is_furthest_of(self, other, end) }
+  claim if succeeds { result.is_furthest_of(self, other, direction) }
   claim if succeeds {
     @cycle.beside(other.cycle) returns cycle and cycle == result.cycle
   }
@@ -82,10 +83,13 @@ fn Staircase.furthest(self, other: Staircase, end: End) -> Staircase fails TooLa
   cycle = @cycle.beside(other.cycle)
   steps = List.filled_by(cycle.outputs, output => {
     (ours, theirs) = (@at(output), other.at(output))
-    to_offset(if end is :oldest { min(ours, theirs) } else { max(ours, theirs) })
+    to_offset(if direction is :oldest { min(ours, theirs) } else { max(ours, theirs) })
   })
 
-  prove every phase, step in steps { step == end.furthest(@height(phase), other.height(phase)) }
+  prove every phase, step in steps {
+    step == direction.furthest(@height(phase), other.height(phase))
+  }
+
   prove every i, low in steps {
     every j, high in steps {
       if i <= j { low <= high <= low + cycle.inputs }
