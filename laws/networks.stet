@@ -40,7 +40,7 @@ spec fn Join.of(self, branches: [Stage]) -> Stage fails Misaligned | Unalignable
   if self is :exact { Stage.side_by_side(branches) } else { Stage.trimming(branches) }
 }
 
-// Whether the network neither enlarges nor trims.
+// This is `Stage.is_plain`, worked out from the wiring.
 spec fn Network.is_plain(self) -> Bool {
   match @wiring {
     :window(_) | :crop(_, _) => true

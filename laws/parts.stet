@@ -68,8 +68,6 @@ proof fn parts_are_joined(network: Network, kind: Join, branches: [Network]) {
   claim network.stage.is_join_of(stages_of(branches), kind)
 }
 
-spec fn Stage.is_plain(self) -> Bool { not @enlarges() and not @trims() }
-
 proof fn stage_is_plain(network: Network) {
   require network.is_built()
   claim network.stage.is_plain() == network.is_plain()

@@ -1,8 +1,9 @@
-// The geometry of a stage whose outputs differ in what they read, within each period.
+// The geometry of a cyclic stage. `Geometry` in stage.stet says which stages those are.
 
 part of footprint
 
-// This is a Steady with a staircase for each offset. They all have the stage's cycle.
+// The outputs of one cycle may differ in what they read, so this is a Steady with a staircase for
+// each offset. They all have the stage's cycle.
 type Cyclic {
   min_input_size: Length,
   // An output's window fits once the input has this position.

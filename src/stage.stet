@@ -20,7 +20,13 @@ pub type Stage {
   }
   claim if @drops is some(drops) { drops.classes.size == @geometry.cycle().inputs }
 
-// A stage is cyclic just if it has an enlarging window. The others don't pay for its tables.
+// A stage is *cyclic* if it has an enlarging window anywhere in it, and *steady* otherwise. So
+// halve-then-double is cyclic, though its stride is 1. A steady stage may have trimming joins, and
+// one that has none is *plain*.
+//
+// A Cyclic could describe any stage, but it keeps tables as long as the period. A Steady is a few
+// numbers, which are quicker to combine and to ask. That's also why a plain stage, which has no
+// table of drops either, can be a constant and isn't held to the limit on periods.
 type Geometry = steady(Steady) | cyclic(Frozen<Cyclic>, Measurements)
 
 pub Stage is Equal
@@ -39,6 +45,8 @@ fn Cyclic.stage(take self) -> Stage fails TooLarge {
 }
 
 fn Stage.enlarges(self) -> Bool { @geometry is :cyclic(_, _) }
+
+spec fn Stage.is_plain(self) -> Bool { not @enlarges() and not @trims() }
 
 // Returns the geometry in the form that suits any stage.
 fn Stage.cyclic(self) -> Frozen<Cyclic> {

@@ -1,9 +1,9 @@
-// The geometry of a stage whose outputs are a whole number of input positions apart.
+// The geometry of a steady stage. `Geometry` in stage.stet says which stages those are.
 
 part of footprint
 
-// The geometry of a window, or of any combination of windows. A combination slides along its input
-// just as one window does, so it takes the same few numbers however many went into it.
+// A steady stage slides along its input just as one window does, so it takes the same few numbers
+// however many windows went into it.
 //
 // The offsets are in input positions, and are those of output 0. For output i, add `i * stride`.
 type Steady {

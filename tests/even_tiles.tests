@@ -130,8 +130,10 @@ test "the longest period is tiled evenly at once" {
   expect bare_u_net(16).even_tiles((1 << 56) - 1, 3).tile_input_size() == 3 * 65_536 - 1
 }
 
-// A slow model, which looks at every ordinary tile. It follows the ticket's words, unless they'd
-// start a tile between periods.
+// A slow model, which looks at every ordinary tile. Each grows to the size of the longest, at its
+// end, or else ends with the input and starts earlier. If that would start one between periods, it
+// starts at the earlier multiple instead. If it then stops short of what an ordinary tile reads,
+// all the tiles grow until it ends with the input.
 fn even_inputs(stage: Stage, input_size: Size, tile_size: Int) -> List<Span> {
   ordinary = all_tiles(stage, input_size, tile_size).map(tile => tile.input)
   longest = ordinary.map(input => input.size()).max() else return []
