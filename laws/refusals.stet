@@ -1,12 +1,13 @@
-// A stage that's refused for its period or for a fraction is past that limit. laws/limits.stet has
-// what's proved of strides and distances.
+// A window or a series that's refused as too large is past the limit that it names.
 
 part of footprint
 
 pub proof fn windows_name_a_passed_limit(window: Window) {
   claim if Stage.new(window) fails TooLarge(refusal) { refusal.limit is :distance }
+  claim (Stage.new(window) fails) == window.has_large_distance()
 }
 
+// This covers the period and the fractions. For a stride or distance, it's only tested.
 pub proof fn series_name_a_passed_limit(first: Stage, second: Stage) {
   claim if first.then(second) fails TooLarge(refusal) {
     match refusal.limit {
@@ -39,6 +40,25 @@ pub proof fn series_name_a_passed_limit(first: Stage, second: Stage) {
       least_cycle_is_found(cycle, first.cycle(), second.cycle())
     }
   }
+}
+
+// Whether the stride, the extent, the padding or the origin is past the limit on distances.
+spec fn Window.has_large_distance(self) -> Bool {
+  lengthening = @before() + @after() - @reach()
+
+  // The last output can lie that far past the input's end, and a mirror copies from further in.
+  furthest_copy = lengthening + match @fill {
+    :constant | :edge => 0
+    :symmetric => max(@after() - 1, 0)
+    :reflect => @after()
+  }
+
+  origin_halves = @anchor.distance(@size, @spacing) - 2 * @before()
+  @stride > 1 << 56
+    or @reach() + 1 > 1 << 56
+    or @before() > 1 << 56
+    or furthest_copy > 1 << 56
+    or not (-(1 << 56) <= origin_halves <= 1 << 56)
 }
 
 // Whether this cycle is within the limit, and is a whole number of each of two in series.
