@@ -12,8 +12,14 @@ part src/staircases, src/cyclic_reach, src/cyclic, src/enlarging
 part src/spans, src/crops, src/branches, src/steady_crops, src/output_crops
 part src/drops, src/tiles, src/longest_tile, src/even_tiles
 part src/grids, src/grid_branches, src/grid_tiles, src/even_grid_tiles
-part laws/ratios, laws/fractions, laws/staircases, laws/geometry, laws/series, laws/joins
-part laws/networks, laws/parts, laws/building, laws/limits, laws/refusals
-part laws/sizes, laws/positions, laws/spans, laws/reads, laws/tiles, laws/drops
-part laws/longest_tile, laws/even_tiles
-part laws/branches, laws/crops, laws/output_crops, laws/grids
+
+// The laws. Each is a `pub proof fn` at the top of its file, and is stated in terms of the model in
+// laws/networks.stet.
+part laws/networks, laws/building, laws/within_limits, laws/past_limits, laws/equal_fractions
+part laws/sizes, laws/positions, laws/spans, laws/reads, laws/drops
+part laws/tiles, laws/grids, laws/longest_tile, laws/even_tiles
+part laws/branches, laws/steady_crops, laws/output_crops
+
+// The definitions and lemmas that the laws and the code's own claims share.
+part laws/support/ratios, laws/support/fraction_limit, laws/support/staircases
+part laws/support/geometry, laws/support/series, laws/support/joins, laws/support/parts

@@ -217,7 +217,7 @@ spec fn are_best(crops: [Crop], branches: [Stage], kind: Join) -> Bool {
 }
 
 // Whether the branches line up once they're cropped. It leaves out a crop that fails as TooLarge,
-// which laws/crops.stet rules out for plain branches of an ordinary size.
+// which laws/steady_crops.stet rules out for plain branches of an ordinary size.
 spec fn aligns(crops: [Crop], branches: [Stage], kind: Join) -> Bool {
   crops.size == branches.size and every i, one in branches {
     every j, other in branches {

@@ -1,5 +1,6 @@
-// A refusal's crops can be applied, and no smaller ones would do. These laws start from `are_best`,
-// which a stage's refusal claims of its crops, and a grid's of those along each axis.
+// Where no branch enlarges, a refusal's crops can be applied, and no smaller ones would do. These
+// laws start from `are_best`, which a stage's refusal claims of its crops, and a grid's of those
+// along each axis.
 
 part of footprint
 

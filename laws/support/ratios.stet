@@ -138,15 +138,6 @@ spec fn combine(first: Int, second: Int) -> Combination {
   Combination { factor, firsts: seconds, seconds: firsts - seconds * times }
 }
 
-// So `==` compares fractions' values.
-pub proof fn equal_fractions_are_the_same(a: Fraction, b: Fraction) {
-  require a.ratio().equals(b.ratio())
-  claim a == b
-
-  lowest_terms_are_least(a.ratio(), b.ratio())
-  lowest_terms_are_least(b.ratio(), a.ratio())
-}
-
 proof fn lowest_terms_are_least(a: Ratio, b: Ratio) {
   require a.equals(b), are_coprime(a.numerator, a.denominator)
   claim a.denominator <= b.denominator
