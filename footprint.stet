@@ -21,5 +21,6 @@ part laws/tiles, laws/grids, laws/longest_tile, laws/even_tiles
 part laws/branches, laws/steady_crops, laws/output_crops
 
 // The definitions and lemmas that the laws and the code's own claims share.
-part laws/support/ratios, laws/support/fraction_limit, laws/support/staircases
-part laws/support/geometry, laws/support/series, laws/support/joins, laws/support/parts
+part laws/support/integers, laws/support/ratios, laws/support/fraction_limit
+part laws/support/cycles, laws/support/staircases, laws/support/geometry
+part laws/support/series, laws/support/joins, laws/support/parts

@@ -45,10 +45,6 @@ pub proof fn no_output_crops_remove_an_obstacle(
   }
 }
 
-proof fn origin_is_output_zero(stage: Stage) {
-  claim stage.origin().ratio().equals(stage.position(ratio(0, 1)))
-}
-
 proof fn cropped_needs(stage: Stage, crop: Crop, cropped: Stage, output: Int) {
   require crop.side is :output, stage.cropped(crop) returns made and made == cropped
   claim cropped.needs(output) == stage.needs(output + crop.before + crop.after)
@@ -165,18 +161,6 @@ proof fn surplus_is_the_only_one(a: Stage, b: Stage, surplus: Int) {
     if a.lags_by(b, other) { other.value == surplus }
   } by {
     lagging_counts(a, b, other.value, 0)
-  }
-}
-
-proof fn lagging_counts(a: Stage, b: Stage, surplus: Int, input_size: Int) {
-  claim if a.lags(b, surplus) {
-    a.raw_outputs(input_size) == b.raw_outputs(input_size) + surplus
-  }
-
-  if a.lags(b, surplus) {
-    count = b.raw_outputs(input_size)
-    has_output(a, input_size, count - 1 + surplus)
-    has_output(a, input_size, count + surplus)
   }
 }
 

@@ -52,6 +52,10 @@ proof fn same_position(a: Stage, b: Stage, at: Ratio) {
   claim a.position(at) == b.position(at)
 }
 
+proof fn origin_is_output_zero(stage: Stage) {
+  claim stage.origin().ratio().equals(stage.position(ratio(0, 1)))
+}
+
 proof fn equal_positions(stage: Stage, a: Ratio, b: Ratio) {
   require a.equals(b)
   claim stage.position(a).equals(stage.position(b))
@@ -183,9 +187,4 @@ proof fn series_stride(first: Stage, second: Stage, whole: Stage) {
     first.cycle().stride().times(second.cycle().stride()),
     product,
   )
-}
-
-proof fn strides_multiply(whole: Cycle, first: Cycle, second: Cycle) {
-  require whole.is_series_of(first, second)
-  claim whole.stride().equals(first.stride().times(second.stride()))
 }

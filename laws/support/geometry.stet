@@ -39,6 +39,9 @@ spec fn Stage.as_steady(self) -> Steady {
 // Which of a stage's two reaches is meant.
 type Purpose = reads | context
 
+// An output, and the last one that there is.
+spec data Probe { purpose: Purpose, output: Int, last: Int }
+
 spec fn Steady.reach(self, purpose: Purpose) -> Reach {
   if purpose is :reads { @reads } else { @context }
 }
@@ -77,6 +80,10 @@ spec fn CyclicReach.lowest(self, output: Int, last: Int) -> Int {
 
 spec fn CyclicReach.highest(self, output: Int) -> Int {
   min(max(@last.height(output), @last_at_start), @last_ever.height(output))
+}
+
+proof fn stride_is_the_cycles(stage: Stage) {
+  claim stage.stride.ratio().equals(stage.cycle().stride())
 }
 
 proof fn needs_rise(stage: Stage, low: Int, high: Int) {

@@ -47,9 +47,6 @@ spec fn Reach.is_no_wider_than(self, parts: [Reach]) -> Bool {
     and (any part in parts { part.last_ever == @last_ever })
 }
 
-// An output, and the last one that there is.
-spec data Probe { purpose: Purpose, output: Int, last: Int }
-
 spec fn Cyclic.joins(self, branches: [Stage]) -> Bool {
   opaque
   branches.size > 0
@@ -139,20 +136,6 @@ proof fn one_more_at(
   union_encloses(so_far.reach(purpose), next.reach(purpose), output, last)
 }
 
-proof fn multiples_chain(a: Cycle, b: Cycle, c: Cycle) {
-  require a.is_multiple_of(b), b.is_multiple_of(c)
-  claim a.is_multiple_of(c)
-}
-
-proof fn multiple_has_stride(whole: Cycle, part: Cycle) {
-  require whole.is_multiple_of(part)
-  claim whole.stride().equals(part.stride())
-}
-
-proof fn stride_is_the_cycles(stage: Stage) {
-  claim stage.stride.ratio().equals(stage.cycle().stride())
-}
-
 // Whether a join makes this stage of those branches.
 spec fn Stage.is_join_of(self, branches: [Stage], kind: Join) -> Bool {
   @joins(branches, kind) and are_aligned(branches, kind)
@@ -219,12 +202,21 @@ proof fn join_positions(whole: Stage, branches: [Stage], kind: Join, index: Size
   }
 }
 
-// An integer of any size.
-spec data Number { value: Int }
-
 proof fn lagging_needs(a: Stage, b: Stage, surplus: Int, output: Int) {
   require a.lags(b, surplus)
   claim a.needs(output + surplus) == b.needs(output)
+}
+
+proof fn lagging_counts(a: Stage, b: Stage, surplus: Int, input_size: Int) {
+  claim if a.lags(b, surplus) {
+    a.raw_outputs(input_size) == b.raw_outputs(input_size) + surplus
+  }
+
+  if a.lags(b, surplus) {
+    count = b.raw_outputs(input_size)
+    has_output(a, input_size, count - 1 + surplus)
+    has_output(a, input_size, count + surplus)
+  }
 }
 
 // A look at the first few outputs settles whether one stage lags another.

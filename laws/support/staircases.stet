@@ -9,14 +9,6 @@ spec fn Staircase.height(self, output: Int) -> Int {
   @steps[output - periods * @cycle.outputs] + periods * @cycle.inputs
 }
 
-// Divides, and rounds down.
-spec fn floored(number: Int, divisor: Int) -> Int {
-  require divisor >= 1
-  claim result * divisor <= number < result * divisor + divisor
-
-  if number >= 0 { number / divisor } else { -((divisor - 1 - number) / divisor) }
-}
-
 // Whether the steps never go down, even from the end of one period to the start of the next.
 spec fn is_rising(steps: [Offset], rise: Int) -> Bool {
   every i, low in steps {
@@ -43,26 +35,6 @@ proof fn height_rises(stairs: Staircase, low: Int, high: Int) {
   // In one period the steps rise, and a later period starts no lower than an earlier one ends.
   size = stairs.cycle.outputs
   scaling_keeps_order(floored(low, size), floored(high, size), stairs.cycle.inputs)
-}
-
-// Whether this cycle is a whole number of the other.
-spec fn Cycle.is_multiple_of(self, other: Cycle) -> Bool {
-  count = @inputs / other.inputs
-  @inputs == count * other.inputs and @outputs == count * other.outputs
-}
-
-// Whether this cycle is a whole number of each of two in series.
-spec fn Cycle.is_series_of(self, first: Cycle, second: Cycle) -> Bool {
-  (firsts, seconds) = (@inputs / first.inputs, @outputs / second.outputs)
-  @inputs == firsts * first.inputs
-    and @outputs == seconds * second.outputs
-    and firsts * first.outputs == seconds * second.inputs
-}
-
-spec fn Cycle.stride(self) -> Ratio { ratio(@inputs, @outputs) }
-
-spec fn Cycle.has_stride_of(self, other: Cycle) -> Bool {
-  @inputs * other.outputs == other.inputs * @outputs
 }
 
 // Whether this has the cycle of the two in series, and their heights throughout the first one.
@@ -102,29 +74,6 @@ proof fn first_period_is_near(cycle: Cycle, inner: Staircase, outer: Staircase, 
   require cycle.is_series_of(inner.cycle, outer.cycle), cycle.inputs <= max_period
   require 0 <= output < cycle.outputs
   claim -max_size <= outer.height(output) <= max_size + (1 << 32)
-}
-
-// Any number of a series' periods is a whole number of each part's.
-proof fn periods_in_series(whole: Cycle, first: Cycle, second: Cycle, periods: Int) {
-  require whole.is_series_of(first, second)
-
-  spec firsts = periods * (whole.inputs / first.inputs)
-  spec seconds = periods * (whole.outputs / second.outputs)
-
-  claim periods * whole.inputs == firsts * first.inputs
-  claim periods * whole.outputs == seconds * second.outputs
-  claim firsts * first.outputs == seconds * second.inputs
-  claim if periods >= 0 { firsts >= 0 and seconds >= 0 }
-}
-
-proof fn periods_in_multiple(whole: Cycle, part: Cycle, periods: Int) {
-  require whole.is_multiple_of(part)
-
-  spec parts = periods * (whole.inputs / part.inputs)
-
-  claim periods * whole.inputs == parts * part.inputs
-  claim periods * whole.outputs == parts * part.outputs
-  claim if periods >= 0 { parts >= 0 }
 }
 
 proof fn height_repeats_with(stairs: Staircase, cycle: Cycle, output: Int, periods: Int) {
