@@ -17,10 +17,10 @@ part src/grids, src/grid_branches, src/grid_tiles, src/even_grid_tiles
 // laws/networks.stet.
 part laws/networks, laws/building, laws/within_limits, laws/past_limits, laws/equal_fractions
 part laws/sizes, laws/positions, laws/spans, laws/reads, laws/drops
-part laws/tiles, laws/grids, laws/longest_tile, laws/even_tiles
+part laws/cover, laws/seams, laws/overlap, laws/longest_tile, laws/even_tiles
 part laws/branches, laws/steady_crops, laws/output_crops
 
 // The definitions and lemmas that the laws and the code's own claims share.
 part laws/support/integers, laws/support/ratios, laws/support/fraction_limit
 part laws/support/cycles, laws/support/staircases, laws/support/geometry
-part laws/support/series, laws/support/joins, laws/support/parts
+part laws/support/series, laws/support/joins, laws/support/parts, laws/support/tiles

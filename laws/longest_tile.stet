@@ -24,17 +24,6 @@ proof fn lengthening_is_least(tiling: Tiling, index: Count, size: Size) {
   }
 }
 
-// Where a tile starts, if this is its first output.
-spec fn Tiling.start_for(self, output: Int) -> Int {
-  oldest = max(@stage.lowest(:context, output, @output_size - 1), 0)
-  floored(min(oldest, @input_size - @stage.min_input_size), @stage.period()) * @stage.period()
-}
-
-// The last input that a tile needs, if this is its last output.
-spec fn Tiling.newest_for(self, output: Int) -> Int {
-  min(@stage.highest(:context, output), @input_size - 1)
-}
-
 spec fn Tiling.last_output(self, index: Int) -> Int {
   min(index * @tile_size + @tile_size, @output_size) - 1
 }

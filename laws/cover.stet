@@ -1,6 +1,26 @@
-// A grid's tiles cover each output once.
+// Tiles cover each output once, along one axis and on a grid.
 
 part of footprint
+
+// Each output is written by one tile and no other, and no tile writes anything else.
+pub proof fn tiles_cover_once(tiling: Tiling, output: Count) {
+  spec is_output = output < tiling.output_size
+  spec owner = output / tiling.tile_size
+
+  claim if is_output { owner < tiling.count() }
+  claim every index in 0..tiling.count() {
+    tiling.tile(index).output.has(output) == (is_output and index == owner)
+  }
+}
+
+// On a grid, each output's owner is one of the tiles. `GridTiling.tile` claims that just that tile
+// writes it.
+pub proof fn every_output_has_a_tile(tiling: GridTiling, point: [Count]) {
+  require is_output(tiling.axes, point)
+  claim owner(tiling.axes, point) < tiling.count()
+
+  owner_is_in_range(tiling.axes, point)
+}
 
 // Whether a position, given along each axis, is one of the job's outputs.
 spec fn is_output(axes: [Tiling], point: [Count]) -> Bool {
@@ -34,14 +54,6 @@ proof fn later_axes_only_add_tiles(axes: [Tiling], first: Int) {
   claim tiles_in(axes[..first]) <= tiles_in(axes)
 
   if first < axes.size { later_axes_only_add_tiles(axes[..axes.size - 1], first) }
-}
-
-// Each output's owner is one of the tiles. `GridTiling.tile` claims that just that tile writes it.
-pub proof fn every_output_has_a_tile(tiling: GridTiling, point: [Count]) {
-  require is_output(tiling.axes, point)
-  claim owner(tiling.axes, point) < tiling.count()
-
-  owner_is_in_range(tiling.axes, point)
 }
 
 proof fn owner_is_in_range(axes: [Tiling], point: [Count]) {

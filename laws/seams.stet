@@ -1,17 +1,6 @@
-// Tiles cover each output once, leave no seams, and overlap no more than they have to.
+// Tiles leave no seams.
 
 part of footprint
-
-// Each output is written by one tile and no other, and no tile writes anything else.
-pub proof fn tiles_cover_once(tiling: Tiling, output: Count) {
-  spec is_output = output < tiling.output_size
-  spec owner = output / tiling.tile_size
-
-  claim if is_output { owner < tiling.count() }
-  claim every index in 0..tiling.count() {
-    tiling.tile(index).output.has(output) == (is_output and index == owner)
-  }
-}
 
 // A tile starts at a multiple of the period, and running the network on its input gives all the
 // outputs that it keeps. Every route from one of them leads to the same input as it does in the
@@ -25,21 +14,10 @@ pub proof fn tiles_have_no_seams(
 ) {
   require network.is_built(), tiling.stage == network.stage, index < tiling.count()
 
-  spec input_size = tiling.input_size
   spec tile = tiling.tile(index)
 
   claim tile.input.start % network.stage.period() == 0
-  claim tile.input.end <= input_size and tile.keep.size() == tile.output.size()
-  claim tile.keep.end <= network.outputs(tile.input.size())
-  claim if offset < tile.output.size() {
-    shifted(network.source(tile.input.size(), tile.keep.start + offset, route), tile.input.start)
-      == network.source(input_size, tile.output.start + offset, route)
-  }
-
-  claim if offset < tile.output.size() {
-    network.steps(tile.input.size(), tile.keep.start + offset, route)
-      == network.steps(input_size, tile.output.start + offset, route)
-  }
+  claim network.is_seamless(tiling.input_size, tile, offset, route)
 
   served_tile_has_no_seams(network, tiling, tile, offset, route)
 }
@@ -58,6 +36,8 @@ spec fn Network.is_seamless(self, input_size: Int, tile: Tile, offset: Int, rout
           == @steps(input_size, output.start + offset, route)
     }
 }
+
+spec fn shifted(position: Int?, distance: Int) -> Int? { (try position) + distance }
 
 proof fn served_tile_has_no_seams(
   network: Network,
@@ -79,110 +59,6 @@ proof fn served_tile_has_no_seams(
   }
 }
 
-// Without crops, a plain network's tile that's clear of the edges takes just the span behind its
-// outputs, and less than a stride more at the start.
-pub proof fn tiles_take_no_more_than_their_span(network: Network, tiling: Tiling, index: Count) {
-  require network.is_built(), network.is_plain(), not network.has_crops()
-  require tiling.stage == network.stage, index < tiling.count()
-
-  spec stage = network.stage
-  spec tile = tiling.tile(index)
-  spec span = stage.input_span(tiling.input_size, tile.output)
-
-  claim if span.start > 0 and span.end < tiling.input_size {
-    tile.input.end == span.end and span.start - stage.period() < tile.input.start <= span.start
-  }
-
-  stage_is_plain(network)
-  context_is_read(network)
-  tile_hugs_its_span(tiling, tile.output)
-}
-
-spec fn Network.has_crops(self) -> Bool {
-  match @wiring {
-    :window(_) => false
-    :crop(before, after) => before > 0 or after > 0
-    :series(first, second) => first.has_crops() or second.has_crops()
-    :enlarge(_) => false
-    :join(_, branches) => any branch in branches { branch.has_crops() }
-  }
-}
-
-spec fn Stage.needs_only_its_reads(self) -> Bool {
-  @as_steady().context == @as_steady().reads
-    and @min_input_size <= @as_steady().reads.last - @as_steady().reads.first + 1
-}
-
-proof fn context_is_read(network: Network) {
-  require network.is_built(), network.is_plain(), not network.has_crops()
-  claim network.stage.needs_only_its_reads()
-
-  match network.wiring {
-    :window(_) => {}
-    :crop(before, after) => crop_geometry(before, after, network.stage)
-    :series(first, second) => {
-      plain_parts_are_in_series(network, first, second)
-      context_is_read(first)
-      context_is_read(second)
-    }
-    :enlarge(_) => {}
-    :join(_, branches) => {
-      plain_parts_are_joined(network, branches)
-      prove every branch in branches { branch.stage.needs_only_its_reads() } by {
-        context_is_read(branch)
-      }
-
-      parts = stages_of(branches).map(stage => stage.as_steady())
-      prove parts.map(part => part.context) == parts.map(part => part.reads)
-      widest_is_unique(
-        network.stage.as_steady().context,
-        network.stage.as_steady().reads,
-        parts.map(part => part.reads),
-      )
-    }
-  }
-}
-
-proof fn widest_is_unique(a: Reach, b: Reach, parts: [Reach]) {
-  require a.is_no_wider_than(parts), b.is_no_wider_than(parts)
-  require every part in parts { a.encloses(part) and b.encloses(part) }
-  claim a == b
-}
-
-proof fn tile_hugs_its_span(tiling: Tiling, outputs: Span) {
-  spec stage = tiling.stage
-
-  require stage.is_plain(),
-    stage.needs_only_its_reads(),
-    outputs.start < outputs.end <= tiling.output_size
-
-  spec tile = tiling.tile_for(outputs)
-  spec span = stage.input_span(tiling.input_size, outputs)
-
-  claim if span.start > 0 and span.end < tiling.input_size {
-    tile.input.end == span.end and span.start - stage.period() < tile.input.start <= span.start
-  }
-}
-
-spec fn shifted(position: Int?, distance: Int) -> Int? { (try position) + distance }
-
-// A piece of an input that starts so many periods in, and has `size` positions.
-spec data Cut { input_size: Int, periods: Int, size: Int }
-
-spec fn Tiling.cut(self, tile: Tile) -> Cut {
-  Cut {
-    input_size: @input_size,
-    periods: tile.input.start / @stage.period(),
-    size: tile.input.size(),
-  }
-}
-
-// The number of inputs before the piece.
-spec fn Cut.start(self, stage: Stage) -> Int { @periods * stage.period() }
-
-// The number of the whole job's outputs before the piece's first.
-spec fn Cut.skipped(self, stage: Stage) -> Int { @periods * stage.cycle().outputs }
-
 // Whether the piece gives this output, and has its context at each end that isn't the input's own.
 spec fn Stage.shelters(self, cut: Cut, output: Int) -> Bool {
   (start, in_job) = (cut.start(self), output + cut.skipped(self))
@@ -192,25 +68,6 @@ spec fn Stage.shelters(self, cut: Cut, output: Int) -> Bool {
     and 0 <= output < @outputs(cut.size)
     and (cut.periods == 0 or start <= @lowest(:context, in_job, @outputs(cut.input_size) - 1))
     and (end == cut.input_size or @highest(:context, in_job) < end)
-}
-
-// Whether a tile has all that its outputs need, and drops what the whole job does.
-spec fn Tiling.is_served_by(self, tile: Tile) -> Bool {
-  @has_context_in(tile) and @stage.class_at(tile.input.size()) == @stage.class_at(@input_size)
-}
-
-// Whether a tile is a long enough piece of the input, and has the context of all its outputs.
-spec fn Tiling.has_context_in(self, tile: Tile) -> Bool {
-  opaque
-  cut = @cut(tile)
-  Tile { input, keep, output } = tile
-  input.start == cut.start(@stage)
-    and keep.start == output.start - cut.skipped(@stage)
-    and keep.end == output.end - cut.skipped(@stage)
-    and output.start < output.end <= @output_size
-    and input.start + @stage.min_input_size <= input.end <= @input_size
-    and (input.start == 0 or input.start <= @stage.lowest(:context, output.start, @output_size - 1))
-    and (input.end == @input_size or @stage.highest(:context, output.end - 1) < input.end)
 }
 
 proof fn tile_shelters(tiling: Tiling, tile: Tile, kept: Int) {
