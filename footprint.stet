@@ -13,8 +13,8 @@ part src/spans, src/crops, src/branches, src/steady_crops, src/output_crops
 part src/drops, src/tiles, src/longest_tile, src/even_tiles
 part src/grids, src/grid_branches, src/grid_tiles, src/even_grid_tiles
 
-// The laws. Each is a `pub proof fn` at the top of its file, and is stated in terms of the model in
-// laws/networks.stet.
+// The laws, which compare the code with the model in laws/networks.stet. A file begins with its
+// laws, which are each a `pub proof fn`. Their definitions and lemmas come after them.
 part laws/networks, laws/building, laws/within_limits, laws/past_limits, laws/equal_fractions
 part laws/sizes, laws/positions, laws/spans, laws/reads, laws/drops
 part laws/cover, laws/seams, laws/overlap, laws/longest_tile, laws/even_tiles

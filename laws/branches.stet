@@ -30,6 +30,109 @@ pub proof fn accepted_just_if_lined_up(a: Network, b: Network, kind: Join) {
   }
 }
 
+// Between branches that don't enlarge, an obstacle rules out lining up, and no crop of either stage
+// removes it. laws/output_crops.stet has the law for those that do.
+pub proof fn no_crop_removes_an_obstacle(
+  a: Stage,
+  b: Stage,
+  kind: Join,
+  a_crop: Crop,
+  b_crop: Crop,
+) {
+  require not a.enlarges(),
+    not b.enlarges(),
+    obstacle_between(a.as_steady(), b.as_steady()) is not none
+  claim not b.is_aligned_with(a, kind)
+  claim if a.cropped(a_crop) returns first and b.cropped(b_crop) returns second {
+    obstacle_between(first.as_steady(), second.as_steady()) is not none
+      and not second.is_aligned_with(first, kind)
+  }
+
+  if a.cropped(a_crop) returns first and b.cropped(b_crop) returns second {
+    crop_moves_the_ends(a, a_crop, first)
+    crop_moves_the_ends(b, b_crop, second)
+    steady_alignment(second, first, kind)
+  }
+}
+
+// Any two grids line up once each is given its crops from the refusal. This law and the next start
+// from `is_true_of`, which both of a grid's joins claim of their refusals.
+pub proof fn a_grid_refusal_has_crops_that_work(
+  refusal: GridMisaligned,
+  branches: [Grid],
+  kind: Join,
+  one: Size,
+  other: Size,
+) {
+  require refusal.is_true_of(branches, kind), one < branches.size, other < branches.size
+  claim if branches[one].cropped(refusal.crops[one]) returns a
+      and branches[other].cropped(refusal.crops[other]) returns b {
+    a.is_aligned_with(b, kind)
+  }
+
+  if branches[one].cropped(refusal.crops[one]) returns a
+      and branches[other].cropped(refusal.crops[other]) returns b {
+    prove every axis, stage in a.axes { stage.is_aligned_with(b.axes[axis], kind) } by {
+      crops = refusal.crops.map(list => list[axis])
+      pair_is_aligned(crops, branches.map(branch => branch.axes[axis]), kind, one, other)
+    }
+  }
+}
+
+// If grids are refused without crops, then no crops line up the two that the refusal names. Where a
+// branch enlarges along the axis that it names, only crops of the outputs count.
+pub proof fn a_grid_refusal_omits_no_crops(
+  refusal: GridUnalignable,
+  branches: [Grid],
+  kind: Join,
+  crops: [Crop],
+  other_crops: [Crop],
+) {
+  require refusal.is_true_of(branches, kind)
+
+  spec axis = refusal.axis
+  spec enlarges = any_enlarges(branches.map(branch => branch.axes[axis]))
+
+  require axis < crops.size, axis < other_crops.size
+  require not enlarges or crops[axis].side is :output and other_crops[axis].side is :output
+
+  claim if branches[0].cropped(crops) returns a
+      and branches[refusal.cause.branch].cropped(other_crops) returns b {
+    not b.is_aligned_with(a, kind)
+  }
+
+  (first, named) = (branches[0].axes[axis], branches[refusal.cause.branch].axes[axis])
+  if enlarges {
+    no_output_crops_remove_an_obstacle(
+      refusal.cause.obstacle,
+      first,
+      named,
+      kind,
+      crops[axis],
+      other_crops[axis],
+    )
+  } else {
+    no_crop_removes_an_obstacle(first, named, kind, crops[axis], other_crops[axis])
+  }
+}
+
+spec fn same_positions(a: Network, b: Network) -> Bool {
+  every output: Number { stand_together(a, b, output) }
+}
+
+spec fn stand_together(a: Network, b: Network, output: Number) -> Bool {
+  a.stands_for(ratio(output.value, 1)).equals(b.stands_for(ratio(output.value, 1)))
+}
+
+spec fn same_sizes(a: Network, b: Network) -> Bool {
+  every size: Number { same_size(a, b, size) }
+}
+
+spec fn same_size(a: Network, b: Network, input_size: Number) -> Bool {
+  (left, right) = (a.outputs(input_size.value), b.outputs(input_size.value))
+  left == 0 or right == 0 or left == right
+}
+
 proof fn positions_settle_the_line(a: Network, b: Network) {
   require a.is_built(), b.is_built()
   claim same_positions(a, b)
@@ -108,113 +211,10 @@ spec fn telling_size(a: Stage, b: Stage, output: Int) -> Int {
   size + rounds * theirs.outputs * ours.inputs
 }
 
-// Between branches that don't enlarge, an obstacle rules out lining up, and no crop of either stage
-// removes it. laws/output_crops.stet has the law for those that do.
-pub proof fn no_crop_removes_an_obstacle(
-  a: Stage,
-  b: Stage,
-  kind: Join,
-  a_crop: Crop,
-  b_crop: Crop,
-) {
-  require not a.enlarges(),
-    not b.enlarges(),
-    obstacle_between(a.as_steady(), b.as_steady()) is not none
-  claim not b.is_aligned_with(a, kind)
-  claim if a.cropped(a_crop) returns first and b.cropped(b_crop) returns second {
-    obstacle_between(first.as_steady(), second.as_steady()) is not none
-      and not second.is_aligned_with(first, kind)
-  }
-
-  if a.cropped(a_crop) returns first and b.cropped(b_crop) returns second {
-    crop_moves_the_ends(a, a_crop, first)
-    crop_moves_the_ends(b, b_crop, second)
-    steady_alignment(second, first, kind)
-  }
-}
-
-// Any two grids line up once each is given its crops from the refusal. This law and the next start
-// from `is_true_of`, which both of a grid's joins claim of their refusals.
-pub proof fn a_grid_refusal_has_crops_that_work(
-  refusal: GridMisaligned,
-  branches: [Grid],
-  kind: Join,
-  one: Size,
-  other: Size,
-) {
-  require refusal.is_true_of(branches, kind), one < branches.size, other < branches.size
-  claim if branches[one].cropped(refusal.crops[one]) returns a
-      and branches[other].cropped(refusal.crops[other]) returns b {
-    a.is_aligned_with(b, kind)
-  }
-
-  if branches[one].cropped(refusal.crops[one]) returns a
-      and branches[other].cropped(refusal.crops[other]) returns b {
-    prove every axis, stage in a.axes { stage.is_aligned_with(b.axes[axis], kind) } by {
-      crops = refusal.crops.map(list => list[axis])
-      pair_is_aligned(crops, branches.map(branch => branch.axes[axis]), kind, one, other)
-    }
-  }
-}
-
 proof fn pair_is_aligned(crops: [Crop], branches: [Stage], kind: Join, one: Size, other: Size) {
   require aligns(crops, branches, kind), one < branches.size, other < branches.size
   claim if branches[one].cropped(crops[one]) returns a
       and branches[other].cropped(crops[other]) returns b {
     a.is_aligned_with(b, kind)
   }
-}
-
-// If grids are refused without crops, then no crops line up the two that the refusal names. Where a
-// branch enlarges along the axis that it names, only crops of the outputs count.
-pub proof fn a_grid_refusal_omits_no_crops(
-  refusal: GridUnalignable,
-  branches: [Grid],
-  kind: Join,
-  crops: [Crop],
-  other_crops: [Crop],
-) {
-  require refusal.is_true_of(branches, kind)
-
-  spec axis = refusal.axis
-  spec enlarges = any_enlarges(branches.map(branch => branch.axes[axis]))
-
-  require axis < crops.size, axis < other_crops.size
-  require not enlarges or crops[axis].side is :output and other_crops[axis].side is :output
-
-  claim if branches[0].cropped(crops) returns a
-      and branches[refusal.cause.branch].cropped(other_crops) returns b {
-    not b.is_aligned_with(a, kind)
-  }
-
-  (first, named) = (branches[0].axes[axis], branches[refusal.cause.branch].axes[axis])
-  if enlarges {
-    no_output_crops_remove_an_obstacle(
-      refusal.cause.obstacle,
-      first,
-      named,
-      kind,
-      crops[axis],
-      other_crops[axis],
-    )
-  } else {
-    no_crop_removes_an_obstacle(first, named, kind, crops[axis], other_crops[axis])
-  }
-}
-
-spec fn same_positions(a: Network, b: Network) -> Bool {
-  every output: Number { stand_together(a, b, output) }
-}
-
-spec fn stand_together(a: Network, b: Network, output: Number) -> Bool {
-  a.stands_for(ratio(output.value, 1)).equals(b.stands_for(ratio(output.value, 1)))
-}
-
-spec fn same_sizes(a: Network, b: Network) -> Bool {
-  every size: Number { same_size(a, b, size) }
-}
-
-spec fn same_size(a: Network, b: Network, input_size: Number) -> Bool {
-  (left, right) = (a.outputs(input_size.value), b.outputs(input_size.value))
-  left == 0 or right == 0 or left == right
 }

@@ -29,6 +29,103 @@ pub proof fn lookahead_and_delay_are_enough(
   }
 }
 
+// Any two inputs that one output reads fit in the extent.
+pub proof fn extent_is_enough(
+  network: Network,
+  input_size: Size,
+  output: Count,
+  route: Route,
+  other_route: Route,
+) {
+  require network.is_built(), output < network.outputs(input_size)
+  claim if network.source(input_size, output, route) is some(input)
+      and network.source(input_size, output, other_route) is some(other) {
+    input - other < network.stage.extent()
+  }
+
+  source_is_read(network, input_size, output, route)
+  source_is_read(network, input_size, output, other_route)  // The same goes for the other.
+  sizes_agree(network, input_size)
+  extent_covers(network.stage, output, network.outputs(input_size) - 1)
+}
+
+// In a plain network, an output that's clear of the edges really reads as far as the three numbers
+// say, and really reads both ends of its span.
+pub proof fn measurements_are_exact(network: Network, input_size: Size, output: Count) {
+  require network.is_built(), network.is_plain(), network.copies_stay_near()
+  require network.is_clear(input_size, output)
+
+  spec stage = network.stage
+  spec newest = output * stage.stride.numerator + stage.lookahead().numerator
+  spec oldest = newest - stage.extent() + 1
+
+  claim output < network.outputs(input_size)
+  claim network.reads(input_size, output, oldest) and network.reads(input_size, output, newest)
+  claim stage.stride.denominator == 1 and stage.lookahead().denominator == 1
+  claim network.stands_for(ratio(output, 1)).plus(stage.delay().ratio()).equals(ratio(newest, 1))
+  claim stage.input_span(input_size, Span(output, output + 1)) returns span
+    and span.start == oldest
+    and span.end == newest + 1
+
+  network_is_bounded(network)
+  near_copies_add_nothing(network)
+  end_is_read(network, input_size, output, :oldest)
+  end_is_read(network, input_size, output, :newest)
+  delay_reaches_the_lookahead(network, ratio(output, 1))
+  sizes_agree(network, input_size)
+}
+
+// Whatever the padding holds, a plain network's outputs really read both ends of their span if they
+// and the next one are clear of the edges.
+pub proof fn inner_spans_are_exact(network: Network, input_size: Size, outputs: Span) {
+  require network.is_built(), network.is_plain(), not outputs.is_empty()
+  require network.is_clear(input_size, outputs.start), network.is_clear(input_size, outputs.end)
+
+  claim outputs.end <= network.outputs(input_size)
+  claim network.stage.input_span(input_size, outputs) returns span
+    and network.reads(input_size, outputs.start, span.start)
+    and network.reads(input_size, outputs.end - 1, span.end - 1)
+
+  network_is_bounded(network)
+  sizes_agree(network, input_size)
+  inner_span_is_its_taps(network.stage, network.bulk(), input_size, outputs)
+  end_is_read(network, input_size, outputs.start, :oldest)
+  end_is_read(network, input_size, outputs.end - 1, :newest)
+}
+
+spec fn Network.reads(self, input_size: Int, output: Int, input: Int) -> Bool {
+  any route: Route {
+    @source(input_size, output, route) is some(found) and found == input
+  }
+}
+
+// Whether an output is too far from each end of the input for any padding or crop to matter.
+spec fn Network.is_clear(self, input_size: Int, output: Int) -> Bool {
+  margin = 2 * @bulk().width
+  margin <= output * @bulk().stride < input_size - margin
+}
+
+// Whether all of the network's padding copies only from within the windows that read it.
+spec fn Network.copies_stay_near(self) -> Bool {
+  match @wiring {
+    :window(window) => window.copies_stay_near()
+    :crop(_, _) => true
+    :series(first, second) => first.copies_stay_near() and second.copies_stay_near()
+    :enlarge(_) => true
+    :join(_, branches) => every branch in branches { branch.copies_stay_near() }
+  }
+}
+
+spec fn Window.copies_stay_near(self) -> Bool {
+  widest = max(@before(), @after())
+  match @fill {
+    :constant => true
+    :edge => widest <= @reach()
+    :symmetric => 2 * widest <= @reach() + 1
+    :reflect => 2 * widest <= @reach()
+  }
+}
+
 spec fn Stage.furthest_ahead(self, at: Ratio) -> Ratio {
   @stride.ratio().times(at).plus(@lookahead().ratio())
 }
@@ -101,26 +198,6 @@ proof fn origins_cancel(origin: Ratio, base: Ratio, lookahead: Ratio) {
   claim origin.plus(base).plus(lookahead.minus(origin)).equals(base.plus(lookahead))
 }
 
-// Any two inputs that one output reads fit in the extent.
-pub proof fn extent_is_enough(
-  network: Network,
-  input_size: Size,
-  output: Count,
-  route: Route,
-  other_route: Route,
-) {
-  require network.is_built(), output < network.outputs(input_size)
-  claim if network.source(input_size, output, route) is some(input)
-      and network.source(input_size, output, other_route) is some(other) {
-    input - other < network.stage.extent()
-  }
-
-  source_is_read(network, input_size, output, route)
-  source_is_read(network, input_size, output, other_route)  // The same goes for the other.
-  sizes_agree(network, input_size)
-  extent_covers(network.stage, output, network.outputs(input_size) - 1)
-}
-
 proof fn extent_covers(stage: Stage, output: Count, last: Int) {
   require output <= last
   claim stage.highest(:reads, output) - stage.lowest(:reads, output, last) < stage.extent()
@@ -129,50 +206,6 @@ proof fn extent_covers(stage: Stage, output: Count, last: Int) {
     :steady(steady) => scaling_keeps_order(output, last, steady.stride)
     :cyclic(cyclic, measured) => measurements_cover(cyclic, measured, output, last)
   }
-}
-
-// In a plain network, an output that's clear of the edges really reads as far as the three numbers
-// say, and really reads both ends of its span.
-pub proof fn measurements_are_exact(network: Network, input_size: Size, output: Count) {
-  require network.is_built(), network.is_plain(), network.copies_stay_near()
-  require network.is_clear(input_size, output)
-
-  spec stage = network.stage
-  spec newest = output * stage.stride.numerator + stage.lookahead().numerator
-  spec oldest = newest - stage.extent() + 1
-
-  claim output < network.outputs(input_size)
-  claim network.reads(input_size, output, oldest) and network.reads(input_size, output, newest)
-  claim stage.stride.denominator == 1 and stage.lookahead().denominator == 1
-  claim network.stands_for(ratio(output, 1)).plus(stage.delay().ratio()).equals(ratio(newest, 1))
-  claim stage.input_span(input_size, Span(output, output + 1)) returns span
-    and span.start == oldest
-    and span.end == newest + 1
-
-  network_is_bounded(network)
-  near_copies_add_nothing(network)
-  end_is_read(network, input_size, output, :oldest)
-  end_is_read(network, input_size, output, :newest)
-  delay_reaches_the_lookahead(network, ratio(output, 1))
-  sizes_agree(network, input_size)
-}
-
-// Whatever the padding holds, a plain network's outputs really read both ends of their span if they
-// and the next one are clear of the edges.
-pub proof fn inner_spans_are_exact(network: Network, input_size: Size, outputs: Span) {
-  require network.is_built(), network.is_plain(), not outputs.is_empty()
-  require network.is_clear(input_size, outputs.start), network.is_clear(input_size, outputs.end)
-
-  claim outputs.end <= network.outputs(input_size)
-  claim network.stage.input_span(input_size, outputs) returns span
-    and network.reads(input_size, outputs.start, span.start)
-    and network.reads(input_size, outputs.end - 1, span.end - 1)
-
-  network_is_bounded(network)
-  sizes_agree(network, input_size)
-  inner_span_is_its_taps(network.stage, network.bulk(), input_size, outputs)
-  end_is_read(network, input_size, outputs.start, :oldest)
-  end_is_read(network, input_size, outputs.end - 1, :newest)
 }
 
 proof fn inner_span_is_its_taps(stage: Stage, bulk: Bulk, input_size: Size, outputs: Span) {
@@ -184,27 +217,6 @@ proof fn inner_span_is_its_taps(stage: Stage, bulk: Bulk, input_size: Size, outp
   claim stage.input_span(input_size, outputs) returns span
     and span.start == outputs.start * stage.period() + stage.as_steady().reads.first
     and span.end == (outputs.end - 1) * stage.period() + stage.as_steady().reads.last + 1
-}
-
-// Whether all of the network's padding copies only from within the windows that read it.
-spec fn Network.copies_stay_near(self) -> Bool {
-  match @wiring {
-    :window(window) => window.copies_stay_near()
-    :crop(_, _) => true
-    :series(first, second) => first.copies_stay_near() and second.copies_stay_near()
-    :enlarge(_) => true
-    :join(_, branches) => every branch in branches { branch.copies_stay_near() }
-  }
-}
-
-spec fn Window.copies_stay_near(self) -> Bool {
-  widest = max(@before(), @after())
-  match @fill {
-    :constant => true
-    :edge => widest <= @reach()
-    :symmetric => 2 * widest <= @reach() + 1
-    :reflect => 2 * widest <= @reach()
-  }
 }
 
 proof fn near_copies_add_nothing(network: Network) {
@@ -230,18 +242,6 @@ proof fn near_copies_add_nothing(network: Network) {
 }
 
 spec fn Reach.stays_on_its_taps(self) -> Bool { @first_ever == @first and @last_ever == @last }
-
-// Whether an output is too far from each end of the input for any padding or crop to matter.
-spec fn Network.is_clear(self, input_size: Int, output: Int) -> Bool {
-  margin = 2 * @bulk().width
-  margin <= output * @bulk().stride < input_size - margin
-}
-
-spec fn Network.reads(self, input_size: Int, output: Int, input: Int) -> Bool {
-  any route: Route {
-    @source(input_size, output, route) is some(found) and found == input
-  }
-}
 
 spec fn Stage.has_context(self, input_size: Int, output: Int) -> Bool {
   not @enlarges()

@@ -3,16 +3,6 @@
 
 part of footprint
 
-// A plain network's size, worked out from the descriptions of its windows and crops alone.
-spec data Bulk {
-  // The product of the strides.
-  stride: Int,
-  // The total of the windows' reaches, paddings and crops, in input positions, by the widest way.
-  width: Int,
-}
-
-spec fn Bulk.is_ordinary(self) -> Bool { @stride <= 1 << 56 and @width < 1 << 55 }
-
 pub proof fn ordinary_windows_are_built(window: Window) {
   require window.bulk().is_ordinary()
   claim Stage.new(window) succeeds
@@ -43,6 +33,16 @@ pub proof fn ordinary_crops_are_built(network: Network, crop: Crop) {
   network_is_bounded(network)
   bounded_crop_is_built(network.stage, network.bulk(), crop)
 }
+
+// A plain network's size, worked out from the descriptions of its windows and crops alone.
+spec data Bulk {
+  // The product of the strides.
+  stride: Int,
+  // The total of the windows' reaches, paddings and crops, in input positions, by the widest way.
+  width: Int,
+}
+
+spec fn Bulk.is_ordinary(self) -> Bool { @stride <= 1 << 56 and @width < 1 << 55 }
 
 spec fn Network.bulk(self) -> Bulk {
   claim result.stride >= 1 and result.width >= 0
