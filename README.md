@@ -1,9 +1,45 @@
 # footprint
-Sliding window geometry for image filters, signal blocks, rolling statistics, decoders and resamplers. Describe each stage's window, and combine the stages in series or side by side. The package gives output sizes, delays, the input behind any output, and tiles with the overlap that each one needs. It only does the bookkeeping, and never sees your data.
+Image filters, signal blocks and rolling statistics each read a window of input for every output, and stacking them makes the bookkeeping hard. This package does that bookkeeping, and never sees your data. You describe each filter as a *stage*, and combine the stages in series or side by side. The package then tells you the output's size, the delay, and which inputs affect which outputs. It also cuts a large job into tiles, with the overlap that each one needs.
 
-Add it with `stet add DIR local/footprint`, where DIR is this folder. demo/main.stet is a whole program, which filters a picture in tiles.
+## A first program
+This program is demo/tiles.stet.
+```stet
+// Describes a blur followed by a halving, and cuts a job into tiles.
+
+import footprint { Stage, Window }
+
+fn main() {
+  blur = Stage(Window { size: 5, padding: :centered, fill: :reflect })
+  halve = Stage(Window { size: 2, stride: 2 })
+  shrink = blur.then(halve)
+  Console.print("100 inputs give {shrink.output_size(100)} outputs")
+
+  // Each tile has up to 20 of those outputs.
+  tiling = shrink.tiles(100, 20)
+  for index in 0..tiling.count() { Console.print("tile {index}: {tiling.tile(index)}") }
+}
+```
+Run it from this folder:
+```sh
+stet run demo/tiles.stet
+```
+It prints this:
+```text
+100 inputs give 50 outputs
+tile 0: read 0..42, keep 0..20, write 0..20
+tile 1: read 38..82, keep 1..21, write 20..40
+tile 2: read 78..100, keep 1..11, write 40..50
+```
+A span such as `38..82` includes its start and not its end. To do tile 1, run your own blur and halving on just the inputs 38..82. Keep the part 1..21 of what comes out, and write it to 20..40 of the result. The three tiles then give what one run on all 100 inputs would.
+
+`stet run demo/main.stet` runs a longer demo, which filters a picture in tiles and checks that they match the whole picture.
+
+To use the package in a project of your own, run `stet add DIR local/footprint` there, where DIR is this folder. Then write `import local/footprint` in place of `import footprint`.
+
+The examples below are parts of one test, in tests/readme.tests, so each can use the names from those before it.
 
 ## Stages in series
+A `Window` describes one filter along one axis, and `Stage(window)` makes a stage of it. `then` feeds one stage's output to another, and the result is a stage too.
 ```stet
 import local/footprint { EnlargingWindow, Fraction, Grid, Misaligned, Span, Stage, TooLarge, Window }
 
@@ -16,7 +52,7 @@ expect shrink.input_span(100, Span(10, 20)) == Span(18, 42)  // What these outpu
 expect shrink.output_span(100, Span(40, 41)) == Span(19, 22)  // What this input affects.
 expect "{shrink.delay()}" == "2.5"
 ```
-A span includes its start and not its end. A stage doesn't grow with the number of windows that went into it, and no answer's time grows with the input's size. One that neither enlarges nor trims is just a few numbers.
+A stage doesn't grow with the number of windows that went into it, and no answer's time grows with the input's size. One that neither enlarges nor trims is just a few numbers.
 
 Away from the edges, an output is reported as affected just when its own span has one of the inputs, even in a gap between its taps. So with a window of 1 with stride 2 and then a window of 3, nothing reads input 51 of 100, but it's reported to affect 24..26. "Enlarging" below has the exceptions.
 
@@ -44,6 +80,32 @@ Away from the edges, an output is reported as affected just when its own span ha
 `extent()`, `lookahead()` and `delay()` are exact away from the edges, unless padding copies from outside the window that reads it. Then they're only upper bounds, since they allow for the first outputs reading further ahead, and the last ones further back. A causal window of 7 with `:reflect` and `anchor: :last` reports an extent of 13 and a delay of 6, though no output reads more than 7 positions and only the first three are late. A stack of such windows has that same delay. The bounds can be looser if a crop, spaced taps or a delay line comes later. Such copying happens with `:reflect` or `:symmetric` padding that's wider than about half the window (even a `:centered` one of even size, with `:reflect`), and with `:edge` padding that's as wide as all of it. It never happens with `:constant`.
 
 The stride, the origin, the lookahead and the delay are each a `Fraction`. That has a `numerator` and a `denominator` in lowest terms, and its `whole()` gives an Int if there is one. It prints as in `2`, `2.5` or `-3/4`.
+
+## Tiles
+Run your usual code, with its usual padding, on just a tile's `input`. The part `keep` of what comes out is the part `output` of the whole result. A tile starts at a multiple of the period. At each trimming join (see "Trimming" below), it drops just what the whole job drops, so a join that drops nothing in the job drops nothing in a tile.
+```stet
+tiling = shrink.tiles(100, 20)  // 100 inputs, and 20 outputs in each tile.
+expect tiling.count() == 3
+
+tile = tiling.tile(1)
+expect tile.input == Span(38, 82) and tile.keep == Span(1, 21) and tile.output == Span(20, 40)
+```
+Nothing else is promised of a tile's size. It can be odd when the job's is even, or shorter than its own padding, so check any such limits that your code has. "Trimming" shows how to keep a size even.
+
+## Even tiles
+`even_tiles` gives tiles that all read equally many inputs, for a batch or for code that's compiled for one shape. It takes and refuses what `tiles` does, and its tiles write the same outputs, in the same order. Each reads as many inputs as the longest ordinary tile does. A shorter one grows at its end, or if that would pass the end of the input, it ends there and starts earlier. `tile_input_size()` says how many they read, and is 0 if there are no outputs.
+```stet
+batch = shrink.even_tiles(100, 20)
+expect batch.count() == 3 and batch.tile_input_size() == 44
+
+last = batch.tile(2)  // The ordinary tile reads 78..100.
+expect last.input == Span(56, 100) and last.keep == Span(12, 22) and last.output == Span(40, 50)
+```
+An even tile still has to start at a multiple of the period, or it would give wrong values. If ending with the input would start it between two, it starts at the earlier one. It then stops short of the input's end, unless the last ordinary tile reads further. In that case it ends with the input, and all the tiles read more than the longest ordinary one, by less than a period. So allocate by `tile_input_size()`: on 101 inputs, these tiles read 45.
+
+**That size can change with each input size,** so code that's compiled for one job's shape may not serve the next job. With 256 outputs in a tile, the resampler under "Enlarging" reads 147 different sizes, from 382 to 528, on the inputs from 44,100 to 44,246.
+
+Making an even tiling takes a time that depends on the number of outputs in a period, as making the stage does.
 
 ## Enlarging
 An `EnlargingWindow` is a transposed window. Input `j` adds to output `j * factor + tap * spacing` for each tap, and lies at its window's anchor. The outputs are `1 / factor` apart. Its stage combines and answers as a window's does.
@@ -101,19 +163,7 @@ block = Stage.trimming([Stage.identity(), halve.then(double)])
 expect block.output_size(10) == 10 and not block.drops_at(10)
 expect block.output_size(11) == 10 and block.drops_at(11)
 ```
-
-## Tiles
-Run your usual code, with its usual padding, on just a tile's `input`. The part `keep` of what comes out is the part `output` of the whole result. A tile starts at a multiple of the period. At each trimming join it drops just what the whole job drops, so a join that drops nothing in the job drops nothing in a tile.
-```stet
-tiling = shrink.tiles(100, 20)  // 100 inputs, and 20 outputs in each tile.
-expect tiling.count() == 3
-
-tile = tiling.tile(1)
-expect tile.input == Span(38, 82) and tile.keep == Span(1, 21) and tile.output == Span(20, 40)
-```
-Nothing else is promised of a tile's size. It can be odd when the job's is even, or shorter than its own padding, so check any such limits that your code has.
-
-If your code needs an even size, as it does to pool by reshaping into pairs, put a trimming join of a skip connection and halve-then-double just before the halve. Put it in the description alone, and leave your code as it is. That join drops an output just when the size there is odd, so each tile's size there is even if the job's is. The stage then enlarges and trims, and has the limits of one that does.
+If your code needs each tile to have an even size, as it does to pool by reshaping into pairs, put a trimming join of a skip connection and halve-then-double just before the halve. Put it in the description alone, and leave your code as it is. That join drops an output just when the size there is odd, so each tile's size there is even if the job's is. The stage then enlarges and trims, and has the limits of one that does.
 ```stet
 smooth = Stage(Window { size: 3, padding: :centered })
 expect smooth.then(halve).tiles(100, 20).tile(0).input == Span(0, 41)
@@ -122,21 +172,6 @@ in_pairs = Stage.trimming([Stage.identity(), halve.then(double)])
 paired = Stage.series([smooth, in_pairs, halve])
 expect paired.tiles(100, 20).tile(0).input == Span(0, 42)  // Then 38..82 and 78..100.
 ```
-
-## Even tiles
-`even_tiles` gives tiles that all read equally many inputs, for a batch or for code that's compiled for one shape. It takes and refuses what `tiles` does, and its tiles write the same outputs, in the same order. Each reads as many inputs as the longest ordinary tile does. A shorter one grows at its end, or if that would pass the end of the input, it ends there and starts earlier. `tile_input_size()` says how many they read, and is 0 if there are no outputs.
-```stet
-batch = shrink.even_tiles(100, 20)
-expect batch.count() == 3 and batch.tile_input_size() == 44
-
-last = batch.tile(2)  // The ordinary tile reads 78..100.
-expect last.input == Span(56, 100) and last.keep == Span(12, 22) and last.output == Span(40, 50)
-```
-An even tile still has to start at a multiple of the period, or it would give wrong values. If ending with the input would start it between two, it starts at the earlier one. It then stops short of the input's end, unless the last ordinary tile reads further. In that case it ends with the input, and all the tiles read more than the longest ordinary one, by less than a period. So allocate by `tile_input_size()`: on 101 inputs, these tiles read 45.
-
-**That size can change with each input size,** so code that's compiled for one job's shape may not serve the next job. With 256 outputs in a tile, the resampler above reads 147 different sizes, from 382 to 528, on the inputs from 44,100 to 44,246.
-
-Making an even tiling takes a time that depends on the number of outputs in a period, as making the stage does.
 
 ## Several axes
 A `Grid` has a stage for each axis, in `axes`. It combines, trims and reports its drops just as a stage does, and refuses branches with `GridMisaligned` or `GridUnalignable`.

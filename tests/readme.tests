@@ -10,6 +10,18 @@ test "the examples in README.md" {
   expect shrink.output_span(100, Span(40, 41)) == Span(19, 22)  // What this input affects.
   expect "{shrink.delay()}" == "2.5"
 
+  tiling = shrink.tiles(100, 20)  // 100 inputs, and 20 outputs in each tile.
+  expect tiling.count() == 3
+
+  tile = tiling.tile(1)
+  expect tile.input == Span(38, 82) and tile.keep == Span(1, 21) and tile.output == Span(20, 40)
+
+  batch = shrink.even_tiles(100, 20)
+  expect batch.count() == 3 and batch.tile_input_size() == 44
+
+  last = batch.tile(2)  // The ordinary tile reads 78..100.
+  expect last.input == Span(56, 100) and last.keep == Span(12, 22) and last.output == Span(40, 50)
+
   upsample = Stage.enlarging(EnlargingWindow { size: 4, factor: 2, cut_before: 1, cut_after: 1 })
   expect upsample.output_size(10) == 20
   expect upsample.stride == Fraction(1, 2) and upsample.origin() == Fraction(-1, 4)
@@ -33,24 +45,12 @@ test "the examples in README.md" {
   expect block.output_size(10) == 10 and not block.drops_at(10)
   expect block.output_size(11) == 10 and block.drops_at(11)
 
-  tiling = shrink.tiles(100, 20)  // 100 inputs, and 20 outputs in each tile.
-  expect tiling.count() == 3
-
-  tile = tiling.tile(1)
-  expect tile.input == Span(38, 82) and tile.keep == Span(1, 21) and tile.output == Span(20, 40)
-
   smooth = Stage(Window { size: 3, padding: :centered })
   expect smooth.then(halve).tiles(100, 20).tile(0).input == Span(0, 41)
 
   in_pairs = Stage.trimming([Stage.identity(), halve.then(double)])
   paired = Stage.series([smooth, in_pairs, halve])
   expect paired.tiles(100, 20).tile(0).input == Span(0, 42)  // Then 38..82 and 78..100.
-
-  batch = shrink.even_tiles(100, 20)
-  expect batch.count() == 3 and batch.tile_input_size() == 44
-
-  last = batch.tile(2)  // The ordinary tile reads 78..100.
-  expect last.input == Span(56, 100) and last.keep == Span(12, 22) and last.output == Span(40, 50)
 
   image = Grid([shrink, blur]).then(Grid.uniform(2, halve))
   expect image.output_shape([480, 640]) == [120, 320]
