@@ -209,9 +209,32 @@ const doubling = EnlargingWindow { size: 2, factor: 2 }
 fn decoder() -> Stage { Stage.series(List.filled(3, Stage.enlarging(doubling))) }
 ```
 
-## What's proved
-These are proved for every combination that `Stage(…)`, `enlarging`, `identity`, `then`, `series`, `cropped`, `side_by_side` and `trimming` can make, at every input size whose outputs an Int can count. Sizes, spans and tiles are refused at any other.
+## What's proved, and what's only tested
+These promises are proved for every stage that you can build:
+- **Sizes are right.** The output's size is the one that you get by running the stages one after another.
+- **Spans miss nothing.** The span reported for an output contains every input that can affect it.
+- **Tiles fit together.** They cover each output exactly once, and each output reads in its tile just what it reads in the whole job, so there are no seams.
+- **Branches that don't line up are never joined.** A refusal has crops if any would line them up, and those crops work.
+- **No call panics,** unless you give it an argument that makes no sense, such as a stride of 0.
 
+That the answers are no larger than they need be is proved only in part, and is otherwise tested. The same goes for a stage being built whenever it's within the limits. Speed and printed text are only tested.
+
+`stet prove` checks the proofs, and `stet test` runs the tests. The rest of this section gives the conditions and the details.
+
+### The conditions
+The proofs compare the package with laws/networks.stet, which defines what a combination of windows does, a tap at a time. Nothing can check that your own filters do what their windows say. That definition has one axis, so a grid's answers suit filters whose windows are boxes.
+
+They cover every combination that `Stage(…)`, `enlarging`, `identity`, `then`, `series`, `cropped`, `side_by_side` and `trimming` can make, at every input size whose outputs an Int can count. Sizes, spans and tiles are refused at any other. A span can be wider than it has to be near the edges. Where a branch enlarges, only crops of the outputs are looked for, and applying a refusal's crop can fail as `TooLarge`.
+
+These are checked at run time, and a call that breaks one panics:
+- A window's size, stride, factor and spacing are positive, and so is a tile's size.
+- An anchor is one of its window's taps.
+- Paddings, crops, cuts, positions and counts aren't negative.
+- A Fraction's denominator is from 1 to 2^56, and a stage's input size is at most 2^56.
+- A span doesn't end before it starts, and a tile's index is under the count.
+- A list of branches, or of grids in series, isn't empty.
+
+### All that's proved
 **Sizes and spans**
 - Output sizes, strides, origins and `min_input_size` are those of running the stages one after another, in the order given.
 - The span reported for some outputs contains every input that can affect them, and the span reported for some inputs contains every output that they can affect.
@@ -235,6 +258,7 @@ These are proved for every combination that `Stage(…)`, `enlarging`, `identity
 - An even tile starts where the ordinary one does if it fits there, and otherwise ends less than a period from the input's end.
 
 **Refusals as too large**
+- A single `Window` is refused just when its stride, extent, padding or origin is past the limit on distances, and the refusal names that limit.
 - Two stages in series are refused for a fraction only if their origin, lookahead or delay is past the limit in its lowest terms. They're refused for the period only if one enlarges or trims, and no period within the limit suits both.
 - Sizes, spans and tiles name the number of outputs only if an Int can't count those, and a grid's tiling names the number of tiles only if it can't count them. They name no other limit.
 
@@ -242,7 +266,7 @@ These are proved for every combination that `Stage(…)`, `enlarging`, `identity
 - A grid's shapes, regions, drops, tiles, even tiles, crops, series and joins are those of its stages, axis by axis. The rules for branches and tiles hold on any number of axes, except that the `count()` of a grid's even tiling is only tested.
 - A span, a shape or a region is refused just when it's out of range or has the wrong number of axes. A grid's tiling is also refused if an Int can't count its tiles.
 - Two Fractions are `==` if their values are equal.
-- No call panics, if its arguments pass the checks below.
+- No call panics, if its arguments pass the checks above.
 
 **If nothing enlarges,** these are proved too:
 - A span of inputs goes no further than its outputs' extents, and an output is reported as affected just when its own span has one of the inputs.
@@ -255,20 +279,20 @@ These are proved for every combination that `Stage(…)`, `enlarging`, `identity
 - Branches that line up are always accepted.
 - No stage is `TooLarge` if its strides multiply to at most 2^56 and its width is under 2^55. Nor is a refusal's crop, if every branch's width is at most 2^50.
 
-**Where the proofs stop.** They compare the package with laws/networks.stet, which defines what a combination does, a tap at a time. Nothing can check that your own filters do what their windows say. That definition has one axis, so a grid's answers suit filters whose windows are boxes. A span can be wider than it has to be near the edges.
-
-**Only tested:**
-- That a stage which enlarges or trims is built when it's within the limits, and which stages beyond them are `TooLarge`.
-- That a refusal which names a stride or distance has passed that limit, and that the other calls which build a stage or a grid name the right limit.
-- That such a stage's spans, measurements and overlaps are no larger than they need be away from the edges, with the exceptions given above for copying padding and for enlarging windows with gaps.
-- That crops are the smallest where a branch enlarges, and that the period is the smallest.
-- How far tiles overlap at the edges or with crops.
-- That even tiles which have to read more than the longest ordinary one grow just enough to end with the input.
-- That copying padding widens the extent and the lookahead no more than the edges need, for one window or a chain of filters without gaps or crops.
-- That no answer's time grows with the input's size.
-- Which failure a grid's even tiling is refused with, and which obstacle is named where no branch enlarges.
-- The details in an `OutOfRange`, a `BadSize` or a `WrongAxisCount`, `Fraction.whole`, and all printed text.
+### What's only tested
+- A stage that enlarges or trims is built when it's within the limits.
+- A stage that's past a limit is refused, and a refusal that names a stride or distance has passed that limit. Both are proved only of a single `Window`.
+- Enlarging windows, joins, crops and the calls that build a grid name the right limit.
+- Away from the edges, the spans, measurements and overlaps of a stage that enlarges or trims are no larger than they need be. The exceptions are those given above, for copying padding and for enlarging windows with gaps.
+- Crops are the smallest where a branch enlarges, and the period is the smallest.
+- Tiles overlap by the expected amount at the edges, and where there are crops.
+- Even tiles that have to read more than the longest ordinary one grow just enough to end with the input.
+- Copying padding widens the extent and the lookahead no more than the edges need, for one window or a chain of filters without gaps or crops.
+- No answer's time grows with the input's size.
+- A grid's even tiling is refused with the right failure, and the right obstacle is named where no branch enlarges.
+- `Fraction.whole`, all printed text, and the details in an `OutOfRange`, a `BadSize` or a `WrongAxisCount` are right.
 
 The tests also run random networks, whole and in tiles, and compare their values.
 
-**Checked at run time,** with a panic: a window's size, stride, factor and spacing and a tile's size are positive; an anchor is one of its window's taps; paddings, crops, cuts, positions and counts aren't negative; a Fraction's denominator is from 1 to 2^56; a span doesn't end before it starts; a stage's input size is at most 2^56; a tile's index is under the count; and a list of branches, or of grids in series, isn't empty.
+## Where things are
+footprint.stet lists the package's files. The code is in src/, and the laws that are proved of it are in laws/. The tests are in tests/, with a file for each topic, and the helpers and slow models that they share are in tests/support/. NOTES.md has the rules that must always hold, and some smaller ones that this page leaves out.
