@@ -104,6 +104,8 @@ proof fn split_one_more(
 
     // Along this axis, just the tile numbered `along` writes the point.
     tiles_cover_once(tiling, point[axis])
+
+    // The index has that number as its last digit, in a base of the axis's count.
     prove owner(axes[..axis + 1], point) == earlier * tiling.count() + along
     prove writes([part] + parts, point[axis..])
       == (part.output.has(point[axis]) and writes(parts, point[axis + 1..]))

@@ -150,7 +150,6 @@ proof fn join_classes(whole: Stage, branches: [Stage], kind: Join, a: Int, b: In
     every branch in branches { branch.loss(whole, a) == branch.loss(whole, b) }
   }
 
-  unfold whole.joins(branches, kind)
   if whole.drops is some(drops) {
     prove every index, branch in branches {
       branch.loss(whole, a) == branch.loss(whole, whole.phase(a))

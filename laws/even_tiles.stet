@@ -33,7 +33,6 @@ pub proof fn even_tiles_have_no_seams(
 
   served_tile_has_no_seams(network, even.ordinary, tile, offset, route)
   sizes_agree(network, tile.input.size())
-  sizes_agree(network, input_size)
   classes_are_right(network, tile.input.size(), input_size)
 }
 

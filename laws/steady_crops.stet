@@ -99,7 +99,6 @@ proof fn same_ends_align(
     if one.cropped(crops[i]) returns a and other.cropped(crops[j]) returns b {
       crop_moves_the_ends(one, crops[i], a)
       crop_moves_the_ends(other, crops[j], b)
-      steady_alignment(a, b, kind)
     }
   }
 }

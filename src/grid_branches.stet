@@ -85,6 +85,7 @@ fn join_grids(branches: [Grid], kind: Join) -> Grid
 
     spec earlier = crops
     for branch, crop in along_axis {
+      // The branches that are done have their crop for this axis too.
       invariant crops.size == earlier.size and every at, list in crops {
         list == if at < branch { earlier[at] + [along_axis[at]] } else { earlier[at] }
       }

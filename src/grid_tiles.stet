@@ -66,6 +66,7 @@ pub fn GridTiling.tile(self, index: Count) -> List<Tile> {
       any along in 0..@axes[axis + at].count() { done == @axes[axis + at].tile(along) }
     }
 
+    // The index owns a point just if the parts so far write it, and `rest` owns its other axes.
     invariant every point: List<Count> { is_split(@axes, axis, index, rest, parts, point) }
 
     part = tiling.tile(rest % tiling.count())

@@ -31,6 +31,8 @@ fn Staircase.first_to_reach(self, position: Int) -> i128 {
   periods = (i128(position) - 1 - @steps[0]).floor_div(@cycle.inputs)
   within = position - periods * @cycle.inputs
   phase = @steps.partition_point(step => step < within)
+
+  // The steps rise, so only one output is the first to reach the position.
   proof count_is_unique(self, position, phase + periods * @cycle.outputs)
   phase + periods * @cycle.outputs
 }

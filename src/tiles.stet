@@ -70,7 +70,6 @@ fn Tiling.bare_tile(self, output: Span) -> Tile {
   // The tile starts early enough to give the first output its context, and to be a long enough
   // input.
   latest = Int(min(max(oldest, 0), @input_size - @stage.min_input_size))
-  prove oldest == @stage.lowest(:context, output.start, @output_size - 1)
   proof context_starts_in_time(@stage, output.start, @output_size - 1, latest / @stage.period())
   proof multiple_divides(latest / @stage.period(), @stage.period())
   (start, keep) = @stage.cycle().start_and_keep(latest, output)

@@ -96,6 +96,8 @@ proof fn parts_of_a_sum_are_representable(part: Ratio, whole: Int, divisor: Phas
     small_terms_are_representable(part, same)
     if are_coprime(part.numerator, part.denominator) {
       lowest_terms_are_least(part, same)
+
+      // The same value over a smaller denominator has a smaller numerator.
       smaller_denominator_bounds(
         exact.numerator,
         part.denominator,

@@ -77,7 +77,6 @@ proof fn one_branch_is_joined(cyclic: Cyclic, branches: [Stage]) {
 
   prove every probe: Probe { cyclic.joins_at(branches, probe) } by {
     same_needs(cyclic, branches[0], probe.output)
-    same_reach(cyclic, branches[0], probe.purpose, probe.output, probe.last)
   }
 }
 
